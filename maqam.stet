@@ -1,0 +1,103 @@
+// Finds the degree of a maqam that a pitch is nearest to.
+
+must not panic
+
+// An interval, where 1,200 cents make an octave. Ten octaves cover all that a person can hear.
+pub type Cents = F64 where -12_000.0 <= it <= 12_000.0
+
+// Distances are compared in whole hundredths of a cent, so that two entries that are exactly an
+// octave apart always tie, and rounding can't make the needle flicker between them.
+type Fine = Int where -1_200_000 <= it <= 1_200_000
+
+const fine_octave = 120_000
+
+// Where a pitch lies in a scale: `cents` above the entry `degree`, moved up by `octave` octaves.
+pub data Place { degree: Size, octave: Int, cents: F64 }
+
+pub fn is_degree(cents: F64) -> Bool { -12_000.0 <= cents <= 12_000.0 }
+
+// `pitch` and `degrees` are in cents above the tonic. Of two that are as near, the earlier wins.
+pub fn place(pitch: Cents, degrees: [F64]) -> Place {
+  proved require not degrees.is_empty()
+  proved require every degree in degrees { is_degree(degree) }
+
+  claim result.degree < degrees.size and -20 <= result.octave <= 20
+
+  // The offset is the true distance from the degree that's named, and is positive when sharp.
+  claim (degrees[result.degree] + 1200.0 * F64(result.octave) + result.cents - pitch).abs() <= 0.02
+
+  // No degree is nearer, in any octave.
+  claim every degree in degrees {
+    every octave in -20..=20 {
+      result.cents.abs() <= (pitch - (degree + 1200.0 * F64(octave))).abs() + 0.02
+    }
+  }
+
+  heard = to_fine(pitch)
+  var best = 0
+  for index in 1..degrees.size {
+    invariant 0 <= best < index
+    invariant every earlier in 0..index {
+      offset(heard, to_fine(degrees[best])).abs() <= offset(heard, to_fine(degrees[earlier])).abs()
+    }
+
+    if offset(heard, to_fine(degrees[index])).abs() < offset(heard, to_fine(degrees[best])).abs() {
+      best = index
+    }
+  }
+
+  target = to_fine(degrees[best])
+  gap = offset(heard, target)
+  prove every degree in degrees {
+    every octave in -20..=20 {
+      (F64(gap) / 100.0).abs() <= (pitch - (degree + 1200.0 * F64(octave))).abs() + 0.02
+    }
+  } by {
+    no_octave_is_nearer(pitch, degree, octave, gap)
+  }
+
+  Place { degree: best, octave: octaves(heard, target), cents: F64(gap) / 100.0 }
+}
+
+proof fn no_octave_is_nearer(pitch: Cents, degree: Cents, octave: Int, gap: Int) {
+  require -20 <= octave <= 20, gap.abs() <= offset(to_fine(pitch), to_fine(degree)).abs()
+
+  claim (F64(gap) / 100.0).abs() <= (pitch - (degree + 1200.0 * F64(octave))).abs() + 0.02
+
+  is_least(to_fine(pitch), to_fine(degree), octave)
+  holds_in_cents(pitch, degree, to_fine(pitch), to_fine(degree), octave, gap)
+}
+
+proof fn is_least(pitch: Fine, degree: Fine, octave: Int) {
+  claim offset(pitch, degree).abs() <= (pitch - degree - fine_octave * octave).abs()
+}
+
+proof fn holds_in_cents(
+  pitch: Cents,
+  degree: Cents,
+  heard: Fine,
+  target: Fine,
+  octave: Int,
+  gap: Int,
+) {
+  require -20 <= octave <= 20, -60_000 <= gap <= 60_000
+  require (F64(heard) / 100.0 - pitch).abs() <= 0.006, (F64(target) / 100.0 - degree).abs() <= 0.006
+  require gap.abs() <= (heard - target - fine_octave * octave).abs()
+
+  claim (F64(gap) / 100.0).abs() <= (pitch - (degree + 1200.0 * F64(octave))).abs() + 0.02
+}
+
+fn to_fine(cents: Cents) -> Fine {
+  claim (F64(result) / 100.0 - cents).abs() <= 0.006
+
+  (cents * 100.0).round().to_int(-1_200_000, 1_200_000) else panic("Cents is within Fine's range")
+}
+
+// Returns how many octaves to move `degree` up, to bring it nearest to `pitch`.
+fn octaves(pitch: Fine, degree: Fine) -> Int {
+  (pitch - degree + fine_octave / 2).floor_div(fine_octave)
+}
+
+fn offset(pitch: Fine, degree: Fine) -> Int {
+  pitch - degree - fine_octave * octaves(pitch, degree)
+}
