@@ -1,0 +1,109 @@
+// Measures how well the latest audio repeats at each lag, by normalized autocorrelation.
+
+import math
+import ./intake { History, history_size, rate }
+
+// This many of the latest samples, or 24 ms, are compared with earlier ones.
+const window = 384
+
+// Lags are in samples. The longest is a little under A1, the lowest that an oud is tuned to.
+const min_lag = 4
+const max_lag = 304
+
+const wave_size = 2 * window
+
+pub type Period = F64 where 3.5 <= it <= 304.5
+
+// A period at which the wave nearly repeats. `misfit` is 0 if it repeats exactly, about 1 for
+// noise, and 2 if it repeats upside down. For a note in noise, it's the noise's share of the power.
+pub data Dip { period: Period, misfit: F64 }
+
+pub fn Dip.hz(self) -> F64 { F64(rate) / @period }
+
+pub type Wave {
+  // The mean square of the samples in the window.
+  pub readonly power: F64,
+  misfits: [F32; max_lag + 2],
+}
+
+pub fn Wave.of(history: History) -> Wave { correlate(history[history_size - wave_size..]) }
+
+simd fn correlate(samples: [F32]) -> Wave {
+  require samples.size == wave_size
+
+  latest = samples[window..]
+  energy = energy_of(latest)
+  var misfits = [F32(0); max_lag + 2], earlier_energy = energy
+  for lag in 1..=max_lag + 1 {
+    earlier = samples[window - lag..wave_size - lag]
+    earlier_energy += F64(earlier[0]).powi(2) - F64(samples[wave_size - lag]).powi(2)
+
+    // Dividing by both windows' sizes lets a fading note match itself exactly. The 1 is far less
+    // than any sound has, and keeps silence from dividing by zero.
+    scale = (energy * earlier_energy + 1.0).sqrt()
+    misfits[lag] = F32(1.0 - F64(math.dot(latest, earlier)) / scale)
+  }
+
+  Wave { power: energy / F64(window), misfits }
+}
+
+fn energy_of(samples: [F32]) -> F64 { math.sum_of(samples, x => F64(x) * F64(x)) }
+
+// A wave that repeats at a period also repeats at its multiples, and noise decides which of them
+// fits best. So a longer period has to fit better by both of these margins. The second lets the odd
+// harmonics set the octave even if they have only a fiftieth of the power.
+const noise_margin = 1.4
+const overtone_margin = 0.025
+
+// Returns the shortest period that fits about as well as any.
+pub fn Wave.fundamental(self) -> Dip? {
+  best = try @deepest(min_lag, max_lag)
+  good_enough = best.misfit * noise_margin + overtone_margin
+  for lag in min_lag..=max_lag {
+    if @dip_at(lag) is some(dip) and dip.misfit <= good_enough {
+      // Noise ripples the sides of a wide dip, so its bottom may be further on.
+      return @deepest(lag, min(lag + lag / 8, max_lag))
+    }
+  }
+
+  none
+}
+
+// Measures a dip's period again over as many periods as there's room for, since a short one is too
+// few samples long to give a pitch to a cent.
+pub fn Wave.refine(self, dip: Dip) -> Period {
+  var period = dip.period
+  for count in 2..=max_lag / min_lag {
+    lag = (period * F64(count)).round().to_int(min_lag + 1, max_lag - 1) else break
+    multiple = @deepest(lag - 1, lag + 1) else break
+    if multiple.misfit > dip.misfit + 0.1 { break }
+    period = Period.of(multiple.period / F64(count)) else break
+  }
+
+  period
+}
+
+fn Wave.deepest(self, from: Int, to: Int) -> Dip? {
+  require min_lag <= from, to <= max_lag
+
+  var best: Dip? = none
+  for lag in from..=to {
+    if @dip_at(lag) is some(dip) and dip.misfit < (best?.misfit else 1.0) { best = dip }
+  }
+
+  best
+}
+
+// If `lag` fits better than its neighbors, returns the bottom of the parabola through the three.
+fn Wave.dip_at(self, lag: Int) -> Dip? {
+  require min_lag <= lag <= max_lag
+
+  (left, middle, right) = (F64(@misfits[lag - 1]), F64(@misfits[lag]), F64(@misfits[lag + 1]))
+  if not (middle < left and middle <= right) { return none }
+
+  shift = (left - right) / (2.0 * (left - middle + (right - middle)))
+  Dip {
+    period: try Period.of(F64(lag) + shift),
+    misfit: max(middle - (left - right) * shift / 4.0, 0.0),
+  }
+}
