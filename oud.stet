@@ -1,1 +1,68 @@
 // A pitch tracker for an oud tuner's firmware, which measures each note against a maqam.
+
+import ./maqam { Cents }
+import ./pitch/intake { Intake, SampleRate }
+import ./pitch/tracker { Pitch, Tracker }
+
+export const min_sample_rate = intake.min_sample_rate
+export const max_sample_rate = intake.max_sample_rate
+
+// What was wrong with a call's arguments.
+pub type Problem =
+  // The sample rate is outside `min_sample_rate` to `max_sample_rate`.
+  | bad_sample_rate
+  // The tonic isn't a number from 20 to 20,000 Hz.
+  | bad_tonic
+  // The table is empty.
+  | no_degrees
+  // The table's entry at this index isn't a number from -12,000 to 12,000 cents.
+  | bad_degree(Size)
+
+// The note that's sounding.
+pub data Reading {
+  // The index in the table of the nearest degree.
+  degree: Size,
+  // How many octaves the note is above that entry, or below it if negative.
+  octave: Int,
+  // How far the note is from the degree. Positive is sharp, and negative is flat.
+  cents: F64,
+  // The note's fundamental frequency.
+  hz: F64,
+  // How sure the pitch is, from 0 for a note that's barely above the noise to 1 for a clean one.
+  confidence: F64,
+}
+
+// All of the tuner's state. It holds no pointers and needs no freeing, so it can be a static.
+pub type Tuner { intake: Intake, tracker: Tracker = Tracker(), pitch: Pitch? = none }
+
+// Makes a tuner for a microphone that gives `sample_rate` samples a second.
+export fn Tuner.new(sample_rate: Int) -> Tuner fails Problem {
+  Tuner { intake: Intake(SampleRate.of(sample_rate) else fail :bad_sample_rate) }
+}
+
+// Takes the next block of mono audio, of any size. How the audio is cut up makes no difference.
+export fn Tuner.listen(edit self, samples: [i16]) {
+  for sample in samples {
+    if @intake.push(sample) { @pitch = @tracker.step(@intake.history()) }
+  }
+}
+
+// Measures the note that's sounding against a maqam, or gives none if there's no note. `degrees`
+// are in cents above the tonic, in any order, and repeat at each octave. The answer changes once in
+// 10 ms of audio, and the maqam may differ from one call to the next.
+export fn Tuner.read(self, tonic_hz: F64, degrees: [F64]) -> Reading? fails Problem {
+  if not 20.0 <= tonic_hz <= 20_000.0 { fail :bad_tonic }
+  if degrees.is_empty() { fail :no_degrees }
+  if degrees.find_where(cents => not maqam.is_degree(cents)) is some(at) { fail :bad_degree(at) }
+
+  pitch = try @pitch
+  interval = Cents.of(1200.0 * (pitch.hz / tonic_hz).log2()) else panic("it's within ten octaves")
+  place = maqam.place(interval, degrees)
+  Reading {
+    degree: place.degree,
+    octave: place.octave,
+    cents: place.cents,
+    hz: pitch.hz,
+    confidence: pitch.confidence,
+  }
+}

@@ -1,7 +1,7 @@
 // Measures how well the latest audio repeats at each lag, by normalized autocorrelation.
 
 import math
-import ./intake { History, history_size, rate }
+import ./intake { History, history_size }
 
 // This many of the latest samples, or 24 ms, are compared with earlier ones.
 const window = 384
@@ -18,11 +18,14 @@ pub type Period = F64 where 3.5 <= it <= 304.5
 // noise, and 2 if it repeats upside down. For a note in noise, it's the noise's share of the power.
 pub data Dip { period: Period, misfit: F64 }
 
-pub fn Dip.hz(self) -> F64 { F64(rate) / @period }
+// Returns whether two periods differ by no more than `share` of the second.
+pub fn is_within(a: F64, b: F64, share: F64) -> Bool { (a - b).abs() <= b * share }
 
 pub type Wave {
   // The mean square of the samples in the window.
   pub readonly power: F64,
+  // The same for the window before it.
+  earlier_power: F64,
   misfits: [F32; max_lag + 2],
 }
 
@@ -44,10 +47,17 @@ simd fn correlate(samples: [F32]) -> Wave {
     misfits[lag] = F32(1.0 - F64(math.dot(latest, earlier)) / scale)
   }
 
-  Wave { power: energy / F64(window), misfits }
+  Wave {
+    power: energy / F64(window),
+    earlier_power: energy_of(samples[..window]) / F64(window),
+    misfits,
+  }
 }
 
 fn energy_of(samples: [F32]) -> F64 { math.sum_of(samples, x => F64(x) * F64(x)) }
+
+// A knock on the oud's body has a pitch too, but it dies far faster than a string.
+pub fn Wave.is_sustained(self) -> Bool { @power >= @earlier_power * 0.3 }
 
 // A wave that repeats at a period also repeats at its multiples, and noise decides which of them
 // fits best. So a longer period has to fit better by both of these margins. The second lets the odd

@@ -1,5 +1,6 @@
 import math { tau }
 import random
+import ./intake { rate }
 
 // `harmonics` has the amplitude of each, starting with the fundamental.
 fn tone(hz: F64, harmonics: [F64]) -> History {

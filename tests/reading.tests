@@ -1,0 +1,84 @@
+import ../oud { Tuner }
+import ./studio { Pluck, Take, c3, hz_at, rast }
+
+fn tuner_hearing(cents: F64) -> Tuner {
+  var scene = Take(0.4), tuner = Tuner(16_000)
+  scene.pluck(Pluck { cents })
+  tuner.listen(scene.samples())
+  tuner
+}
+
+test "each degree of Rast reads as in tune, in each octave" {
+  (degree, octave) = (each(0..7), each(-1..3))
+  cents = rast[degree] + 1200.0 * F64(octave)
+  reading = tuner_hearing(cents).read(c3, rast) else panic("no reading")
+  expect (reading.degree, reading.octave) == (degree, octave)
+  expect reading.cents.abs() < 1.0 and reading.confidence > 0.9
+  expect reading.hz.is_near(hz_at(cents), hz_at(cents) / 1000.0)
+}
+
+test "sharp is positive and flat is negative" {
+  error = each(-40.0, -8.0, 8.0, 40.0)
+  reading = tuner_hearing(350.0 + error).read(c3, rast) else panic("no reading")
+  expect reading.degree == 2 and reading.cents.is_near(error, 1.0)
+}
+
+test "an edit to the table or the tonic counts at once" {
+  tuner = tuner_hearing(342.0)
+  lowered = tuner.read(c3, [0.0, 200.0, 342.0, 500.0]) else panic("no reading")
+  expect lowered.degree == 2 and lowered.cents.abs() < 1.0
+
+  sikah = tuner.read(hz_at(342.0), [0.0, 150.0, 350.0]) else panic("no reading")
+  expect sikah.degree == 0 and sikah.octave == 0 and sikah.cents.abs() < 1.0
+}
+
+test "a half-flat reads as in tune within 120 ms, at any sample rate" {
+  var scene = Take(0.6, rate: each(8_000, 11_025, 22_050, 44_100, 48_000, 192_000))
+  scene.pluck(Pluck { cents: 350.0 })
+  scene.click(0.1)
+  scene.noise(30.0)
+  expect scene.play().missed_times(0.22, 0.6, 350.0, within: 1.0) == []
+}
+
+test "noise lowers the confidence" {
+  var scene = Take(1.5)
+  scene.pluck(Pluck { cents: 700.0 })
+  scene.noise(300.0)
+  heard = scene.play()
+  expect (heard.at(0.25)?.confidence else 0.0) > 0.95
+  expect 0.0 < (heard.at(1.5)?.confidence else 0.0) < 0.9
+}
+
+test "how the audio is cut into blocks makes no difference" (sizes: List<u8>) {
+  var scene = Take(0.25, rate: 11_025), whole = Tuner(11_025), cut = Tuner(11_025), at = 0
+  scene.pluck(Pluck { cents: 350.0 })
+  samples = scene.samples()
+  whole.listen(samples)
+  for size in sizes {
+    end = min(at + size, samples.size)
+    cut.listen(samples[at..end])
+    at = end
+  }
+
+  cut.listen(samples[at..])
+  expect whole.read(c3, rast) is not none and cut.read(c3, rast) == whole.read(c3, rast)
+}
+
+test "bad settings are refused, whether or not a note is sounding" {
+  expect Tuner(each(-1, 0, 7_999, 192_001)) fails :bad_sample_rate
+
+  for tuner in [Tuner(16_000), tuner_hearing(0.0)] {
+    for tonic in [0.0, -c3, 19.9, 20_001.0, F64.nan(), F64.infinity()] {
+      expect tuner.read(tonic, rast) fails :bad_tonic
+    }
+
+    expect tuner.read(c3, []) fails :no_degrees
+    for cents in [12_001.0, -12_001.0, F64.nan()] {
+      expect tuner.read(c3, [0.0, cents]) fails :bad_degree(1)
+    }
+  }
+}
+
+test "the furthest tonics have a reading" {
+  expect tuner_hearing(each(-1500.0, 3600.0)).read(each(20.0, 20_000.0), rast) is not none
+}

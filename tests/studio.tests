@@ -1,0 +1,131 @@
+// Synthesizes what the microphone would hear, and plays it to a Tuner. Times are in seconds.
+
+import math { tau }
+import random
+import ../oud { Reading, Tuner }
+
+pub const c3 = 130.8128
+pub const rast = [0.0, 200.0, 350.0, 500.0, 700.0, 900.0, 1050.0]
+
+// Returns the frequency that's `cents` above C3.
+pub fn hz_at(cents: F64) -> F64 { c3 * (cents / 1200.0).exp2() }
+
+// A harmonic's amplitude when it's plucked, and the time in which that falls to a third or so.
+pub data Harmonic { amplitude: F64, life: F64 }
+
+pub fn harmonics(pairs: [(F64, F64)]) -> List<Harmonic> {
+  pairs.map(((amplitude, life)) => Harmonic { amplitude, life })
+}
+
+pub const warm = harmonics([(1.0, 0.6), (0.6, 0.5), (0.4, 0.35), (0.2, 0.25), (0.1, 0.2)])
+
+// One string, from its pluck until it's damped. Its pitch is in cents above C3.
+pub data Pluck {
+  cents: F64,
+  at: F64 = 0.1,
+  until: F64 = 1000.0,
+  level: F64 = 5000.0,
+  timbre: List<Harmonic> = warm,
+  slide: Slide? = none,
+}
+
+pub data Slide { from: F64, until: F64, cents: F64 }
+
+pub fn Pluck.cents_at(self, time: F64) -> F64 {
+  slide = @slide else return @cents
+  @cents + slide.cents * ((time - slide.from) / (slide.until - slide.from)).clamp(0.0, 1.0)
+}
+
+pub type Take { rate: Int, sound: List<F64>, rng: random.Rng }
+
+pub fn Take.new(seconds: F64, seed: Int = 1, rate: Int = 16_000) -> Take {
+  Take { rate, sound: List.filled(count(seconds, rate), 0.0), rng: random.new(seed) }
+}
+
+fn count(seconds: F64, rate: Int) -> Int {
+  (seconds * F64(rate)).round().to_int() else panic("times are finite")
+}
+
+// Adds `f` of the time since `at`, for as long as `seconds`.
+fn add(edit sound: [F64], rate: Int, at: F64, seconds: F64, f: fn(F64) -> F64) {
+  start = count(at, rate)
+  for n in start..min(start + count(seconds, rate), sound.size) {
+    sound[n] += f(F64(n - start) / F64(rate))
+  }
+}
+
+pub fn Take.pluck(edit self, pluck: Pluck) {
+  rate = @rate
+  for k, harmonic in pluck.timbre {
+    var phase = tau * @rng.float()
+    add(edit @sound, rate, pluck.at, pluck.until + 0.005 - pluck.at, age => {
+      time = pluck.at + age
+      phase += tau * F64(k + 1) * hz_at(pluck.cents_at(time)) / F64(rate)
+      edges = min(min(age / 0.002, 1.0), (pluck.until + 0.005 - time) / 0.005)
+      pluck.level * edges * harmonic.amplitude * (-age / harmonic.life).exp() * phase.sin()
+    })
+  }
+}
+
+// The pick hitting a string or the pickguard.
+pub fn Take.click(edit self, at: F64, level: F64 = 12_000.0) {
+  add(edit @sound, @rate, at, 0.02, age => level * @rng.normal() * (-age / 0.002).exp())
+}
+
+// A tap that makes the body ring for a moment.
+pub fn Take.knock(edit self, at: F64, hz: F64) {
+  add(edit @sound, @rate, at, 0.2, age => 15_000.0 * (tau * hz * age).sin() * (-age / 0.015).exp())
+}
+
+// `level` is the root mean square. A `dullness` of 0 gives hiss, and one near 1 gives rumble.
+pub fn Take.noise(edit self, level: F64, dullness: F64 = 0.0) {
+  var value = 0.0
+  for edit sample in @sound {
+    value = value * dullness + @rng.normal() * (1.0 - dullness * dullness).sqrt()
+    sample += level * value
+  }
+}
+
+pub fn Take.samples(self) -> List<i16> { @sound.map(x => i16(x.to_int_clamped(-32_768, 32_767))) }
+
+// What the tuner read, in Rast on C3, after each 10 ms.
+pub type Heard { readings: List<Reading?> }
+
+pub fn Take.play(self) -> Heard {
+  var tuner = Tuner(@rate), readings = List<Reading?>()
+  samples = @samples()
+  for frame in 0..samples.size * 100 / @rate {
+    tuner.listen(samples[frame * @rate / 100..(frame + 1) * @rate / 100])
+    readings.push(tuner.read(c3, rast))
+  }
+
+  Heard { readings }
+}
+
+pub fn Heard.at(self, time: F64) -> Reading? { @readings[count(time, 100) - 1] }
+
+// Returns the times from `from` to `until` at which there was a reading.
+pub fn Heard.read_times(self, from: F64, until: F64) -> List<F64> {
+  times(from, until).filter(time => @at(time) is not none)
+}
+
+// Returns the times at which the reading was further than `within` from `cents` above C3.
+pub fn Heard.wrong_times(self, from: F64, until: F64, cents: F64, within: F64) -> List<F64> {
+  times(from, until).filter(time => @is_wrong(time, cents, within))
+}
+
+// The same, along with the times at which there was no reading.
+pub fn Heard.missed_times(self, from: F64, until: F64, cents: F64, within: F64) -> List<F64> {
+  times(from, until).filter(time => @at(time) is none or @is_wrong(time, cents, within))
+}
+
+pub fn Heard.is_wrong(self, time: F64, cents: F64, within: F64) -> Bool {
+  reading = @at(time) else return false
+  shown = rast[reading.degree] + 1200.0 * F64(reading.octave) + reading.cents
+  not shown.is_near(cents, within)
+}
+
+pub fn times(from: F64, until: F64) -> List<F64> {
+  first = max(count(from, 100), 1)
+  List.filled_by(count(until, 100) - first + 1, n => F64(first + n) / 100.0)
+}
