@@ -1,0 +1,97 @@
+#include "synth.h"
+
+#include <math.h>
+#include <stdlib.h>
+
+static const double tau = 6.283185307179586;
+static const double damping_time = 0.005;
+
+static double *zeros(size_t size) {
+  double *numbers = calloc(size, sizeof *numbers);
+  if (!numbers) abort();
+  return numbers;
+}
+
+Take take_new(int rate, double seconds) {
+  size_t size = (size_t)(seconds * rate);
+  return (Take){.rate = rate, .size = size, .sound = zeros(size)};
+}
+
+void take_free(Take *take) { free(take->sound); }
+
+int16_t take_sample(const Take *take, size_t at) {
+  return (int16_t)lround(fmax(-32768, fmin(32767, take->sound[at])));
+}
+
+double synth_between(double low, double high) {
+  static uint64_t state = 1;
+  state = state * 6364136223846793005u + 1442695040888963407u;
+  return low + (high - low) * (double)(state >> 11) / 9007199254740992.0;
+}
+
+// Returns noise whose root mean square is 1.
+static double hiss(void) {
+  return synth_between(-1, 1) + synth_between(-1, 1) + synth_between(-1, 1);
+}
+
+// Returns how much of a note is let through at a time, as it starts and as it's damped.
+static double envelope(Note note, double time) {
+  return fmax(0, fmin(1, fmin((time - note.at) / 0.001, 1 + (note.until - time) / damping_time)));
+}
+
+// This is the Karplus-Strong model: a wave goes round a delay line, and loses treble on each trip.
+void synth_string(Take *take, Note note, double position) {
+  // The three-point filter delays by one sample, and an all-pass filter adds the fraction.
+  double period = take->rate / note.hz, angle = tau / period;
+  size_t length = (size_t)(period - 1.5);
+  double fraction = period - 1 - (double)length;
+  double tuning = sin((1 - fraction) * angle / 2) / sin((1 + fraction) * angle / 2);
+  double loss = exp(-1 / (note.hz * note.life));
+  double spread = fmin(0.25, 0.02 * (1 - loss) / (1 - cos(angle)));
+
+  // The force on the bridge is a pulse, whose width is set by where the string was plucked.
+  double *line = zeros(length), width = position * (double)length;
+  for (size_t n = 0; n < length; n++) line[n] = fmax(0, fmin(1, width - (double)n)) - position;
+
+  double last = 0, before_last = 0, filtered = 0, tuned = 0;
+  for (size_t n = (size_t)(note.at * take->rate), at = 0; n < take->size; n++) {
+    double out = line[at];
+    take->sound[n] += note.level * envelope(note, (double)n / take->rate) * out;
+    double next = loss * (spread * (out + before_last) + (1 - 2 * spread) * last);
+    tuned = tuning * (next - tuned) + filtered;
+    filtered = next, before_last = last, last = out;
+    line[at] = tuned;
+    at = (at + 1) % length;
+  }
+
+  free(line);
+}
+
+void synth_harmonic_note(Take *take, Note note, const double amplitudes[synth_harmonics],
+                         double odd_haste) {
+  double end = fmin((double)take->size, (note.until + damping_time) * take->rate);
+  for (int k = 1; k <= synth_harmonics && k * note.hz < take->rate / 2.0; k++) {
+    double phase = synth_between(0, tau);
+    double decay = (0.85 + 0.15 * k) * (k % 2 ? odd_haste : 1) / note.life;
+    for (size_t n = (size_t)(note.at * take->rate); (double)n < end; n++) {
+      double time = (double)n / take->rate, age = time - note.at;
+      double size = note.level / 2 * amplitudes[k - 1] * envelope(note, time) * exp(-age * decay);
+      take->sound[n] += size * sin(phase + tau * k * note.hz * age);
+    }
+  }
+}
+
+void synth_click(Take *take, double at, double level) {
+  size_t start = (size_t)(at * take->rate);
+  for (size_t n = 0; n < (size_t)take->rate / 50 && start + n < take->size; n++) {
+    take->sound[start + n] += level * hiss() * exp(-(double)n / take->rate / 0.002);
+  }
+}
+
+void synth_noise(Take *take, double level, double corner_hz) {
+  double keep = exp(-tau * corner_hz / take->rate), value = 0;
+  for (size_t n = 0; n < take->size; n++) {
+    value = value * keep + hiss() * sqrt(1 - keep * keep);
+    take->sound[n] += level * value;
+  }
+}

@@ -1,0 +1,41 @@
+// Stands in for the microphone. Each function adds a sound to a take, and times are in seconds.
+#ifndef SYNTH_H
+#define SYNTH_H
+
+#include <stddef.h>
+#include <stdint.h>
+
+typedef struct {
+  int rate;
+  size_t size;
+  double *sound;
+} Take;
+
+typedef struct {
+  double hz, at, until;
+  double level;  // Roughly the peak, on the scale of 16-bit samples.
+  double life;   // The time in which the fundamental falls to a third or so.
+} Note;
+
+enum { synth_harmonics = 8 };
+
+Take take_new(int rate, double seconds);
+void take_free(Take *take);
+int16_t take_sample(const Take *take, size_t at);
+
+// Returns the next of a fixed sequence of random numbers.
+double synth_between(double low, double high);
+
+// A physical model of a string, which is pulled aside at `position` along it and let go.
+void synth_string(Take *take, Note note, double position);
+
+// A sum of harmonics. The odd ones, which include the fundamental, fade `odd_haste` times as fast.
+void synth_harmonic_note(Take *take, Note note, const double amplitudes[synth_harmonics],
+                         double odd_haste);
+
+void synth_click(Take *take, double at, double level);
+
+// `level` is the root mean square, and the noise falls off above `corner_hz`.
+void synth_noise(Take *take, double level, double corner_hz);
+
+#endif

@@ -1,0 +1,137 @@
+// A small stand-in for the firmware, which draws its needle as text.
+//
+//   tuner                                  listens to a synthesized student playing Rast on C3
+//   tuner RATE TONIC_HZ CENTS... < AUDIO   listens to raw 16-bit mono audio
+#include <math.h>
+#include <stdio.h>
+#include <stdlib.h>
+
+#include "oud.h"
+#include "synth.h"
+
+enum { block_size = 128, draws_per_second = 5 };
+
+typedef struct {
+  oud_Tuner tuner;
+  int64_t rate, samples_heard;
+  double tonic_hz;
+  oud_F64Slice degrees;
+} Firmware;
+
+static void refuse(oud_Problem problem) {
+  switch (problem.kind) {
+    case oud_Problem_bad_sample_rate:
+      fprintf(stderr, "the rate must be from %d to %d\n", oud_min_sample_rate, oud_max_sample_rate);
+      break;
+    case oud_Problem_bad_tonic: fputs("the tonic must be from 20 to 20000 Hz\n", stderr); break;
+    case oud_Problem_no_degrees: fputs("the scale needs a degree\n", stderr); break;
+    case oud_Problem_bad_degree:
+      fprintf(stderr, "degree %d must be from -12000 to 12000\n", (int)problem.bad_degree + 1);
+      break;
+  }
+
+  exit(2);
+}
+
+static oud_ReadingOrNone take_reading(const Firmware *firmware) {
+  oud_ReadingOrNoneOrProblem answer =
+      oud_Tuner_read(&firmware->tuner, firmware->tonic_hz, firmware->degrees);
+  if (answer.kind == oud_ReadingOrNoneOrProblem_failed) refuse(answer.failed);
+  return answer.ok;
+}
+
+static Firmware power_on(int64_t rate, double tonic_hz, oud_F64Slice degrees) {
+  oud_TunerOrProblem made = oud_Tuner_new(rate);
+  if (made.kind == oud_TunerOrProblem_failed) refuse(made.failed);
+
+  Firmware firmware = {.tuner = made.ok, .rate = rate, .tonic_hz = tonic_hz, .degrees = degrees};
+  take_reading(&firmware);  // This refuses a bad scale before there's any audio.
+  return firmware;
+}
+
+static void draw(const Firmware *firmware) {
+  printf("%5.1f s", (double)firmware->samples_heard / (double)firmware->rate);
+  oud_ReadingOrNone heard = take_reading(firmware);
+  if (heard.is_some) {
+    oud_Reading reading = heard.value;
+    char dial[] = "..........|..........";  // Each mark is 5 cents.
+    dial[10 + lround(fmax(-50, fmin(50, reading.cents)) / 5)] = '#';
+    const char *verdict = fabs(reading.cents) <= 5 ? "in tune" : reading.cents > 0 ? "sharp" : "flat";
+    printf("  degree %d  octave %+d  %s %+4ld cents  %-7s  %6.1f Hz  %3.0f%% sure",
+           (int)reading.degree + 1, (int)reading.octave, dial, lround(reading.cents), verdict,
+           reading.hz, 100 * reading.confidence);
+  }
+
+  putchar('\n');
+  fflush(stdout);
+}
+
+// On the device, the microphone's driver would call this.
+static void on_block(Firmware *firmware, const int16_t *samples, size_t size) {
+  oud_Tuner_listen(&firmware->tuner, (oud_I16Slice){samples, size});
+
+  int64_t draws = firmware->samples_heard * draws_per_second / firmware->rate;
+  firmware->samples_heard += (int64_t)size;
+  if (firmware->samples_heard * draws_per_second / firmware->rate > draws) draw(firmware);
+}
+
+// She plays the third too high, as on a piano, and then corrects it. Later she leaps an octave.
+static void hear_student(void) {
+  static const double rast[] = {0, 200, 350, 500, 700, 900, 1050};
+  static const double played[] = {0, 200, 400, 350, 488, 700, 1900};
+  const double c3 = 130.8128;
+
+  Take take = take_new(48000, 3.4);
+  synth_noise(&take, 20, 1000);
+  synth_click(&take, 0.18, 8000);
+  for (size_t n = 0; n < sizeof played / sizeof *played; n++) {
+    double at = 0.25 + 0.4 * (double)n, hz = c3 * exp2(played[n] / 1200);
+    Note note = {.hz = hz, .at = at, .until = at + 0.39, .level = 9000, .life = 0.5};
+    synth_click(&take, at, 4000);
+    synth_string(&take, note, 0.15);
+  }
+
+  Firmware firmware = power_on(take.rate, c3, (oud_F64Slice){rast, sizeof rast / sizeof *rast});
+  for (size_t at = 0; at + block_size <= take.size; at += block_size) {
+    int16_t block[block_size];
+    for (size_t n = 0; n < block_size; n++) block[n] = take_sample(&take, at + n);
+    on_block(&firmware, block, block_size);
+  }
+
+  take_free(&take);
+}
+
+// Returns NaN for a word that isn't a number, which the library then refuses.
+static double number(const char *word) {
+  char *end;
+  double value = strtod(word, &end);
+  return end == word || *end ? NAN : value;
+}
+
+int main(int count, char **words) {
+  if (count == 1) {
+    hear_student();
+    return 0;
+  }
+
+  if (count < 4) {
+    fputs("usage: tuner [RATE TONIC_HZ CENTS... < AUDIO]\n", stderr);
+    return 2;
+  }
+
+  char *end;
+  int64_t rate = strtoll(words[1], &end, 10);
+  if (*end) refuse((oud_Problem){.kind = oud_Problem_bad_sample_rate});
+
+  double degrees[count - 3];
+  for (int n = 3; n < count; n++) degrees[n - 3] = number(words[n]);
+  Firmware firmware = power_on(rate, number(words[2]), (oud_F64Slice){degrees, (size_t)count - 3});
+
+  int16_t block[block_size];
+  for (size_t size; (size = fread(block, sizeof *block, block_size, stdin)) > 0;) {
+    on_block(&firmware, block, size);
+  }
+
+  if (ferror(stdin)) perror("reading the audio");
+  return ferror(stdin) ? 1 : 0;
+}
