@@ -12,6 +12,9 @@ const max_lag = 304
 
 const wave_size = 2 * window
 
+// This is a little over C6. Shorter periods are found only so that they can be refused.
+pub const shortest_note = 14.0
+
 pub type Period = F64 where 3.5 <= it <= 304.5
 
 // A period at which the wave nearly repeats. `misfit` is 0 if it repeats exactly, about 1 for
@@ -30,6 +33,27 @@ pub type Wave {
 }
 
 pub fn Wave.of(history: History) -> Wave { correlate(history[history_size - wave_size..]) }
+
+// Subtracts the audio of one `period` earlier, which cancels every harmonic of a note that has that
+// period. Any other note keeps its pitch.
+pub fn Wave.without(history: History, period: Period) -> Wave {
+  var rest = [F32(0); wave_size]
+  subtract_echo(history, period, edit rest)
+  correlate(rest)
+}
+
+// Fills `out` with the latest samples, less those from `lag` earlier.
+pub fn subtract_echo(history: History, lag: F64, edit out: [F32]) {
+  require 0.0 <= lag, F64(out.size) + lag + 2.0 <= F64(history_size)
+
+  whole = lag.floor().to_int() else panic("the lag is in range")
+  fraction = F32(lag - F64(whole))
+  start = history_size - out.size
+  for n, edit sample in out {
+    (near, far) = (history[start + n - whole], history[start + n - whole - 1])
+    sample = history[start + n] - (near + fraction * (far - near))
+  }
+}
 
 simd fn correlate(samples: [F32]) -> Wave {
   require samples.size == wave_size
@@ -54,7 +78,7 @@ simd fn correlate(samples: [F32]) -> Wave {
   }
 }
 
-fn energy_of(samples: [F32]) -> F64 { math.sum_of(samples, x => F64(x) * F64(x)) }
+pub fn energy_of(samples: [F32]) -> F64 { math.sum_of(samples, x => F64(x) * F64(x)) }
 
 // A knock on the oud's body has a pitch too, but it dies far faster than a string.
 pub fn Wave.is_sustained(self) -> Bool { @power >= @earlier_power * 0.3 }
@@ -63,7 +87,7 @@ pub fn Wave.is_sustained(self) -> Bool { @power >= @earlier_power * 0.3 }
 // fits best. So a longer period has to fit better by both of these margins. The second lets the odd
 // harmonics set the octave even if they have only a fiftieth of the power.
 const noise_margin = 1.4
-const overtone_margin = 0.025
+pub const overtone_margin = 0.025
 
 // Returns the shortest period that fits about as well as any.
 pub fn Wave.fundamental(self) -> Dip? {
@@ -77,6 +101,30 @@ pub fn Wave.fundamental(self) -> Dip? {
   }
 
   none
+}
+
+// Returns the best dip that's within `share` of `period`.
+pub fn Wave.near(self, period: Period, share: F64) -> Dip? {
+  from = (period * (1.0 - share)).floor().to_int_clamped(min_lag, max_lag)
+  to = (period * (1.0 + share)).ceil().to_int_clamped(min_lag, max_lag)
+  dip = try @deepest(from, to)
+  if is_within(dip.period, period, share) { dip } else { none }
+}
+
+// Measures the power of a note's harmonics that aren't multiples of `harmonic`, by how much worse
+// it repeats at that one's period. For the second harmonic, it's twice the power of the odd ones.
+pub fn Wave.power_under(self, period: Period, harmonic: Int) -> F64 {
+  require harmonic >= 1
+
+  max(@misfit_at(period / F64(harmonic)) - @misfit_at(period), 0.0) * @power
+}
+
+// Reads the misfit between two lags, off the parabola through the nearest three.
+pub fn Wave.misfit_at(self, lag: F64) -> F64 {
+  nearest = lag.round().to_int_clamped(1, max_lag)
+  (left, middle, right) = @around(nearest)
+  shift = lag - F64(nearest)
+  max(middle + shift * (right - left + shift * (left - 2.0 * middle + right)) / 2.0, 0.0)
 }
 
 // Measures a dip's period again over as many periods as there's room for, since a short one is too
@@ -108,7 +156,7 @@ fn Wave.deepest(self, from: Int, to: Int) -> Dip? {
 fn Wave.dip_at(self, lag: Int) -> Dip? {
   require min_lag <= lag <= max_lag
 
-  (left, middle, right) = (F64(@misfits[lag - 1]), F64(@misfits[lag]), F64(@misfits[lag + 1]))
+  (left, middle, right) = @around(lag)
   if not (middle < left and middle <= right) { return none }
 
   shift = (left - right) / (2.0 * (left - middle + (right - middle)))
@@ -116,4 +164,10 @@ fn Wave.dip_at(self, lag: Int) -> Dip? {
     period: try Period.of(F64(lag) + shift),
     misfit: max(middle - (left - right) * shift / 4.0, 0.0),
   }
+}
+
+fn Wave.around(self, lag: Int) -> (F64, F64, F64) {
+  require 1 <= lag <= max_lag
+
+  (F64(@misfits[lag - 1]), F64(@misfits[lag]), F64(@misfits[lag + 1]))
 }
