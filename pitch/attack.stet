@@ -1,17 +1,8 @@
 // Notices a sudden change in the sound, and works out which note it has left sounding.
 
 import ./intake { History, frame_size }
-import ./wave { Dip, Period, Wave, is_within, overtone_margin, shortest_note }
-
-// A note can leap to one of its own harmonics up to this one, which is three octaves.
-const max_harmonic = 8
-pub type Harmonic = Int where 1 <= it <= max_harmonic
-
-// `dip` is the period of the whole sound. If the note was played over a lower one that still rings,
-// such as its own octave, that's the lower one's period, and the note is its `harmonic`.
-pub data Note { dip: Dip, harmonic: Harmonic = 1 }
-
-pub fn Note.period(self) -> F64 { @dip.period / F64(@harmonic) }
+import ./note { Harmonic, Note, max_harmonic }
+import ./wave { Dip, Period, Wave, overtone_margin, shortest_note }
 
 // Listens for the moment when a note stops repeating. Loudness won't do for that, because a pair of
 // strings swells as it beats, and a leap can be softer than the note that it ends.
@@ -43,9 +34,10 @@ const frames_to_forget = 15
 const plain_share = 0.1
 
 // A pluck, or perhaps only a click, along with the sound and the note from just before it.
-pub type Attack { before: Wave, note: Note, age: Int = 0 } where 0 <= age <= frames_to_forget
+pub type Attack { before: Wave, pub readonly earlier: Note, age: Int = 0 }
+  where 0 <= age <= frames_to_forget
 
-pub fn Attack.new(before: Wave, note: Note) -> Attack { Attack { before, note } }
+pub fn Attack.new(before: Wave, earlier: Note) -> Attack { Attack { before, earlier } }
 
 pub fn Attack.aged(self) -> Attack? {
   if @age < frames_to_forget { Attack { ..self, age: @age + 1 } } else { none }
@@ -54,25 +46,25 @@ pub fn Attack.aged(self) -> Attack? {
 // A second strike, such as the pluck that follows the pick's touch, is part of the same attack.
 pub fn Attack.renewed(self) -> Attack { Attack { ..self, age: 0 } }
 
-// `held` is the earlier note, if the wave still repeats at its period.
-pub fn Attack.identify(self, history: History, now: Wave, held: Note?) -> Note? {
-  if @age < frames_to_settle { return none }
+pub fn Attack.is_settled(self) -> Bool { @age >= frames_to_settle }
 
-  dip = try now.fundamental()
-  whole = held?.dip else return Note { dip }
-  if dip.period > whole.period * 1.1 and @has_new_misfit(now, whole) {
-    // What's new may be only the tail of a knock.
-    return if Wave.without(history, whole.period).is_sustained() { Note { dip } } else { none }
-  }
-
-  harmonic = @played_harmonic(now, whole.period)
-  is_alone = is_within(dip.period * F64(harmonic), whole.period, 0.02)
-  if is_alone { Note { dip } } else { Note { dip: whole, harmonic } }
+// Returns whether the attack added sound that's no harmonic of the earlier note. `held` is that
+// note as it is `now`.
+pub fn Attack.has_stranger(self, now: Wave, held: Note) -> Bool {
+  foreign_before = @before.misfit_at(@earlier.dip.period) * @before.power
+  held.dip.misfit > overtone_margin and held.dip.misfit * now.power > 2.0 * foreign_before
 }
 
-// Returns whether the attack added sound that isn't part of the earlier note.
-fn Attack.has_new_misfit(self, now: Wave, whole: Dip) -> Bool {
-  whole.misfit * now.power > 2.0 * @before.misfit_at(@note.dip.period) * @before.power
+// Returns the note that's being played, given that the wave still repeats as `held` did.
+pub fn Attack.choose_octave(self, now: Wave, held: Note) -> Note {
+  harmonic = @played_harmonic(now, held.dip.period)
+  if now.power_under(held.dip.period, harmonic) <= overtone_margin * now.power {
+    if Period.of(held.dip.period / F64(harmonic)) is some(period) {
+      return Note { ..held, dip: Dip { ..held.dip, period }, harmonic: 1 }
+    }
+  }
+
+  Note { ..held, harmonic }
 }
 
 // The wave repeats at `period` as it did before. This returns which harmonic of it is now being
@@ -90,7 +82,7 @@ fn Attack.played_harmonic(self, now: Wave, period: Period) -> Harmonic {
 
     was_cut_off = is_under <= margin and was_under >= plain_share * @before.power
     was_plucked = now.power >= 1.5 * @before.power
-    goes_on = harmonic == @note.harmonic and now.power >= 0.5 * @before.power
+    goes_on = harmonic == @earlier.harmonic and now.power >= 0.5 * @before.power
     if was_cut_off or was_plucked or goes_on { return harmonic }
   }
 
@@ -111,5 +103,5 @@ fn Attack.share_left(self, now: Wave, period: Period) -> F64 {
 }
 
 fn Attack.under_before(self, harmonic: Harmonic) -> F64 {
-  @before.power_under(@note.dip.period, harmonic)
+  @before.power_under(@earlier.dip.period, harmonic)
 }

@@ -3,22 +3,16 @@
 // One frame can't tell a faded note, of which only an overtone is left, from a note an octave up.
 // So the tracker chooses the octave when a note is plucked, and then only follows its period.
 
-import ./attack { Attack, Note, Onsets }
+import ./attack { Attack, Onsets }
 import ./intake { History, rate }
-import ./wave { Dip, Wave, is_within, shortest_note }
+import ./note { Note, faint_misfit, max_slide, search }
+import ./wave { Wave, is_within }
 
 // Anything quieter than this, which is 72 dB under full scale, is silence.
 const silence = 64.0
 
-// A note has to be clear to begin, and may then get this much noisier before it's dropped.
-const clear_misfit = 0.12
-const faint_misfit = 0.3
-
 // A note begins once this many frames in a row agree on it.
 const frames_to_agree = 3
-
-// A slide may change the period by this share in a frame, which is some 60 cents.
-const max_slide = 0.035
 
 pub data Pitch { hz: F64, confidence: F64 }
 
@@ -28,7 +22,7 @@ pub type Tracker {
   // The last note. It's kept when it sinks into the noise, which it may come out of.
   note: Note? = none,
   is_sounding: Bool = false,
-  last_wave: Wave = Wave.of([0.0; intake.history_size]),
+  last_heard: Wave = Wave.of([0.0; intake.history_size]),
   onsets: Onsets = Onsets(),
   attack: Attack? = none,
   candidate: Candidate? = none,
@@ -38,69 +32,85 @@ pub fn Tracker.new() -> Tracker { Tracker {} }
 
 // Call this at the end of each frame.
 pub fn Tracker.step(edit self, history: History) -> Pitch? {
-  wave = Wave.of(history)
+  whole = Wave.of(history)
   @watch_for_attack(history)
-  @last_wave = wave
-  if wave.power <= silence {
+  heard = @without_ringing(history, whole)
+  @last_heard = heard
+  if whole.power <= silence {
     (@is_sounding, @candidate) = (false, none)
     return none
   }
 
-  held = follow(wave, @note)
-  found = if @attack is some(attack) {
-    attack.identify(history, wave, held)
-  } else if @is_sounding and held is not none {
-    none
-  } else {
-    held else wave.fundamental().map(dip => Note { dip })
-  }
+  held = @note?.follow(heard)
+  if @is_sounding and @attack is none and held is some(same) { return @sound(same) }
 
-  if @agrees(found) and wave.is_sustained() {
+  found = @propose(history, whole, heard, held)
+  if @agrees(found) {
     (@attack, @candidate, @is_sounding) = (none, none, true)
-    return @sound(wave, try found)
-  }
-
-  if @is_sounding and held is some(note) {
-    pitch = @sound(wave, note)
-
-    // Until an attack has been judged, the period can't be trusted, and the octave may be stale.
-    is_same = found is some(it) and is_within(it.period(), note.period(), max_slide)
-    return if @attack is none or is_same { pitch } else { none }
+    return @sound(try found)
   }
 
   // A note that's plucked again is out of step with itself for a moment, and hasn't ended.
   if @attack is none { @is_sounding = false }
-  none
+  if not @is_sounding { return none }
+
+  // Until an attack has been judged, the period can't be trusted, and the octave may be stale.
+  same = try held
+  pitch = @sound(same)
+  if is_within((try found).period(), same.period(), max_slide) { pitch } else { none }
 }
 
 fn Tracker.watch_for_attack(edit self, history: History) {
-  note = @note else return
+  last = @note else return
   @attack = @attack?.aged()
-  if @onsets.is_struck(history, note.dip.period, @last_wave.power) {
-    @attack = @attack?.renewed() else Attack(@last_wave, note)
+  if @onsets.is_struck(history, last.dip.period, @last_heard.power) {
+    @attack = @attack?.renewed() else Attack(@last_heard, last)
   }
 }
 
-fn follow(wave: Wave, note: Note?) -> Note? {
-  last = try note
-  dip = try wave.near(last.dip.period, max_slide)
-  if dip.misfit <= faint_misfit { Note { ..last, dip } } else { none }
+// Cancels the string that rings under the note, until the note is as clean without that help.
+fn Tracker.without_ringing(edit self, history: History, whole: Wave) -> Wave {
+  edit last = @note else return whole
+  rest = Wave.without(history, last.ringing else return whole)
+  if @attack is not none or rest.misfit_at(last.dip.period) < whole.misfit_at(last.dip.period) {
+    return rest
+  }
+
+  last.ringing = none
+  whole
 }
 
-// Counts the frames in a row that have found the same clear pitch, and says if there are enough.
+// Returns the clear note that this frame alone points to. `held` is the last note, if it still
+// fits.
+fn Tracker.propose(self, history: History, whole: Wave, heard: Wave, held: Note?) -> Note? {
+  if @attack is some(strike) and not strike.is_settled() { return none }
+
+  var same = held else return search(history, whole, @attack?.earlier else @note)
+  if @attack is some(strike) {
+    if strike.has_stranger(heard, same) {
+      // The stranger may be only the tail of a knock.
+      if not Wave.without(history, same.dip.period).is_sustained() { return none }
+      if search(history, whole, strike.earlier) is some(other) and not other.is_harmonic_of(same) {
+        return other
+      }
+    }
+
+    same = strike.choose_octave(heard, same)
+  }
+
+  if same.is_clear(heard) { same } else { none }
+}
+
+// Counts the frames in a row that have found the same pitch, and says if there are enough.
 fn Tracker.agrees(edit self, found: Note?) -> Bool {
   last = @candidate.take()
-  note = found else return false
-  period = note.period()
-  if note.dip.misfit > clear_misfit or period < shortest_note { return false }
-
+  period = found?.period() else return false
   frames = if last is some(it) and is_within(period, it.period, 0.02) { it.frames + 1 } else { 1 }
   @candidate = Candidate { period, frames: min(frames, frames_to_agree - 1) }
   frames == frames_to_agree
 }
 
-fn Tracker.sound(edit self, wave: Wave, note: Note) -> Pitch {
-  refined = Note { ..note, dip: Dip { ..note.dip, period: wave.refine(note.dip) } }
-  @note = refined
-  Pitch { hz: F64(rate) / refined.period(), confidence: 1.0 - note.dip.misfit / faint_misfit }
+fn Tracker.sound(edit self, sounding: Note) -> Pitch {
+  @note = sounding
+  Pitch { hz: F64(rate) / sounding.period(), confidence: 1.0 - sounding.dip.misfit / faint_misfit }
 }

@@ -129,7 +129,7 @@ pub fn Wave.misfit_at(self, lag: F64) -> F64 {
 
 // Measures a dip's period again over as many periods as there's room for, since a short one is too
 // few samples long to give a pitch to a cent.
-pub fn Wave.refine(self, dip: Dip) -> Period {
+pub fn Wave.refine(self, dip: Dip) -> Dip {
   var period = dip.period
   for count in 2..=max_lag / min_lag {
     lag = (period * F64(count)).round().to_int(min_lag + 1, max_lag - 1) else break
@@ -138,7 +138,7 @@ pub fn Wave.refine(self, dip: Dip) -> Period {
     period = Period.of(multiple.period / F64(count)) else break
   }
 
-  period
+  Dip { ..dip, period }
 }
 
 fn Wave.deepest(self, from: Int, to: Int) -> Dip? {

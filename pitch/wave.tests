@@ -18,7 +18,7 @@ fn tone(hz: F64, harmonics: [F64]) -> History {
 fn cents_off(history: History, hz: F64) -> F64 {
   wave = Wave.of(history)
   dip = wave.fundamental() else panic("a tone has a period")
-  (1200.0 * (F64(rate) / wave.refine(dip) / hz).log2()).abs()
+  (1200.0 * (F64(rate) / wave.refine(dip).period / hz).log2()).abs()
 }
 
 test "each misfit is what the plain formula gives" (seed: u32) {

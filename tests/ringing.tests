@@ -1,0 +1,35 @@
+import ./studio { Pluck, Take }
+
+test "a note is read truly over an open string that still rings" {
+  open = each(-700.0, 200.0, 1200.0)
+  cents = open + each(-850.0, -702.0, -498.0, -200.0, 150.0, 350.0, 498.0, 702.0, 1050.0)
+  var scene = Take(1.2)
+  scene.pluck(Pluck { cents: open })
+  scene.pluck(Pluck { cents, at: 0.5 })
+  scene.click(0.5, level: 4000.0)
+  scene.noise(20.0)
+  expect scene.play().missed_times(0.62, 1.2, cents, within: 2.0) == []
+}
+
+test "a run of stopped notes is read truly over one open string" {
+  run = [500.0, 350.0, 200.0, 350.0]
+  var scene = Take(1.6)
+  scene.pluck(Pluck { cents: 700.0 })
+  for n, cents in run {
+    at = 0.4 + 0.3 * F64(n)
+    scene.pluck(Pluck { cents, at, until: at + 0.3 })
+  }
+
+  heard = scene.play()
+  for n, cents in run {
+    at = 0.4 + 0.3 * F64(n)
+    expect heard.missed_times(at + 0.12, at + 0.3, cents, within: 2.0) == []
+  }
+}
+
+test "when a note is damped, the reading goes back to the string that still rings" {
+  var scene = Take(1.2)
+  scene.pluck(Pluck { cents: 700.0 })
+  scene.pluck(Pluck { cents: each(350.0, 1200.0, 1900.0), at: 0.4, until: 0.7 })
+  expect scene.play().missed_times(0.82, 1.2, 700.0, within: 2.0) == []
+}
