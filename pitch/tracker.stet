@@ -5,6 +5,7 @@
 
 import ./attack { Attack, Onsets }
 import ./intake { History, rate }
+import ./needle { Needle }
 import ./note { Note, faint_misfit, max_slide, search }
 import ./wave { Wave, is_within }
 
@@ -21,7 +22,8 @@ type Candidate { period: F64, frames: Int } where 1 <= frames < frames_to_agree
 pub type Tracker {
   // The last note. It's kept when it sinks into the noise, which it may come out of.
   note: Note? = none,
-  is_sounding: Bool = false,
+  // There's a needle for as long as the note is sounding.
+  needle: Needle? = none,
   last_heard: Wave = Wave.of([0.0; intake.history_size]),
   onsets: Onsets = Onsets(),
   attack: Attack? = none,
@@ -37,27 +39,27 @@ pub fn Tracker.step(edit self, history: History) -> Pitch? {
   heard = @without_ringing(history, whole)
   @last_heard = heard
   if whole.power <= silence {
-    (@is_sounding, @candidate) = (false, none)
+    (@needle, @candidate) = (none, none)
     return none
   }
 
   held = @note?.follow(heard)
-  if @is_sounding and @attack is none and held is some(same) { return @sound(same) }
+  if @needle is not none and @attack is none and held is some(same) { return @sound(same, whole) }
 
   found = @propose(history, whole, heard, held)
   if @agrees(found) {
-    (@attack, @candidate, @is_sounding) = (none, none, true)
-    return @sound(try found)
+    (@attack, @candidate, @needle) = (none, none, none)
+    return @sound(try found, whole)
   }
 
   // A note that's plucked again is out of step with itself for a moment, and hasn't ended.
-  if @attack is none { @is_sounding = false }
-  if not @is_sounding { return none }
+  if @attack is none { @needle = none }
+  if @needle is none { return none }
 
   // Until an attack has been judged, the period can't be trusted, and the octave may be stale.
   same = try held
-  pitch = @sound(same)
-  if is_within((try found).period(), same.period(), max_slide) { pitch } else { none }
+  @note = same
+  if is_within((try found).period(), same.period(), max_slide) { @sound(same, whole) } else { none }
 }
 
 fn Tracker.watch_for_attack(edit self, history: History) {
@@ -110,7 +112,10 @@ fn Tracker.agrees(edit self, found: Note?) -> Bool {
   frames == frames_to_agree
 }
 
-fn Tracker.sound(edit self, sounding: Note) -> Pitch {
-  @note = sounding
-  Pitch { hz: F64(rate) / sounding.period(), confidence: 1.0 - sounding.dip.misfit / faint_misfit }
+fn Tracker.sound(edit self, sounding: Note, whole: Wave) -> Pitch {
+  hz = F64(rate) / sounding.period()
+  var steady = @needle else Needle(hz, whole.power)
+  steady.move(hz, whole.power)
+  (@note, @needle) = (sounding, steady)
+  Pitch { hz: steady.hz, confidence: 1.0 - sounding.dip.misfit / faint_misfit }
 }

@@ -54,7 +54,7 @@ test "a slide is followed in its own octave, even on a faded note" {
   heard = scene.play()
   for time in times(0.22, 1.8) {
     expect heard.at(time) is not none
-    expect not heard.is_wrong(time, pluck.cents_at(time - 0.02), within: 25.0)
+    expect not heard.is_wrong(time, pluck.cents_at(time - 0.05), within: 25.0)
   }
 }
 
