@@ -8,7 +8,8 @@ pub const rate = 16_000
 // The pitch is worked out once for each frame of this many samples, which is 10 ms.
 pub const frame_size = 160
 
-pub const history_size = 1080
+// This is enough for two of the correlation's windows, and the longest echo that's canceled.
+pub const history_size = 1100
 
 // The latest audio, oldest first, on the scale of 16-bit samples.
 pub type History = [F32; history_size]

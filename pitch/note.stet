@@ -1,7 +1,7 @@
 // Finds a note in the latest audio, and follows it from one frame to the next.
 
 import ./intake { History }
-import ./wave { Dip, Period, Wave, is_within, shortest_note }
+import ./wave { Dip, Echo, Wave, is_within, shortest_note }
 
 // A note has to be clear to begin, and may then get this much noisier before it's dropped.
 const clear_misfit = 0.12
@@ -19,8 +19,8 @@ pub data Note {
   // can't be taken apart. Then `dip` is the lower one's, and this says which harmonic is the note.
   dip: Dip,
   harmonic: Harmonic = 1,
-  // The period of any other string that's still ringing, which is canceled before measuring.
-  ringing: Period? = none,
+  // The period of a string that's still ringing, or of hum, which is canceled before measuring.
+  ringing: Echo? = none,
 }
 
 pub fn Note.period(self) -> F64 { @dip.period / F64(@harmonic) }
@@ -41,7 +41,7 @@ pub fn Note.follow(self, heard: Wave) -> Note? {
   Note { ..self, dip: try follow_period(heard, @dip.period) }
 }
 
-fn follow_period(heard: Wave, period: Period) -> Dip? {
+fn follow_period(heard: Wave, period: F64) -> Dip? {
   dip = try heard.near(period, max_slide)
   if dip.misfit <= faint_misfit { heard.refine(dip) } else { none }
 }
@@ -58,7 +58,7 @@ pub fn search(history: History, whole: Wave, last: Note?) -> Note? {
   best else clear_note(whole)
 }
 
-fn search_over(history: History, whole: Wave, ringing: Period) -> Note? {
+fn search_over(history: History, whole: Wave, ringing: Echo) -> Note? {
   rest = Wave.without(history, ringing)
   if rest.power < 0.05 * whole.power { return none }
 

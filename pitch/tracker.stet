@@ -7,10 +7,8 @@ import ./attack { Attack, Onsets }
 import ./intake { History, rate }
 import ./needle { Needle }
 import ./note { Note, faint_misfit, max_slide, search }
+import ./room { Room }
 import ./wave { Wave, is_within }
-
-// Anything quieter than this, which is 72 dB under full scale, is silence.
-const silence = 64.0
 
 // A note begins once this many frames in a row agree on it.
 const frames_to_agree = 3
@@ -25,6 +23,7 @@ pub type Tracker {
   // There's a needle for as long as the note is sounding.
   needle: Needle? = none,
   last_heard: Wave = Wave.of([0.0; intake.history_size]),
+  room: Room = Room(),
   onsets: Onsets = Onsets(),
   attack: Attack? = none,
   candidate: Candidate? = none,
@@ -38,7 +37,9 @@ pub fn Tracker.step(edit self, history: History) -> Pitch? {
   @watch_for_attack(history)
   heard = @without_ringing(history, whole)
   @last_heard = heard
-  if whole.power <= silence {
+  @room.learn(whole.power, @needle is not none)
+  if @room.drowns(whole.power, @needle is not none) {
+    @room.listen_for_hum(history, whole.power)
     (@needle, @candidate) = (none, none)
     return none
   }
@@ -49,6 +50,7 @@ pub fn Tracker.step(edit self, history: History) -> Pitch? {
   found = @propose(history, whole, heard, held)
   if @agrees(found) {
     (@attack, @candidate, @needle) = (none, none, none)
+    @room.start_note()
     return @sound(try found, whole)
   }
 
@@ -70,16 +72,18 @@ fn Tracker.watch_for_attack(edit self, history: History) {
   }
 }
 
-// Cancels the string that rings under the note, until the note is as clean without that help.
+// Cancels the string that rings under the note, or else the hum, if that makes the note cleaner.
 fn Tracker.without_ringing(edit self, history: History, whole: Wave) -> Wave {
   edit last = @note else return whole
-  rest = Wave.without(history, last.ringing else return whole)
-  if @attack is not none or rest.misfit_at(last.dip.period) < whole.misfit_at(last.dip.period) {
-    return rest
-  }
 
-  last.ringing = none
-  whole
+  // An attack compares the sound with how it was, so the two have to be filtered alike.
+  if @attack is not none { return Wave.without(history, last.ringing else return whole) }
+
+  ringing = last.ringing else @room.hum else return whole
+  rest = Wave.without(history, ringing)
+  is_cleaner = rest.misfit_at(last.dip.period) < whole.misfit_at(last.dip.period)
+  last.ringing = if is_cleaner { ringing } else { none }
+  if is_cleaner { rest } else { whole }
 }
 
 // Returns the clear note that this frame alone points to. `held` is the last note, if it still
@@ -117,5 +121,8 @@ fn Tracker.sound(edit self, sounding: Note, whole: Wave) -> Pitch {
   var steady = @needle else Needle(hz, whole.power)
   steady.move(hz, whole.power)
   (@note, @needle) = (sounding, steady)
-  Pitch { hz: steady.hz, confidence: 1.0 - sounding.dip.misfit / faint_misfit }
+
+  // Hum that's close to the note's pitch pulls it without spoiling the fit.
+  doubt = max(sounding.dip.misfit, @room.share_of(whole.power))
+  Pitch { hz: steady.hz, confidence: 1.0 - doubt / faint_misfit }
 }

@@ -17,6 +17,9 @@ pub const shortest_note = 14.0
 
 pub type Period = F64 where 3.5 <= it <= 304.5
 
+// The period of a sound to cancel, which may be as long as that of 50 Hz mains.
+pub type Echo = F64 where 3.5 <= it <= 320.0
+
 // A period at which the wave nearly repeats. `misfit` is 0 if it repeats exactly, about 1 for
 // noise, and 2 if it repeats upside down. For a note in noise, it's the noise's share of the power.
 pub data Dip { period: Period, misfit: F64 }
@@ -36,7 +39,7 @@ pub fn Wave.of(history: History) -> Wave { correlate(history[history_size - wave
 
 // Subtracts the audio of one `period` earlier, which cancels every harmonic of a note that has that
 // period. Any other note keeps its pitch.
-pub fn Wave.without(history: History, period: Period) -> Wave {
+pub fn Wave.without(history: History, period: Echo) -> Wave {
   var rest = [F32(0); wave_size]
   subtract_echo(history, period, edit rest)
   correlate(rest)
@@ -104,7 +107,7 @@ pub fn Wave.fundamental(self) -> Dip? {
 }
 
 // Returns the best dip that's within `share` of `period`.
-pub fn Wave.near(self, period: Period, share: F64) -> Dip? {
+pub fn Wave.near(self, period: F64, share: F64) -> Dip? {
   from = (period * (1.0 - share)).floor().to_int_clamped(min_lag, max_lag)
   to = (period * (1.0 + share)).ceil().to_int_clamped(min_lag, max_lag)
   dip = try @deepest(from, to)

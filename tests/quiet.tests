@@ -27,3 +27,55 @@ test "a whistle above the oud's range isn't taken for a lower note" {
   scene.pluck(Pluck { cents: each(4000.0, 4800.0, 5500.0), timbre: harmonics([(3.0, 9.0)]) })
   expect scene.play().read_times(0.0, 0.4) == []
 }
+
+test "hiss and rumble get no reading, however loud" {
+  var scene = Take(2.0)
+  scene.noise(each(30.0, 1000.0, 8000.0), dullness: each(0.0, 0.9, 0.995))
+  expect scene.play().read_times(0.0, 2.0) == []
+}
+
+test "mains hum gets no reading, before a note or after it" {
+  var scene = Take(2.5)
+  scene.hum(each(50.0, 60.0), level: each(20.0, 250.0))
+  scene.click(0.3)
+  scene.pluck(Pluck { cents: 350.0, at: 0.6, until: 1.2 })
+  scene.click(2.0)
+  heard = scene.play()
+  expect heard.read_times(0.0, 0.6) == [] and heard.read_times(1.3, 2.5) == []
+  expect heard.missed_times(0.72, 1.2, 350.0, within: 3.0) == []
+}
+
+test "a note that fades into hum isn't read as anything else" {
+  cents = each(-1200.0, -150.0, 350.0, 1050.0)
+  var scene = Take(4.0)
+  scene.hum(each(50.0, 60.0), level: 150.0)
+  scene.pluck(Pluck { cents, at: 0.3 })
+  heard = scene.play()
+  expect heard.at(1.0) is not none and heard.wrong_times(0.0, 4.0, cents, within: 100.0) == []
+}
+
+test "hum that's switched on later is learned" {
+  var scene = Take(22.0)
+  scene.hum(60.0, level: 150.0, at: 1.0)
+  expect scene.play().read_times(20.0, 22.0) == []
+}
+
+test "a loud reference tone is read from the start, and for as long as it lasts" {
+  var scene = Take(22.0)
+  scene.pluck(Pluck { cents: 900.0, at: 0.0, timbre: harmonics([(0.5, 1e9)]) })
+  expect scene.play().missed_times(0.12, 22.0, 900.0, within: 0.5) == []
+}
+
+test "a very soft note is read in a quiet room" {
+  var scene = Take(1.0)
+  scene.noise(3.0)
+  scene.pluck(Pluck { cents: 350.0, at: 0.5, level: 100.0 })
+  expect scene.play().missed_times(0.62, 1.0, 350.0, within: 2.0) == []
+}
+
+test "hum doesn't pull a note that's close to it" {
+  var scene = Take(1.5)
+  scene.hum(each(50.0, 60.0), level: 150.0)
+  scene.pluck(Pluck { cents: -1200.0, at: 0.3 })
+  expect scene.play().missed_times(0.5, 1.5, -1200.0, within: 2.0) == []
+}

@@ -86,6 +86,14 @@ pub fn Take.noise(edit self, level: F64, dullness: F64 = 0.0) {
   }
 }
 
+// Mains hum and its buzz, from `at` on.
+pub fn Take.hum(edit self, hz: F64, level: F64, at: F64 = 0.0) {
+  add(edit @sound, @rate, at, 1000.0, age => {
+    phase = tau * hz * age
+    level * (phase.sin() + 0.7 * (2.0 * phase).sin() + 0.4 * (3.0 * phase).sin())
+  })
+}
+
 pub fn Take.samples(self) -> List<i16> { @sound.map(x => i16(x.to_int_clamped(-32_768, 32_767))) }
 
 // What the tuner read, in Rast on C3, after each 10 ms.

@@ -1,0 +1,73 @@
+// Learns how loud the room is. Mains hum repeats as exactly as a string does, so only its being
+// there all the time tells the two apart. Each level here is a mean square, or power.
+
+import ./intake { History, frame_size, rate }
+import ./wave { Echo, energy_of, subtract_echo }
+
+// The room is never taken to be quieter than 78 dB under full scale, or louder than 37 dB under.
+// So anything above 28 dB under is always listened to, however long it goes on.
+const quietest = 16.0
+const loudest = 200_000.0
+
+// The first sound is measured once it has filled the window. It's taken for the room unless it's
+// above 40 dB under full scale, since she may be playing already.
+const frames_to_wake = 3
+const loudest_at_first = 100_000.0
+
+// No string rings for longer than this, which is 10 s.
+const longest_note = 1000
+
+const mains_periods: [Echo; 2] = [F64(rate) / 50.0, F64(rate) / 60.0]
+
+pub type Room {
+  power: F64 = quietest,
+  // The period of the mains, if their hum is most of what the room sounds like.
+  pub readonly hum: Echo? = none,
+  frames_awake: Int = 0,
+  frames_of_note: Int = 0,
+}
+  where quietest <= power <= loudest,
+    0 <= frames_awake <= frames_to_wake,
+    0 <= frames_of_note <= longest_note
+
+pub fn Room.new() -> Room { Room {} }
+
+// A note has to stand 9 dB above the room to begin, and 6 dB to go on.
+pub fn Room.drowns(self, power: F64, is_sounding: Bool) -> Bool {
+  not (power > @power * if is_sounding { 4.0 } else { 8.0 })
+}
+
+// Returns how much of a sound of this power is the room's.
+pub fn Room.share_of(self, power: F64) -> F64 { @power / power }
+
+pub fn Room.start_note(edit self) { @frames_of_note = 0 }
+
+// Call this on a frame that has no note, and whose power is `power`.
+pub fn Room.listen_for_hum(edit self, history: History, power: F64) {
+  if power > 2.0 * @power { return }
+
+  @hum = none
+  var rest = [F32(0); 2 * frame_size], least = power / 2.0
+  for period in mains_periods {
+    subtract_echo(history, period, edit rest)
+    left = energy_of(rest) / F64(rest.size)
+    if left < least { (@hum, least) = (period, left) }
+  }
+}
+
+// The estimate falls quickly and rises by 4 dB a second, so that passing sounds hardly move it.
+pub fn Room.learn(edit self, power: F64, is_sounding: Bool) {
+  if @frames_awake < frames_to_wake {
+    @frames_awake += 1
+    @power = if quietest <= power <= loudest_at_first { power } else { quietest }
+    return
+  }
+
+  may_be_note = is_sounding and @frames_of_note < longest_note
+  if may_be_note { @frames_of_note += 1 }
+  if power < @power {
+    @power = max(@power * 0.8, quietest)
+  } else if not may_be_note {
+    @power = min(@power * 1.01, loudest)
+  }
+}
