@@ -1,7 +1,7 @@
 // Notices a sudden change in the sound, and works out which note it has left sounding.
 
 import ./intake { History, frame_size }
-import ./note { Harmonic, Note, max_harmonic }
+import ./note { Note, max_harmonic }
 import ./wave { Dip, Period, Wave, overtone_margin, shortest_note }
 
 // Listens for the moment when a note stops repeating. Loudness won't do for that, because a pair of
@@ -30,12 +30,14 @@ pub fn Onsets.is_struck(edit self, history: History, period: Period, power: F64)
 const frames_to_settle = 4
 const frames_to_forget = 15
 
-// A part of the sound with this share of its power is plainly there.
-const plain_share = 0.1
-
 // A pluck, or perhaps only a click, along with the sound and the note from just before it.
-pub type Attack { before: Wave, pub readonly earlier: Note, age: Int = 0 }
-  where 0 <= age <= frames_to_forget
+pub type Attack {
+  before: Wave,
+  pub readonly earlier: Note,
+  age: Int = 0,
+  // What the attack added to the sound, less what it cut off.
+  change: Wave? = none,
+} where 0 <= age <= frames_to_forget
 
 pub fn Attack.new(before: Wave, earlier: Note) -> Attack { Attack { before, earlier } }
 
@@ -45,6 +47,16 @@ pub fn Attack.aged(self) -> Attack? {
 
 // A second strike, such as the pluck that follows the pick's touch, is part of the same attack.
 pub fn Attack.renewed(self) -> Attack { Attack { ..self, age: 0 } }
+
+// Call this on each frame. The change is measured as soon as it can be, before the earlier note has
+// drifted out of step with itself.
+pub fn Attack.measure_change(edit self, history: History) {
+  if @age != frames_to_settle { return }
+
+  // This reaches back to before the strike, even if that was noticed in two frames running.
+  span = F64((frames_to_settle + 2) * frame_size)
+  @change = Wave.without(history, span + (-span).floor_mod(@earlier.dip.period))
+}
 
 pub fn Attack.is_settled(self) -> Bool { @age >= frames_to_settle }
 
@@ -57,51 +69,44 @@ pub fn Attack.has_stranger(self, now: Wave, held: Note) -> Bool {
 
 // Returns the note that's being played, given that the wave still repeats as `held` did.
 pub fn Attack.choose_octave(self, now: Wave, held: Note) -> Note {
-  harmonic = @played_harmonic(now, held.dip.period)
-  if now.power_under(held.dip.period, harmonic) <= overtone_margin * now.power {
-    if Period.of(held.dip.period / F64(harmonic)) is some(period) {
+  margin = overtone_margin * now.power
+  for harmonic in reverse 2..=max_harmonic {
+    period = held.dip.period / F64(harmonic)
+    if period < shortest_note { continue }
+
+    was_under = @before.power_under(@earlier.dip.period, harmonic)
+    is_under = now.power_under(held.dip.period, harmonic)
+
+    // If the attack put anything new under this harmonic, it's only an overtone.
+    if is_under > was_under + margin { continue }
+
+    // She had leapt to it already, and hasn't damped it.
+    goes_on = harmonic == @earlier.harmonic and now.power >= 0.5 * @before.power
+    if is_under > margin {
+      if goes_on or @only_added(now, period, was_under) { return Note { ..held, harmonic } }
+      continue
+    }
+
+    // It's alone. So is a faded note's overtone, but that was alone before, and is no louder now.
+    was_alone = was_under < 0.06 * @before.power
+    if goes_on or not was_alone or now.power >= 1.25 * @before.power {
       return Note { ..held, dip: Dip { ..held.dip, period }, harmonic: 1 }
     }
   }
 
-  Note { ..held, harmonic }
+  Note { ..held, harmonic: 1 }
 }
 
-// The wave repeats at `period` as it did before. This returns which harmonic of it is now being
-// played, judging by what became of the sound under each.
-fn Attack.played_harmonic(self, now: Wave, period: Period) -> Harmonic {
-  rings_on = @share_left(now, period)
-  for harmonic in reverse 2..=max_harmonic {
-    if period / F64(harmonic) < shortest_note { continue }
+// Returns whether the attack added a note of this period, and left the sound under it ringing.
+// Plucking the earlier note's own string again would have knocked that out of step.
+fn Attack.only_added(self, now: Wave, period: F64, was_under: F64) -> Bool {
+  // Damping a note changes the sound just as adding one does, but leaves it quieter.
+  if now.power < 0.8 * @before.power { return false }
 
-    (was_under, is_under) = (@under_before(harmonic), now.power_under(period, harmonic))
-    margin = overtone_margin * now.power
+  change = @change else return false
+  if change.power < 0.5 * @before.power or not change.is_sustained() { return false }
 
-    // If something new is under it, it's only an overtone.
-    if is_under > was_under * rings_on + margin { continue }
-
-    was_cut_off = is_under <= margin and was_under >= plain_share * @before.power
-    was_plucked = now.power >= 1.5 * @before.power
-    goes_on = harmonic == @earlier.harmonic and now.power >= 0.5 * @before.power
-    if was_cut_off or was_plucked or goes_on { return harmonic }
-  }
-
-  1
-}
-
-// Returns the most of the earlier note's power that can still be ringing, from 0 to 1.
-fn Attack.share_left(self, now: Wave, period: Period) -> F64 {
-  var share = 1.0
-  for harmonic in 2..=max_harmonic {
-    was_under = @under_before(harmonic)
-    if was_under > plain_share * @before.power {
-      share = min(share, 1.2 * now.power_under(period, harmonic) / was_under)
-    }
-  }
-
-  share
-}
-
-fn Attack.under_before(self, harmonic: Harmonic) -> F64 {
-  @before.power_under(@earlier.dip.period, harmonic)
+  // What rings on changes a little by itself, as it fades and as a pair of strings beats.
+  drift = 0.25 * was_under / max(change.power, @before.power)
+  change.misfit_at(period) <= drift + 2.0 * overtone_margin
 }

@@ -9,7 +9,7 @@ pub const rate = 16_000
 pub const frame_size = 160
 
 // This is enough for two of the correlation's windows, and the longest echo that's canceled.
-pub const history_size = 1100
+pub const history_size = 2040
 
 // The latest audio, oldest first, on the scale of 16-bit samples.
 pub type History = [F32; history_size]

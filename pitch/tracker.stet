@@ -70,6 +70,8 @@ fn Tracker.watch_for_attack(edit self, history: History) {
   if @onsets.is_struck(history, last.dip.period, @last_heard.power) {
     @attack = @attack?.renewed() else Attack(@last_heard, last)
   }
+
+  if edit @attack is some(strike) { strike.measure_change(history) }
 }
 
 // Cancels the string that rings under the note, or else the hum, if that makes the note cleaner.

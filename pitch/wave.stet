@@ -17,8 +17,8 @@ pub const shortest_note = 14.0
 
 pub type Period = F64 where 3.5 <= it <= 304.5
 
-// The period of a sound to cancel, which may be as long as that of 50 Hz mains.
-pub type Echo = F64 where 3.5 <= it <= 320.0
+// How far back to look for a sound to cancel, in samples.
+pub type Echo = F64 where 0.0 <= it <= 1270.0
 
 // A period at which the wave nearly repeats. `misfit` is 0 if it repeats exactly, about 1 for
 // noise, and 2 if it repeats upside down. For a note in noise, it's the noise's share of the power.

@@ -112,3 +112,23 @@ test "a tremolo is read in its own octave, and so is a leap within it" {
   expect heard.wrong_times(1.12, 2.0, cents + 1200.0, within: 15.0) == []
   expect heard.read_times(0.0, 2.0).size > 100
 }
+
+test "a louder pluck of the same note isn't a leap, even if its fundamental is weaker" {
+  cents = each(-1200.0, 350.0, 1200.0)
+  thin = harmonics([(0.3, 0.6), (1.0, 0.6)])
+  second = Pluck { cents, timbre: thin, level: 6000.0 }
+  expect leap(Pluck { cents, until: 0.6 }, second) == []
+}
+
+test "an octave over a ringing string is followed even if it adds little to the loudness" {
+  low = each(-1200.0, -150.0, 700.0)
+  expect leap(Pluck { cents: low }, Pluck { cents: low + 1200.0, level: 2000.0 }) == []
+}
+
+test "a leap from the lowest string is followed wherever in a frame the pluck falls" {
+  at = 0.6 + F64(each(0..10)) / 1000.0
+  var scene = Take(1.0)
+  scene.pluck(Pluck { cents: -1365.0 })
+  scene.pluck(Pluck { cents: -165.0, at })
+  expect scene.play().missed_times(0.72, 1.0, -165.0, within: 5.0) == []
+}
