@@ -16,22 +16,25 @@ pub data Place { degree: Size, octave: Int, cents: F64 }
 
 pub fn is_degree(cents: F64) -> Bool { -12_000.0 <= cents <= 12_000.0 }
 
+// Says that `pitch` is `cents` sharp of the entry `index`, moved up by `shift` octaves, and that no
+// entry is nearer in any octave. Both hold to a fiftieth of a cent.
+pub spec fn is_nearest(pitch: F64, degrees: [F64], index: Int, shift: Int, cents: F64) -> Bool {
+  0 <= index < degrees.size
+    and -20 <= shift <= 20
+    and (degrees[index] + 1200.0 * F64(shift) + cents - pitch).abs() <= 0.02
+    and every degree in degrees {
+      every octave in -20..=20 {
+        cents.abs() <= (pitch - (degree + 1200.0 * F64(octave))).abs() + 0.02
+      }
+    }
+}
+
 // `pitch` and `degrees` are in cents above the tonic. Of two that are as near, the earlier wins.
 pub fn place(pitch: Cents, degrees: [F64]) -> Place {
   proved require not degrees.is_empty()
   proved require every degree in degrees { is_degree(degree) }
 
-  claim result.degree < degrees.size and -20 <= result.octave <= 20
-
-  // The offset is the true distance from the degree that's named, and is positive when sharp.
-  claim (degrees[result.degree] + 1200.0 * F64(result.octave) + result.cents - pitch).abs() <= 0.02
-
-  // No degree is nearer, in any octave.
-  claim every degree in degrees {
-    every octave in -20..=20 {
-      result.cents.abs() <= (pitch - (degree + 1200.0 * F64(octave))).abs() + 0.02
-    }
-  }
+  claim is_nearest(pitch, degrees, result.degree, result.octave, result.cents)
 
   heard = to_fine(pitch)
   var best = 0

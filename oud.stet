@@ -1,7 +1,10 @@
 // A pitch tracker for an oud tuner's firmware, which measures each note against a maqam.
 
+must only panic explicitly
+
 import ./maqam { Cents }
 import ./pitch/intake { Intake, SampleRate }
+import ./pitch/needle { Hz }
 import ./pitch/tracker { Pitch, Tracker }
 
 export const min_sample_rate = intake.min_sample_rate
@@ -37,11 +40,19 @@ pub type Tuner { intake: Intake, tracker: Tracker = Tracker(), pitch: Pitch? = n
 
 // Makes a tuner for a microphone that gives `sample_rate` samples a second.
 export fn Tuner.new(sample_rate: Int) -> Tuner fails Problem {
+  claim never panics
+  claim never allocates
+  claim fails == not 8_000 <= sample_rate <= 192_000
+
   Tuner { intake: Intake(SampleRate.of(sample_rate) else fail :bad_sample_rate) }
 }
 
 // Takes the next block of mono audio, of any size. How the audio is cut up makes no difference.
 export fn Tuner.listen(edit self, samples: [i16]) {
+  claim never panics
+  claim never allocates
+  claim terminates
+
   for sample in samples {
     if @intake.push(sample) { @pitch = @tracker.step(@intake.history()) }
   }
@@ -51,13 +62,36 @@ export fn Tuner.listen(edit self, samples: [i16]) {
 // are in cents above the tonic, in any order, and repeat at each octave. The answer changes once in
 // 10 ms of audio, and the maqam may differ from one call to the next.
 export fn Tuner.read(self, tonic_hz: F64, degrees: [F64]) -> Reading? fails Problem {
+  claim never panics except [cents_above]
+  claim never allocates
+  claim terminates
+
+  // Every sensible maqam is accepted, and then every note that was heard gets a reading.
+  claim succeeds
+    == (20.0 <= tonic_hz <= 20_000.0
+      and degrees.size > 0
+      and every cents in degrees { -12_000.0 <= cents <= 12_000.0 })
+  claim if succeeds { (result is none) == (@pitch is none) }
+
+  // The reading is the note's true distance from the degree that it names, and none is nearer.
+  claim if succeeds and result is some(reading) and @pitch is some(pitch) {
+    reading.hz == pitch.hz
+      and 0.0 <= reading.confidence <= 1.0
+      and maqam.is_nearest(
+        cents_above(pitch.hz, tonic_hz),
+        degrees,
+        reading.degree,
+        reading.octave,
+        reading.cents,
+      )
+  }
+
   if not 20.0 <= tonic_hz <= 20_000.0 { fail :bad_tonic }
   if degrees.is_empty() { fail :no_degrees }
   if degrees.find_where(cents => not maqam.is_degree(cents)) is some(at) { fail :bad_degree(at) }
 
   pitch = try @pitch
-  interval = Cents.of(1200.0 * (pitch.hz / tonic_hz).log2()) else panic("it's within ten octaves")
-  place = maqam.place(interval, degrees)
+  place = maqam.place(cents_above(pitch.hz, tonic_hz), degrees)
   Reading {
     degree: place.degree,
     octave: place.octave,
@@ -65,4 +99,11 @@ export fn Tuner.read(self, tonic_hz: F64, degrees: [F64]) -> Reading? fails Prob
     hz: pitch.hz,
     confidence: pitch.confidence,
   }
+}
+
+type Tonic = F64 where 20.0 <= it <= 20_000.0
+
+fn cents_above(hz: Hz, tonic_hz: Tonic) -> Cents {
+  Cents.of(1200.0 * (hz / tonic_hz).log2())
+    else panic("any note is within ten octaves of any tonic")
 }

@@ -13,7 +13,7 @@ pub fn Onsets.new() -> Onsets { Onsets {} }
 // Returns whether the last frame broke suddenly with a note of the given period and power.
 pub fn Onsets.is_struck(edit self, history: History, period: Period, power: F64) -> Bool {
   // Going back at least a frame compares all of this frame with sound from before it.
-  lag = period * (F64(frame_size) / period).ceil()
+  lag = whole_periods(period, F64(frame_size))
 
   // Trying the lags around it as well keeps a slide from being a surprise.
   var surprise = F64.infinity(), change = [F32(0); frame_size]
@@ -24,6 +24,15 @@ pub fn Onsets.is_struck(edit self, history: History, period: Period, power: F64)
 
   usual = replace(edit @recent_surprise, max(surprise, @recent_surprise * 0.7))
   surprise > 3.0 * usual and surprise > 0.05 * power
+}
+
+// Returns the first multiple of `period` that's at least `span`.
+fn whole_periods(period: Period, span: F64) -> F64 {
+  require 1.0 <= span <= 1000.0
+
+  claim 0.0 <= result <= span + 305.0
+
+  period * (span / period).ceil()
 }
 
 // An attack is judged once the window has passed over it, and is forgotten if no note comes of it.
@@ -55,7 +64,7 @@ pub fn Attack.measure_change(edit self, history: History) {
 
   // This reaches back to before the strike, even if that was noticed in two frames running.
   span = F64((frames_to_settle + 2) * frame_size)
-  @change = Wave.without(history, span + (-span).floor_mod(@earlier.dip.period))
+  @change = Wave.without(history, whole_periods(@earlier.dip.period, span))
 }
 
 pub fn Attack.is_settled(self) -> Bool { @age >= frames_to_settle }

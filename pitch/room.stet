@@ -8,6 +8,7 @@ import ./wave { Echo, energy_of, subtract_echo }
 // So anything above 28 dB under is always listened to, however long it goes on.
 const quietest = 16.0
 const loudest = 200_000.0
+type Level = F64 where quietest <= it <= loudest
 
 // The first sound is measured once it has filled the window. It's taken for the room unless it's
 // above 40 dB under full scale, since she may be playing already.
@@ -20,15 +21,12 @@ const longest_note = 1000
 const mains_periods: [Echo; 2] = [F64(rate) / 50.0, F64(rate) / 60.0]
 
 pub type Room {
-  power: F64 = quietest,
+  power: Level = quietest,
   // The period of the mains, if their hum is most of what the room sounds like.
   pub readonly hum: Echo? = none,
   frames_awake: Int = 0,
   frames_of_note: Int = 0,
-}
-  where quietest <= power <= loudest,
-    0 <= frames_awake <= frames_to_wake,
-    0 <= frames_of_note <= longest_note
+} where 0 <= frames_awake <= frames_to_wake, 0 <= frames_of_note <= longest_note
 
 pub fn Room.new() -> Room { Room {} }
 
@@ -66,8 +64,8 @@ pub fn Room.learn(edit self, power: F64, is_sounding: Bool) {
   may_be_note = is_sounding and @frames_of_note < longest_note
   if may_be_note { @frames_of_note += 1 }
   if power < @power {
-    @power = max(@power * 0.8, quietest)
+    @power = Level.of(@power * 0.8) else quietest
   } else if not may_be_note {
-    @power = min(@power * 1.01, loudest)
+    @power = Level.of(@power * 1.01) else loudest
   }
 }

@@ -5,7 +5,7 @@
 
 import ./attack { Attack, Onsets }
 import ./intake { History, rate }
-import ./needle { Needle }
+import ./needle { Hz, Needle }
 import ./note { Note, faint_misfit, max_slide, search }
 import ./room { Room }
 import ./wave { Wave, is_within }
@@ -13,7 +13,8 @@ import ./wave { Wave, is_within }
 // A note begins once this many frames in a row agree on it.
 const frames_to_agree = 3
 
-pub data Pitch { hz: F64, confidence: F64 }
+pub type Confidence = F64 where 0.0 <= it <= 1.0
+pub data Pitch { hz: Hz, confidence: Confidence }
 
 type Candidate { period: F64, frames: Int } where 1 <= frames < frames_to_agree
 
@@ -118,13 +119,17 @@ fn Tracker.agrees(edit self, found: Note?) -> Bool {
   frames == frames_to_agree
 }
 
-fn Tracker.sound(edit self, sounding: Note, whole: Wave) -> Pitch {
-  hz = F64(rate) / sounding.period()
+fn Tracker.sound(edit self, sounding: Note, whole: Wave) -> Pitch? {
+  // A slide can carry a note out of the oud's range.
+  hz = try Hz.of(F64(rate) / sounding.period())
   var steady = @needle else Needle(hz, whole.power)
   steady.move(hz, whole.power)
   (@note, @needle) = (sounding, steady)
 
   // Hum that's close to the note's pitch pulls it without spoiling the fit.
   doubt = max(sounding.dip.misfit, @room.share_of(whole.power))
-  Pitch { hz: steady.hz, confidence: 1.0 - doubt / faint_misfit }
+  Pitch {
+    hz: steady.hz,
+    confidence: if 0.0 <= doubt <= faint_misfit { 1.0 - doubt / faint_misfit } else { 0.0 },
+  }
 }

@@ -17,7 +17,7 @@ pub const shortest_note = 14.0
 
 pub type Period = F64 where 3.5 <= it <= 304.5
 
-// How far back to look for a sound to cancel, in samples.
+// How far back to look for a sound to cancel, in samples. The history has room for this much.
 pub type Echo = F64 where 0.0 <= it <= 1270.0
 
 // A period at which the wave nearly repeats. `misfit` is 0 if it repeats exactly, about 1 for
@@ -46,10 +46,11 @@ pub fn Wave.without(history: History, period: Echo) -> Wave {
 }
 
 // Fills `out` with the latest samples, less those from `lag` earlier.
-pub fn subtract_echo(history: History, lag: F64, edit out: [F32]) {
-  require 0.0 <= lag, F64(out.size) + lag + 2.0 <= F64(history_size)
+pub fn subtract_echo(history: History, lag: Echo, edit out: [F32]) {
+  require out.size <= wave_size
 
-  whole = lag.floor().to_int() else panic("the lag is in range")
+  prove 0.0 <= lag.floor() <= 1270.0
+  whole = lag.floor().to_int(0, 1270) else panic("an Echo is in range")
   fraction = F32(lag - F64(whole))
   start = history_size - out.size
   for n, edit sample in out {

@@ -82,3 +82,22 @@ test "bad settings are refused, whether or not a note is sounding" {
 test "the furthest tonics have a reading" {
   expect tuner_hearing(each(-1500.0, 3600.0)).read(each(20.0, 20_000.0), rast) is not none
 }
+
+test "any samples give a sane reading or none" (pattern: List<i16>, stretch: u8, other: List<i16>) {
+  var tuner = Tuner(8_000)
+  for samples in [pattern, other, pattern] {
+    if samples.is_empty() { continue }
+    for n in 0..1200 {
+      tuner.listen([samples[n / (Int(stretch) % 16 + 1) % samples.size]])
+      if n % 80 == 0 and tuner.read(c3, rast) is some(reading) {
+        expect reading.cents.abs() <= 100.0 and 50.0 <= reading.hz <= 1250.0
+      }
+    }
+  }
+}
+
+test "a clipped pluck is still read truly" {
+  var scene = Take(0.6)
+  scene.pluck(Pluck { cents: 350.0, level: 200_000.0 })
+  expect scene.play().missed_times(0.22, 0.6, 350.0, within: 2.0) == []
+}
