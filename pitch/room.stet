@@ -2,7 +2,7 @@
 // there all the time tells the two apart. Each level here is a mean square, or power.
 
 import ./intake { History, frame_size, rate }
-import ./wave { Echo, energy_of, subtract_echo }
+import ./wave { Echo, energy_of, subtract_echo, window }
 
 // The room is never taken to be quieter than 78 dB under full scale, or louder than 37 dB under.
 // So anything above 28 dB under is always listened to, however long it goes on.
@@ -10,8 +10,8 @@ const quietest = 16.0
 const loudest = 200_000.0
 type Level = F64 where quietest <= it <= loudest
 
-// The first sound is measured once it has filled the window. It's taken for the room unless it's
-// above 40 dB under full scale, since she may be playing already.
+// The first frame is taken for the room. But she may be playing already, so it isn't if the sound
+// is above 40 dB under full scale by the time that it has filled the window.
 const frames_to_wake = 3
 const loudest_at_first = 100_000.0
 
@@ -56,8 +56,12 @@ pub fn Room.listen_for_hum(edit self, history: History, power: F64) {
 // The estimate falls quickly and rises by 4 dB a second, so that passing sounds hardly move it.
 pub fn Room.learn(edit self, power: F64, is_sounding: Bool) {
   if @frames_awake < frames_to_wake {
+    if @frames_awake == 0 {
+      @power = Level.of(power * F64(window) / F64(frame_size)) else quietest
+    }
+
+    if power > loudest_at_first { @power = quietest }
     @frames_awake += 1
-    @power = if quietest <= power <= loudest_at_first { power } else { quietest }
     return
   }
 

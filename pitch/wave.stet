@@ -4,7 +4,7 @@ import math
 import ./intake { History, history_size }
 
 // This many of the latest samples, or 24 ms, are compared with earlier ones.
-const window = 384
+pub const window = 384
 
 // Lags are in samples. The longest is a little under A1, the lowest that an oud is tuned to.
 const min_lag = 4

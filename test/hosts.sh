@@ -27,3 +27,6 @@ status=0
 dist/tuner 8000 130.81 0 half 2> dist/refusal.txt < /dev/null || status=$?
 test $status = 2
 grep -q '^degree 2 must be' dist/refusal.txt
+
+link trials
+dist/trials

@@ -79,3 +79,9 @@ test "hum doesn't pull a note that's close to it" {
   scene.pluck(Pluck { cents: -1200.0, at: 0.3 })
   expect scene.play().missed_times(0.5, 1.5, -1200.0, within: 2.0) == []
 }
+
+test "a note that begins as the tuner is switched on isn't taken for the room" {
+  var scene = Take(1.0)
+  scene.pluck(Pluck { cents: 350.0, at: F64(each(0..40)) / 1000.0, level: 2000.0 })
+  expect scene.play().missed_times(0.16, 1.0, 350.0, within: 2.0) == []
+}

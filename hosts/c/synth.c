@@ -41,8 +41,11 @@ static double envelope(Note note, double time) {
 
 // This is the Karplus-Strong model: a wave goes round a delay line, and loses treble on each trip.
 void synth_string(Take *take, Note note, double position) {
+  // At a low rate the model's overtones would be out of tune, so it takes several steps a sample.
+  int steps = (int)ceil(44100.0 / take->rate);
+
   // The three-point filter delays by one sample, and an all-pass filter adds the fraction.
-  double period = take->rate / note.hz, angle = tau / period;
+  double period = steps * take->rate / note.hz, angle = tau / period;
   size_t length = (size_t)(period - 1.5);
   double fraction = period - 1 - (double)length;
   double tuning = sin((1 - fraction) * angle / 2) / sin((1 + fraction) * angle / 2);
@@ -54,9 +57,12 @@ void synth_string(Take *take, Note note, double position) {
   for (size_t n = 0; n < length; n++) line[n] = fmax(0, fmin(1, width - (double)n)) - position;
 
   double last = 0, before_last = 0, filtered = 0, tuned = 0;
-  for (size_t n = (size_t)(note.at * take->rate), at = 0; n < take->size; n++) {
-    double out = line[at];
-    take->sound[n] += note.level * envelope(note, (double)n / take->rate) * out;
+  for (size_t step = (size_t)(note.at * take->rate * steps), at = 0;; step++) {
+    size_t n = step / (size_t)steps;
+    double out = line[at], time = (double)n / take->rate;
+    if (n >= take->size || time > note.until + damping_time) break;
+
+    take->sound[n] += note.level * envelope(note, time) * out / steps;
     double next = loss * (spread * (out + before_last) + (1 - 2 * spread) * last);
     tuned = tuning * (next - tuned) + filtered;
     filtered = next, before_last = last, last = out;

@@ -1,0 +1,214 @@
+// Plays thousands of random takes to the built library, and checks each of its readings. The takes
+// are the same on every run. Pitches are in cents above C3, and times are in seconds.
+#include <math.h>
+#include <stdio.h>
+#include <time.h>
+
+#include "oud.h"
+#include "synth.h"
+
+static const double c3 = 130.8128;
+static const double rast[] = {0, 200, 350, 500, 700, 900, 1050};
+static const double a1 = -1500, c6 = 3600, prompt = 0.12, never = 99;
+
+enum { takes_of_each_kind = 300, max_frames = 500 };
+
+// What was read after each 10 ms, or NaN where there was no reading.
+typedef struct {
+  double cents[max_frames];
+} Heard;
+
+static double seconds_played, seconds_spent;
+
+static double hz_at(double cents) { return c3 * exp2(cents / 1200); }
+static bool coin(void) { return synth_between(0, 1) < 0.5; }
+
+static Take new_take(double seconds) {
+  static const int rates[] = {16000, 22050, 44100, 48000};
+  Take take = take_new(rates[(int)synth_between(0, 4)], seconds);
+  double level = synth_between(0, 25);
+  synth_noise(&take, level, synth_between(100, 5000));
+  return take;
+}
+
+static Heard play(Take *take) {
+  oud_Tuner tuner = oud_Tuner_new(take->rate).ok;
+  Heard heard;
+  clock_t start = clock();
+  for (size_t frame = 0, at = 0; frame < max_frames; frame++) {
+    heard.cents[frame] = NAN;
+    size_t end = (frame * (size_t)take->rate + 99) / 100, size = 0;
+    if (end > take->size) continue;
+
+    int16_t block[oud_max_sample_rate / 100];
+    while (at < end) block[size++] = take_sample(take, at++);
+    oud_Tuner_listen(&tuner, (oud_I16Slice){block, size});
+    oud_ReadingOrNone got = oud_Tuner_read(&tuner, c3, (oud_F64Slice){rast, 7}).ok;
+    if (!got.is_some) continue;
+    heard.cents[frame] = rast[got.value.degree] + 1200 * (double)got.value.octave + got.value.cents;
+  }
+
+  seconds_spent += (double)(clock() - start) / CLOCKS_PER_SEC;
+  seconds_played += (double)take->size / take->rate;
+  take_free(take);
+  return heard;
+}
+
+// Returns the share of the frames that have a reading.
+static double coverage(const Heard *heard, double from, double until) {
+  int frames = 0, read = 0;
+  for (int frame = (int)ceil(from * 100); frame < until * 100; frame++) {
+    frames++;
+    read += !isnan(heard->cents[frame]);
+  }
+
+  return (double)read / frames;
+}
+
+static bool is_never_off(const Heard *heard, double from, double until, double cents, double by) {
+  for (int frame = (int)ceil(from * 100); frame < until * 100; frame++) {
+    if (fabs(heard->cents[frame] - cents) > by) return false;
+  }
+
+  return true;
+}
+
+static bool reads(const Heard *heard, double from, double until, double cents, double within) {
+  return coverage(heard, from, until) == 1 && is_never_off(heard, from, until, cents, within);
+}
+
+// Each pluck has a click and a timbre of its own, and often an overtone above its fundamental.
+static void pluck(Take *take, double cents, double at, double until, double level) {
+  Note note = {hz_at(cents), at, until, level, synth_between(0.35, 1)};
+  synth_click(take, at, level * synth_between(0, 0.6));
+  if (coin()) {
+    synth_string(take, note, synth_between(0.1, 0.3));
+    return;
+  }
+
+  double amplitudes[synth_harmonics];
+  amplitudes[0] = synth_between(0.3, 1);
+  amplitudes[1] = synth_between(0.2, 1);
+  for (int k = 3; k <= synth_harmonics; k++) amplitudes[k - 1] = synth_between(0, 2.0 / k);
+  synth_harmonic_note(take, note, amplitudes, synth_between(1, 3));
+}
+
+static bool one_note(void) {
+  Take take = new_take(0.7);
+  double cents = synth_between(a1, c6), at = synth_between(0, 0.2);
+  pluck(&take, cents, at, never, synth_between(2000, 20000));
+  Heard heard = play(&take);
+  return is_never_off(&heard, 0, 0.7, cents, 10) && reads(&heard, at + prompt, 0.69, cents, 3);
+}
+
+static bool fading_note(void) {
+  Take take = new_take(4);
+  double cents = synth_between(a1, 2400), click_at = synth_between(0.4, 2);
+  pluck(&take, cents, 0.1, never, synth_between(2000, 20000));
+  synth_click(&take, click_at, synth_between(0, 10000));
+  Heard heard = play(&take);
+  return coverage(&heard, 0.22, 0.39) == 1 && is_never_off(&heard, 0, 4, cents, 100);
+}
+
+// The pick reaches the second string a moment after the first.
+static bool beating_pair(void) {
+  Take take = new_take(2.5);
+  double cents = synth_between(-700, 2400), apart = synth_between(0, 20);
+  double position = synth_between(0.1, 0.3), level = synth_between(2000, 10000);
+  Note note = {hz_at(cents - apart / 2), 0.1, never, level, synth_between(0.35, 1)};
+  synth_string(&take, note, position);
+  note.hz = hz_at(cents + apart / 2);
+  note.level *= synth_between(0.6, 1);
+  note.at += synth_between(0, 0.008);
+  synth_string(&take, note, position);
+  Heard heard = play(&take);
+  return coverage(&heard, 0.22, 1) > 0.7 && is_never_off(&heard, 0, 2.5, cents, 100) &&
+         is_never_off(&heard, 0.3, 1, cents, apart / 2 + 4);
+}
+
+static bool follows(double from, double to, bool first_rings_on, double within) {
+  Take take = new_take(1.6);
+  double at = synth_between(0.4, 1.1), level = synth_between(3000, 12000);
+  pluck(&take, from, 0.1, first_rings_on ? never : at - synth_between(0, 0.03), level);
+  pluck(&take, to, at, never, level * synth_between(first_rings_on ? 1 : 0.5, 1.5));
+  Heard heard = play(&take);
+  return reads(&heard, at + prompt, at + 0.4, to, within);
+}
+
+static bool follows_interval(double interval, bool first_rings_on, double within) {
+  double low = synth_between(a1, 1800), high = low + interval;
+  return coin() ? follows(low, high, first_rings_on, within)
+                : follows(high, low, first_rings_on, within);
+}
+
+static bool octave_leap(void) { return follows_interval(synth_between(1185, 1215), false, 5); }
+static bool other_leap(void) { return follows_interval(synth_between(0, 1800), false, 5); }
+static bool ringing_octave(void) { return follows_interval(synth_between(1190, 1210), true, 15); }
+static bool ringing_other(void) { return follows_interval(synth_between(150, 1100), true, 8); }
+
+static bool same_note_again(void) {
+  double cents = synth_between(a1, 3000);
+  return follows(cents, cents, false, 5);
+}
+
+static bool tremolo(void) {
+  Take take = new_take(1.6);
+  double cents = synth_between(-700, 2400), gap = synth_between(0.075, 0.16);
+  double level = synth_between(3000, 12000), position = synth_between(0.12, 0.25);
+  for (double at = 0.1, next; at < 1.6; at = next) {
+    next = at + gap * synth_between(0.9, 1.1);
+    Note note = {hz_at(cents), at, next - 0.003, level * synth_between(0.6, 1.4), 0.6};
+    synth_click(&take, at, note.level * 0.3);
+    synth_string(&take, note, position * synth_between(0.85, 1.15));
+  }
+
+  Heard heard = play(&take);
+  return coverage(&heard, 0.22, 1.6) > 0.25 && is_never_off(&heard, 0, 1.6, cents, 10);
+}
+
+static bool clicks_and_noise(void) {
+  Take take = new_take(5);
+  double level = exp2(synth_between(3, 12));
+  synth_noise(&take, level, exp2(synth_between(4, 13)));
+  for (int n = 0; n < 5; n++) {
+    double at = synth_between(0, 5);
+    synth_click(&take, at, synth_between(500, 20000));
+  }
+
+  Heard heard = play(&take);
+  return coverage(&heard, 0, 5) == 0;
+}
+
+// In the kinds that may have misreadings, a take can by chance sound just like another note's. For
+// instance, a pair that's plucked half a period apart has no fundamental. README.md lists these.
+static const struct {
+  const char *name;
+  bool (*passes)(void);
+  int may_misread;
+} kinds[] = {
+    {"one note", one_note, 0},
+    {"a fading note", fading_note, 0},
+    {"a leap that isn't an octave", other_leap, 0},
+    {"a note over a ringing string", ringing_other, 0},
+    {"a tremolo", tremolo, 0},
+    {"clicks and noise", clicks_and_noise, 0},
+    {"a beating pair", beating_pair, 1},
+    {"an octave leap", octave_leap, 1},
+    {"an octave over a ringing string", ringing_octave, 2},
+    {"the same note again", same_note_again, 1},
+};
+
+int main(void) {
+  int status = 0;
+  for (size_t kind = 0; kind < sizeof kinds / sizeof *kinds; kind++) {
+    int misread = 0;
+    for (int take = 0; take < takes_of_each_kind; take++) misread += !kinds[kind].passes();
+    bool is_too_many = misread > kinds[kind].may_misread;
+    printf("%-32s %d of %d misread%s\n", kinds[kind].name, misread, takes_of_each_kind,
+           is_too_many ? ": FAILED" : "");
+    status |= is_too_many;
+  }
+
+  printf("a second of audio took %.1f ms\n", 1000 * seconds_spent / seconds_played);
+  return status;
+}
