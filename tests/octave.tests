@@ -132,3 +132,27 @@ test "a leap from the lowest string is followed wherever in a frame the pluck fa
   scene.pluck(Pluck { cents: -165.0, at })
   expect scene.play().missed_times(0.72, 1.0, -165.0, within: 5.0) == []
 }
+
+test "a quick slide of a whole octave ends in the new octave" {
+  slide = Slide { from: 0.5, until: 0.5 + each(0.03, 0.1, 0.3), cents: each(-1200.0, 1200.0) }
+  pluck = Pluck { cents: each(-150.0, 350.0, 1400.0), slide }
+  var scene = Take(1.2)
+  scene.pluck(pluck)
+  expect scene.play().missed_times(slide.until + 0.12, 1.2, pluck.cents_at(1.2), within: 10.0) == []
+}
+
+test "a leap between steady tones is followed with no click and no change in loudness" {
+  (low, timbre) = (each(-1200.0, 350.0, 1900.0), harmonics([(1.0, 1e9), (each(0.0, 2.0), 1e9)]))
+  (from, to) = each((low, low + 1200.0), (low + 1200.0, low))
+  first = Pluck { cents: from, timbre, until: 0.6 }
+  expect leap(first, Pluck { cents: to, timbre }, has_click: false) == []
+}
+
+test "a note that's plucked after a silence isn't held in the last one's octave" {
+  low = each(-1200.0, 350.0, 1900.0)
+  (from, to) = each((low, low + 1200.0), (low + 1200.0, low))
+  var scene = Take(1.5)
+  scene.pluck(Pluck { cents: from, timbre: hollow, until: 0.7 })
+  scene.pluck(Pluck { cents: to, at: 1.1, level: 500.0 })
+  expect scene.play().missed_times(1.22, 1.5, to, within: 2.0) == []
+}

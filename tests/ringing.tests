@@ -33,3 +33,27 @@ test "when a note is damped, the reading goes back to the string that still ring
   scene.pluck(Pluck { cents: each(350.0, 1200.0, 1900.0), at: 0.4, until: 0.7 })
   expect scene.play().missed_times(0.82, 1.2, 700.0, within: 2.0) == []
 }
+
+// The tonic, the second and the fifth are open strings, which ring until they're next stopped.
+test "a scale of Rast on paired strings reads as in tune, up and down" {
+  scale = [0.0, 200.0, 350.0, 500.0, 700.0, 900.0, 1050.0, 1200.0]
+  run = each(scale.map(cents => cents), scale.reversed())
+  var scene = Take(4.2, seed: each(1..4))
+  for n, cents in run {
+    at = 0.1 + 0.5 * F64(n)
+    is_open = cents == 0.0 or cents == 200.0 or cents == 700.0 or cents == 1200.0
+    is_stopped_next = run.get(n + 1) is some(next) and next > cents and cents != 0.0
+    until = if is_open and not is_stopped_next { 1000.0 } else { at + 0.5 }
+    scene.click(at, level: 3000.0)
+    for side in [-1.5, 1.5] {
+      scene.pluck(Pluck { cents: cents + side, at, until, level: 3000.0 })
+    }
+  }
+
+  heard = scene.play()
+  for n, cents in run {
+    at = 0.1 + 0.5 * F64(n)
+    expect heard.wrong_times(at + 0.12, at + 0.5, cents, within: 8.0) == []
+    expect heard.read_times(at + 0.12, at + 0.5).size > 30
+  }
+}
