@@ -3,6 +3,8 @@
 ## Open questions
 - **Does a scale repeat at every octave?** The spec doesn't say, and here it does. A maqam whose upper octave differs, such as Saba, lists both forms of a degree, and either then counts in any octave.
 - **How prompt is "promptly"?** Here it's 120 ms from the pluck.
+- **Is the firmware's processor a 64-bit one?** Stet has no target for a smaller one yet.
+- **Do the levels suit the real microphone?** Those below assume that an ordinary pluck peaks within some 25 dB of full scale.
 
 ## Rules that must always hold
 1. A half-flat that I play correctly reads as in tune. I'm always measured against the nearest degree of my own table, and sharp is never shown as flat.
@@ -10,3 +12,15 @@
 3. When I really leap an octave, up or down, the reading follows within 120 ms.
 4. Pick clicks, silence and the noise of the room get no reading at all.
 5. No sound, and no table that I type in, can crash or hang the tuner.
+
+## Other rules
+- The tonic is from 20 to 20,000 Hz. A table has at least one degree, each from -12,000 to 12,000 cents, in any order. Of two that are as near, the earlier wins.
+- The firmware decides how many cents count as in tune. The demo allows 5.
+- Each pluck or click blanks the reading for about 50 ms, so the firmware may want to hold its needle that long in a tremolo.
+- The reading is smoothed, and trails a slide by about 50 ms. A new pluck starts it afresh.
+- A pair of strings that disagree slightly gives one reading between the two, nearer the louder. It may waver, or drop out, where their beat is quietest.
+- Over a string that still rings, the reading is of the newer note. It goes back to the older one if the newer is damped.
+- A note has to be 9 dB louder than the room to be read, and is dropped at 6 dB. Confidence falls as it nears the room's level, or gets noisier.
+- A sound that's there at power-on is taken for the room if it's more than 40 dB under full scale. A hum that's louder, or starts later, reads as a note for 10 s or more, until it's learned.
+- A steady tone within 28 dB of full scale is never taken for the room, so a reference tone is read for as long as it lasts.
+- A pitch more than a semitone or two outside A1 to C6 gets no reading of its own.

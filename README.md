@@ -1,2 +1,80 @@
 # Oud tuner
-A pitch-tracking library for a tuner's C firmware. It tells an oud player how far each note sits from the nearest degree of her maqam.
+A pitch-tracking library for a tuner's C firmware. Give it blocks of audio, a tonic and a table of scale degrees, and it says which degree of the maqam is nearest, how sharp or flat the note is, and how sure it is.
+
+It reads notes from A1 to C6 (55 to 1,047 Hz), from 16-bit mono audio at 8 to 192 kHz. It needs a 64-bit processor, 12 KB of state and about 25 KB of stack, and no heap. A second of audio takes about 2 ms on a desktop's core.
+
+## Try it
+```sh
+stet build --lib c oud.stet --freestanding -o dist/c
+cc -O2 -iquote dist/c hosts/c/tuner.c hosts/c/synth.c dist/c/oud_rt.c dist/c/liboud.a -lm -o dist/tuner
+dist/tuner
+```
+That listens to a synthesized student, who plays Rast's third as a piano would, and then corrects it:
+```text
+  1.4 s  degree 3  octave +0  ..........|.........#  +50 cents  sharp     164.8 Hz  100% sure
+  1.6 s  degree 3  octave +0  ..........#..........   +0 cents  in tune   160.1 Hz  100% sure
+```
+To hear raw audio of your own, give it the sample rate, the tonic and the degrees. This is Bayati on D3:
+```sh
+dist/tuner 48000 146.83 0 150 300 500 700 800 1000 < take.raw
+```
+
+## Call it
+```c
+#include "oud.h"
+
+static oud_Tuner tuner;
+static double tonic_hz = 130.81;
+static double rast[] = {0, 200, 350, 500, 700, 900, 1050};  // Cents above the tonic.
+
+void show_needle(int64_t degree, double cents, double confidence);
+void hide_needle(void);
+void show_problem(oud_Problem problem);
+
+bool start(void) {
+  oud_TunerOrProblem made = oud_Tuner_new(48000);
+  if (made.kind == oud_TunerOrProblem_failed) return false;
+  tuner = made.ok;
+  return true;
+}
+
+void on_audio(const int16_t *samples, size_t count) {
+  oud_Tuner_listen(&tuner, (oud_I16Slice){samples, count});
+
+  oud_ReadingOrNoneOrProblem answer = oud_Tuner_read(&tuner, tonic_hz, (oud_F64Slice){rast, 7});
+  if (answer.kind == oud_ReadingOrNoneOrProblem_failed) {
+    show_problem(answer.failed);
+  } else if (answer.ok.is_some) {
+    show_needle(answer.ok.value.degree, answer.ok.value.cents, answer.ok.value.confidence);
+  } else {
+    hide_needle();
+  }
+}
+```
+Blocks may be of any size. The tuner doesn't keep the tonic or the table, so she can edit them at any time. Don't call `read` while `listen` is running on the same tuner, as from an interrupt. The header, dist/c/oud.h, describes each field. To ship, write `release` in place of `build`.
+
+## How it works
+| File | Its job |
+|-|-|
+| oud.stet | The three functions that C calls |
+| maqam.stet | Finds the nearest degree |
+| pitch/intake.stet | Resamples and filters the audio, and cuts it into 10 ms frames |
+| pitch/wave.stet | Autocorrelation |
+| pitch/note.stet | Finds a note and follows it, canceling a string that rings under it |
+| pitch/attack.stet | Notices a pluck, and judges whether it was a leap |
+| pitch/room.stet | Learns the room's noise and hum |
+| pitch/needle.stet | Smooths the pitch |
+| pitch/tracker.stet | Puts those together, frame by frame |
+
+## What's proved
+- A reading gives the distance from the pitch that was heard to the degree that it names, positive when sharp, and no degree of the table is nearer in any octave. Both hold to a fiftieth of a cent. Hearing the right pitch, and the logarithm that turns it into cents, are only tested.
+- A sample rate, a tonic or a table is refused exactly when it's out of range. Otherwise, whenever a pitch was heard, there's a reading, whose confidence is from 0 to 1.
+- No audio can make `listen` crash, loop forever or allocate. The same goes for `read` with any tonic and table, but for one check at run time: that the logarithm's answer is within ten octaves. That's tested at the extremes.
+
+## What's only tested
+Everything about hearing is tested on synthesized sound, and none of it on a real oud. That covers accuracy, holding the octave, following a leap within 120 ms, slides, tremolo, pairs of strings, and giving no reading for clicks, knocks, silence, noise or hum. The scenes are in tests/, and hosts/c/trials.c plays 3,000 random takes to the built library.
+
+These are the sounds that it's known to misread:
+- **A pluck with next to no fundamental.** If the odd harmonics start with under about a fiftieth of the power, the note reads an octave high until they return. A pair of strings that's plucked almost exactly half a period apart does that.
+- **An octave leap that barely changes the sound.** That's a soft one from a note that had already faded to its overtone, or one that happens to cancel that overtone on a string that still rings. The reading stays in the old octave. More rarely, a second pluck of the same note is taken for a leap. Each is under 1 in 200 of the random takes on single strings. With pairs that are plucked up to 4 ms apart, about 1 in 16 leaps over a ringing course was misread, mostly for the reason above.
+- **Several strings ringing loudly at once.** Only one is canceled, so a chord may read as a deep note, or not at all.
