@@ -76,5 +76,5 @@ Everything about hearing is tested on synthesized sound, and none of it on a rea
 
 These are the sounds that it's known to misread:
 - **A pluck with next to no fundamental.** If the odd harmonics start with under about a fiftieth of the power, the note reads an octave high until they return. A pair of strings that's plucked almost exactly half a period apart does that.
-- **An octave leap that barely changes the sound.** That's a soft one from a note that had already faded to its overtone, or one that happens to cancel that overtone on a string that still rings. The reading stays in the old octave. More rarely, a second pluck of the same note is taken for a leap. Each is under 1 in 200 of the random takes on single strings. With pairs that are plucked up to 4 ms apart, about 1 in 16 leaps over a ringing course was misread, mostly for the reason above.
+- **An octave leap that barely changes the sound.** That's a soft one from a note that had already faded to its overtone, or one that happens to cancel that overtone on a string that still rings. The reading stays in the old octave. More rarely, a second pluck of the same note is taken for a leap. Each is under 1 in 200 of the random takes on single strings. With pairs that are plucked up to 4 ms apart, about 1 in 16 leaps over a ringing course was misread, mostly because the new pair had no fundamental.
 - **Several strings ringing loudly at once.** Only one is canceled, so a chord may read as a deep note, or not at all.

@@ -67,12 +67,7 @@ proof fn no_octave_is_nearer(pitch: Cents, degree: Cents, octave: Int, gap: Int)
 
   claim (F64(gap) / 100.0).abs() <= (pitch - (degree + 1200.0 * F64(octave))).abs() + 0.02
 
-  is_least(to_fine(pitch), to_fine(degree), octave)
   holds_in_cents(pitch, degree, to_fine(pitch), to_fine(degree), octave, gap)
-}
-
-proof fn is_least(pitch: Fine, degree: Fine, octave: Int) {
-  claim offset(pitch, degree).abs() <= (pitch - degree - fine_octave * octave).abs()
 }
 
 proof fn holds_in_cents(

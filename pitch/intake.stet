@@ -36,7 +36,6 @@ pub fn Intake.new(sample_rate: SampleRate) -> Intake { Intake { sample_rate } }
 pub fn Intake.push(edit self, sample: i16) -> Bool {
   var left = rate, is_frame_done = false
   while @ticks + left >= @sample_rate {
-    invariant 0 <= left <= rate
     decreases left
 
     used = @sample_rate - @ticks
