@@ -67,6 +67,18 @@ pub fn Take.pluck(edit self, pluck: Pluck) {
   }
 }
 
+// A pluck with nothing random in it. Harmonics 1 to 6 start at phase zero, each at `level` over its
+// number, and they all fade alike.
+pub fn Take.plain_pluck(edit self, cents: F64, at: F64, until: F64 = 1000.0, level: F64 = 4000.0) {
+  hz = hz_at(cents)
+  add(edit @sound, @rate, at, until + 0.03 - at, age => {
+    var wave = 0.0
+    for k in 1..=6 { wave += (tau * F64(k) * hz * age).sin() / F64(k) }
+    damping = max(at + age - until, 0.0) / 0.002
+    level * min(age / 0.001, 1.0) * (-age / 0.7 - damping).exp() * wave
+  })
+}
+
 // The pick hitting a string or the pickguard.
 pub fn Take.click(edit self, at: F64, level: F64 = 12_000.0) {
   add(edit @sound, @rate, at, 0.02, age => level * @rng.normal() * (-age / 0.002).exp())
@@ -92,6 +104,16 @@ pub fn Take.hum(edit self, hz: F64, level: F64, at: F64 = 0.0) {
     phase = tau * hz * age
     level * (phase.sin() + 0.7 * (2.0 * phase).sin() + 0.4 * (3.0 * phase).sin())
   })
+}
+
+// A steady tone that's there from power-on, `turns` of the way through its cycle.
+pub fn Take.sine(edit self, hz: F64, level: F64, turns: F64 = 0.0) {
+  add(edit @sound, @rate, 0.0, 1000.0, time => level * (tau * (hz * time + turns)).sin())
+}
+
+// What a converter adds to every sample. It's added after rounding, so it's exact.
+pub fn Take.offset(edit self, by: Int) {
+  for edit sample in @sound { sample = sample.trunc() + F64(by) }
 }
 
 pub fn Take.samples(self) -> List<i16> { @sound.map(x => i16(x.to_int_clamped(-32_768, 32_767))) }
