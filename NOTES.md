@@ -10,7 +10,7 @@
 1. A half-flat that I play correctly reads as in tune. I'm always measured against the nearest degree of my own table, and sharp is never shown as flat.
 2. The reading stays in its octave while my note fades, even when an overtone is louder than the fundamental.
 3. When I really leap an octave, up or down, the reading follows within 120 ms.
-4. Pick clicks, silence and the noise of the room get no reading at all.
+4. Pick clicks, silence and the noise of the room get no reading at all, whatever my microphone's offset.
 5. No sound, and no table that I type in, can crash or hang the tuner.
 
 ## Other rules
@@ -22,5 +22,6 @@
 - Over a string that still rings, the reading is of the newer note. It goes back to the older one if the newer is damped.
 - A note has to be 9 dB louder than the room to be read, and is dropped at 6 dB. Confidence falls as it nears the room's level, or gets noisier.
 - A sound that's there at power-on is taken for the room if it's more than 40 dB under full scale. A hum that's louder, or starts later, reads as a note for 10 s or more, until it's learned.
+- A constant that's added to every sample isn't sound. Up to a quarter of full scale either way, and so long as nothing clips, it changes no reading, from power-on onward.
 - A steady tone within 28 dB of full scale is never taken for the room, so a reference tone is read for as long as it lasts.
 - A pitch more than a semitone or two outside A1 to C6 gets no reading of its own.
