@@ -20,6 +20,9 @@ pub type SampleRate = Int where min_sample_rate <= it <= max_sample_rate
 
 pub type Intake {
   sample_rate: SampleRate,
+  // Each sample is measured from the first. The filters would remove a converter's offset too, but
+  // only after its arrival had gone through them as a thump, just as the room is being learned.
+  first_sample: i16? = none,
   // Time is counted in ticks, so that it's exact: a sample from the microphone lasts `rate` ticks,
   // and one of ours lasts `sample_rate`. Ours is the mean of the microphone's over its ticks.
   ticks: Int = 0,
@@ -34,19 +37,23 @@ pub fn Intake.new(sample_rate: SampleRate) -> Intake { Intake { sample_rate } }
 
 // Returns true if this sample completes a frame.
 pub fn Intake.push(edit self, sample: i16) -> Bool {
+  first = @first_sample else sample
+  @first_sample = first
+  level = F64(sample) - F64(first)
+
   var left = rate, is_frame_done = false
   while @ticks + left >= @sample_rate {
     decreases left
 
     used = @sample_rate - @ticks
-    mean = (@area + F64(sample) * F64(used)) / F64(@sample_rate)
+    mean = (@area + level * F64(used)) / F64(@sample_rate)
     left -= used
     (@ticks, @area) = (0, 0.0)
     if @record(mean) { is_frame_done = true }
   }
 
   @ticks += left
-  @area += F64(sample) * F64(left)
+  @area += level * F64(left)
   is_frame_done
 }
 

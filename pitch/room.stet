@@ -10,8 +10,9 @@ const quietest = 16.0
 const loudest = 200_000.0
 type Level = F64 where quietest <= it <= loudest
 
-// The first frame is taken for the room. But she may be playing already, so it isn't if the sound
-// is above 40 dB under full scale by the time that it has filled the window.
+// The first two frames, which hold a whole cycle of any hum, are taken for the room. But she may be
+// playing already, so they aren't if the sound is above 40 dB under full scale by the time that it
+// has filled the window.
 const frames_to_wake = 3
 const loudest_at_first = 100_000.0
 
@@ -56,8 +57,8 @@ pub fn Room.listen_for_hum(edit self, history: History, power: F64) {
 // The estimate falls quickly and rises by 4 dB a second, so that passing sounds hardly move it.
 pub fn Room.learn(edit self, power: F64, is_sounding: Bool) {
   if @frames_awake < frames_to_wake {
-    if @frames_awake == 0 {
-      @power = Level.of(power * F64(window) / F64(frame_size)) else quietest
+    if @frames_awake == 1 {
+      @power = Level.of(power * F64(window) / F64(2 * frame_size)) else quietest
     }
 
     if power > loudest_at_first { @power = quietest }

@@ -47,3 +47,9 @@ test "hum gets no reading wherever in its cycle the tuner is switched on" {
   scene.offset(each(0, 8192))
   expect scene.play().read_times(0.0, 0.5) == []
 }
+
+test "a buzz gets no reading, even if it stays near its first sample for a whole frame" {
+  var scene = Take(0.2)
+  scene.hum(each(50.0, 60.0), level: 100.0, turns: F64(each(0..64)) / 64.0)
+  expect scene.play().read_times(0.0, 0.2) == []
+}

@@ -98,10 +98,10 @@ pub fn Take.noise(edit self, level: F64, dullness: F64 = 0.0) {
   }
 }
 
-// Mains hum and its buzz, from `at` on.
-pub fn Take.hum(edit self, hz: F64, level: F64, at: F64 = 0.0) {
+// Mains hum and its buzz, from `at` on. It starts `turns` of the way through its cycle.
+pub fn Take.hum(edit self, hz: F64, level: F64, at: F64 = 0.0, turns: F64 = 0.0) {
   add(edit @sound, @rate, at, 1000.0, age => {
-    phase = tau * hz * age
+    phase = tau * (hz * age + turns)
     level * (phase.sin() + 0.7 * (2.0 * phase).sin() + 0.4 * (3.0 * phase).sin())
   })
 }
