@@ -57,3 +57,59 @@ test "a scale of Rast on paired strings reads as in tune, up and down" {
     expect heard.read_times(at + 0.12, at + 0.5).size > 30
   }
 }
+
+// Plays a note every `gap` seconds. Those in `open` ring on, and the next pluck stops any other.
+// Returns each note that wasn't read from 120 ms after its pluck until the next, with the times.
+fn misread_in(
+  run: [F64],
+  gap: F64,
+  open: [F64],
+  sides: [F64] = [0.0],
+  within: F64 = 5.0,
+) -> List<(F64, List<F64>)> {
+  end = 0.2 + gap * F64(run.size - 1) + 0.6
+  var scene = Take(end, rate: 48_000)
+  for n, cents in run {
+    at = 0.2 + gap * F64(n)
+    until = if open.has(cents) or n == run.size - 1 { 1000.0 } else { at + gap }
+    for side in sides {
+      scene.plain_pluck(cents + side, at, until, 4000.0 / F64(sides.size))
+    }
+  }
+
+  heard = scene.play()
+  var misread = List<(F64, List<F64>)>()
+  for n, cents in run {
+    at = 0.2 + gap * F64(n)
+    until = if n == run.size - 1 { end } else { at + gap }
+    missed = heard.missed_times(at + 0.12, until, cents, within)
+    if not missed.is_empty() { misread.push((cents, missed)) }
+  }
+
+  misread
+}
+
+const rast_down = [1200.0, 1050.0, 900.0, 700.0, 500.0, 350.0, 200.0, 0.0]
+const open_in_rast = [1200.0, 700.0, 200.0, 0.0]
+
+test "each note is read coming down Rast, with the open strings ringing" {
+  expect misread_in(rast_down, gap: 0.4, open: open_in_rast) == []
+}
+
+test "each note is read coming down Rast a little faster" {
+  expect misread_in(rast_down[..4], gap: 0.3, open: open_in_rast) == []
+}
+
+test "each note is read coming down Rast on paired strings" {
+  expect misread_in(rast_down, gap: 0.4, open: open_in_rast, sides: [-1.5, 1.5], within: 8.0) == []
+}
+
+test "each open string is read in turn, from the bass up" {
+  strings = [-1200.0, -700.0, -300.0, 200.0, 700.0, 1200.0]
+  expect misread_in(strings, gap: 1.0, open: strings) == []
+}
+
+test "a real bass note is read under two strings that are its overtones" {
+  strings = [700.0, 1200.0, -1200.0]
+  expect misread_in(strings, gap: 0.4, open: strings) == []
+}
