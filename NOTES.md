@@ -1,10 +1,7 @@
 # Notes
 
 ## Open questions
-- **Does a scale repeat at every octave?** The spec doesn't say, and here it does. A maqam whose upper octave differs, such as Saba, lists both forms of a degree, and either then counts in any octave.
-- **How prompt is "promptly"?** Here it's 120 ms from the pluck.
-- **Is the firmware's processor a 64-bit one?** Stet has no target for a smaller one yet.
-- **Do the levels suit the real microphone?** Those below assume that an ordinary pluck peaks within some 25 dB of full scale.
+None.
 
 ## Rules that must always hold
 1. A half-flat that I play correctly reads as in tune. I'm always measured against the nearest degree of my own table, and sharp is never shown as flat.
@@ -12,14 +9,20 @@
 3. When I really leap an octave, up or down, the reading follows within 120 ms.
 4. Pick clicks, silence and the noise of the room get no reading at all, whatever my microphone's offset.
 5. No sound, and no table that I type in, can crash or hang the tuner.
+6. Over strings that still ring, I'm shown the note that I just plucked, and never a deep one that I didn't play. A real bass note still reads as the bass.
 
 ## Other rules
+- A scale repeats at every octave. A maqam whose upper octave differs, such as Saba, lists both forms of a degree, and either then counts in any octave.
+- "Promptly" is 120 ms from the pluck.
+- The firmware's processor is a 64-bit one.
+- The levels below assume that an ordinary pluck peaks within some 25 dB of full scale.
 - The tonic is from 20 to 20,000 Hz. A table has at least one degree, each from -12,000 to 12,000 cents, in any order. Of two that are as near, the earlier wins.
 - The firmware decides how many cents count as in tune. The demo allows 5.
 - Each pluck or click blanks the reading for about 50 ms, so the firmware may want to hold its needle that long in a tremolo.
 - The reading is smoothed, and trails a slide by about 50 ms. A new pluck starts it afresh.
 - A pair of strings that disagree slightly gives one reading between the two, nearer the louder. It may waver, or drop out, where their beat is quietest.
-- Over a string that still rings, the reading is of the newer note. It goes back to the older one if the newer is damped.
+- From 120 ms after its pluck, the newest note reads as itself, in its own octave. That's so over one ringing string, whatever was played in between, and over several if it's 6 dB louder than all of them together. Where they're louder and it can't be made out, there's no reading. Strings that are struck together, as a chord, have no rule.
+- The reading goes back to an older string if the newer note is damped.
 - A note has to be 9 dB louder than the room to be read, and is dropped at 6 dB. Confidence falls as it nears the room's level, or gets noisier.
 - A sound that's there at power-on is taken for the room if it's more than 40 dB under full scale. A hum that's louder, or starts later, reads as a note for 10 s or more, until it's learned.
 - A constant that's added to every sample isn't sound. Up to a quarter of full scale either way, and so long as nothing clips, it changes no reading, from power-on onward.

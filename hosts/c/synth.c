@@ -1,5 +1,6 @@
 #include "synth.h"
 
+#include <complex.h>
 #include <math.h>
 #include <stdlib.h>
 
@@ -84,6 +85,19 @@ void synth_harmonic_note(Take *take, Note note, const double amplitudes[synth_ha
       double size = note.level / 2 * amplitudes[k - 1] * envelope(note, time) * exp(-age * decay);
       take->sound[n] += size * sin(phase + tau * k * note.hz * age);
     }
+  }
+}
+
+void synth_plain_note(Take *take, Note note) {
+  double end = fmin((double)take->size, (note.until + damping_time) * take->rate);
+  double complex turn = cexp(I * tau * note.hz / take->rate), phase = 1;
+  double size = note.level, loss = exp(-1 / (note.life * take->rate));
+  for (size_t n = (size_t)ceil(note.at * take->rate); (double)n < end; n++) {
+    double complex harmonic = 1;
+    double sum = 0;
+    for (int k = 1; k <= 6; k++) sum += cimag(harmonic *= phase) / k;
+    take->sound[n] += size * envelope(note, (double)n / take->rate) * sum;
+    phase *= turn, size *= loss;
   }
 }
 

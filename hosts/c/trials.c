@@ -179,6 +179,121 @@ static bool clicks_and_noise(void) {
   return coverage(&heard, 0, 5) == 0;
 }
 
+// Plain notes that are plucked one after another.
+typedef struct {
+  int count;
+  double cents[8];
+  Note notes[8];
+  bool rings_on[8];
+} Passage;
+
+static double open_string(void) {
+  static const double strings[] = {-1200, -700, -300, 0, 200, 700, 1200};
+  return strings[(int)synth_between(0, 7)];
+}
+
+// Returns a degree of Rast from C2 to G4.
+static double any_degree(void) {
+  int step = (int)synth_between(0, 19);
+  return rast[step % 7] + 1200 * (step / 7 - 1);
+}
+
+static const double plain_life = 0.7;
+
+// A note that doesn't ring on is stopped by the next, and any note by another pluck of its string.
+static void add_note(Passage *passage, double cents, double gap, bool rings_on, double level) {
+  int last = passage->count - 1;
+  double at = last < 0 ? 0.2 : passage->notes[last].at + gap;
+  for (int n = 0; n <= last; n++) {
+    Note *older = &passage->notes[n];
+    bool is_stopped = !passage->rings_on[n] || passage->cents[n] == cents;
+    if (is_stopped) older->until = fmin(older->until, at);
+  }
+
+  passage->cents[passage->count] = cents;
+  passage->rings_on[passage->count] = rings_on;
+  passage->notes[passage->count++] = (Note){hz_at(cents), at, never, level, plain_life};
+}
+
+// Counts the older strings that ring under a note, and gives the level that they have together.
+static int ringing_under(const Passage *passage, int newest, double *level) {
+  int strings = 0;
+  double at = passage->notes[newest].at, power = 0;
+  for (const Note *older = passage->notes; older < &passage->notes[newest]; older++) {
+    if (older->until <= at) continue;
+    strings++;
+    power += pow(older->level * exp((older->at - at) / plain_life), 2);
+  }
+
+  *level = sqrt(power);
+  return strings;
+}
+
+// No reading may ever be of a pitch that she hasn't played. From 120 ms after a pluck, it has to be
+// of that note, over one string or over several that are 6 dB softer. Over louder ones, there may
+// be no reading instead.
+static bool reads_each_note(const Passage *passage) {
+  double end = passage->notes[passage->count - 1].at + 0.6;
+  Take take = new_take(end + 0.01);
+  for (int n = 0; n < passage->count; n++) synth_plain_note(&take, passage->notes[n]);
+  Heard heard = play(&take);
+
+  for (int n = 0; n < passage->count; n++) {
+    Note note = passage->notes[n];
+    double until = n + 1 < passage->count ? passage->notes[n + 1].at : end, ringing;
+    for (int frame = (int)ceil(note.at * 100); frame < until * 100; frame++) {
+      bool was_played = isnan(heard.cents[frame]);
+      for (int m = 0; m <= n; m++) was_played |= fabs(heard.cents[frame] - passage->cents[m]) < 50;
+      if (!was_played) return false;
+    }
+
+    bool must_read = ringing_under(passage, n, &ringing) <= 1 || note.level >= 2 * ringing;
+    if (must_read ? !reads(&heard, note.at + prompt, until, passage->cents[n], 5)
+                  : !is_never_off(&heard, note.at + prompt, until, passage->cents[n], 50)) {
+      return false;
+    }
+  }
+
+  return true;
+}
+
+static bool run_over_one_string(void) {
+  Passage passage = {0};
+  add_note(&passage, open_string(), 0, true, 4000);
+  while (passage.count < 6) {
+    double cents = any_degree(), gap = synth_between(0.2, 0.5);
+    add_note(&passage, cents, gap, false, synth_between(2000, 6000));
+  }
+
+  return reads_each_note(&passage);
+}
+
+static bool run_with_open_strings(void) {
+  Passage passage = {0};
+  double gap = synth_between(0.25, 0.6);
+  while (passage.count < 7) {
+    bool is_open = coin();
+    add_note(&passage, is_open ? open_string() : any_degree(), gap, is_open, 4000);
+  }
+
+  return reads_each_note(&passage);
+}
+
+// The strings are plucked quickly, so that most are too loud for the next to have to be read.
+static bool note_6_db_over_several(void) {
+  Passage passage = {0};
+  while (passage.count < 4) {
+    double cents = open_string(), gap = synth_between(0.2, 0.4);
+    add_note(&passage, cents, gap, true, synth_between(1200, 2500));
+  }
+
+  double cents = any_degree(), ringing;
+  add_note(&passage, cents, synth_between(0.2, 0.4), true, 0);
+  ringing_under(&passage, 4, &ringing);
+  passage.notes[4].level = fmax(2 * ringing, 1000);
+  return reads_each_note(&passage);
+}
+
 // In the kinds that may have misreadings, a take can by chance sound just like another note's. For
 // instance, a pair that's plucked half a period apart has no fundamental. README.md lists these.
 static const struct {
@@ -196,6 +311,9 @@ static const struct {
     {"an octave leap", octave_leap, 1},
     {"an octave over a ringing string", ringing_octave, 2},
     {"the same note again", same_note_again, 1},
+    {"a run over one open string", run_over_one_string, 0},
+    {"a run with open strings", run_with_open_strings, 0},
+    {"a note 6 dB over several strings", note_6_db_over_several, 0},
 };
 
 int main(void) {
