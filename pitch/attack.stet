@@ -2,6 +2,7 @@
 
 import ./intake { History, frame_size }
 import ./note { Note, max_harmonic }
+import ./predictor { is_sudden }
 import ./wave { Dip, Period, Wave, overtone_margin, shortest_note }
 
 // Listens for the moment when a note stops repeating. Loudness won't do for that, because a pair of
@@ -10,10 +11,22 @@ pub type Onsets { recent_surprise: F64 = 0.0 }
 
 pub fn Onsets.new() -> Onsets { Onsets {} }
 
-// Returns whether the last frame broke suddenly with a note of the given period and power.
-pub fn Onsets.is_struck(edit self, history: History, period: Period, power: F64) -> Bool {
+pub type Onset =
+  | steady
+  // Something changed, which may be a soft pluck or only the start of a slide.
+  | faint
+  | struck
+
+// Says whether the last frame broke suddenly with the note, whose power was `power`.
+pub fn Onsets.listen(
+  edit self,
+  history: History,
+  last: Note,
+  power: F64,
+  is_ringing: Bool,
+) -> Onset {
   // Going back at least a frame compares all of this frame with sound from before it.
-  lag = whole_periods(period, F64(frame_size))
+  lag = whole_periods(last.dip.period, F64(frame_size))
 
   // Trying the lags around it as well keeps a slide from being a surprise.
   var surprise = F64.infinity(), change = [F32(0); frame_size]
@@ -23,7 +36,14 @@ pub fn Onsets.is_struck(edit self, history: History, period: Period, power: F64)
   }
 
   usual = replace(edit @recent_surprise, max(surprise, @recent_surprise * 0.7))
-  surprise > 3.0 * usual and surprise > 0.05 * power
+  has_broken = surprise > 3.0 * usual and surprise > 0.05 * power
+  if has_broken and not is_ringing { return :struck }
+
+  // Ringing strings break with the note's period all the time, so then the predictor decides. It's
+  // too slow to ask on every frame of a lone note.
+  may_have_changed = is_ringing or (surprise > 2.0 * usual and surprise > 0.002 * power)
+  if not (may_have_changed and is_sudden(history)) { return :steady }
+  if has_broken or last.crowd is not none { :struck } else { :faint }
 }
 
 // Returns the first multiple of `period` that's at least `span`.

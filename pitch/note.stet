@@ -1,7 +1,10 @@
 // Finds a note in the latest audio, and follows it from one frame to the next.
 
-import ./intake { History }
-import ./wave { Dip, Echo, Wave, is_within, shortest_note }
+import math { tau }
+import ./intake { History, history_size }
+import ./partials { Overlaps }
+import ./spectrum { Spectrum, frequency_of, period_of }
+import ./wave { Dip, Echo, Period, Wave, is_within, shortest_note }
 
 // A note has to be clear to begin, and may then get this much noisier before it's dropped.
 const clear_misfit = 0.12
@@ -21,13 +24,45 @@ pub data Note {
   harmonic: Harmonic = 1,
   // The period of a string that's still ringing, or of hum, which is canceled before measuring.
   ringing: Echo? = none,
+  // If no one string can be canceled to leave the note alone, it's measured from the spectrum.
+  crowd: Crowd? = none,
 }
 
+// How the strings that ring around a note overlap it, and its share of the sound when it began.
+pub data Crowd { overlaps: Overlaps = partials.no_overlaps, first_share: F64 = 1.0 }
+
 pub fn Note.period(self) -> F64 { @dip.period / F64(@harmonic) }
+
+// This is in the spectrum's bins.
+pub fn Note.frequency(self) -> F64 { frequency_of(@period()) }
 
 // Returns whether the note, which was found in `heard`, is plain enough to begin a reading.
 pub fn Note.is_clear(self, heard: Wave) -> Bool {
   @dip.misfit <= clear_misfit and @period() >= shortest_note and heard.is_sustained()
+}
+
+// Returns whether too little else is sounding to pull the pitch. `noise` is the room's share.
+pub fn Note.is_exact(self, noise: F64) -> Bool { @dip.misfit <= 0.002 + 2.0 * noise }
+
+// Returns whether anything sounds at the note's own pitch, as nothing does at the deep one at which
+// two strings repeat together. Whatever doesn't fit the note might leak there, so it isn't counted.
+pub fn Note.has_fundamental(self, history: History) -> Bool {
+  size = (2.0 * @period()).round().to_int(1, history_size) else return false
+  samples = history[history_size - size..]
+  var real = 0.0, imaginary = 0.0
+  for n, sample in samples {
+    angle = tau * F64(n) / @period()
+    real += F64(sample) * angle.cos()
+    imaginary += F64(sample) * angle.sin()
+  }
+
+  energy = 2.0 * (real * real + imaginary * imaginary) / F64(size)
+  energy > (0.03 + @dip.misfit) * wave.energy_of(samples)
+}
+
+// Returns whether the note is the whole of the sound.
+pub fn Note.is_alone(self, history: History, noise: F64) -> Bool {
+  @harmonic == 1 and @ringing is none and @is_exact(noise) and @has_fundamental(history)
 }
 
 // Returns whether the note is `other`, or one of its overtones.
@@ -38,7 +73,7 @@ pub fn Note.is_harmonic_of(self, other: Note) -> Bool {
 
 // Returns the note as it is now, if it's still there.
 pub fn Note.follow(self, heard: Wave) -> Note? {
-  Note { ..self, dip: try follow_period(heard, @dip.period) }
+  Note { ..self, dip: try follow_period(heard, @dip.period), crowd: none }
 }
 
 fn follow_period(heard: Wave, period: F64) -> Dip? {
@@ -73,4 +108,36 @@ fn search_over(history: History, whole: Wave, ringing: Echo) -> Note? {
 fn clear_note(heard: Wave) -> Note? {
   found = Note { dip: heard.refine(try heard.fundamental()) }
   if found.is_clear(heard) { found } else { none }
+}
+
+// Looks near `period` for a note that's exact, either alone or with one string canceled.
+pub fn exactly_near(history: History, whole: Wave, period: F64, noise: F64) -> Note? {
+  if follow_period(whole, period) is some(dip) and (Note { dip }).is_exact(noise) {
+    return Note { dip }
+  }
+
+  // Canceling the note shows the string's period, and canceling that shows the note's more closely.
+  var found = Note { dip: Dip { period: try Period.of(period), misfit: 1.0 } }
+  for _ in 0..3 {
+    under = Wave.without(history, found.dip.period)
+    ringing = under.refine(try under.fundamental()).period
+    rest = Wave.without(history, ringing)
+    if rest.power < 0.005 * whole.power { return none }
+    found = Note { dip: try follow_period(rest, found.dip.period), ringing }
+  }
+
+  if found.is_exact(noise) { found } else { none }
+}
+
+// Looks near `period` for a note in a crowd of strings. It's given up once it has faded so far into
+// them that what's measured might be theirs.
+pub fn among(crowd: Crowd, now: Spectrum, period: F64) -> Note? {
+  frequency = try partials.measure(now, frequency_of(period), crowd.overlaps)
+  powers = spectrum.powers_of(now)
+  share = spectrum.harmonics(powers, frequency) / spectrum.total(powers)
+  if not share > 0.25 * crowd.first_share { return none }
+
+  // With this misfit, the confidence is the note's share of the sound.
+  dip = Dip { period: try Period.of(period_of(frequency)), misfit: faint_misfit * (1.0 - share) }
+  if dip.period >= shortest_note { Note { dip, crowd } } else { none }
 }

@@ -8,6 +8,8 @@ import ./intake { History, rate }
 import ./needle { Hz, Needle }
 import ./note { Note, faint_misfit, max_slide, search }
 import ./room { Room }
+import ./spectrum
+import ./strings { Strings }
 import ./wave { Wave, is_within }
 
 // A note begins once this many frames in a row agree on it.
@@ -28,6 +30,7 @@ pub type Tracker {
   onsets: Onsets = Onsets(),
   attack: Attack? = none,
   candidate: Candidate? = none,
+  strings: Strings = Strings(),
 }
 
 pub fn Tracker.new() -> Tracker { Tracker {} }
@@ -41,19 +44,38 @@ pub fn Tracker.step(edit self, history: History) -> Pitch? {
   @room.learn(whole.power, @needle is not none)
   if @room.drowns(whole.power, @needle is not none) {
     @room.listen_for_hum(history, whole.power)
+    @strings.fall_silent()
     (@needle, @candidate) = (none, none)
     return none
   }
 
+  noise = @room.share_of(whole.power)
   held = @note?.follow(heard)
-  if @needle is not none and @attack is none and held is some(same) { return @sound(same, whole) }
+  if @strings.is_due() {
+    match @strings.judge(history, whole, @propose(history, whole, heard, held), noise) {
+      :uncontested => {}
+      :newest(newest) => return @begin(newest, whole)
+      :no_note => (@attack, @needle) = (none, none)
+    }
+  }
+
+  if @needle is not none and @attack is none and @note is some(last) {
+    followed = if last.crowd is some(crowd) {
+      note.among(crowd, spectrum.of(history), last.period())
+    } else {
+      held
+    }
+
+    if @strings.notice_spoiled(followed, noise) {
+      @attack = Attack(heard, last)
+    } else if followed is some(same) {
+      return @sound(same, whole)
+    }
+  }
 
   found = @propose(history, whole, heard, held)
-  if @agrees(found) {
-    (@attack, @candidate, @needle) = (none, none, none)
-    @room.start_note()
-    return @sound(try found, whole)
-  }
+  is_admitted = found is some(it) and @strings.admit(it, history, noise)
+  if @agrees(found) and is_admitted { return @begin(try found, whole) }
 
   // A note that's plucked again is out of step with itself for a moment, and hasn't ended.
   if @attack is none { @needle = none }
@@ -62,16 +84,16 @@ pub fn Tracker.step(edit self, history: History) -> Pitch? {
   // Until an attack has been judged, the period can't be trusted, and the octave may be stale.
   same = try held
   @note = same
-  if is_within((try found).period(), same.period(), max_slide) { @sound(same, whole) } else { none }
+  is_same = is_admitted and is_within((try found).period(), same.period(), max_slide)
+  if is_same { @sound(same, whole) } else { none }
 }
 
 fn Tracker.watch_for_attack(edit self, history: History) {
   last = @note else return
   @attack = @attack?.aged()
-  if @onsets.is_struck(history, last.dip.period, @last_heard.power) {
-    @attack = @attack?.renewed() else Attack(@last_heard, last)
-  }
-
+  onset = @onsets.listen(history, last, @last_heard.power, @strings.are_ringing)
+  if onset is :struck { @attack = @attack?.renewed() else Attack(@last_heard, last) }
+  @strings.watch(history, onset, if @needle is none { none } else { last })
   if edit @attack is some(strike) { strike.measure_change(history) }
 }
 
@@ -117,6 +139,12 @@ fn Tracker.agrees(edit self, found: Note?) -> Bool {
   frames = if last is some(it) and is_within(period, it.period, 0.02) { it.frames + 1 } else { 1 }
   @candidate = Candidate { period, frames: min(frames, frames_to_agree - 1) }
   frames == frames_to_agree
+}
+
+fn Tracker.begin(edit self, found: Note, whole: Wave) -> Pitch? {
+  (@attack, @candidate, @needle) = (none, none, none)
+  @room.start_note()
+  @sound(found, whole)
 }
 
 fn Tracker.sound(edit self, sounding: Note, whole: Wave) -> Pitch? {

@@ -1,0 +1,213 @@
+// Tells what a pluck added from what was ringing already. At the pluck, each partial is carried
+// forward at its own frequency, and later the sound is compared with that forecast.
+
+import ./intake { History }
+import ./partials { Overlaps, no_overlaps }
+import ./spectrum { Powers, Spectrum, bins, harmonics, partial, total, zero }
+import ./wave { is_within }
+
+// A forecast is for this many frames on, when the spectrum's window has just passed the pluck.
+pub const frames_ahead = 9
+
+pub type Forecast {
+  expected: Spectrum = [zero; bins],
+  // How far off each amplitude may be. Two partials that share a bin beat, and can't be foretold.
+  errors: [F32; bins] = [0.0; bins],
+}
+
+// Call this on the frame in which a pluck is noticed. It leaves that frame out.
+pub fn Forecast.new(history: History) -> Forecast {
+  (last, earlier) = (spectrum.of(history, frames_ago: 1), spectrum.of(history, frames_ago: 2))
+  var forecast = Forecast {}
+  for bin in 1..bins - 1 {
+    var turn = zero
+    for near in bin - 1..=bin + 1 {
+      turn = turn.plus(last[near].times(earlier[near].conjugate()))
+    }
+
+    if not turn.power() > 1e-12 { continue }
+
+    // This is how far the phase turns in a frame.
+    turn = turn.scaled(1.0 / turn.power().sqrt())
+    var expected = last[bin]
+    for _ in 0..=frames_ahead { expected = expected.times(turn) }
+    forecast.expected[bin] = expected
+
+    // Whatever that turn and a usual string's fading got wrong in one frame adds up over them all.
+    var slip = 0.0, loudest = 0.0
+    for near in bin - 1..=bin + 1 {
+      slip += last[near].minus(earlier[near].times(turn).scaled(0.985)).power() / 3.0
+      loudest = max(loudest, last[near].power())
+    }
+
+    forecast.errors[bin] = F32(min(F64(frames_ahead + 1) * slip.sqrt(), loudest.sqrt()))
+  }
+
+  forecast
+}
+
+// How the sound compares with a forecast.
+pub type Outcome {
+  heard: Powers,
+  expected: Powers,
+  // What no older string accounts for, whether it rang on or was stopped.
+  added: Powers = [0.0; bins],
+  // The part of that which is too large to be an error in the forecast.
+  surely_added: Powers = [0.0; bins],
+  // The power of the bins in which the forecast came true.
+  rang_on: F64 = 0.0,
+}
+
+// `just_before` is the spectrum of two frames ago.
+pub fn Forecast.compare(self, now: Spectrum, just_before: Spectrum) -> Outcome {
+  var outcome = Outcome { heard: spectrum.powers_of(now), expected: spectrum.powers_of(@expected) }
+  for bin, heard in now {
+    // A partial that rings on keeps at least half of its amplitude, and one that's stopped, none.
+    expected = @expected[bin]
+    fit = F64(heard.times(expected.conjugate()).re) / expected.power()
+    kept = if fit > 0.5 { min(fit, 1.0) } else { 0.5 }
+    added = min(heard.minus(expected.scaled(kept)).power(), heard.power())
+
+    // A click or a knock adds sound too, but by now that's dying fast.
+    dying = max(just_before[bin].power().sqrt() - 1.1 * heard.power().sqrt(), 0.0)
+    sure = max(added.sqrt() - F64(@errors[bin]) - dying, 0.0)
+    (outcome.added[bin], outcome.surely_added[bin]) = (F32(added), F32(sure * sure))
+    if added < 0.05 * heard.power() { outcome.rang_on += heard.power() }
+  }
+
+  outcome
+}
+
+// Each of these is a share of all that was heard.
+pub fn Outcome.ringing_share(self) -> F64 { @rang_on / total(@heard) }
+pub fn Outcome.new_share(self) -> F64 { total(@surely_added) / total(@heard) }
+pub fn Outcome.new_share_of(self, note: F64) -> F64 { harmonics(@added, note) / total(@heard) }
+
+// A new note may fill in a stopped one's overtones, so the loss of a strong fundamental counts too.
+pub fn Outcome.has_stopped(self, note: F64) -> Bool {
+  (expected, fundamental) = (harmonics(@expected, note), partial(@expected, note))
+  harmonics(@heard, note) < 0.3 * expected
+    or (fundamental > 0.1 * expected and partial(@heard, note) < 0.02 * fundamental)
+}
+
+// Returns whether the note was left ringing, and all that was added is at `harmonic` of it.
+pub fn Outcome.has_rung_under(self, note: F64, harmonic: F64) -> Bool {
+  heard = under(@heard, note, harmonic)
+  heard < 0.9 * under(@expected, note, harmonic)
+    and under(@added, note, harmonic) < 0.15 * heard
+    and under(@surely_added, note, harmonic) < 0.01 * total(@added)
+}
+
+// Returns the share of what was surely added that a note of this frequency accounts for.
+pub fn Outcome.explained_by(self, note: F64) -> F64 {
+  harmonics(@surely_added, note) / total(@surely_added)
+}
+
+// Returns whether a note is plainly the one that was plucked, with no other evidence for it. It is
+// if it's nearly all that was added, or most of the sound, or mostly clear of the forecast's
+// errors.
+pub fn Outcome.stands_out(self, note: F64) -> Bool {
+  (added, sure) = (harmonics(@added, note), harmonics(@surely_added, note))
+  (share, sure_share) = (added / total(@added), @explained_by(note))
+  if share > 0.9 and sure_share > 0.85 { return true }
+  if harmonics(@heard, note) > 0.73 * total(@heard) and min(share, sure_share) > 0.55 {
+    return true
+  }
+
+  is_clear = sure > 0.4 * added and partial(@surely_added, note) > 0.3 * partial(@added, note)
+  is_clear and share > 0.3 and sure_share > 0.8
+}
+
+pub fn Outcome.overlaps(self, note: F64) -> Overlaps {
+  var overlaps = no_overlaps
+  for n, edit overlap in overlaps {
+    at = note * F64(n + 1)
+    overlap = F32(partial(@expected, at) / (partial(@added, at) + 1e-9))
+  }
+
+  overlaps
+}
+
+// This is a little under A1, in bins.
+const lowest_note = 6.7
+
+// Returns the rough frequency of the loudest partial, whether it's new or not.
+pub fn Outcome.loudest(self) -> F64 { best_fit(@heard, highest_bin(bin => @heard[bin]), 1) }
+
+fn highest_bin(height: fn(Int) -> F32) -> F64 {
+  var peak = 6
+  for bin in 6..bins {
+    if height(bin) > height(peak) { peak = bin }
+  }
+
+  F64(peak)
+}
+
+// Returns the rough frequency of the note that the strongest new partial belongs to. `earlier` is
+// that of the note before, which may have been plucked again.
+pub fn Outcome.new_note(self, earlier: F64?) -> F64 {
+  peak = highest_bin(bin => @surely_added[bin] + 0.05 * @added[bin])
+  var note = best_fit(@added, peak, 1)
+  for harmonic in 2..=8 {
+    if peak + 0.5 < lowest_note * F64(harmonic) { break }
+    lower = best_fit(@added, peak, harmonic)
+    if @is_plucked_under(lower, note, earlier) { note = lower }
+  }
+
+  note
+}
+
+// Returns whether `upper` is only an overtone of `lower`. It's never enough that the lower note
+// fits the sound, since two strings often repeat together at a deep pitch that neither of them has.
+fn Outcome.is_plucked_under(self, lower: F64, upper: F64, earlier: F64?) -> Bool {
+  (heard, added) = (total(@heard), total(@added))
+  (sure, fundamental) = (under(@surely_added, lower, upper), partial(@added, lower))
+  if fundamental > 0.38 * heard { return true }
+
+  // A second pluck may happen to leave the fundamental just as it was.
+  (heard_there, expected_there) = (partial(@heard, lower), partial(@expected, lower))
+  if earlier is some(it) and is_within(lower, it, 0.02) and sure > 0.035 * added {
+    if heard_there > max(0.03 * heard, 0.25 * expected_there) { return true }
+  }
+
+  // More evidence is needed where the fundamental might be an older string's.
+  is_contested = expected_there > 0.5 * heard_there
+  needed = if is_contested { min(0.065 * added, 0.14 * total(@surely_added)) } else { 0.02 * added }
+  if sure > needed and fundamental > 0.03 * added { return true }
+
+  // A microphone may hardly pick up a deep note's fundamental.
+  second_and_third = min(partial(@surely_added, 2.0 * lower), partial(@surely_added, 3.0 * lower))
+  sure > 0.2 * heard and second_and_third > 0.05 * added
+}
+
+// Returns the power of those of `lower`'s harmonics that aren't also `upper`'s.
+fn under(powers: Powers, lower: F64, upper: F64) -> F64 {
+  var sum = 0.0
+  for harmonic in 1..=spectrum.most_harmonics {
+    at = lower * F64(harmonic)
+    if (at - upper * (at / upper).round()).abs() > 0.4 * lower { sum += partial(powers, at) }
+  }
+
+  sum
+}
+
+// Returns the note whose first harmonics are strongest, of those that have this one near `peak`.
+fn best_fit(powers: Powers, peak: F64, harmonic: Int) -> F64 {
+  var best = 0.0, most = -1.0
+  for step in -20..=20 {
+    note = (peak + F64(step) / 20.0) / F64(harmonic)
+    var sum = 0.0
+    for k in 1..=max(harmonic, 6) { sum += amplitude_at(powers, note * F64(k)) }
+    if sum > most { (best, most) = (note, sum) }
+  }
+
+  best
+}
+
+// Reads an amplitude off the parabola through the nearest three bins.
+fn amplitude_at(powers: Powers, frequency: F64) -> F64 {
+  bin = frequency.round().to_int(1, bins - 2) else return 0.0
+  (left, right) = (F64(powers[bin - 1]).sqrt(), F64(powers[bin + 1]).sqrt())
+  (middle, shift) = (F64(powers[bin]).sqrt(), frequency - F64(bin))
+  middle + shift * (right - left + shift * (left - 2.0 * middle + right)) / 2.0
+}

@@ -1,0 +1,238 @@
+// Keeps track of whether older strings are ringing, and picks each new note out from among them.
+//
+// The correlation can't be left to do that. It may stay with an older string, or find the deep
+// pitch at which several repeat together. So 90 ms after each pluck, its answer is checked against
+// what the pluck added to the spectrum.
+
+import ./attack { Onset }
+import ./forecast { Forecast, Outcome, frames_ahead }
+import ./intake { History }
+import ./note { Crowd, Note }
+import ./partials
+import ./predictor { is_sudden }
+import ./spectrum { Spectrum, period_of }
+import ./wave { Wave, is_within }
+
+// A pluck, a click or the damping of a string, which has yet to be judged.
+type Strike {
+  forecast: Forecast,
+  // The note that was being read before it.
+  earlier: Note?,
+  // Whether it came before the last one could be judged.
+  is_tremolo: Bool,
+  // Whether it was faint, and the earlier note has been followed right through it.
+  is_unbroken: Bool = true,
+  age: Int = 0,
+} where 0 <= age <= frames_ahead
+
+pub type Strings {
+  pub readonly are_ringing: Bool = false,
+  // The newest note couldn't be made out, so anything that's found is some other one.
+  is_note_lost: Bool = false,
+  last_onset: Onset = :steady,
+  strike: Strike? = none,
+}
+
+pub fn Strings.new() -> Strings { Strings {} }
+
+// Call this on each frame. `sounding` is the note that's being read.
+pub fn Strings.watch(edit self, history: History, onset: Onset, sounding: Note?) {
+  @strike = @strike?.aged()
+
+  // One pluck is often noticed in several frames running.
+  is_new = replace(edit @last_onset, onset) is :steady and onset is not :steady
+  if is_new and (@strike is none or is_sudden(history)) {
+    earlier = sounding else @strike?.earlier
+    @strike = Strike { forecast: Forecast(history), earlier, is_tremolo: @strike is not none }
+    @is_note_lost = false
+  }
+
+  if onset is :struck or sounding is none {
+    if edit @strike is some(strike) { strike.is_unbroken = false }
+  }
+}
+
+fn Strike.aged(self) -> Strike? {
+  if @age < frames_ahead { Strike { ..self, age: @age + 1 } } else { none }
+}
+
+pub fn Strings.fall_silent(edit self) { (@are_ringing, @is_note_lost) = (false, false) }
+
+// Returns whether a note that the correlation found may be read. `noise` is the room's share of the
+// sound.
+pub fn Strings.admit(edit self, found: Note, history: History, noise: F64) -> Bool {
+  if @is_note_lost { return false }
+  if not @are_ringing {
+    @are_ringing = @strike is not none and found.ringing is not none
+    return true
+  }
+
+  // With no strike to judge, the newest note has ended, and this has to be a string that's left.
+  strike = @strike else return found.dip.misfit <= 0.02 + noise and found.has_fundamental(history)
+
+  // A tremolo may go on without ever leaving time for a verdict.
+  if strike.is_tremolo { return found.has_fundamental(history) }
+
+  earlier = strike.earlier else return false
+  is_within(found.period(), earlier.period(), 0.01) and found.is_exact(noise)
+}
+
+// Returns true, just once, if a faint strike has spoiled the note, which is now `held`. A pluck
+// does that, and a slide doesn't.
+pub fn Strings.notice_spoiled(edit self, held: Note?, noise: F64) -> Bool {
+  edit strike = @strike else return false
+  is_clean = held is some(it) and it.dip.misfit <= 0.03 + noise
+  @are_ringing and not is_clean and replace(edit strike.is_unbroken, false)
+}
+
+pub fn Strings.is_due(self) -> Bool { @strike?.age == frames_ahead }
+
+pub type Verdict =
+  // The correlation can be left to itself.
+  | uncontested
+  | newest(Note)
+  | no_note
+
+// Call this when a verdict is due. `found` is the note that the correlation points to.
+pub fn Strings.judge(
+  edit self,
+  history: History,
+  whole: Wave,
+  found: Note?,
+  noise: F64,
+) -> Verdict {
+  strike = @strike.take() else return :uncontested
+  now = spectrum.of(history)
+  outcome = strike.forecast.compare(now, spectrum.of(history, frames_ago: 2))
+  were_ringing = replace(edit @are_ringing, outcome.ringing_share() > 0.0005 + 2.0 * noise)
+  if not were_ringing and not @are_ringing { return :uncontested }
+
+  earlier = strike.earlier?.frequency()
+  plucked = plucked_note(outcome, earlier, noise)
+  if not were_ringing {
+    lone = if found?.is_alone(history, noise) == true { found?.frequency() } else { none }
+    @are_ringing = not is_still_alone(outcome, earlier, plucked, lone)
+    if not @are_ringing { return :uncontested }
+  }
+
+  if strike.is_unbroken and is_slide(outcome, earlier, plucked, found) { return :uncontested }
+
+  var newest: Note? = none
+  if plucked is some(frequency) {
+    newest = confirmed(outcome, frequency, found, history, noise)
+      else uncrowded(outcome, frequency, history, whole, noise)
+      else crowded(outcome, frequency, earlier, now)
+  } else if strike.is_tremolo {
+    // The forecast may have had the note in it already.
+    return :uncontested
+  } else if strike.earlier is some(it) and not outcome.has_stopped(it.frequency()) {
+    newest = note.exactly_near(history, whole, it.period(), noise)
+      else note.among(it.crowd else Crowd {}, now, it.period())
+  } else {
+    return after_damping(outcome, found, history, whole, noise)
+  }
+
+  // A slide on a lone string can match a little of the forecast by chance.
+  if newest is none and not were_ringing and outcome.ringing_share() < 0.05 {
+    @are_ringing = false
+    return :uncontested
+  }
+
+  @is_note_lost = newest is none
+  if newest?.ringing is not none { @are_ringing = true }
+  :newest(newest else return :no_note)
+}
+
+// Returns the rough frequency of the note that was plucked, or none for a click or a damping.
+fn plucked_note(outcome: Outcome, earlier: F64?, noise: F64) -> F64? {
+  if not outcome.new_share() > 0.003 + noise { return none }
+
+  plucked = outcome.new_note(earlier)
+  own = earlier else return plucked
+  has_stopped = outcome.has_stopped(own)
+  if not has_stopped
+      and outcome.new_share() < 0.03 + noise
+      and outcome.explained_by(plucked) < 0.7 {
+    return none
+  }
+
+  // Damping a note uncovers the partials that a ringing string shared with it, which seem new. So
+  // does an overtone that a second pluck has made a little louder.
+  least = if has_stopped { 0.2 } else { 0.05 }
+  if is_harmonic(plucked, own) and outcome.new_share_of(plucked) < least { none } else { plucked }
+}
+
+// Returns whether there's still only one note, given that nothing rang under the `earlier` one. A
+// pluck can match some of the forecast by chance, above all if it's of the same note. `lone` is the
+// correlation's note, if that's the whole sound.
+fn is_still_alone(outcome: Outcome, earlier: F64?, plucked: F64?, lone: F64?) -> Bool {
+  held = if earlier is some(it) and not outcome.has_stopped(it) { it } else { none }
+  frequency = plucked else return held is not none
+  if earlier is some(it) and is_within(frequency, it, 0.02) { return true }
+
+  own = lone else held else return false
+  is_harmonic(frequency, own)
+    and not (outcome.has_rung_under(own, frequency) and outcome.stands_out(frequency))
+}
+
+// Returns whether all that seems to have been plucked is the `earlier` note on its way to `found`.
+fn is_slide(outcome: Outcome, earlier: F64?, plucked: F64?, found: Note?) -> Bool {
+  from = earlier else return false
+  to = found?.frequency() else return false
+  frequency = plucked else return true
+  if 0.98 * min(from, to) <= frequency <= 1.02 * max(from, to) { return true }
+
+  // A quick slide smears the spectrum.
+  not is_within(to, from, 0.01) and not outcome.stands_out(frequency)
+}
+
+// Returns the correlation's note if it's the one that was plucked. Over one string, the correlation
+// tells close notes apart better than the spectrum does.
+fn confirmed(outcome: Outcome, plucked: F64, found: Note?, history: History, noise: F64) -> Note? {
+  exact = try found
+  if not exact.is_exact(noise) { return none }
+  if is_within(exact.frequency(), plucked, 0.03) { return exact }
+
+  explained = outcome.explained_by(plucked)
+  if is_harmonic(plucked, exact.frequency()) and explained > 0.8 { return none }
+
+  is_real = exact.harmonic == 1 and (exact.ringing is not none or exact.has_fundamental(history))
+  fits = outcome.explained_by(exact.frequency()) > max(0.8 * explained, 0.5)
+  if is_real and fits { exact } else { none }
+}
+
+// Returns the note that was plucked, if it has no more than one string under it.
+fn uncrowded(outcome: Outcome, plucked: F64, history: History, whole: Wave, noise: F64) -> Note? {
+  if not outcome.explained_by(plucked) > 0.7 { return none }
+  note.exactly_near(history, whole, period_of(plucked), noise)
+}
+
+// Returns the note that was plucked, if it can be made out from the spectrum alone.
+fn crowded(outcome: Outcome, plucked: F64, earlier: F64?, now: Spectrum) -> Note? {
+  closer = try partials.measure(now, plucked, outcome.overlaps(plucked))
+  is_again = earlier is some(it) and is_within(closer, it, 0.01) and not outcome.has_stopped(it)
+  if not (is_again or outcome.stands_out(closer)) { return none }
+
+  crowd = Crowd { overlaps: outcome.overlaps(closer), first_share: outcome.new_share_of(closer) }
+  note.among(crowd, now, period_of(closer))
+}
+
+// When the newest note is damped, the reading goes back to the loudest string that's left.
+fn after_damping(
+  outcome: Outcome,
+  found: Note?,
+  history: History,
+  whole: Wave,
+  noise: F64,
+) -> Verdict {
+  loudest = period_of(outcome.loudest())
+  if note.exactly_near(history, whole, loudest, noise) is some(left) { return :newest(left) }
+
+  // Those strings may go on repeating together at the pitch of the one that was damped.
+  if found?.has_fundamental(history) == false { :no_note } else { :uncontested }
+}
+
+// Returns whether `upper` is `lower`, or one of its overtones.
+fn is_harmonic(upper: F64, lower: F64) -> Bool {
+  is_within(upper / lower, (upper / lower).round(), 0.02)
+}
