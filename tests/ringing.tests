@@ -1,4 +1,4 @@
-import ./studio { Pluck, Take }
+import ./studio { Pluck, Slide, Take, harmonics, times }
 
 test "a note is read truly over an open string that still rings" {
   open = each(-700.0, 200.0, 1200.0)
@@ -112,4 +112,85 @@ test "each open string is read in turn, from the bass up" {
 test "a real bass note is read under two strings that are its overtones" {
   strings = [700.0, 1200.0, -1200.0]
   expect misread_in(strings, gap: 0.4, open: strings) == []
+}
+
+const open_strings = [1200.0, 200.0, -700.0]
+
+// The first `count` open strings have been plucked by 0.5 s, and ring on.
+fn ringing(count: Int, seconds: F64) -> Take {
+  var scene = Take(seconds)
+  for n, cents in open_strings[..count] {
+    scene.pluck(Pluck { cents, at: 0.1 + 0.2 * F64(n), level: 3500.0 })
+  }
+
+  scene.noise(20.0)
+  scene
+}
+
+test "a click or a knock over ringing strings isn't taken for a newer note" {
+  cents = each(-1000.0, 350.0, 700.0, 1900.0)
+  var scene = ringing(each(1..=3), 1.8)
+  scene.pluck(Pluck { cents, at: 0.9 })
+  scene.click(1.15)
+  scene.knock(1.45, hz: 110.0)
+  heard = scene.play()
+  expect heard.wrong_times(1.02, 1.8, cents, within: 30.0) == []
+  expect heard.missed_times(1.27, 1.45, cents, within: 5.0) == []
+  expect heard.missed_times(1.65, 1.8, cents, within: 5.0) == []
+}
+
+test "a slide over a ringing string is followed without a break" {
+  slide = Slide { from: 1.15, until: 1.15 + each(0.1, 0.4), cents: 150.0 }
+  pluck = Pluck { cents: each(-1000.0, -150.0, 350.0, 700.0, 1550.0), at: 0.9, slide }
+  var scene = ringing(1, 1.8)
+  scene.pluck(pluck)
+  heard = scene.play()
+  for time in times(1.02, 1.8) {
+    expect heard.at(time) is not none
+    expect not heard.is_wrong(time, pluck.cents_at(time - 0.05), within: 25.0)
+  }
+}
+
+test "a tremolo over ringing strings is read, even if it's too quick for any stroke to be judged" {
+  (cents, gap) = (each(-150.0, 350.0, 700.0), each(0.08, 0.13))
+  var scene = ringing(each(1..=2), 1.8)
+  for stroke in 0..12 {
+    at = 0.9 + gap * F64(stroke)
+    scene.pluck(Pluck { cents, at, until: at + gap })
+    scene.click(at, level: 3000.0)
+  }
+
+  heard = scene.play()
+  expect heard.wrong_times(1.02, 1.8, cents, within: 30.0) == []
+  expect heard.read_times(1.02, 1.8).size >= 10
+}
+
+test "a fading note holds its octave over two ringing strings" {
+  cents = each(-1000.0, -150.0, 350.0, 700.0)
+  var scene = ringing(2, 2.9)
+  scene.pluck(Pluck { cents, at: 0.9, timbre: harmonics([(0.4, 0.15), (1.0, 0.8), (0.3, 0.12)]) })
+  expect scene.play().missed_times(1.02, 2.9, cents, within: 8.0) == []
+}
+
+test "a bass note with no fundamental reads as the bass over a ringing string" {
+  cents = each(-1200.0, -1000.0, -500.0)
+  var scene = ringing(1, 1.4)
+  scene.pluck(Pluck { cents, at: 0.9, timbre: harmonics([(0.0, 0.6), (1.0, 0.6), (0.7, 0.5)]) })
+  expect scene.play().missed_times(1.02, 1.4, cents, within: 5.0) == []
+}
+
+test "when a note is damped over G3 and C4, the reading is one of them and not their C2" {
+  var scene = Take(1.6)
+  scene.plain_pluck(1200.0, at: 0.2)
+  scene.plain_pluck(700.0, at: 0.5)
+  scene.plain_pluck(each(-1200.0, -700.0, 350.0, 900.0), at: 0.8, until: 1.2)
+  expect scene.play().missed_times(1.32, 1.6, 700.0, within: 5.0) == []
+}
+
+test "a soft note under louder strings reads as itself or not at all" {
+  cents = each(-1000.0, -150.0, 350.0, 500.0, 900.0, 1550.0)
+  var scene = Take(1.6)
+  for n, string in [200.0, 1200.0, 700.0] { scene.plain_pluck(string, at: 0.2 + 0.25 * F64(n)) }
+  scene.plain_pluck(cents, at: 1.0, level: each(1000.0, 2000.0, 4000.0))
+  expect scene.play().wrong_times(1.12, 1.6, cents, within: 15.0) == []
 }
