@@ -18,11 +18,13 @@ None.
 - The levels below assume that an ordinary pluck peaks within some 25 dB of full scale.
 - The tonic is from 20 to 20,000 Hz. A table has at least one degree, each from -12,000 to 12,000 cents, in any order. Of two that are as near, the earlier wins.
 - The firmware decides how many cents count as in tune. The demo allows 5.
-- Each pluck or click blanks the reading for about 50 ms, so the firmware may want to hold its needle that long in a tremolo.
+- With no other string ringing, each pluck or click blanks the reading for about 50 ms, so the firmware may want to hold its needle that long in a tremolo.
 - The reading is smoothed, and trails a slide by about 50 ms. A new pluck starts it afresh.
 - A pair of strings that disagree slightly gives one reading between the two, nearer the louder. It may waver, or drop out, where their beat is quietest.
 - From 120 ms after its pluck, the newest note reads as itself, in its own octave. That's so over one ringing string, whatever was played in between, and over several if it's 6 dB louder than all of them together. Where they're louder and it can't be made out, there's no reading. Strings that are struck together, as a chord, have no rule.
-- The reading goes back to an older string if the newer note is damped.
+- If the newest note is damped, the reading goes back to the loudest string that's left. With three or more left, there may be none.
+- Over ringing strings, the blank after a pluck or a click lasts up to 100 ms. Over several, a slide may blank the reading as it starts, and is trailed by about 100 ms.
+- Over several ringing strings, the confidence is the note's share of the sound, and the reading ends once that share has fallen to a quarter of what it was.
 - A note has to be 9 dB louder than the room to be read, and is dropped at 6 dB. Confidence falls as it nears the room's level, or gets noisier.
 - A sound that's there at power-on is taken for the room if it's more than 40 dB under full scale. A hum that's louder, or starts later, reads as a note for 10 s or more, until it's learned.
 - A constant that's added to every sample isn't sound. Up to a quarter of full scale either way, and so long as nothing clips, it changes no reading, from power-on onward.
