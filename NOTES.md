@@ -1,7 +1,7 @@
 # Notes
 
 ## Open questions
-None.
+- **How soft may a note be over one ringing string?** The rule below gives no limit, but notes that are plucked more than 12 dB softer than the string was aren't always read. README.md says how often.
 
 ## Rules that must always hold
 1. A half-flat that I play correctly reads as in tune. I'm always measured against the nearest degree of my own table, and sharp is never shown as flat.

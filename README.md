@@ -86,6 +86,6 @@ These are the sounds that it's known to misread:
 - **A pluck with next to no fundamental.** If the odd harmonics start with under about a fiftieth of the power, the note reads an octave high until they return. A pair of strings that's plucked almost exactly half a period apart does that.
 - **An octave leap that barely changes the sound.** That's a soft one from a note that had already faded to its overtone, or one that happens to cancel that overtone on a string that still rings. The reading stays in the old octave. More rarely, a second pluck of the same note is taken for a leap. Each is under 1 in 200 of the random takes on single strings. With pairs that are plucked up to 4 ms apart, about 1 in 16 leaps over a ringing course was misread, mostly because the new pair had no fundamental.
 - **A chord.** Strings that are struck together may read as a deep note, or not at all.
-- **A few notes over ringing strings.** In larger trials than those in the tests, about 1 in 5,000 of the notes that should be read was missed or misread, and about 1 in 700 with random timbres or with five to eight notes a second. Most were in the wrong octave, where a ringing string shared its partials with the note that had just been stopped. Under strings that were too loud for the note to have to be read, up to 1 in 50 read as an older string, and about 1 in 1,500 as a deep pitch that wasn't played.
+- **A few notes over ringing strings.** In larger trials than those in the tests, about 1 in 5,000 of the notes that should be read was missed or misread, and a few in 1,000 with random timbres or with five to eight notes a second. Most were in the wrong octave, where a ringing string shared its partials with the note that had just been stopped. Under strings that were too loud for the note to have to be read, up to 1 in 50 read as an older string, and about 1 in 1,500 as a deep pitch that wasn't played.
 - **A very soft note over one string.** Of notes that are plucked 12 to 24 dB more softly than the string was, about 1 in 25 is missed or misread.
 - **A note below C2 over several strings.** Within a tone or so of a ringing bass string, it may read up to about 15 cents off.
