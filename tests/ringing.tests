@@ -1,4 +1,4 @@
-import ./studio { Pluck, Slide, Take, harmonics, times }
+import ./studio { Pluck, Slide, Take, Tone, harmonics, plain, thin, times }
 
 test "a note is read truly over an open string that still rings" {
   open = each(-700.0, 200.0, 1200.0)
@@ -66,6 +66,7 @@ fn misread_in(
   open: [F64],
   sides: [F64] = [0.0],
   within: F64 = 5.0,
+  tone: Tone = plain,
 ) -> List<(F64, List<F64>)> {
   end = 0.2 + gap * F64(run.size - 1) + 0.6
   var scene = Take(end, rate: 48_000)
@@ -73,7 +74,7 @@ fn misread_in(
     at = 0.2 + gap * F64(n)
     until = if open.has(cents) or n == run.size - 1 { 1000.0 } else { at + gap }
     for side in sides {
-      scene.plain_pluck(cents + side, at, until, 4000.0 / F64(sides.size))
+      scene.plain_pluck(cents + side, at, until, 4000.0 / F64(sides.size), tone)
     }
   }
 
@@ -112,6 +113,46 @@ test "each open string is read in turn, from the bass up" {
 test "a real bass note is read under two strings that are its overtones" {
   strings = [700.0, 1200.0, -1200.0]
   expect misread_in(strings, gap: 0.4, open: strings) == []
+}
+
+test "a thin half-flat reads in its own octave over the open G3" {
+  expect misread_in([700.0, 350.0], gap: 0.5, open: [700.0], tone: thin) == []
+}
+
+test "each thin note is read coming down Rast, with the open strings ringing" {
+  expect misread_in(rast_down, gap: 0.6, open: open_in_rast, tone: thin) == []
+}
+
+test "each thin open string is read in turn, from the bass up" {
+  strings = [-1200.0, -700.0, -300.0, 200.0, 700.0, 1200.0]
+  expect misread_in(strings, gap: 1.0, open: strings, tone: thin) == []
+}
+
+test "pairs that the pick meets 3 ms apart read in their own octave over each other" {
+  run = [(1200.0, 0.2), (700.0, 0.8), (200.0, 1.4)]
+  var scene = Take(2.0, rate: 48_000)
+  for (cents, at) in run { scene.pair(cents, at, delay: 0.003) }
+  heard = scene.play()
+  for (cents, at) in run {
+    expect heard.missed_times(at + 0.12, at + 0.6, cents, within: 5.0) == []
+  }
+}
+
+test "a note that really is the higher one isn't pulled down by an older string's partials" {
+  (tone, octave, overtones) = (each(plain, thin), [200.0, 1400.0], [-1200.0, 700.0, 1200.0])
+  expect misread_in(octave, gap: 0.5, open: octave, tone: tone) == []
+  expect misread_in(overtones, gap: 0.8, open: overtones, tone: tone) == []
+}
+
+test "a note that's plucked 12 dB softer than one ringing string is read" {
+  (string, cents) = each((700.0, 350.0), (0.0, 1900.0))
+  tone = each(plain, thin)
+  var scene = Take(1.3, rate: 48_000)
+  scene.plain_pluck(string, at: 0.2, tone: tone)
+  scene.plain_pluck(cents, at: 0.7, level: 1000.0, tone: tone)
+  heard = scene.play()
+  expect heard.missed_times(0.32, 0.7, string, within: 5.0) == []
+  expect heard.missed_times(0.82, 1.3, cents, within: 5.0) == []
 }
 
 const open_strings = [1200.0, 200.0, -700.0]

@@ -67,16 +67,35 @@ pub fn Take.pluck(edit self, pluck: Pluck) {
   }
 }
 
-// A pluck with nothing random in it. Harmonics 1 to 6 start at phase zero, each at `level` over its
-// number, and they all fade alike.
-pub fn Take.plain_pluck(edit self, cents: F64, at: F64, until: F64 = 1000.0, level: F64 = 4000.0) {
+// The amplitudes of harmonics 1 to 6. The thin one's odd harmonics have a fifteenth of its power.
+pub type Tone = [F64; 6]
+
+pub const plain: Tone = [1.0, 1.0 / 2.0, 1.0 / 3.0, 1.0 / 4.0, 1.0 / 5.0, 1.0 / 6.0]
+pub const thin: Tone = [0.125, 1.0, 0.25, 0.5, 0.125, 0.25]
+pub const bright: Tone = [0.5, 1.0, 0.5, 0.5, 0.25, 0.25]
+
+// A pluck with nothing random in it. Its harmonics start at phase zero, and they all fade alike.
+pub fn Take.plain_pluck(
+  edit self,
+  cents: F64,
+  at: F64,
+  until: F64 = 1000.0,
+  level: F64 = 4000.0,
+  tone: Tone = plain,
+) {
   hz = hz_at(cents)
   add(edit @sound, @rate, at, until + 0.03 - at, age => {
     var wave = 0.0
-    for k in 1..=6 { wave += (tau * F64(k) * hz * age).sin() / F64(k) }
+    for k, amplitude in tone { wave += amplitude * (tau * F64(k + 1) * hz * age).sin() }
     damping = max(at + age - until, 0.0) / 0.002
     level * min(age / 0.001, 1.0) * (-age / 0.7 - damping).exp() * wave
   })
+}
+
+// Two bright strings that are 2 cents apart. The pick meets the second after `delay`.
+pub fn Take.pair(edit self, cents: F64, at: F64, delay: F64, level: F64 = 4000.0) {
+  @plain_pluck(cents - 1.0, at, level: 0.5 * level, tone: bright)
+  @plain_pluck(cents + 1.0, at + delay, level: 0.4 * level, tone: bright)
 }
 
 // The pick hitting a string or the pickguard.
