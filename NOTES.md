@@ -1,7 +1,7 @@
 # Notes
 
 ## Open questions
-- **How soft may a note be over one ringing string?** The rule below gives no limit, but notes that are plucked more than 12 dB softer than the string was aren't always read. README.md says how often.
+None.
 
 ## Rules that must always hold
 1. A half-flat that I play correctly reads as in tune. I'm always measured against the nearest degree of my own table, and sharp is never shown as flat.
@@ -9,7 +9,7 @@
 3. When I really leap an octave, up or down, the reading follows within 120 ms.
 4. Pick clicks, silence and the noise of the room get no reading at all, whatever my microphone's offset.
 5. No sound, and no table that I type in, can crash or hang the tuner.
-6. Over strings that still ring, I'm shown the note that I just plucked, and never a deep one that I didn't play. A real bass note still reads as the bass.
+6. Over strings that still ring, I'm shown the note that I just plucked, in its own octave even when an overtone is louder than the fundamental, and never a deep one that I didn't play. A real bass note still reads as the bass.
 
 ## Other rules
 - A scale repeats at every octave. A maqam whose upper octave differs, such as Saba, lists both forms of a degree, and either then counts in any octave.
@@ -21,7 +21,8 @@
 - With no other string ringing, each pluck or click blanks the reading for about 50 ms, so the firmware may want to hold its needle that long in a tremolo.
 - The reading is smoothed, and trails a slide by about 50 ms. A new pluck starts it afresh.
 - A pair of strings that disagree slightly gives one reading between the two, nearer the louder. It may waver, or drop out, where their beat is quietest.
-- From 120 ms after its pluck, the newest note reads as itself, in its own octave. That's so over one ringing string, whatever was played in between, and over several if it's 6 dB louder than all of them together. Where they're louder and it can't be made out, there's no reading. Strings that are struck together, as a chord, have no rule.
+- From 120 ms after its pluck, the newest note reads as itself, in its own octave. That's so over one ringing string, whatever was played in between, if it's plucked with at least a quarter of the amplitude that the string was. It's so over several if it's 6 dB louder than all of them together. Where they're louder and it can't be made out, there's no reading. Softer notes over one string have no rule, and nor do strings that are struck together, as a chord.
+- Over ringing strings, that holds for a string or a pair whose odd harmonics start with at least a twentieth of its power. A thinner note may read an octave high. A lone note needs about a fiftieth.
 - If the newest note is damped, the reading goes back to the loudest string that's left. With three or more left, there may be none.
 - Over ringing strings, the blank after a pluck or a click lasts up to 100 ms. Over several, a slide may blank the reading as it starts, and is trailed by about 100 ms.
 - Over several ringing strings, the confidence is the note's share of the sound, and the reading ends once that share has fallen to a quarter of what it was.

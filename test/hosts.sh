@@ -29,4 +29,12 @@ test $status = 2
 grep -q '^degree 2 must be' dist/refusal.txt
 
 link trials
-dist/trials
+groups=
+for group in basic thin; do
+  dist/trials $group &
+  groups="$groups $!"
+done
+
+status=0
+for group in $groups; do wait $group || status=1; done
+exit $status

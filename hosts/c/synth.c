@@ -88,14 +88,14 @@ void synth_harmonic_note(Take *take, Note note, const double amplitudes[synth_ha
   }
 }
 
-void synth_plain_note(Take *take, Note note) {
+void synth_exact_note(Take *take, Note note, const double amplitudes[synth_exact_harmonics]) {
   double end = fmin((double)take->size, (note.until + damping_time) * take->rate);
   double complex turn = cexp(I * tau * note.hz / take->rate), phase = 1;
   double size = note.level, loss = exp(-1 / (note.life * take->rate));
   for (size_t n = (size_t)ceil(note.at * take->rate); (double)n < end; n++) {
     double complex harmonic = 1;
     double sum = 0;
-    for (int k = 1; k <= 6; k++) sum += cimag(harmonic *= phase) / k;
+    for (int k = 0; k < synth_exact_harmonics; k++) sum += amplitudes[k] * cimag(harmonic *= phase);
     take->sound[n] += size * envelope(note, (double)n / take->rate) * sum;
     phase *= turn, size *= loss;
   }

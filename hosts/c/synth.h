@@ -33,9 +33,11 @@ void synth_string(Take *take, Note note, double position);
 void synth_harmonic_note(Take *take, Note note, const double amplitudes[synth_harmonics],
                          double odd_haste);
 
-// Harmonics 1 to 6 start at phase zero, each at `level` over its number, and they all fade alike.
+enum { synth_exact_harmonics = 6 };
+
+// The harmonics start at phase zero, each at `level` times its amplitude, and they all fade alike.
 // So two such notes can be exactly in tune, and a note's loudness is known at any time.
-void synth_plain_note(Take *take, Note note);
+void synth_exact_note(Take *take, Note note, const double amplitudes[synth_exact_harmonics]);
 
 void synth_click(Take *take, double at, double level);
 

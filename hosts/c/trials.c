@@ -2,6 +2,7 @@
 // are the same on every run. Pitches are in cents above C3, and times are in seconds.
 #include <math.h>
 #include <stdio.h>
+#include <string.h>
 #include <time.h>
 
 #include "oud.h"
@@ -179,11 +180,90 @@ static bool clicks_and_noise(void) {
   return coverage(&heard, 0, 5) == 0;
 }
 
-// Plain notes that are plucked one after another.
+// The amplitudes of a note's harmonics. A pair's strings are 2 cents apart, and the pick meets the
+// second after `delay`.
 typedef struct {
+  double amplitudes[synth_exact_harmonics];
+  bool is_pair;
+  double delay;
+} Tone;
+
+static const double plain_life = 0.7, second_string = 0.8, thinnest = 1.0 / 20;
+
+// Returns the power that every `step`th harmonic has at an age, leaving out their fading.
+static double power_of(Tone tone, double cents, double age, int step) {
+  double power = 0;
+  for (int k = 1; k <= synth_exact_harmonics; k += step) {
+    double turns = k * (hz_at(cents + 1) * (age - tone.delay) - hz_at(cents - 1) * age);
+    double second = tone.is_pair ? second_string : 0;
+    double together = 1 + second * second + 2 * second * cos(2 * M_PI * turns);
+    power += together * pow(tone.amplitudes[k - 1], 2);
+  }
+
+  return power;
+}
+
+static void synth_tone(Take *take, Note note, Tone tone) {
+  if (tone.is_pair) {
+    Note second = note;
+    note.hz *= exp2(-1.0 / 1200), second.hz *= exp2(1.0 / 1200);
+    second.at += tone.delay, second.level *= second_string;
+    synth_exact_note(take, second, tone.amplitudes);
+  }
+
+  synth_exact_note(take, note, tone.amplitudes);
+}
+
+// Each of these draws a tone for a note. All are as loud as the plain one when they're plucked.
+typedef Tone Tones(double cents);
+
+static Tone plain(double cents) {
+  (void)cents;
+  return (Tone){.amplitudes = {1, 1 / 2., 1 / 3., 1 / 4., 1 / 5., 1 / 6.}};
+}
+
+static Tone as_loud_as_plain(Tone tone, double cents) {
+  double gain = sqrt(power_of(plain(cents), cents, 0, 1) / power_of(tone, cents, 0, 1));
+  for (int k = 0; k < synth_exact_harmonics; k++) tone.amplitudes[k] *= gain;
+  return tone;
+}
+
+// The odd harmonics have from a twentieth of the power to twice that, shared out in any way.
+static Tone thin(double cents) {
+  Tone tone = {0};
+  for (int k = 1; k <= synth_exact_harmonics; k++) {
+    tone.amplitudes[k - 1] = synth_between(0, 1) / k;
+  }
+
+  double odd = power_of(tone, cents, 0, 2), even = power_of(tone, cents, 0, 1) - odd;
+  double share = synth_between(thinnest, 2 * thinnest);
+  for (int k = 1; k <= synth_exact_harmonics; k += 2) {
+    tone.amplitudes[k - 1] *= sqrt(share / (1 - share) * even / odd);
+  }
+
+  return as_loud_as_plain(tone, cents);
+}
+
+// A delay that leaves the odd harmonics under a twentieth has no rule, so another is drawn.
+static Tone paired(double cents) {
+  Tone tone = {.amplitudes = {2, 4, 2, 2, 1, 1}, .is_pair = true};
+  do tone.delay = synth_between(0, 0.004);
+  while (power_of(tone, cents, 0, 2) < thinnest * power_of(tone, cents, 0, 1));
+  return as_loud_as_plain(tone, cents);
+}
+
+static Tone any_tone(double cents) {
+  static Tones *const all[] = {plain, thin, paired};
+  return all[(int)synth_between(0, 3)](cents);
+}
+
+// Notes that are plucked one after another.
+typedef struct {
+  Tones *draw_tone;
   int count;
   double cents[8];
   Note notes[8];
+  Tone tones[8];
   bool rings_on[8];
 } Passage;
 
@@ -198,8 +278,6 @@ static double any_degree(void) {
   return rast[step % 7] + 1200 * (step / 7 - 1);
 }
 
-static const double plain_life = 0.7;
-
 // A note that doesn't ring on is stopped by the next, and any note by another pluck of its string.
 static void add_note(Passage *passage, double cents, double gap, bool rings_on, double level) {
   int last = passage->count - 1;
@@ -211,6 +289,7 @@ static void add_note(Passage *passage, double cents, double gap, bool rings_on, 
   }
 
   passage->cents[passage->count] = cents;
+  passage->tones[passage->count] = passage->draw_tone(cents);
   passage->rings_on[passage->count] = rings_on;
   passage->notes[passage->count++] = (Note){hz_at(cents), at, never, level, plain_life};
 }
@@ -219,10 +298,14 @@ static void add_note(Passage *passage, double cents, double gap, bool rings_on, 
 static int ringing_under(const Passage *passage, int newest, double *level) {
   int strings = 0;
   double at = passage->notes[newest].at, power = 0;
-  for (const Note *older = passage->notes; older < &passage->notes[newest]; older++) {
-    if (older->until <= at) continue;
+  for (int n = 0; n < newest; n++) {
+    Note older = passage->notes[n];
+    if (older.until <= at) continue;
     strings++;
-    power += pow(older->level * exp((older->at - at) / plain_life), 2);
+    double age = at - older.at, cents = passage->cents[n];
+    Tone tone = passage->tones[n];
+    double beat = power_of(tone, cents, age, 1) / power_of(tone, cents, 0, 1);
+    power += beat * pow(older.level * exp(-age / plain_life), 2);
   }
 
   *level = sqrt(power);
@@ -235,7 +318,7 @@ static int ringing_under(const Passage *passage, int newest, double *level) {
 static bool reads_each_note(const Passage *passage) {
   double end = passage->notes[passage->count - 1].at + 0.6;
   Take take = new_take(end + 0.01);
-  for (int n = 0; n < passage->count; n++) synth_plain_note(&take, passage->notes[n]);
+  for (int n = 0; n < passage->count; n++) synth_tone(&take, passage->notes[n], passage->tones[n]);
   Heard heard = play(&take);
 
   for (int n = 0; n < passage->count; n++) {
@@ -257,8 +340,8 @@ static bool reads_each_note(const Passage *passage) {
   return true;
 }
 
-static bool run_over_one_string(void) {
-  Passage passage = {0};
+static bool run_over_one_string(Tones *tones) {
+  Passage passage = {.draw_tone = tones};
   add_note(&passage, open_string(), 0, true, 4000);
   while (passage.count < 6) {
     double cents = any_degree(), gap = synth_between(0.2, 0.5);
@@ -268,8 +351,8 @@ static bool run_over_one_string(void) {
   return reads_each_note(&passage);
 }
 
-static bool run_with_open_strings(void) {
-  Passage passage = {0};
+static bool run_with_open_strings(Tones *tones) {
+  Passage passage = {.draw_tone = tones};
   double gap = synth_between(0.25, 0.6);
   while (passage.count < 7) {
     bool is_open = coin();
@@ -280,8 +363,8 @@ static bool run_with_open_strings(void) {
 }
 
 // The strings are plucked quickly, so that most are too loud for the next to have to be read.
-static bool note_6_db_over_several(void) {
-  Passage passage = {0};
+static bool note_6_db_over_several(Tones *tones) {
+  Passage passage = {.draw_tone = tones};
   while (passage.count < 4) {
     double cents = open_string(), gap = synth_between(0.2, 0.4);
     add_note(&passage, cents, gap, true, synth_between(1200, 2500));
@@ -294,35 +377,85 @@ static bool note_6_db_over_several(void) {
   return reads_each_note(&passage);
 }
 
+// The softest that a note may be is a quarter of the string's amplitude.
+static bool soft_note_over_one(Tones *tones) {
+  Passage passage = {.draw_tone = tones};
+  add_note(&passage, open_string(), 0, true, 4000);
+  double cents = any_degree(), gap = synth_between(0.2, 1);
+  add_note(&passage, cents, gap, true, coin() ? 1000 : synth_between(1000, 4000));
+  return reads_each_note(&passage);
+}
+
+static bool down_rast(Tones *tones) {
+  Passage passage = {.draw_tone = tones};
+  double gap = synth_between(0.4, 0.6);
+  add_note(&passage, 1200, 0, true, 4000);
+  for (int degree = 6; degree >= 0; degree--) {
+    add_note(&passage, rast[degree], gap, degree == 4 || degree <= 1, 4000);
+  }
+
+  return reads_each_note(&passage);
+}
+
 // In the kinds that may have misreadings, a take can by chance sound just like another note's. For
 // instance, a pair that's plucked half a period apart has no fundamental. README.md lists these.
-static const struct {
+typedef struct {
   const char *name;
   bool (*passes)(void);
   int may_misread;
-} kinds[] = {
-    {"one note", one_note, 0},
-    {"a fading note", fading_note, 0},
-    {"a leap that isn't an octave", other_leap, 0},
-    {"a note over a ringing string", ringing_other, 0},
-    {"a tremolo", tremolo, 0},
-    {"clicks and noise", clicks_and_noise, 0},
-    {"a beating pair", beating_pair, 1},
-    {"an octave leap", octave_leap, 1},
-    {"an octave over a ringing string", ringing_octave, 2},
-    {"the same note again", same_note_again, 1},
-    {"a run over one open string", run_over_one_string, 0},
-    {"a run with open strings", run_with_open_strings, 0},
-    {"a note 6 dB over several strings", note_6_db_over_several, 0},
+  // A kind that's played in several tones has these in place of `passes`.
+  bool (*passes_in)(Tones *);
+  Tones *tones;
+} Kind;
+
+static const Kind basic_kinds[] = {
+    {"one note", .passes = one_note},
+    {"a fading note", .passes = fading_note},
+    {"a leap that isn't an octave", .passes = other_leap},
+    {"a note over a ringing string", .passes = ringing_other},
+    {"a tremolo", .passes = tremolo},
+    {"clicks and noise", .passes = clicks_and_noise},
+    {"a beating pair", .passes = beating_pair, .may_misread = 1},
+    {"an octave leap", .passes = octave_leap, .may_misread = 1},
+    {"an octave over a ringing string", .passes = ringing_octave, .may_misread = 2},
+    {"the same note again", .passes = same_note_again, .may_misread = 1},
+    {"a run over one open string", .passes_in = run_over_one_string, plain},
+    {"a run with open strings", .passes_in = run_with_open_strings, plain},
+    {"a note 6 dB over several strings", .passes_in = note_6_db_over_several, plain},
+    {0},
 };
 
-int main(void) {
+// A thin note may have nearly all of its odd power in one partial, which an older string can hide.
+// And a pair that beats can swell at just the pitch where a deeper note would be.
+static const Kind thin_kinds[] = {
+    {"down Rast, thin", .passes_in = down_rast, thin, .may_misread = 1},
+    {"down Rast on pairs", .passes_in = down_rast, paired},
+    {"a soft note over one string", .passes_in = soft_note_over_one, plain},
+    {"a soft thin note over one string", .passes_in = soft_note_over_one, thin, .may_misread = 3},
+    {"a soft pair over one pair", .passes_in = soft_note_over_one, paired, .may_misread = 2},
+    {"any tones over one open string", .passes_in = run_over_one_string, any_tone, .may_misread = 5},
+    {"any tones with open strings", .passes_in = run_with_open_strings, any_tone, .may_misread = 5},
+    {"any tone 6 dB over several", .passes_in = note_6_db_over_several, any_tone, .may_misread = 9},
+    {0},
+};
+
+// The argument names a group of kinds, so that the groups can be played side by side.
+int main(int argc, char **argv) {
+  const char *group = argc == 2 ? argv[1] : "";
+  const Kind *kind = !strcmp(group, "basic")  ? basic_kinds
+                     : !strcmp(group, "thin") ? thin_kinds
+                                              : NULL;
+  if (!kind) return 2;
+
   int status = 0;
-  for (size_t kind = 0; kind < sizeof kinds / sizeof *kinds; kind++) {
+  for (; kind->name; kind++) {
     int misread = 0;
-    for (int take = 0; take < takes_of_each_kind; take++) misread += !kinds[kind].passes();
-    bool is_too_many = misread > kinds[kind].may_misread;
-    printf("%-32s %d of %d misread%s\n", kinds[kind].name, misread, takes_of_each_kind,
+    for (int take = 0; take < takes_of_each_kind; take++) {
+      misread += !(kind->passes ? kind->passes() : kind->passes_in(kind->tones));
+    }
+
+    bool is_too_many = misread > kind->may_misread;
+    printf("%-32s %d of %d misread%s\n", kind->name, misread, takes_of_each_kind,
            is_too_many ? ": FAILED" : "");
     status |= is_too_many;
   }
