@@ -3,7 +3,7 @@
 
 import ./intake { History }
 import ./partials { Overlaps, no_overlaps }
-import ./spectrum { Powers, Spectrum, bins, harmonics, partial, total, zero }
+import ./spectrum { Powers, Spectrum, bins, harmonics, is_harmonic, partial, total, zero }
 import ./wave { is_within }
 
 // A forecast is for this many frames on, when the spectrum's window has just passed the pluck.
@@ -62,14 +62,15 @@ pub type Outcome {
 pub fn Forecast.compare(self, now: Spectrum, just_before: Spectrum) -> Outcome {
   var outcome = Outcome { heard: spectrum.powers_of(now), expected: spectrum.powers_of(@expected) }
   for bin, heard in now {
-    // A partial that rings on keeps at least half of its amplitude, and one that's stopped, none.
+    // A partial that rings on keeps most of its amplitude, and one that's stopped, none.
     expected = @expected[bin]
     fit = F64(heard.times(expected.conjugate()).re) / expected.power()
-    kept = if fit > 0.5 { min(fit, 1.0) } else { 0.5 }
+    kept = if fit > 0.75 { min(fit, 0.9) } else { 0.75 }
     added = min(heard.minus(expected.scaled(kept)).power(), heard.power())
 
-    // A click or a knock adds sound too, but by now that's dying fast.
-    dying = max(just_before[bin].power().sqrt() - 1.1 * heard.power().sqrt(), 0.0)
+    // A click or a knock adds sound too, but by now that's dying fast. It's counted twice over,
+    // since a little of it could pass for a thin note's fundamental.
+    dying = 2.0 * max(just_before[bin].power().sqrt() - 1.1 * heard.power().sqrt(), 0.0)
     sure = max(added.sqrt() - F64(@errors[bin]) - dying, 0.0)
     (outcome.added[bin], outcome.surely_added[bin]) = (F32(added), F32(sure * sure))
     if added < 0.05 * heard.power() { outcome.rang_on += heard.power() }
@@ -89,6 +90,72 @@ pub fn Outcome.has_stopped(self, note: F64) -> Bool {
   harmonics(@heard, note) < 0.3 * expected
     or (fundamental > 0.1 * expected and partial(@heard, note) < 0.02 * fundamental)
 }
+
+// Stopping a note uncovers the partials that older strings shared with it, and they seem new. So
+// unless it rang on, only what's beyond those `older` partials is surely new at its harmonics.
+pub fn Outcome.discount_uncovered(edit self, note: F64, older: Powers) {
+  if @has_rung_on(note, older) { return }
+
+  for bin, edit sure in @surely_added {
+    if is_on(note, bin) { sure = min(sure, beyond(@heard[bin], older[bin])) }
+  }
+}
+
+// Returns whether the forecast came true for a good part of the partials that are the note's own.
+fn Outcome.has_rung_on(self, note: F64, older: Powers) -> Bool {
+  var own = 0.0, rang_on = 0.0
+  for bin, expected in @expected {
+    if not is_on(note, bin) or older[bin] > 0.25 * expected { continue }
+    own += F64(expected)
+    if @added[bin] < 0.05 * @heard[bin] { rang_on += F64(expected) }
+  }
+
+  rang_on > 0.3 * own
+}
+
+// Returns whether the note's string was plucked again, given that the pluck `seems` to be of some
+// frequency. A second pluck may happen to change little but an overtone.
+pub fn Outcome.is_plucked_again(self, note: F64, seems: F64) -> Bool {
+  if is_within(seems, note, 0.02) { return true }
+  if not is_harmonic(seems, note) { return false }
+
+  // In a leap, the harmonics under the overtone are stopped, or else they ring on as forecast.
+  heard = under(@heard, note, seems)
+  (gain, changed) = (heard / under(@expected, note, seems), under(@added, note, seems) / heard)
+  overtone_gain = harmonics(@heard, seems) / harmonics(@expected, seems)
+  is_sure = under(@surely_added, note, seems) > 0.04 * heard
+  gain > max(0.15, overtone_gain * if is_sure { 0.1 } else { 0.6 }) and changed > 0.55
+}
+
+// Counts all that's heard at the note's harmonics as added, but for the `older` partials there.
+// Call this if the pluck ended what was forecast of the note.
+pub fn Outcome.renew(edit self, note: F64, older: Powers) {
+  for bin, heard in @heard {
+    if not is_on(note, bin) { continue }
+    (@expected[bin], @added[bin]) = (older[bin], heard)
+    @surely_added[bin] = beyond(heard, older[bin])
+  }
+}
+
+// Returns the partials that ring under the new note. If that `ended` the last one, then at the last
+// one's harmonics they're the `older` ones that rang under it.
+pub fn Outcome.left_ringing(self, ended: F64?, older: Powers) -> Powers {
+  var left = @expected
+  note = ended else return left
+  for bin, edit power in left {
+    if is_on(note, bin) { power = older[bin] }
+  }
+
+  left
+}
+
+// Returns whether one of the note's partials reaches into this bin.
+fn is_on(note: F64, bin: Int) -> Bool {
+  (F64(bin) - note * max((F64(bin) / note).round(), 1.0)).abs() < 2.7
+}
+
+// Returns the least power that a partial can have added to an `older` one, to make this `power`.
+fn beyond(power: F32, older: F32) -> F32 { max(power.sqrt() - older.sqrt(), 0.0).powi(2) }
 
 // Returns whether the note was left ringing, and all that was added is at `harmonic` of it.
 pub fn Outcome.has_rung_under(self, note: F64, harmonic: F64) -> Bool {
@@ -143,49 +210,71 @@ fn highest_bin(height: fn(Int) -> F32) -> F64 {
   F64(peak)
 }
 
-// Returns the rough frequency of the note that the strongest new partial belongs to. `earlier` is
-// that of the note before, which may have been plucked again.
-pub fn Outcome.new_note(self, earlier: F64?) -> F64 {
+// Returns the rough frequency of the note that the strongest new partial belongs to. `likely` is
+// that of a note at whose period the sound repeats exactly.
+pub fn Outcome.new_note(self, likely: F64?) -> F64 {
   peak = highest_bin(bin => @surely_added[bin] + 0.05 * @added[bin])
-  var note = best_fit(@added, peak, 1)
+  var note = best_fit(@added, peak, 1), peak_harmonic = 1
   for harmonic in 2..=8 {
     if peak + 0.5 < lowest_note * F64(harmonic) { break }
+    if harmonic % peak_harmonic != 0 { continue }
     lower = best_fit(@added, peak, harmonic)
-    if @is_plucked_under(lower, note, earlier) { note = lower }
+    is_likely = likely is some(it) and is_within(lower, it, 0.02)
+    if @is_plucked_under(lower, note, is_likely) { (note, peak_harmonic) = (lower, harmonic) }
   }
 
   note
 }
 
+// Returns the rough frequency of the new note that's within a bin of this one.
+pub fn Outcome.new_note_near(self, note: F64) -> F64 { best_fit(@added, note, 1) }
+
 // Returns whether `upper` is only an overtone of `lower`. It's never enough that the lower note
 // fits the sound, since two strings often repeat together at a deep pitch that neither of them has.
-fn Outcome.is_plucked_under(self, lower: F64, upper: F64, earlier: F64?) -> Bool {
-  (heard, added) = (total(@heard), total(@added))
-  (sure, fundamental) = (under(@surely_added, lower, upper), partial(@added, lower))
-  if fundamental > 0.38 * heard { return true }
+// It has to have new partials of its own.
+fn Outcome.is_plucked_under(self, lower: F64, upper: F64, is_likely: Bool) -> Bool {
+  heard = total(@heard)
+  if partial(@added, lower) > 0.38 * heard { return true }
 
-  // A second pluck may happen to leave the fundamental just as it was.
-  (heard_there, expected_there) = (partial(@heard, lower), partial(@expected, lower))
-  if earlier is some(it) and is_within(lower, it, 0.02) and sure > 0.035 * added {
-    if heard_there > max(0.03 * heard, 0.25 * expected_there) { return true }
+  // No note that has to be read is a smaller part of the sound than this.
+  power = max(total(@added), 0.06 * heard)
+
+  // A thin note's odd harmonics have a twentieth of its power, but older strings may hide most of
+  // that. So little is needed, unless there's nothing at all at its fundamental.
+  fundamental = partial(@heard, lower)
+  needed = if is_likely {
+    0.001
+  } else if partial(@surely_added, lower) > max(0.0003 * power, 0.03 * fundamental) {
+    0.002
+  } else if fundamental >= 0.0002 * power {
+    0.006
+  } else {
+    0.018
   }
 
-  // More evidence is needed where the fundamental might be an older string's.
-  is_contested = expected_there > 0.5 * heard_there
-  needed = if is_contested { min(0.065 * added, 0.14 * total(@surely_added)) } else { 0.02 * added }
-  if sure > needed and fundamental > 0.03 * added { return true }
-
-  // A microphone may hardly pick up a deep note's fundamental.
-  second_and_third = min(partial(@surely_added, 2.0 * lower), partial(@surely_added, 3.0 * lower))
-  sure > 0.2 * heard and second_and_third > 0.05 * added
+  // The deeper a note is, the more of the forecast's errors fall on its harmonics by chance.
+  depth = (upper / lower).round() - 1.0
+  @new_peaks_under(lower, upper) > (needed * depth + 0.012 * (depth - 1.0)) * power
 }
 
-// Returns the power of those of `lower`'s harmonics that aren't also `upper`'s.
+// Returns what was surely added under `upper`, leaving out the skirts of neighboring partials.
+fn Outcome.new_peaks_under(self, lower: F64, upper: F64) -> F64 {
+  sum_under(lower, upper, at => {
+    beside = max(amplitude_at(@added, at - 1.5), amplitude_at(@added, at + 1.5))
+    if amplitude_at(@added, at) > beside { partial(@surely_added, at) } else { 0.0 }
+  })
+}
+
 fn under(powers: Powers, lower: F64, upper: F64) -> F64 {
+  sum_under(lower, upper, at => partial(powers, at))
+}
+
+// Adds up the power at those of `lower`'s harmonics that aren't also `upper`'s.
+fn sum_under(lower: F64, upper: F64, power_at: fn(F64) -> F64) -> F64 {
   var sum = 0.0
   for harmonic in 1..=spectrum.most_harmonics {
     at = lower * F64(harmonic)
-    if (at - upper * (at / upper).round()).abs() > 0.4 * lower { sum += partial(powers, at) }
+    if (at - upper * (at / upper).round()).abs() > 0.4 * lower { sum += power_at(at) }
   }
 
   sum

@@ -3,6 +3,7 @@
 
 import math { pi, tau }
 import ./intake { History, frame_size, history_size }
+import ./wave { is_within }
 
 // Every other sample is enough for the band that the intake lets through.
 const taken = 768
@@ -115,6 +116,11 @@ pub fn harmonics(powers: Powers, frequency: F64) -> F64 {
   var sum = 0.0
   for harmonic in 1..=most_harmonics { sum += partial(powers, frequency * F64(harmonic)) }
   sum
+}
+
+// Returns whether `upper` is `lower`, or one of its overtones.
+pub fn is_harmonic(upper: F64, lower: F64) -> Bool {
+  is_within(upper / lower, (upper / lower).round(), 0.02)
 }
 
 pub fn powers_of(spectrum: Spectrum) -> Powers {

@@ -10,7 +10,7 @@ import ./intake { History }
 import ./note { Crowd, Note }
 import ./partials
 import ./predictor { is_sudden }
-import ./spectrum { Spectrum, period_of }
+import ./spectrum { Powers, Spectrum, is_harmonic, period_of }
 import ./wave { Wave, is_within }
 
 // A pluck, a click or the damping of a string, which has yet to be judged.
@@ -31,6 +31,8 @@ pub type Strings {
   is_note_lost: Bool = false,
   last_onset: Onset = :steady,
   strike: Strike? = none,
+  // The most that the partials which ring under the newest note can have.
+  older: Powers = [0.0; spectrum.bins],
 }
 
 pub fn Strings.new() -> Strings { Strings {} }
@@ -38,6 +40,11 @@ pub fn Strings.new() -> Strings { Strings {} }
 // Call this on each frame. `sounding` is the note that's being read.
 pub fn Strings.watch(edit self, history: History, onset: Onset, sounding: Note?) {
   @strike = @strike?.aged()
+
+  // This is a little slower than a string fades. It stops short of the slow, subnormal numbers.
+  for edit power in @older {
+    power = if power > 0.001 { power * 0.98 } else { 0.0 }
+  }
 
   // One pluck is often noticed in several frames running.
   is_new = replace(edit @last_onset, onset) is :steady and onset is not :steady
@@ -103,12 +110,13 @@ pub fn Strings.judge(
 ) -> Verdict {
   strike = @strike.take() else return :uncontested
   now = spectrum.of(history)
-  outcome = strike.forecast.compare(now, spectrum.of(history, frames_ago: 2))
+  var outcome = strike.forecast.compare(now, spectrum.of(history, frames_ago: 2))
   were_ringing = replace(edit @are_ringing, outcome.ringing_share() > 0.0005 + 2.0 * noise)
+  earlier = strike.earlier?.frequency()
+  likely = if found?.is_exact(noise) == true { found?.frequency() } else { none }
+  plucked = @account_for_pluck(edit outcome, strike, likely, noise)
   if not were_ringing and not @are_ringing { return :uncontested }
 
-  earlier = strike.earlier?.frequency()
-  plucked = plucked_note(outcome, earlier, noise)
   if not were_ringing {
     lone = if found?.is_alone(history, noise) == true { found?.frequency() } else { none }
     @are_ringing = not is_still_alone(outcome, earlier, plucked, lone)
@@ -143,11 +151,38 @@ pub fn Strings.judge(
   :newest(newest else return :no_note)
 }
 
-// Returns the rough frequency of the note that was plucked, or none for a click or a damping.
-fn plucked_note(outcome: Outcome, earlier: F64?, noise: F64) -> F64? {
+// Works out what became of the earlier note, and so what rings under the new one. Returns the new
+// one's rough frequency, or none for a click or a damping.
+fn Strings.account_for_pluck(
+  edit self,
+  edit outcome: Outcome,
+  strike: Strike,
+  likely: F64?,
+  noise: F64,
+) -> F64? {
+  earlier = strike.earlier?.frequency()
+  if earlier is some(it) { outcome.discount_uncovered(it, @older) }
+
+  var plucked = try plucked_note(outcome, earlier, likely, noise), ended: F64? = none
+  if earlier is some(it) {
+    if outcome.is_plucked_again(it, plucked) {
+      outcome.renew(it, @older)
+      plucked = outcome.new_note_near(it)
+    } else if not is_harmonic(it, plucked) and outcome.has_stopped(it) {
+      // A string whose partials are all the new note's too may only have been canceled by it.
+      ended = it
+    }
+  }
+
+  @older = outcome.left_ringing(ended, @older)
+  plucked
+}
+
+// Returns the rough frequency of the note that the strike seems to have added, if it added one.
+fn plucked_note(outcome: Outcome, earlier: F64?, likely: F64?, noise: F64) -> F64? {
   if not outcome.new_share() > 0.003 + noise { return none }
 
-  plucked = outcome.new_note(earlier)
+  plucked = outcome.new_note(likely)
   own = earlier else return plucked
   has_stopped = outcome.has_stopped(own)
   if not has_stopped
@@ -158,7 +193,7 @@ fn plucked_note(outcome: Outcome, earlier: F64?, noise: F64) -> F64? {
 
   // Damping a note uncovers the partials that a ringing string shared with it, which seem new. So
   // does an overtone that a second pluck has made a little louder.
-  least = if has_stopped { 0.2 } else { 0.05 }
+  least = if has_stopped { 0.2 } else { 0.02 }
   if is_harmonic(plucked, own) and outcome.new_share_of(plucked) < least { none } else { plucked }
 }
 
@@ -171,8 +206,11 @@ fn is_still_alone(outcome: Outcome, earlier: F64?, plucked: F64?, lone: F64?) ->
   if earlier is some(it) and is_within(frequency, it, 0.02) { return true }
 
   own = lone else held else return false
-  is_harmonic(frequency, own)
-    and not (outcome.has_rung_under(own, frequency) and outcome.stands_out(frequency))
+
+  // Stopping the earlier note may have uncovered a string that rang at one of its overtones.
+  was_hidden = earlier is some(it) and own > 1.5 * it and frequency > 1.5 * own
+  has_rung = was_hidden or outcome.has_rung_under(own, frequency)
+  is_harmonic(frequency, own) and not (has_rung and outcome.stands_out(frequency))
 }
 
 // Returns whether all that seems to have been plucked is the `earlier` note on its way to `found`.
@@ -193,8 +231,9 @@ fn confirmed(outcome: Outcome, plucked: F64, found: Note?, history: History, noi
   if not exact.is_exact(noise) { return none }
   if is_within(exact.frequency(), plucked, 0.03) { return exact }
 
+  // Canceling a string can cancel a thin note's odd harmonics too, or leave an older string.
   explained = outcome.explained_by(plucked)
-  if is_harmonic(plucked, exact.frequency()) and explained > 0.8 { return none }
+  if not is_within(exact.frequency(), plucked, 0.12) and explained > 0.8 { return none }
 
   is_real = exact.harmonic == 1 and (exact.ringing is not none or exact.has_fundamental(history))
   fits = outcome.explained_by(exact.frequency()) > max(0.8 * explained, 0.5)
@@ -230,9 +269,4 @@ fn after_damping(
 
   // Those strings may go on repeating together at the pitch of the one that was damped.
   if found?.has_fundamental(history) == false { :no_note } else { :uncontested }
-}
-
-// Returns whether `upper` is `lower`, or one of its overtones.
-fn is_harmonic(upper: F64, lower: F64) -> Bool {
-  is_within(upper / lower, (upper / lower).round(), 0.02)
 }
