@@ -1,6 +1,7 @@
 // Tells what a pluck added from what was ringing already. At the pluck, each partial is carried
 // forward at its own frequency, and later the sound is compared with that forecast.
 
+import ./beats
 import ./intake { History }
 import ./partials { Overlaps, no_overlaps }
 import ./spectrum { Powers, Spectrum, bins, harmonics, is_harmonic, partial, total, zero }
@@ -11,13 +12,14 @@ pub const frames_ahead = 9
 
 pub type Forecast {
   expected: Spectrum = [zero; bins],
-  // How far off each amplitude may be. Two partials that share a bin beat, and can't be foretold.
+  // How far off each amplitude may be. Partials that share a bin beat, and are hard to foretell.
   errors: [F32; bins] = [0.0; bins],
 }
 
 // Call this on the frame in which a pluck is noticed. It leaves that frame out.
 pub fn Forecast.new(history: History) -> Forecast {
   (last, earlier) = (spectrum.of(history, frames_ago: 1), spectrum.of(history, frames_ago: 2))
+  earliest = spectrum.of(history, frames_ago: 3)
   var forecast = Forecast {}
   for bin in 1..bins - 1 {
     var turn = zero
@@ -40,7 +42,17 @@ pub fn Forecast.new(history: History) -> Forecast {
       loudest = max(loudest, last[near].power())
     }
 
-    forecast.errors[bin] = F32(min(F64(frames_ahead + 1) * slip.sqrt(), loudest.sqrt()))
+    error = min(F64(frames_ahead + 1) * slip.sqrt(), loudest.sqrt())
+    forecast.errors[bin] = F32(error)
+
+    // Two partials may fit better than one, but they fit too easily to be trusted in full. What's
+    // expected leaves out a usual string's fading.
+    two = beats.carry_on(earliest, earlier, last, bin, frames_ahead + 1)
+    two_error = two.error + 0.1 * loudest.sqrt()
+    if two_error < error {
+      (forecast.expected[bin], forecast.errors[bin]) =
+        (two.value.scaled(1.0 / 0.86), F32(two_error))
+    }
   }
 
   forecast

@@ -37,7 +37,7 @@ pub type Spectrum = [Complex; bins]
 
 // Returns the spectrum as it was this many frames ago.
 pub fn of(history: History, frames_ago: Int = 0) -> Spectrum {
-  require 0 <= frames_ago <= 2
+  require 0 <= frames_ago <= 3
 
   start = history_size - frames_ago * frame_size - 2 * taken
   var values = [zero; padded]

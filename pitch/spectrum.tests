@@ -5,7 +5,7 @@ test "each bin is what the plain formula gives" (seed: u32) {
   var rng = random.new(seed), history: History = [0.0; history_size]
   for edit sample in history { sample = F32(1000.0 * rng.normal()) }
 
-  (frames_ago, bin) = (rng.below(3), rng.below(bins))
+  (frames_ago, bin) = (rng.below(4), rng.below(bins))
   middle = history_size - frames_ago * frame_size - 768
   var re = 0.0, im = 0.0
   for n in -384..384 {
