@@ -104,12 +104,14 @@ pub fn Outcome.has_stopped(self, note: F64) -> Bool {
 }
 
 // Stopping a note uncovers the partials that older strings shared with it, and they seem new. So
-// unless it rang on, only what's beyond those `older` partials is surely new at its harmonics.
-pub fn Outcome.discount_uncovered(edit self, note: F64, older: Powers) {
-  if @has_rung_on(note, older) { return }
+// unless it rang on, only what's beyond those `older` partials is surely new at its harmonics. If
+// the note couldn't be made out, they may be anywhere.
+pub fn Outcome.discount_uncovered(edit self, note: F64?, older: Powers) {
+  if note is some(it) and @has_rung_on(it, older) { return }
 
   for bin, edit sure in @surely_added {
-    if is_on(note, bin) { sure = min(sure, beyond(@heard[bin], older[bin])) }
+    if note is some(it) and not is_on(it, bin) { continue }
+    sure = min(sure, beyond(@heard[bin], older[bin]))
   }
 }
 
@@ -252,9 +254,11 @@ fn Outcome.is_plucked_under(self, lower: F64, upper: F64, is_likely: Bool) -> Bo
   power = max(total(@added), 0.06 * heard)
 
   // A thin note's odd harmonics have a twentieth of its power, but older strings may hide most of
-  // that. So little is needed, unless there's nothing at all at its fundamental.
+  // that. So little is needed, unless its fundamental only rang on, or there's nothing there.
   fundamental = partial(@heard, lower)
-  needed = if is_likely {
+  needed = if partial(@added, lower) < 0.003 * fundamental {
+    0.018
+  } else if is_likely {
     0.001
   } else if partial(@surely_added, lower) > max(0.0003 * power, 0.03 * fundamental) {
     0.002

@@ -161,7 +161,7 @@ fn Strings.account_for_pluck(
   noise: F64,
 ) -> F64? {
   earlier = strike.earlier?.frequency()
-  if earlier is some(it) { outcome.discount_uncovered(it, @older) }
+  outcome.discount_uncovered(earlier, @older)
 
   var plucked = try plucked_note(outcome, earlier, likely, noise), ended: F64? = none
   if earlier is some(it) {

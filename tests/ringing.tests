@@ -144,6 +144,21 @@ test "a note that really is the higher one isn't pulled down by an older string'
   expect misread_in(overtones, gap: 0.8, open: overtones, tone: tone) == []
 }
 
+// A2's third harmonic and C2's fifth beat too slowly to be forecast, so they seem partly new.
+test "C3 isn't pulled down to a C2 that rings on beside A2" {
+  var scene = Take(1.9, rate: 48_000)
+  for (cents, at, level) in [
+    (700.0, 0.2, 1769.0),
+    (-1200.0, 0.592, 1561.0),
+    (-300.0, 0.962, 1546.0),
+  ] {
+    scene.plain_pluck(cents, at, level: level)
+  }
+
+  scene.plain_pluck(0.0, at: 1.248, level: 2293.0)
+  expect scene.play().wrong_times(1.37, 1.9, 0.0, within: 5.0) == []
+}
+
 test "a note that's plucked 12 dB softer than one ringing string is read" {
   (string, cents) = each((700.0, 350.0), (0.0, 1900.0))
   tone = each(plain, thin)
