@@ -170,6 +170,32 @@ test "a note that's plucked 12 dB softer than one ringing string is read" {
   expect heard.missed_times(0.82, 1.3, cents, within: 5.0) == []
 }
 
+test "a note at one of a ringing string's overtones never shows another of them" {
+  var scene = Take(1.2)
+  scene.plain_pluck(-300.0, at: 0.2)
+  scene.plain_pluck(2100.0, at: 0.7037, level: 3000.0)
+  heard = scene.play()
+  expect heard.wrong_times(0.7, 1.2, 2100.0, 5.0).all(time => not heard.is_wrong(time, -300.0, 5.0))
+  expect heard.missed_times(0.83, 1.2, 2100.0, within: 5.0) == []
+}
+
+// In these two, the first pair's delay all but cancels its odd harmonics, which then swell.
+test "C4 over a G3 that read an octave high never shows their C2" {
+  var scene = Take(1.0, rate: 48_000)
+  scene.pair(700.0, at: 0.2, delay: each(0.00246, 0.00254, 0.0027))
+  scene.pair(1200.0, at: 0.5, delay: each(0.0006, 0.0025), level: 2600.0)
+  heard = scene.play()
+  expect heard.read_times(0.5, 1.0).filter(time => not heard.is_wrong(time, -1200.0, 50.0)) == []
+  expect heard.missed_times(0.62, 1.0, 1200.0, within: 5.0) == []
+}
+
+test "a soft note is noticed over a pair that's out of step with itself" {
+  var scene = Take(1.0)
+  scene.pair(0.0, at: 0.2, delay: 0.0039)
+  scene.pair(729.0, at: 0.5, delay: 0.0012, level: 1800.0)
+  expect scene.play().missed_times(0.62, 1.0, 729.0, within: 5.0) == []
+}
+
 const open_strings = [1200.0, 200.0, -700.0]
 
 // The first `count` open strings have been plucked by 0.5 s, and ring on.
