@@ -23,6 +23,7 @@ pub fn Onsets.listen(
   history: History,
   last: Note,
   power: F64,
+  is_sounding: Bool,
   is_ringing: Bool,
 ) -> Onset {
   // Going back at least a frame compares all of this frame with sound from before it.
@@ -40,8 +41,11 @@ pub fn Onsets.listen(
   if has_broken and not is_ringing { return :struck }
 
   // Ringing strings break with the note's period all the time, so then the predictor decides. It's
-  // too slow to ask on every frame of a lone note.
-  may_have_changed = is_ringing or (surprise > 2.0 * usual and surprise > 0.002 * power)
+  // too slow to ask on every frame of a lone note, but a pair that beats may be far out of step
+  // already when a soft pluck joins it.
+  may_have_changed = is_ringing
+    or (surprise > 2.0 * usual and surprise > 0.002 * power)
+    or (is_sounding and surprise > 0.05 * power)
   if not (may_have_changed and is_sudden(history)) { return :steady }
   if has_broken or last.crowd is not none { :struck } else { :faint }
 }

@@ -70,6 +70,10 @@ pub fn Strings.fall_silent(edit self) { (@are_ringing, @is_note_lost) = (false, 
 pub fn Strings.admit(edit self, found: Note, history: History, noise: F64) -> Bool {
   if @is_note_lost { return false }
   if not @are_ringing {
+    if @strike?.earlier is some(earlier) and may_be_neither(found, earlier, history) {
+      return false
+    }
+
     @are_ringing = @strike is not none and found.ringing is not none
     return true
   }
@@ -82,6 +86,16 @@ pub fn Strings.admit(edit self, found: Note, history: History, noise: F64) -> Bo
 
   earlier = strike.earlier else return false
   is_within(found.period(), earlier.period(), 0.01) and found.is_exact(noise)
+}
+
+// Returns whether `found` may be neither the `earlier` note nor a new one over it, but only a pitch
+// at which the two repeat together. If it's real, it's read once the strike has been judged.
+fn may_be_neither(found: Note, earlier: Note, history: History) -> Bool {
+  if found.harmonic > 1 { return found.harmonic != earlier.harmonic }
+
+  found.period() > 2.5 * earlier.period()
+    and earlier.is_harmonic_of(found)
+    and not found.has_fundamental(history)
 }
 
 // Returns true, just once, if a faint strike has spoiled the note, which is now `held`. A pluck
@@ -218,6 +232,9 @@ fn is_slide(outcome: Outcome, earlier: F64?, plucked: F64?, found: Note?) -> Boo
   from = earlier else return false
   to = found?.frequency() else return false
   frequency = plucked else return true
+
+  // A note can't have been followed any further than this since the strike.
+  if not is_within(to, from, 0.4) { return false }
   if 0.98 * min(from, to) <= frequency <= 1.02 * max(from, to) { return true }
 
   // A quick slide smears the spectrum.

@@ -91,7 +91,8 @@ pub fn Tracker.step(edit self, history: History) -> Pitch? {
 fn Tracker.watch_for_attack(edit self, history: History) {
   last = @note else return
   @attack = @attack?.aged()
-  onset = @onsets.listen(history, last, @last_heard.power, @strings.are_ringing)
+  onset =
+    @onsets.listen(history, last, @last_heard.power, @needle is not none, @strings.are_ringing)
   if onset is :struck { @attack = @attack?.renewed() else Attack(@last_heard, last) }
   @strings.watch(history, onset, if @needle is none { none } else { last })
   if edit @attack is some(strike) { strike.measure_change(history) }
