@@ -10,6 +10,7 @@ None.
 4. Pick clicks, silence and the noise of the room get no reading at all, whatever my microphone's offset.
 5. No sound, and no table that I type in, can crash or hang the tuner.
 6. Over strings that still ring, I'm shown the note that I just plucked, in its own octave even when an overtone is louder than the fundamental, and never a deep one that I didn't play. A real bass note still reads as the bass.
+7. I can watch the needle through a tremolo, whether or not other strings ring.
 
 ## Other rules
 - A scale repeats at every octave. A maqam whose upper octave differs, such as Saba, lists both forms of a degree, and either then counts in any octave.
@@ -24,7 +25,9 @@ None.
 - From 120 ms after its pluck, the newest note reads as itself, in its own octave. That's so over one ringing string, whatever was played in between, if it's plucked with at least a quarter of the amplitude that the string was. It's so over several if it's 6 dB louder than all of them together. Where they're louder and it can't be made out, there's no reading. Softer notes over one string have no rule, and nor do strings that are struck together, as a chord.
 - Over ringing strings, that holds for a string or a pair whose odd harmonics start with at least a twentieth of its power. A thinner note may read an octave high. A lone note needs about a fiftieth.
 - If the newest note is damped, the reading goes back to the loudest string that's left. With three or more left, there may be none.
-- Over ringing strings, the blank after a pluck or a click lasts up to 100 ms. Over several, a slide may blank the reading as it starts, and is trailed by about 100 ms.
+- A note that's plucked again blanks the reading for about 50 ms over ringing strings too, if it's loud enough to have to be read. So at up to ten plucks a second, at least half of the reads give the note, and none gives another.
+- Over ringing strings, the reading that comes back after a pluck may be the last one, until the pluck has been measured at about 100 ms. So a small correction, or a leap up an octave, shows a stroke late.
+- Over ringing strings, the blank after a different note or a click lasts up to 100 ms. Over several, a slide may blank the reading as it starts, and is trailed by about 100 ms.
 - Over several ringing strings, the confidence is the note's share of the sound, and the reading ends once that share has fallen to a quarter of what it was.
 - A note has to be 9 dB louder than the room to be read, and is dropped at 6 dB. Confidence falls as it nears the room's level, or gets noisier.
 - A sound that's there at power-on is taken for the room if it's more than 40 dB under full scale. A hum that's louder, or starts later, reads as a note for 10 s or more, until it's learned.

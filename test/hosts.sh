@@ -30,7 +30,7 @@ grep -q '^degree 2 must be' dist/refusal.txt
 
 link trials
 groups=
-for group in basic thin; do
+for group in basic thin tremolo; do
   dist/trials $group &
   groups="$groups $!"
 done

@@ -12,7 +12,7 @@ static const double c3 = 130.8128;
 static const double rast[] = {0, 200, 350, 500, 700, 900, 1050};
 static const double a1 = -1500, c6 = 3600, prompt = 0.12, never = 99;
 
-enum { takes_of_each_kind = 300, max_frames = 500 };
+enum { takes_of_each_kind = 300, max_frames = 500, max_notes = 16 };
 
 // What was read after each 10 ms, or NaN where there was no reading.
 typedef struct {
@@ -261,10 +261,10 @@ static Tone any_tone(double cents) {
 typedef struct {
   Tones *draw_tone;
   int count;
-  double cents[8];
-  Note notes[8];
-  Tone tones[8];
-  bool rings_on[8];
+  double cents[max_notes];
+  Note notes[max_notes];
+  Tone tones[max_notes];
+  bool rings_on[max_notes];
 } Passage;
 
 static double open_string(void) {
@@ -312,15 +312,18 @@ static int ringing_under(const Passage *passage, int newest, double *level) {
   return strings;
 }
 
+static Heard play_passage(const Passage *passage, double end) {
+  Take take = new_take(end + 0.01);
+  for (int n = 0; n < passage->count; n++) synth_tone(&take, passage->notes[n], passage->tones[n]);
+  return play(&take);
+}
+
 // No reading may ever be of a pitch that she hasn't played. From 120 ms after a pluck, it has to be
 // of that note, over one string or over several that are 6 dB softer. Over louder ones, there may
 // be no reading instead.
 static bool reads_each_note(const Passage *passage) {
   double end = passage->notes[passage->count - 1].at + 0.6;
-  Take take = new_take(end + 0.01);
-  for (int n = 0; n < passage->count; n++) synth_tone(&take, passage->notes[n], passage->tones[n]);
-  Heard heard = play(&take);
-
+  Heard heard = play_passage(passage, end);
   for (int n = 0; n < passage->count; n++) {
     Note note = passage->notes[n];
     double until = n + 1 < passage->count ? passage->notes[n + 1].at : end, ringing;
@@ -397,6 +400,33 @@ static bool down_rast(Tones *tones) {
   return reads_each_note(&passage);
 }
 
+// From 120 ms after the first stroke, half of the reads have to give the note, and none another.
+// The strokes are as loud as they have to be over the strings, or louder.
+static bool reads_tremolo(Tones *tones, int strings) {
+  Passage passage = {.draw_tone = tones};
+  while (passage.count < strings) {
+    double cents = open_string(), gap = synth_between(0.25, 0.5);
+    add_note(&passage, cents, gap, true, synth_between(1500, 3000));
+  }
+
+  double cents = any_degree(), ringing;
+  add_note(&passage, cents, synth_between(0.3, 0.7), false, 0);
+  double least = ringing_under(&passage, strings, &ringing) > 1 ? 2 * ringing : 750;
+  double level = passage.notes[strings].level = fmax(least, synth_between(750, 4000));
+  double gap = coin() ? 0.1 : synth_between(0.1, 0.2);
+  for (int stroke = 1; stroke < 10; stroke++) {
+    add_note(&passage, cents, gap, false, level);
+    passage.tones[strings + stroke] = passage.tones[strings];
+  }
+
+  double from = passage.notes[strings].at + prompt, end = passage.notes[strings].at + 10 * gap;
+  Heard heard = play_passage(&passage, end);
+  return coverage(&heard, from, end) >= 0.5 && is_never_off(&heard, from, end, cents, 8);
+}
+
+static bool tremolo_over_one(Tones *tones) { return reads_tremolo(tones, 1); }
+static bool tremolo_over_several(Tones *tones) { return reads_tremolo(tones, coin() ? 2 : 3); }
+
 // In the kinds that may have misreadings, a take can by chance sound just like another note's. For
 // instance, a pair that's plucked half a period apart has no fundamental. README.md lists these.
 typedef struct {
@@ -433,18 +463,28 @@ static const Kind thin_kinds[] = {
     {"a soft note over one string", .passes_in = soft_note_over_one, plain},
     {"a soft thin note over one string", .passes_in = soft_note_over_one, thin, .may_misread = 3},
     {"a soft pair over one pair", .passes_in = soft_note_over_one, paired, .may_misread = 2},
-    {"any tones over one open string", .passes_in = run_over_one_string, any_tone, .may_misread = 5},
+    {"any tones over one string", .passes_in = run_over_one_string, any_tone, .may_misread = 5},
     {"any tones with open strings", .passes_in = run_with_open_strings, any_tone, .may_misread = 5},
     {"any tone 6 dB over several", .passes_in = note_6_db_over_several, any_tone, .may_misread = 9},
+    {0},
+};
+
+// Each stroke is judged afresh, so a tremolo has ten chances of the same misreadings.
+static const Kind tremolo_kinds[] = {
+    {"a tremolo over one string", .passes_in = tremolo_over_one, plain},
+    {"a tremolo over several", .passes_in = tremolo_over_several, plain, .may_misread = 2},
+    {"any tremolo over one", .passes_in = tremolo_over_one, any_tone, .may_misread = 5},
+    {"any tremolo over several", .passes_in = tremolo_over_several, any_tone, .may_misread = 3},
     {0},
 };
 
 // The argument names a group of kinds, so that the groups can be played side by side.
 int main(int argc, char **argv) {
   const char *group = argc == 2 ? argv[1] : "";
-  const Kind *kind = !strcmp(group, "basic")  ? basic_kinds
-                     : !strcmp(group, "thin") ? thin_kinds
-                                              : NULL;
+  const Kind *kind = !strcmp(group, "basic")     ? basic_kinds
+                     : !strcmp(group, "thin")    ? thin_kinds
+                     : !strcmp(group, "tremolo") ? tremolo_kinds
+                                                 : NULL;
   if (!kind) return 2;
 
   int status = 0;
