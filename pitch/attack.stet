@@ -60,7 +60,7 @@ fn whole_periods(period: Period, span: F64) -> F64 {
 }
 
 // An attack is judged once the window has passed over it, and is forgotten if no note comes of it.
-const frames_to_settle = 4
+pub const frames_to_settle = 4
 const frames_to_forget = 15
 
 // A pluck, or perhaps only a click, along with the sound and the note from just before it.
@@ -98,6 +98,13 @@ pub fn Attack.is_settled(self) -> Bool { @age >= frames_to_settle }
 pub fn Attack.has_stranger(self, now: Wave, held: Note) -> Bool {
   foreign_before = @before.misfit_at(@earlier.dip.period) * @before.power
   held.dip.misfit > overtone_margin and held.dip.misfit * now.power > 2.0 * foreign_before
+}
+
+// Returns whether the earlier note is as large a part of the sound `now` as it was, give or take
+// the beating of other strings. It is if it was plucked again, and isn't if it was damped.
+pub fn Attack.has_kept_note(self, now: Wave) -> Bool {
+  period = @earlier.dip.period
+  now.misfit_at(period) < @before.misfit_at(period) + 0.25 and now.power > 0.4 * @before.power
 }
 
 // Returns the note that's being played, given that the wave still repeats as `held` did.

@@ -116,7 +116,7 @@ pub fn Outcome.discount_uncovered(edit self, note: F64?, older: Powers) {
 }
 
 // Returns whether the forecast came true for a good part of the partials that are the note's own.
-fn Outcome.has_rung_on(self, note: F64, older: Powers) -> Bool {
+pub fn Outcome.has_rung_on(self, note: F64, older: Powers) -> Bool {
   var own = 0.0, rang_on = 0.0
   for bin, expected in @expected {
     if not is_on(note, bin) or older[bin] > 0.25 * expected { continue }
@@ -128,17 +128,41 @@ fn Outcome.has_rung_on(self, note: F64, older: Powers) -> Bool {
 }
 
 // Returns whether the note's string was plucked again, given that the pluck `seems` to be of some
-// frequency. A second pluck may happen to change little but an overtone.
-pub fn Outcome.is_plucked_again(self, note: F64, seems: F64) -> Bool {
-  if is_within(seems, note, 0.02) { return true }
-  if not is_harmonic(seems, note) { return false }
+// frequency. A second pluck may happen to change little but an overtone. If it `is_quick`, as in a
+// tremolo, then the forecast is poor, and the same note is the likeliest.
+pub fn Outcome.is_plucked_again(self, note: F64, seems: F64, is_quick: Bool) -> Bool {
+  harmonic = (seems / note).round()
+  if not is_within(seems / note, harmonic, if is_quick { 0.04 } else { 0.02 }) { return false }
+  if harmonic == 1.0 { return true }
 
   // In a leap, the harmonics under the overtone are stopped, or else they ring on as forecast.
   heard = under(@heard, note, seems)
   (gain, changed) = (heard / under(@expected, note, seems), under(@added, note, seems) / heard)
   overtone_gain = harmonics(@heard, seems) / harmonics(@expected, seems)
+
+  // One stroke sounds much like the last, though an older string may cancel most of what's under.
+  is_alike = overtone_gain < 2.0 and likeness(@heard, @expected, seems) > 0.92
+  if is_quick and is_alike and gain > 0.065 and (gain > 0.85 or changed > 0.005) { return true }
+
   is_sure = under(@surely_added, note, seems) > 0.04 * heard
-  gain > max(0.15, overtone_gain * if is_sure { 0.1 } else { 0.6 }) and changed > 0.55
+  gain > max(0.15, overtone_gain * if is_sure { 0.1 } else { 0.6 })
+    and changed > if is_quick { 0.03 } else { 0.55 }
+}
+
+// Returns whether the note was stopped by a leap to one of its overtones.
+pub fn Outcome.has_stopped_under(self, note: F64, overtone: F64) -> Bool {
+  is_harmonic(overtone, note)
+    and under(@heard, note, overtone) < 0.15 * under(@expected, note, overtone)
+}
+
+// Returns 1 if a note's harmonics are in the same proportions in two spectra, and less if not.
+fn likeness(a: Powers, b: Powers, note: F64) -> F64 {
+  var sum = 0.0
+  for harmonic in 1..=spectrum.most_harmonics {
+    sum += (partial(a, note * F64(harmonic)) * partial(b, note * F64(harmonic))).sqrt()
+  }
+
+  sum / (harmonics(a, note) * harmonics(b, note)).sqrt()
 }
 
 // Counts all that's heard at the note's harmonics as added, but for the `older` partials there.

@@ -4,7 +4,7 @@
 // pitch at which several repeat together. So 90 ms after each pluck, its answer is checked against
 // what the pluck added to the spectrum.
 
-import ./attack { Onset }
+import ./attack { Onset, frames_to_settle }
 import ./forecast { Forecast, Outcome, frames_ahead }
 import ./intake { History }
 import ./note { Crowd, Note }
@@ -13,6 +13,9 @@ import ./predictor { is_sudden }
 import ./spectrum { Powers, Spectrum, is_harmonic, period_of }
 import ./wave { Wave, is_within }
 
+// Strikes that are closer together than this are most often of the same note.
+const quick_frames = 22
+
 // A pluck, a click or the damping of a string, which has yet to be judged.
 type Strike {
   forecast: Forecast,
@@ -20,6 +23,8 @@ type Strike {
   earlier: Note?,
   // Whether it came before the last one could be judged.
   is_tremolo: Bool,
+  // Whether it came within `quick_frames` of the last one.
+  is_quick: Bool,
   // Whether it was faint, and the earlier note has been followed right through it.
   is_unbroken: Bool = true,
   age: Int = 0,
@@ -30,16 +35,32 @@ pub type Strings {
   // The newest note couldn't be made out, so anything that's found is some other one.
   is_note_lost: Bool = false,
   last_onset: Onset = :steady,
+  // An onset that has been put off for a frame.
+  waiting: Onset = :steady,
   strike: Strike? = none,
+  frames_since_strike: Int = quick_frames,
   // The most that the partials which ring under the newest note can have.
   older: Powers = [0.0; spectrum.bins],
-}
+} where 0 <= frames_since_strike <= quick_frames
 
 pub fn Strings.new() -> Strings { Strings {} }
+
+// Call this on each frame, before `watch`. At ten plucks a second, one may be noticed just as the
+// last is to be judged. It's then put off for a frame, so that the verdict isn't lost.
+pub fn Strings.in_turn(edit self, onset: Onset) -> Onset {
+  if @are_ringing and @strike?.age == frames_ahead - 1 {
+    @waiting = onset
+    return :steady
+  }
+
+  waiting = replace(edit @waiting, :steady)
+  if waiting is :struck or onset is :steady { waiting } else { onset }
+}
 
 // Call this on each frame. `sounding` is the note that's being read.
 pub fn Strings.watch(edit self, history: History, onset: Onset, sounding: Note?) {
   @strike = @strike?.aged()
+  @frames_since_strike = min(@frames_since_strike + 1, quick_frames)
 
   // This is a little slower than a string fades. It stops short of the slow, subnormal numbers.
   for edit power in @older {
@@ -49,8 +70,13 @@ pub fn Strings.watch(edit self, history: History, onset: Onset, sounding: Note?)
   // One pluck is often noticed in several frames running.
   is_new = replace(edit @last_onset, onset) is :steady and onset is not :steady
   if is_new and (@strike is none or is_sudden(history)) {
-    earlier = sounding else @strike?.earlier
-    @strike = Strike { forecast: Forecast(history), earlier, is_tremolo: @strike is not none }
+    @strike = Strike {
+      forecast: Forecast(history),
+      earlier: sounding else @strike?.earlier,
+      is_tremolo: @strike is not none,
+      is_quick: replace(edit @frames_since_strike, 0) < quick_frames,
+    }
+
     @is_note_lost = false
   }
 
@@ -104,6 +130,12 @@ pub fn Strings.notice_spoiled(edit self, held: Note?, noise: F64) -> Bool {
   edit strike = @strike else return false
   is_clean = held is some(it) and it.dip.misfit <= 0.03 + noise
   @are_ringing and not is_clean and replace(edit strike.is_unbroken, false)
+}
+
+// Returns whether the earlier note's reading may stand in until a strike is judged. It may if the
+// strike has had time to pass, and the last one was judged, so that the reading isn't stale.
+pub fn Strings.may_hold(self) -> Bool {
+  @are_ringing and @strike is some(it) and it.age >= frames_to_settle and not it.is_tremolo
 }
 
 pub fn Strings.is_due(self) -> Bool { @strike?.age == frames_ahead }
@@ -174,18 +206,29 @@ fn Strings.account_for_pluck(
   likely: F64?,
   noise: F64,
 ) -> F64? {
-  earlier = strike.earlier?.frequency()
-  outcome.discount_uncovered(earlier, @older)
+  outcome.discount_uncovered(strike.earlier?.frequency(), @older)
+  earlier = strike.earlier?.frequency() else {
+    first = try plucked_note(outcome, none, likely, noise)
+    @older = outcome.left_ringing(none, @older)
+    return first
+  }
 
-  var plucked = try plucked_note(outcome, earlier, likely, noise), ended: F64? = none
-  if earlier is some(it) {
-    if outcome.is_plucked_again(it, plucked) {
-      outcome.renew(it, @older)
-      plucked = outcome.new_note_near(it)
-    } else if not is_harmonic(it, plucked) and outcome.has_stopped(it) {
-      // A string whose partials are all the new note's too may only have been canceled by it.
-      ended = it
-    }
+  // A stroke that falls in step with the last one seems to add next to nothing.
+  has_stopped = outcome.has_stopped(earlier)
+  is_in_step = strike.is_quick and not has_stopped and outcome.new_share() < 0.02
+  var plucked = earlier, ended: F64? = none
+  if not is_in_step { plucked = try plucked_note(outcome, earlier, likely, noise) }
+
+  if outcome.is_plucked_again(earlier, plucked, strike.is_quick) {
+    outcome.renew(earlier, @older)
+    plucked = outcome.new_note_near(earlier)
+  } else if strike.is_quick and outcome.has_stopped_under(earlier, plucked) {
+    // The forecast's errors may have hidden the new note's odd harmonics.
+    outcome.renew(earlier, @older)
+    plucked = outcome.new_note(likely)
+  } else if has_stopped or (strike.is_quick and not outcome.has_rung_on(earlier, @older)) {
+    // A string whose partials are all the new note's too may only have been canceled by it.
+    if not is_harmonic(earlier, plucked) { ended = earlier }
   }
 
   @older = outcome.left_ringing(ended, @older)

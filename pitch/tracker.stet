@@ -81,6 +81,12 @@ pub fn Tracker.step(edit self, history: History) -> Pitch? {
   if @attack is none { @needle = none }
   if @needle is none { return none }
 
+  // Among ringing strings, measuring a stroke takes as long as a tremolo's lasts. So a note that's
+  // plucked again keeps its last reading until then.
+  if @strings.may_hold() and @attack is some(strike) and strike.has_kept_note(heard) {
+    return @show(try @needle, strike.earlier, whole)
+  }
+
   // Until an attack has been judged, the period can't be trusted, and the octave may be stale.
   same = try held
   @note = same
@@ -91,8 +97,9 @@ pub fn Tracker.step(edit self, history: History) -> Pitch? {
 fn Tracker.watch_for_attack(edit self, history: History) {
   last = @note else return
   @attack = @attack?.aged()
-  onset =
+  noticed =
     @onsets.listen(history, last, @last_heard.power, @needle is not none, @strings.are_ringing)
+  onset = @strings.in_turn(noticed)
   if onset is :struck { @attack = @attack?.renewed() else Attack(@last_heard, last) }
   @strings.watch(history, onset, if @needle is none { none } else { last })
   if edit @attack is some(strike) { strike.measure_change(history) }
@@ -154,11 +161,11 @@ fn Tracker.sound(edit self, sounding: Note, whole: Wave) -> Pitch? {
   var steady = @needle else Needle(hz, whole.power)
   steady.move(hz, whole.power)
   (@note, @needle) = (sounding, steady)
+  @show(steady, sounding, whole)
+}
 
+fn Tracker.show(self, steady: Needle, sounding: Note, whole: Wave) -> Pitch {
   // Hum that's close to the note's pitch pulls it without spoiling the fit.
   doubt = max(sounding.dip.misfit, @room.share_of(whole.power))
-  Pitch {
-    hz: steady.hz,
-    confidence: if 0.0 <= doubt <= faint_misfit { 1.0 - doubt / faint_misfit } else { 0.0 },
-  }
+  Pitch { hz: steady.hz, confidence: Confidence.of(1.0 - doubt / faint_misfit) else 0.0 }
 }
