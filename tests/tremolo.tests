@@ -40,3 +40,13 @@ test "a tremolo's note isn't shown once it's damped, or another is plucked" {
   heard = scene.play()
   expect heard.read_times(2.12, 2.4).filter(time => not heard.is_wrong(time, 350.0, 50.0)) == []
 }
+
+// Between them, these notes meet their last stroke at every phase.
+test "a thin tremolo with no other string ringing isn't taken for a leap" {
+  cents = -850.0 + 50.0 * F64(each(0..32))
+  var scene = Take(2.2)
+  play_strokes(edit scene, [cents; 5], tone: thin)
+  heard = scene.play()
+  expect heard.wrong_times(0.0, 2.2, cents, within: 8.0) == []
+  expect heard.read_times(1.82, 2.2).size >= 10
+}
