@@ -123,7 +123,8 @@ pub fn Attack.choose_octave(self, now: Wave, held: Note) -> Note {
     // She had leapt to it already, and hasn't damped it.
     goes_on = harmonic == @earlier.harmonic and now.power >= 0.5 * @before.power
     if is_under > margin {
-      if goes_on or @only_added(now, period, was_under) { return Note { ..held, harmonic } }
+      has_leapt = @only_added(now, period, was_under) and not @is_as_thin(now, was_under, is_under)
+      if goes_on or has_leapt { return Note { ..held, harmonic } }
       continue
     }
 
@@ -149,4 +150,11 @@ fn Attack.only_added(self, now: Wave, period: F64, was_under: F64) -> Bool {
   // What rings on changes a little by itself, as it fades and as a pair of strings beats.
   drift = 0.25 * was_under / max(change.power, @before.power)
   change.misfit_at(period) <= drift + 2.0 * overtone_margin
+}
+
+// Returns whether a thin note has as much of its power under an overtone as it had. So little is
+// there that a second pluck may seem to leave it alone, but a leap would have lessened its share.
+fn Attack.is_as_thin(self, now: Wave, was_under: F64, is_under: F64) -> Bool {
+  share = was_under / @before.power
+  share < 0.6 and is_under / now.power > 0.75 * share
 }
