@@ -42,7 +42,7 @@ pub type Tuner { intake: Intake, tracker: Tracker = Tracker(), pitch: Pitch? = n
 export fn Tuner.new(sample_rate: Int) -> Tuner fails Problem {
   claim never panics
   claim never allocates
-  claim fails == not 8_000 <= sample_rate <= 192_000
+  claim if 8_000 <= sample_rate <= 192_000 { succeeds } else { fails :bad_sample_rate }
 
   Tuner { intake: Intake(SampleRate.of(sample_rate) else fail :bad_sample_rate) }
 }
@@ -72,6 +72,16 @@ export fn Tuner.read(self, tonic_hz: F64, degrees: [F64]) -> Reading? fails Prob
       and degrees.size > 0
       and every cents in degrees { -12_000.0 <= cents <= 12_000.0 })
   claim if succeeds { (result is none) == (@pitch is none) }
+
+  // A refusal names the first thing that's wrong, so that she's sent to mend the right one.
+  claim (fails :bad_tonic) == not 20.0 <= tonic_hz <= 20_000.0
+  claim (fails :no_degrees) == (20.0 <= tonic_hz <= 20_000.0 and degrees.size == 0)
+  claim if fails { never fails :bad_sample_rate }
+  claim if fails :bad_degree(at) {
+    at < degrees.size
+      and not -12_000.0 <= degrees[at] <= 12_000.0
+      and every cents in degrees[..at] { -12_000.0 <= cents <= 12_000.0 }
+  }
 
   // The reading is the note's true distance from the degree that it names, and none is nearer.
   claim if succeeds and result is some(reading) and @pitch is some(pitch) {

@@ -79,6 +79,13 @@ test "bad settings are refused, whether or not a note is sounding" {
   }
 }
 
+test "a refusal names the first thing that's wrong" {
+  tuner = tuner_hearing(0.0)
+  expect tuner.read(0.0, []) fails :bad_tonic
+  expect tuner.read(0.0, [F64.nan()]) fails :bad_tonic
+  expect tuner.read(c3, [12_000.0, -12_000.0, F64.infinity(), F64.nan()]) fails :bad_degree(2)
+}
+
 test "the furthest tonics have a reading" {
   expect tuner_hearing(each(-1500.0, 3600.0)).read(each(20.0, 20_000.0), rast) is not none
 }
