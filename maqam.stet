@@ -29,26 +29,32 @@ pub spec fn is_nearest(pitch: F64, degrees: [F64], index: Int, shift: Int, cents
     }
 }
 
+// Says that no entry before `index` is as near to `pitch`, in any octave, as `index` is when it's
+// moved up by `shift` octaves. Each is first rounded to a hundredth of a cent.
+pub spec fn wins_any_tie(pitch: F64, degrees: [F64], index: Int, shift: Int) -> Bool {
+  0 <= index < degrees.size and every earlier in 0..index {
+    every octave in -20..=20 {
+      distance(pitch, degrees[index], shift) < distance(pitch, degrees[earlier], octave)
+    }
+  }
+}
+
+spec fn distance(pitch: F64, degree: F64, octave: Int) -> Int {
+  (hundredths(pitch) - hundredths(degree) - 120_000 * octave).abs()
+}
+
+spec fn hundredths(cents: F64) -> Int { (cents * 100.0).round().to_int() else 0 }
+
 // `pitch` and `degrees` are in cents above the tonic. Of two that are as near, the earlier wins.
 pub fn place(pitch: Cents, degrees: [F64]) -> Place {
   proved require not degrees.is_empty()
   proved require every degree in degrees { is_degree(degree) }
 
   claim is_nearest(pitch, degrees, result.degree, result.octave, result.cents)
+  claim wins_any_tie(pitch, degrees, result.degree, result.octave)
 
   heard = to_fine(pitch)
-  var best = 0
-  for index in 1..degrees.size {
-    invariant 0 <= best < index
-    invariant every earlier in 0..index {
-      offset(heard, to_fine(degrees[best])).abs() <= offset(heard, to_fine(degrees[earlier])).abs()
-    }
-
-    if offset(heard, to_fine(degrees[index])).abs() < offset(heard, to_fine(degrees[best])).abs() {
-      best = index
-    }
-  }
-
+  best = first_nearest(heard, degrees)
   target = to_fine(degrees[best])
   gap = offset(heard, target)
   prove every degree in degrees {
@@ -59,7 +65,58 @@ pub fn place(pitch: Cents, degrees: [F64]) -> Place {
     no_octave_is_nearer(pitch, degree, octave, gap)
   }
 
+  prove every earlier in 0..best {
+    every octave in -20..=20 {
+      distance(pitch, degrees[best], octaves(heard, target))
+        < distance(pitch, degrees[earlier], octave)
+    }
+  } by {
+    no_octave_is_as_near(pitch, degrees[best], degrees[earlier], octave)
+  }
+
   Place { degree: best, octave: octaves(heard, target), cents: F64(gap) / 100.0 }
+}
+
+fn first_nearest(heard: Fine, degrees: [F64]) -> Size {
+  proved require not degrees.is_empty()
+  proved require every degree in degrees { is_degree(degree) }
+
+  claim result < degrees.size
+  claim every degree in degrees { gap_to(heard, degrees[result]) <= gap_to(heard, degree) }
+  claim every earlier in 0..result {
+    gap_to(heard, degrees[result]) < gap_to(heard, degrees[earlier])
+  }
+
+  var best = 0
+  for index in 1..degrees.size {
+    invariant 0 <= best < index
+    invariant every earlier in 0..index {
+      gap_to(heard, degrees[best]) <= gap_to(heard, degrees[earlier])
+    }
+
+    invariant every earlier in 0..best {
+      gap_to(heard, degrees[best]) < gap_to(heard, degrees[earlier])
+    }
+
+    if gap_to(heard, degrees[index]) < gap_to(heard, degrees[best]) { best = index }
+  }
+
+  best
+}
+
+fn gap_to(heard: Fine, degree: Cents) -> Int { offset(heard, to_fine(degree)).abs() }
+
+proof fn no_octave_is_as_near(pitch: Cents, winner: Cents, other: Cents, octave: Int) {
+  require -20 <= octave <= 20, gap_to(to_fine(pitch), winner) < gap_to(to_fine(pitch), other)
+
+  claim distance(pitch, winner, octaves(to_fine(pitch), to_fine(winner)))
+    < distance(pitch, other, octave)
+
+  offset_is_least(to_fine(pitch), to_fine(other), octave)
+}
+
+proof fn offset_is_least(heard: Fine, target: Fine, octave: Int) {
+  claim offset(heard, target).abs() <= (heard - target - fine_octave * octave).abs()
 }
 
 proof fn no_octave_is_nearer(pitch: Cents, degree: Cents, octave: Int, gap: Int) {
@@ -87,6 +144,7 @@ proof fn holds_in_cents(
 
 fn to_fine(cents: Cents) -> Fine {
   claim (F64(result) / 100.0 - cents).abs() <= 0.006
+  claim result == hundredths(cents)
 
   (cents * 100.0).round().to_int(-1_200_000, 1_200_000) else panic("Cents is within Fine's range")
 }

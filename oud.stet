@@ -96,6 +96,12 @@ export fn Tuner.read(self, tonic_hz: F64, degrees: [F64]) -> Reading? fails Prob
       )
   }
 
+  // Of two degrees that are as near, the earlier wins.
+
+  claim if succeeds and result is some(reading) and @pitch is some(pitch) {
+    maqam.wins_any_tie(cents_above(pitch.hz, tonic_hz), degrees, reading.degree, reading.octave)
+  }
+
   if not 20.0 <= tonic_hz <= 20_000.0 { fail :bad_tonic }
   if degrees.is_empty() { fail :no_degrees }
   if degrees.find_where(cents => not maqam.is_degree(cents)) is some(at) { fail :bad_degree(at) }

@@ -32,6 +32,14 @@ test "an edit to the table or the tonic counts at once" {
   expect sikah.degree == 0 and sikah.octave == 0 and sikah.cents.abs() < 1.0
 }
 
+test "of two entries for the same degree, the earlier is named" {
+  tuner = tuner_hearing(each(340.0, 360.0))
+  for again in [350.0, 1550.0, -850.0] {
+    expect tuner.read(c3, [0.0, 350.0, again])?.degree == 1
+    expect tuner.read(c3, [again, 0.0, 350.0])?.degree == 0
+  }
+}
+
 test "a half-flat reads as in tune within 120 ms, at any sample rate" {
   var scene = Take(0.6, rate: each(8_000, 11_025, 22_050, 44_100, 48_000, 192_000))
   scene.pluck(Pluck { cents: 350.0 })
