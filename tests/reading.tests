@@ -32,6 +32,17 @@ test "an edit to the table or the tonic counts at once" {
   expect sikah.degree == 0 and sikah.octave == 0 and sikah.cents.abs() < 1.0
 }
 
+// The proofs take the logarithm on trust, so this works back from the reading without one.
+test "a reading leads back to the frequency that was heard, from any tonic" (steps: List<u16>) {
+  tuner = tuner_hearing(each(-1500.0, 350.0, 3600.0))
+  for step in [u16(0), u16(65_535)] + steps {
+    tonic = 20.0 + 19_980.0 * (F64(step) / 65_535.0).powi(3)
+    reading = tuner.read(tonic, rast) else panic("no reading")
+    octaves = F64(reading.octave) + (rast[reading.degree] + reading.cents) / 1200.0
+    expect (tonic * octaves.exp2() / reading.hz).is_near(1.0, 0.00001)
+  }
+}
+
 test "of two entries for the same degree, the earlier is named" {
   tuner = tuner_hearing(each(340.0, 360.0))
   for again in [350.0, 1550.0, -850.0] {
