@@ -52,10 +52,17 @@ export fn Tuner.listen(edit self, samples: [i16]) {
   claim never panics
   claim never allocates
   claim terminates
+  claim identical(self, after_each(old self, samples))
 
-  for sample in samples {
-    if @intake.push(sample) { @pitch = @tracker.step(@intake.history()) }
+  for at, sample in samples {
+    invariant identical(self, after_each(old self, samples[..at]))
+
+    @hear(sample)
   }
+}
+
+fn Tuner.hear(edit self, sample: i16) {
+  if @intake.push(sample) { @pitch = @tracker.step(@intake.history()) }
 }
 
 // Measures the note that's sounding against a maqam, or gives none if there's no note. `degrees`
@@ -122,4 +129,25 @@ type Tonic = F64 where 20.0 <= it <= 20_000.0
 fn cents_above(hz: Hz, tonic_hz: Tonic) -> Cents {
   Cents.of(1200.0 * (hz / tonic_hz).log2())
     else panic("any note is within ten octaves of any tonic")
+}
+
+// The tuner as it would be if it were given these samples one at a time.
+spec fn after_each(tuner: Tuner, samples: [i16]) -> Tuner {
+  last = samples.last() else return tuner
+  after_one(after_each(tuner, samples[..samples.size - 1]), last)
+}
+
+fn after_one(take tuner: Tuner, sample: i16) -> Tuner {
+  var after = tuner
+  after.hear(sample)
+  after
+}
+
+// Two blocks leave the tuner just as one that holds them both would.
+pub proof fn blocks_make_no_difference(tuner: Tuner, first: [i16], second: [i16]) {
+  claim identical(after_each(after_each(tuner, first), second), after_each(tuner, first + second))
+
+  if second.size > 0 {
+    blocks_make_no_difference(tuner, first, second[..second.size - 1])
+  }
 }

@@ -1,3 +1,4 @@
+import random
 import ../oud { Tuner }
 import ./studio { Pluck, Take, c3, hz_at, rast }
 
@@ -81,6 +82,27 @@ test "how the audio is cut into blocks makes no difference" (sizes: List<u8>) {
 
   cut.listen(samples[at..])
   expect whole.read(c3, rast) is not none and cut.read(c3, rast) == whole.read(c3, rast)
+}
+
+// The scene has a first pluck over one string, a note among several, a tremolo and a damping.
+test "blocks of any size give every reading that single samples do, over ringing strings" {
+  var scene = Take(1.8, rate: 11_025), single = Tuner(11_025), cut = Tuner(11_025), at = 0
+  for n, cents in [1200.0, 700.0, 200.0] { scene.plain_pluck(cents, at: 0.1 + 0.25 * F64(n)) }
+  for start in [1.0, 1.1, 1.2] { scene.plain_pluck(350.0, at: start, until: start + 0.1) }
+  scene.plain_pluck(900.0, at: 1.3, until: 1.6)
+  scene.noise(20.0)
+  (samples, longest) = (scene.samples(), each(3, 110, 111, 400, 2500))
+  var rng = random.new(longest), degrees = Set<Int>()
+  while at < samples.size {
+    end = min(at + rng.below(longest + 1), samples.size)
+    cut.listen(samples[at..end])
+    for sample in samples[at..end] { single.listen([sample]) }
+    expect cut.read(c3, rast) == single.read(c3, rast)
+    if cut.read(c3, rast) is some(reading) { _ = degrees.add(reading.degree) }
+    at = end
+  }
+
+  expect degrees.size >= 4
 }
 
 test "bad settings are refused, whether or not a note is sounding" {
