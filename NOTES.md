@@ -1,7 +1,7 @@
 # Notes
 
 ## Open questions
-None.
+- Should the confidence be the note's share of the sound over *any* several strings? Strings that repeat together, such as G3 and C4, are canceled as one is, and the pitch is then exact. I left the confidence near 1 there, since it says how sure the pitch is.
 
 ## Rules that must always hold
 1. A half-flat that I play correctly reads as in tune. I'm always measured against the nearest degree of my own table, and sharp is never shown as flat.
@@ -28,7 +28,7 @@ None.
 - A note that's plucked again blanks the reading for about 50 ms over ringing strings too, if it's loud enough to have to be read. So at up to ten plucks a second, at least half of the reads give the note, and none gives another.
 - Over ringing strings, the reading that comes back after a pluck may be the last one, until the pluck has been measured at about 100 ms. So a small correction, or a leap up an octave, shows a stroke late.
 - Over ringing strings, the blank after a different note or a click lasts up to 100 ms. Over several, a slide may blank the reading as it starts, and is trailed by about 100 ms.
-- Over several ringing strings, the confidence is the note's share of the sound, and the reading ends once that share has fallen to a quarter of what it was.
+- Over several ringing strings, the confidence is the note's share of the sound, which includes any of their partials that lie on its own. The reading ends once that share has fallen to a quarter of what it was. One string, or several that repeat together, are canceled instead, and don't lower the confidence.
 - A note has to be 9 dB louder than the room to be read, and is dropped at 6 dB. Confidence falls as it nears the room's level, or gets noisier.
 - A sound that's there at power-on is taken for the room if it's more than 40 dB under full scale. A hum that's louder, or starts later, reads as a note for 10 s or more, until it's learned.
 - A constant that's added to every sample isn't sound. Up to a quarter of full scale either way, and so long as nothing clips, it changes no reading, from power-on onward.

@@ -93,6 +93,7 @@ export fn Tuner.read(self, tonic_hz: F64, degrees: [F64]) -> Reading? fails Prob
   // The reading is the note's true distance from the degree that it names, and none is nearer.
   claim if succeeds and result is some(reading) and @pitch is some(pitch) {
     reading.hz == pitch.hz
+      and reading.confidence == pitch.confidence
       and 0.0 <= reading.confidence <= 1.0
       and maqam.is_nearest(
         cents_above(pitch.hz, tonic_hz),

@@ -165,7 +165,17 @@ fn Tracker.sound(edit self, sounding: Note, whole: Wave) -> Pitch? {
 }
 
 fn Tracker.show(self, steady: Needle, sounding: Note, whole: Wave) -> Pitch {
+  Pitch { hz: steady.hz, confidence: confidence(sounding.dip.misfit, @room.share_of(whole.power)) }
+}
+
+// `misfit` is the share of the sound that doesn't repeat with the note, and `noise` is the room's.
+fn confidence(misfit: F64, noise: F64) -> Confidence {
+  // A clean note in a quiet room is sure, and one that's noisy or near the room's level isn't.
+  claim if 0.0 <= misfit <= 0.01 and 0.0 <= noise <= 0.01 { result >= 0.96 }
+  claim if 0.0 <= misfit <= 2.0 and 0.0 <= noise <= 1.0 {
+    result <= max(1.0 - 3.3 * misfit, 0.0) + 1e-9 and result <= max(1.0 - 3.3 * noise, 0.0) + 1e-9
+  }
+
   // Hum that's close to the note's pitch pulls it without spoiling the fit.
-  doubt = max(sounding.dip.misfit, @room.share_of(whole.power))
-  Pitch { hz: steady.hz, confidence: Confidence.of(1.0 - doubt / faint_misfit) else 0.0 }
+  Confidence.of(1.0 - max(misfit, noise) / faint_misfit) else 0.0
 }
