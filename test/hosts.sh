@@ -7,7 +7,7 @@ cc -O2 -ffreestanding -c dist/c/oud_rt.c -o dist/oud_rt.o
 
 link() {
   cc -O2 -Wall -Wextra -Werror -iquote dist/c "hosts/c/$1.c" hosts/c/synth.c \
-    dist/oud_rt.o dist/c/liboud.a -lm -o "dist/$1"
+    ${2-} dist/oud_rt.o dist/c/liboud.a -lm -o "dist/$1"
 }
 
 link tuner
@@ -28,7 +28,7 @@ dist/tuner 8000 130.81 0 half 2> dist/refusal.txt < /dev/null || status=$?
 test $status = 2
 grep -q '^degree 2 must be' dist/refusal.txt
 
-link trials
+link trials hosts/c/judge.c
 groups=
 for group in basic thin tremolo; do
   dist/trials $group &

@@ -24,10 +24,11 @@ int16_t take_sample(const Take *take, size_t at) {
   return (int16_t)lround(fmax(-32768, fmin(32767, take->sound[at])));
 }
 
+uint64_t synth_seed = 1;
+
 double synth_between(double low, double high) {
-  static uint64_t state = 1;
-  state = state * 6364136223846793005u + 1442695040888963407u;
-  return low + (high - low) * (double)(state >> 11) / 9007199254740992.0;
+  synth_seed = synth_seed * 6364136223846793005u + 1442695040888963407u;
+  return low + (high - low) * (double)(synth_seed >> 11) / 9007199254740992.0;
 }
 
 // Returns noise whose root mean square is 1.

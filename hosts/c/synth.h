@@ -23,7 +23,8 @@ Take take_new(int rate, double seconds);
 void take_free(Take *take);
 int16_t take_sample(const Take *take, size_t at);
 
-// Returns the next of a fixed sequence of random numbers.
+// Returns the next of a fixed sequence of random numbers, which goes on from `synth_seed`.
+extern uint64_t synth_seed;
 double synth_between(double low, double high);
 
 // A physical model of a string, which is pulled aside at `position` along it and let go.

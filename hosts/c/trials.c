@@ -1,85 +1,35 @@
 // Plays thousands of random takes to the built library, and checks each of its readings. The takes
 // are the same on every run. Pitches are in cents above C3, and times are in seconds.
+//
+//   trials GROUP             plays a group of kinds, and fails if any fault is too common
+//   trials GROUP KIND SEED   plays one take again, and prints its readings
+#include <inttypes.h>
 #include <math.h>
 #include <stdio.h>
+#include <stdlib.h>
 #include <string.h>
-#include <time.h>
 
-#include "oud.h"
+#include "judge.h"
 #include "synth.h"
 
-static const double c3 = 130.8128;
-static const double rast[] = {0, 200, 350, 500, 700, 900, 1050};
 static const double a1 = -1500, c6 = 3600, prompt = 0.12, never = 99;
 
-enum { takes_of_each_kind = 300, max_frames = 500, max_notes = 16 };
+enum { takes_of_each_kind = 300 };
 
-// What was read after each 10 ms, or NaN where there was no reading.
-typedef struct {
-  double cents[max_frames];
-} Heard;
-
-static double seconds_played, seconds_spent;
-
-static double hz_at(double cents) { return c3 * exp2(cents / 1200); }
 static bool coin(void) { return synth_between(0, 1) < 0.5; }
 
-static Take new_take(double seconds) {
+static Scene new_scene(double seconds) {
   static const int rates[] = {16000, 22050, 44100, 48000};
-  Take take = take_new(rates[(int)synth_between(0, 4)], seconds);
+  Scene scene = {.take = take_new(rates[(int)synth_between(0, 4)], seconds)};
   double level = synth_between(0, 25);
-  synth_noise(&take, level, synth_between(100, 5000));
-  return take;
-}
-
-static Heard play(Take *take) {
-  oud_Tuner tuner = oud_Tuner_new(take->rate).ok;
-  Heard heard;
-  clock_t start = clock();
-  for (size_t frame = 0, at = 0; frame < max_frames; frame++) {
-    heard.cents[frame] = NAN;
-    size_t end = (frame * (size_t)take->rate + 99) / 100, size = 0;
-    if (end > take->size) continue;
-
-    int16_t block[oud_max_sample_rate / 100];
-    while (at < end) block[size++] = take_sample(take, at++);
-    oud_Tuner_listen(&tuner, (oud_I16Slice){block, size});
-    oud_ReadingOrNone got = oud_Tuner_read(&tuner, c3, (oud_F64Slice){rast, 7}).ok;
-    if (!got.is_some) continue;
-    heard.cents[frame] = rast[got.value.degree] + 1200 * (double)got.value.octave + got.value.cents;
-  }
-
-  seconds_spent += (double)(clock() - start) / CLOCKS_PER_SEC;
-  seconds_played += (double)take->size / take->rate;
-  take_free(take);
-  return heard;
-}
-
-// Returns the share of the frames that have a reading.
-static double coverage(const Heard *heard, double from, double until) {
-  int frames = 0, read = 0;
-  for (int frame = (int)ceil(from * 100); frame < until * 100; frame++) {
-    frames++;
-    read += !isnan(heard->cents[frame]);
-  }
-
-  return (double)read / frames;
-}
-
-static bool is_never_off(const Heard *heard, double from, double until, double cents, double by) {
-  for (int frame = (int)ceil(from * 100); frame < until * 100; frame++) {
-    if (fabs(heard->cents[frame] - cents) > by) return false;
-  }
-
-  return true;
-}
-
-static bool reads(const Heard *heard, double from, double until, double cents, double within) {
-  return coverage(heard, from, until) == 1 && is_never_off(heard, from, until, cents, within);
+  synth_noise(&scene.take, level, synth_between(100, 5000));
+  return scene;
 }
 
 // Each pluck has a click and a timbre of its own, and often an overtone above its fundamental.
-static void pluck(Take *take, double cents, double at, double until, double level) {
+static void pluck(Scene *scene, double cents, double at, double until, double level) {
+  Take *take = &scene->take;
+  scene_note(scene, cents, at);
   Note note = {hz_at(cents), at, until, level, synth_between(0.35, 1)};
   synth_click(take, at, level * synth_between(0, 0.6));
   if (coin()) {
@@ -94,90 +44,92 @@ static void pluck(Take *take, double cents, double at, double until, double leve
   synth_harmonic_note(take, note, amplitudes, synth_between(1, 3));
 }
 
-static bool one_note(void) {
-  Take take = new_take(0.7);
+static Faults one_note(void) {
+  Scene scene = new_scene(0.7);
   double cents = synth_between(a1, c6), at = synth_between(0, 0.2);
-  pluck(&take, cents, at, never, synth_between(2000, 20000));
-  Heard heard = play(&take);
-  return is_never_off(&heard, 0, 0.7, cents, 10) && reads(&heard, at + prompt, 0.69, cents, 3);
+  pluck(&scene, cents, at, never, synth_between(2000, 20000));
+  Heard heard = play(&scene);
+  return is_never_off(&heard, 0, 0.7, cents, 10) | reads(&heard, at + prompt, 0.69, cents, 3);
 }
 
-static bool fading_note(void) {
-  Take take = new_take(4);
+static Faults fading_note(void) {
+  Scene scene = new_scene(4);
   double cents = synth_between(a1, 2400), click_at = synth_between(0.4, 2);
-  pluck(&take, cents, 0.1, never, synth_between(2000, 20000));
-  synth_click(&take, click_at, synth_between(0, 10000));
-  Heard heard = play(&take);
-  return coverage(&heard, 0.22, 0.39) == 1 && is_never_off(&heard, 0, 4, cents, 100);
+  pluck(&scene, cents, 0.1, never, synth_between(2000, 20000));
+  synth_click(&scene.take, click_at, synth_between(0, 10000));
+  Heard heard = play(&scene);
+  return covers(&heard, 0.22, 0.39, 1) | is_never_off(&heard, 0, 4, cents, 100);
 }
 
 // The pick reaches the second string a moment after the first.
-static bool beating_pair(void) {
-  Take take = new_take(2.5);
+static Faults beating_pair(void) {
+  Scene scene = new_scene(2.5);
   double cents = synth_between(-700, 2400), apart = synth_between(0, 20);
   double position = synth_between(0.1, 0.3), level = synth_between(2000, 10000);
+  scene_note(&scene, cents, 0.1);
   Note note = {hz_at(cents - apart / 2), 0.1, never, level, synth_between(0.35, 1)};
-  synth_string(&take, note, position);
+  synth_string(&scene.take, note, position);
   note.hz = hz_at(cents + apart / 2);
   note.level *= synth_between(0.6, 1);
   note.at += synth_between(0, 0.008);
-  synth_string(&take, note, position);
-  Heard heard = play(&take);
-  return coverage(&heard, 0.22, 1) > 0.7 && is_never_off(&heard, 0, 2.5, cents, 100) &&
+  synth_string(&scene.take, note, position);
+  Heard heard = play(&scene);
+  return covers(&heard, 0.22, 1, 0.7) | is_never_off(&heard, 0, 2.5, cents, 100) |
          is_never_off(&heard, 0.3, 1, cents, apart / 2 + 4);
 }
 
-static bool follows(double from, double to, bool first_rings_on, double within) {
-  Take take = new_take(1.6);
+static Faults follows(double from, double to, bool first_rings_on, double within) {
+  Scene scene = new_scene(1.6);
   double at = synth_between(0.4, 1.1), level = synth_between(3000, 12000);
-  pluck(&take, from, 0.1, first_rings_on ? never : at - synth_between(0, 0.03), level);
-  pluck(&take, to, at, never, level * synth_between(first_rings_on ? 1 : 0.5, 1.5));
-  Heard heard = play(&take);
-  return reads(&heard, at + prompt, at + 0.4, to, within);
+  pluck(&scene, from, 0.1, first_rings_on ? never : at - synth_between(0, 0.03), level);
+  pluck(&scene, to, at, never, level * synth_between(first_rings_on ? 1 : 0.5, 1.5));
+  Heard heard = play(&scene);
+  return reads(&heard, at + prompt, at + 0.4, to, within) | shows_only_what_was_played(&heard, 50);
 }
 
-static bool follows_interval(double interval, bool first_rings_on, double within) {
+static Faults follows_interval(double interval, bool first_rings_on, double within) {
   double low = synth_between(a1, 1800), high = low + interval;
   return coin() ? follows(low, high, first_rings_on, within)
                 : follows(high, low, first_rings_on, within);
 }
 
-static bool octave_leap(void) { return follows_interval(synth_between(1185, 1215), false, 5); }
-static bool other_leap(void) { return follows_interval(synth_between(0, 1800), false, 5); }
-static bool ringing_octave(void) { return follows_interval(synth_between(1190, 1210), true, 15); }
-static bool ringing_other(void) { return follows_interval(synth_between(150, 1100), true, 8); }
+static Faults octave_leap(void) { return follows_interval(synth_between(1185, 1215), false, 5); }
+static Faults other_leap(void) { return follows_interval(synth_between(0, 1800), false, 5); }
+static Faults ringing_octave(void) { return follows_interval(synth_between(1190, 1210), true, 15); }
+static Faults ringing_other(void) { return follows_interval(synth_between(150, 1100), true, 8); }
 
-static bool same_note_again(void) {
+static Faults same_note_again(void) {
   double cents = synth_between(a1, 3000);
   return follows(cents, cents, false, 5);
 }
 
-static bool tremolo(void) {
-  Take take = new_take(1.6);
+static Faults tremolo(void) {
+  Scene scene = new_scene(1.6);
   double cents = synth_between(-700, 2400), gap = synth_between(0.075, 0.16);
   double level = synth_between(3000, 12000), position = synth_between(0.12, 0.25);
+  scene_note(&scene, cents, 0.1);
   for (double at = 0.1, next; at < 1.6; at = next) {
     next = at + gap * synth_between(0.9, 1.1);
     Note note = {hz_at(cents), at, next - 0.003, level * synth_between(0.6, 1.4), 0.6};
-    synth_click(&take, at, note.level * 0.3);
-    synth_string(&take, note, position * synth_between(0.85, 1.15));
+    synth_click(&scene.take, at, note.level * 0.3);
+    synth_string(&scene.take, note, position * synth_between(0.85, 1.15));
   }
 
-  Heard heard = play(&take);
-  return coverage(&heard, 0.22, 1.6) > 0.25 && is_never_off(&heard, 0, 1.6, cents, 10);
+  Heard heard = play(&scene);
+  return covers(&heard, 0.22, 1.6, 0.25) | is_never_off(&heard, 0, 1.6, cents, 10);
 }
 
-static bool clicks_and_noise(void) {
-  Take take = new_take(5);
+static Faults clicks_and_noise(void) {
+  Scene scene = new_scene(5);
   double level = exp2(synth_between(3, 12));
-  synth_noise(&take, level, exp2(synth_between(4, 13)));
+  synth_noise(&scene.take, level, exp2(synth_between(4, 13)));
   for (int n = 0; n < 5; n++) {
     double at = synth_between(0, 5);
-    synth_click(&take, at, synth_between(500, 20000));
+    synth_click(&scene.take, at, synth_between(500, 20000));
   }
 
-  Heard heard = play(&take);
-  return coverage(&heard, 0, 5) == 0;
+  Heard heard = play(&scene);
+  return shows_only_what_was_played(&heard, 0);
 }
 
 // The amplitudes of a note's harmonics. A pair's strings are 2 cents apart, and the pick meets the
@@ -313,37 +265,34 @@ static int ringing_under(const Passage *passage, int newest, double *level) {
 }
 
 static Heard play_passage(const Passage *passage, double end) {
-  Take take = new_take(end + 0.01);
-  for (int n = 0; n < passage->count; n++) synth_tone(&take, passage->notes[n], passage->tones[n]);
-  return play(&take);
+  Scene scene = new_scene(end + 0.01);
+  for (int n = 0; n < passage->count; n++) {
+    scene_note(&scene, passage->cents[n], passage->notes[n].at);
+    synth_tone(&scene.take, passage->notes[n], passage->tones[n]);
+  }
+
+  return play(&scene);
 }
 
 // No reading may ever be of a pitch that she hasn't played. From 120 ms after a pluck, it has to be
 // of that note, over one string or over several that are 6 dB softer. Over louder ones, there may
 // be no reading instead.
-static bool reads_each_note(const Passage *passage) {
+static Faults reads_each_note(const Passage *passage) {
   double end = passage->notes[passage->count - 1].at + 0.6;
   Heard heard = play_passage(passage, end);
+  Faults faults = shows_only_what_was_played(&heard, 50);
   for (int n = 0; n < passage->count; n++) {
     Note note = passage->notes[n];
     double until = n + 1 < passage->count ? passage->notes[n + 1].at : end, ringing;
-    for (int frame = (int)ceil(note.at * 100); frame < until * 100; frame++) {
-      bool was_played = isnan(heard.cents[frame]);
-      for (int m = 0; m <= n; m++) was_played |= fabs(heard.cents[frame] - passage->cents[m]) < 50;
-      if (!was_played) return false;
-    }
-
     bool must_read = ringing_under(passage, n, &ringing) <= 1 || note.level >= 2 * ringing;
-    if (must_read ? !reads(&heard, note.at + prompt, until, passage->cents[n], 5)
-                  : !is_never_off(&heard, note.at + prompt, until, passage->cents[n], 50)) {
-      return false;
-    }
+    faults |= must_read ? reads(&heard, note.at + prompt, until, passage->cents[n], 5)
+                        : is_never_off(&heard, note.at + prompt, until, passage->cents[n], 50);
   }
 
-  return true;
+  return faults;
 }
 
-static bool run_over_one_string(Tones *tones) {
+static Faults run_over_one_string(Tones *tones) {
   Passage passage = {.draw_tone = tones};
   add_note(&passage, open_string(), 0, true, 4000);
   while (passage.count < 6) {
@@ -354,7 +303,7 @@ static bool run_over_one_string(Tones *tones) {
   return reads_each_note(&passage);
 }
 
-static bool run_with_open_strings(Tones *tones) {
+static Faults run_with_open_strings(Tones *tones) {
   Passage passage = {.draw_tone = tones};
   double gap = synth_between(0.25, 0.6);
   while (passage.count < 7) {
@@ -366,7 +315,7 @@ static bool run_with_open_strings(Tones *tones) {
 }
 
 // The strings are plucked quickly, so that most are too loud for the next to have to be read.
-static bool note_6_db_over_several(Tones *tones) {
+static Faults note_6_db_over_several(Tones *tones) {
   Passage passage = {.draw_tone = tones};
   while (passage.count < 4) {
     double cents = open_string(), gap = synth_between(0.2, 0.4);
@@ -381,7 +330,7 @@ static bool note_6_db_over_several(Tones *tones) {
 }
 
 // The softest that a note may be is a quarter of the string's amplitude.
-static bool soft_note_over_one(Tones *tones) {
+static Faults soft_note_over_one(Tones *tones) {
   Passage passage = {.draw_tone = tones};
   add_note(&passage, open_string(), 0, true, 4000);
   double cents = any_degree(), gap = synth_between(0.2, 1);
@@ -389,7 +338,7 @@ static bool soft_note_over_one(Tones *tones) {
   return reads_each_note(&passage);
 }
 
-static bool down_rast(Tones *tones) {
+static Faults down_rast(Tones *tones) {
   Passage passage = {.draw_tone = tones};
   double gap = synth_between(0.4, 0.6);
   add_note(&passage, 1200, 0, true, 4000);
@@ -402,7 +351,7 @@ static bool down_rast(Tones *tones) {
 
 // From 120 ms after the first stroke, half of the reads have to give the note, and none another.
 // The strokes are as loud as they have to be over the strings, or louder.
-static bool reads_tremolo(Tones *tones, int strings) {
+static Faults reads_tremolo(Tones *tones, int strings) {
   Passage passage = {.draw_tone = tones};
   while (passage.count < strings) {
     double cents = open_string(), gap = synth_between(0.25, 0.5);
@@ -421,85 +370,147 @@ static bool reads_tremolo(Tones *tones, int strings) {
 
   double from = passage.notes[strings].at + prompt, end = passage.notes[strings].at + 10 * gap;
   Heard heard = play_passage(&passage, end);
-  return coverage(&heard, from, end) >= 0.5 && is_never_off(&heard, from, end, cents, 8);
+  return covers(&heard, from, end, 0.5) | is_never_off(&heard, from, end, cents, 8) |
+         shows_only_what_was_played(&heard, 50);
 }
 
-static bool tremolo_over_one(Tones *tones) { return reads_tremolo(tones, 1); }
-static bool tremolo_over_several(Tones *tones) { return reads_tremolo(tones, coin() ? 2 : 3); }
+static Faults tremolo_over_one(Tones *tones) { return reads_tremolo(tones, 1); }
+static Faults tremolo_over_several(Tones *tones) { return reads_tremolo(tones, coin() ? 2 : 3); }
 
-// In the kinds that may have misreadings, a take can by chance sound just like another note's. For
-// instance, a pair that's plucked half a period apart has no fundamental. README.md lists these.
+// A take can by chance sound just like another note's, and README.md lists the ways. So a kind says
+// how many of its takes may have each fault, and one fault can't be traded for another.
 typedef struct {
   const char *name;
-  bool (*passes)(void);
-  int may_misread;
-  // A kind that's played in several tones has these in place of `passes`.
-  bool (*passes_in)(Tones *);
+  Faults (*play)(void);
+  // A kind that's played in several tones has these in place of `play`.
+  Faults (*play_in)(Tones *);
   Tones *tones;
+  int may_have[fault_count];
 } Kind;
 
 static const Kind basic_kinds[] = {
-    {"one note", .passes = one_note},
-    {"a fading note", .passes = fading_note},
-    {"a leap that isn't an octave", .passes = other_leap},
-    {"a note over a ringing string", .passes = ringing_other},
-    {"a tremolo", .passes = tremolo},
-    {"clicks and noise", .passes = clicks_and_noise},
-    {"a beating pair", .passes = beating_pair, .may_misread = 1},
-    {"an octave leap", .passes = octave_leap, .may_misread = 1},
-    {"an octave over a ringing string", .passes = ringing_octave, .may_misread = 2},
-    {"the same note again", .passes = same_note_again, .may_misread = 1},
-    {"a run over one open string", .passes_in = run_over_one_string, plain},
-    {"a run with open strings", .passes_in = run_with_open_strings, plain},
-    {"a note 6 dB over several strings", .passes_in = note_6_db_over_several, plain},
+    {"one note", .play = one_note},
+    {"a fading note", .play = fading_note},
+    {"a leap that isn't an octave", .play = other_leap},
+    {"a note over a ringing string", .play = ringing_other},
+    {"a tremolo", .play = tremolo},
+    {"clicks and noise", .play = clicks_and_noise},
+    {"a beating pair", .play = beating_pair},
+    {"an octave leap", .play = octave_leap},
+    {"an octave over a ringing string", .play = ringing_octave},
+    {"the same note again", .play = same_note_again},
+    {"a run over one open string", .play_in = run_over_one_string, plain},
+    {"a run with open strings", .play_in = run_with_open_strings, plain},
+    {"a note 6 dB over several strings", .play_in = note_6_db_over_several, plain},
     {0},
 };
 
 // A thin note may have nearly all of its odd power in one partial, which an older string can hide.
-// And a pair that beats can swell at just the pitch where a deeper note would be.
 static const Kind thin_kinds[] = {
-    {"down Rast, thin", .passes_in = down_rast, thin, .may_misread = 1},
-    {"down Rast on pairs", .passes_in = down_rast, paired},
-    {"a soft note over one string", .passes_in = soft_note_over_one, plain},
-    {"a soft thin note over one string", .passes_in = soft_note_over_one, thin, .may_misread = 3},
-    {"a soft pair over one pair", .passes_in = soft_note_over_one, paired, .may_misread = 2},
-    {"any tones over one string", .passes_in = run_over_one_string, any_tone, .may_misread = 5},
-    {"any tones with open strings", .passes_in = run_with_open_strings, any_tone, .may_misread = 5},
-    {"any tone 6 dB over several", .passes_in = note_6_db_over_several, any_tone, .may_misread = 9},
+    {"down Rast, thin", .play_in = down_rast, thin, {[blank] = 1}},
+    {"down Rast on pairs", .play_in = down_rast, paired},
+    {"a soft note over one string", .play_in = soft_note_over_one, plain},
+    {"a soft thin note over one string", .play_in = soft_note_over_one, thin,
+     {[octave_high] = 2, [overtone] = 1}},
+    {"a soft pair over one pair", .play_in = soft_note_over_one, paired,
+     {[blank] = 1, [older_note] = 1, [deep] = 1}},
+    {"any tones over one string", .play_in = run_over_one_string, any_tone,
+     {[blurred] = 1, [octave_high] = 3}},
+    {"any tones with open strings", .play_in = run_with_open_strings, any_tone,
+     {[blurred] = 1, [older_note] = 1, [octave_high] = 2}},
+    {"any tone 6 dB over several", .play_in = note_6_db_over_several, any_tone,
+     {[older_note] = 1, [octave_high] = 5, [overtone] = 3}},
     {0},
 };
 
 // Each stroke is judged afresh, so a tremolo has ten chances of the same misreadings.
 static const Kind tremolo_kinds[] = {
-    {"a tremolo over one string", .passes_in = tremolo_over_one, plain},
-    {"a tremolo over several", .passes_in = tremolo_over_several, plain, .may_misread = 2},
-    {"any tremolo over one", .passes_in = tremolo_over_one, any_tone, .may_misread = 5},
-    {"any tremolo over several", .passes_in = tremolo_over_several, any_tone, .may_misread = 3},
+    {"a tremolo over one string", .play_in = tremolo_over_one, plain},
+    {"a tremolo over several", .play_in = tremolo_over_several, plain, {[blank] = 2}},
+    {"any tremolo over one", .play_in = tremolo_over_one, any_tone,
+     {[blank] = 2, [older_note] = 1, [octave_high] = 1, [overtone] = 1}},
+    {"any tremolo over several", .play_in = tremolo_over_several, any_tone,
+     {[octave_high] = 4, [overtone] = 1}},
     {0},
 };
 
-// The argument names a group of kinds, so that the groups can be played side by side.
-int main(int argc, char **argv) {
-  const char *group = argc == 2 ? argv[1] : "";
-  const Kind *kind = !strcmp(group, "basic")     ? basic_kinds
-                     : !strcmp(group, "thin")    ? thin_kinds
-                     : !strcmp(group, "tremolo") ? tremolo_kinds
-                                                 : NULL;
-  if (!kind) return 2;
+// The groups can be played side by side.
+typedef struct {
+  const char *name;
+  const Kind *kinds;
+} Group;
 
-  int status = 0;
-  for (; kind->name; kind++) {
-    int misread = 0;
-    for (int take = 0; take < takes_of_each_kind; take++) {
-      misread += !(kind->passes ? kind->passes() : kind->passes_in(kind->tones));
-    }
+static const Group groups[] = {
+    {"basic", basic_kinds},
+    {"thin", thin_kinds},
+    {"tremolo", tremolo_kinds},
+    {0},
+};
 
-    bool is_too_many = misread > kind->may_misread;
-    printf("%-32s %d of %d misread%s\n", kind->name, misread, takes_of_each_kind,
-           is_too_many ? ": FAILED" : "");
-    status |= is_too_many;
+static const Group *group_named(const char *name) {
+  for (const Group *group = groups; group->name; group++) {
+    if (!strcmp(group->name, name)) return group;
   }
 
-  printf("a second of audio took %.1f ms\n", 1000 * seconds_spent / seconds_played);
-  return status;
+  fprintf(stderr, "there's no group named %s\n", name);
+  exit(2);
+}
+
+static const Kind *kind_named(const Group *group, const char *name) {
+  for (const Kind *kind = group->kinds; kind->name; kind++) {
+    if (!strcmp(kind->name, name)) return kind;
+  }
+
+  fprintf(stderr, "there's no kind named %s\n", name);
+  exit(2);
+}
+
+static Faults play_kind(const Kind *kind) {
+  return kind->play ? kind->play() : kind->play_in(kind->tones);
+}
+
+// Returns whether no fault was more common than the kind allows.
+static bool try_kind(const Group *group, const Kind *kind) {
+  int counts[fault_count] = {0}, misread = 0;
+  bool has_passed = true;
+  for (int take = 0; take < takes_of_each_kind; take++) {
+    uint64_t seed = synth_seed;
+    Faults faults = play_kind(kind);
+    misread += faults != 0;
+    for (int fault = 0; fault < fault_count; fault++) {
+      if (!(faults >> fault & 1) || ++counts[fault] <= kind->may_have[fault]) continue;
+      printf("FAILED, %s: trials %s \"%s\" %" PRIu64 "\n", fault_names[fault], group->name,
+             kind->name, seed);
+      has_passed = false;
+    }
+  }
+
+  printf("%-8s %-32s %d of %d misread", group->name, kind->name, misread, takes_of_each_kind);
+  for (int fault = 0; fault < fault_count; fault++) {
+    if (counts[fault]) printf(", %d %s", counts[fault], fault_names[fault]);
+  }
+
+  putchar('\n');
+  return has_passed;
+}
+
+static bool try_group(const Group *group) {
+  bool has_passed = true;
+  for (const Kind *kind = group->kinds; kind->name; kind++) has_passed &= try_kind(group, kind);
+  printf("%-8s a second of audio took %.1f ms\n", group->name, 1000 * time_per_second());
+  return has_passed;
+}
+
+static Faults replay(const char *group_name, const char *kind_name, uint64_t seed) {
+  const Group *group = group_named(group_name);
+  synth_seed = seed;
+  return play_kind(kind_named(group, kind_name));
+}
+
+int main(int count, char **words) {
+  if (count == 2) return !try_group(group_named(words[1]));
+  if (count != 4) return 2;
+
+  is_printing = true;
+  return replay(words[1], words[2], strtoull(words[3], NULL, 10)) != 0;
 }
