@@ -261,6 +261,11 @@ pub fn Outcome.new_note(self, likely: F64?) -> F64 {
     if @is_plucked_under(lower, note, is_likely) { (note, peak_harmonic) = (lower, harmonic) }
   }
 
+  // A step to the second harmonic skips the third, whose partials then pass for the sixth's.
+  if peak_harmonic == 6 and not @is_plucked_under(note, 2.0 * note, false) {
+    return best_fit(@added, peak, 3)
+  }
+
   note
 }
 
@@ -280,26 +285,28 @@ fn Outcome.is_plucked_under(self, lower: F64, upper: F64, is_likely: Bool) -> Bo
   // A thin note's odd harmonics have a twentieth of its power, but older strings may hide most of
   // that. So little is needed, unless its fundamental only rang on, or there's nothing there.
   fundamental = partial(@heard, lower)
-  needed = if partial(@added, lower) < 0.003 * fundamental {
+  is_hollow = fundamental < 0.0002 * power
+  needed = if is_hollow or partial(@added, lower) < 0.003 * fundamental {
     0.018
   } else if is_likely {
     0.001
   } else if partial(@surely_added, lower) > max(0.0003 * power, 0.03 * fundamental) {
     0.002
-  } else if fundamental >= 0.0002 * power {
-    0.006
   } else {
-    0.018
+    0.006
   }
 
   // The deeper a note is, the more of the forecast's errors fall on its harmonics by chance.
   depth = (upper / lower).round() - 1.0
-  @new_peaks_under(lower, upper) > (needed * depth + 0.012 * (depth - 1.0)) * power
+  @new_peaks_under(lower, upper, is_hollow) > (needed * depth + 0.012 * (depth - 1.0)) * power
 }
 
-// Returns what was surely added under `upper`, leaving out the skirts of neighboring partials.
-fn Outcome.new_peaks_under(self, lower: F64, upper: F64) -> F64 {
+// Returns what was surely added under `upper`, leaving out the skirts of neighboring partials. If
+// the lower note `is_hollow`, with no fundamental, an older partial that swelled is no sign of it.
+fn Outcome.new_peaks_under(self, lower: F64, upper: F64, is_hollow: Bool) -> F64 {
   sum_under(lower, upper, at => {
+    if is_hollow and partial(@heard, at) < 3.0 * partial(@expected, at) { return 0.0 }
+
     beside = max(amplitude_at(@added, at - 1.5), amplitude_at(@added, at + 1.5))
     if amplitude_at(@added, at) > beside { partial(@surely_added, at) } else { 0.0 }
   })

@@ -30,7 +30,7 @@ grep -q '^degree 2 must be' dist/refusal.txt
 
 link trials hosts/c/judge.c
 groups=
-for group in basic thin tremolo; do
+for group in basic thin tremolo once-deep; do
   dist/trials $group &
   groups="$groups $!"
 done

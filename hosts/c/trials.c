@@ -2,6 +2,7 @@
 // are the same on every run. Pitches are in cents above C3, and times are in seconds.
 //
 //   trials GROUP             plays a group of kinds, and fails if any fault is too common
+//   trials once-deep         plays the takes that once showed a deep note
 //   trials GROUP KIND SEED   plays one take again, and prints its readings
 #include <inttypes.h>
 #include <math.h>
@@ -413,7 +414,7 @@ static const Kind thin_kinds[] = {
     {"a soft thin note over one string", .play_in = soft_note_over_one, thin,
      {[octave_high] = 2, [overtone] = 1}},
     {"a soft pair over one pair", .play_in = soft_note_over_one, paired,
-     {[blank] = 1, [older_note] = 1, [deep] = 1}},
+     {[blank] = 1, [older_note] = 1}},
     {"any tones over one string", .play_in = run_over_one_string, any_tone,
      {[blurred] = 1, [octave_high] = 3}},
     {"any tones with open strings", .play_in = run_with_open_strings, any_tone,
@@ -507,7 +508,35 @@ static Faults replay(const char *group_name, const char *kind_name, uint64_t see
   return play_kind(kind_named(group, kind_name));
 }
 
+// Each of these takes once showed a deep note, in a longer run. They now have to be faultless.
+static const struct {
+  const char *group, *kind;
+  uint64_t seed;
+} once_deep[] = {
+    // The note that was found had no fundamental, and its odd harmonics were older strings'.
+    {"thin", "a soft pair over one pair", 14673748048608395390u},
+    {"thin", "a soft pair over one pair", 11014907847174809345u},
+    {"thin", "any tones with open strings", 10433635461624196109u},
+    {"thin", "any tones with open strings", 18054272455610262435u},
+    {"thin", "any tones with open strings", 5628216784376256710u},
+    {"tremolo", "a tremolo over several", 14749069935156762042u},
+    {0},
+};
+
+static bool try_once_deep(void) {
+  bool has_passed = true;
+  for (int n = 0; once_deep[n].group; n++) {
+    if (!replay(once_deep[n].group, once_deep[n].kind, once_deep[n].seed)) continue;
+    printf("FAILED: trials %s \"%s\" %" PRIu64 "\n", once_deep[n].group, once_deep[n].kind,
+           once_deep[n].seed);
+    has_passed = false;
+  }
+
+  return has_passed;
+}
+
 int main(int count, char **words) {
+  if (count == 2 && !strcmp(words[1], "once-deep")) return !try_once_deep();
   if (count == 2) return !try_group(group_named(words[1]));
   if (count != 4) return 2;
 
