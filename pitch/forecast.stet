@@ -149,6 +149,14 @@ pub fn Outcome.is_plucked_again(self, note: F64, seems: F64, is_quick: Bool) -> 
     and changed > if is_quick { 0.03 } else { 0.55 }
 }
 
+// Returns whether the pluck `seems` to be of a pitch that the note is an overtone of, though next
+// to none of the sound is new under the note.
+pub fn Outcome.is_phantom_under(self, note: F64, seems: F64) -> Bool {
+  seems < 0.75 * note
+    and is_harmonic(note, seems)
+    and under(@surely_added, seems, note) < 0.01 * total(@heard)
+}
+
 // Returns whether the note was stopped by a leap to one of its overtones.
 pub fn Outcome.has_stopped_under(self, note: F64, overtone: F64) -> Bool {
   is_harmonic(overtone, note)

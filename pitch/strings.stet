@@ -219,6 +219,9 @@ fn Strings.account_for_pluck(
   var plucked = earlier, ended: F64? = none
   if not is_in_step { plucked = try plucked_note(outcome, earlier, likely, noise) }
 
+  // When it adds only a little, the forecast's errors are a large part of that.
+  if strike.is_quick and outcome.is_phantom_under(earlier, plucked) { plucked = earlier }
+
   if outcome.is_plucked_again(earlier, plucked, strike.is_quick) {
     outcome.renew(earlier, @older)
     plucked = outcome.new_note_near(earlier)

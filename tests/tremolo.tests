@@ -24,7 +24,7 @@ test "a tremolo of ten plucks a second over open strings is read half of the tim
 }
 
 test "the needle follows when she moves a tremolo's note, over open strings" {
-  (from, to) = (350.0, each(330.0, 400.0, 500.0, 1550.0))
+  (from, to) = (350.0, each(330.0, 400.0, 500.0, 1550.0, -850.0))
   var scene = three_open_strings(2.7)
   play_strokes(edit scene, [from, from, from, from, from, to, to, to, to, to])
   heard = scene.play()

@@ -520,6 +520,12 @@ static const struct {
     {"thin", "any tones with open strings", 18054272455610262435u},
     {"thin", "any tones with open strings", 5628216784376256710u},
     {"tremolo", "a tremolo over several", 14749069935156762042u},
+    // A tremolo's stroke fell in step with the last, and the forecast's errors seemed to be a note.
+    {"tremolo", "a tremolo over several", 16690483642951584471u},
+    {"tremolo", "a tremolo over several", 17922043769820229589u},
+    {"tremolo", "any tremolo over one", 3564440894913996569u},
+    {"tremolo", "any tremolo over several", 2996687245374447931u},
+    {"tremolo", "any tremolo over several", 5131171652444017846u},
     {0},
 };
 
