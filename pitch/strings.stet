@@ -119,9 +119,9 @@ pub fn Strings.admit(edit self, found: Note, history: History, noise: F64) -> Bo
 fn may_be_neither(found: Note, earlier: Note, history: History) -> Bool {
   if found.harmonic > 1 { return found.harmonic != earlier.harmonic }
 
-  found.period() > 2.5 * earlier.period()
-    and earlier.is_harmonic_of(found)
-    and not found.has_fundamental(history)
+  // A poor fit may be where the new note nearly repeats with a string that was hidden till now.
+  is_under_earlier = found.period() > 1.5 * earlier.period() and earlier.is_harmonic_of(found)
+  (is_under_earlier or found.dip.misfit > 0.03) and not found.has_fundamental(history)
 }
 
 // Returns true, just once, if a faint strike has spoiled the note, which is now `held`. A pluck

@@ -179,6 +179,15 @@ test "a note at one of a ringing string's overtones never shows another of them"
   expect heard.missed_times(0.83, 1.2, 2100.0, within: 5.0) == []
 }
 
+test "a note whose sixth harmonic is nearly all of it doesn't flash the octave under a string" {
+  var scene = Take(1.1, rate: 48_000)
+  scene.plain_pluck(1200.0, at: 0.2, tone: [0.237, 1.147, 0.059, 0.233, 0.167, 0.183])
+  scene.plain_pluck(1050.0, at: 0.63942, tone: [0.373, 0.114, 0.028, 0.016, 0.043, 1.156])
+  heard = scene.play()
+  expect heard.read_times(0.0, 1.1).filter(time => not heard.is_wrong(time, 0.0, 50.0)) == []
+  expect heard.missed_times(0.76, 1.1, 1050.0, within: 5.0) == []
+}
+
 // In these two, the first pair's delay all but cancels its odd harmonics, which then swell.
 test "C4 over a G3 that read an octave high never shows their C2" {
   var scene = Take(1.0, rate: 48_000)

@@ -526,6 +526,10 @@ static const struct {
     {"tremolo", "any tremolo over one", 3564440894913996569u},
     {"tremolo", "any tremolo over several", 2996687245374447931u},
     {"tremolo", "any tremolo over several", 5131171652444017846u},
+    // A first pluck over one string was shown before it had been judged.
+    {"thin", "down Rast, thin", 960006491412389701u},
+    {"thin", "down Rast, thin", 13897854085631209021u},
+    {"thin", "any tones over one string", 17162646004519889122u},
     {0},
 };
 
