@@ -1,16 +1,8 @@
 #!/bin/sh
-# Builds the library as firmware would, with no C library under it, and runs its C callers.
+# Runs the small C caller, on its own student and on raw audio.
 set -eu
 
-stet build --lib c oud.stet --freestanding -o dist/c
-cc -O2 -ffreestanding -c dist/c/oud_rt.c -o dist/oud_rt.o
-
-link() {
-  cc -O2 -Wall -Wextra -Werror -iquote dist/c "hosts/c/$1.c" hosts/c/synth.c \
-    ${2-} dist/oud_rt.o dist/c/liboud.a -lm -o "dist/$1"
-}
-
-link tuner
+sh hosts/c/build.sh dist tuner
 dist/tuner > dist/student.txt
 grep -q '^  0.2 s$' dist/student.txt
 grep -q '^  1.4 s  degree 3  octave +0 .* +50 cents  sharp' dist/student.txt
@@ -27,14 +19,3 @@ status=0
 dist/tuner 8000 130.81 0 half 2> dist/refusal.txt < /dev/null || status=$?
 test $status = 2
 grep -q '^degree 2 must be' dist/refusal.txt
-
-link trials hosts/c/judge.c
-groups=
-for group in basic thin tremolo once-deep; do
-  dist/trials $group &
-  groups="$groups $!"
-done
-
-status=0
-for group in $groups; do wait $group || status=1; done
-exit $status

@@ -60,6 +60,13 @@ test "a half-flat reads as in tune within 120 ms, at any sample rate" {
   expect scene.play().missed_times(0.22, 0.6, 350.0, within: 1.0) == []
 }
 
+test "a half-flat on a stiff string reads as in tune, and errs only on the sharp side" {
+  cents = each(-850.0, 350.0, 1550.0, 2750.0)
+  var scene = Take(1.5, seed: each(1..3))
+  scene.pluck(Pluck { cents, stiffness: 0.0002 })
+  expect scene.play().missed_times(0.22, 1.5, cents + 1.25, within: 1.5) == []
+}
+
 test "noise lowers the confidence" {
   var scene = Take(1.5)
   scene.pluck(Pluck { cents: 700.0 })

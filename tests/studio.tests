@@ -27,6 +27,8 @@ pub data Pluck {
   level: F64 = 5000.0,
   timbre: List<Harmonic> = warm,
   slide: Slide? = none,
+  // The kth harmonic is sharp by a share of about stiffness * k * k / 2.
+  stiffness: F64 = 0.0,
 }
 
 pub data Slide { from: F64, until: F64, cents: F64 }
@@ -58,9 +60,10 @@ pub fn Take.pluck(edit self, pluck: Pluck) {
   rate = @rate
   for k, harmonic in pluck.timbre {
     var phase = tau * @rng.float()
+    stretch = ((1.0 + pluck.stiffness * F64(k + 1).powi(2)) / (1.0 + pluck.stiffness)).sqrt()
     add(edit @sound, rate, pluck.at, pluck.until + 0.005 - pluck.at, age => {
       time = pluck.at + age
-      phase += tau * F64(k + 1) * hz_at(pluck.cents_at(time)) / F64(rate)
+      phase += tau * F64(k + 1) * stretch * hz_at(pluck.cents_at(time)) / F64(rate)
       edges = min(min(age / 0.002, 1.0), (pluck.until + 0.005 - time) / 0.005)
       pluck.level * edges * harmonic.amplitude * (-age / harmonic.life).exp() * phase.sin()
     })

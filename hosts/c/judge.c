@@ -118,7 +118,8 @@ Faults covers(const Heard *heard, double from, double until, double least_share)
 Faults is_never_off(const Heard *heard, double from, double until, double cents, double by) {
   Faults faults = 0;
   for (int frame = frame_at(from); frame < until * 100; frame++) {
-    if (fabs(heard->cents[frame] - cents) > by) faults |= fault_at(heard, frame);
+    double sharp = heard->cents[frame] - cents;
+    if (sharp < -by || sharp > by + heard->scene.stretch) faults |= fault_at(heard, frame);
   }
 
   return faults;

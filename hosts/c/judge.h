@@ -29,6 +29,8 @@ typedef unsigned Faults;
 // A take, and the notes that she played in it, in order.
 typedef struct {
   Take take;
+  // A stiff string's overtones run sharp, so its reading may be sharper by this much.
+  double stretch;
   int count;
   double cents[max_notes], at[max_notes];
 } Scene;

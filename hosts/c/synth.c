@@ -38,11 +38,41 @@ static double hiss(void) {
 
 // Returns how much of a note is let through at a time, as it starts and as it's damped.
 static double envelope(Note note, double time) {
+  if (time >= note.at + 0.001 && time <= note.until) return 1;
   return fmax(0, fmin(1, fmin((time - note.at) / 0.001, 1 + (note.until - time) / damping_time)));
+}
+
+double synth_overtone(const Take *take, int k) {
+  return k * sqrt((1 + take->stiffness * k * k) / (1 + take->stiffness));
+}
+
+// Adds one of a note's harmonics, which starts as the imaginary part of `value`.
+static void add_partial(Take *take, Note note, int k, double complex value, double life) {
+  double hz = note.hz * synth_overtone(take, k);
+  if (hz >= take->rate / 2.0) return;
+
+  double end = fmin((double)take->size, (note.until + damping_time) * take->rate);
+  double complex step = cexp((I * tau * hz - 1 / life) / take->rate);
+  for (size_t n = (size_t)ceil(note.at * take->rate); (double)n < end; n++, value *= step) {
+    take->sound[n] += envelope(note, (double)n / take->rate) * cimag(value);
+  }
+}
+
+// These are the harmonics of the same pulse as below, whose delay line can't be made stiff.
+static void stiff_string(Take *take, Note note, double position) {
+  for (int k = 1; k <= 16; k++) {
+    double complex value = note.level * 2 / (tau * k) * (1 - cexp(-I * tau * k * position));
+    add_partial(take, note, k, value, note.life / (0.98 + 0.02 * k * k));
+  }
 }
 
 // This is the Karplus-Strong model: a wave goes round a delay line, and loses treble on each trip.
 void synth_string(Take *take, Note note, double position) {
+  if (take->stiffness > 0) {
+    stiff_string(take, note, position);
+    return;
+  }
+
   // At a low rate the model's overtones would be out of tune, so it takes several steps a sample.
   int steps = (int)ceil(44100.0 / take->rate);
 
@@ -77,28 +107,17 @@ void synth_string(Take *take, Note note, double position) {
 
 void synth_harmonic_note(Take *take, Note note, const double amplitudes[synth_harmonics],
                          double odd_haste) {
-  double end = fmin((double)take->size, (note.until + damping_time) * take->rate);
   for (int k = 1; k <= synth_harmonics && k * note.hz < take->rate / 2.0; k++) {
-    double phase = synth_between(0, tau);
-    double decay = (0.85 + 0.15 * k) * (k % 2 ? odd_haste : 1) / note.life;
-    for (size_t n = (size_t)(note.at * take->rate); (double)n < end; n++) {
-      double time = (double)n / take->rate, age = time - note.at;
-      double size = note.level / 2 * amplitudes[k - 1] * envelope(note, time) * exp(-age * decay);
-      take->sound[n] += size * sin(phase + tau * k * note.hz * age);
-    }
+    double wait = ceil(note.at * take->rate) / take->rate - note.at;
+    double phase = synth_between(0, tau) + tau * k * note.hz * wait;
+    double life = note.life / ((0.85 + 0.15 * k) * (k % 2 ? odd_haste : 1));
+    add_partial(take, note, k, note.level / 2 * amplitudes[k - 1] * cexp(I * phase), life);
   }
 }
 
 void synth_exact_note(Take *take, Note note, const double amplitudes[synth_exact_harmonics]) {
-  double end = fmin((double)take->size, (note.until + damping_time) * take->rate);
-  double complex turn = cexp(I * tau * note.hz / take->rate), phase = 1;
-  double size = note.level, loss = exp(-1 / (note.life * take->rate));
-  for (size_t n = (size_t)ceil(note.at * take->rate); (double)n < end; n++) {
-    double complex harmonic = 1;
-    double sum = 0;
-    for (int k = 0; k < synth_exact_harmonics; k++) sum += amplitudes[k] * cimag(harmonic *= phase);
-    take->sound[n] += size * envelope(note, (double)n / take->rate) * sum;
-    phase *= turn, size *= loss;
+  for (int k = 1; k <= synth_exact_harmonics; k++) {
+    add_partial(take, note, k, note.level * amplitudes[k - 1], note.life);
   }
 }
 
@@ -115,4 +134,20 @@ void synth_noise(Take *take, double level, double corner_hz) {
     value = value * keep + hiss() * sqrt(1 - keep * keep);
     take->sound[n] += level * value;
   }
+}
+
+// The reflections come at random times, with random signs, until they have fallen by 50 dB.
+void synth_echo(Take *take, double share, double life) {
+  enum { reflections = 160 };
+  double *echo = zeros(take->size), power = 0;
+  for (int reflection = 0; reflection < reflections; reflection++) {
+    double delay = 0.003 + (reflection + synth_between(0, 1)) / reflections * life * 50 / 60;
+    double gain = copysign(pow(1000, -delay / life), synth_between(-1, 1));
+    size_t lag = (size_t)(delay * take->rate);
+    for (size_t n = lag; n < take->size; n++) echo[n] += gain * take->sound[n - lag];
+    power += gain * gain;
+  }
+
+  for (size_t n = 0; n < take->size; n++) take->sound[n] += echo[n] * sqrt(share / power);
+  free(echo);
 }

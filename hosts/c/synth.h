@@ -9,6 +9,8 @@ typedef struct {
   int rate;
   size_t size;
   double *sound;
+  // A stiff string's kth harmonic is sharp by a share of about stiffness * k * k / 2.
+  double stiffness;
 } Take;
 
 typedef struct {
@@ -27,6 +29,9 @@ int16_t take_sample(const Take *take, size_t at);
 extern uint64_t synth_seed;
 double synth_between(double low, double high);
 
+// Returns the frequency of a string's kth harmonic over that of its first.
+double synth_overtone(const Take *take, int k);
+
 // A physical model of a string, which is pulled aside at `position` along it and let go.
 void synth_string(Take *take, Note note, double position);
 
@@ -44,5 +49,9 @@ void synth_click(Take *take, double at, double level);
 
 // `level` is the root mean square, and the noise falls off above `corner_hz`.
 void synth_noise(Take *take, double level, double corner_hz);
+
+// Adds a room's echo of all that's in the take, with `share` of its power. The echo takes `life` to
+// fall by 60 dB.
+void synth_echo(Take *take, double share, double life);
 
 #endif

@@ -15,7 +15,10 @@
 
 static const double a1 = -1500, c6 = 3600, prompt = 0.12, never = 99;
 
-enum { takes_of_each_kind = 300 };
+// Any kind of take can be played in any of these.
+typedef enum { studio, stiff_strings, echoing_room } Setting;
+
+static Setting setting;
 
 static bool coin(void) { return synth_between(0, 1) < 0.5; }
 
@@ -24,7 +27,22 @@ static Scene new_scene(double seconds) {
   Scene scene = {.take = take_new(rates[(int)synth_between(0, 4)], seconds)};
   double level = synth_between(0, 25);
   synth_noise(&scene.take, level, synth_between(100, 5000));
+  if (setting == stiff_strings) {
+    // The stiffest has its eighth harmonic 11 cents sharp.
+    scene.take.stiffness = synth_between(0.00002, 0.0002);
+    scene.stretch = 1200 * log2(synth_overtone(&scene.take, 8) / 8);
+  }
+
   return scene;
+}
+
+static Heard perform(Scene *scene) {
+  if (setting == echoing_room) {
+    double decibels_down = synth_between(10, 20);
+    synth_echo(&scene->take, pow(10, -decibels_down / 10), synth_between(0.2, 0.6));
+  }
+
+  return play(scene);
 }
 
 // Each pluck has a click and a timbre of its own, and often an overtone above its fundamental.
@@ -49,7 +67,7 @@ static Faults one_note(void) {
   Scene scene = new_scene(0.7);
   double cents = synth_between(a1, c6), at = synth_between(0, 0.2);
   pluck(&scene, cents, at, never, synth_between(2000, 20000));
-  Heard heard = play(&scene);
+  Heard heard = perform(&scene);
   return is_never_off(&heard, 0, 0.7, cents, 10) | reads(&heard, at + prompt, 0.69, cents, 3);
 }
 
@@ -58,7 +76,7 @@ static Faults fading_note(void) {
   double cents = synth_between(a1, 2400), click_at = synth_between(0.4, 2);
   pluck(&scene, cents, 0.1, never, synth_between(2000, 20000));
   synth_click(&scene.take, click_at, synth_between(0, 10000));
-  Heard heard = play(&scene);
+  Heard heard = perform(&scene);
   return covers(&heard, 0.22, 0.39, 1) | is_never_off(&heard, 0, 4, cents, 100);
 }
 
@@ -74,7 +92,7 @@ static Faults beating_pair(void) {
   note.level *= synth_between(0.6, 1);
   note.at += synth_between(0, 0.008);
   synth_string(&scene.take, note, position);
-  Heard heard = play(&scene);
+  Heard heard = perform(&scene);
   return covers(&heard, 0.22, 1, 0.7) | is_never_off(&heard, 0, 2.5, cents, 100) |
          is_never_off(&heard, 0.3, 1, cents, apart / 2 + 4);
 }
@@ -84,7 +102,7 @@ static Faults follows(double from, double to, bool first_rings_on, double within
   double at = synth_between(0.4, 1.1), level = synth_between(3000, 12000);
   pluck(&scene, from, 0.1, first_rings_on ? never : at - synth_between(0, 0.03), level);
   pluck(&scene, to, at, never, level * synth_between(first_rings_on ? 1 : 0.5, 1.5));
-  Heard heard = play(&scene);
+  Heard heard = perform(&scene);
   return reads(&heard, at + prompt, at + 0.4, to, within) | shows_only_what_was_played(&heard, 50);
 }
 
@@ -116,7 +134,7 @@ static Faults tremolo(void) {
     synth_string(&scene.take, note, position * synth_between(0.85, 1.15));
   }
 
-  Heard heard = play(&scene);
+  Heard heard = perform(&scene);
   return covers(&heard, 0.22, 1.6, 0.25) | is_never_off(&heard, 0, 1.6, cents, 10);
 }
 
@@ -129,7 +147,7 @@ static Faults clicks_and_noise(void) {
     synth_click(&scene.take, at, synth_between(500, 20000));
   }
 
-  Heard heard = play(&scene);
+  Heard heard = perform(&scene);
   return shows_only_what_was_played(&heard, 0);
 }
 
@@ -272,7 +290,7 @@ static Heard play_passage(const Passage *passage, double end) {
     synth_tone(&scene.take, passage->notes[n], passage->tones[n]);
   }
 
-  return play(&scene);
+  return perform(&scene);
 }
 
 // No reading may ever be of a pitch that she hasn't played. From 120 ms after a pluck, it has to be
@@ -435,16 +453,54 @@ static const Kind tremolo_kinds[] = {
     {0},
 };
 
+static const Kind stiff_kinds[] = {
+    {"one note", .play = one_note},
+    {"a fading note", .play = fading_note},
+    {"a beating pair", .play = beating_pair},
+    {"an octave leap", .play = octave_leap},
+    {"the same note again", .play = same_note_again},
+    {"a tremolo", .play = tremolo},
+    {"an octave over a ringing string", .play = ringing_octave},
+    {"a note over a ringing string", .play = ringing_other},
+    {"a run with open strings", .play_in = run_with_open_strings, plain},
+    {"any tone 6 dB over several", .play_in = note_6_db_over_several, any_tone,
+     {[older_note] = 1, [octave_high] = 1}},
+    {"a tremolo over one string", .play_in = tremolo_over_one, plain},
+    {0},
+};
+
+static const Kind echo_kinds[] = {
+    {"clicks and noise", .play = clicks_and_noise},
+    {"one note", .play = one_note, .may_have = {[blurred] = 1}},
+    {"a fading note", .play = fading_note},
+    {"a beating pair", .play = beating_pair, .may_have = {[octave_high] = 1}},
+    {"an octave leap", .play = octave_leap, .may_have = {[older_note] = 1}},
+    {"the same note again", .play = same_note_again},
+    {"a tremolo", .play = tremolo},
+    {"an octave over a ringing string", .play = ringing_octave},
+    {"a note over a ringing string", .play = ringing_other},
+    {"a run with open strings", .play_in = run_with_open_strings, plain,
+     {[blurred] = 1, [older_note] = 1}},
+    {"any tone 6 dB over several", .play_in = note_6_db_over_several, any_tone,
+     {[blurred] = 1, [octave_high] = 3}},
+    {"a tremolo over one string", .play_in = tremolo_over_one, plain},
+    {0},
+};
+
 // The groups can be played side by side.
 typedef struct {
   const char *name;
   const Kind *kinds;
+  Setting setting;
+  int takes_of_each_kind;
 } Group;
 
 static const Group groups[] = {
-    {"basic", basic_kinds},
-    {"thin", thin_kinds},
-    {"tremolo", tremolo_kinds},
+    {"basic", basic_kinds, studio, 300},
+    {"thin", thin_kinds, studio, 300},
+    {"tremolo", tremolo_kinds, studio, 300},
+    {"stiff", stiff_kinds, stiff_strings, 100},
+    {"echo", echo_kinds, echoing_room, 100},
     {0},
 };
 
@@ -466,17 +522,18 @@ static const Kind *kind_named(const Group *group, const char *name) {
   exit(2);
 }
 
-static Faults play_kind(const Kind *kind) {
+static Faults play_kind(const Group *group, const Kind *kind) {
+  setting = group->setting;
   return kind->play ? kind->play() : kind->play_in(kind->tones);
 }
 
 // Returns whether no fault was more common than the kind allows.
 static bool try_kind(const Group *group, const Kind *kind) {
-  int counts[fault_count] = {0}, misread = 0;
+  int counts[fault_count] = {0}, misread = 0, takes = group->takes_of_each_kind;
   bool has_passed = true;
-  for (int take = 0; take < takes_of_each_kind; take++) {
+  for (int take = 0; take < takes; take++) {
     uint64_t seed = synth_seed;
-    Faults faults = play_kind(kind);
+    Faults faults = play_kind(group, kind);
     misread += faults != 0;
     for (int fault = 0; fault < fault_count; fault++) {
       if (!(faults >> fault & 1) || ++counts[fault] <= kind->may_have[fault]) continue;
@@ -486,7 +543,7 @@ static bool try_kind(const Group *group, const Kind *kind) {
     }
   }
 
-  printf("%-8s %-32s %d of %d misread", group->name, kind->name, misread, takes_of_each_kind);
+  printf("%-8s %-32s %d of %d misread", group->name, kind->name, misread, takes);
   for (int fault = 0; fault < fault_count; fault++) {
     if (counts[fault]) printf(", %d %s", counts[fault], fault_names[fault]);
   }
@@ -505,7 +562,7 @@ static bool try_group(const Group *group) {
 static Faults replay(const char *group_name, const char *kind_name, uint64_t seed) {
   const Group *group = group_named(group_name);
   synth_seed = seed;
-  return play_kind(kind_named(group, kind_name));
+  return play_kind(group, kind_named(group, kind_name));
 }
 
 // Each of these takes once showed a deep note, in a longer run. They now have to be faultless.
