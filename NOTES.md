@@ -29,7 +29,7 @@
 - Over ringing strings, the reading that comes back after a pluck may be the last one, until the pluck has been measured at about 100 ms. So a small correction, or a leap up an octave, shows a stroke late.
 - Over ringing strings, the blank after a different note or a click lasts up to 100 ms. Over several, a slide may blank the reading as it starts, and is trailed by about 100 ms.
 - Over several ringing strings, the confidence is the note's share of the sound, which includes any of their partials that lie on its own. The reading ends once that share has fallen to a quarter of what it was. One string, or several that repeat together, are canceled instead, and don't lower the confidence.
-- A note has to be 9 dB louder than the room to be read, and is dropped at 6 dB. Confidence falls as it nears the room's level, or gets noisier.
+- A note has to be 9 dB louder than the room to be read, and is dropped at 6 dB. If the room's noise swells and ebbs, as a fan's does, the 9 dB are over its swells. In the first second after power-on, it takes 18 dB. A room that goes quiet is learned in about 3 s. Confidence falls as it nears the room's level, or gets noisier.
 - A sound that's there at power-on is taken for the room if it's more than 40 dB under full scale. A hum that's louder, or starts later, reads as a note for 10 s or more, until it's learned.
 - A constant that's added to every sample isn't sound. Up to a quarter of full scale either way, and so long as nothing clips, it changes no reading, from power-on onward.
 - A steady tone within 28 dB of full scale is never taken for the room, so a reference tone is read for as long as it lasts.

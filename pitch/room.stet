@@ -16,8 +16,17 @@ type Level = F64 where quietest <= it <= loudest
 const frames_to_wake = 3
 const loudest_at_first = 100_000.0
 
+// Those frames may catch a fan at its ebb, so for the first second the estimate rises faster.
+const frames_to_settle = 100
+
 // No string rings for longer than this, which is 10 s.
 const longest_note = 1000
+
+// Until a sound has gone unread for this long, it may be the start of a note or a break in one.
+const frames_to_give_up = 12
+
+// The estimate falls no faster once the sound has been under it for this long.
+const longest_ebb = 1000
 
 const mains_periods: [Echo; 2] = [F64(rate) / 50.0, F64(rate) / 60.0]
 
@@ -27,17 +36,29 @@ pub type Room {
   pub readonly hum: Echo? = none,
   frames_awake: Int = 0,
   frames_of_note: Int = 0,
-} where 0 <= frames_awake <= frames_to_wake, 0 <= frames_of_note <= longest_note
+  frames_unread: Int = frames_to_give_up,
+  frames_of_ebb: Int = 0,
+  last_power: F64 = 0.0,
+}
+  where 0 <= frames_awake <= frames_to_settle,
+    0 <= frames_of_note <= longest_note,
+    0 <= frames_unread <= frames_to_give_up,
+    0 <= frames_of_ebb <= longest_ebb
 
 pub fn Room.new() -> Room { Room {} }
 
-// A note has to stand 9 dB above the room to begin, and 6 dB to go on.
+// A note has to stand 9 dB above the room's swells to begin, and 6 dB above its usual level to go
+// on. Until there has been time to hear a swell, it needs 9 dB more to begin.
 pub fn Room.drowns(self, power: F64, is_sounding: Bool) -> Bool {
-  not (power > @power * if is_sounding { 4.0 } else { 8.0 })
+  if is_sounding { return not (power > 4.0 * @usual_power()) }
+  not (power > @power * if @frames_awake < frames_to_settle { 64.0 } else { 8.0 })
 }
 
+// The estimate is of the room's swells, which even in steady hiss are a little over its mean.
+fn Room.usual_power(self) -> F64 { 0.7 * @power }
+
 // Returns how much of a sound of this power is the room's.
-pub fn Room.share_of(self, power: F64) -> F64 { @power / power }
+pub fn Room.share_of(self, power: F64) -> F64 { @usual_power() / power }
 
 pub fn Room.start_note(edit self) { @frames_of_note = 0 }
 
@@ -54,7 +75,10 @@ pub fn Room.listen_for_hum(edit self, history: History, power: F64) {
   }
 }
 
-// The estimate falls quickly and rises by 4 dB a second, so that passing sounds hardly move it.
+// The estimate rises by 4 dB a second, so that passing sounds hardly move it. Noise in a narrow
+// band has a pitch, and swells and ebbs by far more than 9 dB. So the estimate has to stay up
+// through an ebb, and falls faster the longer that lasts: by 1 dB in half a second, and 17 dB in
+// two.
 pub fn Room.learn(edit self, power: F64, is_sounding: Bool) {
   if @frames_awake < frames_to_wake {
     if @frames_awake == 1 {
@@ -66,11 +90,21 @@ pub fn Room.learn(edit self, power: F64, is_sounding: Bool) {
     return
   }
 
+  @frames_awake = min(@frames_awake + 1, frames_to_settle)
   may_be_note = is_sounding and @frames_of_note < longest_note
   if may_be_note { @frames_of_note += 1 }
-  if power < @power {
-    @power = Level.of(@power * 0.8) else quietest
-  } else if not may_be_note {
-    @power = Level.of(@power * 1.01) else loudest
+  has_jumped = power > 8.0 * max(replace(edit @last_power, power), @power)
+  @frames_unread = if may_be_note or has_jumped {
+    0
+  } else {
+    min(@frames_unread + 1, frames_to_give_up)
+  }
+
+  @frames_of_ebb = if power < @power { min(@frames_of_ebb + 1, longest_ebb) } else { 0 }
+  if @frames_of_ebb > 0 {
+    @power = Level.of(@power * (1.0 - 0.0002 * F64(@frames_of_ebb))) else quietest
+  } else if @frames_unread == frames_to_give_up {
+    @power =
+      Level.of(@power * if @frames_awake < frames_to_settle { 1.05 } else { 1.01 }) else loudest
   }
 }

@@ -34,6 +34,41 @@ test "hiss and rumble get no reading, however loud" {
   expect scene.play().read_times(0.0, 2.0) == []
 }
 
+test "a fan gets no reading, though it has a pitch and swells" {
+  var scene = Take(4.0, seed: each(1..3))
+  hz = each(70.0, 165.0, 500.0)
+  scene.fan(100.0, hz, width_hz: hz / each(8.0, 24.0))
+  expect scene.play().read_times(0.0, 4.0) == []
+}
+
+test "a very soft note is read a few seconds after a fan is switched off" {
+  var scene = Take(5.5)
+  scene.fan(120.0, 165.0, width_hz: 10.0, until: 2.0)
+  scene.pluck(Pluck { cents: 350.0, at: 5.0, level: 100.0 })
+  expect scene.play().missed_times(5.12, 5.5, 350.0, within: 2.0) == []
+}
+
+// A quarter of hiss is in the band that's heard, so this has the power of a sine of level 215.
+test "a note is read at 12 dB over the room's hiss, and not at 6 dB" {
+  (level, is_read) = each((215.0 * 4.0, true), (215.0 * 2.0, false))
+  var scene = Take(2.5, seed: each(1..4))
+  scene.noise(300.0)
+  scene.pluck(Pluck { cents: 350.0, at: 2.0, level, timbre: harmonics([(1.0, 1e9)]) })
+  expect scene.play().read_times(2.12, 2.5).size == if is_read { 39 } else { 0 }
+}
+
+test "a long run of short notes isn't taken for the room" {
+  var scene = Take(13.0)
+  scene.noise(3.0)
+  for n in 0..40 {
+    at = 0.3 * F64(n + 1)
+    scene.pluck(Pluck { cents: 200.0 + 150.0 * F64(n % 3), at, until: at + 0.2 })
+  }
+
+  scene.pluck(Pluck { cents: 350.0, at: 12.5, level: 30.0 })
+  expect scene.play().missed_times(12.62, 13.0, 350.0, within: 5.0) == []
+}
+
 test "mains hum gets no reading, before a note or after it" {
   var scene = Take(2.5)
   scene.hum(each(50.0, 60.0), level: each(20.0, 250.0))

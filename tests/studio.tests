@@ -120,6 +120,17 @@ pub fn Take.noise(edit self, level: F64, dullness: F64 = 0.0) {
   }
 }
 
+// Noise in a band around `hz`, as from a fan. `level` is the root mean square.
+pub fn Take.fan(edit self, level: F64, hz: F64, width_hz: F64, until: F64 = 1000.0) {
+  keep = (-tau * width_hz / 2.0 / F64(@rate)).exp()
+  var along = @rng.normal(), across = @rng.normal()
+  add(edit @sound, @rate, 0.0, until, time => {
+    along = along * keep + @rng.normal() * (1.0 - keep * keep).sqrt()
+    across = across * keep + @rng.normal() * (1.0 - keep * keep).sqrt()
+    level * (along * (tau * hz * time).cos() + across * (tau * hz * time).sin())
+  })
+}
+
 // Mains hum and its buzz, from `at` on. It starts `turns` of the way through its cycle.
 pub fn Take.hum(edit self, hz: F64, level: F64, at: F64 = 0.0, turns: F64 = 0.0) {
   add(edit @sound, @rate, at, 1000.0, age => {

@@ -52,13 +52,18 @@ Heard play(Scene *scene) {
   oud_Tuner tuner = oud_Tuner_new(take->rate).ok;
   Heard heard = {.scene = *scene};
   clock_t start = clock();
+  for (ptrdiff_t at = -take->lead; at < 0; at++) {
+    int16_t sample = take_sample(take, at);
+    oud_Tuner_listen(&tuner, (oud_I16Slice){&sample, 1});
+  }
+
   for (size_t frame = 0, at = 0; frame < max_frames; frame++) {
     heard.cents[frame] = NAN;
     size_t end = (frame * (size_t)take->rate + 99) / 100, size = 0;
     if (end > take->size) continue;
 
     int16_t block[oud_max_sample_rate / 100];
-    while (at < end) block[size++] = take_sample(take, at++);
+    while (at < end) block[size++] = take_sample(take, (ptrdiff_t)at++);
     oud_Tuner_listen(&tuner, (oud_I16Slice){block, size});
     oud_ReadingOrNone got = oud_Tuner_read(&tuner, c3, (oud_F64Slice){rast, 7}).ok;
     if (!got.is_some) continue;
@@ -66,7 +71,7 @@ Heard play(Scene *scene) {
   }
 
   seconds_spent += (double)(clock() - start) / CLOCKS_PER_SEC;
-  seconds_played += (double)take->size / take->rate;
+  seconds_played += ((double)take->lead + (double)take->size) / take->rate;
   take_free(take);
   if (is_printing) print(&heard);
   return heard;

@@ -13,14 +13,15 @@ static double *zeros(size_t size) {
   return numbers;
 }
 
-Take take_new(int rate, double seconds) {
-  size_t size = (size_t)(seconds * rate);
-  return (Take){.rate = rate, .size = size, .sound = zeros(size)};
+Take take_new(int rate, double lead, double seconds) {
+  Take take = {.rate = rate, .size = (size_t)(seconds * rate), .lead = (ptrdiff_t)(lead * rate)};
+  take.sound = zeros((size_t)take.lead + take.size) + take.lead;
+  return take;
 }
 
-void take_free(Take *take) { free(take->sound); }
+void take_free(Take *take) { free(take->sound - take->lead); }
 
-int16_t take_sample(const Take *take, size_t at) {
+int16_t take_sample(const Take *take, ptrdiff_t at) {
   return (int16_t)lround(fmax(-32768, fmin(32767, take->sound[at])));
 }
 
@@ -130,9 +131,20 @@ void synth_click(Take *take, double at, double level) {
 
 void synth_noise(Take *take, double level, double corner_hz) {
   double keep = exp(-tau * corner_hz / take->rate), value = 0;
-  for (size_t n = 0; n < take->size; n++) {
+  for (ptrdiff_t n = -take->lead; n < (ptrdiff_t)take->size; n++) {
     value = value * keep + hiss() * sqrt(1 - keep * keep);
     take->sound[n] += level * value;
+  }
+}
+
+// This is hiss through a resonator. It has been running for a while when the take starts.
+void synth_fan(Take *take, double level, double hz, double width_hz) {
+  double keep = exp(-tau * width_hz / 2 / take->rate);
+  double complex step = keep * cexp(I * tau * hz / take->rate), value = hiss();
+  value += I * hiss();
+  for (ptrdiff_t n = -take->lead; n < (ptrdiff_t)take->size; n++) {
+    value = value * step + hiss() * sqrt(2 * (1 - keep * keep));
+    take->sound[n] += level * creal(value);
   }
 }
 

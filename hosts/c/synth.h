@@ -9,6 +9,8 @@ typedef struct {
   int rate;
   size_t size;
   double *sound;
+  // The room alone is heard for this many samples before time 0, which have negative indexes.
+  ptrdiff_t lead;
   // A stiff string's kth harmonic is sharp by a share of about stiffness * k * k / 2.
   double stiffness;
 } Take;
@@ -21,9 +23,9 @@ typedef struct {
 
 enum { synth_harmonics = 8 };
 
-Take take_new(int rate, double seconds);
+Take take_new(int rate, double lead, double seconds);
 void take_free(Take *take);
-int16_t take_sample(const Take *take, size_t at);
+int16_t take_sample(const Take *take, ptrdiff_t at);
 
 // Returns the next of a fixed sequence of random numbers, which goes on from `synth_seed`.
 extern uint64_t synth_seed;
@@ -49,6 +51,9 @@ void synth_click(Take *take, double at, double level);
 
 // `level` is the root mean square, and the noise falls off above `corner_hz`.
 void synth_noise(Take *take, double level, double corner_hz);
+
+// Noise in a band that's `width_hz` wide, as from a fan. `level` is the root mean square.
+void synth_fan(Take *take, double level, double hz, double width_hz);
 
 // Adds a room's echo of all that's in the take, with `share` of its power. The echo takes `life` to
 // fall by 60 dB.

@@ -16,15 +16,16 @@
 static const double a1 = -1500, c6 = 3600, prompt = 0.12, never = 99;
 
 // Any kind of take can be played in any of these.
-typedef enum { studio, stiff_strings, echoing_room } Setting;
+typedef enum { studio, stiff_strings, echoing_room, beside_a_fan } Setting;
 
 static Setting setting;
 
 static bool coin(void) { return synth_between(0, 1) < 0.5; }
 
-static Scene new_scene(double seconds) {
+// The tuner has been on for `lead` before the scene's time 0.
+static Scene scene_after(double lead, double seconds) {
   static const int rates[] = {16000, 22050, 44100, 48000};
-  Scene scene = {.take = take_new(rates[(int)synth_between(0, 4)], seconds)};
+  Scene scene = {.take = take_new(rates[(int)synth_between(0, 4)], lead, seconds)};
   double level = synth_between(0, 25);
   synth_noise(&scene.take, level, synth_between(100, 5000));
   if (setting == stiff_strings) {
@@ -33,7 +34,18 @@ static Scene new_scene(double seconds) {
     scene.stretch = 1200 * log2(synth_overtone(&scene.take, 8) / 8);
   }
 
+  if (setting == beside_a_fan) {
+    // It's at 60 to 960 Hz, is 1/4 to 1/32 of that wide, and is 66 to 48 dB under full scale.
+    double hz = 60 * exp2(synth_between(0, 4)), width = hz / exp2(synth_between(2, 5));
+    synth_fan(&scene.take, exp2(synth_between(4, 7)), hz, width);
+  }
+
   return scene;
+}
+
+// A fan swells and ebbs, so its level can't be learned in the moment before her first note.
+static Scene new_scene(double seconds) {
+  return scene_after(setting == beside_a_fan ? 2 : 0, seconds);
 }
 
 static Heard perform(Scene *scene) {
@@ -136,6 +148,18 @@ static Faults tremolo(void) {
 
   Heard heard = perform(&scene);
   return covers(&heard, 0.22, 1.6, 0.25) | is_never_off(&heard, 0, 1.6, cents, 10);
+}
+
+static Faults empty_room(void) {
+  Scene scene = new_scene(5);
+  Heard heard = perform(&scene);
+  return shows_only_what_was_played(&heard, 0);
+}
+
+static Faults power_on(void) {
+  Scene scene = scene_after(0, 2);
+  Heard heard = perform(&scene);
+  return shows_only_what_was_played(&heard, 0);
 }
 
 static Faults clicks_and_noise(void) {
@@ -487,6 +511,13 @@ static const Kind echo_kinds[] = {
     {0},
 };
 
+static const Kind fan_kinds[] = {
+    {"an empty room", .play = empty_room},
+    {"switching on", .play = power_on},
+    {"clicks and noise", .play = clicks_and_noise},
+    {0},
+};
+
 // The groups can be played side by side.
 typedef struct {
   const char *name;
@@ -501,6 +532,7 @@ static const Group groups[] = {
     {"tremolo", tremolo_kinds, studio, 300},
     {"stiff", stiff_kinds, stiff_strings, 100},
     {"echo", echo_kinds, echoing_room, 100},
+    {"fan", fan_kinds, beside_a_fan, 100},
     {0},
 };
 

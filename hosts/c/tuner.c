@@ -81,7 +81,7 @@ static void hear_student(void) {
   static const double played[] = {0, 200, 400, 350, 488, 700, 1900};
   const double c3 = 130.8128;
 
-  Take take = take_new(48000, 3.4);
+  Take take = take_new(48000, 0, 3.4);
   synth_noise(&take, 20, 1000);
   synth_click(&take, 0.18, 8000);
   for (size_t n = 0; n < sizeof played / sizeof *played; n++) {
@@ -94,7 +94,7 @@ static void hear_student(void) {
   Firmware firmware = power_on(take.rate, c3, (oud_F64Slice){rast, sizeof rast / sizeof *rast});
   for (size_t at = 0; at + block_size <= take.size; at += block_size) {
     int16_t block[block_size];
-    for (size_t n = 0; n < block_size; n++) block[n] = take_sample(&take, at + n);
+    for (size_t n = 0; n < block_size; n++) block[n] = take_sample(&take, (ptrdiff_t)(at + n));
     on_block(&firmware, block, block_size);
   }
 
