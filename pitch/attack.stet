@@ -3,6 +3,7 @@
 import ./intake { History, frame_size }
 import ./note { Note, max_harmonic }
 import ./predictor { is_sudden }
+import ./room
 import ./wave { Dip, Period, Wave, overtone_margin, shortest_note }
 
 // Listens for the moment when a note stops repeating. Loudness won't do for that, because a pair of
@@ -38,7 +39,11 @@ pub fn Onsets.listen(
 
   usual = replace(edit @recent_surprise, max(surprise, @recent_surprise * 0.7))
   has_broken = surprise > 3.0 * usual and surprise > 0.05 * power
-  if has_broken and not is_ringing { return :struck }
+  if has_broken and not is_ringing {
+    // A fan's swell breaks with the note too, but it's quiet and comes on gradually.
+    is_abrupt = surprise > room.beyond_any_room or surprise > 8.0 * power or is_sudden(history)
+    return if is_abrupt { :struck } else { :steady }
+  }
 
   // Ringing strings break with the note's period all the time, so then the predictor decides. It's
   // too slow to ask on every frame of a lone note, but a pair that beats may be far out of step

@@ -65,6 +65,22 @@ pub fn Note.is_alone(self, history: History, noise: F64) -> Bool {
   @harmonic == 1 and @ringing is none and @is_exact(noise) and @has_fundamental(history)
 }
 
+// Returns the note's octave or twelfth, if all that's under that could be the room, whose share of
+// the sound is `noise`. A fan that's pitched under a note would otherwise pass for its fundamental.
+pub fn Note.above_room(self, whole: Wave, noise: F64) -> Note {
+  if @ringing is not none { return self }
+
+  for harmonic in [3, 2] {
+    period = Period.of(@dip.period / F64(harmonic)) else continue
+    if period >= shortest_note
+        and whole.power_under(@dip.period, harmonic) < 8.0 * noise * whole.power {
+      return Note { dip: Dip { period, misfit: whole.misfit_at(period) } }
+    }
+  }
+
+  self
+}
+
 // Returns whether the note is `other`, or one of its overtones.
 pub fn Note.is_harmonic_of(self, other: Note) -> Bool {
   ratio = other.dip.period / @period()

@@ -8,6 +8,7 @@ import ./wave { Echo, energy_of, subtract_echo, window }
 // So anything above 28 dB under is always listened to, however long it goes on.
 const quietest = 16.0
 const loudest = 200_000.0
+pub const beyond_any_room = 8.0 * loudest
 type Level = F64 where quietest <= it <= loudest
 
 // The first two frames, which hold a whole cycle of any hum, are taken for the room. But she may be

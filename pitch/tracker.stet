@@ -31,6 +31,8 @@ pub type Tracker {
   attack: Attack? = none,
   candidate: Candidate? = none,
   strings: Strings = Strings(),
+  // Whether the sound has sunk into the room at any time since a note was last read.
+  has_fallen_silent: Bool = true,
 }
 
 pub fn Tracker.new() -> Tracker { Tracker {} }
@@ -45,7 +47,7 @@ pub fn Tracker.step(edit self, history: History) -> Pitch? {
   if @room.drowns(whole.power, @needle is not none) {
     @room.listen_for_hum(history, whole.power)
     @strings.fall_silent()
-    (@needle, @candidate) = (none, none)
+    (@needle, @candidate, @has_fallen_silent) = (none, none, true)
     return none
   }
 
@@ -74,7 +76,8 @@ pub fn Tracker.step(edit self, history: History) -> Pitch? {
   }
 
   found = @propose(history, whole, heard, held)
-  is_admitted = found is some(it) and @strings.admit(it, history, noise)
+  is_admitted =
+    found is some(it) and not @may_be_room(held, noise) and @strings.admit(it, history, noise)
   if @agrees(found) and is_admitted { return @begin(try found, whole) }
 
   // A note that's plucked again is out of step with itself for a moment, and hasn't ended.
@@ -124,7 +127,11 @@ fn Tracker.without_ringing(edit self, history: History, whole: Wave) -> Wave {
 fn Tracker.propose(self, history: History, whole: Wave, heard: Wave, held: Note?) -> Note? {
   if @attack is some(strike) and not strike.is_settled() { return none }
 
-  var same = held else return search(history, whole, @attack?.earlier else @note)
+  var same = held else {
+    found = try search(history, whole, @attack?.earlier else @note)
+    return found.above_room(whole, @room.share_of(whole.power))
+  }
+
   if @attack is some(strike) {
     if strike.has_stranger(heard, same) {
       // The stranger may be only the tail of a knock.
@@ -138,6 +145,13 @@ fn Tracker.propose(self, history: History, whole: Wave, heard: Wave, held: Note?
   }
 
   if same.is_clear(heard) { same } else { none }
+}
+
+// Returns whether a note that's found now may be the room's, or where the room repeats together
+// with a fading note. It may if it's neither the last note nor a new pluck, and is within 27 dB of
+// the room.
+fn Tracker.may_be_room(self, held: Note?, noise: F64) -> Bool {
+  not @has_fallen_silent and held is none and @attack is none and noise > 0.002
 }
 
 // Counts the frames in a row that have found the same pitch, and says if there are enough.
@@ -160,7 +174,7 @@ fn Tracker.sound(edit self, sounding: Note, whole: Wave) -> Pitch? {
   hz = try Hz.of(F64(rate) / sounding.period())
   var steady = @needle else Needle(hz, whole.power)
   steady.move(hz, whole.power)
-  (@note, @needle) = (sounding, steady)
+  (@note, @needle, @has_fallen_silent) = (sounding, steady, false)
   @show(steady, sounding, whole)
 }
 

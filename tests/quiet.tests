@@ -41,6 +41,17 @@ test "a fan gets no reading, though it has a pitch and swells" {
   expect scene.play().read_times(0.0, 4.0) == []
 }
 
+// These fans are an octave, a twelfth and a fourth under the note, and a fifth over it.
+test "a note that fades beside a fan isn't read as anything else" {
+  var scene = Take(5.0, seed: each(1..3))
+  hz = 320.2 * each(1.0 / 2.0, 1.0 / 3.0, 3.0 / 4.0, 3.0 / 2.0)
+  scene.fan(120.0, hz, width_hz: hz / 16.0)
+  scene.pluck(Pluck { cents: 1550.0, at: 2.0, level: each(1500.0, 5000.0) })
+  heard = scene.play()
+  expect heard.missed_times(2.12, 2.4, 1550.0, within: 5.0) == []
+  expect heard.wrong_times(0.0, 5.0, 1550.0, within: 20.0) == []
+}
+
 test "a very soft note is read a few seconds after a fan is switched off" {
   var scene = Take(5.5)
   scene.fan(120.0, 165.0, width_hz: 10.0, until: 2.0)

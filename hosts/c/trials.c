@@ -515,6 +515,18 @@ static const Kind fan_kinds[] = {
     {"an empty room", .play = empty_room},
     {"switching on", .play = power_on},
     {"clicks and noise", .play = clicks_and_noise},
+    {"one note", .play = one_note, .may_have = {[blank] = 1}},
+    {"a fading note", .play = fading_note, .may_have = {[octave_high] = 1, [stray] = 2}},
+    {"a beating pair", .play = beating_pair, .may_have = {[blank] = 1, [octave_high] = 1}},
+    {"an octave leap", .play = octave_leap, .may_have = {[blank] = 1}},
+    {"the same note again", .play = same_note_again},
+    {"a tremolo", .play = tremolo},
+    {"an octave over a ringing string", .play = ringing_octave},
+    {"a note over a ringing string", .play = ringing_other},
+    {"a run with open strings", .play_in = run_with_open_strings, plain},
+    {"any tone 6 dB over several", .play_in = note_6_db_over_several, any_tone,
+     {[octave_high] = 3}},
+    {"a tremolo over one string", .play_in = tremolo_over_one, plain},
     {0},
 };
 
