@@ -1,7 +1,7 @@
 # Oud tuner
 A pitch-tracking library for a tuner's C firmware. Give it blocks of audio, a tonic and a table of scale degrees, and it says which degree of the maqam is nearest, how sharp or flat the note is, and how sure it is.
 
-It reads notes from A1 to C6 (55 to 1,047 Hz), from 16-bit mono audio at 8 to 192 kHz. It needs a 64-bit processor, 17 KB of state and about 35 KB of stack, and no heap. A second of audio takes about 2 ms on a desktop's core, or 3 ms while older strings ring.
+It reads notes from A1 to C6 (55 to 1,047 Hz), from 16-bit mono audio at 8 to 192 kHz. It needs a 64-bit processor, 17 KB of state and about 35 KB of stack, and no heap. On a desktop's core, a second of audio takes about 2 ms, or 4 ms on ringing pairs that are plucked four to ten times a second. No 10 ms block of those took over 0.2 ms. slow/timing.sh measures these.
 
 ## Try it
 ```sh

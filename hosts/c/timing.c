@@ -1,0 +1,64 @@
+// Times the built library on a few sounds, at 48 kHz. Each block's time is the least of several
+// runs, so that a busy machine makes little difference.
+#include <math.h>
+#include <stdio.h>
+#include <time.h>
+
+#include "oud.h"
+#include "synth.h"
+
+enum { rate = 48000, seconds = 10, block_size = rate / 100, blocks = 100 * seconds, runs = 15 };
+
+static double now_ms(void) {
+  struct timespec time;
+  clock_gettime(CLOCK_MONOTONIC, &time);
+  return 1e3 * (double)time.tv_sec + (double)time.tv_nsec / 1e6;
+}
+
+static void time_take(const char *name, Take take) {
+  static int16_t samples[blocks * block_size];
+  for (int n = 0; n < blocks * block_size; n++) samples[n] = take_sample(&take, n);
+  take_free(&take);
+
+  double least[blocks], total = 0, slowest = 0;
+  for (int run = 0; run < runs; run++) {
+    oud_Tuner tuner = oud_Tuner_new(rate).ok;
+    for (int block = 0; block < blocks; block++) {
+      double start = now_ms();
+      oud_Tuner_listen(&tuner, (oud_I16Slice){samples + block * block_size, block_size});
+      least[block] = fmin(now_ms() - start, run ? least[block] : INFINITY);
+    }
+  }
+
+  for (int block = 0; block < blocks; block++) {
+    total += least[block];
+    slowest = fmax(slowest, least[block]);
+  }
+
+  printf("%-36s %.1f ms for a second, and at most %.2f for 10 ms\n", name, total / seconds,
+         slowest);
+}
+
+// Plucks the open strings in turn, every `gap`. A string that rings on lasts until its next turn.
+static Take plucks(double gap, bool rings_on, bool is_pair) {
+  static const double hz[] = {65.41, 87.31, 110, 146.83, 196, 261.63};
+  static const double amplitudes[synth_exact_harmonics] = {0.5, 1, 0.5, 0.5, 0.25, 0.25};
+  Take take = take_new(rate, 0, seconds);
+  synth_noise(&take, 10, 1000);
+  for (int n = 0; gap * n < seconds; n++) {
+    double at = 0.1 + gap * n;
+    Note note = {hz[n % 6], at, at + gap * (rings_on ? 6 : 1), 2000, 0.7};
+    synth_exact_note(&take, note, amplitudes);
+    note.hz *= 1.0012, note.at += 0.001;
+    if (is_pair) synth_exact_note(&take, note, amplitudes);
+  }
+
+  return take;
+}
+
+int main(void) {
+  time_take("a lone note each second", plucks(1, false, false));
+  time_take("ringing pairs, four plucks a second", plucks(0.25, true, true));
+  time_take("ringing pairs, ten plucks a second", plucks(0.1, true, true));
+  printf("the state is %zu bytes, and the stack %d\n", sizeof(oud_Tuner), oud_stet_own_stack);
+}
