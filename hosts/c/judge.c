@@ -3,7 +3,6 @@
 #include <math.h>
 #include <stdio.h>
 #include <stdlib.h>
-#include <time.h>
 
 #include "oud.h"
 
@@ -17,7 +16,6 @@ const char *const fault_names[] = {"blank", "blurred", "older", "octave high",
                                    "overtone", "stray", "deep"};
 
 bool is_printing;
-static double seconds_played, seconds_spent;
 
 double hz_at(double cents) { return c3 * exp2(cents / 1200); }
 
@@ -51,7 +49,6 @@ Heard play(Scene *scene) {
 
   oud_Tuner tuner = oud_Tuner_new(take->rate).ok;
   Heard heard = {.scene = *scene};
-  clock_t start = clock();
   for (ptrdiff_t at = -take->lead; at < 0; at++) {
     int16_t sample = take_sample(take, at);
     oud_Tuner_listen(&tuner, (oud_I16Slice){&sample, 1});
@@ -70,14 +67,10 @@ Heard play(Scene *scene) {
     heard.cents[frame] = rast[got.value.degree] + 1200 * (double)got.value.octave + got.value.cents;
   }
 
-  seconds_spent += (double)(clock() - start) / CLOCKS_PER_SEC;
-  seconds_played += ((double)take->lead + (double)take->size) / take->rate;
   take_free(take);
   if (is_printing) print(&heard);
   return heard;
 }
-
-double time_per_second(void) { return seconds_spent / seconds_played; }
 
 static int notes_by(const Scene *scene, int frame) {
   int count = 0;

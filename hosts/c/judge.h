@@ -50,9 +50,6 @@ extern const double rast[7];
 extern bool is_printing;
 Heard play(Scene *scene);
 
-// Returns the processor time that the library has taken for each second that was played to it.
-double time_per_second(void);
-
 // Each of these returns the faults that keep its name from being true.
 Faults covers(const Heard *heard, double from, double until, double least_share);
 Faults is_never_off(const Heard *heard, double from, double until, double cents, double by);

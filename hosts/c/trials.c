@@ -2,6 +2,7 @@
 // are the same on every run. Pitches are in cents above C3, and times are in seconds.
 //
 //   trials GROUP             plays a group of kinds, and fails if any fault is too common
+//   trials survey GROUP      plays five times as many other takes, and only counts their faults
 //   trials once-deep         plays the takes that once showed a deep note
 //   trials GROUP KIND SEED   plays one take again, and prints its readings
 #include <inttypes.h>
@@ -16,10 +17,20 @@
 static const double a1 = -1500, c6 = 3600, prompt = 0.12, never = 99;
 
 // Any kind of take can be played in any of these.
-typedef enum { studio, stiff_strings, echoing_room, beside_a_fan } Setting;
+typedef enum {
+  studio,
+  stiff_strings,
+  echoing_room,
+  beside_a_fan,
+  // The rules are known not to hold in these.
+  across_the_room,
+  beside_a_loud_fan,
+  loud_room,
+} Setting;
 
 static Setting setting;
 
+static bool has_fan(void) { return setting == beside_a_fan || setting == beside_a_loud_fan; }
 static bool coin(void) { return synth_between(0, 1) < 0.5; }
 
 // The tuner has been on for `lead` before the scene's time 0.
@@ -34,23 +45,28 @@ static Scene scene_after(double lead, double seconds) {
     scene.stretch = 1200 * log2(synth_overtone(&scene.take, 8) / 8);
   }
 
-  if (setting == beside_a_fan) {
-    // It's at 60 to 960 Hz, is 1/4 to 1/32 of that wide, and is 66 to 48 dB under full scale.
+  if (setting == loud_room) {
+    double loud = exp2(synth_between(7, 10));
+    synth_noise(&scene.take, loud, exp2(synth_between(6, 12)));
+  }
+
+  if (has_fan()) {
+    // It's at 60 to 960 Hz, is 1/4 to 1/32 of that wide, and is 66 to 48 dB under full scale. A
+    // loud one is up to 6 dB louder than that.
     double hz = 60 * exp2(synth_between(0, 4)), width = hz / exp2(synth_between(2, 5));
-    synth_fan(&scene.take, exp2(synth_between(4, 7)), hz, width);
+    double bits = setting == beside_a_fan ? synth_between(4, 7) : synth_between(7, 8);
+    synth_fan(&scene.take, exp2(bits), hz, width);
   }
 
   return scene;
 }
 
 // A fan swells and ebbs, so its level can't be learned in the moment before her first note.
-static Scene new_scene(double seconds) {
-  return scene_after(setting == beside_a_fan ? 2 : 0, seconds);
-}
+static Scene new_scene(double seconds) { return scene_after(has_fan() ? 2 : 0, seconds); }
 
 static Heard perform(Scene *scene) {
-  if (setting == echoing_room) {
-    double decibels_down = synth_between(10, 20);
+  if (setting == echoing_room || setting == across_the_room) {
+    double decibels_down = setting == echoing_room ? synth_between(10, 20) : synth_between(3, 10);
     synth_echo(&scene->take, pow(10, -decibels_down / 10), synth_between(0.2, 0.6));
   }
 
@@ -381,6 +397,14 @@ static Faults soft_note_over_one(Tones *tones) {
   return reads_each_note(&passage);
 }
 
+static Faults octave_over_one(Tones *tones) {
+  Passage passage = {.draw_tone = tones};
+  double low = synth_between(-1200, 700), first = coin() ? low : low + 1200;
+  add_note(&passage, first, 0, true, 4000);
+  add_note(&passage, first == low ? low + 1200 : low, synth_between(0.3, 1), true, 4000);
+  return reads_each_note(&passage);
+}
+
 static Faults down_rast(Tones *tones) {
   Passage passage = {.draw_tone = tones};
   double gap = synth_between(0.4, 0.6);
@@ -463,6 +487,7 @@ static const Kind thin_kinds[] = {
      {[blurred] = 1, [older_note] = 1, [octave_high] = 2}},
     {"any tone 6 dB over several", .play_in = note_6_db_over_several, any_tone,
      {[older_note] = 1, [octave_high] = 5, [overtone] = 3}},
+    {"an octave over a ringing pair", .play_in = octave_over_one, paired, {[octave_high] = 1}},
     {0},
 };
 
@@ -545,6 +570,10 @@ static const Group groups[] = {
     {"stiff", stiff_kinds, stiff_strings, 100},
     {"echo", echo_kinds, echoing_room, 100},
     {"fan", fan_kinds, beside_a_fan, 100},
+    // These are only surveyed.
+    {"far", echo_kinds, across_the_room, 100},
+    {"loud-fan", fan_kinds, beside_a_loud_fan, 100},
+    {"loud", echo_kinds, loud_room, 100},
     {0},
 };
 
@@ -571,36 +600,70 @@ static Faults play_kind(const Group *group, const Kind *kind) {
   return kind->play ? kind->play() : kind->play_in(kind->tones);
 }
 
-// Returns whether no fault was more common than the kind allows.
-static bool try_kind(const Group *group, const Kind *kind) {
-  int counts[fault_count] = {0}, misread = 0, takes = group->takes_of_each_kind;
-  bool has_passed = true;
-  for (int take = 0; take < takes; take++) {
-    uint64_t seed = synth_seed;
-    Faults faults = play_kind(group, kind);
-    misread += faults != 0;
-    for (int fault = 0; fault < fault_count; fault++) {
-      if (!(faults >> fault & 1) || ++counts[fault] <= kind->may_have[fault]) continue;
-      printf("FAILED, %s: trials %s \"%s\" %" PRIu64 "\n", fault_names[fault], group->name,
-             kind->name, seed);
-      has_passed = false;
-    }
-  }
+typedef struct {
+  int takes, misread, counts[fault_count];
+} Tally;
 
-  printf("%-8s %-32s %d of %d misread", group->name, kind->name, misread, takes);
+static void add_to(Tally *tally, Faults faults) {
+  tally->takes++;
+  tally->misread += faults != 0;
+  for (int fault = 0; fault < fault_count; fault++) tally->counts[fault] += faults >> fault & 1;
+}
+
+static void print_tally(const char *group, const char *kind, Tally tally) {
+  printf("%-8s %-32s %d of %d misread", group, kind, tally.misread, tally.takes);
   for (int fault = 0; fault < fault_count; fault++) {
-    if (counts[fault]) printf(", %d %s", counts[fault], fault_names[fault]);
+    if (tally.counts[fault]) printf(", %d %s", tally.counts[fault], fault_names[fault]);
   }
 
   putchar('\n');
+}
+
+static void print_take(const char *why, const char *group, const char *kind, uint64_t seed) {
+  printf("%s: trials %s \"%s\" %" PRIu64 "\n", why, group, kind, seed);
+}
+
+// Returns whether no fault was more common than its kind allows.
+static bool try_group(const Group *group) {
+  bool has_passed = true;
+  for (const Kind *kind = group->kinds; kind->name; kind++) {
+    Tally tally = {0};
+    while (tally.takes < group->takes_of_each_kind) {
+      uint64_t seed = synth_seed;
+      Faults faults = play_kind(group, kind);
+      add_to(&tally, faults);
+      for (int fault = 0; fault < fault_count; fault++) {
+        if (!(faults >> fault & 1) || tally.counts[fault] <= kind->may_have[fault]) continue;
+        printf("FAILED, with too many that are ");
+        print_take(fault_names[fault], group->name, kind->name, seed);
+        has_passed = false;
+      }
+    }
+
+    print_tally(group->name, kind->name, tally);
+  }
+
   return has_passed;
 }
 
-static bool try_group(const Group *group) {
-  bool has_passed = true;
-  for (const Kind *kind = group->kinds; kind->name; kind++) has_passed &= try_kind(group, kind);
-  printf("%-8s a second of audio took %.1f ms\n", group->name, 1000 * time_per_second());
-  return has_passed;
+// The tuner was mended against the usual takes, so only others give a fair rate.
+static void survey(const Group *group) {
+  synth_seed = 2;
+  Tally all = {0};
+  for (const Kind *kind = group->kinds; kind->name; kind++) {
+    Tally tally = {0};
+    while (tally.takes < 5 * group->takes_of_each_kind) {
+      uint64_t seed = synth_seed;
+      Faults faults = play_kind(group, kind);
+      add_to(&tally, faults);
+      add_to(&all, faults);
+      if (faults >> deep & 1) print_take("deep", group->name, kind->name, seed);
+    }
+
+    print_tally(group->name, kind->name, tally);
+  }
+
+  print_tally(group->name, "ALL", all);
 }
 
 static Faults replay(const char *group_name, const char *kind_name, uint64_t seed) {
@@ -638,8 +701,7 @@ static bool try_once_deep(void) {
   bool has_passed = true;
   for (int n = 0; once_deep[n].group; n++) {
     if (!replay(once_deep[n].group, once_deep[n].kind, once_deep[n].seed)) continue;
-    printf("FAILED: trials %s \"%s\" %" PRIu64 "\n", once_deep[n].group, once_deep[n].kind,
-           once_deep[n].seed);
+    print_take("FAILED", once_deep[n].group, once_deep[n].kind, once_deep[n].seed);
     has_passed = false;
   }
 
@@ -649,6 +711,11 @@ static bool try_once_deep(void) {
 int main(int count, char **words) {
   if (count == 2 && !strcmp(words[1], "once-deep")) return !try_once_deep();
   if (count == 2) return !try_group(group_named(words[1]));
+  if (count == 3 && !strcmp(words[1], "survey")) {
+    survey(group_named(words[2]));
+    return 0;
+  }
+
   if (count != 4) return 2;
 
   is_printing = true;
