@@ -39,6 +39,9 @@ pub fn Tracker.new() -> Tracker { Tracker {} }
 
 // Call this at the end of each frame.
 pub fn Tracker.step(edit self, history: History) -> Pitch? {
+  // Whatever came before, a window that's 74 dB or more under full scale gets no reading.
+  claim if result is not none { Wave.of(history).power > 43.0 }
+
   whole = Wave.of(history)
   @watch_for_attack(history)
   heard = @without_ringing(history, whole)
