@@ -709,6 +709,8 @@ static bool try_once_deep(void) {
 }
 
 int main(int count, char **words) {
+  // Groups that run side by side mustn't split each other's lines.
+  setvbuf(stdout, NULL, _IOLBF, 0);
   if (count == 2 && !strcmp(words[1], "once-deep")) return !try_once_deep();
   if (count == 2) return !try_group(group_named(words[1]));
   if (count == 3 && !strcmp(words[1], "survey")) {
