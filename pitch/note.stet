@@ -87,13 +87,14 @@ pub fn Note.is_harmonic_of(self, other: Note) -> Bool {
   is_within(ratio, ratio.round(), 0.01)
 }
 
-// Returns the note as it is now, if it's still there.
-pub fn Note.follow(self, heard: Wave) -> Note? {
-  Note { ..self, dip: try follow_period(heard, @dip.period), crowd: none }
+// Returns the note as it is now, if it's still there. `hiss` is the share of the sound that's noise
+// with no pitch, which makes the period jitter from one frame to the next.
+pub fn Note.follow(self, heard: Wave, hiss: F64) -> Note? {
+  Note { ..self, dip: try follow_period(heard, @dip.period, max_slide + 0.15 * hiss), crowd: none }
 }
 
-fn follow_period(heard: Wave, period: F64) -> Dip? {
-  dip = try heard.near(period, max_slide)
+fn follow_period(heard: Wave, period: F64, share: F64 = max_slide) -> Dip? {
+  dip = try heard.near(period, share)
   if dip.misfit <= faint_misfit { heard.refine(dip) } else { none }
 }
 

@@ -2,7 +2,7 @@
 // there all the time tells the two apart. Each level here is a mean square, or power.
 
 import ./intake { History, frame_size, rate }
-import ./wave { Echo, energy_of, subtract_echo, window }
+import ./wave { Echo, Wave, energy_of, subtract_echo, window }
 
 // The room is never taken to be quieter than 78 dB under full scale, or louder than 37 dB under.
 // So anything above 28 dB under is always listened to, however long it goes on.
@@ -35,6 +35,8 @@ pub type Room {
   power: Level = quietest,
   // The period of the mains, if their hum is most of what the room sounds like.
   pub readonly hum: Echo? = none,
+  // How badly the room repeats at its best period, on average. Hiss has about 0.75.
+  misfit: F64 = 0.0,
   frames_awake: Int = 0,
   frames_of_note: Int = 0,
   frames_unread: Int = frames_to_give_up,
@@ -48,11 +50,15 @@ pub type Room {
 
 pub fn Room.new() -> Room { Room {} }
 
+// Returns whether the room could pass for a note, as a fan can and hiss can't.
+pub fn Room.has_pitch(self) -> Bool { @misfit < 0.5 }
+
 // A note has to stand 9 dB above the room's swells to begin, and 6 dB above its usual level to go
-// on. Until there has been time to hear a swell, it needs 9 dB more to begin.
+// on. In a room with a pitch, it needs 9 dB more to begin until there's been time to hear a swell.
 pub fn Room.drowns(self, power: F64, is_sounding: Bool) -> Bool {
   if is_sounding { return not (power > 4.0 * @usual_power()) }
-  not (power > @power * if @frames_awake < frames_to_settle { 64.0 } else { 8.0 })
+  may_swell = @has_pitch() and @frames_awake < frames_to_settle
+  not (power > @power * if may_swell { 64.0 } else { 8.0 })
 }
 
 // The estimate is of the room's swells, which even in steady hiss are a little over its mean.
@@ -63,8 +69,21 @@ pub fn Room.share_of(self, power: F64) -> F64 { @usual_power() / power }
 
 pub fn Room.start_note(edit self) { @frames_of_note = 0 }
 
-// Call this on a frame that has no note, and whose power is `power`.
-pub fn Room.listen_for_hum(edit self, history: History, power: F64) {
+// Call this on a frame that has no note.
+pub fn Room.listen(edit self, history: History, whole: Wave) {
+  @listen_for_pitch(whole)
+  @listen_for_hum(history, whole.power)
+}
+
+// Once the room's level is known, anything louder is left out, since it may be the tail of a note.
+fn Room.listen_for_pitch(edit self, whole: Wave) {
+  is_settled = @frames_awake == frames_to_settle
+  if is_settled and whole.power > @usual_power() { return }
+
+  @misfit += (whole.least_misfit() - @misfit) * if is_settled { 0.02 } else { 0.15 }
+}
+
+fn Room.listen_for_hum(edit self, history: History, power: F64) {
   if power > 2.0 * @power { return }
 
   @hum = none

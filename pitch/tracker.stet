@@ -48,14 +48,14 @@ pub fn Tracker.step(edit self, history: History) -> Pitch? {
   @last_heard = heard
   @room.learn(whole.power, @needle is not none)
   if @room.drowns(whole.power, @needle is not none) {
-    @room.listen_for_hum(history, whole.power)
+    @room.listen(history, whole)
     @strings.fall_silent()
     (@needle, @candidate, @has_fallen_silent) = (none, none, true)
     return none
   }
 
   noise = @room.share_of(whole.power)
-  held = @note?.follow(heard)
+  held = @note?.follow(heard, hiss: if @room.has_pitch() { 0.0 } else { noise })
   if @strings.is_due() {
     match @strings.judge(history, whole, @propose(history, whole, heard, held), noise) {
       :uncontested => {}
@@ -132,6 +132,7 @@ fn Tracker.propose(self, history: History, whole: Wave, heard: Wave, held: Note?
 
   var same = held else {
     found = try search(history, whole, @attack?.earlier else @note)
+    if not @room.has_pitch() { return found }
     return found.above_room(whole, @room.share_of(whole.power))
   }
 

@@ -107,6 +107,8 @@ pub fn Wave.fundamental(self) -> Dip? {
   none
 }
 
+pub fn Wave.least_misfit(self) -> F64 { @deepest(min_lag, max_lag)?.misfit else 1.0 }
+
 // Returns the best dip that's within `share` of `period`.
 pub fn Wave.near(self, period: F64, share: F64) -> Dip? {
   from = (period * (1.0 - share)).floor().to_int_clamped(min_lag, max_lag)

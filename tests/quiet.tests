@@ -62,10 +62,20 @@ test "a very soft note is read a few seconds after a fan is switched off" {
 // A quarter of hiss is in the band that's heard, so this has the power of a sine of level 215.
 test "a note is read at 12 dB over the room's hiss, and not at 6 dB" {
   (level, is_read) = each((215.0 * 4.0, true), (215.0 * 2.0, false))
-  var scene = Take(2.5, seed: each(1..4))
+  at = each(0.3, 2.0)
+  var scene = Take(at + 0.5, seed: each(1..4))
   scene.noise(300.0)
-  scene.pluck(Pluck { cents: 350.0, at: 2.0, level, timbre: harmonics([(1.0, 1e9)]) })
-  expect scene.play().read_times(2.12, 2.5).size == if is_read { 39 } else { 0 }
+  scene.pluck(Pluck { cents: 350.0, at, level, timbre: harmonics([(1.0, 1e9)]) })
+  expect scene.play().read_times(at + 0.12, at + 0.5).size == if is_read { 39 } else { 0 }
+}
+
+// The fundamental has a sixteenth of the power, which at 12 dB is only as much as the hiss has.
+test "a thin note that's just over the room's hiss reads in its own octave" {
+  (at, level) = (each(0.3, 2.0), 215.0 * each(4.0, 6.0))
+  var scene = Take(at + 0.5, seed: each(1..4))
+  scene.noise(300.0)
+  scene.pluck(Pluck { cents: 350.0, at, level, timbre: harmonics([(0.25, 1e9), (0.97, 1e9)]) })
+  expect scene.play().missed_times(at + 0.12, at + 0.5, 350.0, within: 5.0) == []
 }
 
 test "a long run of short notes isn't taken for the room" {
