@@ -67,8 +67,11 @@ pub fn Note.is_alone(self, history: History, noise: F64) -> Bool {
 
 // Returns the note's octave or twelfth, if all that's under that could be the room, whose share of
 // the sound is `noise`. A fan that's pitched under a note would otherwise pass for its fundamental.
-pub fn Note.above_room(self, whole: Wave, noise: F64) -> Note {
-  if @ringing is not none { return self }
+// Returns none if the note was found by canceling a string, and could be the room itself.
+pub fn Note.above_room(self, whole: Wave, noise: F64) -> Note? {
+  if @ringing is some(string) {
+    return if whole.misfit_at(string) < 8.0 * noise { none } else { self }
+  }
 
   for harmonic in [3, 2] {
     period = Period.of(@dip.period / F64(harmonic)) else continue

@@ -6,7 +6,7 @@
 import ./attack { Attack, Onsets }
 import ./intake { History, rate }
 import ./needle { Hz, Needle }
-import ./note { Note, faint_misfit, max_slide, search }
+import ./note { Note, faint_misfit, max_slide }
 import ./room { Room }
 import ./spectrum
 import ./strings { Strings }
@@ -130,17 +130,12 @@ fn Tracker.without_ringing(edit self, history: History, whole: Wave) -> Wave {
 fn Tracker.propose(self, history: History, whole: Wave, heard: Wave, held: Note?) -> Note? {
   if @attack is some(strike) and not strike.is_settled() { return none }
 
-  var same = held else {
-    found = try search(history, whole, @attack?.earlier else @note)
-    if not @room.has_pitch() { return found }
-    return found.above_room(whole, @room.share_of(whole.power))
-  }
-
+  var same = held else return @search(history, whole, @attack?.earlier else @note)
   if @attack is some(strike) {
     if strike.has_stranger(heard, same) {
       // The stranger may be only the tail of a knock.
       if not Wave.without(history, same.dip.period).is_sustained() { return none }
-      if search(history, whole, strike.earlier) is some(other) and not other.is_harmonic_of(same) {
+      if @search(history, whole, strike.earlier) is some(other) and not other.is_harmonic_of(same) {
         return other
       }
     }
@@ -149,6 +144,12 @@ fn Tracker.propose(self, history: History, whole: Wave, heard: Wave, held: Note?
   }
 
   if same.is_clear(heard) { same } else { none }
+}
+
+// Looks for a clear note afresh, leaving out what the room could account for.
+fn Tracker.search(self, history: History, whole: Wave, last: Note?) -> Note? {
+  found = try note.search(history, whole, last)
+  if @room.has_pitch() { found.above_room(whole, @room.share_of(whole.power)) } else { found }
 }
 
 // Returns whether a note that's found now may be the room's, or where the room repeats together

@@ -541,7 +541,7 @@ static const Kind fan_kinds[] = {
     {"switching on", .play = power_on},
     {"clicks and noise", .play = clicks_and_noise},
     {"one note", .play = one_note, .may_have = {[blank] = 1}},
-    {"a fading note", .play = fading_note, .may_have = {[octave_high] = 1, [stray] = 2}},
+    {"a fading note", .play = fading_note, .may_have = {[octave_high] = 1, [stray] = 1}},
     {"a beating pair", .play = beating_pair, .may_have = {[blank] = 1, [octave_high] = 1}},
     {"an octave leap", .play = octave_leap, .may_have = {[blank] = 1}},
     {"the same note again", .play = same_note_again},
@@ -694,6 +694,11 @@ static const struct {
     {"thin", "down Rast, thin", 960006491412389701u},
     {"thin", "down Rast, thin", 13897854085631209021u},
     {"thin", "any tones over one string", 17162646004519889122u},
+    // After a click on a faded note, a fan passed for a new note over it, or for its fundamental.
+    {"fan", "a fading note", 15771180375913643447u},
+    {"fan", "a fading note", 3392590343017029549u},
+    {"fan", "a fading note", 4109419013177733703u},
+    {"fan", "a fading note", 5568595846398417489u},
     {0},
 };
 
