@@ -23,13 +23,13 @@
 - The reading is smoothed, and trails a slide by about 50 ms. A new pluck starts it afresh.
 - A pair of strings that disagree slightly gives one reading between the two, nearer the louder. It may waver, or drop out, where their beat is quietest.
 - From 120 ms after its pluck, the newest note reads as itself, in its own octave. That's so over one ringing string, whatever was played in between, if it's plucked with at least a quarter of the amplitude that the string was. It's so over several if it's 6 dB louder than all of them together. Where they're louder and it can't be made out, there's no reading. Softer notes over one string have no rule, and nor do strings that are struck together, as a chord.
-- Over ringing strings, that holds for a string or a pair whose odd harmonics start with at least a twentieth of its power. A thinner note may read an octave high. A lone note needs about a fiftieth. In a room that has a pitch, as from a fan or hum, what's under a lone note's overtone also has to be about 5 dB louder than the room, or it's taken for the room's.
+- Over ringing strings, that holds for a string or a pair whose odd harmonics start with at least a twentieth of its power. A thinner note may read an octave high. A lone note needs about a fiftieth. Beside a fan, or other noise that has a pitch and isn't mains hum, what's under a lone note's overtone also has to be about 5 dB louder than the room, or it's taken for the room's.
 - If the newest note is damped, the reading goes back to the loudest string that's left. With three or more left, there may be none.
 - A note that's plucked again blanks the reading for about 50 ms over ringing strings too, if it's loud enough to have to be read. So at up to ten plucks a second, at least half of the reads give the note, and none gives another.
 - Over ringing strings, the reading that comes back after a pluck may be the last one, until the pluck has been measured at about 100 ms. So a small correction, or a leap up an octave, shows a stroke late.
 - Over ringing strings, the blank after a different note or a click lasts up to 100 ms. Over several, a slide may blank the reading as it starts, and is trailed by about 100 ms.
 - Over several ringing strings, the confidence is the note's share of the sound, which includes any of their partials that lie on its own. The reading ends once that share has fallen to a quarter of what it was. One string, or several that repeat together, are canceled instead, and don't lower the confidence.
-- A note has to be 9 dB louder than the room to be read, and is dropped at 6 dB. If the room's noise swells and ebbs, as a fan's does, the 9 dB are over its swells. If the room has a pitch, it takes 18 dB in the first second after power-on. A room that goes quiet is learned in about 3 s. Confidence falls as it nears the room's level, or gets noisier.
+- A note has to be 9 dB louder than the room to be read, and is dropped at 6 dB. If the room's noise swells and ebbs, as a fan's does, the 9 dB are over its swells. Beside such noise, it takes 18 dB in the first second after power-on. So it does in any room, if the note comes within about 0.1 s of power-on. A room that goes quiet is learned in about 3 s. Confidence falls as it nears the room's level, or gets noisier.
 - Within 27 dB of the room, the reading moves to a new pitch only by a slide, after a pluck or a damping, or after a silence.
 - A sound that's there at power-on is taken for the room if it's more than 40 dB under full scale. A hum that's louder, or starts later, reads as a note for 10 s or more, until it's learned.
 - A constant that's added to every sample isn't sound. Up to a quarter of full scale either way, and so long as nothing clips, it changes no reading, from power-on onward.

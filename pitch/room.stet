@@ -50,7 +50,7 @@ pub type Room {
 
 pub fn Room.new() -> Room { Room {} }
 
-// Returns whether the room could pass for a note, as a fan can and hiss can't.
+// Returns whether the room has a pitch besides the mains', as a fan has and hiss hasn't.
 pub fn Room.has_pitch(self) -> Bool { @misfit < 0.5 }
 
 // A note has to stand 9 dB above the room's swells to begin, and 6 dB above its usual level to go
@@ -71,16 +71,18 @@ pub fn Room.start_note(edit self) { @frames_of_note = 0 }
 
 // Call this on a frame that has no note.
 pub fn Room.listen(edit self, history: History, whole: Wave) {
-  @listen_for_pitch(whole)
   @listen_for_hum(history, whole.power)
+  @listen_for_pitch(history, whole)
 }
 
 // Once the room's level is known, anything louder is left out, since it may be the tail of a note.
-fn Room.listen_for_pitch(edit self, whole: Wave) {
+fn Room.listen_for_pitch(edit self, history: History, whole: Wave) {
   is_settled = @frames_awake == frames_to_settle
   if is_settled and whole.power > @usual_power() { return }
 
-  @misfit += (whole.least_misfit() - @misfit) * if is_settled { 0.02 } else { 0.15 }
+  // Canceling the mains leaves only hiss if they're the room's pitch, but leaves some of a fan.
+  rest = if @hum is some(period) { Wave.without(history, period) } else { whole }
+  @misfit += (rest.least_misfit() - @misfit) * if is_settled { 0.02 } else { 0.15 }
 }
 
 fn Room.listen_for_hum(edit self, history: History, power: F64) {

@@ -110,6 +110,22 @@ test "a note that fades into hum isn't read as anything else" {
   expect heard.at(1.0) is not none and heard.wrong_times(0.0, 4.0, cents, within: 100.0) == []
 }
 
+// This hum has the power of a sine of level 215, so the note is 17 dB over it.
+test "a thin note that's just over mains hum reads in its own octave" {
+  (at, cents) = (each(0.3, 2.0), each(-500.0, 350.0, 1050.0, 1550.0))
+  var scene = Take(at + 0.5)
+  scene.hum(each(50.0, 60.0), level: 180.0)
+  scene.noise(20.0)
+  scene.pluck(Pluck {
+    cents,
+    at,
+    level: 215.0 * 7.0,
+    timbre: harmonics([(0.25, 1e9), (0.97, 1e9)]),
+  })
+
+  expect scene.play().missed_times(at + 0.12, at + 0.5, cents, within: 5.0) == []
+}
+
 test "hum that's switched on later is learned" {
   var scene = Take(22.0)
   scene.hum(60.0, level: 150.0, at: 1.0)
