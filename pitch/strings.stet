@@ -96,7 +96,7 @@ pub fn Strings.fall_silent(edit self) { (@are_ringing, @is_note_lost) = (false, 
 pub fn Strings.admit(edit self, found: Note, history: History, noise: F64) -> Bool {
   if @is_note_lost { return false }
   if not @are_ringing {
-    if @strike?.earlier is some(earlier) and may_be_neither(found, earlier, history) {
+    if @strike?.earlier is some(earlier) and may_be_neither(found, earlier, history, noise) {
       return false
     }
 
@@ -116,8 +116,12 @@ pub fn Strings.admit(edit self, found: Note, history: History, noise: F64) -> Bo
 
 // Returns whether `found` may be neither the `earlier` note nor a new one over it, but only a pitch
 // at which the two repeat together. If it's real, it's read once the strike has been judged.
-fn may_be_neither(found: Note, earlier: Note, history: History) -> Bool {
+fn may_be_neither(found: Note, earlier: Note, history: History, noise: F64) -> Bool {
   if found.harmonic > 1 { return found.harmonic != earlier.harmonic }
+
+  // The two may nearly repeat at a pitch that's close enough to one's partial to seem real.
+  is_rough = found.ringing is none and found.dip.misfit > 0.06 + noise
+  if is_rough and not is_within(found.period(), earlier.period(), 0.02) { return true }
 
   // A poor fit may be where the new note nearly repeats with a string that was hidden till now.
   is_under_earlier = found.period() > 1.5 * earlier.period() and earlier.is_harmonic_of(found)

@@ -694,6 +694,8 @@ static const struct {
     {"thin", "down Rast, thin", 960006491412389701u},
     {"thin", "down Rast, thin", 13897854085631209021u},
     {"thin", "any tones over one string", 17162646004519889122u},
+    {"thin", "a soft thin note over one string", 12821487838578448853u},
+    {"basic", "a run over one open string", 15645840634105244935u},
     // After a click on a faded note, a fan passed for a new note over it, or for its fundamental.
     {"fan", "a fading note", 15771180375913643447u},
     {"fan", "a fading note", 3392590343017029549u},
