@@ -648,7 +648,7 @@ static bool try_group(const Group *group) {
 
 // The tuner was mended against the usual takes, so only others give a fair rate.
 static void survey(const Group *group) {
-  synth_seed = 2;
+  synth_seed = 2027;
   Tally all = {0};
   for (const Kind *kind = group->kinds; kind->name; kind++) {
     Tally tally = {0};
