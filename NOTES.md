@@ -1,6 +1,9 @@
 # Notes
 
 ## Open questions
+- How loud a room do rules 2, 3, 4 and 6 have to hold in? I took it to be an echo that's at least 10 dB under the oud, and a fan that's at least 48 dB under full scale. README.md has the rates beyond that.
+- Rule 6 says never a deep note, and a very few are still shown. Is it worth more notes an octave high to be rid of them? The stricter test that I tried cost about forty of those for each deep note that it saved, so I left it out.
+- Should a stiff string be measured by its fundamental alone? It's measured by its period, which its overtones pull a few cents sharp.
 - Should the confidence be the note's share of the sound over *any* several strings? Strings that repeat together, such as G3 and C4, are canceled as one is, and the pitch is then exact. I left the confidence near 1 there, since it says how sure the pitch is.
 
 ## Rules that must always hold
@@ -19,7 +22,7 @@
 - The levels below assume that an ordinary pluck peaks within some 25 dB of full scale.
 - The tonic is from 20 to 20,000 Hz. A table has at least one degree, each from -12,000 to 12,000 cents, in any order. Of two that are as near, the earlier wins.
 - The firmware decides how many cents count as in tune. The demo allows 5.
-- With no other string ringing, each pluck or click blanks the reading for about 50 ms, so the firmware may want to hold its needle that long in a tremolo.
+- With no other string ringing, each pluck or click blanks the reading for about 50 ms, so the firmware may want to hold its needle that long in a tremolo. A different note that's unclear at first may take up to 100 ms.
 - The reading is smoothed, and trails a slide by about 50 ms. A new pluck starts it afresh.
 - A pair of strings that disagree slightly gives one reading between the two, nearer the louder. It may waver, or drop out, where their beat is quietest.
 - From 120 ms after its pluck, the newest note reads as itself, in its own octave. That's so over one ringing string, whatever was played in between, if it's plucked with at least a quarter of the amplitude that the string was. It's so over several if it's 6 dB louder than all of them together. Where they're louder and it can't be made out, there's no reading. Softer notes over one string have no rule, and nor do strings that are struck together, as a chord.

@@ -68,7 +68,7 @@ Blocks may be of any size. The tuner doesn't keep the tonic or the table, so she
 | pitch/beats.stet | Forecasts two partials that beat |
 | pitch/partials.stet | Measures a note's pitch among several strings |
 | pitch/strings.stet | Decides which note is the newest, when older strings ring |
-| pitch/room.stet | Learns the room's noise and hum |
+| pitch/room.stet | Learns the room's noise and hum, and whether it has a pitch |
 | pitch/needle.stet | Smooths the pitch |
 | pitch/tracker.stet | Puts those together, frame by frame |
 
@@ -80,19 +80,41 @@ It holds for a string or a pair whose odd harmonics start with at least a twenti
 A note that's plucked again blanks the reading for about 50 ms, so at up to ten plucks a second at least half of the reads give the note. Over ringing strings, the reading that comes back may be the last stroke's, until the new one has been measured at about 100 ms.
 
 ## What's proved
-- A reading gives the distance from the pitch that was heard to the degree that it names, positive when sharp, and no degree of the table is nearer in any octave. Both hold to a fiftieth of a cent. Hearing the right pitch, and the logarithm that turns it into cents, are only tested.
-- A sample rate, a tonic or a table is refused exactly when it's out of range. Otherwise, whenever a pitch was heard, there's a reading, whose confidence is from 0 to 1.
+- A reading gives the distance from the pitch that was heard to the degree that it names, positive when sharp, and no degree of the table is nearer in any octave. Both hold to a fiftieth of a cent. Of two degrees that are as near, once they and the pitch are rounded to a hundredth of a cent, it names the earlier. Hearing the right pitch, and the logarithm that turns it into cents, are only tested.
+- A sample rate, a tonic or a table is refused exactly when it's out of range. The refusal names the first thing that's wrong: the tonic, then an empty table, then the first bad degree, by its index. Otherwise, whenever a pitch was heard, there's a reading.
+- Block sizes make no difference. However the audio is cut up, `listen` leaves the whole tuner as it would be had each sample come alone.
+- The confidence is from 0 to 1. It's worked out from two shares of the sound: what doesn't repeat with the note, and the room's. It's at least 0.96 if both are under a hundredth, and 0 once either reaches a third. Measuring those shares is only tested, and so is its being the note's share of the sound over several strings.
+- Whatever came before, a frame gets no pitch if its level is measured at 74 dB or more under full scale. Filtering the audio and measuring its level are only tested.
 - No audio can make `listen` crash, loop forever or allocate. The same goes for `read` with any tonic and table, but for one check at run time: that the logarithm's answer is within ten octaves. That's tested at the extremes.
 
 ## What's only tested
-Everything about hearing is tested on synthesized sound, and none of it on a real oud. That covers accuracy, holding the octave, following a leap within 120 ms, slides, tremolo, pairs of strings, notes over strings that still ring, ignoring a microphone's offset, and giving no reading for clicks, knocks, silence, noise or hum. The scenes are in tests/, and hosts/c/trials.c plays 7,500 random takes to the built library.
+Everything about hearing is tested on synthesized sound, and none of it on a real oud. That covers accuracy, holding the octave, following a leap within 120 ms, slides, tremolo, pairs of strings, notes and their confidence over strings that still ring, ignoring a microphone's offset, and giving no reading for clicks, knocks, noise, hum or a fan.
 
-These are the sounds that it's known to misread:
+The scenes are in tests/, and hosts/c/trials.c plays 11,500 random takes to the built library, in the first six settings below. Each kind of take has its own allowance for each way of misreading it, so one can't turn into another unnoticed. None may show a deep note that wasn't played.
+
+## How often it misreads
+slow/survey.sh measures these, on takes that the tuner wasn't mended against. Many takes have several notes, and one wrong or missing reading makes a take count as misread.
+
+| Setting | Takes | Misread | An octave high | A deep note |
+|-|-:|-:|-:|-:|
+| Ordinary notes, leaps, runs and clicks | 19,500 | 14 | 8 | 0 |
+| Thin notes, pairs and soft notes over ringing strings | 13,500 | 89 | 64 | 0 |
+| Tremolos over ringing strings | 6,000 | 34 | 19 | 0 |
+| Stiff strings, whose eighth harmonic is up to 11 cents sharp | 5,500 | 20 | 12 | 0 |
+| An echo that's 10 to 20 dB under the oud | 6,000 | 28 | 6 | 1 |
+| A fan that's 48 to 66 dB under full scale | 7,000 | 51 | 13 | 2 |
+| An echo that's only 3 to 10 dB under the oud | 6,000 | 295 | 18 | 21 |
+| A fan that's 42 to 48 dB under full scale | 7,000 | 712 | 98 | 44 |
+| Hiss or rumble that's 30 to 48 dB under full scale | 6,000 | 1,145 | 29 | 71 |
+
+Most of the other misreadings are a blank, an older string, or a reading that's up to 20 cents off. These are the sounds that it's known to misread:
 - **A pluck with next to no fundamental.** If the odd harmonics start with under about a fiftieth of the power, the note reads an octave high until they return. A pair of strings that's plucked almost exactly half a period apart does that.
-- **An octave leap that barely changes the sound.** That's a soft one from a note that had already faded to its overtone, or one that happens to cancel that overtone on a string that still rings. The reading stays in the old octave. More rarely, a second pluck of the same note is taken for a leap. Each is under 1 in 200 of the random takes on single strings. With pairs that are plucked up to 4 ms apart, about 1 in 16 leaps over a ringing course was misread, mostly because the new pair had no fundamental.
+- **An octave leap that barely changes the sound.** That's a soft one from a note that had already faded to its overtone, or one that happens to cancel that overtone on a string that still rings. The reading stays in the old octave, as it did in 1 of the survey's 3,000 ordinary octave leaps. A second pluck of the same note was taken for a leap in 3 of 1,500.
+- **A few notes and tremolos over ringing strings.** Most are an octave high, where nearly all of a thin note's odd power lies under an older string's partial. A deep note is very rare in a quiet room, but can happen: another run of the first four settings had 3 in 44,500 takes.
+- **A stiff string.** Its overtones pull the reading sharp of its fundamental. The takes allow as much as its eighth harmonic is sharp.
+- **A note that's not far above a fan or hum.** It may be pulled off pitch, or read in the wrong octave.
+- **A strong echo, a loud fan or a loud room.** The rules don't hold in the last three settings. A loud fan got a reading with nobody playing in 40 of 1,500 takes, and a quieter one in none.
 - **A chord.** Strings that are struck together may read as a deep note, or not at all.
-- **A few notes over ringing strings.** The rule above doesn't hold for every take. Of the tests' 2,400 passages of thin notes, pairs and soft notes, about 1 in 100 has a misreading. In larger trials with random tones, about 1 in 400 of the notes that should be read was missed or misread, and far fewer with a strong fundamental. Most were an octave high, where nearly all of a thin note's odd power lay under an older string's partial. Some were an older string an octave below, and a very few a deep pitch that wasn't played, mostly over a pair that beats. A loud room, or a thump from the body with each pluck, makes that a few in 100.
-- **A few tremolos over ringing strings.** Of the tests' 1,200, 10 have a stroke that's misread, or too few readings. Most of those are thin, or very low.
 - **A note within about 30 cents of a ringing string.** The two may read as a pair does, between their pitches.
 - **A very soft note over one string.** A note that's plucked more than 12 dB more softly than the string was has no rule, and may be missed or misread.
 - **A note below C2 over several strings.** Within a tone or so of a ringing bass string, it may read up to about 15 cents off.
