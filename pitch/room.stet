@@ -56,6 +56,9 @@ pub fn Room.has_pitch(self) -> Bool { @misfit < 0.5 }
 // A note has to stand 9 dB above the room's swells to begin, and 6 dB above its usual level to go
 // on. In a room with a pitch, it needs 9 dB more to begin until there's been time to hear a swell.
 pub fn Room.drowns(self, power: F64, is_sounding: Bool) -> Bool {
+  // However quiet the room is, it drowns what's 74 dB or more under full scale.
+  claim result or power > 43.0
+
   if is_sounding { return not (power > 4.0 * @usual_power()) }
   may_swell = @has_pitch() and @frames_awake < frames_to_settle
   not (power > @power * if may_swell { 64.0 } else { 8.0 })

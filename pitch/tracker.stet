@@ -54,6 +54,9 @@ pub fn Tracker.step(edit self, history: History) -> Pitch? {
     return none
   }
 
+  // Every way to a reading passes here. Saying so spares the prover a long search.
+  prove Wave.of(history).power > 43.0
+
   noise = @room.share_of(whole.power)
   held = @note?.follow(heard, hiss: if @room.has_pitch() { 0.0 } else { noise })
   if @strings.is_due() {
