@@ -194,6 +194,7 @@ fn Tracker.show(self, steady: Needle, sounding: Note, whole: Wave) -> Pitch {
 fn confidence(misfit: F64, noise: F64) -> Confidence {
   // A clean note in a quiet room is sure, and one that's noisy or near the room's level isn't.
   claim if 0.0 <= misfit <= 0.01 and 0.0 <= noise <= 0.01 { result >= 0.96 }
+  claim if misfit >= 1.0 / 3.0 or noise >= 1.0 / 3.0 { result == 0.0 }
   claim if 0.0 <= misfit <= 2.0 and 0.0 <= noise <= 1.0 {
     result <= max(1.0 - 3.3 * misfit, 0.0) + 1e-9 and result <= max(1.0 - 3.3 * noise, 0.0) + 1e-9
   }
