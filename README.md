@@ -110,7 +110,7 @@ slow/survey.sh measures these, on takes that the tuner wasn't mended against. Ma
 Most of the other misreadings are a blank, an older string, or a reading that's up to 20 cents off. These are the sounds that it's known to misread:
 - **A pluck with next to no fundamental.** If the odd harmonics start with under about a fiftieth of the power, the note reads an octave high until they return. A pair of strings that's plucked almost exactly half a period apart does that.
 - **An octave leap that barely changes the sound.** That's a soft one from a note that had already faded to its overtone, or one that happens to cancel that overtone on a string that still rings. The reading stays in the old octave, as it did in 1 of the survey's 3,000 ordinary octave leaps. A second pluck of the same note was taken for a leap in 3 of 1,500.
-- **A few notes and tremolos over ringing strings.** Most are an octave high, where nearly all of a thin note's odd power lies under an older string's partial. A deep note is very rare in a quiet room, but can happen: another run of the first four settings had 3 in 44,500 takes.
+- **A few notes and tremolos over ringing strings.** Most are an octave high, where nearly all of a thin note's odd power lies under an older string's partial. A deep note is very rare in a quiet room, but can happen: `slow/survey.sh 2` has 3 in the 44,500 takes of the first four settings.
 - **A stiff string.** Its overtones pull the reading sharp of its fundamental. The takes allow as much as its eighth harmonic is sharp.
 - **A note that's not far above a fan or hum.** It may be pulled off pitch, or read in the wrong octave.
 - **A strong echo, a loud fan or a loud room.** The rules don't hold in the last three settings. A loud fan got a reading with nobody playing in 40 of 1,500 takes, and a quieter one in none.

@@ -1,10 +1,10 @@
 // Plays thousands of random takes to the built library, and checks each of its readings. The takes
 // are the same on every run. Pitches are in cents above C3, and times are in seconds.
 //
-//   trials GROUP             plays a group of kinds, and fails if any fault is too common
-//   trials survey GROUP      plays five times as many other takes, and only counts their faults
-//   trials once-deep         plays the takes that once showed a deep note
-//   trials GROUP KIND SEED   plays one take again, and prints its readings
+//   trials GROUP               plays a group of kinds, and fails if any fault is too common
+//   trials survey SEED GROUP   plays five times as many other takes, and only counts their faults
+//   trials once-deep           plays the takes that once showed a deep note
+//   trials GROUP KIND SEED     plays one take again, and prints its readings
 #include <inttypes.h>
 #include <math.h>
 #include <stdio.h>
@@ -647,8 +647,8 @@ static bool try_group(const Group *group) {
 }
 
 // The tuner was mended against the usual takes, so only others give a fair rate.
-static void survey(const Group *group) {
-  synth_seed = 2027;
+static void survey(const Group *group, uint64_t first_seed) {
+  synth_seed = first_seed;
   Tally all = {0};
   for (const Kind *kind = group->kinds; kind->name; kind++) {
     Tally tally = {0};
@@ -720,12 +720,11 @@ int main(int count, char **words) {
   setvbuf(stdout, NULL, _IOLBF, 0);
   if (count == 2 && !strcmp(words[1], "once-deep")) return !try_once_deep();
   if (count == 2) return !try_group(group_named(words[1]));
-  if (count == 3 && !strcmp(words[1], "survey")) {
-    survey(group_named(words[2]));
+  if (count != 4) return 2;
+  if (!strcmp(words[1], "survey")) {
+    survey(group_named(words[3]), strtoull(words[2], NULL, 10));
     return 0;
   }
-
-  if (count != 4) return 2;
 
   is_printing = true;
   return replay(words[1], words[2], strtoull(words[3], NULL, 10)) != 0;
