@@ -83,7 +83,7 @@ A note that's plucked again blanks the reading for about 50 ms, so at up to ten 
 - A reading gives the distance from the pitch that was heard to the degree that it names, positive when sharp, and no degree of the table is nearer in any octave. Both hold to a fiftieth of a cent. Of two degrees that are as near, once they and the pitch are rounded to a hundredth of a cent, it names the earlier. Hearing the right pitch, and the logarithm that turns it into cents, are only tested.
 - A sample rate, a tonic or a table is refused exactly when it's out of range. The refusal names the first thing that's wrong: the tonic, then an empty table, then the first bad degree, by its index. Otherwise, whenever a pitch was heard, there's a reading.
 - Block sizes make no difference. However the audio is cut up, `listen` leaves the whole tuner as it would be had each sample come alone.
-- The confidence is from 0 to 1. It's worked out from two shares of the sound: what doesn't repeat with the note, and the room's. It's at least 0.96 if both are under a hundredth, and 0 once either reaches a third. Measuring those shares is only tested, and so is its being the note's share of the sound over several strings.
+- The confidence is from 0 to 1. It's worked out from two shares of the sound: what doesn't repeat with the note, and the room's. It's at least 0.96 if both are under a hundredth, and 0 once either reaches a third. Measuring those shares and passing them in is only tested, and so is its being the note's share of the sound over several strings.
 - Whatever came before, a frame gets no pitch if its level is measured at 74 dB or more under full scale. Filtering the audio and measuring its level are only tested.
 - No audio can make `listen` crash, loop forever or allocate. The same goes for `read` with any tonic and table, but for one check at run time: that the logarithm's answer is within ten octaves. That's tested at the extremes.
 
@@ -112,7 +112,7 @@ Most of the other misreadings are a blank, an older string, or a reading that's 
 - **An octave leap that barely changes the sound.** That's a soft one from a note that had already faded to its overtone, or one that happens to cancel that overtone on a string that still rings. The reading stays in the old octave, as it did in 1 of the survey's 3,000 ordinary octave leaps. A second pluck of the same note was taken for a leap in 3 of 1,500.
 - **A few notes and tremolos over ringing strings.** Most are an octave high, where nearly all of a thin note's odd power lies under an older string's partial. A deep note is very rare in a quiet room, but can happen: `slow/survey.sh 2` has 3 in the 44,500 takes of the first four settings.
 - **A stiff string.** Its overtones pull the reading sharp of its fundamental. The takes allow as much as its eighth harmonic is sharp.
-- **A note that's not far above a fan or hum.** It may be pulled off pitch, or read in the wrong octave.
+- **A note that's not far above a fan or hum.** It may be pulled off pitch, or read in the wrong octave. As it fades into a fan, it may show as a deep note for up to half a second.
 - **A strong echo, a loud fan or a loud room.** The rules don't hold in the last three settings. A loud fan got a reading with nobody playing in 40 of 1,500 takes, and a quieter one in none.
 - **A chord.** Strings that are struck together may read as a deep note, or not at all.
 - **A note within about 30 cents of a ringing string.** The two may read as a pair does, between their pitches.

@@ -105,7 +105,6 @@ export fn Tuner.read(self, tonic_hz: F64, degrees: [F64]) -> Reading? fails Prob
   }
 
   // Of two degrees that are as near, the earlier wins.
-
   claim if succeeds and result is some(reading) and @pitch is some(pitch) {
     maqam.wins_any_tie(cents_above(pitch.hz, tonic_hz), degrees, reading.degree, reading.octave)
   }
