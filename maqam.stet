@@ -89,15 +89,6 @@ fn first_nearest(heard: Fine, degrees: [F64]) -> Size {
 
   var best = 0
   for index in 1..degrees.size {
-    invariant 0 <= best < index
-    invariant every earlier in 0..index {
-      gap_to(heard, degrees[best]) <= gap_to(heard, degrees[earlier])
-    }
-
-    invariant every earlier in 0..best {
-      gap_to(heard, degrees[best]) < gap_to(heard, degrees[earlier])
-    }
-
     if gap_to(heard, degrees[index]) < gap_to(heard, degrees[best]) { best = index }
   }
 

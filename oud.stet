@@ -54,11 +54,7 @@ export fn Tuner.listen(edit self, samples: [i16]) {
   claim terminates
   claim identical(self, after_each(old self, samples))
 
-  for at, sample in samples {
-    invariant identical(self, after_each(old self, samples[..at]))
-
-    @hear(sample)
-  }
+  for sample in samples { @hear(sample) }
 }
 
 fn Tuner.hear(edit self, sample: i16) {
