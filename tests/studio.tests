@@ -121,10 +121,10 @@ pub fn Take.noise(edit self, level: F64, dullness: F64 = 0.0) {
 }
 
 // Noise in a band around `hz`, as from a fan. `level` is the root mean square.
-pub fn Take.fan(edit self, level: F64, hz: F64, width_hz: F64, until: F64 = 1000.0) {
+pub fn Take.fan(edit self, level: F64, hz: F64, width_hz: F64, until: F64 = 1000.0, at: F64 = 0.0) {
   keep = (-tau * width_hz / 2.0 / F64(@rate)).exp()
   var along = @rng.normal(), across = @rng.normal()
-  add(edit @sound, @rate, 0.0, until, time => {
+  add(edit @sound, @rate, at, until - at, time => {
     along = along * keep + @rng.normal() * (1.0 - keep * keep).sqrt()
     across = across * keep + @rng.normal() * (1.0 - keep * keep).sqrt()
     level * (along * (tau * hz * time).cos() + across * (tau * hz * time).sin())
