@@ -1,0 +1,200 @@
+// Plays long random sessions to the built library, to check that what she has played makes no
+// difference to how well she's heard. The sessions are the same on every run. Pitches are in cents
+// above C3, times are in seconds, and loudness is in dB over the room.
+//
+//   practice ROOM [SEED]   plays each kind of session there, and fails if too much is misread
+#include <math.h>
+#include <stdio.h>
+#include <stdlib.h>
+#include <string.h>
+
+#include "judge.h"
+#include "oud.h"
+
+enum { rate = 16000, block_size = rate / 100, seconds = 50, sessions_of_each_kind = 16 };
+
+typedef struct {
+  Take take;
+  // The room's root mean square, in the band that's heard.
+  double room;
+  // When the next note will be plucked.
+  double now;
+  // The plain notes, each of which has to be read.
+  int count;
+  double cents[2 * seconds], at[2 * seconds];
+} Session;
+
+// Each of these adds a room's noise, and returns its level.
+static double fan(Take *take) {
+  double hz = 60 * exp2(synth_between(0, 4)), level = exp2(synth_between(5, 7));
+  synth_noise(take, 5, rate);
+  synth_fan(take, level, hz, hz / exp2(synth_between(2, 5)));
+  return level;
+}
+
+static double hum(Take *take) {
+  double hz = synth_between(0, 1) < 0.5 ? 50 : 60, level = exp2(synth_between(5, 7));
+  synth_noise(take, 5, rate);
+  synth_exact_note(take, (Note){hz, 0, seconds, level, INFINITY}, (double[6]){1, 1, 0.6});
+  return level;
+}
+
+// A quarter of hiss is in the band.
+static double hiss(Take *take) {
+  double level = exp2(synth_between(4, 7));
+  synth_noise(take, 2 * level, rate);
+  return level;
+}
+
+// No room is taken to be quieter than 78 dB under full scale.
+static double quiet(Take *take) {
+  synth_noise(take, synth_between(0, 5), rate);
+  return 4;
+}
+
+static double any_degree(void) { return rast[(int)synth_between(0, 7)]; }
+
+static void string(Session *session, double cents, double loudness, double delay, double length) {
+  static const double plain[synth_exact_harmonics] = {1, 1 / 2., 1 / 3., 1 / 4., 1 / 5., 1 / 6.};
+  static const double root_mean_square = 0.863;
+  double level = session->room * pow(10, loudness / 20) / root_mean_square;
+  Note note = {hz_at(cents), session->now + delay, session->now + length, level, 0.7};
+  synth_exact_note(&session->take, note, plain);
+}
+
+static void plain_note(Session *session, double loudness) {
+  double cents = session->cents[session->count] = any_degree();
+  session->at[session->count++] = session->now;
+  string(session, cents, loudness, 0, 0.5);
+  session->now += 0.5;
+}
+
+// Each of these plays something for a `length` of time. Most are missed or misread.
+typedef void Sound(Session *session, double length);
+
+static void nothing(Session *session, double length) { (void)session, (void)length; }
+
+static void any_note(Session *session, double length) {
+  string(session, synth_between(-1200, 2400), synth_between(4, 30), 0, length);
+}
+
+static void short_note(Session *session, double length) {
+  string(session, any_degree(), 25, 0, length - synth_between(0.06, 0.12));
+}
+
+static void too_soft(Session *session, double length) {
+  string(session, any_degree(), synth_between(4, 9), 0, length);
+}
+
+static void one_soft_string(Session *session, double length) { string(session, 700, 8, 0, length); }
+
+// The second string is nearly half a period late, which leaves little of the odd harmonics.
+static void thin_pair(Session *session, double length) {
+  double cents = any_degree(), loudness = synth_between(14, 20);
+  string(session, cents - 1, loudness, 0, length);
+  string(session, cents + 1, loudness - 2, synth_between(0.45, 0.55) / hz_at(cents), length);
+}
+
+static void too_high(Session *session, double length) {
+  string(session, synth_between(3900, 4300), 25, 0, length);
+}
+
+// She plays on at one pace for over half a minute, and then plays notes that are just loud enough.
+static void long_run(Session *session, Sound *sound, double softest) {
+  double length = 0.25 * exp2(synth_between(0, 3));
+  for (; session->now < 40; session->now += length) sound(session, length);
+  for (int n = 0; n < 6; n++) plain_note(session, softest);
+}
+
+typedef struct {
+  int notes, lost, readings_of_room;
+} Tally;
+
+// A note is read if at least half of the reads from 120 to 500 ms give it.
+static bool is_read(const double *heard, double cents, double at) {
+  int right = 0;
+  for (int frame = 12; frame <= 50; frame++) {
+    right += fabs(heard[lround(100 * at) + frame] - cents) <= 15;
+  }
+
+  return right >= 20;
+}
+
+static void play_session(Session *session, Tally *tally) {
+  static double heard[100 * seconds + 1];
+  oud_Tuner tuner = oud_Tuner_new(rate).ok;
+  for (int frame = 1, at = 0; frame <= 100 * seconds; frame++) {
+    int16_t block[block_size];
+    for (int n = 0; n < block_size; n++) block[n] = take_sample(&session->take, at++);
+    oud_Tuner_listen(&tuner, (oud_I16Slice){block, block_size});
+    oud_ReadingOrNone got = oud_Tuner_read(&tuner, hz_at(0), (oud_F64Slice){rast, 7}).ok;
+    heard[frame] = got.is_some ? 1200 * log2(got.value.hz / hz_at(0)) : NAN;
+    tally->readings_of_room += got.is_some && frame > 100 * (session->now + 0.2);
+  }
+
+  take_free(&session->take);
+  for (int n = 0; n < session->count; n++) {
+    tally->notes++;
+    tally->lost += !is_read(heard, session->cents[n], session->at[n]);
+  }
+}
+
+typedef struct {
+  const char *name;
+  double (*add_noise)(Take *);
+  // The softest that any degree can be, and still be read there after a rest.
+  double softest;
+  // Even after a rest, a fan may happen to spoil a note. This is how many of each hundred.
+  int may_lose;
+} Room;
+
+static const Room rooms[] = {
+    {"fan", fan, 17, 3}, {"hum", hum, 23, 0}, {"hiss", hiss, 14, 0}, {"quiet", quiet, 12, 0}, {0},
+};
+
+static const struct {
+  const char *name;
+  void (*play)(Session *, Sound *, double softest);
+  Sound *sound;
+} kinds[] = {
+    {"after a rest", long_run, nothing},
+    {"after any notes", long_run, any_note},
+    {"after short notes", long_run, short_note},
+    {"after notes that are too soft", long_run, too_soft},
+    {"after one soft string", long_run, one_soft_string},
+    {"after thin pairs", long_run, thin_pair},
+    {"after notes that are too high", long_run, too_high},
+    {0},
+};
+
+static bool try_room(const Room *room) {
+  bool has_passed = true;
+  for (int kind = 0; kinds[kind].name; kind++) {
+    Tally tally = {0};
+    for (int n = 0; n < sessions_of_each_kind; n++) {
+      Session session = {.take = take_new(rate, 0, seconds), .now = 3};
+      session.room = room->add_noise(&session.take);
+      kinds[kind].play(&session, kinds[kind].sound, room->softest);
+      play_session(&session, &tally);
+    }
+
+    bool is_good = 100 * tally.lost <= room->may_lose * tally.notes && !tally.readings_of_room;
+    printf("%-5s %-32s %d of %d notes lost, %d readings of the room%s\n", room->name,
+           kinds[kind].name, tally.lost, tally.notes, tally.readings_of_room,
+           is_good ? "" : ": FAILED");
+    has_passed &= is_good;
+  }
+
+  return has_passed;
+}
+
+int main(int count, char **words) {
+  // Rooms that run side by side mustn't split each other's lines.
+  setvbuf(stdout, NULL, _IOLBF, 0);
+  if (count == 3) synth_seed = strtoull(words[2], NULL, 10);
+  for (const Room *room = rooms; count > 1 && room->name; room++) {
+    if (!strcmp(room->name, words[1])) return !try_room(room);
+  }
+
+  return 2;
+}
