@@ -47,10 +47,11 @@ pub fn Onsets.listen(
 
   // Ringing strings break with the note's period all the time, so then the predictor decides. It's
   // too slow to ask on every frame of a lone note, but a pair that beats may be far out of step
-  // already when a soft pluck joins it.
+  // already when a soft pluck joins it. With no reading, what's sounding may not be the last note.
   may_have_changed = is_ringing
+    or not is_sounding
     or (surprise > 2.0 * usual and surprise > 0.002 * power)
-    or (is_sounding and surprise > 0.05 * power)
+    or surprise > 0.05 * power
   if not (may_have_changed and is_sudden(history)) { return :steady }
   if has_broken or last.crowd is not none { :struck } else { :faint }
 }

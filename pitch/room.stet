@@ -1,7 +1,9 @@
 // Learns how loud the room is. Mains hum repeats as exactly as a string does, so only its being
 // there all the time tells the two apart. Each level here is a mean square, or power.
 
+import ./hints { Hints }
 import ./intake { History, frame_size, rate }
+import ./rest { Rest }
 import ./wave { Echo, Wave, energy_of, subtract_echo, window }
 
 // The room is never taken to be quieter than 78 dB under full scale, or louder than 37 dB under.
@@ -23,8 +25,11 @@ const frames_to_settle = 100
 // No string rings for longer than this, which is 10 s.
 const longest_note = 1000
 
-// Until a sound has gone unread for this long, it may be the start of a note or a break in one.
-const frames_to_give_up = 12
+// Until this frame, the room's arrival at power-on seems to be a strike.
+const frames_to_arrive = 7
+
+// No fan ebbs by 9 dB for this long.
+const frames_of_hush = 30
 
 // The estimate falls no faster once the sound has been under it for this long.
 const longest_ebb = 1000
@@ -37,15 +42,14 @@ pub type Room {
   pub readonly hum: Echo? = none,
   // How badly the room repeats at its best period, on average. Hiss has about 0.75.
   misfit: F64 = 0.0,
+  rest: Rest = Rest(),
+  hints: Hints = Hints(),
   frames_awake: Int = 0,
   frames_of_note: Int = 0,
-  frames_unread: Int = frames_to_give_up,
   frames_of_ebb: Int = 0,
-  last_power: F64 = 0.0,
 }
   where 0 <= frames_awake <= frames_to_settle,
     0 <= frames_of_note <= longest_note,
-    0 <= frames_unread <= frames_to_give_up,
     0 <= frames_of_ebb <= longest_ebb
 
 pub fn Room.new() -> Room { Room {} }
@@ -72,9 +76,10 @@ pub fn Room.share_of(self, power: F64) -> F64 { @usual_power() / power }
 
 pub fn Room.start_note(edit self) { @frames_of_note = 0 }
 
-// Call this on a frame that has no note.
+// Call this on a frame that has no reading. A note's tail would hide the hum, so that's only
+// listened for in a rest.
 pub fn Room.listen(edit self, history: History, whole: Wave) {
-  @listen_for_hum(history, whole.power)
+  if @rest.is_under_way { @listen_for_hum(history, whole.power) }
   @listen_for_pitch(history, whole)
 }
 
@@ -84,27 +89,26 @@ fn Room.listen_for_pitch(edit self, history: History, whole: Wave) {
   if is_settled and whole.power > @usual_power() { return }
 
   // Canceling the mains leaves only hiss if they're the room's pitch, but leaves some of a fan.
-  rest = if @hum is some(period) { Wave.without(history, period) } else { whole }
-  @misfit += (rest.least_misfit() - @misfit) * if is_settled { 0.02 } else { 0.15 }
+  left = if @hum is some(period) { Wave.without(history, period) } else { whole }
+  @misfit += (left.least_misfit() - @misfit) * if is_settled { 0.02 } else { 0.15 }
 }
 
 fn Room.listen_for_hum(edit self, history: History, power: F64) {
   if power > 2.0 * @power { return }
 
   @hum = none
-  var rest = [F32(0); 2 * frame_size], least = power / 2.0
+  var canceled = [F32(0); 2 * frame_size], least = power / 2.0
   for period in mains_periods {
-    subtract_echo(history, period, edit rest)
-    left = energy_of(rest) / F64(rest.size)
+    subtract_echo(history, period, edit canceled)
+    left = energy_of(canceled) / F64(canceled.size)
     if left < least { (@hum, least) = (period, left) }
   }
 }
 
-// The estimate rises by 4 dB a second, so that passing sounds hardly move it. Noise in a narrow
-// band has a pitch, and swells and ebbs by far more than 9 dB. So the estimate has to stay up
-// through an ebb, and falls faster the longer that lasts: by 1 dB in half a second, and 17 dB in
-// two.
-pub fn Room.learn(edit self, power: F64, is_sounding: Bool) {
+// Call this on each frame. The estimate is held while she plays, since nothing would then put right
+// an error in it, and the least that each note added would build up.
+pub fn Room.learn(edit self, whole: Wave, is_sounding: Bool, is_struck: Bool) {
+  power = whole.power
   if @frames_awake < frames_to_wake {
     if @frames_awake == 1 {
       @power = Level.of(power * F64(window) / F64(2 * frame_size)) else quietest
@@ -116,20 +120,43 @@ pub fn Room.learn(edit self, power: F64, is_sounding: Bool) {
   }
 
   @frames_awake = min(@frames_awake + 1, frames_to_settle)
+
+  // Hints are measured against the room's own ways, which take a moment to learn.
+  is_hinted = @hints.listen(whole) and @frames_awake == frames_to_settle
+  if is_hinted or (is_struck and @frames_awake >= frames_to_arrive) { @rest.interrupt() }
+
   may_be_note = is_sounding and @frames_of_note < longest_note
   if may_be_note { @frames_of_note += 1 }
-  has_jumped = power > 8.0 * max(replace(edit @last_power, power), @power)
-  @frames_unread = if may_be_note or has_jumped {
-    0
+
+  // Once a louder room is being learned, that goes on until it's well clear of being read.
+  is_loud = not @drowns(power, is_sounding) or (@rest.is_steady() and power > 4.0 * @power)
+  is_room = @rest.listen(power, is_read: may_be_note, is_loud)
+  is_swell = is_room and power >= @power
+  @fall_in_ebb(power)
+  if is_swell { @rise() }
+}
+
+// The estimate rises by 4 dB a second, so that passing sounds hardly move it. Between strikes it
+// has fewer chances to, so it takes larger steps.
+fn Room.rise(edit self) {
+  step = if not @rest.is_under_way {
+    1.04
+  } else if @frames_awake < frames_to_settle {
+    1.05
   } else {
-    min(@frames_unread + 1, frames_to_give_up)
+    1.01
   }
 
-  @frames_of_ebb = if power < @power { min(@frames_of_ebb + 1, longest_ebb) } else { 0 }
-  if @frames_of_ebb > 0 {
+  @power = Level.of(@power * step) else loudest
+}
+
+// Noise in a narrow band has a pitch, and swells and ebbs by far more than 9 dB. So the estimate
+// has to stay up through an ebb, and falls faster the longer that lasts: by 1 dB in half a second,
+// and 17 dB in two. Between her notes, it takes a hush to show that the room has gone quiet.
+fn Room.fall_in_ebb(edit self, power: F64) {
+  is_ebb = power < if @rest.is_under_way { @power } else { @power / 8.0 }
+  @frames_of_ebb = if is_ebb { min(@frames_of_ebb + 1, longest_ebb) } else { 0 }
+  if @rest.is_under_way or @frames_of_ebb >= frames_of_hush {
     @power = Level.of(@power * (1.0 - 0.0002 * F64(@frames_of_ebb))) else quietest
-  } else if @frames_unread == frames_to_give_up {
-    @power =
-      Level.of(@power * if @frames_awake < frames_to_settle { 1.05 } else { 1.01 }) else loudest
   }
 }

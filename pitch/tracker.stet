@@ -7,6 +7,7 @@ import ./attack { Attack, Onsets }
 import ./intake { History, rate }
 import ./needle { Hz, Needle }
 import ./note { Note, faint_misfit, max_slide }
+import ./predictor { is_sudden }
 import ./room { Room }
 import ./spectrum
 import ./strings { Strings }
@@ -43,10 +44,10 @@ pub fn Tracker.step(edit self, history: History) -> Pitch? {
   claim if result is not none { Wave.of(history).power > 43.0 }
 
   whole = Wave.of(history)
-  @watch_for_attack(history)
+  is_struck = @watch_for_attack(history)
   heard = @without_ringing(history, whole)
   @last_heard = heard
-  @room.learn(whole.power, @needle is not none)
+  @room.learn(whole, @needle is not none, is_struck)
   if @room.drowns(whole.power, @needle is not none) {
     @room.listen(history, whole)
     @strings.fall_silent()
@@ -103,8 +104,9 @@ pub fn Tracker.step(edit self, history: History) -> Pitch? {
   if is_same { @sound(same, whole) } else { none }
 }
 
-fn Tracker.watch_for_attack(edit self, history: History) {
-  last = @note else return
+// Returns whether anything was struck in this frame, however faintly.
+fn Tracker.watch_for_attack(edit self, history: History) -> Bool {
+  last = @note else return is_sudden(history)
   @attack = @attack?.aged()
   noticed =
     @onsets.listen(history, last, @last_heard.power, @needle is not none, @strings.are_ringing)
@@ -112,6 +114,7 @@ fn Tracker.watch_for_attack(edit self, history: History) {
   if onset is :struck { @attack = @attack?.renewed() else Attack(@last_heard, last) }
   @strings.watch(history, onset, if @needle is none { none } else { last })
   if edit @attack is some(strike) { strike.measure_change(history) }
+  noticed is not :steady
 }
 
 // Cancels the string that rings under the note, or else the hum, if that makes the note cleaner.

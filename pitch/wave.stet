@@ -87,6 +87,9 @@ pub fn energy_of(samples: [F32]) -> F64 { math.sum_of(samples, x => F64(x) * F64
 // A knock on the oud's body has a pitch too, but it dies far faster than a string.
 pub fn Wave.is_sustained(self) -> Bool { @power >= @earlier_power * 0.3 }
 
+// This is from -1, for a sound that has just stopped, to 1 for one that has just begun.
+pub fn Wave.growth(self) -> F64 { (@power - @earlier_power) / (@power + @earlier_power + 1.0) }
+
 // A wave that repeats at a period also repeats at its multiples, and noise decides which of them
 // fits best. So a longer period has to fit better by both of these margins. The second lets the odd
 // harmonics set the octave even if they have only a fiftieth of the power.

@@ -92,3 +92,26 @@ test "a fan that comes on while she plays is learned when she stops" {
   heard = scene.play()
   expect heard.read_times(40.0, 60.0) == [] and is_read(heard, 700.0, at: 60.0)
 }
+
+test "a fan that comes on is learned in short breaks, or between a metronome's clicks" {
+  set_time_limit(120s)
+  is_metronome = each(false, true)
+  var scene = Take(40.0, seed: each(1..=3))
+  scene.fan(100.0, 150.0, width_hz: 25.0, at: 3.0)
+  for beat in 1..39 {
+    if is_metronome { scene.click(F64(beat)) } else { add_pair(edit scene, 700.0, F64(beat)) }
+  }
+
+  heard = scene.play()
+  for beat in 30..39 {
+    expect heard.read_times(F64(beat) + 0.6, F64(beat + 1)) == []
+  }
+}
+
+test "a fan that's switched off is forgotten between notes" {
+  var scene = Take(20.5)
+  scene.fan(100.0, 150.0, width_hz: 25.0, until: 2.0)
+  for beat in 2..20 { add_pair(edit scene, 700.0, F64(beat)) }
+  add_pair(edit scene, 200.0, at: 20.0, level: 200.0)
+  expect is_read(scene.play(), 200.0, at: 20.0)
+}
