@@ -115,3 +115,26 @@ test "a fan that's switched off is forgotten between notes" {
   add_pair(edit scene, 200.0, at: 20.0, level: 200.0)
   expect is_read(scene.play(), 200.0, at: 20.0)
 }
+
+// The first two are thin, and may be read an octave high and then lost.
+test "the notes after a thin one are read beside a fan" {
+  var scene = Take(4.0, seed: each(1..=20))
+  scene.noise(6.0)
+  scene.fan(120.0, 150.0, width_hz: 25.0)
+  for note, cents in [1200.0, 1050.0, 900.0, 700.0] { add_pair(edit scene, cents, time_of(note)) }
+  heard = scene.play()
+  expect is_read(heard, 900.0, time_of(2)) and is_read(heard, 700.0, time_of(3))
+}
+
+// A chord may be read as a deep note, and the next note may be one of that one's overtones.
+test "the note after a chord is read" {
+  (root, cents) = (each(500.0, 700.0, 900.0, 1050.0), pass[each(0..7)])
+  var scene = Take(2.5)
+  scene.noise(20.0)
+  for step in [0.0, 470.0, 900.0] {
+    scene.plain_pluck(root + step, at: 1.5, until: 2.0, level: 400.0)
+  }
+
+  scene.plain_pluck(cents, at: 2.0, level: 150.0)
+  expect is_read(scene.play(), cents, at: 2.0)
+}
