@@ -95,6 +95,11 @@ static void thin_pair(Session *session, double length) {
   string(session, cents + 1, loudness - 2, synth_between(0.45, 0.55) / hz_at(cents), length);
 }
 
+static void chord(Session *session, double length) {
+  double cents = any_degree();
+  for (int n = 0; n < 3; n++) string(session, cents + n * synth_between(300, 480), 25, 0, length);
+}
+
 static void too_high(Session *session, double length) {
   string(session, synth_between(3900, 4300), 25, 0, length);
 }
@@ -104,6 +109,14 @@ static void long_run(Session *session, Sound *sound, double softest) {
   double length = 0.25 * exp2(synth_between(0, 3));
   for (; session->now < 40; session->now += length) sound(session, length);
   for (int n = 0; n < 6; n++) plain_note(session, softest);
+}
+
+// She plays the sound once or twice before each plain note.
+static void in_turns(Session *session, Sound *sound, double softest) {
+  while (session->now < 40) {
+    for (int n = (int)synth_between(1, 3); n > 0; n--, session->now += 0.5) sound(session, 0.5);
+    plain_note(session, softest + synth_between(3, 9));
+  }
 }
 
 typedef struct {
@@ -156,14 +169,23 @@ static const struct {
   const char *name;
   void (*play)(Session *, Sound *, double softest);
   Sound *sound;
+  // This is added to the room's allowance.
+  int may_lose;
 } kinds[] = {
-    {"after a rest", long_run, nothing},
-    {"after any notes", long_run, any_note},
-    {"after short notes", long_run, short_note},
-    {"after notes that are too soft", long_run, too_soft},
-    {"after one soft string", long_run, one_soft_string},
-    {"after thin pairs", long_run, thin_pair},
-    {"after notes that are too high", long_run, too_high},
+    {"after a rest", long_run, nothing, 0},
+    {"after any notes", long_run, any_note, 0},
+    {"after short notes", long_run, short_note, 0},
+    {"after notes that are too soft", long_run, too_soft, 0},
+    {"after one soft string", long_run, one_soft_string, 0},
+    {"after thin pairs", long_run, thin_pair, 0},
+    {"after notes that are too high", long_run, too_high, 0},
+    {"after chords", long_run, chord, 0},
+    {"between rests", in_turns, nothing, 0},
+    {"between notes that are too soft", in_turns, too_soft, 0},
+    {"between thin pairs", in_turns, thin_pair, 0},
+    {"between notes that are too high", in_turns, too_high, 0},
+    // A note that has a partial where one of the chord's was may seem to have that string under it.
+    {"between chords", in_turns, chord, 1},
     {0},
 };
 
@@ -178,7 +200,8 @@ static bool try_room(const Room *room) {
       play_session(&session, &tally);
     }
 
-    bool is_good = 100 * tally.lost <= room->may_lose * tally.notes && !tally.readings_of_room;
+    int may_lose = room->may_lose + kinds[kind].may_lose;
+    bool is_good = 100 * tally.lost <= may_lose * tally.notes && !tally.readings_of_room;
     printf("%-5s %-32s %d of %d notes lost, %d readings of the room%s\n", room->name,
            kinds[kind].name, tally.lost, tally.notes, tally.readings_of_room,
            is_good ? "" : ": FAILED");
