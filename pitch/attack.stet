@@ -1,7 +1,7 @@
 // Notices a sudden change in the sound, and works out which note it has left sounding.
 
 import ./intake { History, frame_size }
-import ./note { Note, max_harmonic }
+import ./note { Note, faint_misfit, max_harmonic }
 import ./predictor { is_sudden }
 import ./room
 import ./wave { Dip, Period, Wave, overtone_margin, shortest_note }
@@ -53,7 +53,10 @@ pub fn Onsets.listen(
     or (surprise > 2.0 * usual and surprise > 0.002 * power)
     or surprise > 0.05 * power
   if not (may_have_changed and is_sudden(history)) { return :steady }
-  if has_broken or last.crowd is not none { :struck } else { :faint }
+
+  // A pluck can't break with a note that the sound had strayed from already.
+  had_strayed = not is_sounding or (not is_ringing and usual > 0.05 * power)
+  if has_broken or had_strayed or last.crowd is not none { :struck } else { :faint }
 }
 
 // Returns the first multiple of `period` that's at least `span`.
@@ -135,7 +138,9 @@ pub fn Attack.choose_octave(self, now: Wave, held: Note) -> Note {
     }
 
     // It's alone. So is a faded note's overtone, but that was alone before, and is no louder now.
-    was_alone = was_under < 0.06 * @before.power
+    // If the sound before wasn't the earlier note at all, it can't have been that one's overtone.
+    was_alone =
+      was_under < 0.06 * @before.power and @before.misfit_at(@earlier.dip.period) < faint_misfit
     if goes_on or not was_alone or now.power >= 1.25 * @before.power {
       return Note { ..held, dip: Dip { ..held.dip, period }, harmonic: 1 }
     }
