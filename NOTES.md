@@ -1,10 +1,7 @@
 # Notes
 
 ## Open questions
-- How loud a room do rules 2, 3, 4 and 6 have to hold in? I took it to be an echo that's at least 10 dB under the oud, and a fan that's at least 48 dB under full scale. README.md has the rates beyond that.
-- Rule 6 says never a deep note, and a very few are still shown. Is it worth more notes an octave high to be rid of them? The stricter test that I tried cost about forty of those for each deep note that it saved, so I left it out.
-- Should a stiff string be measured by its fundamental alone? It's measured by its period, which its overtones pull a few cents sharp.
-- Should the confidence be the note's share of the sound over *any* several strings? Strings that repeat together, such as G3 and C4, are canceled as one is, and the pitch is then exact. I left the confidence near 1 there, since it says how sure the pitch is.
+- Does a room that goes quiet have to be learned while she plays with no break at all? I took it that it doesn't, since the room can't be heard under her notes. Until she pauses, they need the level that they did in the louder room.
 
 ## Rules that must always hold
 1. A half-flat that I play correctly reads as in tune. I'm always measured against the nearest degree of my own table, and sharp is never shown as flat.
@@ -14,8 +11,12 @@
 5. No sound, and no table that I type in, can crash or hang the tuner.
 6. Over strings that still ring, I'm shown the note that I just plucked, in its own octave even when an overtone is louder than the fundamental, and never a deep one that I didn't play. A real bass note still reads as the bass.
 7. I can watch the needle through a tremolo, whether or not other strings ring.
+8. However long I practice, the tuner hears me as well as it did at the start. A note that's missed or misread costs only that note.
 
 ## Other rules
+- The rules hold with an echo that's at least 10 dB under the oud, and a fan that's at least 48 dB under full scale.
+- Fewer deep notes aren't worth more notes an octave high.
+- A stiff string is measured by its period, which its overtones pull a few cents sharp.
 - A scale repeats at every octave. A maqam whose upper octave differs, such as Saba, lists both forms of a degree, and either then counts in any octave.
 - "Promptly" is 120 ms from the pluck.
 - The firmware's processor is a 64-bit one.
@@ -32,7 +33,9 @@
 - Over ringing strings, the reading that comes back after a pluck may be the last one, until the pluck has been measured at about 100 ms. So a small correction, or a leap up an octave, shows a stroke late.
 - Over ringing strings, the blank after a different note or a click lasts up to 100 ms. Over several, a slide may blank the reading as it starts, and is trailed by about 100 ms.
 - Over several ringing strings, the confidence is the note's share of the sound, which includes any of their partials that lie on its own. The reading ends once that share has fallen to a quarter of what it was. One string, or several that repeat together, are canceled instead, and don't lower the confidence.
-- A note has to be 9 dB louder than the room to be read, and is dropped at 6 dB. If the room's noise swells and ebbs, as a fan's does, the 9 dB are over its swells. Beside such noise, it takes 18 dB in the first second after power-on. So it does in any room, if the note comes within about 0.1 s of power-on. A room that goes quiet is learned in about 3 s. Confidence falls as it nears the room's level, or gets noisier.
+- A note has to be 9 dB louder than the room to be read, and is dropped at 6 dB. If the room's noise swells and ebbs, as a fan's does, the 9 dB are over its swells. Beside such noise, it takes 18 dB in the first second after power-on. So it does in any room, if the note comes within about 0.1 s of power-on. Confidence falls as a note nears the room's level, or gets noisier.
+- Levels over the room are counted from the room as it really is. What she plays is no part of it, whether or not it's read. But a sound with no pluck that can be made out may be taken for it: a note that's only a few dB over the room, or a soft tremolo that's as even as a hum.
+- The room is learned in her rests, from about 2 s after the last pluck, damping or click. A room that goes quiet is learned in about 3 s. Breaks of half a second teach it more slowly: a fan that has come on until it gets no reading, and a room that has gone quiet to within 9 dB. A fan that has been learned stays so for as long as she plays.
 - Within 27 dB of the room, the reading moves to a new pitch only by a slide, after a pluck or a damping, or after a silence.
 - A sound that's there at power-on is taken for the room if it's more than 40 dB under full scale. A hum that's louder, or starts later, reads as a note for 10 s or more, until it's learned.
 - A constant that's added to every sample isn't sound. Up to a quarter of full scale either way, and so long as nothing clips, it changes no reading, from power-on onward.

@@ -69,6 +69,8 @@ Blocks may be of any size. The tuner doesn't keep the tonic or the table, so she
 | pitch/partials.stet | Measures a note's pitch among several strings |
 | pitch/strings.stet | Decides which note is the newest, when older strings ring |
 | pitch/room.stet | Learns the room's noise and hum, and whether it has a pitch |
+| pitch/rest.stet | Tells when she's resting, so that the room can be heard alone |
+| pitch/hints.stet | Notices a note that's too soft to read, so that it isn't taken for the room |
 | pitch/needle.stet | Smooths the pitch |
 | pitch/tracker.stet | Puts those together, frame by frame |
 
@@ -88,9 +90,11 @@ A note that's plucked again blanks the reading for about 50 ms, so at up to ten 
 - No audio can make `listen` crash, loop forever or allocate. The same goes for `read` with any tonic and table, but for one check at run time: that the logarithm's answer is within ten octaves. That's tested at the extremes.
 
 ## What's only tested
-Everything about hearing is tested on synthesized sound, and none of it on a real oud. That covers accuracy, holding the octave, following a leap within 120 ms, slides, tremolo, pairs of strings, notes and their confidence over strings that still ring, ignoring a microphone's offset, and giving no reading for clicks, knocks, noise, hum or a fan.
+Everything about hearing is tested on synthesized sound, and none of it on a real oud. That covers accuracy, holding the octave, following a leap within 120 ms, slides, tremolo, pairs of strings, notes and their confidence over strings that still ring, hearing as well after long playing as after a rest, ignoring a microphone's offset, and giving no reading for clicks, knocks, noise, hum or a fan.
 
 The scenes are in tests/, and hosts/c/trials.c plays 11,500 random takes to the built library, in the first six settings below. Each kind of take has its own allowance for each way of misreading it, so one can't turn into another unnoticed. None may show a deep note that wasn't played.
+
+hosts/c/practice.c plays 832 random sessions of about 40 s, beside a fan, in hum, in hiss and in a quiet room. They check that plain notes are read after, or between, sounds that are missed or misread, and that the room then gets no reading. None of those notes may be lost, but for three in a hundred beside a fan, and one more in a hundred between chords.
 
 ## How often it misreads
 slow/survey.sh measures these, on takes that the tuner wasn't mended against. Many takes have several notes, and one wrong or missing reading makes a take count as misread.
@@ -98,23 +102,24 @@ slow/survey.sh measures these, on takes that the tuner wasn't mended against. Ma
 | Setting | Takes | Misread | An octave high | A deep note |
 |-|-:|-:|-:|-:|
 | Ordinary notes, leaps, runs and clicks | 19,500 | 14 | 8 | 0 |
-| Thin notes, pairs and soft notes over ringing strings | 13,500 | 89 | 64 | 0 |
-| Tremolos over ringing strings | 6,000 | 34 | 19 | 0 |
-| Stiff strings, whose eighth harmonic is up to 11 cents sharp | 5,500 | 20 | 12 | 0 |
-| An echo that's 10 to 20 dB under the oud | 6,000 | 28 | 6 | 1 |
-| A fan that's 48 to 66 dB under full scale | 7,000 | 51 | 13 | 2 |
-| An echo that's only 3 to 10 dB under the oud | 6,000 | 295 | 18 | 21 |
-| A fan that's 42 to 48 dB under full scale | 7,000 | 712 | 98 | 44 |
-| Hiss or rumble that's 30 to 48 dB under full scale | 6,000 | 1,145 | 29 | 71 |
+| Thin notes, pairs and soft notes over ringing strings | 13,500 | 90 | 65 | 0 |
+| Tremolos over ringing strings | 6,000 | 37 | 19 | 0 |
+| Stiff strings, whose eighth harmonic is up to 11 cents sharp | 5,500 | 21 | 13 | 0 |
+| An echo that's 10 to 20 dB under the oud | 6,000 | 27 | 6 | 1 |
+| A fan that's 48 to 66 dB under full scale | 7,000 | 55 | 13 | 3 |
+| An echo that's only 3 to 10 dB under the oud | 6,000 | 285 | 18 | 21 |
+| A fan that's 42 to 48 dB under full scale | 7,000 | 708 | 103 | 42 |
+| Hiss or rumble that's 30 to 48 dB under full scale | 6,000 | 1,098 | 29 | 70 |
 
 Most of the other misreadings are a blank, an older string, or a reading that's up to 20 cents off. These are the sounds that it's known to misread:
 - **A pluck with next to no fundamental.** If the odd harmonics start with under about a fiftieth of the power, the note reads an octave high until they return. A pair of strings that's plucked almost exactly half a period apart does that.
 - **An octave leap that barely changes the sound.** That's a soft one from a note that had already faded to its overtone, or one that happens to cancel that overtone on a string that still rings. The reading stays in the old octave, as it did in 1 of the survey's 3,000 ordinary octave leaps. A second pluck of the same note was taken for a leap in 3 of 1,500.
 - **A few notes and tremolos over ringing strings.** Most are an octave high, where nearly all of a thin note's odd power lies under an older string's partial. A deep note is very rare in a quiet room, but can happen: `slow/survey.sh 2` has 3 in the 44,500 takes of the first four settings.
 - **A stiff string.** Its overtones pull the reading sharp of its fundamental. The takes allow as much as its eighth harmonic is sharp.
-- **A note that's not far above a fan or hum.** It may be pulled off pitch, or read in the wrong octave. As it fades into a fan, it may show as a deep note for up to half a second.
-- **A strong echo, a loud fan or a loud room.** The rules don't hold in the last three settings. A loud fan got a reading with nobody playing in 40 of 1,500 takes, and a quieter one in none.
-- **A chord.** Strings that are struck together may read as a deep note, or not at all.
+- **A note that's not far above a fan or hum.** It may be pulled off pitch, or read in the wrong octave. Within about 20 dB of hum, it may read as a deep note. As it fades into a fan, it may show as a deep note for up to half a second.
+- **A strong echo, a loud fan or a loud room.** The rules don't hold in the last three settings. A loud fan got a reading with nobody playing in 38 of 1,500 takes, and a quieter one in none.
+- **A chord.** Strings that are struck together may read as a deep note, or not at all. Very rarely, a softer note that comes straight after one is lost too.
+- **A run of notes that are barely over the room, or a soft tremolo that's as even as a hum.** If no pluck can be made out, these are taken for the room. Notes then need up to 7 dB more, until she rests.
 - **A note within about 30 cents of a ringing string.** The two may read as a pair does, between their pitches.
 - **A very soft note over one string.** A note that's plucked more than 12 dB more softly than the string was has no rule, and may be missed or misread.
 - **A note below C2 over several strings.** Within a tone or so of a ringing bass string, it may read up to about 15 cents off.
