@@ -46,6 +46,16 @@ test "a pair of strings that beat holds its octave" {
   expect heard.read_times(0.0, 2.0).size > 150
 }
 
+// At each of these times, the overtone is all that's left, and is swelling again.
+test "a click doesn't shake a pair that beats out of its octave" {
+  var scene = Take(2.0)
+  for side in [-4.0, 4.0] { scene.pluck(Pluck { cents: 350.0 + side, timbre: hollow }) }
+  scene.click(each(1.3, 1.4, 1.45, 1.5, 1.55), level: 4000.0)
+  heard = scene.play()
+  expect heard.wrong_times(0.0, 2.0, 350.0, within: 50.0) == []
+  expect heard.at(2.0) is not none
+}
+
 test "a slide is followed in its own octave, even on a faded note" {
   slide = Slide { from: 1.0, until: 1.5, cents: each(-200.0, 150.0, 700.0) }
   pluck = Pluck { cents: each(-500.0, 350.0, 1400.0), timbre: each(warm, hollow), slide }
