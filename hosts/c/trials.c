@@ -191,6 +191,50 @@ static Faults clicks_and_noise(void) {
   return shows_only_what_was_played(&heard, 0);
 }
 
+// A pair whose second harmonic is the loudest, and is soon all that's left. So is one string, if
+// the two aren't `apart`.
+static void hollow_pair(Scene *scene, double cents, double apart, double until) {
+  double amplitudes[synth_harmonics] = {0.4, 1, 0.3, synth_between(0, 0.3)};
+  double haste = synth_between(2, 4);
+  scene_note(scene, cents, 0.1);
+  Note note = {hz_at(cents - apart / 2), 0.1, until, apart > 0 ? 4000 : 8000, 1};
+  synth_harmonic_note(&scene->take, note, amplitudes, haste);
+  if (apart == 0) return;
+
+  note.hz = hz_at(cents + apart / 2);
+  note.level *= synth_between(0.6, 1);
+  synth_harmonic_note(&scene->take, note, amplitudes, haste);
+}
+
+static Faults click_on_faded_pair(void) {
+  Scene scene = new_scene(2.3);
+  double cents = synth_between(-700, 2400), at = synth_between(0.8, 2);
+  hollow_pair(&scene, cents, synth_between(0, 12), never);
+  synth_click(&scene.take, at, synth_between(1000, 8000));
+  Heard heard = perform(&scene);
+
+  // A pair that starts with next to no fundamental has no rule.
+  if (is_never_off(&heard, 0, at, cents, 100)) return 0;
+  return is_never_off(&heard, at, 2.3, cents, 100) | covers(&heard, at, 2.3, 0.2);
+}
+
+// This is the leap that's most like a click: it's dull, and only a little louder than the overtone
+// that it ends. The pick may touch the string first.
+static Faults dull_leap_from_faded_pair(void) {
+  Scene scene = new_scene(1.5);
+  double cents = synth_between(-700, 1800), at = synth_between(0.9, 1.2);
+  hollow_pair(&scene, cents, coin() ? 0 : synth_between(0, 12), at);
+  cents += synth_between(1190, 1210);
+  scene_note(&scene, cents, at);
+  Note note = {hz_at(cents), at, never, 8000 * exp(-1.15 * (at - 0.1)), 1};
+  note.level *= synth_between(1.3, 2.5);
+  synth_harmonic_note(&scene.take, note, (double[synth_harmonics]){1, synth_between(0, 0.4)}, 1);
+  double touch = at - synth_between(0, 0.05);
+  if (coin()) synth_click(&scene.take, touch, synth_between(1000, 6000));
+  Heard heard = perform(&scene);
+  return reads(&heard, at + prompt, 1.5, cents, 5);
+}
+
 // The amplitudes of a note's harmonics. A pair's strings are 2 cents apart, and the pick meets the
 // second after `delay`.
 typedef struct {
@@ -555,6 +599,14 @@ static const Kind fan_kinds[] = {
     {0},
 };
 
+// Sounds that are easily taken for others.
+static const Kind odd_kinds[] = {
+    // Near the quietest part of a beat, a click can't always be told from a pluck.
+    {"a click on a faded pair", .play = click_on_faded_pair, .may_have = {[octave_high] = 28}},
+    {"a dull leap from a faded pair", .play = dull_leap_from_faded_pair},
+    {0},
+};
+
 // The groups can be played side by side.
 typedef struct {
   const char *name;
@@ -570,6 +622,7 @@ static const Group groups[] = {
     {"stiff", stiff_kinds, stiff_strings, 100},
     {"echo", echo_kinds, echoing_room, 100},
     {"fan", fan_kinds, beside_a_fan, 100},
+    {"odd", odd_kinds, studio, 300},
     // These are only surveyed.
     {"far", echo_kinds, across_the_room, 100},
     {"loud-fan", fan_kinds, beside_a_loud_fan, 100},
