@@ -2,7 +2,7 @@
 
 import ./intake { History, frame_size }
 import ./note { Note, faint_misfit, max_harmonic }
-import ./predictor { is_sudden }
+import ./predictor { carries_on, is_sudden }
 import ./room
 import ./wave { Dip, Period, Wave, overtone_margin, shortest_note }
 
@@ -79,6 +79,8 @@ pub type Attack {
   age: Int = 0,
   // What the attack added to the sound, less what it cut off.
   change: Wave? = none,
+  // Whether the sound went on just as it would have without the strike.
+  pub readonly is_click: Bool = false,
 } where 0 <= age <= frames_to_forget
 
 pub fn Attack.new(before: Wave, earlier: Note) -> Attack { Attack { before, earlier } }
@@ -88,7 +90,7 @@ pub fn Attack.aged(self) -> Attack? {
 }
 
 // A second strike, such as the pluck that follows the pick's touch, is part of the same attack.
-pub fn Attack.renewed(self) -> Attack { Attack { ..self, age: 0 } }
+pub fn Attack.renewed(self) -> Attack { Attack { ..self, age: 0, is_click: false } }
 
 // Call this on each frame. The change is measured as soon as it can be, before the earlier note has
 // drifted out of step with itself.
@@ -98,6 +100,20 @@ pub fn Attack.measure_change(edit self, history: History) {
   // This reaches back to before the strike, even if that was noticed in two frames running.
   span = F64((frames_to_settle + 2) * frame_size)
   @change = Wave.without(history, whole_periods(@earlier.dip.period, span))
+}
+
+// Call this on each frame. A click has died away two frames after it was noticed, and the sound is
+// then compared with how it was before.
+pub fn Attack.listen_for_click(edit self, history: History) {
+  period = @earlier.dip.period
+  if @age == 2 {
+    @is_click = carries_on(history, whole_periods(period, F64(4 * frame_size)))
+  }
+
+  // A click can hide a pluck that comes soon after it, so the sound has to go on as smoothly.
+  lag = whole_periods(period, F64(frame_size))
+  has_passed = 2.0 * lag < F64(frame_size) * (F64(@age) - 1.5)
+  if @is_click and has_passed { @is_click = carries_on(history, lag) }
 }
 
 pub fn Attack.is_settled(self) -> Bool { @age >= frames_to_settle }
@@ -131,6 +147,10 @@ pub fn Attack.choose_octave(self, now: Wave, held: Note) -> Note {
 
     // She had leapt to it already, and hasn't damped it.
     goes_on = harmonic == @earlier.harmonic and now.power >= 0.5 * @before.power
+
+    // A beating pair's overtone may be swelling, or its other harmonics dying, just as a click
+    // comes.
+    if @is_click and not goes_on and was_under < 0.3 * @before.power { continue }
     if is_under > margin {
       has_leapt = @only_added(now, period, was_under) and not @is_as_thin(now, was_under, is_under)
       if goes_on or has_leapt { return Note { ..held, harmonic } }

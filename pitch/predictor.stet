@@ -1,6 +1,6 @@
 // Notices a pluck among ringing strings, whose sound has no one period to break with. Their
 // partials are steady, so each sample can still be predicted from earlier ones, until a pluck adds
-// to them.
+// to them. A click adds nothing that lasts, so the sound after one can be predicted too.
 
 import math
 import ./intake { History, frame_size, history_size }
@@ -37,4 +37,41 @@ pub simd fn is_sudden(history: History) -> Bool {
   last = energy_of(errors[size - frame..]) / F64(frame)
   usual = energy_of(errors[size - 6 * frame..size - frame]) / F64(5 * frame)
   last > 5.0 * (usual + 0.0001 * power)
+}
+
+// Returns whether the last frame carries on from the sound of `lag` and twice `lag` earlier, where
+// `lag` is a whole number of a note's periods. A string does after a click, and so does a pair
+// that's swelling as it beats. A new pluck is out of step.
+pub fn carries_on(history: History, lag: F64) -> Bool {
+  nearest = lag.round().to_int(frame_size, 920) else return false
+
+  // A beating pair's period swings, so the lags around it are tried too. A pluck may fit one of
+  // those by chance, so they aren't if the sound was only fading.
+  fading = energy_of(frame_at(history, nearest)) / energy_of(frame_at(history, 2 * nearest))
+  reach = if 0.7 < fading < 1.0 { 0 } else { nearest / 100 }
+  for step in -reach..=reach {
+    if carries_on_at(history, nearest + step) { return true }
+  }
+
+  false
+}
+
+// Each sample is `turn` times the one before, less the one before that. It's 2 for one string, and
+// less the faster a pair beats.
+fn carries_on_at(history: History, lag: Int) -> Bool {
+  require 0 <= lag <= 930
+
+  (now, once, twice) = (frame_at(history, 0), frame_at(history, lag), frame_at(history, 2 * lag))
+  fit = (math.dot(now, once) + math.dot(twice, once)) / (math.dot(once, once) + 1.0)
+  turn = fit.clamp(0.0, 2.0)
+  var error = 0.0
+  for n in 0..frame_size { error += F64(now[n] - turn * once[n] + twice[n]).powi(2) }
+  error < 0.04 * energy_of(now)
+}
+
+// Returns the frame's worth of samples that ended `lag` ago.
+fn frame_at(history: History, lag: Int) -> [F32] {
+  require 0 <= lag <= history_size - frame_size
+
+  history[history_size - frame_size - lag..history_size - lag]
 }

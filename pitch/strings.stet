@@ -27,6 +27,8 @@ type Strike {
   is_quick: Bool,
   // Whether it was faint, and the earlier note has been followed right through it.
   is_unbroken: Bool = true,
+  // Whether the earlier note went on just as it would have without it.
+  is_click: Bool = false,
   age: Int = 0,
 } where 0 <= age <= frames_ahead
 
@@ -87,6 +89,11 @@ pub fn Strings.watch(edit self, history: History, onset: Onset, sounding: Note?)
 
 fn Strike.aged(self) -> Strike? {
   if @age < frames_ahead { Strike { ..self, age: @age + 1 } } else { none }
+}
+
+// Call this on each frame of an attack, with whether that has turned out to be only a click.
+pub fn Strings.mark_strike(edit self, is_click: Bool) {
+  if edit @strike is some(strike) { strike.is_click = is_click }
 }
 
 pub fn Strings.fall_silent(edit self) { (@are_ringing, @is_note_lost) = (false, false) }
@@ -169,7 +176,10 @@ pub fn Strings.judge(
 
   if not were_ringing {
     lone = if found?.is_alone(history, noise) == true { found?.frequency() } else { none }
-    @are_ringing = not is_still_alone(outcome, earlier, plucked, lone)
+
+    // A beating pair may swell more than was forecast.
+    is_swell = strike.is_click and earlier is some(it) and is_harmonic(plucked else it, it)
+    @are_ringing = not (is_swell or is_still_alone(outcome, earlier, plucked, lone))
     if not @are_ringing { return :uncontested }
   }
 

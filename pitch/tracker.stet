@@ -113,7 +113,12 @@ fn Tracker.watch_for_attack(edit self, history: History) -> Bool {
   onset = @strings.in_turn(noticed)
   if onset is :struck { @attack = @attack?.renewed() else Attack(@last_heard, last) }
   @strings.watch(history, onset, if @needle is none { none } else { last })
-  if edit @attack is some(strike) { strike.measure_change(history) }
+  if edit @attack is some(strike) {
+    strike.measure_change(history)
+    strike.listen_for_click(history)
+    @strings.mark_strike(strike.is_click)
+  }
+
   noticed is not :steady
 }
 
