@@ -126,6 +126,17 @@ test "a thin note that's just over mains hum reads in its own octave" {
   expect scene.play().missed_times(at + 0.12, at + 0.5, cents, within: 5.0) == []
 }
 
+// The note is 13 dB over the hum.
+test "a soft note in hum isn't read as the deep pitch at which the two repeat together" {
+  cents = each(200.0, 700.0, 1050.0, 1550.0)
+  var scene = Take(2.5)
+  scene.hum(each(50.0, 60.0), level: 150.0)
+  scene.plain_pluck(cents, at: 2.0, level: 700.0)
+  heard = scene.play()
+  expect heard.wrong_times(0.0, 2.5, cents, within: 20.0) == []
+  expect heard.missed_times(2.12, 2.3, cents, within: 5.0) == []
+}
+
 test "hum that's switched on later is learned" {
   var scene = Take(22.0)
   scene.hum(60.0, level: 150.0, at: 1.0)
