@@ -1,3 +1,3 @@
 #!/bin/sh
-# Plays the random takes that have stiff strings, an echo or a fan.
-exec sh hosts/c/trials.sh dist/rooms stiff echo fan
+# Plays the random takes that have stiff strings, an echo, a fan or hum.
+exec sh hosts/c/trials.sh dist/rooms stiff echo fan hum

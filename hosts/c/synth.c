@@ -148,6 +148,24 @@ void synth_fan(Take *take, double level, double hz, double width_hz) {
   }
 }
 
+void synth_hum(Take *take, double level, double hz, double at) {
+  static const double least[] = {0.2, 0.2, 0, 0, 0}, most[] = {1, 1, 1, 0.3, 0.3};
+  double complex values[5];
+  double power = 0;
+  for (int k = 0; k < 5; k++) {
+    double amplitude = synth_between(least[k], most[k]);
+    values[k] = amplitude * cexp(I * synth_between(0, tau));
+    power += amplitude * amplitude / 2;
+  }
+
+  for (int k = 0; k < 5; k++) {
+    double complex step = cexp(I * tau * hz * (k + 1) / take->rate), value = values[k];
+    for (ptrdiff_t n = (ptrdiff_t)(at * take->rate); n < (ptrdiff_t)take->size; n++) {
+      take->sound[n] += level / sqrt(power) * cimag(value *= step);
+    }
+  }
+}
+
 // The reflections come at random times, with random signs, until they have fallen by 50 dB.
 void synth_echo(Take *take, double share, double life) {
   enum { reflections = 160 };

@@ -55,6 +55,9 @@ void synth_noise(Take *take, double level, double corner_hz);
 // Noise in a band that's `width_hz` wide, as from a fan. `level` is the root mean square.
 void synth_fan(Take *take, double level, double hz, double width_hz);
 
+// Mains hum of `hz`, with any mix of buzz, from `at` on. `level` is the root mean square.
+void synth_hum(Take *take, double level, double hz, double at);
+
 // Adds a room's echo of all that's in the take, with `share` of its power. The echo takes `life` to
 // fall by 60 dB.
 void synth_echo(Take *take, double share, double life);

@@ -488,6 +488,31 @@ static Faults reads_tremolo(Tones *tones, int strings) {
 static Faults tremolo_over_one(Tones *tones) { return reads_tremolo(tones, 1); }
 static Faults tremolo_over_several(Tones *tones) { return reads_tremolo(tones, coin() ? 2 : 3); }
 
+// The mains drift by up to a tenth of a hertz.
+static double any_mains(void) {
+  double hz = coin() ? 50 : 60;
+  return hz + synth_between(-0.1, 0.1);
+}
+
+// Adds a note that's this many `decibels` over a room of some `level`.
+static void note_over_room(Scene *scene, Note note, double cents, Tones *tones, double decibels) {
+  static const double plain_root_mean_square = 0.863;
+  scene_note(scene, cents, note.at);
+  note.hz = hz_at(cents), note.life = plain_life;
+  note.level *= pow(10, decibels / 20) / plain_root_mean_square;
+  synth_tone(&scene->take, note, tones(cents));
+}
+
+static Faults note_just_over_hum(Tones *tones) {
+  Scene scene = scene_after(2, 0.8);
+  double level = exp2(synth_between(6, 8)), cents = synth_between(-1200, 2400);
+  synth_hum(&scene.take, level, any_mains(), -2);
+  Note note = {.at = 0.1, .until = never, .level = level};
+  note_over_room(&scene, note, cents, tones, synth_between(13, 22));
+  Heard heard = perform(&scene);
+  return covers(&heard, 0.1 + prompt, 0.3, 1) | is_never_off(&heard, 0, 0.8, cents, 50);
+}
+
 // A take can by chance sound just like another note's, and README.md lists the ways. So a kind says
 // how many of its takes may have each fault, and one fault can't be traded for another.
 typedef struct {
@@ -607,6 +632,13 @@ static const Kind odd_kinds[] = {
     {0},
 };
 
+// These make their own hum or hiss.
+static const Kind hum_kinds[] = {
+    {"a note just over hum", .play_in = note_just_over_hum, plain},
+    {"a thin note just over hum", .play_in = note_just_over_hum, thin, {[octave_high] = 4}},
+    {0},
+};
+
 // The groups can be played side by side.
 typedef struct {
   const char *name;
@@ -623,6 +655,7 @@ static const Group groups[] = {
     {"echo", echo_kinds, echoing_room, 100},
     {"fan", fan_kinds, beside_a_fan, 100},
     {"odd", odd_kinds, studio, 300},
+    {"hum", hum_kinds, studio, 300},
     // These are only surveyed.
     {"far", echo_kinds, across_the_room, 100},
     {"loud-fan", fan_kinds, beside_a_loud_fan, 100},
