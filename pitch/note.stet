@@ -4,7 +4,7 @@ import math { tau }
 import ./intake { History, history_size }
 import ./partials { Overlaps }
 import ./spectrum { Spectrum, frequency_of, period_of }
-import ./wave { Dip, Echo, Period, Wave, is_within, shortest_note }
+import ./wave { Dip, Echo, Period, Wave, is_within, overtone_margin, shortest_note }
 
 // A note has to be clear to begin, and may then get this much noisier before it's dropped.
 const clear_misfit = 0.12
@@ -82,6 +82,27 @@ pub fn Note.above_room(self, whole: Wave, noise: F64) -> Note? {
   }
 
   self
+}
+
+// Returns the note's highest overtone that has nothing under it but hum, if there's one. Any note
+// nearly repeats together with hum at some deep pitch. `mains` is the hum's period.
+pub fn Note.above_hum(self, history: History, whole: Wave, mains: Echo, noise: F64) -> Note? {
+  if @ringing is not none { return none }
+
+  rest = Wave.without(history, mains)
+  for harmonic in reverse 2..=max_harmonic {
+    period = Period.of(@dip.period / F64(harmonic)) else continue
+    if period < shortest_note { continue }
+
+    // Canceling the hum may cancel some of the note too, so what's under has to be soft as well.
+    unexplained = rest.misfit_at(period) * rest.power
+    if unexplained < (overtone_margin + 0.5 * noise) * whole.power
+        and whole.power_under(@dip.period, harmonic) < 3.0 * noise * whole.power {
+      return Note { dip: Dip { period, misfit: whole.misfit_at(period) } }
+    }
+  }
+
+  none
 }
 
 // Returns whether the note is `other`, or one of its overtones.

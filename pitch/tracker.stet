@@ -160,7 +160,12 @@ fn Tracker.propose(self, history: History, whole: Wave, heard: Wave, held: Note?
 // Looks for a clear note afresh, leaving out what the room could account for.
 fn Tracker.search(self, history: History, whole: Wave, last: Note?) -> Note? {
   found = try note.search(history, whole, last)
-  if @room.has_pitch() { found.above_room(whole, @room.share_of(whole.power)) } else { found }
+  noise = @room.share_of(whole.power)
+  if @room.hum is some(mains) and found.above_hum(history, whole, mains, noise) is some(higher) {
+    return higher
+  }
+
+  if @room.has_pitch() { found.above_room(whole, noise) } else { found }
 }
 
 // Returns whether a note that's found now may be the room's, or where the room repeats together
