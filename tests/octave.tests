@@ -166,3 +166,15 @@ test "a note that's plucked after a silence isn't held in the last one's octave"
   scene.pluck(Pluck { cents: to, at: 1.1, level: 500.0 })
   expect scene.play().missed_times(1.22, 1.5, to, within: 2.0) == []
 }
+
+// The second note comes in too gently for the hiss to let its start be noticed.
+test "a note after a rest isn't read as the last note, whose overtone it is" {
+  (low, interval) = (each(-700.0, 0.0, 350.0, 700.0), each(1200.0, 1902.0))
+  var scene = Take(3.5)
+  scene.noise(200.0)
+  scene.plain_pluck(low, at: 1.5, until: 2.0)
+  scene.swell(low + interval, at: 3.0, level: 1500.0)
+  heard = scene.play()
+  expect heard.wrong_times(2.1, 3.5, low + interval, within: 20.0) == []
+  expect heard.at(3.3) is not none
+}

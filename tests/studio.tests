@@ -101,6 +101,12 @@ pub fn Take.pair(edit self, cents: F64, at: F64, delay: F64, level: F64 = 4000.0
   @plain_pluck(cents + 1.0, at + delay, level: 0.4 * level, tone: bright)
 }
 
+// A note that takes 0.2 s to reach its level, as a voice or a ney may.
+pub fn Take.swell(edit self, cents: F64, at: F64, level: F64) {
+  hz = hz_at(cents)
+  add(edit @sound, @rate, at, 1000.0, age => level * min(age / 0.2, 1.0) * (tau * hz * age).sin())
+}
+
 // The pick hitting a string or the pickguard.
 pub fn Take.click(edit self, at: F64, level: F64 = 12_000.0) {
   add(edit @sound, @rate, at, 0.02, age => level * @rng.normal() * (-age / 0.002).exp())
