@@ -513,6 +513,31 @@ static Faults note_just_over_hum(Tones *tones) {
   return covers(&heard, 0.1 + prompt, 0.3, 1) | is_never_off(&heard, 0, 0.8, cents, 50);
 }
 
+// The second note is often an overtone of the first. It may swell in, as a voice or a ney does.
+static Faults soft_note_after_a_rest(void) {
+  Scene scene = scene_after(2, 2.6);
+  double level = exp2(synth_between(6, 8)), first = synth_between(-1200, 700);
+  double second = coin() ? synth_between(-1200, 2400) : first + (coin() ? 1200 : 1902);
+  double at = synth_between(1, 2), swell = coin() ? 0.001 : synth_between(0, 0.15);
+  bool has_hum = coin();
+  if (has_hum) synth_hum(&scene.take, level, any_mains(), -2);
+  else synth_noise(&scene.take, level, 1000);
+  note_over_room(&scene, (Note){.at = 0.1, .until = 0.6, .level = level}, first, plain, 30);
+
+  Scene alone = {.take = take_new(scene.take.rate, 0, 2.6)};
+  Note note = {.at = at, .until = never, .level = level};
+  note_over_room(&alone, note, second, plain, synth_between(14, 22));
+  for (size_t n = 0; n < alone.take.size; n++) {
+    double gain = fmin(1, ((double)n / alone.take.rate - at) / swell);
+    scene.take.sound[n] += gain * alone.take.sound[n];
+  }
+
+  take_free(&alone.take);
+  scene_note(&scene, second, at);
+  Heard heard = perform(&scene);
+  return is_never_off(&heard, 0.8, 2.6, second, 50) | covers(&heard, at, at + 0.4, 0.2);
+}
+
 // A take can by chance sound just like another note's, and README.md lists the ways. So a kind says
 // how many of its takes may have each fault, and one fault can't be traded for another.
 typedef struct {
@@ -636,6 +661,7 @@ static const Kind odd_kinds[] = {
 static const Kind hum_kinds[] = {
     {"a note just over hum", .play_in = note_just_over_hum, plain},
     {"a thin note just over hum", .play_in = note_just_over_hum, thin, {[octave_high] = 4}},
+    {"a soft note after a rest", .play = soft_note_after_a_rest},
     {0},
 };
 
