@@ -132,6 +132,12 @@ pub fn Attack.has_kept_note(self, now: Wave) -> Bool {
   now.misfit_at(period) < @before.misfit_at(period) + 0.25 and now.power > 0.4 * @before.power
 }
 
+// Returns whether the attack has left the sound far softer, or lastingly louder, as no click does.
+pub fn Attack.has_changed_level(self, now: Wave) -> Bool {
+  has_risen = now.power > 4.0 * @before.power and now.is_sustained()
+  @is_settled() and (has_risen or now.power < @before.power / 16.0)
+}
+
 // Returns the note that's being played, given that the wave still repeats as `held` did.
 pub fn Attack.choose_octave(self, now: Wave, held: Note) -> Note {
   margin = overtone_margin * now.power

@@ -26,6 +26,8 @@ pub data Note {
   ringing: Echo? = none,
   // If no one string can be canceled to leave the note alone, it's measured from the spectrum.
   crowd: Crowd? = none,
+  // Its string has stopped, so a sound that repeats at its period is only one of its overtones.
+  has_ended: Bool = false,
 }
 
 // How the strings that ring around a note overlap it, and its share of the sound when it began.
@@ -114,6 +116,7 @@ pub fn Note.is_harmonic_of(self, other: Note) -> Bool {
 // Returns the note as it is now, if it's still there. `hiss` is the share of the sound that's noise
 // with no pitch, which makes the period jitter from one frame to the next.
 pub fn Note.follow(self, heard: Wave, hiss: F64) -> Note? {
+  if @has_ended { return none }
   Note { ..self, dip: try follow_period(heard, @dip.period, max_slide + 0.15 * hiss), crowd: none }
 }
 

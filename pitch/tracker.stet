@@ -47,6 +47,7 @@ pub fn Tracker.step(edit self, history: History) -> Pitch? {
   is_struck = @watch_for_attack(history)
   heard = @without_ringing(history, whole)
   @last_heard = heard
+  @watch_for_end(heard)
   @room.learn(whole, @needle is not none, is_struck)
   if @room.drowns(whole.power, @needle is not none) {
     @room.listen(history, whole)
@@ -120,6 +121,17 @@ fn Tracker.watch_for_attack(edit self, history: History) -> Bool {
   }
 
   noticed is not :steady
+}
+
+// A note that has sunk into the room may come out of it, but not if a strike put it there. Nor is
+// it the sound that a strike has brought out of the room. Beside a fan it's kept all the same,
+// since a thin note that was found afresh would often read an octave high.
+fn Tracker.watch_for_end(edit self, heard: Wave) {
+  strike = @attack else return
+  edit last = @note else return
+  if @has_fallen_silent and not @room.has_pitch() and strike.has_changed_level(heard) {
+    last.has_ended = true
+  }
 }
 
 // Cancels the string that rings under the note, or else the hum, if that makes the note cleaner.
