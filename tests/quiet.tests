@@ -28,6 +28,21 @@ test "a whistle above the oud's range isn't taken for a lower note" {
   expect scene.play().read_times(0.0, 0.4) == []
 }
 
+test "a beep or a whine isn't read as a note, at any sample rate" {
+  (rate, hz) = each((16_000, 3409.0), (22_050, 5800.0), (48_000, 15_625.0))
+  var scene = Take(0.5, rate: rate)
+  scene.beep(hz, at: 0.2, level: 10_000.0)
+  expect scene.play().read_times(0.0, 0.5) == []
+}
+
+// Each is an overtone of the first note.
+test "a note above the range isn't read as one under it, straight after another" {
+  var scene = Take(1.2)
+  scene.plain_pluck(1200.0, at: 0.1, until: 0.6)
+  scene.plain_pluck(each(3986.0, 4302.0, 5004.0), at: 0.6, tone: [1.0, 0.3, 0.0, 0.0, 0.0, 0.0])
+  expect scene.play().read_times(0.65, 1.2) == []
+}
+
 test "hiss and rumble get no reading, however loud" {
   var scene = Take(2.0)
   scene.noise(each(30.0, 1000.0, 8000.0), dullness: each(0.0, 0.9, 0.995))

@@ -150,6 +150,10 @@ pub fn Take.sine(edit self, hz: F64, level: F64, turns: F64 = 0.0) {
   add(edit @sound, @rate, 0.0, 1000.0, time => level * (tau * (hz * time + turns)).sin())
 }
 
+pub fn Take.beep(edit self, hz: F64, at: F64, level: F64) {
+  add(edit @sound, @rate, at, 1000.0, age => level * (tau * hz * age).sin())
+}
+
 // What a converter adds to every sample. It's added after rounding, so it's exact.
 pub fn Take.offset(edit self, by: Int) {
   for edit sample in @sound { sample = sample.trunc() + F64(by) }
