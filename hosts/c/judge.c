@@ -127,6 +127,14 @@ Faults reads(const Heard *heard, double from, double until, double cents, double
   return covers(heard, from, until, 1) | is_never_off(heard, from, until, cents, within);
 }
 
+Faults shows_nothing(const Heard *heard, double from, double until) {
+  for (int frame = frame_at(from); frame < until * 100; frame++) {
+    if (!isnan(heard->cents[frame])) return 1 << stray;
+  }
+
+  return 0;
+}
+
 Faults shows_only_what_was_played(const Heard *heard, double within) {
   Faults faults = 0;
   for (int frame = 0; frame < max_frames; frame++) {

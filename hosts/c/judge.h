@@ -54,6 +54,7 @@ Heard play(Scene *scene);
 Faults covers(const Heard *heard, double from, double until, double least_share);
 Faults is_never_off(const Heard *heard, double from, double until, double cents, double by);
 Faults reads(const Heard *heard, double from, double until, double cents, double within);
+Faults shows_nothing(const Heard *heard, double from, double until);
 Faults shows_only_what_was_played(const Heard *heard, double within);
 
 #endif

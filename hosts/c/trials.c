@@ -235,6 +235,27 @@ static Faults dull_leap_from_faded_pair(void) {
   return reads(&heard, at + prompt, 1.5, cents, 5);
 }
 
+// Any tone above the range, up to the highest that a microphone of any rate can carry.
+static Faults whistle(void) {
+  static const int rates[] = {8000, 11025, 16000, 22050, 32000, 44100, 48000, 96000, 192000};
+  Scene scene = {.take = take_new(rates[(int)synth_between(0, 9)], 0, 0.6)};
+  synth_noise(&scene.take, 3, 5000);
+  double hz = 1250 * pow(scene.take.rate / 2.0 / 1250, synth_between(0, 1));
+  Note note = {hz, 0.2, never, exp2(synth_between(8, 15)), INFINITY};
+  synth_exact_note(&scene.take, note, (double[synth_exact_harmonics]){1});
+  Heard heard = perform(&scene);
+  return shows_nothing(&heard, 0, 0.6);
+}
+
+static Faults too_high_after_a_note(void) {
+  Scene scene = new_scene(1.3);
+  double at = synth_between(0.5, 0.8), cents = synth_between(-1200, 2400);
+  pluck(&scene, cents, 0.1, at - synth_between(0, 0.2), 6000);
+  pluck(&scene, synth_between(3900, 5900), at, never, 6000);
+  Heard heard = perform(&scene);
+  return shows_nothing(&heard, at + 0.05, 1.3);
+}
+
 // The amplitudes of a note's harmonics. A pair's strings are 2 cents apart, and the pick meets the
 // second after `delay`.
 typedef struct {
@@ -654,6 +675,8 @@ static const Kind odd_kinds[] = {
     // Near the quietest part of a beat, a click can't always be told from a pluck.
     {"a click on a faded pair", .play = click_on_faded_pair, .may_have = {[octave_high] = 28}},
     {"a dull leap from a faded pair", .play = dull_leap_from_faded_pair},
+    {"a whistle", .play = whistle},
+    {"too high after a note", .play = too_high_after_a_note},
     {0},
 };
 
