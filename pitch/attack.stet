@@ -1,7 +1,7 @@
 // Notices a sudden change in the sound, and works out which note it has left sounding.
 
 import ./intake { History, frame_size }
-import ./note { Note, faint_misfit, max_harmonic }
+import ./note { Note, clear_misfit, faint_misfit, max_harmonic, max_slide }
 import ./predictor { carries_on, is_sudden }
 import ./room
 import ./wave { Dip, Period, Wave, overtone_margin, shortest_note }
@@ -136,6 +136,18 @@ pub fn Attack.has_kept_note(self, now: Wave) -> Bool {
 pub fn Attack.has_changed_level(self, now: Wave) -> Bool {
   has_risen = now.power > 4.0 * @before.power and now.is_sustained()
   @is_settled() and (has_risen or now.power < @before.power / 16.0)
+}
+
+// Returns whether the attack has left nothing but a note that's too high to be read.
+pub fn Attack.has_left_range(self, now: Wave) -> Bool {
+  if not (@is_settled() and now.is_sustained()) { return false }
+  if now.is_shrill() { return not @before.is_shrill() }
+
+  // A high note's overtone may be out of range too, but that was most of the sound already.
+  dip = now.fundamental() else return false
+  dip.period < shortest_note
+    and dip.misfit <= clear_misfit
+    and (@before.near(dip.period, max_slide)?.misfit else 1.0) > faint_misfit
 }
 
 // Returns the note that's being played, given that the wave still repeats as `held` did.

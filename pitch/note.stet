@@ -7,7 +7,7 @@ import ./spectrum { Spectrum, frequency_of, period_of }
 import ./wave { Dip, Echo, Period, Wave, is_within, overtone_margin, shortest_note }
 
 // A note has to be clear to begin, and may then get this much noisier before it's dropped.
-const clear_misfit = 0.12
+pub const clear_misfit = 0.12
 pub const faint_misfit = 0.3
 
 // A slide may change the period by this share in a frame, which is some 60 cents.
@@ -40,7 +40,10 @@ pub fn Note.frequency(self) -> F64 { frequency_of(@period()) }
 
 // Returns whether the note, which was found in `heard`, is plain enough to begin a reading.
 pub fn Note.is_clear(self, heard: Wave) -> Bool {
-  @dip.misfit <= clear_misfit and @period() >= shortest_note and heard.is_sustained()
+  @dip.misfit <= clear_misfit
+    and @period() >= shortest_note
+    and heard.is_sustained()
+    and not heard.is_shrill()
 }
 
 // Returns whether too little else is sounding to pull the pitch. `noise` is the room's share.

@@ -51,8 +51,14 @@ pub fn Tracker.step(edit self, history: History) -> Pitch? {
   @room.learn(whole, @needle is not none, is_struck)
   if @room.drowns(whole.power, @needle is not none) {
     @room.listen(history, whole)
-    @strings.fall_silent()
-    (@needle, @candidate, @has_fallen_silent) = (none, none, true)
+    @fall_silent()
+    return none
+  }
+
+  // A note that's above the range repeats at periods within it, which may be the last note's.
+  if @attack is some(strike) and strike.has_left_range(whole) {
+    if edit @note is some(last) { last.has_ended = true }
+    @fall_silent()
     return none
   }
 
@@ -103,6 +109,11 @@ pub fn Tracker.step(edit self, history: History) -> Pitch? {
   @note = same
   is_same = is_admitted and is_within((try found).period(), same.period(), max_slide)
   if is_same { @sound(same, whole) } else { none }
+}
+
+fn Tracker.fall_silent(edit self) {
+  @strings.fall_silent()
+  (@needle, @candidate, @has_fallen_silent) = (none, none, true)
 }
 
 // Returns whether anything was struck in this frame, however faintly.

@@ -87,6 +87,10 @@ pub fn energy_of(samples: [F32]) -> F64 { math.sum_of(samples, x => F64(x) * F64
 // A knock on the oud's body has a pitch too, but it dies far faster than a string.
 pub fn Wave.is_sustained(self) -> Bool { @power >= @earlier_power * 0.3 }
 
+// Returns whether the sound is mostly above some 2.5 kHz. Its period is then too few samples long
+// to be found, though a multiple of it may be.
+pub fn Wave.is_shrill(self) -> Bool { @misfits[1] > 0.45 }
+
 // This is from -1, for a sound that has just stopped, to 1 for one that has just begun.
 pub fn Wave.growth(self) -> F64 { (@power - @earlier_power) / (@power + @earlier_power + 1.0) }
 
