@@ -1,6 +1,6 @@
 // Turns the microphone's samples into filtered audio at one fixed rate, and keeps the latest of it.
 
-import math { tau }
+import math { pi }
 
 // The rate of everything after this module, in samples a second.
 pub const rate = 16_000
@@ -27,19 +27,31 @@ pub type Intake {
   // and one of ours lasts `sample_rate`. Ours is the mean of the microphone's over its ticks.
   ticks: Int = 0,
   area: F64 = 0.0,
-  filters: [Filter; 3] = band,
+  // Resampling folds high sounds down among the notes, so they're taken off first. But a slower
+  // microphone's samples are steps at our rate, so then half of the low-pass is left to smooth
+  // them.
+  steep: Filter,
+  gentle: Filter,
+  high_pass: Filter = under_band,
   ring: History = [0.0; history_size],
   oldest: Int = 0,
   in_frame: Int = 0,
 } where 0 <= ticks < sample_rate, 0 <= oldest < history_size, 0 <= in_frame < frame_size
 
-pub fn Intake.new(sample_rate: SampleRate) -> Intake { Intake { sample_rate } }
+pub fn Intake.new(sample_rate: SampleRate) -> Intake {
+  Intake {
+    sample_rate,
+    steep: low_pass(top_hz, 1.3066, sample_rate),
+    gentle: low_pass(top_hz, 0.5412, max(sample_rate, rate)),
+  }
+}
 
 // Returns true if this sample completes a frame.
 pub fn Intake.push(edit self, sample: i16) -> Bool {
   first = @first_sample else sample
   @first_sample = first
-  level = F64(sample) - F64(first)
+  var level = @steep.step(F64(sample) - F64(first))
+  if @sample_rate >= rate { level = @gentle.step(level) }
 
   var left = rate, is_frame_done = false
   while @ticks + left >= @sample_rate {
@@ -66,9 +78,8 @@ pub fn Intake.history(self) -> History {
 
 // Returns true if this sample completes a frame.
 fn Intake.record(edit self, sample: F64) -> Bool {
-  var filtered = sample
-  for edit filter in @filters { filtered = filter.step(filtered) }
-  @ring[@oldest] = F32(filtered)
+  smooth = if @sample_rate < rate { @gentle.step(sample) } else { sample }
+  @ring[@oldest] = F32(@high_pass.step(smooth))
   @oldest = (@oldest + 1) % history_size
   @in_frame = (@in_frame + 1) % frame_size
   @in_frame == 0
@@ -76,27 +87,29 @@ fn Intake.record(edit self, sample: F64) -> Bool {
 
 // These are Butterworth filters. Below the band lie rumble and the converter's offset. Above it
 // lie hiss, most of a pick's click, and overtones too quick to interpolate between our samples.
-const band = [high_pass(45.0, 0.7071), low_pass(2000.0, 0.5412), low_pass(2000.0, 1.3066)]
+const under_band = high_pass(45.0, 0.7071)
+const top_hz = 2000.0
 
 // A biquad, in transposed direct form II.
 type Filter { b0: F64, b1: F64, a1: F64, a2: F64, next: F64 = 0.0, after_next: F64 = 0.0 }
 
-fn low_pass(hz: F64, q: F64) -> Filter {
-  (a1, a2) = poles(hz, q)
+fn low_pass(hz: F64, q: F64, at_rate: SampleRate) -> Filter {
+  (a1, a2) = poles(hz, q, at_rate)
   b0 = (1.0 + a1 + a2) / 4.0
   Filter { b0, b1: 2.0 * b0, a1, a2 }
 }
 
 fn high_pass(hz: F64, q: F64) -> Filter {
-  (a1, a2) = poles(hz, q)
+  (a1, a2) = poles(hz, q, rate)
   b0 = (1.0 - a1 + a2) / 4.0
   Filter { b0, b1: -2.0 * b0, a1, a2 }
 }
 
-fn poles(hz: F64, q: F64) -> (F64, F64) {
-  angle = tau * hz / F64(rate)
-  alpha = angle.sin() / (2.0 * q)
-  (-2.0 * angle.cos() / (1.0 + alpha), (1.0 - alpha) / (1.0 + alpha))
+// `hz` is the corner at our own rate. At any other, the filter delays a note by just as much.
+fn poles(hz: F64, q: F64, at_rate: SampleRate) -> (F64, F64) {
+  k = (pi * hz / F64(rate)).tan() * F64(rate) / F64(at_rate)
+  scale = 1.0 + k / q + k * k
+  (2.0 * (k * k - 1.0) / scale, (1.0 - k / q + k * k) / scale)
 }
 
 fn Filter.step(edit self, input: F64) -> F64 {

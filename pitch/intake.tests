@@ -1,3 +1,5 @@
+import math { tau }
+
 // Returns the history after 0.4 s of a tone, which is a whole number of samples at each rate.
 fn after_tone(sample_rate: SampleRate, hz: F64, offset: F64 = 0.0) -> History {
   var intake = Intake(sample_rate)
