@@ -158,6 +158,28 @@ test "hum that's switched on later is learned" {
   expect scene.play().read_times(20.0, 22.0) == []
 }
 
+test "hum that's switched on later is learned between a metronome's clicks" {
+  var scene = Take(25.0)
+  scene.hum(60.0, level: 150.0, at: 1.0)
+  for beat in 2..25 { scene.click(F64(beat)) }
+  expect scene.play().read_times(5.0, 25.0) == []
+}
+
+test "hum is soon learned if the switch clicks as the tuner comes on" {
+  var scene = Take(5.0)
+  scene.hum(60.0, level: 150.0)
+  scene.click(0.005)
+  expect scene.play().read_times(2.5, 5.0) == []
+}
+
+test "a soft tone is read for 10 s, and is then learned between a metronome's clicks" {
+  var scene = Take(25.0)
+  scene.beep(440.0, at: 1.0, level: 200.0)
+  for beat in 2..25 { scene.click(F64(beat)) }
+  heard = scene.play()
+  expect heard.at(11.5) is not none and heard.read_times(20.0, 25.0) == []
+}
+
 test "a loud reference tone is read from the start, and for as long as it lasts" {
   var scene = Take(22.0)
   scene.pluck(Pluck { cents: 900.0, at: 0.0, timbre: harmonics([(0.5, 1e9)]) })
