@@ -25,6 +25,11 @@ int16_t take_sample(const Take *take, ptrdiff_t at) {
   return (int16_t)lround(fmax(-32768, fmin(32767, take->sound[at])));
 }
 
+void take_skip(Take *take, double seconds) {
+  size_t samples = (size_t)(seconds * take->rate);
+  take->sound += samples, take->lead += (ptrdiff_t)samples, take->size -= samples;
+}
+
 uint64_t synth_seed = 1;
 
 double synth_between(double low, double high) {

@@ -27,6 +27,9 @@ Take take_new(int rate, double lead, double seconds);
 void take_free(Take *take);
 int16_t take_sample(const Take *take, ptrdiff_t at);
 
+// Moves time 0 later, so that what came before it is part of the lead.
+void take_skip(Take *take, double seconds);
+
 // Returns the next of a fixed sequence of random numbers, which goes on from `synth_seed`.
 extern uint64_t synth_seed;
 double synth_between(double low, double high);

@@ -559,6 +559,41 @@ static Faults soft_note_after_a_rest(void) {
   return is_never_off(&heard, 0.8, 2.6, second, 50) | covers(&heard, at, at + 0.4, 0.2);
 }
 
+// The hum is missed at power-on, or comes on later, and she never leaves it alone for long.
+static Faults late_hum(void) {
+  Scene scene = scene_after(coin() ? 2 : 0, 14);
+  double level = exp2(synth_between(6.5, 8.5)), last = 0;
+  synth_hum(&scene.take, level, any_mains(), 0);
+  for (double at = 0.005; at < 13; at += synth_between(1, 3)) {
+    if (coin()) synth_click(&scene.take, at, synth_between(4000, 20000));
+    else pluck(&scene, synth_between(0, 2400), at, at + 0.2, 10000);
+    last = at;
+  }
+
+  take_skip(&scene.take, last);
+  Heard heard = perform(&scene);
+  return shows_nothing(&heard, 0.4, 14 - last);
+}
+
+// Rast's low seventh is at hum's 120 Hz, and a long, soft pair may hold its level as it beats.
+static Faults pair_at_the_pitch_of_hum(void) {
+  Scene scene = new_scene(6);
+  double apart = synth_between(1, 15), gap = synth_between(1, 5), life = synth_between(1, 4);
+  Note note = {.level = synth_between(300, 900), .life = life};
+  for (note.at = 0.3; note.at < 5.4; note.at += gap) {
+    note.until = fmin(note.at + gap, 5.5);
+    scene_note(&scene, -150, note.at);
+    for (int side = -1; side <= 1; side += 2) {
+      note.hz = hz_at(-150 + side * apart / 2);
+      synth_tone(&scene.take, note, plain(-150));
+    }
+  }
+
+  note_over_room(&scene, (Note){.at = 5.6, .until = never, .level = 25}, 700, plain, 18);
+  Heard heard = perform(&scene);
+  return reads(&heard, 5.6 + prompt, 5.9, 700, 5);
+}
+
 // A take can by chance sound just like another note's, and README.md lists the ways. So a kind says
 // how many of its takes may have each fault, and one fault can't be traded for another.
 typedef struct {
@@ -685,6 +720,8 @@ static const Kind hum_kinds[] = {
     {"a note just over hum", .play_in = note_just_over_hum, plain},
     {"a thin note just over hum", .play_in = note_just_over_hum, thin, {[octave_high] = 4}},
     {"a soft note after a rest", .play = soft_note_after_a_rest},
+    {"hum that starts late", .play = late_hum, .may_have = {[stray] = 3}},
+    {"a pair at the pitch of hum", .play = pair_at_the_pitch_of_hum},
     {0},
 };
 
