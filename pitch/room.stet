@@ -1,6 +1,7 @@
 // Learns how loud the room is. Mains hum repeats as exactly as a string does, so only its being
 // there all the time tells the two apart. Each level here is a mean square, or power.
 
+import ./drone { Drone }
 import ./hints { Hints }
 import ./intake { History, frame_size, rate }
 import ./rest { Rest }
@@ -44,6 +45,7 @@ pub type Room {
   misfit: F64 = 0.0,
   rest: Rest = Rest(),
   hints: Hints = Hints(),
+  drone: Drone = Drone(),
   frames_awake: Int = 0,
   frames_of_note: Int = 0,
   frames_of_ebb: Int = 0,
@@ -134,6 +136,17 @@ pub fn Room.learn(edit self, whole: Wave, is_sounding: Bool, is_struck: Bool) {
   is_swell = is_room and power >= @power
   @fall_in_ebb(power)
   if is_swell { @rise() }
+}
+
+// Call this on each frame, with the pitch that's being read unless something has been struck. Hum
+// that was missed at power-on, or came on later, is learned this way even if she never rests.
+pub fn Room.listen_for_drone(edit self, history: History, hz: F64?) {
+  power = @drone.listen(history, hz) else return
+  if power > 2.0 * loudest { return }
+
+  // Within a window, hum's power ripples about its mean.
+  @power = Level.of(1.2 * power) else loudest
+  @listen_for_hum(history, power)
 }
 
 // The estimate rises by 4 dB a second, so that passing sounds hardly move it. Between strikes it

@@ -48,6 +48,7 @@ pub fn Tracker.step(edit self, history: History) -> Pitch? {
   heard = @without_ringing(history, whole)
   @last_heard = heard
   @watch_for_end(heard)
+  @room.listen_for_drone(history, if is_struck { none } else { @needle?.hz })
   @room.learn(whole, @needle is not none, is_struck)
   if @room.drowns(whole.power, @needle is not none) {
     @room.listen(history, whole)
