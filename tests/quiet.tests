@@ -15,6 +15,12 @@ test "a knock on the body gets no reading" {
   expect scene.play().read_times(0.0, 0.4) == []
 }
 
+test "a click that rings for a moment gets no reading, even before the first note" {
+  var scene = Take(0.4)
+  scene.knock(each(0.1, 0.103, 0.107), hz: each(400.0, 600.0, 900.0), life: 0.025)
+  expect scene.play().read_times(0.0, 0.4) == []
+}
+
 test "the reading ends when the string is damped" {
   var scene = Take(0.7)
   scene.pluck(Pluck { cents: each(-1200.0, 350.0, 1900.0), until: 0.4 })

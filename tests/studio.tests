@@ -113,8 +113,8 @@ pub fn Take.click(edit self, at: F64, level: F64 = 12_000.0) {
 }
 
 // A tap that makes the body ring for a moment.
-pub fn Take.knock(edit self, at: F64, hz: F64) {
-  add(edit @sound, @rate, at, 0.2, age => 15_000.0 * (tau * hz * age).sin() * (-age / 0.015).exp())
+pub fn Take.knock(edit self, at: F64, hz: F64, life: F64 = 0.015) {
+  add(edit @sound, @rate, at, 0.2, age => 15_000.0 * (tau * hz * age).sin() * (-age / life).exp())
 }
 
 // `level` is the root mean square. A `dullness` of 0 gives hiss, and one near 1 gives rumble.
