@@ -256,6 +256,19 @@ static Faults too_high_after_a_note(void) {
   return shows_nothing(&heard, at + 0.05, 1.3);
 }
 
+// A click that makes the body ring, at any pitch, before she has played or after.
+static Faults knock(void) {
+  Scene scene = new_scene(1.2);
+  if (coin()) pluck(&scene, synth_between(-1200, 2400), 0.1, 0.4, 6000);
+  double at = synth_between(0.6, 0.8), hz = 80 * exp2(synth_between(0, 3.7));
+  synth_click(&scene.take, at, synth_between(0, 8000));
+  Note ring = {hz, at, never, synth_between(2000, 15000), 0};
+  ring.life = synth_between(0.005, 0.025);
+  synth_exact_note(&scene.take, ring, (double[synth_exact_harmonics]){1});
+  Heard heard = perform(&scene);
+  return shows_nothing(&heard, at, 1.2);
+}
+
 // The amplitudes of a note's harmonics. A pair's strings are 2 cents apart, and the pick meets the
 // second after `delay`.
 typedef struct {
@@ -712,6 +725,7 @@ static const Kind odd_kinds[] = {
     {"a dull leap from a faded pair", .play = dull_leap_from_faded_pair},
     {"a whistle", .play = whistle},
     {"too high after a note", .play = too_high_after_a_note},
+    {"a knock", .play = knock},
     {0},
 };
 
