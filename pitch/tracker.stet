@@ -3,7 +3,7 @@
 // One frame can't tell a faded note, of which only an overtone is left, from a note an octave up.
 // So the tracker chooses the octave when a note is plucked, and then only follows its period.
 
-import ./attack { Attack, Onsets }
+import ./attack { Attack, Onsets, frames_to_settle }
 import ./intake { History, rate }
 import ./needle { Hz, Needle }
 import ./note { Note, faint_misfit, max_slide }
@@ -30,6 +30,8 @@ pub type Tracker {
   room: Room = Room(),
   onsets: Onsets = Onsets(),
   attack: Attack? = none,
+  // Before the first note there's no attack to judge, but a strike has to settle all the same.
+  frames_to_wait: Size = 0,
   candidate: Candidate? = none,
   strings: Strings = Strings(),
   // Whether the sound has sunk into the room at any time since a note was last read.
@@ -93,7 +95,7 @@ pub fn Tracker.step(edit self, history: History) -> Pitch? {
   found = @propose(history, whole, heard, held)
   is_admitted =
     found is some(it) and not @may_be_room(held, noise) and @strings.admit(it, history, noise)
-  if @agrees(found) and is_admitted { return @begin(try found, whole) }
+  if @agrees(found) and is_admitted and @frames_to_wait == 0 { return @begin(try found, whole) }
 
   // A note that's plucked again is out of step with itself for a moment, and hasn't ended.
   if @attack is none { @needle = none }
@@ -119,7 +121,12 @@ fn Tracker.fall_silent(edit self) {
 
 // Returns whether anything was struck in this frame, however faintly.
 fn Tracker.watch_for_attack(edit self, history: History) -> Bool {
-  last = @note else return is_sudden(history)
+  last = @note else {
+    is_struck = is_sudden(history)
+    @frames_to_wait = if is_struck { frames_to_settle } else { max(@frames_to_wait - 1, 0) }
+    return is_struck
+  }
+
   @attack = @attack?.aged()
   noticed =
     @onsets.listen(history, last, @last_heard.power, @needle is not none, @strings.are_ringing)
