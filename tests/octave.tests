@@ -178,3 +178,12 @@ test "a note after a rest isn't read as the last note, whose overtone it is" {
   expect heard.wrong_times(2.1, 3.5, low + interval, within: 20.0) == []
   expect heard.at(3.3) is not none
 }
+
+// The second pluck falls in step with the first.
+test "plucking a dull bass note again isn't a leap to its twenty-first harmonic" {
+  (cents, dull) = (-1498.0, [1.0, 0.06, 0.0, 0.0, 0.0, 0.0])
+  var scene = Take(1.1)
+  scene.plain_pluck(cents, at: 0.1, until: 0.784, level: 5000.0, tone: dull)
+  scene.plain_pluck(cents, at: 0.784, level: each(2000.0, 2400.0, 2800.0), tone: dull)
+  expect scene.play().missed_times(0.91, 1.1, cents, within: 5.0) == []
+}
