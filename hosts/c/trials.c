@@ -269,6 +269,19 @@ static Faults knock(void) {
   return shows_nothing(&heard, at, 1.2);
 }
 
+// A bass note that's nearly a sine is plucked again, in any phase and about as loud as it was.
+static Faults dull_bass_again(void) {
+  Scene scene = new_scene(1);
+  double cents = a1 + pow(synth_between(0, 7), 3), at = synth_between(0.4, 0.7);
+  double amplitudes[synth_exact_harmonics] = {1, synth_between(0, 0.15)};
+  double level = 5000 * exp(-(at - 0.1) / 0.7) * synth_between(1, 1.5);
+  scene_note(&scene, cents, 0.1);
+  synth_exact_note(&scene.take, (Note){hz_at(cents), 0.1, at, 5000, 0.7}, amplitudes);
+  synth_exact_note(&scene.take, (Note){hz_at(cents), at, never, level, 0.7}, amplitudes);
+  Heard heard = perform(&scene);
+  return is_never_off(&heard, 0, 1, cents, 50) | covers(&heard, at + prompt, 1, 1);
+}
+
 // The amplitudes of a note's harmonics. A pair's strings are 2 cents apart, and the pick meets the
 // second after `delay`.
 typedef struct {
@@ -726,6 +739,7 @@ static const Kind odd_kinds[] = {
     {"a whistle", .play = whistle},
     {"too high after a note", .play = too_high_after_a_note},
     {"a knock", .play = knock},
+    {"a dull bass note again", .play = dull_bass_again},
     {0},
 };
 
