@@ -196,6 +196,9 @@ fn Attack.only_added(self, now: Wave, period: F64, was_under: F64) -> Bool {
   change = @change else return false
   if change.power < 0.5 * @before.power or not change.is_sustained() { return false }
 
+  // A dull bass note changes little over any short lag, but doesn't repeat there.
+  if change.near(period, 0.1) is none { return false }
+
   // What rings on changes a little by itself, as it fades and as a pair of strings beats.
   drift = 0.25 * was_under / max(change.power, @before.power)
   change.misfit_at(period) <= drift + 2.0 * overtone_margin
