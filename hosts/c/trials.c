@@ -206,8 +206,7 @@ static void hollow_pair(Scene *scene, double cents, double apart, double until) 
   synth_harmonic_note(&scene->take, note, amplitudes, haste);
 }
 
-static Faults click_on_faded_pair(void) {
-  Scene scene = new_scene(2.3);
+static Faults click_on_faded_pair_in(Scene scene, double least_read) {
   double cents = synth_between(-700, 2400), at = synth_between(0.8, 2);
   hollow_pair(&scene, cents, synth_between(0, 12), never);
   synth_click(&scene.take, at, synth_between(1000, 8000));
@@ -215,7 +214,16 @@ static Faults click_on_faded_pair(void) {
 
   // A pair that starts with next to no fundamental has no rule.
   if (is_never_off(&heard, 0, at, cents, 100)) return 0;
-  return is_never_off(&heard, at, 2.3, cents, 100) | covers(&heard, at, 2.3, 0.2);
+  return is_never_off(&heard, at, 2.3, cents, 100) | covers(&heard, at, 2.3, least_read);
+}
+
+static Faults click_on_faded_pair(void) { return click_on_faded_pair_in(new_scene(2.3), 0.2); }
+
+// The pair may have faded under this hiss, so it needn't be read.
+static Faults click_on_pair_in_hiss(void) {
+  Scene scene = new_scene(2.3);
+  synth_noise(&scene.take, exp2(synth_between(5, 8)), 3000);
+  return click_on_faded_pair_in(scene, 0);
 }
 
 // This is the leap that's most like a click: it's dull, and only a little louder than the overtone
@@ -740,6 +748,8 @@ static const Kind odd_kinds[] = {
     {"too high after a note", .play = too_high_after_a_note},
     {"a knock", .play = knock},
     {"a dull bass note again", .play = dull_bass_again},
+    {"a click on a pair in hiss", .play = click_on_pair_in_hiss,
+     .may_have = {[octave_high] = 31, [overtone] = 1}},
     {0},
 };
 
