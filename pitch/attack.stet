@@ -103,17 +103,17 @@ pub fn Attack.measure_change(edit self, history: History) {
 }
 
 // Call this on each frame. A click has died away two frames after it was noticed, and the sound is
-// then compared with how it was before.
-pub fn Attack.listen_for_click(edit self, history: History) {
+// then compared with how it was before. `noise` is the room's power.
+pub fn Attack.listen_for_click(edit self, history: History, noise: F64) {
   period = @earlier.dip.period
   if @age == 2 {
-    @is_click = carries_on(history, whole_periods(period, F64(4 * frame_size)))
+    @is_click = carries_on(history, whole_periods(period, F64(4 * frame_size)), noise)
   }
 
   // A click can hide a pluck that comes soon after it, so the sound has to go on as smoothly.
   lag = whole_periods(period, F64(frame_size))
   has_passed = 2.0 * lag < F64(frame_size) * (F64(@age) - 1.5)
-  if @is_click and has_passed { @is_click = carries_on(history, lag) }
+  if @is_click and has_passed { @is_click = carries_on(history, lag, noise) }
 }
 
 pub fn Attack.is_settled(self) -> Bool { @age >= frames_to_settle }

@@ -41,8 +41,8 @@ pub simd fn is_sudden(history: History) -> Bool {
 
 // Returns whether the last frame carries on from the sound of `lag` and twice `lag` earlier, where
 // `lag` is a whole number of a note's periods. A string does after a click, and so does a pair
-// that's swelling as it beats. A new pluck is out of step.
-pub fn carries_on(history: History, lag: F64) -> Bool {
+// that's swelling as it beats. A new pluck is out of step. `noise` is the room's power.
+pub fn carries_on(history: History, lag: F64, noise: F64) -> Bool {
   nearest = lag.round().to_int(frame_size, 920) else return false
 
   // A beating pair's period swings, so the lags around it are tried too. A pluck may fit one of
@@ -50,7 +50,7 @@ pub fn carries_on(history: History, lag: F64) -> Bool {
   fading = energy_of(frame_at(history, nearest)) / energy_of(frame_at(history, 2 * nearest))
   reach = if 0.7 < fading < 1.0 { 0 } else { nearest / 100 }
   for step in -reach..=reach {
-    if carries_on_at(history, nearest + step) { return true }
+    if carries_on_at(history, nearest + step, noise) { return true }
   }
 
   false
@@ -58,7 +58,7 @@ pub fn carries_on(history: History, lag: F64) -> Bool {
 
 // Each sample is `turn` times the one before, less the one before that. It's 2 for one string, and
 // less the faster a pair beats.
-fn carries_on_at(history: History, lag: Int) -> Bool {
+fn carries_on_at(history: History, lag: Int, noise: F64) -> Bool {
   require 0 <= lag <= 930
 
   (now, once, twice) = (frame_at(history, 0), frame_at(history, lag), frame_at(history, 2 * lag))
@@ -66,7 +66,10 @@ fn carries_on_at(history: History, lag: Int) -> Bool {
   turn = fit.clamp(0.0, 2.0)
   var error = 0.0
   for n in 0..frame_size { error += F64(now[n] - turn * once[n] + twice[n]).powi(2) }
-  error < 0.04 * energy_of(now)
+
+  // The room is in all three frames, so some six times its power is in the error.
+  energy = energy_of(now)
+  error < min(0.04 * energy + 10.0 * noise * F64(frame_size), 0.3 * energy)
 }
 
 // Returns the frame's worth of samples that ended `lag` ago.

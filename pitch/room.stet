@@ -71,7 +71,7 @@ pub fn Room.drowns(self, power: F64, is_sounding: Bool) -> Bool {
 }
 
 // The estimate is of the room's swells, which even in steady hiss are a little over its mean.
-fn Room.usual_power(self) -> F64 { 0.7 * @power }
+pub fn Room.usual_power(self) -> F64 { 0.7 * @power }
 
 // Returns how much of a sound of this power is the room's.
 pub fn Room.share_of(self, power: F64) -> F64 { @usual_power() / power }

@@ -135,7 +135,7 @@ fn Tracker.watch_for_attack(edit self, history: History) -> Bool {
   @strings.watch(history, onset, if @needle is none { none } else { last })
   if edit @attack is some(strike) {
     strike.measure_change(history)
-    strike.listen_for_click(history)
+    strike.listen_for_click(history, @room.usual_power())
     @strings.mark_strike(strike.is_click)
   }
 

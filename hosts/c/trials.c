@@ -742,7 +742,7 @@ static const Kind fan_kinds[] = {
 // Sounds that are easily taken for others.
 static const Kind odd_kinds[] = {
     // Near the quietest part of a beat, a click can't always be told from a pluck.
-    {"a click on a faded pair", .play = click_on_faded_pair, .may_have = {[octave_high] = 28}},
+    {"a click on a faded pair", .play = click_on_faded_pair, .may_have = {[octave_high] = 16}},
     {"a dull leap from a faded pair", .play = dull_leap_from_faded_pair},
     {"a whistle", .play = whistle},
     {"too high after a note", .play = too_high_after_a_note},
