@@ -51,18 +51,18 @@ void on_audio(const int16_t *samples, size_t count) {
   }
 }
 ```
-Blocks may be of any size. The tuner doesn't keep the tonic or the table, so she can edit them at any time. Don't call `read` while `listen` is running on the same tuner, as from an interrupt. The header, dist/c/oud.h, describes each field. To ship, write `release` in place of `build`.
+Blocks may be of any size. The tuner doesn't keep the tonic or the table, so she can edit them at any time. Don't call `listen` or `read` until `new` has made the tuner, since `listen` never returns on one that's all zeros. Nor call `read` while `listen` is running on the same tuner, as from an interrupt. The header, dist/c/oud.h, describes each field. To ship, write `release` in place of `build`.
 
 ## How it works
 | File | Its job |
 |-|-|
 | oud.stet | The three functions that C calls |
 | maqam.stet | Finds the nearest degree |
-| pitch/intake.stet | Takes off the microphone's offset, resamples and filters the audio, and cuts it into 10 ms frames |
+| pitch/intake.stet | Takes off the microphone's offset, filters and resamples the audio, and cuts it into 10 ms frames |
 | pitch/wave.stet | Autocorrelation |
 | pitch/note.stet | Finds a note and follows it, canceling a string that rings under it |
 | pitch/attack.stet | Notices a pluck, and judges whether it was a leap |
-| pitch/predictor.stet | Notices a pluck among ringing strings |
+| pitch/predictor.stet | Notices a pluck among ringing strings, and tells a click from one |
 | pitch/spectrum.stet | Splits the audio by frequency |
 | pitch/forecast.stet | Tells what a pluck added from what was ringing already |
 | pitch/beats.stet | Forecasts two partials that beat |
@@ -71,6 +71,7 @@ Blocks may be of any size. The tuner doesn't keep the tonic or the table, so she
 | pitch/room.stet | Learns the room's noise and hum, and whether it has a pitch |
 | pitch/rest.stet | Tells when she's resting, so that the room can be heard alone |
 | pitch/hints.stet | Notices a note that's too soft to read, so that it isn't taken for the room |
+| pitch/drone.stet | Notices a hum that's being read as a note, so that it's learned |
 | pitch/needle.stet | Smooths the pitch |
 | pitch/tracker.stet | Puts those together, frame by frame |
 
@@ -86,13 +87,13 @@ A note that's plucked again blanks the reading for about 50 ms, so at up to ten 
 - A sample rate, a tonic or a table is refused exactly when it's out of range. The refusal names the first thing that's wrong: the tonic, then an empty table, then the first bad degree, by its index. Otherwise, whenever a pitch was heard, there's a reading.
 - Block sizes make no difference. However the audio is cut up, `listen` leaves the whole tuner as it would be had each sample come alone.
 - The confidence is from 0 to 1. It's worked out from two shares of the sound: what doesn't repeat with the note, and the room's. It's at least 0.96 if both are under a hundredth, and 0 once either reaches a third. Measuring those shares and passing them in is only tested, and so is its being the note's share of the sound over several strings.
-- Whatever came before, a frame gets no pitch if its level is measured at 74 dB or more under full scale. Filtering the audio and measuring its level are only tested.
+- Whatever came before, a frame gets no pitch if its level is measured at 74 dB or more under full scale. Filtering the audio, measuring its level and passing the frame's answer on to `read` are only tested.
 - No audio can make `listen` crash, loop forever or allocate. The same goes for `read` with any tonic and table, but for one check at run time: that the logarithm's answer is within ten octaves. That's tested at the extremes.
 
 ## What's only tested
-Everything about hearing is tested on synthesized sound, and none of it on a real oud. That covers accuracy, holding the octave, following a leap within 120 ms, slides, tremolo, pairs of strings, notes and their confidence over strings that still ring, hearing as well after long playing as after a rest, ignoring a microphone's offset, and giving no reading for clicks, knocks, noise, hum or a fan.
+Everything about hearing is tested on synthesized sound, and none of it on a real oud. That covers accuracy, holding the octave, following a leap within 120 ms, slides, tremolo, pairs of strings, notes and their confidence over strings that still ring, hearing as well after long playing as after a rest, ignoring a microphone's offset, and giving no reading for clicks, knocks, whistles, noise, hum or a fan.
 
-The scenes are in tests/, and hosts/c/trials.c plays 11,500 random takes to the built library, in the first six settings below. Each kind of take has its own allowance for each way of misreading it, so one can't turn into another unnoticed. None may show a deep note that wasn't played.
+The scenes are in tests/, and hosts/c/trials.c plays 15,100 random takes to the built library, in the first eight settings below. Each kind of take has its own allowance for each way of misreading it, so one can't turn into another unnoticed. None may show a deep note that wasn't played.
 
 hosts/c/practice.c plays 832 random sessions of about 40 s, beside a fan, in hum, in hiss and in a quiet room. They check that plain notes are read after, or between, sounds that are missed or misread, and that the room then gets no reading. None of those notes may be lost, but for three in a hundred beside a fan, and one more in a hundred between chords.
 
@@ -101,23 +102,30 @@ slow/survey.sh measures these, on takes that the tuner wasn't mended against. Ma
 
 | Setting | Takes | Misread | An octave high | A deep note |
 |-|-:|-:|-:|-:|
-| Ordinary notes, leaps, runs and clicks | 19,500 | 14 | 8 | 0 |
-| Thin notes, pairs and soft notes over ringing strings | 13,500 | 90 | 65 | 0 |
+| Ordinary notes, leaps, runs and clicks | 19,500 | 13 | 7 | 0 |
+| Thin notes, pairs and soft notes over ringing strings | 13,500 | 87 | 65 | 0 |
 | Tremolos over ringing strings | 6,000 | 37 | 19 | 0 |
-| Stiff strings, whose eighth harmonic is up to 11 cents sharp | 5,500 | 21 | 13 | 0 |
+| Stiff strings, whose eighth harmonic is up to 11 cents sharp | 5,500 | 22 | 14 | 0 |
 | An echo that's 10 to 20 dB under the oud | 6,000 | 27 | 6 | 1 |
-| A fan that's 48 to 66 dB under full scale | 7,000 | 55 | 13 | 3 |
-| An echo that's only 3 to 10 dB under the oud | 6,000 | 285 | 18 | 21 |
-| A fan that's 42 to 48 dB under full scale | 7,000 | 708 | 103 | 42 |
-| Hiss or rumble that's 30 to 48 dB under full scale | 6,000 | 1,098 | 29 | 70 |
+| A fan that's 48 to 66 dB under full scale | 7,000 | 54 | 13 | 3 |
+| Clicks on faded pairs, whistles, knocks and dull notes | 10,500 | 277 | 261 | 0 |
+| Soft notes in hum or hiss, and hum that starts late | 7,500 | 46 | 29 | 0 |
+| An echo that's only 3 to 10 dB under the oud | 6,000 | 278 | 18 | 20 |
+| A fan that's 42 to 48 dB under full scale | 7,000 | 709 | 103 | 44 |
+| Hiss or rumble that's 30 to 48 dB under full scale | 6,000 | 1,106 | 29 | 69 |
 
 Most of the other misreadings are a blank, an older string, or a reading that's up to 20 cents off. These are the sounds that it's known to misread:
 - **A pluck with next to no fundamental.** If the odd harmonics start with under about a fiftieth of the power, the note reads an octave high until they return. A pair of strings that's plucked almost exactly half a period apart does that.
-- **An octave leap that barely changes the sound.** That's a soft one from a note that had already faded to its overtone, or one that happens to cancel that overtone on a string that still rings. The reading stays in the old octave, as it did in 1 of the survey's 3,000 ordinary octave leaps. A second pluck of the same note was taken for a leap in 3 of 1,500.
+- **An octave leap that barely changes the sound.** That's a soft one from a note that had already faded to its overtone, or one that happens to cancel that overtone on a string that still rings. The reading stays in the old octave, as it did in 1 of the survey's 3,000 ordinary octave leaps. So did 5 of 1,500 dull leaps that were only a little louder than the overtone. A second pluck of the same note was taken for a leap in 3 of 1,500.
+- **A click on a pair that has faded to its overtone.** Near the quietest part of a beat, it may be taken for a leap. That's 6 clicks in a hundred, or 11 in hiss.
 - **A few notes and tremolos over ringing strings.** Most are an octave high, where nearly all of a thin note's odd power lies under an older string's partial. A deep note is very rare in a quiet room, but can happen: `slow/survey.sh 2` has 3 in the 44,500 takes of the first four settings.
 - **A stiff string.** Its overtones pull the reading sharp of its fundamental. The takes allow as much as its eighth harmonic is sharp.
-- **A note that's not far above a fan or hum.** It may be pulled off pitch, or read in the wrong octave. Within about 20 dB of hum, it may read as a deep note. As it fades into a fan, it may show as a deep note for up to half a second.
-- **A strong echo, a loud fan or a loud room.** The rules don't hold in the last three settings. A loud fan got a reading with nobody playing in 38 of 1,500 takes, and a quieter one in none.
+- **A note that's not far above a fan or hum.** It may be pulled off pitch, or read in the wrong octave. Within about 20 dB of a fan, it may read as a deep note, or as the last note if it's one of that one's overtones. So it may in any room, straight after a note that was still sounding. As it fades into a fan, it may show as a deep note for up to half a second.
+- **A strong echo, a loud fan or a loud room.** The rules don't hold in the last three settings. A loud fan got a reading with nobody playing in 37 of 1,500 takes, and a quieter one in none.
+- **Hum that starts late.** It reads as a note until it's learned. After 12 s of clicks and notes, 1 hum in a hundred still did.
+- **A knock that rings on.** One that takes over 30 ms or so to fall to a third can't be told from a short note.
+- **A slide or a vibrato over ringing strings.** After a slide of up to a fourth, the reading is blank in up to a quarter of takes, and 1 or 2 in a hundred show another pitch. A vibrato does both less often.
+- **A tremolo of 16 plucks a second or more.** The reading may be over 10 cents off, or be slow to follow a new note.
 - **A chord.** Strings that are struck together may read as a deep note, or not at all. Very rarely, a softer note that comes straight after one is lost too.
 - **A run of notes that are barely over the room, or a soft tremolo that's as even as a hum.** If no pluck can be made out, these are taken for the room. Notes then need up to 7 dB more, until she rests.
 - **A note within about 30 cents of a ringing string.** The two may read as a pair does, between their pitches.

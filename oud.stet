@@ -35,7 +35,8 @@ pub data Reading {
   confidence: F64,
 }
 
-// All of the tuner's state. It holds no pointers and needs no freeing, so it can be a static.
+// All of the tuner's state. It holds no pointers and needs no freeing, so it can be a static. It
+// has to come from `Tuner.new` before it's used, since one that's all zeros isn't a tuner.
 pub type Tuner { intake: Intake, tracker: Tracker = Tracker(), pitch: Pitch? = none }
 
 // Makes a tuner for a microphone that gives `sample_rate` samples a second.

@@ -1,10 +1,10 @@
 #!/bin/sh
-# Measures the rates of misreading that README.md gives, in about five minutes on four cores. Run it
-# from the project's top. Another seed plays other takes.
+# Measures the rates of misreading that README.md gives, in about eight minutes on four cores. Run
+# it from the project's top. Another seed plays other takes.
 #
 #   survey.sh [SEED]
 set -eu
 
 sh hosts/c/build.sh dist/survey trials hosts/c/judge.c
-printf '%s\n' thin basic fan loud-fan tremolo loud echo far stiff |
+printf '%s\n' thin basic fan loud-fan tremolo loud echo far stiff odd hum |
   xargs -n 1 -P 4 dist/survey/trials survey "${1-2027}"
