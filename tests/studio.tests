@@ -95,6 +95,18 @@ pub fn Take.plain_pluck(
   })
 }
 
+// The same pluck, whose pitch in cents is `cents_at` of its age.
+pub fn Take.bent_pluck(edit self, at: F64, level: F64, tone: Tone, cents_at: fn(F64) -> F64) {
+  rate = @rate
+  var phase = 0.0
+  add(edit @sound, rate, at, 1000.0, age => {
+    var wave = 0.0
+    for k, amplitude in tone { wave += amplitude * (F64(k + 1) * phase).sin() }
+    phase += tau * hz_at(cents_at(age)) / F64(rate)
+    level * min(age / 0.001, 1.0) * (-age / 0.7).exp() * wave
+  })
+}
+
 // Two bright strings that are 2 cents apart. The pick meets the second after `delay`.
 pub fn Take.pair(edit self, cents: F64, at: F64, delay: F64, level: F64 = 4000.0) {
   @plain_pluck(cents - 1.0, at, level: 0.5 * level, tone: bright)
