@@ -6,5 +6,6 @@
 set -eu
 
 sh hosts/c/build.sh dist/survey trials hosts/c/judge.c
-printf '%s\n' thin basic fan loud-fan tremolo loud echo far stiff odd hum |
+printf '%s\n' hum thin basic slide finger fan loud-fan tremolo loud echo far stiff odd \
+  echo-slide fan-slide stiff-slide |
   xargs -n 1 -P 4 dist/survey/trials survey "${1-2027}"

@@ -127,6 +127,43 @@ void synth_exact_note(Take *take, Note note, const double amplitudes[synth_exact
   }
 }
 
+static double bent_by(Bend bend, double time) {
+  if (time < bend.from) return 0;
+  double slid = time < bend.until ? (time - bend.from) / (bend.until - bend.from) : 1;
+  return bend.cents * slid + bend.depth * sin(tau * bend.hz * (time - bend.from));
+}
+
+// Reads the sound between two samples, off the cubic through the nearest four.
+static double sound_at(const Take *take, double place) {
+  if (place < 1 || place >= (double)take->size - 2) return 0;
+  const double *near = take->sound + (size_t)place;
+  double x = place - floor(place);
+  return (x + 1) * (x - 2) * (near[0] * (x - 1) - near[1] * x) / 2 +
+         x * (x - 1) * (near[2] * (x + 1) - near[-1] * (x - 2)) / 6;
+}
+
+Take take_bent(const Take *take, double seconds, const Bend *bends, int count) {
+  Take bent = take_new(take->rate, 0, seconds);
+  double place = 0;
+  for (size_t n = 0; n < bent.size; n++) {
+    double cents = 0;
+    for (int b = 0; b < count; b++) cents += bent_by(bends[b], (double)n / take->rate);
+    bent.sound[n] = sound_at(take, place);
+    place += cents ? exp2(cents / 1200) : 1;
+  }
+
+  return bent;
+}
+
+double take_power(const Take *take, double at) {
+  size_t start = (size_t)((at - 0.05) * take->rate), size = (size_t)take->rate / 10;
+  if (start + size > take->size) abort();
+
+  double sum = 0;
+  for (size_t n = start; n < start + size; n++) sum += take->sound[n] * take->sound[n];
+  return sum / (double)size;
+}
+
 void synth_click(Take *take, double at, double level) {
   size_t start = (size_t)(at * take->rate);
   for (size_t n = 0; n < (size_t)take->rate / 50 && start + n < take->size; n++) {

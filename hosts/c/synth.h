@@ -50,6 +50,18 @@ enum { synth_exact_harmonics = 6 };
 // So two such notes can be exactly in tune, and a note's loudness is known at any time.
 void synth_exact_note(Take *take, Note note, const double amplitudes[synth_exact_harmonics]);
 
+// A finger that moves the pitch evenly by `cents` from `from` to `until`, and rocks it by `depth`
+// cents either way, `hz` times a second.
+typedef struct {
+  double from, until, cents, depth, hz;
+} Bend;
+
+// Returns a new take, in which the pitch is bent by playing this one faster or slower.
+Take take_bent(const Take *take, double seconds, const Bend *bends, int count);
+
+// Returns the mean square of the 0.1 s around a time.
+double take_power(const Take *take, double at);
+
 void synth_click(Take *take, double at, double level);
 
 // `level` is the root mean square, and the noise falls off above `corner_hz`.

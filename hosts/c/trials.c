@@ -15,6 +15,7 @@
 #include "synth.h"
 
 static const double a1 = -1500, c6 = 3600, prompt = 0.12, never = 99;
+static const double fourth = 500, arrival = 0.2;
 
 // Any kind of take can be played in any of these.
 typedef enum {
@@ -543,6 +544,228 @@ static Faults reads_tremolo(Tones *tones, int strings) {
 static Faults tremolo_over_one(Tones *tones) { return reads_tremolo(tones, 1); }
 static Faults tremolo_over_several(Tones *tones) { return reads_tremolo(tones, coin() ? 2 : 3); }
 
+static Tone bright(double cents) {
+  return as_loud_as_plain((Tone){.amplitudes = {2, 4, 2, 2, 1, 1}}, cents);
+}
+
+// With no `tones`, it's a pluck with a click, and a timbre that changes as it fades.
+static void pluck_in(Tones *tones, Scene *scene, double cents, double at, double level) {
+  if (!tones) {
+    pluck(scene, cents, at, never, level);
+    return;
+  }
+
+  scene_note(scene, cents, at);
+  synth_tone(&scene->take, (Note){hz_at(cents), at, never, level, plain_life}, tones(cents));
+}
+
+// A note that's plucked at `at`, over open strings that ring on. Her finger then makes each bend.
+typedef struct {
+  int strings, bend_count;
+  double open[6], open_at[6], cents, at;
+  Bend bends[3];
+} Fingering;
+
+// Returns a degree of Rast from C2 to G4, or now and then any pitch from C2 to C5.
+static double any_stop(void) {
+  return synth_between(0, 1) < 0.8 ? any_degree() : synth_between(-1200, 2400);
+}
+
+static Fingering over_open_strings(int fewest, int most) {
+  Fingering fingering = {.at = 0.2};
+  for (int strings = (int)synth_between(fewest, most + 1); fingering.strings < strings;) {
+    double cents = open_string();
+    bool is_ringing = false;
+    for (int n = 0; n < fingering.strings; n++) is_ringing |= fingering.open[n] == cents;
+    if (is_ringing) continue;
+    fingering.open[fingering.strings] = cents;
+    fingering.open_at[fingering.strings++] = fingering.at;
+    fingering.at += synth_between(0.25, 0.45);
+  }
+
+  fingering.at += synth_between(0, 0.3);
+  fingering.cents = any_stop();
+  return fingering;
+}
+
+static double cents_after(const Fingering *fingering, int bends) {
+  double cents = fingering->cents;
+  for (int n = 0; n < bends; n++) cents += fingering->bends[n].cents;
+  return cents;
+}
+
+// Adds a slide of `least` to `most` cents, up or down, some time after the pluck or the last slide.
+static Bend add_slide(Fingering *fingering, double seconds, double least, double most) {
+  int count = fingering->bend_count++;
+  double from = cents_after(fingering, count), cents;
+  do cents = any_stop() - from;
+  while (fabs(cents) < least || fabs(cents) > most);
+  double at = count ? fingering->bends[count - 1].until + synth_between(0.21, 0.35)
+                    : fingering->at + synth_between(0.13, 0.5);
+  return fingering->bends[count] = (Bend){.from = at, .until = at + seconds, .cents = cents};
+}
+
+// Returns a scene in which the note is `decibels` over all the strings together at the time `due`.
+// It lasts 0.4 s more. `loud_until` is its end, or when a beat or a short life has cost the note
+// 3 dB of that lead, or left it within 20 dB of the room.
+static Scene fingered_scene(Tones *tones, const Fingering *fingering, double decibels, double due,
+                            double *loud_until) {
+  double end = due + 0.4, seconds = end + 0.06;
+  Scene scene = new_scene(seconds);
+  Take *take = &scene.take;
+
+  // A slide up uses the note's sound more quickly, and at most twice as fast.
+  Scene strings = {.take = take_new(take->rate, 0, seconds)};
+  Scene unbent = {.take = take_new(take->rate, 0, 2 * seconds - fingering->at)};
+  strings.take.stiffness = unbent.take.stiffness = take->stiffness;
+  for (int n = 0; n < fingering->strings; n++) {
+    pluck_in(tones, &strings, fingering->open[n], fingering->open_at[n], synth_between(2000, 4000));
+    scene_note(&scene, fingering->open[n], fingering->open_at[n]);
+  }
+
+  pluck_in(tones, &unbent, fingering->cents, fingering->at, 4000);
+  Take note = take_bent(&unbent.take, seconds, fingering->bends, fingering->bend_count);
+  scene_note(&scene, fingering->cents, fingering->at);
+  for (int n = 0; n < fingering->bend_count; n++) {
+    scene_note(&scene, cents_after(fingering, n + 1), fingering->bends[n].from);
+  }
+
+  double lead = take_power(&note, due) / take_power(&strings.take, due);
+  double gain = sqrt(pow(10, decibels / 10) / lead), *under = strings.take.sound, peak = 0;
+  for (size_t n = 0; n < take->size; n++) peak = fmax(peak, fabs(under[n] + gain * note.sound[n]));
+  double scale = 16000 / peak, faintest = 100 * take_power(take, due) / pow(scale * gain, 2);
+  for (*loud_until = due; *loud_until < end - 0.005; *loud_until += 0.01) {
+    double least = fmax(lead / 2 * take_power(&strings.take, *loud_until), faintest);
+    if (take_power(&note, *loud_until) < least) break;
+  }
+
+  for (size_t n = 0; n < take->size; n++) {
+    take->sound[n] += scale * (under[n] + gain * note.sound[n]);
+  }
+
+  take_free(&strings.take);
+  take_free(&unbent.take);
+  take_free(&note);
+  return scene;
+}
+
+// Half of the notes are just as loud as they have to be.
+static double loud_enough(void) { return coin() ? 6 : synth_between(6, 24); }
+
+// A note within 30 cents of a ringing string may read anywhere between the two.
+static double pull_at(const Fingering *fingering, double cents) {
+  for (int n = 0; n < fingering->strings; n++) {
+    if (fabs(fingering->open[n] - cents) <= 30) return fabs(fingering->open[n] - cents);
+  }
+
+  return 0;
+}
+
+// The rules are for a note that was being read when its slide began.
+static bool was_read(const Heard *heard, const Fingering *fingering, int slide) {
+  double start = fingering->bends[slide].from, cents = cents_after(fingering, slide);
+  return !reads(heard, start - 0.01, start, cents, 8 + pull_at(fingering, cents));
+}
+
+// From 200 ms after the last slide, the reading is where it ended. Until then, any that there is
+// lies between its two ends.
+static Faults arrives(Tones *tones, const Fingering *fingering) {
+  int last = fingering->bend_count - 1;
+  Bend slide = fingering->bends[last];
+  double from = cents_after(fingering, last), to = from + slide.cents;
+  double due = slide.until + arrival, until;
+  Scene scene = fingered_scene(tones, fingering, loud_enough(), due, &until);
+  Heard heard = perform(&scene);
+  if (until == due || !was_read(&heard, fingering, last)) return 0;
+
+  double reach = fabs(slide.cents) / 2 + 8 + fmax(pull_at(fingering, from), pull_at(fingering, to));
+  return is_never_off(&heard, slide.from, due, (from + to) / 2, reach) |
+         reads(&heard, due, until, to, 8 + pull_at(fingering, to));
+}
+
+// Half of the slides are as quick as they may be.
+static double slide_time(void) { return coin() ? 0.1 : 0.1 * exp2(synth_between(0, 3)); }
+
+static Faults slide_over(Tones *tones, int fewest, int most) {
+  Fingering fingering = over_open_strings(fewest, most);
+  add_slide(&fingering, slide_time(), 20, fourth);
+  return arrives(tones, &fingering);
+}
+
+static Faults slide_over_one(Tones *tones) { return slide_over(tones, 1, 1); }
+static Faults slide_over_several(Tones *tones) { return slide_over(tones, 2, 6); }
+
+static Faults third_slide(Tones *tones) {
+  Fingering fingering = over_open_strings(1, 3);
+  while (fingering.bend_count < 3) add_slide(&fingering, synth_between(0.1, 0.2), 20, fourth);
+  return arrives(tones, &fingering);
+}
+
+// After this slide, the reading may be blank or any string's. It's never where her finger was.
+static Faults leaves_nothing_behind(Tones *tones, const Fingering *fingering, double decibels) {
+  double due = fingering->bends[0].until + arrival, until;
+  Scene scene = fingered_scene(tones, fingering, decibels, due, &until);
+  Heard heard = perform(&scene);
+  if (until == due || !was_read(&heard, fingering, 0)) return 0;
+
+  for (int frame = 0; frame < max_frames; frame++) {
+    for (int n = 0; n < fingering->strings; n++) {
+      if (fabs(heard.cents[frame] - fingering->open[n]) <= 30) heard.cents[frame] = NAN;
+    }
+  }
+
+  return is_never_off(&heard, due, due + 0.4, cents_after(fingering, 1), 30);
+}
+
+static Faults softer_slide(Tones *tones) {
+  Fingering fingering = over_open_strings(1, 3);
+  add_slide(&fingering, slide_time(), 50, fourth);
+  return leaves_nothing_behind(tones, &fingering, synth_between(-9, 6));
+}
+
+static Faults longer_slide(Tones *tones) {
+  Fingering fingering = over_open_strings(1, 3);
+  add_slide(&fingering, slide_time(), fourth + 1, 1200);
+  return leaves_nothing_behind(tones, &fingering, loud_enough());
+}
+
+static Faults quicker_slide(Tones *tones) {
+  Fingering fingering = over_open_strings(1, 3);
+  add_slide(&fingering, synth_between(0.02, 0.1), 50, fourth);
+  return leaves_nothing_behind(tones, &fingering, loud_enough());
+}
+
+// It begins with the pluck, or later. Four reads in five give a pitch that it reaches.
+static Faults vibrato(Tones *tones) {
+  Fingering fingering = over_open_strings(1, 3);
+  Bend *bend = &fingering.bends[fingering.bend_count++];
+  bend->from = bend->until = fingering.at + (coin() ? 0 : synth_between(0, 0.4));
+  bend->depth = synth_between(5, 40);
+  bend->hz = synth_between(4, 7);
+  double from = fingering.at + prompt, cents = fingering.cents, until;
+  Scene scene = fingered_scene(tones, &fingering, loud_enough(), fingering.at + 0.7, &until);
+  Heard heard = perform(&scene);
+  return covers(&heard, from, until, 0.8) |
+         is_never_off(&heard, from, until, cents, bend->depth + 8 + pull_at(&fingering, cents));
+}
+
+// The next note comes as the slide ends or soon after, 6 to 11 dB over all that's ringing. It
+// mustn't be taken for more of the slide.
+static Faults note_after_a_slide(Tones *tones) {
+  Fingering fingering = over_open_strings(1, 2);
+  Bend slide = add_slide(&fingering, slide_time(), 50, fourth);
+  double at = slide.until + synth_between(0, 0.3), cents = any_degree(), until;
+  Scene scene = fingered_scene(tones, &fingering, loud_enough(), at, &until);
+  double level = sqrt(take_power(&scene.take, at)) * synth_between(2.4, 4);
+  pluck_in(tones, &scene, cents, at, level);
+
+  // This keeps the two from clipping.
+  for (size_t n = 0; n < scene.take.size; n++) scene.take.sound[n] /= 2;
+  Heard heard = perform(&scene);
+  double apart = fabs(cents - cents_after(&fingering, 1));
+  return reads(&heard, at + prompt, at + 0.4, cents, 8 + (apart <= 30 ? apart : 0));
+}
+
 // The mains drift by up to a tenth of a hertz.
 static double any_mains(void) {
   double hz = coin() ? 50 : 60;
@@ -763,6 +986,37 @@ static const Kind hum_kinds[] = {
     {0},
 };
 
+// Each of these is over ringing strings. One with no tone is lifelike.
+static const Kind slide_kinds[] = {
+    {"a slide over one string", .play_in = slide_over_one, plain},
+    {"a slide over several", .play_in = slide_over_several, plain},
+    {"a bright slide over several", .play_in = slide_over_several, bright},
+    {"any slide over one", .play_in = slide_over_one, any_tone},
+    {"any slide over several", .play_in = slide_over_several, any_tone},
+    {"a lifelike slide over one", .play_in = slide_over_one},
+    {"a lifelike slide over several", .play_in = slide_over_several},
+    {"a third slide on one pluck", .play_in = third_slide, any_tone},
+    {0},
+};
+
+// What else her finger does over ringing strings.
+static const Kind finger_kinds[] = {
+    {"a softer slide", .play_in = softer_slide, any_tone},
+    {"a longer slide", .play_in = longer_slide, any_tone},
+    {"a quicker slide", .play_in = quicker_slide, any_tone},
+    {"a vibrato", .play_in = vibrato, plain},
+    {"any vibrato", .play_in = vibrato, any_tone},
+    {"a note after a slide", .play_in = note_after_a_slide, any_tone},
+    {0},
+};
+
+// These are played on stiff strings, with an echo and beside a fan.
+static const Kind room_slide_kinds[] = {
+    {"a slide over one string", .play_in = slide_over_one, plain},
+    {"a lifelike slide over several", .play_in = slide_over_several},
+    {0},
+};
+
 // The groups can be played side by side.
 typedef struct {
   const char *name;
@@ -780,6 +1034,11 @@ static const Group groups[] = {
     {"fan", fan_kinds, beside_a_fan, 100},
     {"odd", odd_kinds, studio, 300},
     {"hum", hum_kinds, studio, 300},
+    {"slide", slide_kinds, studio, 200},
+    {"finger", finger_kinds, studio, 200},
+    {"stiff-slide", room_slide_kinds, stiff_strings, 100},
+    {"echo-slide", room_slide_kinds, echoing_room, 100},
+    {"fan-slide", room_slide_kinds, beside_a_fan, 100},
     // These are only surveyed.
     {"far", echo_kinds, across_the_room, 100},
     {"loud-fan", fan_kinds, beside_a_loud_fan, 100},
@@ -821,7 +1080,7 @@ static void add_to(Tally *tally, Faults faults) {
 }
 
 static void print_tally(const char *group, const char *kind, Tally tally) {
-  printf("%-8s %-32s %d of %d misread", group, kind, tally.misread, tally.takes);
+  printf("%-11s %-32s %d of %d misread", group, kind, tally.misread, tally.takes);
   for (int fault = 0; fault < fault_count; fault++) {
     if (tally.counts[fault]) printf(", %d %s", tally.counts[fault], fault_names[fault]);
   }
