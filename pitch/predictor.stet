@@ -14,8 +14,13 @@ const size = 12 * frame
 // A prediction is made from this many samples, each two apart, which together span 24 ms.
 const order = 48
 
-// Returns whether the last frame was far harder to predict than the five before it.
-pub simd fn is_sudden(history: History) -> Bool {
+// `error` is the power of what couldn't be predicted in the last frame. That frame `is_sudden` if
+// it was far harder to predict than the five before it.
+pub data Prediction { error: F64 = 0.0, is_sudden: Bool = false }
+
+pub fn is_sudden(history: History) -> Bool { predict(history).is_sudden }
+
+pub simd fn predict(history: History) -> Prediction {
   var errors = [F32(0); size]
   for n, edit sample in errors { sample = history[history_size - stride * (size - n)] }
   power = energy_of(errors) / F64(size)
@@ -36,7 +41,42 @@ pub simd fn is_sudden(history: History) -> Bool {
 
   last = energy_of(errors[size - frame..]) / F64(frame)
   usual = energy_of(errors[size - 6 * frame..size - frame]) / F64(5 * frame)
-  last > 5.0 * (usual + 0.0001 * power)
+  Prediction { error: last, is_sudden: last > 5.0 * (usual + 0.0001 * power) }
+}
+
+// The errors in the latest frames, oldest first. A pluck is a surprise for only three frames or so,
+// but a slide goes on being one. There's room for a strike that's due to be judged, and for the
+// four frames before it.
+pub type Errors { powers: [F64; 14] = [0.0; 14] }
+
+pub fn Errors.new() -> Errors { Errors {} }
+
+pub fn Errors.add(edit self, error: F64) {
+  for at in 1..14 { @powers[at - 1] = @powers[at] }
+  @powers[13] = error
+}
+
+// Returns whether there's still some error from a strike that was noticed four frames ago.
+pub fn Errors.linger(self) -> Bool { @powers[12] + @powers[13] > 0.08 * highest(@powers[9..12]) }
+
+// Returns how large the error was either before or after a strike that's due to be judged, as a
+// share of its peak. It's about 1 in a steady sound or a slide, and near 0 for a pluck.
+pub fn Errors.persistence(self) -> F64 {
+  peak = highest(@powers[4..])
+  if peak > 0.0 { max(typical(@powers[..4]), typical(@powers[8..])) / peak } else { 1.0 }
+}
+
+fn highest(powers: [F64]) -> F64 {
+  var most = 0.0
+  for power in powers { most = max(most, power) }
+  most
+}
+
+// This is the geometric mean, which a click in one frame hardly moves.
+fn typical(powers: [F64]) -> F64 {
+  var product = 1.0
+  for power in powers { product *= power }
+  product.pow(1.0 / F64(powers.size))
 }
 
 // Returns whether the last frame carries on from the sound of `lag` and twice `lag` earlier, where
