@@ -4,7 +4,7 @@
 import ./beats
 import ./intake { History }
 import ./partials { Overlaps, no_overlaps }
-import ./spectrum { Powers, Spectrum, bins, harmonics, is_harmonic, partial, total, zero }
+import ./spectrum { Powers, Spectrum, amplitude_at, beyond, bins, harmonics, is_harmonic, partial, total, zero }
 import ./wave { is_within }
 
 // A forecast is for this many frames on, when the spectrum's window has just passed the pluck.
@@ -200,9 +200,6 @@ fn is_on(note: F64, bin: Int) -> Bool {
   (F64(bin) - note * max((F64(bin) / note).round(), 1.0)).abs() < 2.7
 }
 
-// Returns the least power that a partial can have added to an `older` one, to make this `power`.
-fn beyond(power: F32, older: F32) -> F32 { max(power.sqrt() - older.sqrt(), 0.0).powi(2) }
-
 // Returns whether the note was left ringing, and all that was added is at `harmonic` of it.
 pub fn Outcome.has_rung_under(self, note: F64, harmonic: F64) -> Bool {
   heard = under(@heard, note, harmonic)
@@ -346,12 +343,4 @@ fn best_fit(powers: Powers, peak: F64, harmonic: Int) -> F64 {
   }
 
   best
-}
-
-// Reads an amplitude off the parabola through the nearest three bins.
-fn amplitude_at(powers: Powers, frequency: F64) -> F64 {
-  bin = frequency.round().to_int(1, bins - 2) else return 0.0
-  (left, right) = (F64(powers[bin - 1]).sqrt(), F64(powers[bin + 1]).sqrt())
-  (middle, shift) = (F64(powers[bin]).sqrt(), frequency - F64(bin))
-  middle + shift * (right - left + shift * (left - 2.0 * middle + right)) / 2.0
 }

@@ -109,6 +109,23 @@ pub fn partial(powers: Powers, frequency: F64) -> F64 {
   F64(powers[bin - 1] + powers[bin] + powers[bin + 1])
 }
 
+// Reads an amplitude off the parabola through the nearest three bins.
+pub fn amplitude_at(powers: Powers, frequency: F64) -> F64 {
+  bin = frequency.round().to_int(1, bins - 2) else return 0.0
+  (left, right) = (F64(powers[bin - 1]).sqrt(), F64(powers[bin + 1]).sqrt())
+  (middle, shift) = (F64(powers[bin]).sqrt(), frequency - F64(bin))
+  middle + shift * (right - left + shift * (left - 2.0 * middle + right)) / 2.0
+}
+
+// Returns the least power that a partial can have added to an `older` one, to make this `power`.
+pub fn beyond(power: F32, older: F32) -> F32 { max(power.sqrt() - older.sqrt(), 0.0).powi(2) }
+
+pub fn powers_beyond(heard: Powers, older: Powers) -> Powers {
+  var powers = heard
+  for bin, edit power in powers { power = beyond(power, older[bin]) }
+  powers
+}
+
 pub const most_harmonics = 16
 
 // Returns the power of all the harmonics of a note.
