@@ -2,13 +2,13 @@
 
 import ./intake { History, frame_size }
 import ./note { Note, clear_misfit, faint_misfit, max_harmonic, max_slide }
-import ./predictor { carries_on, is_sudden }
+import ./predictor { Errors, Prediction, carries_on, predict }
 import ./room
 import ./wave { Dip, Period, Wave, overtone_margin, shortest_note }
 
 // Listens for the moment when a note stops repeating. Loudness won't do for that, because a pair of
 // strings swells as it beats, and a leap can be softer than the note that it ends.
-pub type Onsets { recent_surprise: F64 = 0.0 }
+pub type Onsets { recent_surprise: F64 = 0.0, pub readonly errors: Errors = Errors() }
 
 pub fn Onsets.new() -> Onsets { Onsets {} }
 
@@ -18,7 +18,8 @@ pub type Onset =
   | faint
   | struck
 
-// Says whether the last frame broke suddenly with the note, whose power was `power`.
+// Says whether the last frame broke suddenly with the note, whose power was `power`. While
+// the note `may_be_sliding`, the predictor's error is kept for every frame.
 pub fn Onsets.listen(
   edit self,
   history: History,
@@ -26,6 +27,7 @@ pub fn Onsets.listen(
   power: F64,
   is_sounding: Bool,
   is_ringing: Bool,
+  may_be_sliding: Bool,
 ) -> Onset {
   // Going back at least a frame compares all of this frame with sound from before it.
   lag = whole_periods(last.dip.period, F64(frame_size))
@@ -38,12 +40,6 @@ pub fn Onsets.listen(
   }
 
   usual = replace(edit @recent_surprise, max(surprise, @recent_surprise * 0.7))
-  has_broken = surprise > 3.0 * usual and surprise > 0.05 * power
-  if has_broken and not is_ringing {
-    // A fan's swell breaks with the note too, but it's quiet and comes on gradually.
-    is_abrupt = surprise > room.beyond_any_room or surprise > 8.0 * power or is_sudden(history)
-    return if is_abrupt { :struck } else { :steady }
-  }
 
   // Ringing strings break with the note's period all the time, so then the predictor decides. It's
   // too slow to ask on every frame of a lone note, but a pair that beats may be far out of step
@@ -52,7 +48,17 @@ pub fn Onsets.listen(
     or not is_sounding
     or (surprise > 2.0 * usual and surprise > 0.002 * power)
     or surprise > 0.05 * power
-  if not (may_have_changed and is_sudden(history)) { return :steady }
+  latest = if may_have_changed or may_be_sliding { predict(history) } else { Prediction {} }
+  @errors.add(latest.error)
+
+  has_broken = surprise > 3.0 * usual and surprise > 0.05 * power
+  if has_broken and not is_ringing {
+    // A fan's swell breaks with the note too, but it's quiet and comes on gradually.
+    is_abrupt = surprise > room.beyond_any_room or surprise > 8.0 * power or latest.is_sudden
+    return if is_abrupt { :struck } else { :steady }
+  }
+
+  if not (may_have_changed and latest.is_sudden) { return :steady }
 
   // A pluck can't break with a note that the sound had strayed from already.
   had_strayed = not is_sounding or (not is_ringing and usual > 0.05 * power)

@@ -4,7 +4,9 @@
 import ./beats
 import ./intake { History }
 import ./partials { Overlaps, no_overlaps }
-import ./spectrum { Powers, Spectrum, amplitude_at, beyond, bins, harmonics, is_harmonic, partial, total, zero }
+import ./spectrum {
+  Powers, Spectrum, amplitude_at, beyond, bins, harmonics, is_harmonic, partial, total, zero,
+}
 import ./wave { is_within }
 
 // A forecast is for this many frames on, when the spectrum's window has just passed the pluck.

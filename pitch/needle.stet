@@ -18,6 +18,9 @@ pub fn Needle.new(hz: Hz, power: F64) -> Needle {
   Needle { hz, recent: [hz; span], usual_power: power }
 }
 
+// A slide that lands on a string's partials may cancel them, and is no less sure for being quiet.
+pub fn Needle.trusting(self, power: F64) -> Needle { Needle { ..self, usual_power: power } }
+
 pub fn Needle.move(edit self, hz: Hz, power: F64) {
   for at in 1..span { @recent[at - 1] = @recent[at] }
   @recent[span - 1] = hz

@@ -59,6 +59,9 @@ pub fn Errors.add(edit self, error: F64) {
 // Returns whether there's still some error from a strike that was noticed four frames ago.
 pub fn Errors.linger(self) -> Bool { @powers[12] + @powers[13] > 0.08 * highest(@powers[9..12]) }
 
+// Returns whether the last frame's error is small beside that of a strike a moment before.
+pub fn Errors.is_aftershock(self) -> Bool { @powers[13] < 0.2 * highest(@powers[4..10]) }
+
 // Returns how large the error was either before or after a strike that's due to be judged, as a
 // share of its peak. It's about 1 in a steady sound or a slide, and near 0 for a pluck.
 pub fn Errors.persistence(self) -> F64 {

@@ -30,7 +30,9 @@ type Strike {
   // Whether the earlier note went on just as it would have without it.
   is_click: Bool = false,
   age: Int = 0,
-} where 0 <= age <= frames_ahead
+  // The same, but counted from the first of the strikes that came before any could be judged.
+  first_age: Int,
+} where 0 <= age <= frames_ahead, 0 <= first_age <= frames_ahead
 
 pub type Strings {
   pub readonly are_ringing: Bool = false,
@@ -42,14 +44,18 @@ pub type Strings {
   strike: Strike? = none,
   frames_since_strike: Int = quick_frames,
   // The most that the partials which ring under the newest note can have.
-  older: Powers = [0.0; spectrum.bins],
+  pub readonly older: Powers = [0.0; spectrum.bins],
 } where 0 <= frames_since_strike <= quick_frames
 
 pub fn Strings.new() -> Strings { Strings {} }
 
 // Call this on each frame, before `watch`. At ten plucks a second, one may be noticed just as the
 // last is to be judged. It's then put off for a frame, so that the verdict isn't lost.
-pub fn Strings.in_turn(edit self, onset: Onset) -> Onset {
+pub fn Strings.in_turn(edit self, onset: Onset, is_aftershock: Bool) -> Onset {
+  // A vibrato that begins with its pluck would otherwise take that pluck's place before its
+  // verdict.
+  if is_aftershock and @strike is some(it) and 5 <= it.age < frames_ahead { return :steady }
+
   if @are_ringing and @strike?.age == frames_ahead - 1 {
     @waiting = onset
     return :steady
@@ -77,6 +83,7 @@ pub fn Strings.watch(edit self, history: History, onset: Onset, sounding: Note?)
       earlier: sounding else @strike?.earlier,
       is_tremolo: @strike is not none,
       is_quick: replace(edit @frames_since_strike, 0) < quick_frames,
+      first_age: @strike?.first_age else 0,
     }
 
     @is_note_lost = false
@@ -88,7 +95,8 @@ pub fn Strings.watch(edit self, history: History, onset: Onset, sounding: Note?)
 }
 
 fn Strike.aged(self) -> Strike? {
-  if @age < frames_ahead { Strike { ..self, age: @age + 1 } } else { none }
+  if @age == frames_ahead { return none }
+  Strike { ..self, age: @age + 1, first_age: min(@first_age + 1, frames_ahead) }
 }
 
 // Call this on each frame of an attack, with whether that has turned out to be only a click.
@@ -149,7 +157,27 @@ pub fn Strings.may_hold(self) -> Bool {
   @are_ringing and @strike is some(it) and it.age >= frames_to_settle and not it.is_tremolo
 }
 
+pub fn Strings.is_struck(self) -> Bool { @strike is not none }
+
+// Returns whether a strike on a note that was being read has just had time to pass. A slide may be
+// noticed again and again, so it's timed from the first, unless a note `is_read` in between.
+pub fn Strings.has_just_settled(self, is_read: Bool) -> Bool {
+  strike = @strike else return false
+  strike.earlier is not none
+    and (strike.first_age == frames_to_settle or (is_read and strike.age == frames_to_settle))
+}
+
 pub fn Strings.is_due(self) -> Bool { @strike?.age == frames_ahead }
+
+// Call this in place of `judge`, on each frame in which the newest note is sliding. `found` is that
+// note, if it can be made out. A strike that's due was only the slide, so it's dropped.
+pub fn Strings.slide(edit self, found: Note?) {
+  if @is_due() { @strike = none }
+
+  // The note may have uncovered a string that was in tune with it.
+  if found?.ringing is not none or found?.crowd is not none { @are_ringing = true }
+  @is_note_lost = found is none and @are_ringing and @strike is none
+}
 
 pub type Verdict =
   // The correlation can be left to itself.

@@ -4,12 +4,13 @@
 // So the tracker chooses the octave when a note is plucked, and then only follows its period.
 
 import ./attack { Attack, Onsets, frames_to_settle }
+import ./finger { Finger, cents_over, least_move }
 import ./intake { History, rate }
 import ./needle { Hz, Needle }
 import ./note { Note, faint_misfit, max_slide }
 import ./predictor { is_sudden }
 import ./room { Room }
-import ./spectrum
+import ./spectrum { frequency_of, powers_of }
 import ./strings { Strings }
 import ./wave { Wave, is_within }
 
@@ -34,6 +35,9 @@ pub type Tracker {
   frames_to_wait: Size = 0,
   candidate: Candidate? = none,
   strings: Strings = Strings(),
+  // There's a finger for as long as the note may be sliding. `unmoved` is the note before that.
+  finger: Finger? = none,
+  unmoved: Note? = none,
   // Whether the sound has sunk into the room at any time since a note was last read.
   has_fallen_silent: Bool = true,
 }
@@ -70,6 +74,8 @@ pub fn Tracker.step(edit self, history: History) -> Pitch? {
 
   noise = @room.share_of(whole.power)
   held = @note?.follow(heard, hiss: if @room.has_pitch() { 0.0 } else { noise })
+  if @watch_for_slide(history, noise) { return @slide(history, whole, held, noise) }
+
   if @strings.is_due() {
     match @strings.judge(history, whole, @propose(history, whole, heard, held), noise) {
       :uncontested => {}
@@ -95,7 +101,10 @@ pub fn Tracker.step(edit self, history: History) -> Pitch? {
   found = @propose(history, whole, heard, held)
   is_admitted =
     found is some(it) and not @may_be_room(held, noise) and @strings.admit(it, history, noise)
-  if @agrees(found) and is_admitted and @frames_to_wait == 0 { return @begin(try found, whole) }
+  is_astray = found is some(it) and @finger?.rules_out(it) == true
+  if @agrees(found) and is_admitted and not is_astray and @frames_to_wait == 0 {
+    return @begin(try found, whole)
+  }
 
   // A note that's plucked again is out of step with itself for a moment, and hasn't ended.
   if @attack is none { @needle = none }
@@ -116,7 +125,7 @@ pub fn Tracker.step(edit self, history: History) -> Pitch? {
 
 fn Tracker.fall_silent(edit self) {
   @strings.fall_silent()
-  (@needle, @candidate, @has_fallen_silent) = (none, none, true)
+  (@needle, @candidate, @finger, @has_fallen_silent) = (none, none, none, true)
 }
 
 // Returns whether anything was struck in this frame, however faintly.
@@ -128,9 +137,16 @@ fn Tracker.watch_for_attack(edit self, history: History) -> Bool {
   }
 
   @attack = @attack?.aged()
-  noticed =
-    @onsets.listen(history, last, @last_heard.power, @needle is not none, @strings.are_ringing)
-  onset = @strings.in_turn(noticed)
+  noticed = @onsets.listen(
+    history,
+    last,
+    @last_heard.power,
+    is_sounding: @needle is not none,
+    is_ringing: @strings.are_ringing,
+    may_be_sliding: @finger is not none or @strings.is_struck(),
+  )
+
+  onset = @strings.in_turn(noticed, @onsets.errors.is_aftershock())
   if onset is :struck { @attack = @attack?.renewed() else Attack(@last_heard, last) }
   @strings.watch(history, onset, if @needle is none { none } else { last })
   if edit @attack is some(strike) {
@@ -151,6 +167,68 @@ fn Tracker.watch_for_end(edit self, heard: Wave) {
   if @has_fallen_silent and not @room.has_pitch() and strike.has_changed_level(heard) {
     last.has_ended = true
   }
+}
+
+// Returns whether the note is sliding. Following it takes a spectrum on every frame, so that's only
+// done from the first sign of a slide until the note is at rest.
+fn Tracker.watch_for_slide(edit self, history: History, noise: F64) -> Bool {
+  if @finger is none and @unmoved is some(unmoved) and @may_have_left(unmoved) {
+    // The needle trails the note by about as much as this spectrum does.
+    before = powers_of(spectrum.of(history, frames_ago: 3))
+    rough = @needle.map(steady => frequency_of(F64(rate) / steady.hz)) else unmoved.frequency()
+    @finger = finger.find(before, @strings.older, rough, unmoved.crowd, noise)
+    @unmoved = @note
+  }
+
+  edit moving = @finger else return false
+  heard = powers_of(spectrum.of(history))
+  if moving.follow(heard, @strings.older, noise) {
+    (is_struck, is_alone) = (@strings.is_struck(), not @strings.are_ringing)
+    if moving.is_sliding(@onsets.errors.persistence(), is_struck, is_alone) { return true }
+    if not (is_struck or is_alone)
+        and moving.has_left(moving.frequency, heard, @strings.older, noise) {
+      return true
+    }
+
+    is_over = if is_struck { @strings.is_due() } else { moving.is_at_rest() }
+    if not is_over { return false }
+  }
+
+  (@finger, @unmoved) = (none, @note)
+  false
+}
+
+fn Tracker.may_have_left(self, unmoved: Note) -> Bool {
+  last = @note else return false
+
+  // The strings' beating shakes the pitch that's measured among them.
+  moved = cents_over(last.frequency(), unmoved.frequency()).abs()
+  has_moved = moved > least_move * if last.crowd is none { 1.0 } else { 2.0 }
+  if @strings.is_struck() {
+    return @strings.has_just_settled(is_read: @attack is none)
+      and (has_moved or @onsets.errors.linger())
+  }
+
+  // The reading may stay with the partials of a string, and only fit worse.
+  worse_by = if last.crowd is none { 0.02 + unmoved.dip.misfit } else { 0.05 }
+  is_spoiled = @strings.are_ringing and last.dip.misfit > unmoved.dip.misfit + worse_by
+  @needle is not none and @attack is none and (has_moved or is_spoiled)
+}
+
+// Reads a note that's sliding. `held` is where the correlation has followed it to.
+fn Tracker.slide(edit self, history: History, whole: Wave, held: Note?, noise: F64) -> Pitch? {
+  moving = try @finger
+  found = if held is some(it) and moving.confirms(it, not @strings.are_ringing, noise) {
+    held
+  } else {
+    moving.measure(history, whole, @strings.older, noise)
+  }
+
+  @strings.slide(found)
+  @candidate = none
+  if not @strings.is_struck() { @attack = none }
+  @needle = if found is none { none } else { @needle?.trusting(whole.power) }
+  @sound(try found, whole)
 }
 
 // Cancels the string that rings under the note, or else the hum, if that makes the note cleaner.
@@ -216,7 +294,7 @@ fn Tracker.agrees(edit self, found: Note?) -> Bool {
 }
 
 fn Tracker.begin(edit self, found: Note, whole: Wave) -> Pitch? {
-  (@attack, @candidate, @needle) = (none, none, none)
+  (@attack, @candidate, @needle, @unmoved) = (none, none, none, found)
   @room.start_note()
   @sound(found, whole)
 }

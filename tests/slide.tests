@@ -1,5 +1,5 @@
 import math { tau }
-import ./studio { Heard, Take, Tone, bright, plain, thin }
+import ./studio { Heard, Pluck, Slide, Take, Tone, bright, harmonics, plain, thin, times }
 
 // The strings of a course, each with its cents from the note and its level.
 const single = [(0.0, 4000.0)]
@@ -77,5 +77,74 @@ test "a vibrato over ringing strings is read" {
   heard = play_over(three_open, plain, single, age => 350.0 + 20.0 * (tau * 5.0 * age).sin())
   (from, until) = (plucked_at(three_open) + 0.12, plucked_at(three_open) + 1.1)
   expect heard.wrong_times(from, until, 350.0, within: 25.0) == []
+  expect heard.read_times(from, until).size >= 80
+}
+
+test "a slide arrives from a string's own pitch, on it, or past it" {
+  (from, to) = each((700.0, 1050.0), (350.0, 700.0), (500.0, 900.0), (900.0, 500.0))
+  (seconds, tone) = (each(0.1, 0.3), each(plain, thin))
+  expect misread_slide([700.0], from, to, seconds, tone) == []
+}
+
+test "a thin slide arrives though its fourth harmonic crosses the top of what's heard" {
+  (from, to) = each((2250.0, 2400.0), (2400.0, 2100.0))
+  expect misread_slide([200.0, 0.0], from, to, seconds: 0.1, tone: thin) == []
+}
+
+// C2 and G3 ring on, and a note of this `level` slides from C4 at 1.6 s to `to` at 1.75 s.
+fn slide_from_c4(to: F64, level: F64 = 4000.0) -> Take {
+  var scene = Take(2.6)
+  scene.plain_pluck(-1200.0, at: 0.2)
+  scene.plain_pluck(700.0, at: 0.6)
+  scene.bent_pluck(1.3, level, plain, age => {
+    1200.0 + (to - 1200.0) * ((age - 0.3) / 0.15).clamp(0.0, 1.0)
+  })
+
+  scene
+}
+
+test "a soft slide isn't left on the overtone that it started from" {
+  to = each(900.0, 1050.0, 1400.0, 1550.0)
+  heard = slide_from_c4(to, level: each(1000.0, 1500.0, 2500.0)).play()
+  expect not heard.is_wrong(1.6, 1200.0, within: 5.0) and heard.at(1.6) is not none
+  expect heard.wrong_times(1.95, 2.6, to, within: 8.0).filter(time => {
+    heard.is_wrong(time, 700.0, within: 8.0) and heard.is_wrong(time, -1200.0, within: 8.0)
+  }) == []
+}
+
+test "a note that's plucked soon after a slide is read" {
+  (cents, at) = (each(350.0, 1400.0, 1700.0), each(1.85, 2.0))
+  var scene = slide_from_c4(1550.0)
+  scene.plain_pluck(cents, at, level: 6000.0)
+  expect scene.play().missed_times(at + 0.12, 2.6, cents, within: 5.0) == []
+}
+
+test "a note that has slid over a string is sure, and goes back to the string when it's damped" {
+  slide = Slide { from: 0.9, until: 1.0, cents: each(-200.0, 350.0) }
+  var scene = Take(2.0)
+  scene.pluck(Pluck { cents: -300.0 })
+  scene.pluck(Pluck { cents: 700.0, at: 0.6, until: 1.6, slide })
+  heard = scene.play()
+  expect heard.missed_times(1.2, 1.6, 700.0 + slide.cents, within: 3.0) == []
+  expect times(1.3, 1.6).filter(time => (heard.at(time)?.confidence else 0.0) < 0.95) == []
+  expect heard.missed_times(1.72, 2.0, -300.0, within: 3.0) == []
+}
+
+test "a note that has faded to its overtone slides over ringing strings in its own octave" {
+  slide = Slide { from: 1.6, until: 1.6 + each(0.1, 0.3), cents: each(-350.0, 150.0, 500.0) }
+  timbre = harmonics([(0.4, 0.15), (1.0, 0.8), (0.3, 0.12)])
+  var scene = Take(2.6)
+  scene.pluck(Pluck { cents: -700.0, level: 3500.0 })
+  scene.pluck(Pluck { cents: 1200.0, at: 0.4, level: 3500.0 })
+  scene.pluck(Pluck { cents: 350.0, at: 0.9, timbre, slide })
+  expect scene.play().missed_times(slide.until + 0.2, 2.6, 350.0 + slide.cents, within: 8.0) == []
+}
+
+test "a wide vibrato that begins with its pluck is read in its own octave" {
+  (open, cents) = each(([0.0], 350.0), ([0.0], -150.0), ([-300.0], 1550.0), ([200.0], 1200.0))
+  heard =
+    play_over(open, each(plain, bright), single, age => cents + 30.0 * (tau * 6.0 * age).sin())
+  (from, until) = (plucked_at(open) + 0.12, plucked_at(open) + 1.1)
+  expect heard.wrong_times(from, until, cents, within: 35.0) == []
   expect heard.read_times(from, until).size >= 80
 }

@@ -986,12 +986,13 @@ static const Kind hum_kinds[] = {
     {0},
 };
 
-// Each of these is over ringing strings. One with no tone is lifelike.
+// Each of these is over ringing strings. One with no tone is lifelike. A note that lands close to a
+// string, or to one of its overtones, may be pulled by it, above all in the bass.
 static const Kind slide_kinds[] = {
-    {"a slide over one string", .play_in = slide_over_one, plain},
-    {"a slide over several", .play_in = slide_over_several, plain},
+    {"a slide over one string", .play_in = slide_over_one, plain, {[blurred] = 1}},
+    {"a slide over several", .play_in = slide_over_several, plain, {[blurred] = 1}},
     {"a bright slide over several", .play_in = slide_over_several, bright},
-    {"any slide over one", .play_in = slide_over_one, any_tone},
+    {"any slide over one", .play_in = slide_over_one, any_tone, {[blurred] = 1}},
     {"any slide over several", .play_in = slide_over_several, any_tone},
     {"a lifelike slide over one", .play_in = slide_over_one},
     {"a lifelike slide over several", .play_in = slide_over_several},
@@ -999,20 +1000,28 @@ static const Kind slide_kinds[] = {
     {0},
 };
 
-// What else her finger does over ringing strings.
+// What else her finger does over ringing strings. A slide that can't be followed is taken for a new
+// pluck. A real pluck is judged against a forecast, which is poor while the last note still moves.
 static const Kind finger_kinds[] = {
-    {"a softer slide", .play_in = softer_slide, any_tone},
-    {"a longer slide", .play_in = longer_slide, any_tone},
-    {"a quicker slide", .play_in = quicker_slide, any_tone},
+    {"a softer slide", .play_in = softer_slide, any_tone, {[older_note] = 1}},
+    {"a longer slide", .play_in = longer_slide, any_tone, {[overtone] = 1}},
+    {"a quicker slide", .play_in = quicker_slide, any_tone, {[octave_high] = 1}},
     {"a vibrato", .play_in = vibrato, plain},
-    {"any vibrato", .play_in = vibrato, any_tone},
-    {"a note after a slide", .play_in = note_after_a_slide, any_tone},
+    {"any vibrato", .play_in = vibrato, any_tone, {[blank] = 1, [octave_high] = 2, [stray] = 1}},
+    {"a note after a slide", .play_in = note_after_a_slide, any_tone,
+     {[older_note] = 2, [octave_high] = 1, [deep] = 1}},
     {0},
 };
 
-// These are played on stiff strings, with an echo and beside a fan.
+// These are played on stiff strings, and with an echo.
 static const Kind room_slide_kinds[] = {
     {"a slide over one string", .play_in = slide_over_one, plain},
+    {"a lifelike slide over several", .play_in = slide_over_several},
+    {0},
+};
+
+static const Kind fan_slide_kinds[] = {
+    {"a slide over one string", .play_in = slide_over_one, plain, {[stray] = 1}},
     {"a lifelike slide over several", .play_in = slide_over_several},
     {0},
 };
@@ -1038,7 +1047,7 @@ static const Group groups[] = {
     {"finger", finger_kinds, studio, 200},
     {"stiff-slide", room_slide_kinds, stiff_strings, 100},
     {"echo-slide", room_slide_kinds, echoing_room, 100},
-    {"fan-slide", room_slide_kinds, beside_a_fan, 100},
+    {"fan-slide", fan_slide_kinds, beside_a_fan, 100},
     // These are only surveyed.
     {"far", echo_kinds, across_the_room, 100},
     {"loud-fan", fan_kinds, beside_a_loud_fan, 100},
