@@ -1179,6 +1179,11 @@ static const struct {
     {"fan", "a fading note", 3392590343017029549u},
     {"fan", "a fading note", 4109419013177733703u},
     {"fan", "a fading note", 5568595846398417489u},
+    // A soft pluck near a bass string's overtone passed for that string's slide.
+    {"thin", "a soft note over one string", 15760320012166882266u},
+    // A note's timbre was learned while its pluck was still in the spectrum, so it seemed to slide.
+    {"thin", "a soft pair over one pair", 4756776012952210287u},
+    {"echo", "any tone 6 dB over several", 5483213118683085077u},
     {0},
 };
 
