@@ -19,6 +19,9 @@ const frames_to_know = 6
 // The spectrum's window and the needle have both caught up with a note that's still for this long.
 const frames_to_rest = 15
 
+// This is just under G2, in the spectrum's bins.
+const lowest_clear = 12.0
+
 // How far the note `moved` in a frame, in cents, and how well it `fit`, as a share of how it
 // usually does. `power` is the whole sound's.
 type Frame { moved: F64 = 0.0, fit: F64 = 1.0, power: F64 }
@@ -46,6 +49,13 @@ pub type Finger {
 pub fn find(heard: Powers, older: Powers, rough: F64, crowd: Crowd?, noise: F64) -> Finger? {
   timbre = Timbre(heard, older, rough)
   if not timbre.power() > (0.07 + 30.0 * noise) * total(heard) { return none }
+
+  // In the bass, the spectrum runs a harmonic together with a partial that's a semitone away. A
+  // timbre that fits better there is the string's.
+  if crowd is not none and rough < lowest_clear {
+    best = timbre.search(heard, older, rough, cents: 160.0)
+    if cents_over(best, rough).abs() > 70.0 { return none }
+  }
 
   frequency = timbre.search(heard, older, rough, cents: 35.0)
   Finger {
@@ -113,7 +123,7 @@ fn Finger.has_glided(self, may_be_pluck: Bool) -> Bool {
   // A pluck's move is all in the middle frames. A slide was already under way, or still is.
   first = min(@frames[0].moved / net, @frames[1].moved / net)
   last = min(@frames[span - 2].moved / net, @frames[span - 1].moved / net)
-  net.abs() > 60.0 and max(first, last) > 0.07
+  net.abs() > 75.0 and max(first, last) > 0.07
 }
 
 // Returns whether a note that the correlation found is too far from this one, as it moves, to be

@@ -167,6 +167,11 @@ pub fn Strings.has_just_settled(self, is_read: Bool) -> Bool {
     and (strike.first_age == frames_to_settle or (is_read and strike.age == frames_to_settle))
 }
 
+// Returns whether the last strike was due to be judged a frame or two ago.
+pub fn Strings.has_just_judged(self) -> Bool {
+  @strike is none and frames_ahead < @frames_since_strike <= frames_ahead + 2
+}
+
 pub fn Strings.is_due(self) -> Bool { @strike?.age == frames_ahead }
 
 // Call this in place of `judge`, on each frame in which the newest note is sliding. `found` is that

@@ -172,6 +172,8 @@ fn Tracker.watch_for_end(edit self, heard: Wave) {
 // Returns whether the note is sliding. Following it takes a spectrum on every frame, so that's only
 // done from the first sign of a slide until the note is at rest.
 fn Tracker.watch_for_slide(edit self, history: History, noise: F64) -> Bool {
+  // The first reading of a note among others is rough, so settling from there is no move.
+  if @strings.has_just_judged() and @unmoved?.crowd is not none { @unmoved = @note }
   if @finger is none and @unmoved is some(unmoved) and @may_have_left(unmoved) {
     // The needle trails the note by about as much as this spectrum does.
     before = powers_of(spectrum.of(history, frames_ago: 3))
