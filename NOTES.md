@@ -1,12 +1,8 @@
 # Notes
 
 ## Open questions
-- Does a room that goes quiet have to be learned while she plays with no break at all? I took it that it doesn't, since the room can't be heard under her notes. Until she pauses, they need the level that they did in the louder room.
-- When a click can't be told from a soft pluck an octave up, which should win? Rules 2 and 3 pull against each other on a pair that has faded to its overtone. I let about 1 in 300 of the dullest leaps be missed, so that 6 clicks in a hundred lose the octave, and not 26. Holding more would miss more leaps.
-- Should the reading go back to a ringing string when the note an octave or a twelfth over it is damped gently? It doesn't now, since that sounds like fading, and rule 2 holds the octave. Going back would also drop some notes that are still sounding.
-- Beside a fan, should a note be found afresh after a rest? Now the last note is kept, and a soft note at one of its overtones may read as it. Finding it afresh would read more thin notes an octave high.
-- Should hum that starts late get no reading at once? It's read for 2 s, since 60 and 120 Hz are also Rast's half-flat seventh on C. Refusing those pitches would refuse that note when it's soft.
-- Do the rules have to hold for a slide or a vibrato over ringing strings, a tremolo of over ten plucks a second, or a knock that rings for over 30 ms? I took it that they don't. README.md says what happens.
+- How wide and how quick may a vibrato be? The ticket gives only 20 cents either way at 5 Hz. I took it that the rules hold up to 40 cents and 7 Hz, with four reads in five.
+- Does a note that's plucked while the last one is still sliding, or within 0.1 s of that, have to be read as surely as any other? I took it that it doesn't, since what was ringing can't be forecast while it moves. It's an exception to rule 6, and README.md gives the rate.
 
 ## Rules that must always hold
 1. A half-flat that I play correctly reads as in tune. I'm always measured against the nearest degree of my own table, and sharp is never shown as flat.
@@ -17,10 +13,13 @@
 6. Over strings that still ring, I'm shown the note that I just plucked, in its own octave even when an overtone is louder than the fundamental, and never a deep one that I didn't play. A real bass note still reads as the bass.
 7. I can watch the needle through a tremolo, whether or not other strings ring.
 8. However long I practice, the tuner hears me as well as it did at the start. A note that's missed or misread costs only that note.
+9. When I slide over ringing strings, I'm shown where my finger stopped, in its own octave, and never left on a pitch that I've gone from.
 
 ## Other rules
 - The rules hold with an echo that's at least 10 dB under the oud, and a fan that's at least 48 dB under full scale.
-- Fewer deep notes aren't worth more notes an octave high.
+- They hold for a slide or a vibrato over ringing strings. They needn't for a tremolo of over ten plucks a second, or a knock that rings for over 30 ms.
+- Fewer deep notes aren't worth more notes an octave high, but for the few thin notes in hum that are misread today.
+- Where a click can't be told from a soft pluck an octave up, today's balance stands: about 1 in 300 of the dullest leaps is missed, and 6 clicks in a hundred on a faded pair lose the octave.
 - A stiff string is measured by its period, which its overtones pull a few cents sharp.
 - A scale repeats at every octave. A maqam whose upper octave differs, such as Saba, lists both forms of a degree, and either then counts in any octave.
 - "Promptly" is 120 ms from the pluck.
@@ -33,15 +32,17 @@
 - A pair of strings that disagree slightly gives one reading between the two, nearer the louder. It may waver, or drop out, where their beat is quietest.
 - From 120 ms after its pluck, the newest note reads as itself, in its own octave. That's so over one ringing string, whatever was played in between, if it's plucked with at least a quarter of the amplitude that the string was. It's so over several if it's 6 dB louder than all of them together. Where they're louder and it can't be made out, there's no reading. Softer notes over one string have no rule, and nor do strings that are struck together, as a chord.
 - Over ringing strings, that holds for a string or a pair whose odd harmonics start with at least a twentieth of its power. A thinner note may read an octave high. A lone note needs about a fiftieth. Beside a fan, or other noise that has a pitch and isn't mains hum, what's under a lone note's overtone also has to be about 5 dB louder than the room, or it's taken for the room's.
-- If the newest note is damped, the reading goes back to the loudest string that's left. With three or more left, there may be none. A note that's an overtone of a ringing string has to be stopped within about 10 ms, or its reading stays for as long as that string rings.
+- If the newest note is damped, the reading goes back to the loudest string that's left. With three or more left, there may be none. A note that's an overtone of a ringing string has to be stopped within about 10 ms, or its reading may stay for as long as that string rings.
 - A note that's plucked again blanks the reading for about 50 ms over ringing strings too, if it's loud enough to have to be read. So at up to ten plucks a second, at least half of the reads give the note, and none gives another.
 - Over ringing strings, the reading that comes back after a pluck may be the last one, until the pluck has been measured at about 100 ms. So a small correction, or a leap up an octave, shows a stroke late.
-- Over ringing strings, the blank after a different note or a click lasts up to 100 ms. Over several, a slide may blank the reading as it starts, and is trailed by about 100 ms.
+- Over ringing strings, the blank after a different note or a click lasts up to 100 ms.
+- Over ringing strings, a slide may blank the reading as it starts, and is trailed by about 100 ms. A note that's softer than the strings may go blank once it has slid most of a semitone, and stay so until the next pluck.
 - Over several ringing strings, the confidence is the note's share of the sound, which includes any of their partials that lie on its own. The reading ends once that share has fallen to a quarter of what it was. One string, or several that repeat together, are canceled instead, and don't lower the confidence.
 - A note has to be 9 dB louder than the room to be read, and is dropped at 6 dB. If the room's noise swells and ebbs, as a fan's does, the 9 dB are over its swells. Beside such noise, it takes 18 dB in the first second after power-on. So it does in any room, if the note comes within about 0.1 s of power-on. Confidence falls as a note nears the room's level, or gets noisier.
 - Levels over the room are counted from the room as it really is. What she plays is no part of it, whether or not it's read. But a sound with no pluck that can be made out may be taken for it: a note that's only a few dB over the room, or a soft tremolo that's as even as a hum.
-- The room is learned in her rests, from about 2 s after the last pluck, damping or click. A room that goes quiet is learned in about 3 s. Breaks of half a second teach it more slowly: a fan that has come on until it gets no reading, and a room that has gone quiet to within 9 dB. A fan that has been learned stays so for as long as she plays.
+- The room is learned in her rests, from about 2 s after the last pluck, damping or click. A room that goes quiet is learned in about 3 s, and needn't be until she pauses. Breaks of half a second teach it more slowly: a fan that has come on until it gets no reading, and a room that has gone quiet to within 9 dB. A fan that has been learned stays so for as long as she plays.
 - Within 27 dB of the room, the reading moves to a new pitch only by a slide, after a pluck or a damping, or after a silence.
+- Beside a fan, the last note is kept after a rest, so a soft note at one of its overtones may read as it.
 - A sound that's there at power-on is taken for the room if it's more than 40 dB under full scale. A hum that starts later, or is hidden by a click at power-on, reads as a note until it's learned. That takes 2 s of it alone, in stretches of at least a third of a second, whatever is played in between. A steady tone that's not near 50, 60, 100, 120, 150 or 180 Hz takes 10 s. Both are for a sound that's more than 34 dB under full scale, and a louder one takes longer.
 - A constant that's added to every sample isn't sound. Up to a quarter of full scale either way, and so long as nothing clips, it changes no reading, from power-on onward.
 - A steady tone within 28 dB of full scale is never taken for the room, so a reference tone is read for as long as it lasts.

@@ -1,5 +1,5 @@
 #!/bin/sh
-# Measures the rates of misreading that README.md gives, in about eight minutes on four cores. Run
+# Measures the rates of misreading that README.md gives, in about ten minutes on four cores. Run
 # it from the project's top. Another seed plays other takes.
 #
 #   survey.sh [SEED]

@@ -56,9 +56,26 @@ static Take plucks(double gap, bool rings_on, bool is_pair) {
   return take;
 }
 
+// Adds a loud pair each second, whose wide vibrato has to be followed as a slide is.
+static Take with_vibrato(Take take) {
+  static const double amplitudes[synth_exact_harmonics] = {1, 0.5, 0.3, 0.25, 0.2, 0.15};
+  Take still = take_new(rate, 0, seconds + 1);
+  for (double at = 0.5; at < seconds; at++) {
+    synth_exact_note(&still, (Note){160, at, at + 1, 4000, 0.7}, amplitudes);
+    synth_exact_note(&still, (Note){160.2, at, at + 1, 3000, 0.7}, amplitudes);
+  }
+
+  Take bent = take_bent(&still, seconds, &(Bend){.depth = 40, .hz = 5}, 1);
+  for (size_t n = 0; n < take.size; n++) take.sound[n] += bent.sound[n];
+  take_free(&still);
+  take_free(&bent);
+  return take;
+}
+
 int main(void) {
   time_take("a lone note each second", plucks(1, false, false));
   time_take("ringing pairs, four plucks a second", plucks(0.25, true, true));
   time_take("ringing pairs, ten plucks a second", plucks(0.1, true, true));
+  time_take("a vibrato over ringing pairs", with_vibrato(plucks(2, true, true)));
   printf("the state is %zu bytes, and the stack %d\n", sizeof(oud_Tuner), oud_stet_own_stack);
 }
