@@ -1,8 +1,8 @@
 # Notes
 
 ## Open questions
-- How wide and how quick may a vibrato be? The ticket gives only 20 cents either way at 5 Hz. I took it that the rules hold up to 40 cents and 7 Hz, with four reads in five.
-- Does a note that's plucked while the last one is still sliding, or within 0.1 s of that, have to be read as surely as any other? I took it that it doesn't, since what was ringing can't be forecast while it moves. It's an exception to rule 6, and README.md gives the rate.
+- Does a pair have to be told if its tone is nearly a sine? In the bass, such a pair goes through only a fifth of a beat in 0.8 s, and near the room's limit, 3 cents can't be told from 6. I took it that "can't tell" is better there than a guess, by rule 10. README.md gives the rate.
+- Is a note "30 dB over the room", "12 dB louder" than ringing strings, and a string "6 dB softer", at the pluck or at the moment of asking? I took it to be at the moment of asking.
 
 ## Rules that must always hold
 1. A half-flat that I play correctly reads as in tune. I'm always measured against the nearest degree of my own table, and sharp is never shown as flat.
@@ -14,10 +14,14 @@
 7. I can watch the needle through a tremolo, whether or not other strings ring.
 8. However long I practice, the tuner hears me as well as it did at the start. A note that's missed or misread costs only that note.
 9. When I slide over ringing strings, I'm shown where my finger stopped, in its own octave, and never left on a pitch that I've gone from.
+10. I'm never told that a pair is together when it's out of tune with itself, nor that one string is two.
+11. Both strings of a pair are measured from the degree that I'm shown, and sharp is never shown as flat.
 
 ## Other rules
 - The rules hold with an echo that's at least 10 dB under the oud, and a fan that's at least 48 dB under full scale.
 - They hold for a slide or a vibrato over ringing strings. They needn't for a tremolo of over ten plucks a second, or a knock that rings for over 30 ms.
+- They hold for a vibrato of up to 40 cents either way and 7 Hz, with four reads in five.
+- A note that's plucked while the last one is still sliding, or within 0.1 s of that, needn't be read as surely as any other. It's an exception to rule 6.
 - Fewer deep notes aren't worth more notes an octave high, but for the few thin notes in hum that are misread today.
 - Where a click can't be told from a soft pluck an octave up, today's balance stands: about 1 in 300 of the dullest leaps is missed, and 6 clicks in a hundred on a faded pair lose the octave.
 - A stiff string is measured by its period, which its overtones pull a few cents sharp.
@@ -47,3 +51,14 @@
 - A constant that's added to every sample isn't sound. Up to a quarter of full scale either way, and so long as nothing clips, it changes no reading, from power-on onward.
 - A steady tone within 28 dB of full scale is never taken for the room, so a reference tone is read for as long as it lasts.
 - A pitch more than a semitone or two outside A1 to C6 gets no reading of its own. One above the range gets none at all, and one below it may read as its overtone.
+
+## How a pair stands
+- The firmware can ask at any time, and asking changes nothing. It's refused just as a reading is. The answer is "no note" exactly when there's no reading, and otherwise "can't tell", "together" or "apart". One string is together.
+- Apart gives the lower string and the upper, in Hz and in cents from the degree and octave that the reading names, even if one lies nearer another degree. Each is right to 2 cents, though a stiff one may be as sharp as it reads alone.
+- It has to tell for a note from E2 to C5 that's being read, 30 dB or more over the room, whose strings are plucked within 10 ms and are within 6 dB of each other. From 0.8 s after the pluck, strings within 3 cents are together, and those from 6 to 60 cents are apart. At 20 cents or more, that's from 0.4 s. It doesn't drop out where the beat is quietest, so long as there's a reading.
+- Over ringing strings, the note has to be 12 dB louder than all of them. It needn't tell if one lies on the note's overtone, or the note on one's overtone, to within a semitone.
+- After a peg is turned, or a slide, it tells again from 0.8 s after the stop. Until then it may trail.
+- Each pluck starts afresh. From 120 ms after it, nothing of an earlier pluck is shown. In a tremolo it may never tell.
+- One string is never apart, though it's stiff, slides, has a vibrato or starts sharp. Trailing aside, strings from 6 to 100 cents apart are never together, unless one is over 12 dB softer. Any wider is a chord, and has no rule.
+- An older ringing string is never taken for the note's partner. One within a semitone of the note has no rule.
+- The tuner's whole state is at most 32 KB. Asked every 10 ms, it takes at most twice as long as it would with only its readings.
