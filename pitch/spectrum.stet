@@ -9,7 +9,7 @@ import ./wave { is_within }
 const taken = 768
 
 // The transform's size, which those samples are padded to with zeros.
-const padded = 1024
+pub const padded = 1024
 
 // A frequency is counted in bins of 7.8 Hz, and those that are kept reach 2 kHz.
 pub const bins = 256
@@ -47,12 +47,12 @@ pub fn of(history: History, frames_ago: Int = 0) -> Spectrum {
 
   transform(edit values)
   var spectrum: Spectrum = [zero; bins]
-  for bin, edit value in spectrum { value = values[bit_reversed[bin] % padded] }
+  for bin, edit value in spectrum { value = values[place_of(bin)] }
   spectrum
 }
 
 // The fast Fourier transform, which leaves its answer in bit-reversed order.
-fn transform(edit values: [Complex; padded]) {
+pub fn transform(edit values: [Complex; padded]) {
   for stage in 0..10 {
     half = (padded / 2) >> stage
     for pair in 0..padded / 2 {
@@ -64,6 +64,13 @@ fn transform(edit values: [Complex; padded]) {
       values[high] = a.minus(b).times(roots[(within << stage) & (padded / 2 - 1)])
     }
   }
+}
+
+// Returns where the transform leaves a bin.
+pub fn place_of(bin: Size) -> Int {
+  claim 0 <= result < padded
+
+  bit_reversed[bin % padded] % padded
 }
 
 const hann = hann_window()
@@ -89,8 +96,8 @@ fn roots_of_unity() -> [Complex; padded / 2] {
   all
 }
 
-fn bit_reversed_bins() -> [u16; bins] {
-  var places = [u16(0); bins]
+fn bit_reversed_bins() -> [u16; padded] {
+  var places = [u16(0); padded]
   for bin, edit place in places {
     for bit in 0..10 { place = (place << 1) | u16((bin >> bit) & 1) }
   }
