@@ -3,6 +3,7 @@
 must only panic explicitly
 
 import ./maqam { Cents }
+import ./pitch/course { Course }
 import ./pitch/intake { Intake, SampleRate }
 import ./pitch/needle { Hz }
 import ./pitch/tracker { Pitch, Tracker }
@@ -35,9 +36,36 @@ pub data Reading {
   confidence: F64,
 }
 
+// One string of a pair.
+pub data StringPitch {
+  // How far it is from the degree and octave that the reading names, even if it's nearer another.
+  // Positive is sharp, and negative is flat.
+  cents: F64,
+  // Its fundamental frequency.
+  hz: F64,
+}
+
+pub data Strings { lower: StringPitch, upper: StringPitch }
+
+// How the two strings of the note that's sounding stand.
+pub type Pair =
+  // There's no reading.
+  | no_note
+  // It's too soon after the pluck, or the sound isn't clear enough.
+  | cannot_tell
+  // They're in tune with each other, or there's only one.
+  | together
+  // They're out of tune with each other.
+  | apart(Strings)
+
 // All of the tuner's state. It holds no pointers and needs no freeing, so it can be a static. It
 // has to come from `Tuner.new` before it's used, since one that's all zeros isn't a tuner.
-pub type Tuner { intake: Intake, tracker: Tracker = Tracker(), pitch: Pitch? = none }
+pub type Tuner {
+  intake: Intake,
+  tracker: Tracker = Tracker(),
+  pitch: Pitch? = none,
+  course: Course = Course(),
+}
 
 // Makes a tuner for a microphone that gives `sample_rate` samples a second.
 export fn Tuner.new(sample_rate: Int) -> Tuner fails Problem {
@@ -59,7 +87,11 @@ export fn Tuner.listen(edit self, samples: [i16]) {
 }
 
 fn Tuner.hear(edit self, sample: i16) {
-  if @intake.push(sample) { @pitch = @tracker.step(@intake.history()) }
+  if not @intake.push(sample) { return }
+
+  history = @intake.history()
+  @pitch = @tracker.step(history)
+  @course.step(history, @pitch?.hz, @tracker.is_sudden)
 }
 
 // Measures the note that's sounding against a maqam, or gives none if there's no note. `degrees`
@@ -118,6 +150,23 @@ export fn Tuner.read(self, tonic_hz: F64, degrees: [F64]) -> Reading? fails Prob
     cents: place.cents,
     hz: pitch.hz,
     confidence: pitch.confidence,
+  }
+}
+
+// Says whether the two strings of the note that `read` gives are in tune with each other. It takes
+// the same maqam, and refuses the same ones. The answer takes up to 0.8 s to come after a pluck.
+export fn Tuner.read_pair(self, tonic_hz: F64, degrees: [F64]) -> Pair fails Problem {
+  reading = @read(tonic_hz, degrees) else return :no_note
+  match @course.standing(reading.hz) {
+    :unclear => :cannot_tell
+    :together => :together
+    :apart(split) => {
+      degree = degrees[reading.degree] + 1200.0 * F64(reading.octave)
+      :apart(Strings {
+        lower: StringPitch { cents: cents_above(split.lower, tonic_hz) - degree, hz: split.lower },
+        upper: StringPitch { cents: cents_above(split.upper, tonic_hz) - degree, hz: split.upper },
+      })
+    }
   }
 }
 

@@ -8,7 +8,13 @@ import ./wave { Dip, Period, Wave, overtone_margin, shortest_note }
 
 // Listens for the moment when a note stops repeating. Loudness won't do for that, because a pair of
 // strings swells as it beats, and a leap can be softer than the note that it ends.
-pub type Onsets { recent_surprise: F64 = 0.0, pub readonly errors: Errors = Errors() }
+pub type Onsets {
+  recent_surprise: F64 = 0.0,
+  pub readonly errors: Errors = Errors(),
+  // Whether the predictor was surprised by the last frame. A wide pair's beat may break with the
+  // note's period, but it can still be predicted.
+  pub readonly is_sudden: Bool = false,
+}
 
 pub fn Onsets.new() -> Onsets { Onsets {} }
 
@@ -50,6 +56,7 @@ pub fn Onsets.listen(
     or surprise > 0.05 * power
   latest = if may_have_changed or may_be_sliding { predict(history) } else { Prediction {} }
   @errors.add(latest.error)
+  @is_sudden = may_have_changed and latest.is_sudden
 
   has_broken = surprise > 3.0 * usual and surprise > 0.05 * power
   if has_broken and not is_ringing {
@@ -58,7 +65,7 @@ pub fn Onsets.listen(
     return if is_abrupt { :struck } else { :steady }
   }
 
-  if not (may_have_changed and latest.is_sudden) { return :steady }
+  if not @is_sudden { return :steady }
 
   // A pluck can't break with a note that the sound had strayed from already.
   had_strayed = not is_sounding or (not is_ringing and usual > 0.05 * power)

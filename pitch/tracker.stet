@@ -40,6 +40,8 @@ pub type Tracker {
   unmoved: Note? = none,
   // Whether the sound has sunk into the room at any time since a note was last read.
   has_fallen_silent: Bool = true,
+  // Whether the last frame had a pluck, a click or a damping in it, and not just a beat.
+  pub readonly is_sudden: Bool = false,
 }
 
 pub fn Tracker.new() -> Tracker { Tracker {} }
@@ -131,9 +133,9 @@ fn Tracker.fall_silent(edit self) {
 // Returns whether anything was struck in this frame, however faintly.
 fn Tracker.watch_for_attack(edit self, history: History) -> Bool {
   last = @note else {
-    is_struck = is_sudden(history)
-    @frames_to_wait = if is_struck { frames_to_settle } else { max(@frames_to_wait - 1, 0) }
-    return is_struck
+    @is_sudden = is_sudden(history)
+    @frames_to_wait = if @is_sudden { frames_to_settle } else { max(@frames_to_wait - 1, 0) }
+    return @is_sudden
   }
 
   @attack = @attack?.aged()
@@ -146,6 +148,7 @@ fn Tracker.watch_for_attack(edit self, history: History) -> Bool {
     may_be_sliding: @finger is not none or @strings.is_struck(),
   )
 
+  @is_sudden = @onsets.is_sudden
   onset = @strings.in_turn(noticed, @onsets.errors.is_aftershock())
   if onset is :struck { @attack = @attack?.renewed() else Attack(@last_heard, last) }
   @strings.watch(history, onset, if @needle is none { none } else { last })

@@ -2,7 +2,7 @@
 
 import math { tau }
 import random
-import ../oud { Reading, Tuner }
+import ../oud { Pair, Reading, Tuner }
 
 pub const c3 = 130.8128
 pub const rast = [0.0, 200.0, 350.0, 500.0, 700.0, 900.0, 1050.0]
@@ -173,21 +173,24 @@ pub fn Take.offset(edit self, by: Int) {
 
 pub fn Take.samples(self) -> List<i16> { @sound.map(x => i16(x.to_int_clamped(-32_768, 32_767))) }
 
-// What the tuner read, in Rast on C3, after each 10 ms.
-pub type Heard { readings: List<Reading?> }
+// What the tuner read, in Rast on C3, after each 10 ms, and what it said of the note's strings.
+pub type Heard { readings: List<Reading?>, pairs: List<Pair> }
 
 pub fn Take.play(self) -> Heard {
-  var tuner = Tuner(@rate), readings = List<Reading?>()
+  var tuner = Tuner(@rate), readings = List<Reading?>(), pairs = List<Pair>()
   samples = @samples()
   for frame in 0..samples.size * 100 / @rate {
     tuner.listen(samples[frame * @rate / 100..(frame + 1) * @rate / 100])
     readings.push(tuner.read(c3, rast))
+    pairs.push(tuner.read_pair(c3, rast))
   }
 
-  Heard { readings }
+  Heard { readings, pairs }
 }
 
 pub fn Heard.at(self, time: F64) -> Reading? { @readings[count(time, 100) - 1] }
+
+pub fn Heard.pair_at(self, time: F64) -> Pair { @pairs[count(time, 100) - 1] }
 
 // Returns the times from `from` to `until` at which there was a reading.
 pub fn Heard.read_times(self, from: F64, until: F64) -> List<F64> {

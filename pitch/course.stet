@@ -1,0 +1,61 @@
+// Keeps track of how the newest note's two strings, which make a course, stand to each other.
+
+import ./intake { History }
+import ./tape { Span, Tape }
+import ./unison { Standing }
+import ./wave { is_within }
+
+// A span is judged once the pluck is this many frames behind its start.
+const frames_to_clear = 4
+
+// Judging takes longer than several frames' readings do, so it's done only this often.
+const frames_between = 10
+
+// One pluck is often noticed in up to this many frames running.
+const frames_of_pluck = 4
+
+const oldest = 100
+type Age = Int where 0 <= it <= oldest
+
+pub type Course {
+  tape: Tape = Tape(),
+  // These are in frames: since the last pluck, and until the next verdict is due.
+  age: Age = oldest,
+  wait: Age = 0,
+  verdict: Verdict? = none,
+}
+
+// `hz` is where the note was.
+type Verdict { standing: Standing, hz: F64 }
+
+pub fn Course.new() -> Course { Course {} }
+
+// Call this at the end of each frame, with the pitch that's being read. A beat may blank that, so
+// only a sound that `is_sudden` starts afresh.
+pub fn Course.step(edit self, history: History, reading: F64?, is_sudden: Bool) {
+  @tape.record(history)
+  (@age, @wait) = (min(@age + 1, oldest), max(@wait - 1, 0))
+  if is_sudden and @age >= frames_of_pluck {
+    (@age, @wait, @verdict) = (0, Span.short.frames + frames_to_clear, none)
+  }
+
+  if @wait == 0 and reading is some(hz) { (@verdict, @wait) = (@judge(hz), frames_between) }
+}
+
+// Returns how the strings of the note that's read at `hz` stand.
+pub fn Course.standing(self, hz: F64) -> Standing {
+  if @verdict is some(it) and is_within(hz, it.hz, 0.09) { it.standing } else { :unclear }
+}
+
+// The short span has a verdict sooner after a pluck, or after a peg has been turned.
+fn Course.judge(self, reading: F64) -> Verdict {
+  // The reading swings as the strings beat, and the point between them doesn't.
+  hz = if @standing(reading) is :apart(it) { (it.lower * it.upper).sqrt() } else { reading }
+  for span in [Span.long, Span.short] {
+    if @age < span.frames + frames_to_clear { continue }
+    standing = unison.judge(@tape.bins(span), hz)
+    if standing is not :unclear { return Verdict { standing, hz } }
+  }
+
+  Verdict { standing: :unclear, hz }
+}

@@ -1,0 +1,291 @@
+// Judges whether a note's two strings are together, from the modes at each of its harmonics.
+//
+// Much else can put a second mode beside a harmonic: a vibrato, a slide, an echo or the room. But
+// only a second string puts one at each of them, as many cents away and fading alike. So the
+// harmonics vote on each gap that any of them shows.
+
+import math { tau }
+import ./modes { Band, Mode }
+import ./needle { Hz }
+import ./tape { Bins }
+
+pub data Split { lower: Hz, upper: Hz } where lower < upper
+
+pub type Standing = unclear | together | apart(Split)
+
+// Strings that are this many cents apart are out of tune, and at half of it they're in tune.
+const least_gap = 6.0
+
+// They're only called together if they're surely within this.
+const close_gap = 5.5
+
+// This is a little over a semitone. Any wider is a chord.
+const widest_gap = 105.0
+
+// A string that's 12 dB softer has four times this share of the other's power. That leaves room for
+// an echo, or for tones that differ.
+const faint = 0.015
+
+// `hz` is roughly where the note is.
+pub fn judge(bins: Bins, hz: F64) -> Standing {
+  harmonics = harmonics_of(bins, hz)
+  is_long = bins.span is :long
+  var best: Poll? = none, is_in_doubt = false
+  for entry in harmonics {
+    harmonic = entry else continue
+    for other in harmonic.band.others {
+      rival = other else continue
+      if not harmonic.may_be_partner(rival) { continue }
+
+      poll = Poll(harmonics, harmonic, rival)
+      if not poll.is_dismissed() { is_in_doubt = true }
+
+      // The short span is too easily misled about strings that are any closer.
+      is_carried = poll.is_carried() and poll.gap() > if is_long { 5.0 } else { 14.0 }
+      if is_carried and poll.clear > (best?.clear else 0.0) { best = poll }
+    }
+  }
+
+  if best?.split(hz) is some(split) { return :apart(split) }
+  if is_long and not is_in_doubt and is_one_string(harmonics) { :together } else { :unclear }
+}
+
+// `loudness` is its amplitude, as a share of the note's.
+type Harmonic { number: F64, band: Band, loudness: F64 = 0.0 }
+
+type Harmonics = [Harmonic?; 6]
+
+fn harmonics_of(bins: Bins, hz: F64) -> Harmonics {
+  var harmonics: Harmonics = [none; 6], total = 0.0
+  for n, edit entry in harmonics {
+    number = F64(n + 1)
+    if number * hz * (1.0 + modes.reach) > tape.top_hz { break }
+    band = modes.near(bins, number * hz) else continue
+    entry = Harmonic { number, band }
+    total += band.main.power
+  }
+
+  // A harmonic that's far under the others may be only the room.
+  for edit entry in harmonics {
+    harmonic = entry else continue
+    share = harmonic.band.main.power / total
+    entry = if share > 0.002 { Harmonic { ..harmonic, loudness: share.sqrt() } } else { none }
+  }
+
+  harmonics
+}
+
+// Returns how much of a second mode's power stands out from the main one, if it's this many cents
+// away. Well within a bin, the two are nearly like one mode.
+fn Harmonic.resolves(self, gap: F64) -> F64 {
+  curve = (tau * gap / @band.bin_cents).powi(4) / 720.0
+  curve / (1.0 + curve)
+}
+
+// Returns how much its vote on a gap counts.
+fn Harmonic.say(self, gap: F64) -> F64 { @loudness * @resolves(gap).pow(0.7) }
+
+fn total_say(harmonics: Harmonics, gap: F64) -> F64 {
+  math.sum_of(harmonics, it => it?.say(gap) else 0.0)
+}
+
+fn Harmonic.gap_to(self, other: Mode) -> F64 { (other.cents - @band.main.cents).abs() }
+fn Harmonic.middle_to(self, other: Mode) -> F64 { (other.cents + @band.main.cents) / 2.0 }
+
+// Returns the power that a mode would have if it were really only `gap` away. Within a bin, a soft
+// mode sounds much like a louder one that's closer.
+fn Harmonic.power_at(self, other: Mode, gap: F64) -> F64 {
+  if @gap_to(other) >= @band.bin_cents { return other.power }
+  other.power * max(@resolves(@gap_to(other)) / @resolves(gap), 1.0)
+}
+
+fn Harmonic.may_be_out(self, other: Mode) -> Bool {
+  @power_at(other, least_gap) > faint * @band.main.power
+    and @gap_to(other) + 2.0 * other.gap_error > close_gap
+}
+
+// A mode that fades far faster than the main one is only its pluck settling, or its echo.
+fn Harmonic.may_be_partner(self, other: Mode) -> Bool {
+  gap = @gap_to(other)
+  @may_be_out(other)
+    and 0.75 * least_gap < gap < widest_gap
+    and (other.fade - @band.main.fade).abs() < 2.0 * gap + 3.0 * other.gap_error
+}
+
+// Returns the mode that's the same string as the `rival` of another harmonic.
+fn Harmonic.match_for(self, harmonic: Harmonic, rival: Mode) -> Mode? {
+  gap = harmonic.gap_to(rival)
+
+  // A stiff string's harmonics run sharp, by up to this many cents more.
+  stretch = 0.2 * (@number.powi(2) - harmonic.number.powi(2))
+  var best: Mode? = none
+  for entry in @band.others {
+    other = entry else continue
+    slack = 0.8 + 0.02 * gap + 3.0 * min(rival.gap_error.hypot(other.gap_error), 0.15 * gap)
+    drift = slack + 1.0 + 3.0 * min(rival.middle_error.hypot(other.middle_error), 1.0)
+    shift = @middle_to(other) - harmonic.middle_to(rival)
+    if (@gap_to(other) - gap).abs() < slack
+        and (shift - stretch / 2.0).abs() < stretch.abs() / 2.0 + drift
+        and @power_at(other, least_gap) > 0.3 * faint * @band.main.power
+        and other.power > (best?.power else 0.0) {
+      best = other
+    }
+  }
+
+  best
+}
+
+// Returns whether the main mode and this one are plainly two strings. A string that moves has modes
+// on both sides of it, and they fade unalike.
+fn Harmonic.is_pair_with(self, partner: Mode) -> Bool {
+  var rest = @band.misfit
+  for entry in @band.others {
+    other = entry else continue
+    if other.cents == partner.cents { continue }
+
+    // A hard pluck leaves a mode that's right beside each string, and soon gone.
+    is_settling = min(@gap_to(other), (other.cents - partner.cents).abs()) < other.fade.abs()
+    rest += if is_settling { other.power } else { other.whole_power }
+  }
+
+  gap = @gap_to(partner)
+  unlike = min(0.4 * gap, 0.3 * @band.bin_cents + 2.5 * partner.gap_error)
+  (partner.fade - @band.main.fade).abs() < unlike
+    and partner.gap_error < 0.25 * gap
+    and rest < 0.15 * partner.power
+}
+
+// Returns the most power that a string could have `gap` away, as a share of the main mode's.
+fn Harmonic.room_at(self, gap: F64) -> F64 {
+  var hidden = @band.misfit / @resolves(gap)
+  for entry in @band.others {
+    other = entry else continue
+    if (@gap_to(other) - gap).abs() < 0.2 * gap + min(3.0 * other.gap_error, @band.bin_cents) {
+      hidden += @power_at(other, gap)
+    }
+  }
+
+  hidden / @band.main.power
+}
+
+// Returns whether enough of the harmonics would have shown a string that's only just out of tune.
+fn is_one_string(harmonics: Harmonics) -> Bool {
+  var clean = 0.0, spoiled = 0.0
+  for entry in harmonics {
+    it = entry else continue
+    (band, misfit) = (it.band, it.band.misfit / it.band.main.power)
+    is_vague = band.others.any(other => {
+      other is some(mode) and it.gap_to(mode) < band.bin_cents and it.may_be_out(mode)
+    })
+
+    if band.main.cents.abs() > 25.0 + 0.2 * it.number.powi(2) or misfit > 2.0 * faint {
+      spoiled += it.say(least_gap)
+    } else if misfit < 0.005 * it.resolves(least_gap) and not is_vague {
+      clean += it.say(least_gap)
+    }
+  }
+
+  clean > max(0.15 * total_say(harmonics, least_gap), 0.5 * spoiled)
+}
+
+// The harmonics' votes on one gap. The first three are shares of their whole say: those that show
+// the gap at all, those that show it as a pair would, and those that rule it out.
+type Poll {
+  shown: F64 = 0.0,
+  clear: F64 = 0.0,
+  against: F64 = 0.0,
+  // A string may lack any other harmonic, but not its fundamental.
+  lacks_fundamental: Bool = false,
+  // These are from the harmonics that are clear.
+  gaps: Mean = Mean {},
+  middles: Trend = Trend {},
+  lower_power: F64 = 0.0,
+  upper_power: F64 = 0.0,
+}
+
+fn Poll.new(harmonics: Harmonics, harmonic: Harmonic, rival: Mode) -> Poll {
+  gap = harmonic.gap_to(rival)
+  total = total_say(harmonics, gap)
+  var poll = Poll {}
+  for entry in harmonics {
+    voter = entry else continue
+    say = voter.say(gap) / total
+    if voter.match_for(harmonic, rival) is some(partner) {
+      poll.shown += say
+      if voter.is_pair_with(partner) { poll.add_pair(voter, partner, say) }
+    } else if voter.room_at(gap) < 0.01 {
+      poll.against += say
+      if voter.number == 1.0 and voter.room_at(gap) < 0.005 { poll.lacks_fundamental = true }
+    }
+  }
+
+  poll
+}
+
+fn Poll.add_pair(edit self, voter: Harmonic, partner: Mode, say: F64) {
+  // No harmonic is trusted to better than 0.15 cents, since a string isn't quite a sum of modes.
+  variance = partner.gap_error.powi(2) + 0.15 * 0.15
+  @clear += say
+  @gaps.add(voter.gap_to(partner), variance)
+  @middles.add(voter.number, voter.middle_to(partner), variance + partner.middle_error.powi(2))
+
+  main = voter.band.main
+  (lower, upper) = if main.cents < partner.cents { (main, partner) } else { (partner, main) }
+  @lower_power += lower.power
+  @upper_power += upper.power
+}
+
+fn Poll.gap(self) -> F64 { @gaps.value() }
+
+fn Poll.is_dismissed(self) -> Bool {
+  @against > 2.5 * @shown or (@clear > 0.0 and @gap() + 2.0 * @gaps.error() < close_gap)
+}
+
+fn Poll.is_carried(self) -> Bool {
+  @clear > max(0.35, 6.0 * @against)
+    and not @lacks_fundamental
+    and @gaps.error() < 0.7
+    and min(@lower_power, @upper_power) > 0.05 * max(@lower_power, @upper_power)
+}
+
+fn Poll.split(self, hz: F64) -> Split? {
+  lower = try Hz.of(hz * ((@middles.at_fundamental() - @gap() / 2.0) / 1200.0).exp2())
+  upper = try Hz.of(hz * ((@middles.at_fundamental() + @gap() / 2.0) / 1200.0).exp2())
+  if lower < upper { Split { lower, upper } } else { none }
+}
+
+// A mean of measurements, in which the surer ones count for more.
+type Mean { count: F64 = 0.0, weight: F64 = 0.0, sum: F64 = 0.0, squares: F64 = 0.0 }
+
+fn Mean.add(edit self, value: F64, variance: F64) {
+  @count += 1.0
+  @weight += 1.0 / variance
+  @sum += value / variance
+  @squares += value * value / variance
+}
+
+fn Mean.value(self) -> F64 { @sum / @weight }
+
+// This is larger if the measurements disagree by more than they should.
+fn Mean.error(self) -> F64 {
+  scatter = (@squares - @sum * @value()) / max(@count - 1.0, 1.0)
+  (max(scatter, 1.0) / @weight).sqrt()
+}
+
+// A stiff string's harmonics are sharp by the square of their number. This is the line through
+// them.
+type Trend { stretches: Mean = Mean {}, cents: Mean = Mean {}, products: F64 = 0.0 }
+
+fn Trend.add(edit self, number: F64, cents: F64, variance: F64) {
+  stretch = number * number - 1.0
+  @stretches.add(stretch, variance)
+  @cents.add(cents, variance)
+  @products += stretch * cents / variance
+}
+
+// The slope is held back by being usually under 0.2, so that one or two harmonics can't swing it.
+fn Trend.at_fundamental(self) -> F64 {
+  spread = @stretches.squares - @stretches.sum * @stretches.value() + 1.0 / (0.2 * 0.2)
+  slope = (@products - @stretches.sum * @cents.value()) / spread
+  @cents.value() - max(slope, 0.0) * @stretches.value()
+}

@@ -1,0 +1,141 @@
+// How a note's two strings stand. The first pluck of each take is at 0.2 s.
+
+import math { tau }
+import ../oud { Pair, Tuner }
+import ./studio { Heard, Take, Tone, c3, hz_at, plain, rast, thin, times }
+
+fn new_take(seconds: F64) -> Take { Take(seconds, rate: 48_000) }
+
+fn pluck_pair(edit scene: Take, first: F64, second: F64, at: F64 = 0.2, until: F64 = 1000.0) {
+  scene.plain_pluck(first, at, until, level: 2000.0)
+  scene.plain_pluck(second, at, until, level: 1600.0)
+}
+
+fn pair_of(first: F64, second: F64) -> Take {
+  var scene = new_take(1.7)
+  pluck_pair(edit scene, first, second)
+  scene
+}
+
+fn is_apart(pair: Pair, lower: F64, upper: F64) -> Bool {
+  pair is :apart(it) and it.lower.cents.is_near(lower, 2.0) and it.upper.cents.is_near(upper, 2.0)
+}
+
+// Returns the times at which the answer wasn't this, from this degree and octave.
+fn not_apart(
+  heard: Heard,
+  from: F64,
+  until: F64,
+  place: (Int, Int),
+  cents: (F64, F64),
+) -> List<F64> {
+  times(from, until).filter(time => {
+    reading = heard.at(time) else return true
+    (reading.degree, reading.octave) != place or not is_apart(heard.pair_at(time), cents.0, cents.1)
+  })
+}
+
+fn not_together(heard: Heard, from: F64, until: F64) -> List<F64> {
+  times(from, until).filter(time => heard.pair_at(time) is not :together)
+}
+
+fn apart_times(heard: Heard, from: F64, until: F64) -> List<F64> {
+  times(from, until).filter(time => heard.pair_at(time) is :apart(_))
+}
+
+fn together_times(heard: Heard, from: F64, until: F64) -> List<F64> {
+  times(from, until).filter(time => heard.pair_at(time) is :together)
+}
+
+test "a pair that's 15 cents flat and 15 sharp is apart, and still reads as it did" {
+  heard = pair_of(185.0, 215.0).play()
+  expect not_apart(heard, 0.6, 1.7, (1, 0), (-15.0, 15.0)) == []
+  expect heard.missed_times(0.6, 1.7, 197.0, within: 3.0) == []
+  for time in times(0.6, 1.7) {
+    expect heard.pair_at(time) is :apart(it)
+      and it.lower.hz.is_near(145.6, 0.1)
+      and it.upper.hz.is_near(148.1, 0.1)
+  }
+}
+
+test "a bass pair that's 8 cents wide is apart" {
+  expect not_apart(pair_of(-704.0, -696.0).play(), 1.0, 1.7, (3, -1), (-4.0, 4.0)) == []
+}
+
+test "a pair that's 2 cents wide is together, and so is one string" {
+  var single = new_take(1.7)
+  single.plain_pluck(-700.0, at: 0.2)
+  expect not_together(single.play(), 1.0, 1.7) == []
+  expect not_together(pair_of(699.0, 701.0).play(), 1.0, 1.7) == []
+}
+
+test "a thin pair is apart, though its lower string is plucked late" {
+  var scene = new_take(1.71)
+  scene.plain_pluck(1212.0, at: 0.2, level: 2000.0, tone: thin)
+  scene.plain_pluck(1200.0, at: 0.203, level: 1600.0, tone: thin)
+  expect not_apart(scene.play(), 1.0, 1.71, (0, 1), (0.0, 12.0)) == []
+}
+
+test "both strings are measured from the reading's degree, in whichever table is asked about" {
+  scene = pair_of(390.0, 440.0)
+  expect not_apart(scene.play(), 0.6, 1.7, (2, 0), (40.0, 90.0)) == []
+
+  var tuner = Tuner(48_000)
+  samples = scene.samples()
+  for frame in 0..170 {
+    tuner.listen(samples[480 * frame..480 * (frame + 1)])
+    expect tuner.read_pair(c3, []) fails :no_degrees
+    if frame < 59 { continue }
+    expect tuner.read(c3, [0.0, 400.0])?.degree == 1
+    expect is_apart(tuner.read_pair(c3, [0.0, 400.0]), -10.0, 40.0)
+  }
+}
+
+test "a pair comes together as its peg is turned" {
+  var scene = new_take(2.7)
+  scene.bent_pluck(0.2, 2000.0, plain, age => 170.0 + 29.0 * ((age - 1.0) / 0.3).clamp(0.0, 1.0))
+  scene.plain_pluck(200.0, at: 0.2, level: 1600.0)
+  heard = scene.play()
+  expect not_apart(heard, 0.6, 1.2, (1, 0), (-30.0, 0.0)) == []
+  expect not_together(heard, 2.3, 2.7) == []
+}
+
+test "a pair that's plucked again in tune shows nothing of how it was" {
+  var scene = new_take(3.2)
+  pluck_pair(edit scene, 185.0, 215.0, until: 1.7)
+  pluck_pair(edit scene, 199.0, 201.0, at: 1.7)
+  heard = scene.play()
+  expect apart_times(heard, 1.82, 3.2) == [] and not_together(heard, 2.5, 3.2) == []
+}
+
+test "nor does one that's plucked again out of tune" {
+  var scene = new_take(3.2)
+  pluck_pair(edit scene, 199.0, 201.0, until: 1.7)
+  pluck_pair(edit scene, 185.0, 215.0, at: 1.7)
+  heard = scene.play()
+  expect together_times(heard, 1.82, 3.2) == []
+  expect not_apart(heard, 2.1, 3.2, (1, 0), (-15.0, 15.0)) == []
+}
+
+fn bent_string(cents_at: fn(F64) -> F64) -> Heard {
+  var scene = new_take(2.5)
+  scene.bent_pluck(0.2, 4000.0, plain, cents_at)
+  heard = scene.play()
+  expect times(0.01, 0.2).all(time => heard.pair_at(time) is :no_note)
+  heard
+}
+
+test "one string with a vibrato is never apart" {
+  heard = bent_string(age => 350.0 + 20.0 * (tau * 5.0 * age).sin())
+  expect apart_times(heard, 0.01, 2.5) == []
+}
+
+test "one string that slides is never apart, and is together once it has stopped" {
+  heard = bent_string(age => 350.0 * ((age - 0.3) / 0.2).clamp(0.0, 1.0))
+  expect apart_times(heard, 0.01, 2.5) == [] and not_together(heard, 1.5, 2.0) == []
+}
+
+test "one string that starts sharp is never apart, and is together" {
+  heard = bent_string(age => 350.0 + 10.0 * (-age / 0.08).exp())
+  expect apart_times(heard, 0.01, 2.5) == [] and not_together(heard, 1.0, 1.7) == []
+}
