@@ -91,7 +91,7 @@ fn Tuner.hear(edit self, sample: i16) {
 
   history = @intake.history()
   @pitch = @tracker.step(history)
-  @course.step(history, @pitch?.hz, @tracker.is_sudden)
+  @course.step(history, @pitch?.hz, @tracker)
 }
 
 // Measures the note that's sounding against a maqam, or gives none if there's no note. `degrees`

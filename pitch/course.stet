@@ -1,7 +1,10 @@
 // Keeps track of how the newest note's two strings, which make a course, stand to each other.
 
+import ./forecast { frames_ahead }
 import ./intake { History }
+import ./spectrum { Powers }
 import ./tape { Span, Tape }
+import ./tracker { Tracker }
 import ./unison { Standing }
 import ./wave { is_within }
 
@@ -14,6 +17,9 @@ const frames_between = 10
 // One pluck is often noticed in up to this many frames running.
 const frames_of_pluck = 4
 
+// By this age, the tracker has worked out what a pluck added, and what was ringing already.
+const frames_to_know = frames_ahead + 2
+
 const oldest = 100
 type Age = Int where 0 <= it <= oldest
 
@@ -23,6 +29,9 @@ pub type Course {
   age: Age = oldest,
   wait: Age = 0,
   verdict: Verdict? = none,
+  // The other strings as they were at the pluck, and the last pitch that was read since.
+  older: Powers = [0.0; spectrum.bins],
+  last_hz: F64 = 0.0,
 }
 
 // `hz` is where the note was.
@@ -31,15 +40,27 @@ type Verdict { standing: Standing, hz: F64 }
 pub fn Course.new() -> Course { Course {} }
 
 // Call this at the end of each frame, with the pitch that's being read. A beat may blank that, so
-// only a sound that `is_sudden` starts afresh.
-pub fn Course.step(edit self, history: History, reading: F64?, is_sudden: Bool) {
+// only a sudden sound starts afresh.
+pub fn Course.step(edit self, history: History, reading: F64?, tracker: Tracker) {
   @tape.record(history)
   (@age, @wait) = (min(@age + 1, oldest), max(@wait - 1, 0))
-  if is_sudden and @age >= frames_of_pluck {
+  if tracker.is_sudden and @age >= frames_of_pluck {
     (@age, @wait, @verdict) = (0, Span.short.frames + frames_to_clear, none)
   }
 
-  if @wait == 0 and reading is some(hz) { (@verdict, @wait) = (@judge(hz), frames_between) }
+  if @age == frames_to_know { @learn_older(tracker.older(), reading) }
+  hz = reading else return
+  if @age > frames_to_know { @last_hz = hz }
+  if @wait == 0 { (@verdict, @wait) = (@judge(hz), frames_between) }
+}
+
+// The tracker may have taken a wide pair's own string for an older one. So if it's the same note
+// that has been plucked again, there's no more under it than there was.
+fn Course.learn_older(edit self, older: Powers, reading: F64?) {
+  is_again = reading is some(hz) and is_within(hz, @last_hz, 0.06)
+  for bin, edit power in @older {
+    power = if is_again { min(power, older[bin]) } else { older[bin] }
+  }
 }
 
 // Returns how the strings of the note that's read at `hz` stand.
@@ -53,7 +74,7 @@ fn Course.judge(self, reading: F64) -> Verdict {
   hz = if @standing(reading) is :apart(it) { (it.lower * it.upper).sqrt() } else { reading }
   for span in [Span.long, Span.short] {
     if @age < span.frames + frames_to_clear { continue }
-    standing = unison.judge(@tape.bins(span), hz)
+    standing = unison.judge(@tape.bins(span), hz, @older)
     if standing is not :unclear { return Verdict { standing, hz } }
   }
 

@@ -5,7 +5,8 @@
 
 import math { tau }
 import ./algebra { Matrix, Number, Vector, most_unknowns, one, polynomial, zero }
-import ./spectrum
+import ./intake { rate }
+import ./spectrum { Powers, frequency_of }
 import ./tape { Bins }
 
 // This is enough for a pair and one other sound.
@@ -24,6 +25,8 @@ pub data Mode {
   // them.
   gap_error: F64,
   middle_error: F64,
+  // Whether a string that was ringing before the pluck could account for it.
+  may_be_older: Bool = false,
 }
 
 pub data Band {
@@ -45,8 +48,8 @@ const most_bins = 120
 // Bins are counted in eights from the band's middle, which keeps their powers within bounds.
 const unit = 8.0
 
-// Returns the modes around a frequency, if there are any.
-pub fn near(bins: Bins, hz: F64) -> Band? {
+// Returns the modes around a frequency, if there are any. `older` is what was ringing before.
+pub fn near(bins: Bins, hz: F64, older: Powers) -> Band? {
   middle = hz / bins.span.bin_hz()
   low = try (middle * (1.0 - reach) - margin).ceil().to_int(0, spectrum.padded - most_bins)
   size = try (middle * (1.0 + reach) + margin - F64(low - 1)).floor().to_int(1, most_bins)
@@ -61,7 +64,20 @@ pub fn near(bins: Bins, hz: F64) -> Band? {
 
   bin_cents = 1200.0 / F64(2).ln() / middle
   points = room[..size]
-  (try best_fit(points, bin_cents)).band(points, bin_cents)
+  var band = try (try best_fit(points, bin_cents)).band(points, bin_cents)
+  band.main.compare_with(older, hz)
+  for edit other in band.others {
+    if edit other is some(mode) { mode.compare_with(older, hz) }
+  }
+
+  band
+}
+
+// The older string may have been caught at a quiet part of its own beat.
+fn Mode.compare_with(edit self, older: Powers, hz: F64) {
+  period = F64(rate) / (hz * (@cents / 1200.0).exp2())
+  bin = frequency_of(period).round().to_int(0, spectrum.bins - 1) else return
+  @may_be_older = @power < 3.0 * F64(older[bin])
 }
 
 type Point { x: F64 = 0.0, y: Number = zero }

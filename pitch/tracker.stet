@@ -10,7 +10,7 @@ import ./needle { Hz, Needle }
 import ./note { Note, faint_misfit, max_slide }
 import ./predictor { is_sudden }
 import ./room { Room }
-import ./spectrum { frequency_of, powers_of }
+import ./spectrum { Powers, frequency_of, powers_of }
 import ./strings { Strings }
 import ./wave { Wave, is_within }
 
@@ -45,6 +45,9 @@ pub type Tracker {
 }
 
 pub fn Tracker.new() -> Tracker { Tracker {} }
+
+// Returns the most that the partials which ring under the newest note can have.
+pub fn Tracker.older(self) -> Powers { @strings.older }
 
 // Call this at the end of each frame.
 pub fn Tracker.step(edit self, history: History) -> Pitch? {

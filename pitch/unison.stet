@@ -7,6 +7,7 @@
 import math { tau }
 import ./modes { Band, Mode }
 import ./needle { Hz }
+import ./spectrum { Powers }
 import ./tape { Bins }
 
 pub data Split { lower: Hz, upper: Hz } where lower < upper
@@ -26,9 +27,9 @@ const widest_gap = 105.0
 // an echo, or for tones that differ.
 const faint = 0.015
 
-// `hz` is roughly where the note is.
-pub fn judge(bins: Bins, hz: F64) -> Standing {
-  harmonics = harmonics_of(bins, hz)
+// `hz` is roughly where the note is, and `older` is what other strings had when it was plucked.
+pub fn judge(bins: Bins, hz: F64, older: Powers) -> Standing {
+  harmonics = harmonics_of(bins, hz, older)
   is_long = bins.span is :long
   var best: Poll? = none, is_in_doubt = false
   for entry in harmonics {
@@ -50,18 +51,28 @@ pub fn judge(bins: Bins, hz: F64) -> Standing {
   if is_long and not is_in_doubt and is_one_string(harmonics) { :together } else { :unclear }
 }
 
-// `loudness` is its amplitude, as a share of the note's.
-type Harmonic { number: F64, band: Band, loudness: F64 = 0.0 }
+type Harmonic {
+  number: F64,
+  band: Band,
+  // Its amplitude, as a share of the note's.
+  loudness: F64 = 0.0,
+  // Whether any of its modes that matter may be an older string's.
+  is_shared: Bool,
+}
 
 type Harmonics = [Harmonic?; 6]
 
-fn harmonics_of(bins: Bins, hz: F64) -> Harmonics {
+fn harmonics_of(bins: Bins, hz: F64, older: Powers) -> Harmonics {
   var harmonics: Harmonics = [none; 6], total = 0.0
   for n, edit entry in harmonics {
     number = F64(n + 1)
     if number * hz * (1.0 + modes.reach) > tape.top_hz { break }
-    band = modes.near(bins, number * hz) else continue
-    entry = Harmonic { number, band }
+    band = modes.near(bins, number * hz, older) else continue
+    is_shared = band.main.may_be_older or band.others.any(other => {
+      other is some(it) and it.may_be_older and it.power > 0.02 * band.main.power
+    })
+
+    entry = Harmonic { number, band, is_shared }
     total += band.main.power
   }
 
@@ -83,7 +94,9 @@ fn Harmonic.resolves(self, gap: F64) -> F64 {
 }
 
 // Returns how much its vote on a gap counts.
-fn Harmonic.say(self, gap: F64) -> F64 { @loudness * @resolves(gap).pow(0.7) }
+fn Harmonic.say(self, gap: F64) -> F64 {
+  @loudness * @resolves(gap).pow(0.7) * if @is_shared { 0.1 } else { 1.0 }
+}
 
 fn total_say(harmonics: Harmonics, gap: F64) -> F64 {
   math.sum_of(harmonics, it => it?.say(gap) else 0.0)
@@ -141,7 +154,7 @@ fn Harmonic.is_pair_with(self, partner: Mode) -> Bool {
   var rest = @band.misfit
   for entry in @band.others {
     other = entry else continue
-    if other.cents == partner.cents { continue }
+    if other.cents == partner.cents or other.may_be_older { continue }
 
     // A hard pluck leaves a mode that's right beside each string, and soon gone.
     is_settling = min(@gap_to(other), (other.cents - partner.cents).abs()) < other.fade.abs()
@@ -194,6 +207,9 @@ type Poll {
   shown: F64 = 0.0,
   clear: F64 = 0.0,
   against: F64 = 0.0,
+  // The part of `clear` that no older string could account for. One that's a little off an octave
+  // from the note beats with it just as a partner would.
+  fresh: F64 = 0.0,
   // A string may lack any other harmonic, but not its fundamental.
   lacks_fundamental: Bool = false,
   // These are from the harmonics that are clear.
@@ -215,7 +231,9 @@ fn Poll.new(harmonics: Harmonics, harmonic: Harmonic, rival: Mode) -> Poll {
       if voter.is_pair_with(partner) { poll.add_pair(voter, partner, say) }
     } else if voter.room_at(gap) < 0.01 {
       poll.against += say
-      if voter.number == 1.0 and voter.room_at(gap) < 0.005 { poll.lacks_fundamental = true }
+      if voter.number == 1.0 and not voter.is_shared and voter.room_at(gap) < 0.005 {
+        poll.lacks_fundamental = true
+      }
     }
   }
 
@@ -224,8 +242,9 @@ fn Poll.new(harmonics: Harmonics, harmonic: Harmonic, rival: Mode) -> Poll {
 
 fn Poll.add_pair(edit self, voter: Harmonic, partner: Mode, say: F64) {
   // No harmonic is trusted to better than 0.15 cents, since a string isn't quite a sum of modes.
-  variance = partner.gap_error.powi(2) + 0.15 * 0.15
+  variance = partner.gap_error.powi(2) + 0.15 * 0.15 + if voter.is_shared { 0.5 } else { 0.0 }
   @clear += say
+  if not (voter.is_shared or partner.may_be_older) { @fresh += say }
   @gaps.add(voter.gap_to(partner), variance)
   @middles.add(voter.number, voter.middle_to(partner), variance + partner.middle_error.powi(2))
 
@@ -243,6 +262,7 @@ fn Poll.is_dismissed(self) -> Bool {
 
 fn Poll.is_carried(self) -> Bool {
   @clear > max(0.35, 6.0 * @against)
+    and @fresh > 0.25 * @clear
     and not @lacks_fundamental
     and @gaps.error() < 0.7
     and min(@lower_power, @upper_power) > 0.05 * max(@lower_power, @upper_power)

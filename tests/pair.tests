@@ -2,7 +2,7 @@
 
 import math { tau }
 import ../oud { Pair, Tuner }
-import ./studio { Heard, Take, Tone, c3, hz_at, plain, rast, thin, times }
+import ./studio { Heard, Take, c3, hz_at, plain, rast, thin, times }
 
 fn new_take(seconds: F64) -> Take { Take(seconds, rate: 48_000) }
 
@@ -138,4 +138,43 @@ test "one string that slides is never apart, and is together once it has stopped
 test "one string that starts sharp is never apart, and is together" {
   heard = bent_string(age => 350.0 + 10.0 * (-age / 0.08).exp())
   expect apart_times(heard, 0.01, 2.5) == [] and not_together(heard, 1.0, 1.7) == []
+}
+
+test "a pair is apart over an older one that's still ringing" {
+  var scene = new_take(3.2)
+  pluck_pair(edit scene, 190.0, 210.0)
+  pluck_pair(edit scene, 695.0, 705.0, at: 1.7)
+  expect not_apart(scene.play(), 2.5, 3.2, (4, 0), (-5.0, 5.0)) == []
+}
+
+test "one string is together over an older pair that's apart" {
+  var scene = new_take(3.2)
+  pluck_pair(edit scene, 190.0, 210.0)
+  scene.plain_pluck(700.0, at: 1.7)
+  heard = scene.play()
+  expect apart_times(heard, 1.82, 3.2) == [] and not_together(heard, 2.5, 3.2) == []
+}
+
+// The lower octave's even harmonics are just where a partner's would be, and about as loud.
+test "an older string that's a little off an octave isn't taken for a partner" {
+  var scene = Take(2.2)
+  scene.plain_pluck(each(-485.0, 1915.0), at: 0.2, level: 8000.0, tone: each(plain, thin))
+  scene.plain_pluck(700.0, at: 0.7, tone: each(plain, thin))
+  heard = scene.play()
+  expect heard.missed_times(0.82, 1.7, 700.0, within: 20.0) == []
+  expect apart_times(heard, 0.01, 2.2) == []
+}
+
+test "a wide pair is told each time that it's plucked, however softly" {
+  var scene = Take(2.5)
+  for n, level in [4000.0, 2000.0, 1000.0] {
+    at = 0.2 + 0.7 * F64(n)
+    scene.plain_pluck(170.0, at, until: at + 0.7, level)
+    scene.plain_pluck(230.0, at, until: at + 0.7, level: 0.6 * level)
+  }
+
+  heard = scene.play()
+  for at in [0.2, 0.9, 1.6] {
+    expect not_apart(heard, at + 0.4, at + 0.7, (1, 0), (-30.0, 30.0)) == []
+  }
 }
