@@ -25,8 +25,9 @@ type Age = Int where 0 <= it <= oldest
 
 pub type Course {
   tape: Tape = Tape(),
-  // These are in frames: since the last pluck, and until the next verdict is due.
+  // These are in frames: since the last pluck, since the one before, and until a verdict is due.
   age: Age = oldest,
+  earlier_age: Age = oldest,
   wait: Age = 0,
   verdict: Verdict? = none,
   // The other strings as they were at the pluck, and the last pitch that was read since.
@@ -43,15 +44,24 @@ pub fn Course.new() -> Course { Course {} }
 // only a sudden sound starts afresh.
 pub fn Course.step(edit self, history: History, reading: F64?, tracker: Tracker) {
   @tape.record(history)
-  (@age, @wait) = (min(@age + 1, oldest), max(@wait - 1, 0))
+  (@age, @earlier_age) = (min(@age + 1, oldest), min(@earlier_age + 1, oldest))
+  @wait = max(@wait - 1, 0)
   if tracker.is_sudden and @age >= frames_of_pluck {
-    (@age, @wait, @verdict) = (0, Span.short.frames + frames_to_clear, none)
+    (@earlier_age, @verdict) = (@age, none)
+    @start_at(0)
   }
+
+  // A click hardly shows in a span, so the strings can be judged right across it.
+  if tracker.was_click() and frames_ahead - 1 <= @age < frames_to_know { @start_at(@earlier_age) }
 
   if @age == frames_to_know { @learn_older(tracker.older(), reading) }
   hz = reading else return
   if @age > frames_to_know { @last_hz = hz }
   if @wait == 0 { (@verdict, @wait) = (@judge(hz), frames_between) }
+}
+
+fn Course.start_at(edit self, age: Age) {
+  (@age, @wait) = (age, max(Span.short.frames + frames_to_clear - age, 0))
 }
 
 // The tracker may have taken a wide pair's own string for an older one. So if it's the same note

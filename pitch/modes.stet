@@ -33,8 +33,9 @@ pub data Band {
   // This is the strongest.
   main: Mode,
   others: [Mode?; most_modes - 1],
-  // The power that no mode accounts for.
+  // The power that no mode accounts for, and the most that's likely to be noise in each bin.
   misfit: F64,
+  noise: F64,
   // How many cents wide a bin is here.
   bin_cents: F64,
 }
@@ -191,8 +192,12 @@ fn Fit.band(self, points: [Point], bin_cents: F64) -> Band? {
   main = try poles[0]
   var others: [Mode?; most_modes - 1] = [none; most_modes - 1]
   for n, edit other in others { other = poles[n + 1].map(it => @mode(it, main, bin_cents)) }
-  Band { main: @mode(main, main, bin_cents), others, misfit: @noise * F64(points.size), bin_cents }
+  (misfit, noise) = (@noise * F64(points.size), @most_noise())
+  Band { main: @mode(main, main, bin_cents), others, misfit, noise, bin_cents }
 }
+
+// Noise that's known from few bins may be well over what it seems.
+fn Fit.most_noise(self) -> F64 { @noise * (1.0 + 4.0 / @spare) }
 
 fn Fit.mode(self, pole: Pole, main: Pole, bin_cents: F64) -> Mode {
   scale = unit * bin_cents
@@ -217,6 +222,6 @@ fn Fit.error_of(self, a: Pole, b: Pole, sign: F64) -> F64 {
     }
   }
 
-  // Half of it is in the fading. Noise that's known from few bins may be well over what it seems.
-  (variance.abs() / 2.0 * @noise * (1.0 + 4.0 / @spare)).sqrt()
+  // Half of it is in the fading.
+  (variance.abs() / 2.0 * @most_noise()).sqrt()
 }

@@ -43,6 +43,8 @@ pub type Strings {
   waiting: Onset = :steady,
   strike: Strike? = none,
   frames_since_strike: Int = quick_frames,
+  // Whether a strike was judged in the last frame, and had neither added a note nor stopped one.
+  pub readonly was_click: Bool = false,
   // The most that the partials which ring under the newest note can have.
   pub readonly older: Powers = [0.0; spectrum.bins],
 } where 0 <= frames_since_strike <= quick_frames
@@ -67,7 +69,7 @@ pub fn Strings.in_turn(edit self, onset: Onset, is_aftershock: Bool) -> Onset {
 
 // Call this on each frame. `sounding` is the note that's being read.
 pub fn Strings.watch(edit self, history: History, onset: Onset, sounding: Note?) {
-  @strike = @strike?.aged()
+  (@strike, @was_click) = (@strike?.aged(), false)
   @frames_since_strike = min(@frames_since_strike + 1, quick_frames)
 
   // This is a little slower than a string fades. It stops short of the slow, subnormal numbers.
@@ -205,6 +207,7 @@ pub fn Strings.judge(
   earlier = strike.earlier?.frequency()
   likely = if found?.is_exact(noise) == true { found?.frequency() } else { none }
   plucked = @account_for_pluck(edit outcome, strike, likely, noise)
+  @was_click = plucked is none and not (earlier is some(it) and outcome.has_stopped(it))
   if not were_ringing and not @are_ringing { return :uncontested }
 
   if not were_ringing {

@@ -49,6 +49,9 @@ pub fn Tracker.new() -> Tracker { Tracker {} }
 // Returns the most that the partials which ring under the newest note can have.
 pub fn Tracker.older(self) -> Powers { @strings.older }
 
+// Returns true for one frame, once a strike has turned out to be only a click.
+pub fn Tracker.was_click(self) -> Bool { @strings.was_click }
+
 // Call this at the end of each frame.
 pub fn Tracker.step(edit self, history: History) -> Pitch? {
   // Whatever came before, a window that's 74 dB or more under full scale gets no reading.

@@ -183,22 +183,24 @@ fn Harmonic.room_at(self, gap: F64) -> F64 {
 
 // Returns whether enough of the harmonics would have shown a string that's only just out of tune.
 fn is_one_string(harmonics: Harmonics) -> Bool {
-  var clean = 0.0, spoiled = 0.0
-  for entry in harmonics {
-    it = entry else continue
-    (band, misfit) = (it.band, it.band.misfit / it.band.main.power)
-    is_vague = band.others.any(other => {
-      other is some(mode) and it.gap_to(mode) < band.bin_cents and it.may_be_out(mode)
-    })
+  clean = math.sum_of(harmonics, entry => {
+    if entry is some(it) and it.is_clean() { it.say(least_gap) } else { 0.0 }
+  })
 
-    if band.main.cents.abs() > 25.0 + 0.2 * it.number.powi(2) or misfit > 2.0 * faint {
-      spoiled += it.say(least_gap)
-    } else if misfit < 0.005 * it.resolves(least_gap) and not is_vague {
-      clean += it.say(least_gap)
-    }
-  }
+  clean > 0.15 * total_say(harmonics, least_gap)
+}
 
-  clean > max(0.15 * total_say(harmonics, least_gap), 0.5 * spoiled)
+fn Harmonic.is_clean(self) -> Bool {
+  main = @band.main
+  is_vague = @band.others.any(other => {
+    other is some(it) and @gap_to(it) < @band.bin_cents and @may_be_out(it)
+  })
+
+  // Noise hides a string more easily than `resolves` says, the further within a bin it is.
+  not is_vague
+    and main.cents.abs() < 25.0 + 0.2 * @number.powi(2)
+    and @band.misfit < 2.0 * faint * main.power
+    and @band.noise < 0.002 * @resolves(least_gap).pow(1.3) * main.power
 }
 
 // The harmonics' votes on one gap. The first three are shares of their whole say: those that show

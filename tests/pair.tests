@@ -178,3 +178,15 @@ test "a wide pair is told each time that it's plucked, however softly" {
     expect not_apart(heard, at + 0.4, at + 0.7, (1, 0), (-30.0, 30.0)) == []
   }
 }
+
+test "a click doesn't make her wait for the answer all over again" {
+  (lower, upper) = each((190.0, 210.0), (199.0, 201.0))
+  var scene = pair_of(lower, upper)
+  scene.click(each(1.1, 1.3), level: 4000.0)
+  heard = scene.play()
+  if upper - lower > 6.0 {
+    expect not_apart(heard, 1.43, 1.7, (1, 0), (-10.0, 10.0)) == []
+  } else {
+    expect not_together(heard, 1.43, 1.7) == []
+  }
+}
