@@ -11,6 +11,14 @@ grep -q '^  2.2 s  degree 4  octave +0 .* -12 cents  flat' dist/student.txt
 grep -q '^  3.0 s  degree 5  octave +1 .* in tune' dist/student.txt
 grep -q '^  3.4 s$' dist/student.txt
 
+# Both strings of a pair that's apart are drawn, and it isn't called in tune until they're together.
+for time in 4.0 4.2 4.4 4.6; do
+  grep -Fqx "  $time s  degree 2  octave +0  .......#..|..#.......  -15 and +15 cents  apart  145.6 and 148.1 Hz" \
+    dist/student.txt
+done
+
+grep -q '^  5.6 s  degree 2  octave +0 .* in tune .* together$' dist/student.txt
+
 # A second of a 160 Hz sawtooth, which is 349 cents above C3.
 LC_ALL=C awk 'BEGIN { for (n = 0; n < 8000; n++) printf "%c%c", 1, 1 + n % 50 }' |
   dist/tuner 8000 130.81 0 200 350 | grep -q '^  1.0 s  degree 3 .* -1 cents  in tune   160.0 Hz'

@@ -11,6 +11,9 @@
 
 enum { block_size = 128, draws_per_second = 5 };
 
+// Each mark is 5 cents.
+#define DIAL "..........|.........."
+
 typedef struct {
   oud_Tuner tuner;
   int64_t rate, samples_heard;
@@ -49,17 +52,38 @@ static Firmware power_on(int64_t rate, double tonic_hz, oud_F64Slice degrees) {
   return firmware;
 }
 
+static size_t mark_at(double cents) { return (size_t)(10 + lround(fmax(-50, fmin(50, cents)) / 5)); }
+
+static void draw_needle(oud_Reading reading) {
+  char dial[] = DIAL;
+  dial[mark_at(reading.cents)] = '#';
+  const char *verdict = fabs(reading.cents) <= 5 ? "in tune" : reading.cents > 0 ? "sharp" : "flat";
+  printf("%s %+4ld cents  %-7s  %6.1f Hz  %3.0f%% sure", dial, lround(reading.cents), verdict,
+         reading.hz, 100 * reading.confidence);
+}
+
+// The reading is between the two strings, and would call a pair that howls in tune.
+static void draw_strings(oud_Strings strings) {
+  char dial[] = DIAL;
+  size_t lower = mark_at(strings.lower.cents), upper = mark_at(strings.upper.cents);
+  if (lower == upper && upper > 10) lower--;
+  else if (lower == upper) upper++;
+  dial[lower] = dial[upper] = '#';
+  printf("%s %+4ld and %+ld cents  apart  %.1f and %.1f Hz", dial, lround(strings.lower.cents),
+         lround(strings.upper.cents), strings.lower.hz, strings.upper.hz);
+}
+
 static void draw(const Firmware *firmware) {
   printf("%5.1f s", (double)firmware->samples_heard / (double)firmware->rate);
   oud_ReadingOrNone heard = take_reading(firmware);
   if (heard.is_some) {
-    oud_Reading reading = heard.value;
-    char dial[] = "..........|..........";  // Each mark is 5 cents.
-    dial[10 + lround(fmax(-50, fmin(50, reading.cents)) / 5)] = '#';
-    const char *verdict = fabs(reading.cents) <= 5 ? "in tune" : reading.cents > 0 ? "sharp" : "flat";
-    printf("  degree %d  octave %+d  %s %+4ld cents  %-7s  %6.1f Hz  %3.0f%% sure",
-           (int)reading.degree + 1, (int)reading.octave, dial, lround(reading.cents), verdict,
-           reading.hz, 100 * reading.confidence);
+    printf("  degree %d  octave %+d  ", (int)heard.value.degree + 1, (int)heard.value.octave);
+
+    // The reading wasn't refused, so nor is this.
+    oud_Pair pair = oud_Tuner_read_pair(&firmware->tuner, firmware->tonic_hz, firmware->degrees).ok;
+    if (pair.kind == oud_Pair_apart) draw_strings(pair.apart);
+    else draw_needle(heard.value);
+    if (pair.kind == oud_Pair_together) printf("  together");
   }
 
   putchar('\n');
@@ -76,12 +100,13 @@ static void on_block(Firmware *firmware, const int16_t *samples, size_t size) {
 }
 
 // She plays the third too high, as on a piano, and then corrects it. Later she leaps an octave.
+// Then she plucks her D pair, which is out of tune with itself, and tunes it.
 static void hear_student(void) {
   static const double rast[] = {0, 200, 350, 500, 700, 900, 1050};
   static const double played[] = {0, 200, 400, 350, 488, 700, 1900};
   const double c3 = 130.8128;
 
-  Take take = take_new(48000, 0, 3.4);
+  Take take = take_new(48000, 0, 6);
   synth_noise(&take, 20, 1000);
   synth_click(&take, 0.18, 8000);
   for (size_t n = 0; n < sizeof played / sizeof *played; n++) {
@@ -89,6 +114,15 @@ static void hear_student(void) {
     Note note = {.hz = hz, .at = at, .until = at + 0.39, .level = 9000, .life = 0.5};
     synth_click(&take, at, 4000);
     synth_string(&take, note, 0.15);
+  }
+
+  static const double pairs[][2] = {{185, 215}, {199, 201}};
+  for (int n = 0; n < 2; n++) {
+    for (int string = 0; string < 2; string++) {
+      double at = 3.55 + 1.2 * n, hz = c3 * exp2(pairs[n][string] / 1200);
+      Note note = {.hz = hz, .at = at, .until = at + 1.1, .level = 5000 - 1000 * string, .life = 0.7};
+      synth_string(&take, note, 0.15);
+    }
   }
 
   Firmware firmware = power_on(take.rate, c3, (oud_F64Slice){rast, sizeof rast / sizeof *rast});
