@@ -2,14 +2,14 @@
 
 import ./forecast { frames_ahead }
 import ./intake { History }
-import ./spectrum { Powers }
+import ./modes { Older }
 import ./tape { Span, Tape }
 import ./tracker { Tracker }
 import ./unison { Standing }
 import ./wave { is_within }
 
 // A span is judged once the pluck is this many frames behind its start.
-const frames_to_clear = 4
+const frames_to_clear = 5
 
 // Judging takes longer than several frames' readings do, so it's done only this often.
 const frames_between = 10
@@ -30,13 +30,17 @@ pub type Course {
   earlier_age: Age = oldest,
   wait: Age = 0,
   verdict: Verdict? = none,
-  // The other strings as they were at the pluck, and the last pitch that was read since.
-  older: Powers = [0.0; spectrum.bins],
+  // What else was sounding at the pluck.
+  older: Older = Older {},
+  // The first and last pitches that were read since. She may have slid, or the octave been lost.
+  first_hz: F64 = 0.0,
   last_hz: F64 = 0.0,
 }
 
 // `hz` is where the note was.
 type Verdict { standing: Standing, hz: F64 }
+
+fn Verdict.is_for(self, reading: F64) -> Bool { is_within(reading, @hz, 0.09) }
 
 pub fn Course.new() -> Course { Course {} }
 
@@ -54,28 +58,35 @@ pub fn Course.step(edit self, history: History, reading: F64?, tracker: Tracker)
   // A click hardly shows in a span, so the strings can be judged right across it.
   if tracker.was_click() and frames_ahead - 1 <= @age < frames_to_know { @start_at(@earlier_age) }
 
-  if @age == frames_to_know { @learn_older(tracker.older(), reading) }
+  if @age == frames_to_know { @learn_older(tracker, reading) }
   hz = reading else return
   if @age > frames_to_know { @last_hz = hz }
-  if @wait == 0 { (@verdict, @wait) = (@judge(hz), frames_between) }
+
+  // A thin pair may read an octave high where its beat is quietest, and then come back.
+  has_left = @verdict is some(it) and not it.is_for(hz)
+  if @wait == 0 or has_left { (@verdict, @wait) = (@judge(hz), frames_between) }
 }
 
 fn Course.start_at(edit self, age: Age) {
   (@age, @wait) = (age, max(Span.short.frames + frames_to_clear - age, 0))
 }
 
-// The tracker may have taken a wide pair's own string for an older one. So if it's the same note
-// that has been plucked again, there's no more under it than there was.
-fn Course.learn_older(edit self, older: Powers, reading: F64?) {
-  is_again = reading is some(hz) and is_within(hz, @last_hz, 0.06)
-  for bin, edit power in @older {
-    power = if is_again { min(power, older[bin]) } else { older[bin] }
+// The tracker's older strings may include the last pluck of this one, or a wide pair's own string.
+// So if it's the same note again, there's no more under it than there was.
+fn Course.learn_older(edit self, tracker: Tracker, reading: F64?) {
+  is_again = reading is some(hz) and [@first_hz, @last_hz].any(it => is_within(hz, it, 0.06))
+  @first_hz = reading else 0.0
+  strings = tracker.older()
+  for bin, edit power in @older.strings {
+    power = if is_again { min(power, strings[bin]) } else { strings[bin] }
   }
+
+  @older.room = tracker.room_power()
 }
 
 // Returns how the strings of the note that's read at `hz` stand.
 pub fn Course.standing(self, hz: F64) -> Standing {
-  if @verdict is some(it) and is_within(hz, it.hz, 0.09) { it.standing } else { :unclear }
+  if @verdict is some(it) and it.is_for(hz) { it.standing } else { :unclear }
 }
 
 // The short span has a verdict sooner after a pluck, or after a peg has been turned.

@@ -25,7 +25,7 @@ pub data Mode {
   // them.
   gap_error: F64,
   middle_error: F64,
-  // Whether a string that was ringing before the pluck could account for it.
+  // Whether hum, or a string that was ringing before the pluck, could account for it.
   may_be_older: Bool = false,
 }
 
@@ -40,6 +40,9 @@ pub data Band {
   bin_cents: F64,
 }
 
+// What was sounding before the pluck: the other strings' partials, and the room's mean square.
+pub data Older { strings: Powers = [0.0; spectrum.bins], room: F64 = 0.0 }
+
 // A band reaches this share of its frequency to either side, which is a semitone, and a few bins
 // more.
 pub const reach = 0.06
@@ -49,8 +52,11 @@ const most_bins = 120
 // Bins are counted in eights from the band's middle, which keeps their powers within bounds.
 const unit = 8.0
 
-// Returns the modes around a frequency, if there are any. `older` is what was ringing before.
-pub fn near(bins: Bins, hz: F64, older: Powers) -> Band? {
+// A small share of a frequency is this many times as many cents.
+const cents_per_share = 1200.0 / F64(2).ln()
+
+// Returns the modes around a frequency, if there are any.
+pub fn near(bins: Bins, hz: F64, older: Older) -> Band? {
   middle = hz / bins.span.bin_hz()
   low = try (middle * (1.0 - reach) - margin).ceil().to_int(0, spectrum.padded - most_bins)
   size = try (middle * (1.0 + reach) + margin - F64(low - 1)).floor().to_int(1, most_bins)
@@ -63,7 +69,7 @@ pub fn near(bins: Bins, hz: F64, older: Powers) -> Band? {
     }
   }
 
-  bin_cents = 1200.0 / F64(2).ln() / middle
+  bin_cents = cents_per_share / middle
   points = room[..size]
   var band = try (try best_fit(points, bin_cents)).band(points, bin_cents)
   band.main.compare_with(older, hz)
@@ -74,11 +80,17 @@ pub fn near(bins: Bins, hz: F64, older: Powers) -> Band? {
   band
 }
 
-// The older string may have been caught at a quiet part of its own beat.
-fn Mode.compare_with(edit self, older: Powers, hz: F64) {
+fn Mode.compare_with(edit self, older: Older, hz: F64) {
   period = F64(rate) / (hz * (@cents / 1200.0).exp2())
   bin = frequency_of(period).round().to_int(0, spectrum.bins - 1) else return
-  @may_be_older = @power < 3.0 * F64(older[bin])
+
+  // Hum is no louder than the room, and doesn't fade. A mode's power is an eighth of its mean
+  // square.
+  fading = tape.usual_fading + tau * hz * @fade / cents_per_share
+  may_be_hum = fading.abs() < 1.0 and 8.0 * @power < 2.0 * older.room
+
+  // The string may have been caught at a quiet part of its own beat.
+  @may_be_older = may_be_hum or @power < 3.0 * F64(older.strings[bin])
 }
 
 type Point { x: F64 = 0.0, y: Number = zero }
@@ -202,7 +214,7 @@ fn Fit.most_noise(self) -> F64 { @noise * (1.0 + 4.0 / @spare) }
 fn Fit.mode(self, pole: Pole, main: Pole, bin_cents: F64) -> Mode {
   scale = unit * bin_cents
   Mode {
-    cents: 1200.0 * (1.0 + pole.at.re * scale * F64(2).ln() / 1200.0).log2(),
+    cents: cents_per_share * (1.0 + pole.at.re * scale / cents_per_share).ln(),
     fade: pole.at.im * scale,
     whole_power: pole.whole_power,
     power: pole.power,

@@ -1,14 +1,12 @@
 import random
 import ./tape { Span, tape_of }
 
-const no_strings: Powers = [0.0; spectrum.bins]
-
 fn sine(hz: F64, cents: F64, life: F64, time: F64) -> F64 {
   (-time / life).exp() * (tau * hz * (cents / 1200.0).exp2() * time).sin()
 }
 
 fn band_of(span: Span, hz: F64, wave: fn(F64) -> F64) -> Band {
-  near(tape_of(wave).bins(span), hz, no_strings) else panic("there's a mode")
+  near(tape_of(wave).bins(span), hz, Older {}) else panic("there's a mode")
 }
 
 fn strongest_other(band: Band) -> Mode {
@@ -66,5 +64,5 @@ test "in noise, the gap between two sines is off by about the error that's given
 }
 
 test "silence has no modes" {
-  expect near(tape_of(_ => 0.0).bins(each(Span.all)), 147.0, no_strings) is none
+  expect near(tape_of(_ => 0.0).bins(each(Span.all)), 147.0, Older {}) is none
 }

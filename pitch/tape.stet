@@ -39,12 +39,14 @@ pub simd fn Tape.record(edit self, history: History) {
 // The Fourier transform of a span. It has no window, since that would blur a pair's two partials.
 pub type Bins { values: [Complex; padded], pub readonly span: Span }
 
+// Fading by a factor of e this many times a second is undone. Otherwise a span's start would count
+// for the most, where the pluck may still be sharp and its echo is still building up.
+pub const usual_fading = 1.0
+
 pub fn Tape.bins(self, span: Span) -> Bins {
   size = if span is :long { padded } else { padded / 2 }
 
-  // A usual string's fading is partly undone. Otherwise the start would count for the most, where
-  // the pluck may still be sharp and its echo is still building up.
-  growth = (1.0 / F64(tape_rate)).exp()
+  growth = (usual_fading / F64(tape_rate)).exp()
   var values = [zero; padded], gain = growth.pow(-0.5 * F64(size)) / F64(size)
   for n in 0..size {
     values[n] = @ring[(@oldest + padded - size + n) % padded].scaled(gain)

@@ -49,6 +49,8 @@ pub fn Tracker.new() -> Tracker { Tracker {} }
 // Returns the most that the partials which ring under the newest note can have.
 pub fn Tracker.older(self) -> Powers { @strings.older }
 
+pub fn Tracker.room_power(self) -> F64 { @room.usual_power() }
+
 // Returns true for one frame, once a strike has turned out to be only a click.
 pub fn Tracker.was_click(self) -> Bool { @strings.was_click }
 

@@ -5,9 +5,8 @@
 // harmonics vote on each gap that any of them shows.
 
 import math { tau }
-import ./modes { Band, Mode }
+import ./modes { Band, Mode, Older }
 import ./needle { Hz }
-import ./spectrum { Powers }
 import ./tape { Bins }
 
 pub data Split { lower: Hz, upper: Hz } where lower < upper
@@ -17,8 +16,8 @@ pub type Standing = unclear | together | apart(Split)
 // Strings that are this many cents apart are out of tune, and at half of it they're in tune.
 const least_gap = 6.0
 
-// They're only called together if they're surely within this.
-const close_gap = 5.5
+// They're called together if they're surely within this, and apart if they're beyond it.
+const close_gap = 5.3
 
 // This is a little over a semitone. Any wider is a chord.
 const widest_gap = 105.0
@@ -27,8 +26,8 @@ const widest_gap = 105.0
 // an echo, or for tones that differ.
 const faint = 0.015
 
-// `hz` is roughly where the note is, and `older` is what other strings had when it was plucked.
-pub fn judge(bins: Bins, hz: F64, older: Powers) -> Standing {
+// `hz` is roughly where the note is.
+pub fn judge(bins: Bins, hz: F64, older: Older) -> Standing {
   harmonics = harmonics_of(bins, hz, older)
   is_long = bins.span is :long
   var best: Poll? = none, is_in_doubt = false
@@ -42,7 +41,7 @@ pub fn judge(bins: Bins, hz: F64, older: Powers) -> Standing {
       if not poll.is_dismissed() { is_in_doubt = true }
 
       // The short span is too easily misled about strings that are any closer.
-      is_carried = poll.is_carried() and poll.gap() > if is_long { 5.0 } else { 14.0 }
+      is_carried = poll.is_carried() and poll.gap() > if is_long { close_gap } else { 17.0 }
       if is_carried and poll.clear > (best?.clear else 0.0) { best = poll }
     }
   }
@@ -62,7 +61,7 @@ type Harmonic {
 
 type Harmonics = [Harmonic?; 6]
 
-fn harmonics_of(bins: Bins, hz: F64, older: Powers) -> Harmonics {
+fn harmonics_of(bins: Bins, hz: F64, older: Older) -> Harmonics {
   var harmonics: Harmonics = [none; 6], total = 0.0
   for n, edit entry in harmonics {
     number = F64(n + 1)
@@ -95,7 +94,7 @@ fn Harmonic.resolves(self, gap: F64) -> F64 {
 
 // Returns how much its vote on a gap counts.
 fn Harmonic.say(self, gap: F64) -> F64 {
-  @loudness * @resolves(gap).pow(0.7) * if @is_shared { 0.1 } else { 1.0 }
+  @loudness * @resolves(gap) * if @is_shared { 0.1 } else { 1.0 }
 }
 
 fn total_say(harmonics: Harmonics, gap: F64) -> F64 {
@@ -112,20 +111,20 @@ fn Harmonic.power_at(self, other: Mode, gap: F64) -> F64 {
   other.power * max(@resolves(@gap_to(other)) / @resolves(gap), 1.0)
 }
 
-fn Harmonic.may_be_out(self, other: Mode) -> Bool {
-  @power_at(other, least_gap) > faint * @band.main.power
-    and @gap_to(other) + 2.0 * other.gap_error > close_gap
-}
-
 // A mode that fades far faster than the main one is only its pluck settling, or its echo.
 fn Harmonic.may_be_partner(self, other: Mode) -> Bool {
   gap = @gap_to(other)
-  @may_be_out(other)
-    and 0.75 * least_gap < gap < widest_gap
+  @power_at(other, least_gap) > faint * @band.main.power
+    and max(0.75 * least_gap, close_gap - 2.0 * other.gap_error) < gap < widest_gap
     and (other.fade - @band.main.fade).abs() < 2.0 * gap + 3.0 * other.gap_error
 }
 
-// Returns the mode that's the same string as the `rival` of another harmonic.
+fn Harmonic.is_loud(self, other: Mode) -> Bool {
+  @power_at(other, least_gap) > 0.3 * faint * @band.main.power
+}
+
+// Returns the mode that's the same string as the `rival` of another harmonic. It may be very soft,
+// so long as it's no accident of the noise.
 fn Harmonic.match_for(self, harmonic: Harmonic, rival: Mode) -> Mode? {
   gap = harmonic.gap_to(rival)
 
@@ -139,7 +138,7 @@ fn Harmonic.match_for(self, harmonic: Harmonic, rival: Mode) -> Mode? {
     shift = @middle_to(other) - harmonic.middle_to(rival)
     if (@gap_to(other) - gap).abs() < slack
         and (shift - stretch / 2.0).abs() < stretch.abs() / 2.0 + drift
-        and @power_at(other, least_gap) > 0.3 * faint * @band.main.power
+        and (@is_loud(other) or other.gap_error < 0.3)
         and other.power > (best?.power else 0.0) {
       best = other
     }
@@ -169,7 +168,7 @@ fn Harmonic.is_pair_with(self, partner: Mode) -> Bool {
 }
 
 // Returns the most power that a string could have `gap` away, as a share of the main mode's.
-fn Harmonic.room_at(self, gap: F64) -> F64 {
+fn Harmonic.most_at(self, gap: F64) -> F64 {
   var hidden = @band.misfit / @resolves(gap)
   for entry in @band.others {
     other = entry else continue
@@ -181,30 +180,52 @@ fn Harmonic.room_at(self, gap: F64) -> F64 {
   hidden / @band.main.power
 }
 
-// Returns whether enough of the harmonics would have shown a string that's only just out of tune.
-fn is_one_string(harmonics: Harmonics) -> Bool {
-  clean = math.sum_of(harmonics, entry => {
-    if entry is some(it) and it.is_clean() { it.say(least_gap) } else { 0.0 }
-  })
+// Returns whether it has just one mode, and would plainly show another that was `gap` away.
+fn Harmonic.is_lone(self, gap: F64) -> Bool {
+  others = math.sum_of(@band.others, it => it?.power else 0.0)
+  gap > 0.5 * @band.bin_cents and @most_at(gap) + others / @band.main.power < 0.005
+}
 
-  clean > 0.15 * total_say(harmonics, least_gap)
+fn Harmonic.is_fresh(self, partner: Mode) -> Bool { not (@is_shared or partner.may_be_older) }
+
+// Returns whether enough of the harmonics would have shown a string that's only just out of tune. A
+// note that moves can leave one clean by chance, but it smears most of the others.
+fn is_one_string(harmonics: Harmonics) -> Bool {
+  var clean = 0.0, smeared = 0.0
+  for entry in harmonics {
+    it = entry else continue
+    if it.is_clean() { clean += it.say(least_gap) }
+    if it.band.noise > 0.005 * it.band.main.power { smeared += it.say(least_gap) }
+  }
+
+  clean > max(0.15 * total_say(harmonics, least_gap), smeared)
 }
 
 fn Harmonic.is_clean(self) -> Bool {
   main = @band.main
-  is_vague = @band.others.any(other => {
-    other is some(it) and @gap_to(it) < @band.bin_cents and @may_be_out(it)
-  })
 
   // Noise hides a string more easily than `resolves` says, the further within a bin it is.
-  not is_vague
-    and main.cents.abs() < 25.0 + 0.2 * @number.powi(2)
+  main.cents.abs() < 25.0 + 0.2 * @number.powi(2)
+    and not main.may_be_older
     and @band.misfit < 2.0 * faint * main.power
     and @band.noise < 0.002 * @resolves(least_gap).pow(1.3) * main.power
+    and not @band.others.any(other => other is some(it) and @is_muddied_by(it))
 }
 
-// The harmonics' votes on one gap. The first three are shares of their whole say: those that show
-// the gap at all, those that show it as a pair would, and those that rule it out.
+fn Harmonic.is_muddied_by(self, other: Mode) -> Bool {
+  (main, gap) = (@band.main, @gap_to(other))
+  if gap + 2.0 * other.gap_error < close_gap { return false }
+  if gap > @band.bin_cents {
+    return other.whole_power > 0.1 * main.whole_power and not other.may_be_older
+  }
+
+  // This close, an echo can make a string that's out of tune seem to be one that fades differently.
+  distance = gap.hypot(other.fade - main.fade)
+  other.power * max(@resolves(distance) / @resolves(least_gap), 1.0) > faint * main.power
+}
+
+// The harmonics' votes on one gap. The first three are shares of their whole say: those with a
+// loud mode at that gap, those that show it as a pair would, and those that rule it out.
 type Poll {
   shown: F64 = 0.0,
   clear: F64 = 0.0,
@@ -212,11 +233,14 @@ type Poll {
   // The part of `clear` that no older string could account for. One that's a little off an octave
   // from the note beats with it just as a partner would.
   fresh: F64 = 0.0,
+  // The partner's power wherever it's shown and isn't older, as a share of the note's.
+  fresh_power: F64 = 0.0,
   // A string may lack any other harmonic, but not its fundamental.
   lacks_fundamental: Bool = false,
   // These are from the harmonics that are clear.
   gaps: Mean = Mean {},
   middles: Trend = Trend {},
+  // These are from those of them that are fresh.
   lower_power: F64 = 0.0,
   upper_power: F64 = 0.0,
 }
@@ -229,13 +253,15 @@ fn Poll.new(harmonics: Harmonics, harmonic: Harmonic, rival: Mode) -> Poll {
     voter = entry else continue
     say = voter.say(gap) / total
     if voter.match_for(harmonic, rival) is some(partner) {
-      poll.shown += say
-      if voter.is_pair_with(partner) { poll.add_pair(voter, partner, say) }
-    } else if voter.room_at(gap) < 0.01 {
-      poll.against += say
-      if voter.number == 1.0 and not voter.is_shared and voter.room_at(gap) < 0.005 {
-        poll.lacks_fundamental = true
+      if voter.is_loud(partner) { poll.shown += say }
+      if voter.is_fresh(partner) {
+        poll.fresh_power += voter.loudness.powi(2) * partner.power / voter.band.main.power
       }
+
+      if voter.is_pair_with(partner) { poll.add_pair(voter, partner, say) }
+    } else if voter.most_at(gap) < 0.01 {
+      poll.against += say
+      if voter.number == 1.0 and voter.is_lone(gap) { poll.lacks_fundamental = true }
     }
   }
 
@@ -246,10 +272,11 @@ fn Poll.add_pair(edit self, voter: Harmonic, partner: Mode, say: F64) {
   // No harmonic is trusted to better than 0.15 cents, since a string isn't quite a sum of modes.
   variance = partner.gap_error.powi(2) + 0.15 * 0.15 + if voter.is_shared { 0.5 } else { 0.0 }
   @clear += say
-  if not (voter.is_shared or partner.may_be_older) { @fresh += say }
   @gaps.add(voter.gap_to(partner), variance)
   @middles.add(voter.number, voter.middle_to(partner), variance + partner.middle_error.powi(2))
+  if not voter.is_fresh(partner) { return }
 
+  @fresh += say
   main = voter.band.main
   (lower, upper) = if main.cents < partner.cents { (main, partner) } else { (partner, main) }
   @lower_power += lower.power
@@ -259,15 +286,20 @@ fn Poll.add_pair(edit self, voter: Harmonic, partner: Mode, say: F64) {
 fn Poll.gap(self) -> F64 { @gaps.value() }
 
 fn Poll.is_dismissed(self) -> Bool {
-  @against > 2.5 * @shown or (@clear > 0.0 and @gap() + 2.0 * @gaps.error() < close_gap)
+  if @clear > 0.0 and @gap() + 2.0 * @gaps.error() < close_gap { return true }
+
+  // Strings that differ in tone may show as a pair at only a few harmonics, so a partner that's
+  // plain and loud there can't be outvoted.
+  is_plain = @clear > 0.0 and @fresh_power > 2.0 * faint
+  @against > 2.0 * @shown and not is_plain
 }
 
 fn Poll.is_carried(self) -> Bool {
-  @clear > max(0.35, 6.0 * @against)
+  @clear > max(0.35, 4.0 * @against)
     and @fresh > 0.25 * @clear
     and not @lacks_fundamental
-    and @gaps.error() < 0.7
-    and min(@lower_power, @upper_power) > 0.05 * max(@lower_power, @upper_power)
+    and @gaps.error() < min(0.7, (@gap() - least_gap / 2.0) / 4.0)
+    and min(@lower_power, @upper_power) > 0.08 * max(@lower_power, @upper_power)
 }
 
 fn Poll.split(self, hz: F64) -> Split? {

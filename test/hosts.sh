@@ -12,9 +12,9 @@ grep -q '^  3.0 s  degree 5  octave +1 .* in tune' dist/student.txt
 grep -q '^  3.4 s$' dist/student.txt
 
 # Both strings of a pair that's apart are drawn, and it isn't called in tune until they're together.
+apart='.......#..|..#.......  -15 and +15 cents  apart  145.6 and 148.1 Hz'
 for time in 4.0 4.2 4.4 4.6; do
-  grep -Fqx "  $time s  degree 2  octave +0  .......#..|..#.......  -15 and +15 cents  apart  145.6 and 148.1 Hz" \
-    dist/student.txt
+  grep -Fqx "  $time s  degree 2  octave +0  $apart" dist/student.txt
 done
 
 grep -q '^  5.6 s  degree 2  octave +0 .* in tune .* together$' dist/student.txt

@@ -127,10 +127,11 @@ void synth_exact_note(Take *take, Note note, const double amplitudes[synth_exact
   }
 }
 
-static double bent_by(Bend bend, double time) {
+double bent_by(Bend bend, double time) {
   if (time < bend.from) return 0;
   double slid = time < bend.until ? (time - bend.from) / (bend.until - bend.from) : 1;
-  return bend.cents * slid + bend.depth * sin(tau * bend.hz * (time - bend.from));
+  double sharp = bend.sharp ? bend.sharp * exp((bend.from - time) / bend.settling) : 0;
+  return sharp + bend.cents * slid + bend.depth * sin(tau * bend.hz * (time - bend.from));
 }
 
 // Reads the sound between two samples, off the cubic through the nearest four.

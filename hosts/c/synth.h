@@ -51,10 +51,14 @@ enum { synth_exact_harmonics = 6 };
 void synth_exact_note(Take *take, Note note, const double amplitudes[synth_exact_harmonics]);
 
 // A finger that moves the pitch evenly by `cents` from `from` to `until`, and rocks it by `depth`
-// cents either way, `hz` times a second.
+// cents either way, `hz` times a second. A hard pluck starts `sharp`, which falls to a third or so
+// in the time `settling`.
 typedef struct {
-  double from, until, cents, depth, hz;
+  double from, until, cents, depth, hz, sharp, settling;
 } Bend;
+
+// Returns how many cents the pitch is bent by at a time.
+double bent_by(Bend bend, double time);
 
 // Returns a new take, in which the pitch is bent by playing this one faster or slower.
 Take take_bent(const Take *take, double seconds, const Bend *bends, int count);

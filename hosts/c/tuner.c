@@ -52,7 +52,7 @@ static Firmware power_on(int64_t rate, double tonic_hz, oud_F64Slice degrees) {
   return firmware;
 }
 
-static size_t mark_at(double cents) { return (size_t)(10 + lround(fmax(-50, fmin(50, cents)) / 5)); }
+static long mark_at(double cents) { return 10 + lround(fmax(-50, fmin(50, cents)) / 5); }
 
 static void draw_needle(oud_Reading reading) {
   char dial[] = DIAL;
@@ -65,7 +65,7 @@ static void draw_needle(oud_Reading reading) {
 // The reading is between the two strings, and would call a pair that howls in tune.
 static void draw_strings(oud_Strings strings) {
   char dial[] = DIAL;
-  size_t lower = mark_at(strings.lower.cents), upper = mark_at(strings.upper.cents);
+  long lower = mark_at(strings.lower.cents), upper = mark_at(strings.upper.cents);
   if (lower == upper && upper > 10) lower--;
   else if (lower == upper) upper++;
   dial[lower] = dial[upper] = '#';
@@ -120,7 +120,8 @@ static void hear_student(void) {
   for (int n = 0; n < 2; n++) {
     for (int string = 0; string < 2; string++) {
       double at = 3.55 + 1.2 * n, hz = c3 * exp2(pairs[n][string] / 1200);
-      Note note = {.hz = hz, .at = at, .until = at + 1.1, .level = 5000 - 1000 * string, .life = 0.7};
+      double level = string ? 4000 : 5000;
+      Note note = {.hz = hz, .at = at, .until = at + 1.1, .level = level, .life = 0.7};
       synth_string(&take, note, 0.15);
     }
   }
