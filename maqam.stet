@@ -77,6 +77,24 @@ pub fn place(pitch: Cents, degrees: [F64]) -> Place {
   Place { degree: best, octave: octaves(heard, target), cents: F64(gap) / 100.0 }
 }
 
+// Says that `cents` leads from `degree`, moved up by `shift` octaves, to `pitch`, to a fiftieth of
+// a cent, and that sharp is never flat.
+pub spec fn is_distance(pitch: F64, degree: F64, shift: Int, cents: F64) -> Bool {
+  target = degree + 1200.0 * F64(shift)
+  (target + cents - pitch).abs() <= 0.02
+    and (if pitch > target { cents >= 0.0 })
+    and (if pitch < target { cents <= 0.0 })
+}
+
+// Returns how sharp `pitch` is of this degree, whether or not another is nearer.
+pub fn cents_from(pitch: Cents, degree: Cents, octave: Int) -> F64 {
+  proved require -20 <= octave <= 20
+
+  claim is_distance(pitch, degree, octave, result)
+
+  pitch - (degree + 1200.0 * F64(octave))
+}
+
 fn first_nearest(heard: Fine, degrees: [F64]) -> Size {
   proved require not degrees.is_empty()
   proved require every degree in degrees { is_degree(degree) }

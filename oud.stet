@@ -156,18 +156,66 @@ export fn Tuner.read(self, tonic_hz: F64, degrees: [F64]) -> Reading? fails Prob
 // Says whether the two strings of the note that `read` gives are in tune with each other. It takes
 // the same maqam, and refuses the same ones. The answer takes up to 0.8 s to come after a pluck.
 export fn Tuner.read_pair(self, tonic_hz: F64, degrees: [F64]) -> Pair fails Problem {
+  claim never panics except [cents_above]
+  claim never allocates
+  claim terminates
+
+  // It refuses just what `read` does, in the same way.
+  claim succeeds
+    == (20.0 <= tonic_hz <= 20_000.0
+      and degrees.size > 0
+      and every cents in degrees { -12_000.0 <= cents <= 12_000.0 })
+  claim (fails :bad_tonic) == not 20.0 <= tonic_hz <= 20_000.0
+  claim (fails :no_degrees) == (20.0 <= tonic_hz <= 20_000.0 and degrees.size == 0)
+  claim if fails { never fails :bad_sample_rate }
+  claim if fails :bad_degree(at) {
+    at < degrees.size
+      and not -12_000.0 <= degrees[at] <= 12_000.0
+      and every cents in degrees[..at] { -12_000.0 <= cents <= 12_000.0 }
+  }
+
+  // There's no note exactly when there's no reading, and otherwise the maqam doesn't sway the
+  // answer.
+  claim if succeeds { (result is :no_note) == (@pitch is none) }
+  claim if succeeds and @pitch is some(pitch) {
+    match @course.standing(pitch.hz) {
+      :unclear => result is :cannot_tell
+      :together => result is :together
+      :apart(split) =>
+        result is :apart(it) and it.lower.hz == split.lower and it.upper.hz == split.upper
+    }
+  }
+
+  // Both strings are measured from the reading's degree and octave.
+  claim if succeeds and result is :apart(it) {
+    it.lower.hz < it.upper.hz
+      and @read(tonic_hz, degrees) is some(reading)
+      and is_measured_from(it.lower, tonic_hz, degrees[reading.degree], reading.octave)
+      and is_measured_from(it.upper, tonic_hz, degrees[reading.degree], reading.octave)
+  }
+
   reading = @read(tonic_hz, degrees) else return :no_note
   match @course.standing(reading.hz) {
     :unclear => :cannot_tell
     :together => :together
-    :apart(split) => {
-      degree = degrees[reading.degree] + 1200.0 * F64(reading.octave)
-      :apart(Strings {
-        lower: StringPitch { cents: cents_above(split.lower, tonic_hz) - degree, hz: split.lower },
-        upper: StringPitch { cents: cents_above(split.upper, tonic_hz) - degree, hz: split.upper },
-      })
-    }
+    :apart(split) => :apart(Strings {
+      lower: string_pitch(split.lower, tonic_hz, degrees[reading.degree], reading.octave),
+      upper: string_pitch(split.upper, tonic_hz, degrees[reading.degree], reading.octave),
+    })
   }
+}
+
+fn string_pitch(hz: Hz, tonic_hz: Tonic, degree: Cents, octave: Int) -> StringPitch {
+  proved require -20 <= octave <= 20
+
+  claim result.hz == hz and is_measured_from(result, tonic_hz, degree, octave)
+
+  StringPitch { cents: maqam.cents_from(cents_above(hz, tonic_hz), degree, octave), hz }
+}
+
+spec fn is_measured_from(string: StringPitch, tonic_hz: Tonic, degree: F64, octave: Int) -> Bool {
+  hz = Hz.of(string.hz) else return false
+  maqam.is_distance(cents_above(hz, tonic_hz), degree, octave, string.cents)
 }
 
 type Tonic = F64 where 20.0 <= it <= 20_000.0

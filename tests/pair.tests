@@ -1,6 +1,7 @@
 // How a note's two strings stand. The first pluck of each take is at 0.2 s.
 
 import math { tau }
+import random
 import ../oud { Pair, Tuner }
 import ./studio { Heard, Take, c3, hz_at, plain, rast, thin, times }
 
@@ -188,5 +189,88 @@ test "a click doesn't make her wait for the answer all over again" {
     expect not_apart(heard, 1.43, 1.7, (1, 0), (-10.0, 10.0)) == []
   } else {
     expect not_together(heard, 1.43, 1.7) == []
+  }
+}
+
+test "a pair is told at any sample rate, whatever the microphone's offset" {
+  var scene = Take(1.1, rate: each(8_000, 11_025, 44_100, 192_000))
+  pluck_pair(edit scene, 195.0, 205.0)
+  scene.offset(each(0, -8000))
+  expect not_apart(scene.play(), 1.0, 1.1, (1, 0), (-5.0, 5.0)) == []
+}
+
+test "neither the blocks nor how often it's asked make any difference" {
+  var scene = Take(1.9, rate: 11_025), single = Tuner(11_025), cut = Tuner(11_025), at = 0
+  pluck_pair(edit scene, 185.0, 215.0, until: 0.9)
+  pluck_pair(edit scene, 699.0, 701.0, at: 0.9)
+  (samples, longest) = (scene.samples(), each(3, 110, 111, 400))
+  var rng = random.new(longest), was_apart = false
+  while at < samples.size {
+    end = min(at + rng.below(longest + 1), samples.size)
+    cut.listen(samples[at..end])
+    for sample in samples[at..end] {
+      single.listen([sample])
+      _ = single.read_pair(c3, [0.0])
+    }
+
+    expect cut.read_pair(c3, rast) == single.read_pair(c3, rast)
+    if cut.read_pair(c3, rast) is :apart(_) { was_apart = true }
+    at = end
+  }
+
+  expect was_apart and cut.read_pair(c3, rast) is :together
+}
+
+fn tuner_hearing_pair(lower: F64, upper: F64) -> Tuner {
+  var scene = Take(0.7), tuner = Tuner(16_000)
+  pluck_pair(edit scene, lower, upper)
+  tuner.listen(scene.samples())
+  tuner
+}
+
+test "bad settings are refused, whether or not a pair is sounding" {
+  for tuner in [Tuner(16_000), tuner_hearing_pair(185.0, 215.0)] {
+    for tonic in [0.0, 19.9, 20_001.0, F64.nan(), F64.infinity()] {
+      expect tuner.read_pair(tonic, []) fails :bad_tonic
+    }
+
+    expect tuner.read_pair(c3, []) fails :no_degrees
+    for cents in [12_001.0, -12_001.0, F64.nan()] {
+      expect tuner.read_pair(c3, [0.0, cents, cents]) fails :bad_degree(1)
+    }
+  }
+}
+
+// The proofs take the logarithm on trust, so this works back from each string without one.
+test "each string leads back to its frequency, from any tonic" {
+  cents = each(-785.0, 2385.0)
+  tuner = tuner_hearing_pair(cents - 15.0, cents + 15.0)
+  for step in 0..=1000 {
+    tonic = 20.0 + 19_980.0 * (F64(step) / 1000.0).powi(3)
+    reading = tuner.read(tonic, rast) else panic("no reading")
+    expect tuner.read_pair(tonic, rast) is :apart(it) and [it.lower, it.upper].all(string => {
+      octaves = F64(reading.octave) + (rast[reading.degree] + string.cents) / 1200.0
+      (tonic * octaves.exp2() / string.hz).is_near(1.0, 0.00001)
+    })
+  }
+}
+
+fn wide_pair_samples() -> List<i16> {
+  var scene = Take(0.5, rate: 8_000)
+  pluck_pair(edit scene, 180.0, 220.0, at: 0.05)
+  scene.samples()
+}
+
+// The pattern may be far softer than the pair, or drown it.
+test "any samples over a pair give a sane answer" (pattern: List<i16>, stretch: u8, softness: u8) {
+  if pattern.is_empty() { return }
+  var tuner = Tuner(8_000)
+  for n, sample in wide_pair_samples() {
+    added = F64(pattern[n / (Int(stretch) % 16 + 1) % pattern.size]) / F64(softness % 12).exp2()
+    tuner.listen([i16((F64(sample) + added).to_int_clamped(-32_768, 32_767))])
+    if n % 80 != 0 { continue }
+    pair = tuner.read_pair(c3, rast)
+    expect (pair is :no_note) == (tuner.read(c3, rast) is none)
+    if pair is :apart(it) { expect -300.0 < it.lower.cents < it.upper.cents < 300.0 }
   }
 }
