@@ -1,5 +1,5 @@
-// Times the built library on a few sounds, at 48 kHz. Each block's time is the least of several
-// runs, so that a busy machine makes little difference.
+// Times the built library on a few sounds, at 48 kHz, with both questions asked every 10 ms. Each
+// block's time is the least of several runs, so that a busy machine makes little difference.
 #include <math.h>
 #include <stdio.h>
 #include <time.h>
@@ -8,6 +8,8 @@
 #include "synth.h"
 
 enum { rate = 48000, seconds = 10, block_size = rate / 100, blocks = 100 * seconds, runs = 15 };
+
+static const double rast[] = {0, 200, 350, 500, 700, 900, 1050};
 
 static double now_ms(void) {
   struct timespec time;
@@ -26,6 +28,8 @@ static void time_take(const char *name, Take take) {
     for (int block = 0; block < blocks; block++) {
       double start = now_ms();
       oud_Tuner_listen(&tuner, (oud_I16Slice){samples + block * block_size, block_size});
+      oud_Tuner_read(&tuner, 130.81, (oud_F64Slice){rast, 7});
+      oud_Tuner_read_pair(&tuner, 130.81, (oud_F64Slice){rast, 7});
       least[block] = fmin(now_ms() - start, run ? least[block] : INFINITY);
     }
   }
@@ -72,10 +76,23 @@ static Take with_vibrato(Take take) {
   return take;
 }
 
+// A bright bass pair has the most harmonics to be judged. With a vibrato, that's done twice over.
+static Take long_pair(double depth) {
+  static const double amplitudes[synth_harmonics] = {1, 1, 1, 1, 1, 1, 1, 1};
+  Take still = take_new(rate, 0, seconds + 1);
+  synth_harmonic_note(&still, (Note){82.4, 0.1, seconds + 1, 1000, 30}, amplitudes, 1);
+  synth_harmonic_note(&still, (Note){83, 0.1, seconds + 1, 800, 30}, amplitudes, 1);
+  Take take = take_bent(&still, seconds, &(Bend){.depth = depth, .hz = 5}, 1);
+  take_free(&still);
+  return take;
+}
+
 int main(void) {
   time_take("a lone note each second", plucks(1, false, false));
   time_take("ringing pairs, four plucks a second", plucks(0.25, true, true));
   time_take("ringing pairs, ten plucks a second", plucks(0.1, true, true));
   time_take("a vibrato over ringing pairs", with_vibrato(plucks(2, true, true)));
+  time_take("a pair that rings on", long_pair(0));
+  time_take("the same with a vibrato", long_pair(5));
   printf("the state is %zu bytes, and the stack %d\n", sizeof(oud_Tuner), oud_stet_own_stack);
 }

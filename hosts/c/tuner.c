@@ -14,6 +14,8 @@ enum { block_size = 128, draws_per_second = 5 };
 // Each mark is 5 cents.
 #define DIAL "..........|.........."
 
+_Static_assert(sizeof(oud_Tuner) <= 32000, "the firmware has 32 KB for the tuner");
+
 typedef struct {
   oud_Tuner tuner;
   int64_t rate, samples_heard;
