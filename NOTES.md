@@ -61,4 +61,7 @@
 - Each pluck starts afresh. From 120 ms after it, nothing of an earlier pluck is shown. In a tremolo it may never tell.
 - One string is never apart, though it's stiff, slides, has a vibrato or starts sharp. Trailing aside, strings from 6 to 100 cents apart are never together, unless one is over 12 dB softer. Any wider is a chord, and has no rule.
 - An older ringing string is never taken for the note's partner. One within a semitone of the note has no rule.
+- A pair is judged every 0.1 s, so its answer changes no faster than that, but for a pluck or a change of note. It isn't together until about 0.7 s after a pluck.
+- A click hides the answer for about 0.1 s, unless it's taken for a pluck.
+- A pair that's out of tune can't be told if one string is more than about 11 dB softer, and may be together if it's over 12 dB softer.
 - The tuner's whole state is at most 32 KB. Asked every 10 ms, it takes at most twice as long as it would with only its readings.

@@ -1,7 +1,7 @@
 # Oud tuner
-A pitch-tracking library for a tuner's C firmware. Give it blocks of audio, a tonic and a table of scale degrees, and it says which degree of the maqam is nearest, how sharp or flat the note is, and how sure it is.
+A pitch-tracking library for a tuner's C firmware. Give it blocks of audio, a tonic and a table of scale degrees, and it says which degree of the maqam is nearest, how sharp or flat the note is, and how sure it is. It also says whether the note's two strings are in tune with each other.
 
-It reads notes from A1 to C6 (55 to 1,047 Hz), from 16-bit mono audio at 8 to 192 kHz. It needs a 64-bit processor, 17 KB of state and about 35 KB of stack, and no heap. On a desktop's core, a second of audio takes about 2 ms, or 4 ms on ringing pairs that are plucked four to ten times a second, and 5 ms under a vibrato over such pairs. No 10 ms block of those took over 0.2 ms. slow/timing.sh measures these.
+It reads notes from A1 to C6 (55 to 1,047 Hz), from 16-bit mono audio at 8 to 192 kHz. It needs a 64-bit processor, 27 KB of state and about 35 KB of stack, and no heap. On a desktop's core, with both questions asked every 10 ms, a second of audio takes about 3 ms, or 5 ms on ringing pairs that are plucked four to ten times a second, and 7 ms under a vibrato over such pairs. No 10 ms block of those took over 0.25 ms. slow/timing.sh measures these.
 
 ## Try it
 ```sh
@@ -19,6 +19,34 @@ To hear raw audio of your own, give it the sample rate, the tonic and the degree
 dist/tuner 48000 146.83 0 150 300 500 700 800 1000 < take.raw
 ```
 
+## Tune a pair
+A pair that howls can still read as in tune, since its one reading lies between its two strings. So the tuner can be asked about the pair too. The student goes on to one on D3, retunes it, and plucks it again:
+```text
+  4.0 s  degree 2  octave +0  .......#..|..#.......  -15 and +15 cents  apart  145.6 and 148.1 Hz
+  5.0 s  degree 2  octave +0  ..........#..........   +0 cents  in tune   146.8 Hz  100% sure
+  5.6 s  degree 2  octave +0  ..........#..........   +0 cents  in tune   146.8 Hz  100% sure  together
+```
+1. Damp the other strings, pluck both of the pair evenly, and let them ring for a second.
+2. If they're apart, each has its own mark. The tuner can't know which peg is which, so turn one a little and see which mark moves.
+3. Bring each mark to the middle. You needn't pluck again while they ring, but give it 0.8 s after each turn.
+4. You're done when it says both "in tune" and "together". Until it says "together", as at 5.0 s above, it can't tell.
+
+It tells for a note from E2 to C5 that's being read, 30 dB or more over the room, whose strings are plucked within 10 ms of each other, with neither over 6 dB softer:
+
+| The strings differ by | The answer | From the pluck |
+|-|-|-|
+| Up to 3 cents, or there's only one | Together | 0.8 s |
+| 3 to 6 cents | Either, or can't tell | |
+| 6 to 20 cents | Apart | 0.8 s |
+| 20 to 60 cents | Apart | 0.4 s |
+
+- Each string is right to 2 cents, though a stiff one may be as sharp as it reads alone. The answer holds where the beat is quietest, so long as there's a reading.
+- Over ringing strings, the note has to be 12 dB louder than all of them. It needn't tell if one lies on the note's overtone, or the note on one's overtone, to within a semitone.
+- After a peg is turned, or a slide, it tells again from 0.8 s after the stop, and may trail until then.
+- Each pluck starts afresh, and from 120 ms nothing of an earlier one is shown. In a tremolo it may never tell.
+
+At other times it says "can't tell" rather than guess. One string isn't called apart, though it's stiff, slides, has a vibrato or starts sharp. Strings from 6 to 100 cents apart aren't called together, unless one is over 12 dB softer. An older string isn't taken for the note's partner, unless it's within a semitone. The rates at which all of this fails are [below](#how-often-a-pair-is-misjudged).
+
 ## Call it
 ```c
 #include "oud.h"
@@ -30,6 +58,9 @@ static double rast[] = {0, 200, 350, 500, 700, 900, 1050};  // Cents above the t
 void show_needle(int64_t degree, double cents, double confidence);
 void hide_needle(void);
 void show_problem(oud_Problem problem);
+void show_strings(double lower_cents, double upper_cents);
+void show_together(void);
+void hide_strings(void);
 
 bool start(void) {
   oud_TunerOrProblem made = oud_Tuner_new(48000);
@@ -49,14 +80,23 @@ void on_audio(const int16_t *samples, size_t count) {
   } else {
     hide_needle();
   }
+
+  oud_PairOrProblem pair = oud_Tuner_read_pair(&tuner, tonic_hz, (oud_F64Slice){rast, 7});
+  if (pair.kind == oud_PairOrProblem_failed) return;  // It's the same problem as the reading's.
+  switch (pair.ok.kind) {
+    case oud_Pair_apart: show_strings(pair.ok.apart.lower.cents, pair.ok.apart.upper.cents); break;
+    case oud_Pair_together: show_together(); break;
+    case oud_Pair_cannot_tell:
+    case oud_Pair_no_note: hide_strings(); break;
+  }
 }
 ```
-Blocks may be of any size. The tuner doesn't keep the tonic or the table, so she can edit them at any time. Don't call `listen` or `read` until `new` has made the tuner, since `listen` never returns on one that's all zeros. Nor call `read` while `listen` is running on the same tuner, as from an interrupt. The header, dist/c/oud.h, describes each field. To ship, write `release` in place of `build`.
+Blocks may be of any size. The tuner doesn't keep the tonic or the table, so she can edit them at any time. Don't call anything else until `new` has made the tuner, since `listen` never returns on one that's all zeros. Nor call `read` or `read_pair` while `listen` is running on the same tuner, as from an interrupt. The header, dist/c/oud.h, describes each field. To ship, write `release` in place of `build`.
 
 ## How it works
 | File | Its job |
 |-|-|
-| oud.stet | The three functions that C calls |
+| oud.stet | The four functions that C calls |
 | maqam.stet | Finds the nearest degree |
 | pitch/intake.stet | Takes off the microphone's offset, filters and resamples the audio, and cuts it into 10 ms frames |
 | pitch/wave.stet | Autocorrelation |
@@ -76,6 +116,11 @@ Blocks may be of any size. The tuner doesn't keep the tonic or the table, so she
 | pitch/drone.stet | Notices a hum that's being read as a note, so that it's learned |
 | pitch/needle.stet | Smooths the pitch |
 | pitch/tracker.stet | Puts those together, frame by frame |
+| pitch/tape.stet | Keeps the last 0.64 s of audio, and splits it finely by frequency |
+| pitch/modes.stet | Takes the sound around a harmonic apart into fading sines |
+| pitch/algebra.stet | Complex least squares and roots, for that |
+| pitch/unison.stet | Judges from those sines whether there are two strings |
+| pitch/course.stet | Decides when a pair is judged, and how long the answer stands |
 
 ## Over strings that still ring
 From 120 ms after its pluck, the newest note reads as itself, in its own octave. That's so over one ringing string if the note is plucked no more than 12 dB more softly than the string was, and over several if the note is at least 6 dB louder than all of them together. Where they're louder than that and the note can't be made out, there's no reading. This is for notes that are plucked one after another, and not for chords.
@@ -98,17 +143,46 @@ Of 8,000 random slides within those limits, 11 were misread: 6 were from 8 to 20
 ## What's proved
 - A reading gives the distance from the pitch that was heard to the degree that it names, positive when sharp, and no degree of the table is nearer in any octave. Both hold to a fiftieth of a cent. Of two degrees that are as near, once they and the pitch are rounded to a hundredth of a cent, it names the earlier. Hearing the right pitch, and the logarithm that turns it into cents, are only tested.
 - A sample rate, a tonic or a table is refused exactly when it's out of range. The refusal names the first thing that's wrong: the tonic, then an empty table, then the first bad degree, by its index. Otherwise, whenever a pitch was heard, there's a reading.
+- `read_pair` refuses just what `read` does, in the same way. Otherwise it says "no note" exactly when there's no reading, and neither the tonic nor the table sways whether a pair is together or apart, or the strings' frequencies. It can't change the tuner.
+- When a pair is apart, the lower string has the lower frequency. Each one's cents are its distance from the degree and octave that the reading names, to a fiftieth of a cent, and sharp is never shown as flat. The logarithm is only tested. So is hearing the strings, and with it the rule that a pair is never wrongly called together or apart.
 - Block sizes make no difference. However the audio is cut up, `listen` leaves the whole tuner as it would be had each sample come alone.
 - The confidence is from 0 to 1. It's worked out from two shares of the sound: what doesn't repeat with the note, and the room's. It's at least 0.96 if both are under a hundredth, and 0 once either reaches a third. Measuring those shares and passing them in is only tested, and so is its being the note's share of the sound over several strings.
 - Whatever came before, a frame gets no pitch if its level is measured at 74 dB or more under full scale. Filtering the audio, measuring its level and passing the frame's answer on to `read` are only tested.
-- No audio can make `listen` crash, loop forever or allocate. The same goes for `read` with any tonic and table, but for one check at run time: that the logarithm's answer is within ten octaves. That's tested at the extremes.
+- No audio can make `listen` crash, loop forever or allocate. The same goes for `read` and `read_pair` with any tonic and table, but for one check at run time: that the logarithm's answer is within ten octaves. That's tested at the extremes.
 
 ## What's only tested
-Everything about hearing is tested on synthesized sound, and none of it on a real oud. That covers accuracy, holding the octave, following a leap within 120 ms, slides and vibrato, tremolo, pairs of strings, notes and their confidence over strings that still ring, hearing as well after long playing as after a rest, ignoring a microphone's offset, and giving no reading for clicks, knocks, whistles, noise, hum or a fan.
+Everything about hearing is tested on synthesized sound, and none of it on a real oud. That covers accuracy, holding the octave, following a leap within 120 ms, slides and vibrato, tremolo, pairs of strings and how they stand, notes and their confidence over strings that still ring, hearing as well after long playing as after a rest, ignoring a microphone's offset, and giving no reading for clicks, knocks, whistles, noise, hum or a fan.
 
 The scenes are in tests/, and hosts/c/trials.c plays 18,500 random takes to the built library, in all but the last three settings below. Each kind of take has its own allowance for each way of misreading it, so one can't turn into another unnoticed. None may show a deep note that wasn't played, but for one that's plucked just as a slide ends.
 
 hosts/c/practice.c plays 832 random sessions of about 40 s, beside a fan, in hum, in hiss and in a quiet room. They check that plain notes are read after, or between, sounds that are missed or misread, and that the room then gets no reading. None of those notes may be lost, but for three in a hundred beside a fan, and one more in a hundred between chords.
+
+hosts/c/pairs.c plays 3,060 random single strings and pairs, in six rooms, and checks every answer about how they stand. Its allowances come to 23 takes that can't be told, 2 with a string that's off, and 1 that's wrongly together.
+
+## How often a pair is misjudged
+slow/pairs.sh measures these, on takes that the tuner wasn't mended against. They're shared evenly among six rooms: a quiet one, the same with stiff strings, an echo, a fan, hum and hiss. They're meant to be hard: the gap, the softer string and the level over the room are often right at their limits. It's asked every 10 ms, and one bad answer makes a take count. "Can't tell" counts only where it has to tell.
+
+| Setting | Takes | Can't tell | Over 2 cents off | Wrongly together | Wrongly apart |
+|-|-:|-:|-:|-:|-:|
+| A pair that's within 3 cents | 1,800 | 4 | 0 | 0 | 0 |
+| A pair that's 6 to 60 cents apart | 3,600 | 3 | 2 | 0 | 0 |
+| Strings that differ in tone | 1,800 | 10 | 0 | 0 | 0 |
+| A dull tone, with nothing above its second harmonic | 1,800 | 173 | 0 | 0 | 1 |
+| A1 to C6, up to 100 cents apart and 12 dB softer | 1,800 | 7 | 0 | 2 | 0 |
+| One string that moves, or fades into the room | 3,600 | 2 | 0 | 0 | 0 |
+| A hard pluck that starts sharp | 1,800 | 20 | 2 | 0 | 0 |
+| A vibrato, a slide or a turned peg | 5,400 | 3 | 0 | 3 | 0 |
+| A click while it rings | 1,800 | 53 | 0 | 0 | 0 |
+| Another pluck, or a tremolo | 3,600 | 8 | 0 | 0 | 0 |
+| Over ringing strings | 3,600 | 20 | 4 | 0 | 0 |
+| All | 30,600 | 303 | 8 | 5 | 1 |
+
+Each of the five that were wrongly together was a pair just 6 cents apart, for no more than 0.1 s. The one that was wrongly apart was a pair just 3 cents apart. These are the sounds that it's known to misjudge:
+- **A dull tone in the bass.** Its few harmonics beat too slowly to tell 3 cents from 6 through any noise or echo, so it often can't tell. Pluck nearer the bridge. Harmonics above the sixth, or above about 1.35 kHz, aren't used.
+- **A pair that's barely out of tune, and is moving or very uneven.** It may be called together for a moment. So may two strings of very different tones.
+- **A click.** One that's taken for a pluck starts the wait afresh.
+- **A ringing string whose partial lies near one of the pair's.** It may pull a string a few cents off.
+- **A note that's misread.** The pair is judged at the pitch that's being read, so a note that reads an octave high has its strings shown there too.
 
 ## How often it misreads
 slow/survey.sh measures these, on takes that, but for one, the tuner wasn't mended against. Many takes have several notes, and one wrong or missing reading makes a take count as misread.
