@@ -41,13 +41,13 @@ pub fn judge(bins: Bins, hz: F64, older: Older) -> Standing {
       if not poll.is_dismissed() { is_in_doubt = true }
 
       // The short span is too easily misled about strings that are any closer.
-      is_carried = poll.is_carried() and poll.gap() > if is_long { close_gap } else { 17.0 }
+      is_carried = poll.is_carried() and if is_long { poll.is_wide() } else { poll.gap() > 17.0 }
       if is_carried and poll.clear > (best?.clear else 0.0) { best = poll }
     }
   }
 
-  if best?.split(hz) is some(split) { return :apart(split) }
-  if is_long and not is_in_doubt and is_one_string(harmonics) { :together } else { :unclear }
+  if is_long and not is_in_doubt and is_one_string(harmonics) { return :together }
+  if best?.split(hz) is some(split) { :apart(split) } else { :unclear }
 }
 
 type Harmonic {
@@ -284,6 +284,12 @@ fn Poll.add_pair(edit self, voter: Harmonic, partner: Mode, say: F64) {
 }
 
 fn Poll.gap(self) -> F64 { @gaps.value() }
+
+// A gap that's well measured may fall a little short. Otherwise a pair that's right on the line
+// would be neither together nor apart.
+fn Poll.is_wide(self) -> Bool {
+  @gap() > close_gap or (@gap() > close_gap - 0.6 and @gaps.error() < 0.25)
+}
 
 fn Poll.is_dismissed(self) -> Bool {
   if @clear > 0.0 and @gap() + 2.0 * @gaps.error() < close_gap { return true }

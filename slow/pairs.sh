@@ -7,4 +7,4 @@ set -eu
 
 sh hosts/c/build.sh dist/pair-survey pairs 'hosts/c/course.c hosts/c/judge.c'
 printf '%s\n' quiet stiff echo fan hum hiss |
-  xargs -n 1 -P 6 dist/pair-survey/pairs survey "${1-2027}"
+  xargs -n 1 -P 6 dist/pair-survey/pairs survey "${1-2040}"

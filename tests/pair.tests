@@ -274,3 +274,11 @@ test "any samples over a pair give a sane answer" (pattern: List<i16>, stretch: 
     if pair is :apart(it) { expect -300.0 < it.lower.cents < it.upper.cents < 300.0 }
   }
 }
+
+test "a pair that's between 3 and 6 cents wide gets one answer or the other" {
+  gap = each(4.0, 5.0, 5.2, 5.3, 5.4)
+  var scene = Take(1.7)
+  pluck_pair(edit scene, -100.0, -100.0 + gap)
+  heard = scene.play()
+  expect times(1.0, 1.7).filter(time => heard.pair_at(time) is :cannot_tell) == []
+}

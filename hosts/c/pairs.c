@@ -136,6 +136,7 @@ static Course pair(String string, double cents, double apart, double softer_by, 
 // The bass is the hardest, since it beats the slowest.
 static double any_note(void) { return coin() ? synth_between(e2, 200) : synth_between(e2, c5); }
 static double in_tune(void) { return up_to(2.99, 0); }
+static double in_between(void) { return synth_between(3, 6); }
 static double a_little_apart(void) { return up_to(6.01, 20); }
 static double far_apart(void) { return coin() ? up_to(20.01, 40) : up_to(59.99, 40); }
 
@@ -166,6 +167,7 @@ static Slips pair_of(double (*gap)(void)) {
 }
 
 static Slips pair_in_tune(void) { return pair_of(in_tune); }
+static Slips pair_in_between(void) { return pair_of(in_between); }
 static Slips close_pair(void) { return pair_of(a_little_apart); }
 static Slips wide_pair(void) { return pair_of(far_apart); }
 
@@ -384,6 +386,8 @@ static const Kind kinds[] = {
     // An older string's partial may pull one of the pair's.
     {"over open strings", .play = over_open_strings, {[hiss][off] = 1}},
     {"over a false partner", .play = over_a_false_partner, {[echo][off] = 1}},
+    // Either answer will do, but there has to be one.
+    {"a pair in between", .play = pair_in_between},
     {0},
 };
 
