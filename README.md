@@ -36,7 +36,7 @@ It tells for a note from E2 to C5 that's being read, 30 dB or more over the room
 | The strings differ by | The answer | From the pluck |
 |-|-|-|
 | Up to 3 cents, or there's only one | Together | 0.8 s |
-| 3 to 6 cents | Either, or can't tell | |
+| 3 to 6 cents | Either | 0.8 s |
 | 6 to 20 cents | Apart | 0.8 s |
 | 20 to 60 cents | Apart | 0.4 s |
 
@@ -157,30 +157,32 @@ The scenes are in tests/, and hosts/c/trials.c plays 18,500 random takes to the 
 
 hosts/c/practice.c plays 832 random sessions of about 40 s, beside a fan, in hum, in hiss and in a quiet room. They check that plain notes are read after, or between, sounds that are missed or misread, and that the room then gets no reading. None of those notes may be lost, but for three in a hundred beside a fan, and one more in a hundred between chords.
 
-hosts/c/pairs.c plays 3,060 random single strings and pairs, in six rooms, and checks every answer about how they stand. Its allowances come to 23 takes that can't be told, 2 with a string that's off, and 1 that's wrongly together.
+hosts/c/pairs.c plays 3,240 random single strings and pairs, in six rooms, and checks every answer about how they stand. Its allowances come to 23 takes that can't be told, 2 with a string that's off, and 1 that's wrongly together.
 
 ## How often a pair is misjudged
 slow/pairs.sh measures these, on takes that the tuner wasn't mended against. They're shared evenly among six rooms: a quiet one, the same with stiff strings, an echo, a fan, hum and hiss. They're meant to be hard: the gap, the softer string and the level over the room are often right at their limits. It's asked every 10 ms, and one bad answer makes a take count. "Can't tell" counts only where it has to tell.
 
 | Setting | Takes | Can't tell | Over 2 cents off | Wrongly together | Wrongly apart |
 |-|-:|-:|-:|-:|-:|
-| A pair that's within 3 cents | 1,800 | 4 | 0 | 0 | 0 |
-| A pair that's 6 to 60 cents apart | 3,600 | 3 | 2 | 0 | 0 |
-| Strings that differ in tone | 1,800 | 10 | 0 | 0 | 0 |
-| A dull tone, with nothing above its second harmonic | 1,800 | 173 | 0 | 0 | 1 |
-| A1 to C6, up to 100 cents apart and 12 dB softer | 1,800 | 7 | 0 | 2 | 0 |
-| One string that moves, or fades into the room | 3,600 | 2 | 0 | 0 | 0 |
-| A hard pluck that starts sharp | 1,800 | 20 | 2 | 0 | 0 |
-| A vibrato, a slide or a turned peg | 5,400 | 3 | 0 | 3 | 0 |
-| A click while it rings | 1,800 | 53 | 0 | 0 | 0 |
-| Another pluck, or a tremolo | 3,600 | 8 | 0 | 0 | 0 |
-| Over ringing strings | 3,600 | 20 | 4 | 0 | 0 |
-| All | 30,600 | 303 | 8 | 5 | 1 |
+| A pair that's within 3 cents | 1,800 | 4 | 0 | 0 | 1 |
+| A pair that's 3 to 6 cents apart | 1,800 | 8 | 0 | 0 | 0 |
+| A pair that's 6 to 60 cents apart | 3,600 | 4 | 1 | 0 | 0 |
+| Strings that differ in tone | 1,800 | 15 | 0 | 0 | 0 |
+| A dull tone, with nothing above its second harmonic | 1,800 | 165 | 0 | 0 | 0 |
+| A1 to C6, up to 100 cents apart and 12 dB softer | 1,800 | 3 | 1 | 2 | 0 |
+| One string that moves, or fades into the room | 3,600 | 0 | 0 | 0 | 0 |
+| A hard pluck that starts sharp | 1,800 | 17 | 0 | 0 | 0 |
+| A vibrato, a slide or a turned peg | 5,400 | 6 | 1 | 2 | 1 |
+| A click while it rings | 1,800 | 51 | 0 | 0 | 0 |
+| Another pluck, or a tremolo | 3,600 | 10 | 0 | 0 | 1 |
+| Over ringing strings | 3,600 | 8 | 10 | 0 | 1 |
+| All | 32,400 | 291 | 13 | 4 | 4 |
 
-Each of the five that were wrongly together was a pair just 6 cents apart, for no more than 0.1 s. The one that was wrongly apart was a pair just 3 cents apart. These are the sounds that it's known to misjudge:
+The four that were wrongly together were pairs just 6 cents apart, for no more than 0.3 s. Those that were wrongly apart were so for no more than 0.1 s. Three were pairs 2 or 3 cents apart, and one was a single string whose pluck was taken for a click. These are the sounds that it's known to misjudge:
 - **A dull tone in the bass.** Its few harmonics beat too slowly to tell 3 cents from 6 through any noise or echo, so it often can't tell. Pluck nearer the bridge. Harmonics above the sixth, or above about 1.35 kHz, aren't used.
 - **A pair that's barely out of tune, and is moving or very uneven.** It may be called together for a moment. So may two strings of very different tones.
-- **A click.** One that's taken for a pluck starts the wait afresh.
+- **A pair that's barely in tune, and is moving or has nearly faded.** It may be called apart for a moment.
+- **A click, or a soft pluck of the same note.** A click that's taken for a pluck starts the wait afresh. Very rarely, a pluck is taken for a click, and the last pluck's answer is shown for up to about 0.2 s.
 - **A ringing string whose partial lies near one of the pair's.** It may pull a string a few cents off.
 - **A note that's misread.** The pair is judged at the pitch that's being read, so a note that reads an octave high has its strings shown there too.
 
