@@ -1,8 +1,8 @@
 # Notes
 
 ## Open questions
-- Does a pair have to be told if its tone is nearly a sine? In the bass, such a pair goes through only a fifth of a beat in 0.8 s, and near the room's limit, 3 cents can't be told from 6. I took it that "can't tell" is better there than a guess, by rule 10. README.md gives the rate.
-- Is a note "30 dB over the room", "12 dB louder" than ringing strings, and a string "6 dB softer", at the pluck or at the moment of asking? I took it to be at the moment of asking.
+- Should the slow needle's mean run on from one note into the next? The ticket's words say so, but she'd then be shown pitches that she never played, for up to half a second after each leap, new note or slide, against rules 1, 3, 6 and 9. I kept those rules, so the mean starts afresh there, and only there. "The slow needle", below, says just when.
+- How far apart may two strokes be, and still be one note to the slow needle? The ticket's tremolo has 14 cents, and Rast's third is 50 from a piano's. I took 45, or 30 over ringing strings, where rule 6 tells notes apart from there.
 
 ## Rules that must always hold
 1. A half-flat that I play correctly reads as in tune. I'm always measured against the nearest degree of my own table, and sharp is never shown as flat.
@@ -16,6 +16,8 @@
 9. When I slide over ringing strings, I'm shown where my finger stopped, in its own octave, and never left on a pitch that I've gone from.
 10. I'm never told that a pair is together when it's out of tune with itself, nor that one string is two.
 11. Both strings of a pair are measured from the degree that I'm shown, and sharp is never shown as flat.
+12. With the slow needle, I'm shown the middle of my vibrato, and not its swings.
+13. With the slow needle off, every answer is as if there were no such switch.
 
 ## Other rules
 - The rules hold with an echo that's at least 10 dB under the oud, and a fan that's at least 48 dB under full scale.
@@ -32,7 +34,7 @@
 - The tonic is from 20 to 20,000 Hz. A table has at least one degree, each from -12,000 to 12,000 cents, in any order. Of two that are as near, the earlier wins.
 - The firmware decides how many cents count as in tune. The demo allows 5.
 - With no other string ringing, each pluck or click blanks the reading for about 50 ms, so the firmware may want to hold its needle that long in a tremolo. A different note that's unclear at first may take up to 100 ms.
-- The reading is smoothed, and trails a slide by about 50 ms. A new pluck starts it afresh.
+- With the slow needle off, the reading is smoothed, and trails a slide by about 50 ms. A new pluck starts it afresh.
 - A pair of strings that disagree slightly gives one reading between the two, nearer the louder. It may waver, or drop out, where their beat is quietest.
 - From 120 ms after its pluck, the newest note reads as itself, in its own octave. That's so over one ringing string, whatever was played in between, if it's plucked with at least a quarter of the amplitude that the string was. It's so over several if it's 6 dB louder than all of them together. Where they're louder and it can't be made out, there's no reading. Softer notes over one string have no rule, and nor do strings that are struck together, as a chord.
 - Over ringing strings, that holds for a string or a pair whose odd harmonics start with at least a twentieth of its power. A thinner note may read an octave high. A lone note needs about a fiftieth. Beside a fan, or other noise that has a pitch and isn't mains hum, what's under a lone note's overtone also has to be about 5 dB louder than the room, or it's taken for the room's.
@@ -56,6 +58,9 @@
 - The firmware can ask at any time, and asking changes nothing. It's refused just as a reading is. The answer is "no note" exactly when there's no reading, and otherwise "can't tell", "together" or "apart". One string is together.
 - Apart gives the lower string and the upper, in Hz and in cents from the degree and octave that the reading names, even if one lies nearer another degree. Each is right to 2 cents, though a stiff one may be as sharp as it reads alone.
 - It has to tell for a note from E2 to C5 that's being read, 30 dB or more over the room, whose strings are plucked within 10 ms and are within 6 dB of each other. From 0.8 s after the pluck, strings within 3 cents are together, and those from 6 to 60 cents are apart. At 20 cents or more, that's from 0.4 s. It doesn't drop out where the beat is quietest, so long as there's a reading.
+- It needn't tell if the tone is nearly a sine, where "can't tell" is better than a guess.
+- Levels are measured at the moment of asking, and not at the pluck.
+- README.md's rates for misjudged pairs are limits.
 - Over ringing strings, the note has to be 12 dB louder than all of them. It needn't tell if one lies on the note's overtone, or the note on one's overtone, to within a semitone.
 - After a peg is turned, or a slide, it tells again from 0.8 s after the stop. Until then it may trail.
 - Each pluck starts afresh. From 120 ms after it, nothing of an earlier pluck is shown. In a tremolo it may never tell.
@@ -65,3 +70,14 @@
 - A click hides the answer for about 0.1 s, unless it's taken for a pluck.
 - A pair that's out of tune can't be told if one string is more than about 11 dB softer, and may be together if it's over 12 dB softer.
 - The tuner's whole state is at most 32 KB. Asked every 10 ms, it takes at most twice as long as it would with only its readings.
+
+## The slow needle
+- It's off at power-on. The firmware can flip it at any time, and the very next answer is as if it had always been that way.
+- While it's on, the reading's pitch is the mean, in cents, of the last half second's readings with it off, one for each 10 ms. Moments with no reading are left out. The degree, the octave, the cents and the Hz are all that pitch's.
+- It changes neither when there's a reading nor how sure that is. Nor does it change how a pair stands, or its strings' Hz. Their cents are from the degree that it shows.
+- The mean starts afresh when she leaves the note, which is in any of these cases:
+  - The reading jumps to over 45 cents from all those in the mean, and all those of the last 0.3 s. Over ringing strings it's 30 cents.
+  - The readings have strayed over 75 cents from their mean, and there has been a blank or such a jump since she last rested for half a second. A string that was plucked before may still ring, too faintly to be noticed.
+  - Over ringing strings, 18 readings in a row are over 5 cents to one side of the mean. That's a slide, or a vibrato of under about 3 Hz.
+- It then keeps up with the reading for as long as that goes on the same way, so the mean begins where her finger stops.
+- Any smaller correction takes half a second to show in full. So does a slide on a lone pluck after a rest.
