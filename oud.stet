@@ -6,6 +6,7 @@ import ./maqam { Cents }
 import ./pitch/course { Course }
 import ./pitch/intake { Intake, SampleRate }
 import ./pitch/needle { Hz }
+import ./pitch/slow { SlowNeedle }
 import ./pitch/tracker { Pitch, Tracker }
 
 export const min_sample_rate = intake.min_sample_rate
@@ -65,6 +66,10 @@ pub type Tuner {
   tracker: Tracker = Tracker(),
   pitch: Pitch? = none,
   course: Course = Course(),
+  // The slow needle runs whether or not it's shown, so that it's ready when the switch is flipped.
+  slow_needle: SlowNeedle = SlowNeedle(),
+  slow_pitch: Pitch? = none,
+  is_slow: Bool = false,
 }
 
 // Makes a tuner for a microphone that gives `sample_rate` samples a second.
@@ -92,6 +97,16 @@ fn Tuner.hear(edit self, sample: i16) {
   history = @intake.history()
   @pitch = @tracker.step(history)
   @course.step(history, @pitch?.hz, @tracker)
+  @slow_pitch = @slow_needle.step(@pitch)
+}
+
+// Turns the slow needle on or off. While it's on, `read` gives the note's mean pitch over the last
+// half second, which is the middle of a vibrato. It's off at first, and may be flipped at any time:
+// the next answer is as if it had always been that way.
+export fn Tuner.set_slow_needle(edit self, is_on: Bool) { @is_slow = is_on }
+
+fn Tuner.shown(self) -> Pitch? {
+  if @is_slow { @slow_pitch } else { @pitch }
 }
 
 // Measures the note that's sounding against a maqam, or gives none if there's no note. `degrees`
@@ -120,7 +135,7 @@ export fn Tuner.read(self, tonic_hz: F64, degrees: [F64]) -> Reading? fails Prob
   }
 
   // The reading is the note's true distance from the degree that it names, and none is nearer.
-  claim if succeeds and result is some(reading) and @pitch is some(pitch) {
+  claim if succeeds and result is some(reading) and @shown() is some(pitch) {
     reading.hz == pitch.hz
       and reading.confidence == pitch.confidence
       and 0.0 <= reading.confidence <= 1.0
@@ -134,7 +149,7 @@ export fn Tuner.read(self, tonic_hz: F64, degrees: [F64]) -> Reading? fails Prob
   }
 
   // Of two degrees that are as near, the earlier wins.
-  claim if succeeds and result is some(reading) and @pitch is some(pitch) {
+  claim if succeeds and result is some(reading) and @shown() is some(pitch) {
     maqam.wins_any_tie(cents_above(pitch.hz, tonic_hz), degrees, reading.degree, reading.octave)
   }
 
@@ -142,7 +157,7 @@ export fn Tuner.read(self, tonic_hz: F64, degrees: [F64]) -> Reading? fails Prob
   if degrees.is_empty() { fail :no_degrees }
   if degrees.find_where(cents => not maqam.is_degree(cents)) is some(at) { fail :bad_degree(at) }
 
-  pitch = try @pitch
+  pitch = try @shown()
   place = maqam.place(cents_above(pitch.hz, tonic_hz), degrees)
   Reading {
     degree: place.degree,
@@ -195,7 +210,10 @@ export fn Tuner.read_pair(self, tonic_hz: F64, degrees: [F64]) -> Pair fails Pro
   }
 
   reading = @read(tonic_hz, degrees) else return :no_note
-  match @course.standing(reading.hz) {
+
+  // A pair is judged at the pitch that's sounding now, which the slow needle may be far behind.
+  sounding = @pitch else return :no_note
+  match @course.standing(sounding.hz) {
     :unclear => :cannot_tell
     :together => :together
     :apart(split) => :apart(Strings {

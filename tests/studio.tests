@@ -176,8 +176,9 @@ pub fn Take.samples(self) -> List<i16> { @sound.map(x => i16(x.to_int_clamped(-3
 // What the tuner read, in Rast on C3, after each 10 ms, and what it said of the note's strings.
 pub type Heard { readings: List<Reading?>, pairs: List<Pair> }
 
-pub fn Take.play(self) -> Heard {
+pub fn Take.play(self, is_slow: Bool = false) -> Heard {
   var tuner = Tuner(@rate), readings = List<Reading?>(), pairs = List<Pair>()
+  if is_slow { tuner.set_slow_needle(true) }
   samples = @samples()
   for frame in 0..samples.size * 100 / @rate {
     tuner.listen(samples[frame * @rate / 100..(frame + 1) * @rate / 100])

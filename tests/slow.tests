@@ -1,0 +1,192 @@
+// The slow needle. The first pluck of each take is at 0.2 s.
+
+import math { tau }
+import random
+import ../oud { Tuner }
+import ./studio { Heard, Take, c3, hz_at, plain, rast, times }
+
+fn new_take(seconds: F64) -> Take { Take(seconds, rate: 48_000) }
+
+fn vibrato(cents: F64, depth: F64, hz: F64) -> Take {
+  var scene = new_take(1.7)
+  scene.bent_pluck(0.2, 4000.0, plain, age => cents + depth * (tau * hz * age).sin())
+  scene
+}
+
+// Each stroke is damped as the next is plucked.
+fn strokes(notes: [F64], gap: F64) -> Take {
+  var scene = new_take(0.2 + gap * F64(notes.size))
+  for n, cents in notes {
+    at = 0.2 + gap * F64(n)
+    scene.plain_pluck(cents, at, until: at + gap)
+  }
+
+  scene
+}
+
+fn tremolo(first: F64, second: F64) -> Take {
+  strokes(List.filled_by(16, n => if n % 2 == 0 { first } else { second }), gap: 0.125)
+}
+
+fn pair_of(first: F64, second: F64) -> Take {
+  var scene = new_take(1.7)
+  scene.plain_pluck(first, at: 0.2, level: 2000.0)
+  scene.plain_pluck(second, at: 0.2, level: 1600.0)
+  scene
+}
+
+// Returns the degrees and octaves that were shown, and none if there was ever no reading.
+fn places(heard: Heard, from: F64, until: F64) -> Set<(Int, Int)?> {
+  Set.of(times(from, until).map(time => heard.at(time).map(it => (Int(it.degree), it.octave))))
+}
+
+test "a vibrato on Rast's third is in tune, where it swings with the switch off" {
+  scene = vibrato(350.0, depth: 20.0, hz: 5.0)
+  expect scene.play(is_slow: true).missed_times(0.8, 1.7, 350.0, within: 3.0) == []
+
+  quick = scene.play()
+  swings = times(0.8, 1.7).filter_map(time => quick.at(time)?.cents)
+  expect (swings.min() else 0.0).is_near(-13.0, 1.5) and (swings.max() else 0.0).is_near(13.0, 1.5)
+}
+
+test "a wide vibrato that's played high keeps its degree, which flickers with the switch off" {
+  scene = vibrato(400.0, depth: 40.0, hz: 6.0)
+  heard = scene.play(is_slow: true)
+  expect heard.missed_times(0.8, 1.7, 400.0, within: 4.0) == []
+  expect places(heard, 0.8, 1.7) == Set.of([(2, 0)])
+  expect places(scene.play(), 0.8, 1.7) == Set.of([(2, 0), (3, 0)])
+}
+
+test "a quick vibrato in the bass is shown as flat as its middle is" {
+  heard = vibrato(-865.0, depth: 30.0, hz: 7.0).play(is_slow: true)
+  expect heard.missed_times(0.8, 1.7, -865.0, within: 4.0) == []
+  expect places(heard, 0.8, 1.7) == Set.of([(2, -1)])
+}
+
+test "a steady note is read as soon, and for as long, as with the switch off" {
+  var scene = new_take(1.7)
+  scene.plain_pluck(700.0, at: 0.2, until: 1.2)
+  heard = scene.play(is_slow: true)
+  expect heard.missed_times(0.3, 1.2, 700.0, within: 1.0) == []
+  expect heard.read_times(0.0, 1.7) == scene.play().read_times(0.0, 1.7)
+}
+
+test "the mean carries on through a tremolo" {
+  scene = tremolo(343.0, 357.0)
+  (heard, quick) = (scene.play(is_slow: true), scene.play())
+  expect heard.wrong_times(0.8, 2.2, 350.0, within: 3.0) == []
+  expect heard.read_times(0.8, 2.2).size >= 70
+  for time in heard.read_times(0.8, 2.2) {
+    expect quick.at(time) is some(it) and it.cents.abs().is_near(7.0, 1.0)
+  }
+}
+
+test "the switch counts at once, on and off" {
+  scene = vibrato(350.0, depth: 20.0, hz: 5.0)
+  (samples, quick) = (scene.samples(), scene.play())
+  var tuner = Tuner(48_000)
+  tuner.listen(samples[..480 * 120])
+  expect tuner.read(c3, rast) == quick.at(1.2)
+  tuner.set_slow_needle(true)
+  expect tuner.read(c3, rast) is some(it) and it.degree == 2 and it.cents.abs() <= 3.0
+
+  tuner.listen(samples[480 * 120..480 * 140])
+  tuner.set_slow_needle(false)
+  for frame in 140..170 {
+    expect tuner.read(c3, rast) == quick.at(F64(frame) / 100.0)
+    tuner.listen(samples[480 * frame..480 * (frame + 1)])
+  }
+}
+
+test "however it's flipped, and the audio is cut up, the switch might always have been so" {
+  samples = each(vibrato(400.0, 40.0, 6.0), tremolo(343.0, 357.0), pair_of(390.0, 440.0)).samples()
+  var rng = random.new(1), flipped = Tuner(48_000), off = Tuner(48_000), on = Tuner(48_000), at = 0
+  on.set_slow_needle(true)
+  while at < samples.size {
+    end = min(at + rng.below(2000), samples.size)
+    flipped.listen(samples[at..end])
+    off.listen(samples[at..end])
+    for sample in samples[at..end] { on.listen([sample]) }
+    is_on = rng.below(2) == 0
+    flipped.set_slow_needle(is_on)
+    same = if is_on { on } else { off }
+    expect flipped.read(c3, rast) == same.read(c3, rast)
+    expect flipped.read_pair(c3, rast) == same.read_pair(c3, rast)
+    at = end
+  }
+}
+
+test "a pair is apart, just as with the switch off" {
+  heard = pair_of(185.0, 215.0).play(is_slow: true)
+  expect heard.missed_times(0.8, 1.7, 197.0, within: 2.0) == []
+  for time in times(0.8, 1.7) {
+    expect heard.pair_at(time) is :apart(it)
+      and it.lower.cents.is_near(-15.0, 2.0)
+      and it.upper.cents.is_near(15.0, 2.0)
+  }
+}
+
+// The table has a degree on either side, and the line between them runs between the two needles.
+test "a pair's strings are measured from the degree that the slow needle shows" {
+  var tuner = Tuner(48_000)
+  tuner.listen(pair_of(185.0, 215.0).samples())
+  quick = tuner.read(c3, rast) else panic("no reading")
+  tuner.set_slow_needle(true)
+  slow = tuner.read(c3, rast) else panic("no reading")
+  expect quick.cents != slow.cents
+
+  line = 200.0 + (quick.cents + slow.cents) / 2.0
+  (degrees, is_on) = ([line - 50.0, line + 50.0], each(false, true))
+  tuner.set_slow_needle(is_on)
+  degree = if (slow.cents > quick.cents) == is_on { 1 } else { 0 }
+  expect tuner.read(c3, degrees)?.degree == degree
+  expect tuner.read_pair(c3, degrees) is :apart(it)
+    and (degrees[degree] + it.lower.cents).is_near(185.0, 2.0)
+    and (degrees[degree] + it.upper.cents).is_near(215.0, 2.0)
+}
+
+// The ticket's rule, word for word. Returns the mean in cents above C3.
+fn plain_mean(quick: Heard, time: F64) -> F64 {
+  pitches = times(time - 0.49, time)
+    .filter_map(earlier => quick.at(earlier))
+    .map(it => 1200.0 * (it.hz / c3).log2())
+  pitches.sum() / F64(pitches.size)
+}
+
+fn expect_plain_mean(scene: Take) {
+  (heard, quick) = (scene.play(is_slow: true), scene.play())
+  expect heard.read_times(0.0, 1.7) == quick.read_times(0.0, 1.7)
+  expect heard.read_times(0.0, 1.7).size >= 60
+  for time in heard.read_times(0.0, 1.7) {
+    (reading, mean) = (heard.at(time) else panic("it was read"), plain_mean(quick, time))
+    expect reading.hz.is_near(hz_at(mean), 1e-9) and not heard.is_wrong(time, mean, within: 0.02)
+    expect reading.confidence == quick.at(time)?.confidence
+  }
+}
+
+test "any vibrato is the plain mean of the last half second" {
+  expect_plain_mean(vibrato(each(-865.0, 400.0, 2750.0), each(10.0, 40.0), each(2.0, 4.5, 7.0)))
+}
+
+test "so is a slide on a lone string" {
+  (cents, seconds) = (each(-20.0, 50.0, 200.0, -350.0), each(0.2, 0.6))
+  var scene = new_take(1.7)
+  scene.bent_pluck(0.2, 4000.0, plain, age => {
+    350.0 + cents * ((age - 0.5) / seconds).clamp(0.0, 1.0)
+  })
+
+  expect_plain_mean(scene)
+}
+
+test "so are a pair, a tremolo and a note that's plucked again a little higher" {
+  expect_plain_mean(
+    each(pair_of(185.0, 215.0), tremolo(330.0, 370.0), strokes([320.0, 350.0], 0.8))
+  )
+}
+
+test "a rest is part of the half second" {
+  var scene = new_take(1.7)
+  scene.plain_pluck(330.0, at: 0.2, until: 0.7)
+  scene.plain_pluck(350.0, at: each(0.9, 1.1, 1.3))
+  expect_plain_mean(scene)
+}
