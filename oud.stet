@@ -97,12 +97,12 @@ fn Tuner.hear(edit self, sample: i16) {
   history = @intake.history()
   @pitch = @tracker.step(history)
   @course.step(history, @pitch?.hz, @tracker)
-  @slow_pitch = @slow_needle.step(@pitch)
+  @slow_pitch = @slow_needle.step(@pitch, @tracker.are_ringing())
 }
 
 // Turns the slow needle on or off. While it's on, `read` gives the note's mean pitch over the last
-// half second, which is the middle of a vibrato. It's off at first, and may be flipped at any time:
-// the next answer is as if it had always been that way.
+// half second, which is the middle of a vibrato. A new note starts the mean afresh. It's off at
+// first, and may be flipped at any time: the next answer is as if it had always been that way.
 export fn Tuner.set_slow_needle(edit self, is_on: Bool) { @is_slow = is_on }
 
 fn Tuner.shown(self) -> Pitch? {

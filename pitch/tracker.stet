@@ -49,6 +49,9 @@ pub fn Tracker.new() -> Tracker { Tracker {} }
 // Returns the most that the partials which ring under the newest note can have.
 pub fn Tracker.older(self) -> Powers { @strings.older }
 
+// Returns whether older strings are known to ring under the newest note.
+pub fn Tracker.are_ringing(self) -> Bool { @strings.are_ringing }
+
 pub fn Tracker.room_power(self) -> F64 { @room.usual_power() }
 
 // Returns true for one frame, once a strike has turned out to be only a click.

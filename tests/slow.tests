@@ -190,3 +190,58 @@ test "a rest is part of the half second" {
   scene.plain_pluck(350.0, at: each(0.9, 1.1, 1.3))
   expect_plain_mean(scene)
 }
+
+// From 120 ms after each pluck it's that note, and nothing between two notes is ever shown.
+fn expect_each_note(heard: Heard, notes: [F64], gap: F64) {
+  for n, cents in notes {
+    at = 0.2 + gap * F64(n)
+    expect heard.missed_times(at + 0.12, at + gap, cents, within: 3.0) == []
+    expect heard.wrong_times(at, at + gap, cents, within: 8.0)
+        .filter(time => { heard.is_wrong(time, notes[max(n - 1, 0)], within: 8.0) })
+      == []
+  }
+}
+
+test "the slow needle follows an octave leap within 120 ms, up or down" {
+  (low, gap) = (each(-850.0, 350.0), each(0.2, 0.7))
+  notes = [low, low + 1200.0, low]
+  expect_each_note(strokes(notes, gap).play(is_slow: true), notes, gap)
+}
+
+test "it shows each note of a run, a trill or a quarter tone's correction" {
+  (notes, gap): (List<F64>, F64) = each(
+    ([0.0, 200.0, 350.0, 500.0, 700.0, 900.0, 1050.0, 1200.0], 0.25),
+    ([400.0, 500.0, 400.0, 500.0, 400.0], 0.15),
+    ([400.0, 350.0, 400.0, 350.0, 300.0], 0.4),
+  )
+
+  expect_each_note(strokes(notes, gap).play(is_slow: true), notes, gap)
+}
+
+test "it shows the newest note over ringing strings, and goes back when that's damped" {
+  cents = 700.0 + each(-1200.0, -350.0, 50.0, 200.0, 850.0)
+  var scene = new_take(1.7)
+  scene.plain_pluck(700.0, at: 0.2)
+  scene.plain_pluck(cents, at: 0.7, until: 1.2)
+  heard = scene.play(is_slow: true)
+  expect_each_note(heard, [700.0, cents], gap: 0.5)
+  expect heard.missed_times(1.35, 1.7, 700.0, within: 3.0) == []
+}
+
+test "a note that's 40 cents from the last is its own, over a ringing string" {
+  var scene = new_take(1.7)
+  scene.plain_pluck(-300.0, at: 0.2)
+  scene.plain_pluck(390.0, at: 0.7, until: 1.2)
+  scene.plain_pluck(350.0, at: 1.2)
+  expect_each_note(scene.play(is_slow: true), [-300.0, 390.0, 350.0], gap: 0.5)
+}
+
+test "a vibrato's middle owes nothing to the note before it" {
+  before = 350.0 + each(-1200.0, -100.0, 150.0)
+  var scene = new_take(2.0)
+  scene.plain_pluck(before, at: 0.2, until: each(0.8, 1000.0))
+  scene.bent_pluck(0.8, 4000.0, plain, age => 350.0 + 20.0 * (tau * 5.0 * age).sin())
+  heard = scene.play(is_slow: true)
+  expect heard.wrong_times(0.92, 1.4, 350.0, within: 22.0) == []
+  expect heard.missed_times(1.4, 2.0, 350.0, within: 3.0) == []
+}
