@@ -19,6 +19,16 @@ const least_step_over_strings = ratio_of(30.0)
 // No vibrato is read this far from its middle.
 const widest_swing = ratio_of(75.0)
 
+// A vibrato of 3 Hz or more crosses its middle within this many readings, and a slide doesn't. Any
+// more would be too late for a slide, which has to have arrived 200 ms after her finger stops.
+const readings_to_cross = 18
+
+// Anything less than this may be only the strings' beating.
+const least_lean = ratio_of(5.0)
+
+// A move is over once the reading has gone no further for this many frames.
+const frames_to_stop = 8
+
 fn ratio_of(cents: F64) -> F64 { (cents / 1200.0).exp2() }
 
 pub type SlowNeedle {
@@ -27,7 +37,19 @@ pub type SlowNeedle {
   kept: Int = 0,
   // Whether there may have been a second pluck since she last rested for half a second.
   is_broken: Bool = false,
-} where 0 <= kept <= span
+  // The side of the mean that the last `leaning` readings were on.
+  lean: Side? = none,
+  leaning: Int = 0,
+  // The way that she went when she last left a note.
+  heading: Side? = none,
+} where 0 <= kept <= span, 0 <= leaning <= readings_to_cross
+
+type Side = below | above
+
+// Returns the side of `low` to `high` that `hz` is on, or none if it's between them.
+fn side_of(hz: Hz, low: F64, high: F64) -> Side? {
+  if hz < low { :below } else if hz > high { :above } else { none }
+}
 
 pub fn SlowNeedle.new() -> SlowNeedle { SlowNeedle {} }
 
@@ -44,7 +66,7 @@ pub fn SlowNeedle.step(edit self, pitch: Pitch?, are_ringing: Bool) -> Pitch? {
 // Drops the earlier readings if she has left their note for `hz`.
 fn SlowNeedle.watch_for_move(edit self, hz: Hz, are_ringing: Bool) {
   earlier = @spread() else {
-    (@kept, @is_broken) = (0, false)
+    (@kept, @is_broken, @lean, @heading) = (0, false, none, none)
     return
   }
 
@@ -56,7 +78,23 @@ fn SlowNeedle.watch_for_move(edit self, hz: Hz, are_ringing: Bool) {
   has_strayed =
     not [hz, earlier.lowest, earlier.highest].all(it => { is_near(earlier.mean, it, widest_swing) })
 
-  if is_new or (@is_broken and has_strayed) { @kept = 0 }
+  @count_lean(hz, earlier.mean)
+  has_slid = are_ringing and @leaning == readings_to_cross
+
+  // Keeping up with a move until it's over leaves the slide itself out of the mean.
+  is_going_on = @kept <= frames_to_stop
+    and @heading is some(way)
+    and side_of(hz, earlier.lowest, earlier.highest) == way
+
+  if is_new or (@is_broken and has_strayed) or has_slid or is_going_on {
+    (@kept, @lean, @heading) = (0, none, side_of(hz, earlier.mean, earlier.mean))
+  }
+}
+
+fn SlowNeedle.count_lean(edit self, hz: Hz, mean: Hz) {
+  side = side_of(hz, mean / least_lean, mean * least_lean)
+  so_far = if replace(edit @lean, side) == side { @leaning } else { 0 }
+  @leaning = if side is none { 0 } else { min(so_far + 1, readings_to_cross) }
 }
 
 fn is_near(reading: Hz?, hz: Hz, ratio: F64) -> Bool {

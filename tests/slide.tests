@@ -8,7 +8,8 @@ const pair = [(-1.5, 2000.0), (1.5, 1600.0)]
 // The open strings are plucked 0.4 s apart from 0.2 s, and the note 0.7 s after the last.
 fn plucked_at(open: [F64]) -> F64 { 0.5 + 0.4 * F64(open.size) }
 
-// Plays a note over the `open` strings. Its pitch is `cents_at` of its age.
+// Plays a note over the `open` strings, with each needle in turn. Its pitch is `cents_at` of its
+// age.
 fn play_over(open: [F64], tone: Tone, course: [(F64, F64)], cents_at: fn(F64) -> F64) -> Heard {
   var scene = Take(plucked_at(open) + 1.2, rate: 48_000)
   for (side, level) in course {
@@ -19,7 +20,7 @@ fn play_over(open: [F64], tone: Tone, course: [(F64, F64)], cents_at: fn(F64) ->
     scene.bent_pluck(plucked_at(open), level, tone, age => cents_at(age) + side)
   }
 
-  scene.play()
+  scene.play(is_slow: each(false, true))
 }
 
 // Plays a slide that begins 0.3 s after its pluck. Returns the times at which the reading was
@@ -105,7 +106,7 @@ fn slide_from_c4(to: F64, level: F64 = 4000.0) -> Take {
 
 test "a soft slide isn't left on the overtone that it started from" {
   to = each(900.0, 1050.0, 1400.0, 1550.0)
-  heard = slide_from_c4(to, level: each(1000.0, 1500.0, 2500.0)).play()
+  heard = slide_from_c4(to, level: each(1000.0, 1500.0, 2500.0)).play(is_slow: each(false, true))
   expect not heard.is_wrong(1.6, 1200.0, within: 5.0) and heard.at(1.6) is not none
   expect heard.wrong_times(1.95, 2.6, to, within: 8.0).filter(time => {
     heard.is_wrong(time, 700.0, within: 8.0) and heard.is_wrong(time, -1200.0, within: 8.0)
@@ -116,7 +117,8 @@ test "a note that's plucked soon after a slide is read" {
   (cents, at) = (each(350.0, 1400.0, 1700.0), each(1.85, 2.0))
   var scene = slide_from_c4(1550.0)
   scene.plain_pluck(cents, at, level: 6000.0)
-  expect scene.play().missed_times(at + 0.12, 2.6, cents, within: 5.0) == []
+  heard = scene.play(is_slow: each(false, true))
+  expect heard.missed_times(at + 0.12, 2.6, cents, within: 5.0) == []
 }
 
 test "a note that has slid over a string is sure, and goes back to the string when it's damped" {
@@ -124,7 +126,7 @@ test "a note that has slid over a string is sure, and goes back to the string wh
   var scene = Take(2.0)
   scene.pluck(Pluck { cents: -300.0 })
   scene.pluck(Pluck { cents: 700.0, at: 0.6, until: 1.6, slide })
-  heard = scene.play()
+  heard = scene.play(is_slow: each(false, true))
   expect heard.missed_times(1.2, 1.6, 700.0 + slide.cents, within: 3.0) == []
   expect times(1.3, 1.6).filter(time => (heard.at(time)?.confidence else 0.0) < 0.95) == []
   expect heard.missed_times(1.72, 2.0, -300.0, within: 3.0) == []
@@ -137,7 +139,8 @@ test "a note that has faded to its overtone slides over ringing strings in its o
   scene.pluck(Pluck { cents: -700.0, level: 3500.0 })
   scene.pluck(Pluck { cents: 1200.0, at: 0.4, level: 3500.0 })
   scene.pluck(Pluck { cents: 350.0, at: 0.9, timbre, slide })
-  expect scene.play().missed_times(slide.until + 0.2, 2.6, 350.0 + slide.cents, within: 8.0) == []
+  heard = scene.play(is_slow: each(false, true))
+  expect heard.missed_times(slide.until + 0.2, 2.6, 350.0 + slide.cents, within: 8.0) == []
 }
 
 test "a wide vibrato that begins with its pluck is read in its own octave" {

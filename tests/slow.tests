@@ -245,3 +245,43 @@ test "a vibrato's middle owes nothing to the note before it" {
   expect heard.wrong_times(0.92, 1.4, 350.0, within: 22.0) == []
   expect heard.missed_times(1.4, 2.0, 350.0, within: 3.0) == []
 }
+
+// C4, G3 and D3 ring on, and a note is plucked at 1.7 s. Its pitch is `cents_at` of its age.
+fn over_strings(cents_at: fn(F64) -> F64) -> Take {
+  var scene = new_take(3.2)
+  for n, cents in [1200.0, 700.0, 200.0] { scene.plain_pluck(cents, at: 0.2 + 0.4 * F64(n)) }
+  scene.bent_pluck(1.7, 4000.0, plain, cents_at)
+  scene
+}
+
+test "a vibrato over ringing strings isn't taken for a slide" {
+  (depth, hz) = (each(20.0, 40.0), each(4.0, 6.0, 7.0))
+  heard = over_strings(age => 350.0 + depth * (tau * hz * age).sin()).play(is_slow: true)
+  expect heard.wrong_times(2.3, 3.2, 350.0, within: 4.0) == []
+  expect heard.read_times(2.3, 3.2).size >= 72
+}
+
+test "a vibrato that ends a slide over ringing strings is shown at its middle" {
+  from = each(0.0, 500.0)
+  scene = over_strings(age => {
+    slid = from + (350.0 - from) * ((age - 0.2) / 0.2).clamp(0.0, 1.0)
+    slid + 20.0 * (tau * 6.0 * max(age - 0.4, 0.0)).sin()
+  })
+
+  heard = scene.play(is_slow: true)
+  expect heard.missed_times(2.3, 2.6, 350.0, within: 20.0) == []
+  expect heard.missed_times(2.6, 3.2, 350.0, within: 3.0) == []
+}
+
+test "the mean carries on through a tremolo over a ringing string" {
+  var scene = new_take(2.7)
+  scene.plain_pluck(-300.0, at: 0.2)
+  for n in 0..16 {
+    at = 0.7 + 0.125 * F64(n)
+    scene.plain_pluck(if n % 2 == 0 { 343.0 } else { 357.0 }, at, until: at + 0.125)
+  }
+
+  heard = scene.play(is_slow: true)
+  expect heard.wrong_times(1.3, 2.7, 350.0, within: 3.0) == []
+  expect heard.read_times(1.3, 2.7).size >= 70
+}
