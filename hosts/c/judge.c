@@ -15,7 +15,7 @@ static const double most_blur = 20;
 const char *const fault_names[] = {"blank", "blurred", "older", "octave high",
                                    "overtone", "stray", "deep"};
 
-bool is_printing;
+bool is_printing, is_slow;
 
 double hz_at(double cents) { return c3 * exp2(cents / 1200); }
 
@@ -48,6 +48,7 @@ Heard play(Scene *scene) {
   if (take->size * 100 > (size_t)take->rate * max_frames) abort();
 
   oud_Tuner tuner = oud_Tuner_new(take->rate).ok;
+  if (is_slow) oud_Tuner_set_slow_needle(&tuner, true);
   Heard heard = {.scene = *scene};
   for (ptrdiff_t at = -take->lead; at < 0; at++) {
     int16_t sample = take_sample(take, at);

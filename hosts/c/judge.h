@@ -46,8 +46,9 @@ typedef struct {
 double hz_at(double cents);
 extern const double rast[7];
 
-// This frees the scene's take. While `is_printing`, it prints the notes and the readings.
-extern bool is_printing;
+// This frees the scene's take. While `is_printing`, it prints the notes and the readings. While
+// `is_slow`, they're the slow needle's.
+extern bool is_printing, is_slow;
 Heard play(Scene *scene);
 
 // Each of these returns the faults that keep its name from being true.

@@ -146,6 +146,11 @@ static Faults other_leap(void) { return follows_interval(synth_between(0, 1800),
 static Faults ringing_octave(void) { return follows_interval(synth_between(1190, 1210), true, 15); }
 static Faults ringing_other(void) { return follows_interval(synth_between(150, 1100), true, 8); }
 
+// The slow needle takes a pluck that's under a quarter tone away for the same note.
+static Faults other_note(void) {
+  return follows_interval(50 * exp2(synth_between(0, 5)), false, 5);
+}
+
 static Faults same_note_again(void) {
   double cents = synth_between(a1, 3000);
   return follows(cents, cents, false, 5);
@@ -749,6 +754,49 @@ static Faults vibrato(Tones *tones) {
          is_never_off(&heard, from, until, cents, bend->depth + 8 + pull_at(&fingering, cents));
 }
 
+// From 0.6 s after it begins, the slow needle shows its middle. Half a second isn't a whole number
+// of swings, which leaves up to an eighth of their depth in the mean.
+static Faults shows_middle(const Heard *heard, Bend bend, double until, double cents, double pull) {
+  double from = bend.from + 0.6;
+  return covers(heard, from, until, 0.5) |
+         is_never_off(heard, from, until, cents, 3 + bend.depth / 8 + pull);
+}
+
+static Bend any_vibrato(double at) {
+  Bend bend = {.from = at + (coin() ? 0 : synth_between(0, 0.2))};
+  bend.until = bend.from;
+  bend.depth = synth_between(5, 40);
+  bend.hz = synth_between(4, 7);
+  return bend;
+}
+
+// Half of these follow another note, which is damped.
+static Faults lone_middle(Tones *tones) {
+  Scene scene = new_scene(1.8);
+  double cents = any_stop(), before = any_degree(), at = 0.5;
+  if (coin() && fabs(before - cents) >= 50) pluck(&scene, before, 0.1, at, 5000);
+
+  Scene unbent = {.take = take_new(scene.take.rate, 0, 2)};
+  pluck_in(tones, &unbent, cents, at, 5000);
+  scene_note(&scene, cents, at);
+  Bend bend = any_vibrato(at);
+  Take note = take_bent(&unbent.take, 1.8, &bend, 1);
+  for (size_t n = 0; n < note.size; n++) scene.take.sound[n] += note.sound[n];
+  take_free(&unbent.take);
+  take_free(&note);
+  Heard heard = perform(&scene);
+  return shows_middle(&heard, bend, 1.79, cents, 0);
+}
+
+static Faults middle_over_strings(Tones *tones) {
+  Fingering fingering = over_open_strings(1, 3);
+  Bend bend = fingering.bends[fingering.bend_count++] = any_vibrato(fingering.at);
+  double cents = fingering.cents, until;
+  Scene scene = fingered_scene(tones, &fingering, loud_enough(), bend.from + 0.7, &until);
+  Heard heard = perform(&scene);
+  return shows_middle(&heard, bend, until, cents, pull_at(&fingering, cents));
+}
+
 // The next note comes as the slide ends or soon after, 6 to 11 dB over all that's ringing. It
 // mustn't be taken for more of the slide.
 static Faults note_after_a_slide(Tones *tones) {
@@ -1026,32 +1074,68 @@ static const Kind fan_slide_kinds[] = {
     {0},
 };
 
+// From here on, they're played with the slow needle, whose blanks are the quick one's. Over ringing
+// strings a vibrato's readings may stall on one side, and their mean is then a few cents off.
+static const Kind middle_kinds[] = {
+    {"a lone vibrato", .play_in = lone_middle, plain},
+    {"any lone vibrato", .play_in = lone_middle, any_tone},
+    {"a vibrato over strings", .play_in = middle_over_strings, plain, {[blurred] = 4}},
+    {"any vibrato over strings", .play_in = middle_over_strings, any_tone,
+     {[blank] = 1, [blurred] = 2}},
+    {0},
+};
+
+static const Kind slow_note_kinds[] = {
+    {"a fading note", .play = fading_note},
+    {"an octave leap", .play = octave_leap},
+    {"another note", .play = other_note},
+    {"a tremolo", .play = tremolo},
+    {"an octave over a ringing string", .play = ringing_octave},
+    {"a run with open strings", .play_in = run_with_open_strings, plain},
+    {"a tremolo over one string", .play_in = tremolo_over_one, plain, {[blank] = 2}},
+    {0},
+};
+
+// One slide here is pulled 9 cents off with either needle. The other is of a quarter tone, and its
+// reading sets off so late that it's told from a vibrato 10 ms after it's due.
+static const Kind slow_slide_kinds[] = {
+    {"a slide over one string", .play_in = slide_over_one, plain, {[blurred] = 1}},
+    {"any slide over several", .play_in = slide_over_several, any_tone},
+    {"a lifelike slide over several", .play_in = slide_over_several},
+    {"a third slide on one pluck", .play_in = third_slide, any_tone, {[stray] = 1}},
+    {0},
+};
+
 // The groups can be played side by side.
 typedef struct {
   const char *name;
   const Kind *kinds;
   Setting setting;
   int takes_of_each_kind;
+  enum { quick, slow } needle;
 } Group;
 
 static const Group groups[] = {
-    {"basic", basic_kinds, studio, 300},
-    {"thin", thin_kinds, studio, 300},
-    {"tremolo", tremolo_kinds, studio, 300},
-    {"stiff", stiff_kinds, stiff_strings, 100},
-    {"echo", echo_kinds, echoing_room, 100},
-    {"fan", fan_kinds, beside_a_fan, 100},
-    {"odd", odd_kinds, studio, 300},
-    {"hum", hum_kinds, studio, 300},
-    {"slide", slide_kinds, studio, 200},
-    {"finger", finger_kinds, studio, 200},
-    {"stiff-slide", room_slide_kinds, stiff_strings, 100},
-    {"echo-slide", room_slide_kinds, echoing_room, 100},
-    {"fan-slide", fan_slide_kinds, beside_a_fan, 100},
+    {"basic", basic_kinds, studio, 300, quick},
+    {"thin", thin_kinds, studio, 300, quick},
+    {"tremolo", tremolo_kinds, studio, 300, quick},
+    {"stiff", stiff_kinds, stiff_strings, 100, quick},
+    {"echo", echo_kinds, echoing_room, 100, quick},
+    {"fan", fan_kinds, beside_a_fan, 100, quick},
+    {"odd", odd_kinds, studio, 300, quick},
+    {"hum", hum_kinds, studio, 300, quick},
+    {"slide", slide_kinds, studio, 200, quick},
+    {"finger", finger_kinds, studio, 200, quick},
+    {"stiff-slide", room_slide_kinds, stiff_strings, 100, quick},
+    {"echo-slide", room_slide_kinds, echoing_room, 100, quick},
+    {"fan-slide", fan_slide_kinds, beside_a_fan, 100, quick},
+    {"middle", middle_kinds, studio, 200, slow},
+    {"slow-note", slow_note_kinds, studio, 200, slow},
+    {"slow-slide", slow_slide_kinds, studio, 200, slow},
     // These are only surveyed.
-    {"far", echo_kinds, across_the_room, 100},
-    {"loud-fan", fan_kinds, beside_a_loud_fan, 100},
-    {"loud", echo_kinds, loud_room, 100},
+    {"far", echo_kinds, across_the_room, 100, quick},
+    {"loud-fan", fan_kinds, beside_a_loud_fan, 100, quick},
+    {"loud", echo_kinds, loud_room, 100, quick},
     {0},
 };
 
@@ -1075,6 +1159,7 @@ static const Kind *kind_named(const Group *group, const char *name) {
 
 static Faults play_kind(const Group *group, const Kind *kind) {
   setting = group->setting;
+  is_slow = group->needle == slow;
   return kind->play ? kind->play() : kind->play_in(kind->tones);
 }
 
