@@ -1,10 +1,13 @@
 // A small stand-in for the firmware, which draws its needle as text.
 //
-//   tuner                                  listens to a synthesized student playing Rast on C3
-//   tuner RATE TONIC_HZ CENTS... < AUDIO   listens to raw 16-bit mono audio
+//   tuner [--slow]                                  listens to a synthesized student playing Rast
+//   tuner [--slow] RATE TONIC_HZ CENTS... < AUDIO   listens to raw 16-bit mono audio
+//
+// --slow turns the slow needle on.
 #include <math.h>
 #include <stdio.h>
 #include <stdlib.h>
+#include <string.h>
 
 #include "oud.h"
 #include "synth.h"
@@ -45,11 +48,12 @@ static oud_ReadingOrNone take_reading(const Firmware *firmware) {
   return answer.ok;
 }
 
-static Firmware power_on(int64_t rate, double tonic_hz, oud_F64Slice degrees) {
+static Firmware power_on(int64_t rate, double tonic_hz, oud_F64Slice degrees, bool is_slow) {
   oud_TunerOrProblem made = oud_Tuner_new(rate);
   if (made.kind == oud_TunerOrProblem_failed) refuse(made.failed);
 
   Firmware firmware = {.tuner = made.ok, .rate = rate, .tonic_hz = tonic_hz, .degrees = degrees};
+  oud_Tuner_set_slow_needle(&firmware.tuner, is_slow);
   take_reading(&firmware);  // This refuses a bad scale before there's any audio.
   return firmware;
 }
@@ -101,9 +105,21 @@ static void on_block(Firmware *firmware, const int16_t *samples, size_t size) {
   if (firmware->samples_heard * draws_per_second / firmware->rate > draws) draw(firmware);
 }
 
+// This frees the take.
+static void hear_take(Firmware *firmware, Take take) {
+  for (size_t at = 0; at + block_size <= take.size; at += block_size) {
+    int16_t block[block_size];
+    for (size_t n = 0; n < block_size; n++) block[n] = take_sample(&take, (ptrdiff_t)(at + n));
+    on_block(firmware, block, block_size);
+  }
+
+  take_free(&take);
+}
+
 // She plays the third too high, as on a piano, and then corrects it. Later she leaps an octave.
-// Then she plucks her D pair, which is out of tune with itself, and tunes it.
-static void hear_student(void) {
+// Then she plucks her D pair, which is out of tune with itself, and tunes it. Last, she holds
+// the third with a vibrato.
+static void hear_student(bool is_slow) {
   static const double rast[] = {0, 200, 350, 500, 700, 900, 1050};
   static const double played[] = {0, 200, 400, 350, 488, 700, 1900};
   const double c3 = 130.8128;
@@ -128,14 +144,16 @@ static void hear_student(void) {
     }
   }
 
-  Firmware firmware = power_on(take.rate, c3, (oud_F64Slice){rast, sizeof rast / sizeof *rast});
-  for (size_t at = 0; at + block_size <= take.size; at += block_size) {
-    int16_t block[block_size];
-    for (size_t n = 0; n < block_size; n++) block[n] = take_sample(&take, (ptrdiff_t)(at + n));
-    on_block(&firmware, block, block_size);
-  }
+  oud_F64Slice degrees = {rast, sizeof rast / sizeof *rast};
+  Firmware firmware = power_on(take.rate, c3, degrees, is_slow);
+  hear_take(&firmware, take);
 
-  take_free(&take);
+  Take still = take_new(48000, 0, 2);
+  synth_noise(&still, 20, 1000);
+  Note third = {.hz = c3 * exp2(350.0 / 1200), .at = 0.25, .until = 2, .level = 9000, .life = 0.7};
+  synth_string(&still, third, 0.15);
+  hear_take(&firmware, take_bent(&still, 1.85, &(Bend){.depth = 20, .hz = 6}, 1));
+  take_free(&still);
 }
 
 // Returns NaN for a word that isn't a number, which the library then refuses.
@@ -146,13 +164,15 @@ static double number(const char *word) {
 }
 
 int main(int count, char **words) {
+  bool is_slow = count > 1 && !strcmp(words[1], "--slow");
+  if (is_slow) count--, words++;
   if (count == 1) {
-    hear_student();
+    hear_student(is_slow);
     return 0;
   }
 
   if (count < 4) {
-    fputs("usage: tuner [RATE TONIC_HZ CENTS... < AUDIO]\n", stderr);
+    fputs("usage: tuner [--slow] [RATE TONIC_HZ CENTS... < AUDIO]\n", stderr);
     return 2;
   }
 
@@ -162,7 +182,8 @@ int main(int count, char **words) {
 
   double degrees[count - 3];
   for (int n = 3; n < count; n++) degrees[n - 3] = number(words[n]);
-  Firmware firmware = power_on(rate, number(words[2]), (oud_F64Slice){degrees, (size_t)count - 3});
+  oud_F64Slice table = {degrees, (size_t)count - 3};
+  Firmware firmware = power_on(rate, number(words[2]), table, is_slow);
 
   int16_t block[block_size];
   for (size_t size; (size = fread(block, sizeof *block, block_size, stdin)) > 0;) {
