@@ -71,12 +71,15 @@ pub type Tuner {
   slow_pitch: Pitch? = none,
   is_slow: Bool = false,
 }
+  // Either needle has a reading when the other does, and is just as sure.
+  claim (@slow_pitch is none) == (@pitch is none) and @slow_pitch?.confidence == @pitch?.confidence
 
 // Makes a tuner for a microphone that gives `sample_rate` samples a second.
 export fn Tuner.new(sample_rate: Int) -> Tuner fails Problem {
   claim never panics
   claim never allocates
   claim if 8_000 <= sample_rate <= 192_000 { succeeds } else { fails :bad_sample_rate }
+  claim if succeeds { not result.is_slow }
 
   Tuner { intake: Intake(SampleRate.of(sample_rate) else fail :bad_sample_rate) }
 }
@@ -103,7 +106,13 @@ fn Tuner.hear(edit self, sample: i16) {
 // Turns the slow needle on or off. While it's on, `read` gives the note's mean pitch over the last
 // half second, which is the middle of a vibrato. A new note starts the mean afresh. It's off at
 // first, and may be flipped at any time: the next answer is as if it had always been that way.
-export fn Tuner.set_slow_needle(edit self, is_on: Bool) { @is_slow = is_on }
+export fn Tuner.set_slow_needle(edit self, is_on: Bool) {
+  claim never panics
+  claim never allocates
+  claim identical(self, with_switch(old self, is_on))
+
+  @is_slow = is_on
+}
 
 fn Tuner.shown(self) -> Pitch? {
   if @is_slow { @slow_pitch } else { @pitch }
@@ -132,6 +141,12 @@ export fn Tuner.read(self, tonic_hz: F64, degrees: [F64]) -> Reading? fails Prob
     at < degrees.size
       and not -12_000.0 <= degrees[at] <= 12_000.0
       and every cents in degrees[..at] { -12_000.0 <= cents <= 12_000.0 }
+  }
+
+  // The switch chooses which pitch is shown, and doesn't change how sure it is.
+  claim if succeeds and result is some(reading) {
+    reading.hz == (if @is_slow { @slow_pitch?.hz } else { @pitch?.hz })
+      and reading.confidence == @pitch?.confidence
   }
 
   // The reading is the note's true distance from the degree that it names, and none is nearer.
@@ -261,5 +276,19 @@ pub proof fn blocks_make_no_difference(tuner: Tuner, first: [i16], second: [i16]
 
   if second.size > 0 {
     blocks_make_no_difference(tuner, first, second[..second.size - 1])
+  }
+}
+
+spec fn with_switch(tuner: Tuner, is_on: Bool) -> Tuner { Tuner { ..tuner, is_slow: is_on } }
+
+// Flipping the switch after some audio leaves the tuner just as flipping it before would have.
+pub proof fn switch_has_no_past(tuner: Tuner, samples: [i16], is_on: Bool) {
+  claim identical(
+    with_switch(after_each(tuner, samples), is_on),
+    after_each(with_switch(tuner, is_on), samples),
+  )
+
+  if samples.size > 0 {
+    switch_has_no_past(tuner, samples[..samples.size - 1], is_on)
   }
 }

@@ -56,6 +56,16 @@ pub fn SlowNeedle.new() -> SlowNeedle { SlowNeedle {} }
 // Call this at the end of each frame, with the pitch that's being read, and whether older strings
 // ring under it. Returns the pitch to show.
 pub fn SlowNeedle.step(edit self, pitch: Pitch?, are_ringing: Bool) -> Pitch? {
+  // There's a reading exactly when there would be anyway, and it's just as sure.
+  claim (result is none) == (pitch is none) and result?.confidence == pitch?.confidence
+
+  // It's never sharper, or flatter, than all of the last half second's readings.
+  claim @recent[49] == pitch?.hz and every at in 0..49 { @recent[at] == (old @recent)[at + 1] }
+  claim if result is some(shown) { is_among(shown.hz, @recent) }
+
+  // A leap of a whole tone or more is shown at once, with nothing of the note before.
+  claim if pitch is some(it) and is_leap(old @recent, it.hz) { result?.hz == it.hz }
+
   if pitch is some(it) { @watch_for_move(it.hz, are_ringing) }
 
   for at in 1..span { @recent[at - 1] = @recent[at] }
@@ -65,6 +75,9 @@ pub fn SlowNeedle.step(edit self, pitch: Pitch?, are_ringing: Bool) -> Pitch? {
 
 // Drops the earlier readings if she has left their note for `hz`.
 fn SlowNeedle.watch_for_move(edit self, hz: Hz, are_ringing: Bool) {
+  claim identical(@recent, old @recent)
+  claim if is_leap(@recent, hz) { @kept == 0 }
+
   earlier = @spread() else {
     (@kept, @is_broken, @lean, @heading) = (0, false, none, none)
     return
@@ -75,8 +88,7 @@ fn SlowNeedle.watch_for_move(edit self, hz: Hz, are_ringing: Bool) {
   // A vibrato's reading may jump too, but only to somewhere that it has just been.
   step = if are_ringing { least_step_over_strings } else { least_step }
   is_new = not @recent.last_items(max(@kept, frames_of_cycle)).any(it => is_near(it, hz, step))
-  has_strayed =
-    not [hz, earlier.lowest, earlier.highest].all(it => { is_near(earlier.mean, it, widest_swing) })
+  has_strayed = not earlier.is_one_note_with(hz)
 
   @count_lean(hz, earlier.mean)
   has_slid = are_ringing and @leaning == readings_to_cross
@@ -103,11 +115,37 @@ fn is_near(reading: Hz?, hz: Hz, ratio: F64) -> Bool {
 
 type Spread { lowest: Hz, mean: Hz, highest: Hz }
 
+fn Spread.is_one_note_with(self, hz: Hz) -> Bool {
+  claim if result { @highest < hz * 1.12 and hz < @lowest * 1.12 }
+
+  max(@highest, hz) <= @mean * widest_swing and @mean <= min(@lowest, hz) * widest_swing
+}
+
 // Sums up the readings that are kept, leaving out the frames that had none.
 fn SlowNeedle.spread(self) -> Spread? {
+  claim if @kept > 0 and @recent[span - 1] is not none { result is not none }
+  claim if result is some(it) {
+    latest(@recent, span) is some(last)
+      and it.lowest <= last <= it.highest
+      and it.lowest <= it.mean <= it.highest
+      and (any at in span - @kept..span { @recent[at] == it.lowest })
+      and any at in span - @kept..span { @recent[at] == it.highest }
+  }
+
   var lowest: Hz = 1250.0, highest: Hz = 50.0, product = 1.0, count = 0
-  for reading in @recent.last_items(@kept) {
-    hz = reading else continue
+  for next in span - @kept..span {
+    invariant if count == 0 {
+      lowest == 1250.0
+        and highest == 50.0
+        and every at in span - @kept..next { @recent[at] is none }
+    } else {
+      latest(@recent, next) is some(last)
+        and lowest <= last <= highest
+        and (any at in span - @kept..next { @recent[at] == lowest })
+        and any at in span - @kept..next { @recent[at] == highest }
+    }
+
+    hz = @recent[next] else continue
     (lowest, highest) = (min(lowest, hz), max(highest, hz))
     (product, count) = (product * hz, count + 1)
   }
@@ -118,4 +156,20 @@ fn SlowNeedle.spread(self) -> Spread? {
   root = product.pow(1.0 / F64(count))
   mean = if root > highest { highest } else if root > lowest { root } else { lowest }
   Spread { lowest, mean, highest }
+}
+
+spec fn is_among(hz: F64, readings: [Hz?]) -> Bool {
+  (any reading in readings { reading is some(it) and it <= hz })
+    and any reading in readings { reading is some(it) and it >= hz }
+}
+
+// Says that `hz` is a whole tone or more from the latest of the `readings`, if there is one.
+spec fn is_leap(readings: [Hz?], hz: F64) -> Bool {
+  last = latest(readings, readings.size) else return true
+  hz >= last * 1.12 or last >= hz * 1.12
+}
+
+spec fn latest(readings: [Hz?], end: Int) -> Hz? {
+  if not 0 < end <= readings.size { return none }
+  readings[end - 1] else latest(readings, end - 1)
 }
