@@ -78,6 +78,6 @@
 - The mean starts afresh when she leaves the note, which is in any of these cases:
   - The reading jumps to over 45 cents from all those in the mean, and all those of the last 0.3 s. Over ringing strings it's 30 cents.
   - The readings have strayed over 75 cents from their mean, and there has been a blank or such a jump since she last rested for half a second. A string that was plucked before may still ring, too faintly to be noticed.
-  - Over ringing strings, 18 readings in a row are over 5 cents to one side of the mean. That's a slide, or a vibrato of under about 3 Hz.
+  - Over ringing strings, 18 readings in a row are over 5 cents to one side of the mean, and haven't turned back. That's a slide, or a vibrato of under about 3 Hz.
 - It then keeps up with the reading for as long as that goes on the same way, so the mean begins where her finger stops.
 - Any smaller correction takes half a second to show in full. So does a slide on a lone pluck after a rest.

@@ -19,9 +19,10 @@ const least_step_over_strings = ratio_of(30.0)
 // No vibrato is read this far from its middle.
 const widest_swing = ratio_of(75.0)
 
-// A vibrato of 3 Hz or more crosses its middle within this many readings, and a slide doesn't. Any
-// more would be too late for a slide, which has to have arrived 200 ms after her finger stops.
-const readings_to_cross = 18
+// A vibrato of 3 Hz or more has turned back by `least_return` within this many readings. Any more
+// would be too late for a slide, which has to have arrived 200 ms after her finger stops.
+const readings_to_turn = 18
+const least_return = ratio_of(3.0)
 
 // Anything less than this may be only the strings' beating.
 const least_lean = ratio_of(5.0)
@@ -37,12 +38,13 @@ pub type SlowNeedle {
   kept: Int = 0,
   // Whether there may have been a second pluck since she last rested for half a second.
   is_broken: Bool = false,
-  // The side of the mean that the last `leaning` readings were on.
-  lean: Side? = none,
-  leaning: Int = 0,
+  lean: Lean? = none,
   // The way that she went when she last left a note.
   heading: Side? = none,
-} where 0 <= kept <= span, 0 <= leaning <= readings_to_cross
+} where 0 <= kept <= span
+
+// The last few readings, which were all to one side of the mean.
+type Lean { side: Side, readings: Int, farthest: Hz } where 1 <= readings <= readings_to_turn
 
 type Side = below | above
 
@@ -90,8 +92,11 @@ fn SlowNeedle.watch_for_move(edit self, hz: Hz, are_ringing: Bool) {
   is_new = not @recent.last_items(max(@kept, frames_of_cycle)).any(it => is_near(it, hz, step))
   has_strayed = not earlier.is_one_note_with(hz)
 
-  @count_lean(hz, earlier.mean)
-  has_slid = are_ringing and @leaning == readings_to_cross
+  @lean = lean_after(@lean, hz, earlier.mean)
+  has_slid = are_ringing
+    and @lean is some(it)
+    and it.readings == readings_to_turn
+    and is_near(it.farthest, hz, least_return)
 
   // Keeping up with a move until it's over leaves the slide itself out of the mean.
   is_going_on = @kept <= frames_to_stop
@@ -103,10 +108,14 @@ fn SlowNeedle.watch_for_move(edit self, hz: Hz, are_ringing: Bool) {
   }
 }
 
-fn SlowNeedle.count_lean(edit self, hz: Hz, mean: Hz) {
-  side = side_of(hz, mean / least_lean, mean * least_lean)
-  so_far = if replace(edit @lean, side) == side { @leaning } else { 0 }
-  @leaning = if side is none { 0 } else { min(so_far + 1, readings_to_cross) }
+fn lean_after(lean: Lean?, hz: Hz, mean: Hz) -> Lean? {
+  side = try side_of(hz, mean / least_lean, mean * least_lean)
+  if lean is some(it) and it.side == side {
+    farthest = if side is :above { max(it.farthest, hz) } else { min(it.farthest, hz) }
+    Lean { side, readings: min(it.readings + 1, readings_to_turn), farthest }
+  } else {
+    Lean { side, readings: 1, farthest: hz }
+  }
 }
 
 fn is_near(reading: Hz?, hz: Hz, ratio: F64) -> Bool {

@@ -261,6 +261,17 @@ test "a vibrato over ringing strings isn't taken for a slide" {
   expect heard.read_times(2.3, 3.2).size >= 72
 }
 
+// Half a second is a swing and a half, so even the plain mean sways by a fifth of the depth.
+test "nor is a leisurely one" {
+  (depth, hz) = (each(20.0, 30.0, 40.0), each(3.0, 3.25))
+  scene = over_strings(age => 350.0 + depth * (tau * hz * age).sin())
+  (heard, quick) = (scene.play(is_slow: true), scene.play())
+  expect heard.read_times(2.5, 3.2).size >= 56
+  for time in heard.read_times(2.5, 3.2) {
+    expect not heard.is_wrong(time, plain_mean(quick, time), within: 0.02)
+  }
+}
+
 test "a vibrato that ends a slide over ringing strings is shown at its middle" {
   from = each(0.0, 500.0)
   scene = over_strings(age => {
