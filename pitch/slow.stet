@@ -91,6 +91,7 @@ fn SlowNeedle.watch_for_move(edit self, hz: Hz, are_ringing: Bool) {
   step = if are_ringing { least_step_over_strings } else { least_step }
   is_new = not @recent.last_items(max(@kept, frames_of_cycle)).any(it => is_near(it, hz, step))
   has_strayed = not earlier.is_one_note_with(hz)
+  prove if is_leap(@recent, hz) { @is_broken and has_strayed }
 
   @lean = lean_after(@lean, hz, earlier.mean)
   has_slid = are_ringing
