@@ -1,7 +1,7 @@
 # Oud tuner
-A pitch-tracking library for a tuner's C firmware. Give it blocks of audio, a tonic and a table of scale degrees, and it says which degree of the maqam is nearest, how sharp or flat the note is, and how sure it is. It also says whether the note's two strings are in tune with each other.
+A pitch-tracking library for a tuner's C firmware. Give it blocks of audio, a tonic and a table of scale degrees, and it says which degree of the maqam is nearest, how sharp or flat the note is, and how sure it is. It also says whether the note's two strings are in tune with each other, and has a slow needle for a vibrato.
 
-It reads notes from A1 to C6 (55 to 1,047 Hz), from 16-bit mono audio at 8 to 192 kHz. It needs a 64-bit processor, 27 KB of state and about 35 KB of stack, and no heap. On a desktop's core, with both questions asked every 10 ms, a second of audio takes about 3 ms, or 5 ms on ringing pairs that are plucked four to ten times a second, and 7 ms under a vibrato over such pairs. No 10 ms block of those took over 0.25 ms. slow/timing.sh measures these.
+It reads notes from A1 to C6 (55 to 1,047 Hz), from 16-bit mono audio at 8 to 192 kHz. It needs a 64-bit processor, 28 KB of state and about 35 KB of stack, and no heap. On a desktop's core, with both questions asked every 10 ms, a second of audio takes about 3 ms, or 5 ms on ringing pairs that are plucked four to ten times a second, and 7 ms under a vibrato over such pairs. No 10 ms block of those took over 0.25 ms. slow/timing.sh measures these.
 
 ## Try it
 ```sh
@@ -18,6 +18,29 @@ To hear raw audio of your own, give it the sample rate, the tonic and the degree
 ```sh
 dist/tuner 48000 146.83 0 150 300 500 700 800 1000 < take.raw
 ```
+
+## Hold a vibrato
+A vibrato swings the needle, so its middle is hard to see. The student ends with one that's centered on Rast's third:
+```text
+  6.8 s  degree 3  octave +0  ..........|#.........   +7 cents  sharp     160.8 Hz  100% sure
+  7.2 s  degree 3  octave +0  ........#.|..........  -10 cents  flat      159.2 Hz  100% sure
+```
+The slow needle shows the middle instead. Write `--slow` before any other argument, as in `dist/tuner --slow`:
+```text
+  6.8 s  degree 3  octave +0  ..........#..........   +1 cents  in tune   160.2 Hz  100% sure
+  7.2 s  degree 3  octave +0  ..........#..........   +0 cents  in tune   160.1 Hz  100% sure
+```
+It's the mean, in cents, of the last half second's readings, and carries on through a tremolo. There's a reading exactly when there would be without it, and it's just as sure. It's off at power-on. The firmware can flip it at any time, and the next answer is as if it had always been that way.
+
+A mean of two notes would be a pitch that she never played, so it starts afresh when she leaves one:
+
+| What she does | When the slow needle shows it |
+|-|-|
+| Plucks a note that's a quarter tone or more away, or leaps an octave | 120 ms after the pluck, as ever |
+| Slides over ringing strings | 200 ms after her finger stops, as ever |
+| Makes a smaller correction, or slides on a lone string | It may take half a second more, so turn it off to tune a peg |
+
+Give a vibrato 0.6 s to settle. Half a second isn't a whole number of its swings, so at 4 to 7 Hz the needle may still sway by an eighth of its depth, and by more at a slower one. The rates at which this fails are [below](#how-often-the-slow-needle-misreads). Elsewhere on this page, the needle is the ordinary one.
 
 ## Tune a pair
 A pair that howls can still read as in tune, since its one reading lies between its two strings. So the tuner can be asked about the pair too. The student goes on to one on D3, retunes it, and plucks it again:
@@ -69,6 +92,8 @@ bool start(void) {
   return true;
 }
 
+void on_slow_switch(bool is_on) { oud_Tuner_set_slow_needle(&tuner, is_on); }
+
 void on_audio(const int16_t *samples, size_t count) {
   oud_Tuner_listen(&tuner, (oud_I16Slice){samples, count});
 
@@ -91,12 +116,12 @@ void on_audio(const int16_t *samples, size_t count) {
   }
 }
 ```
-Blocks may be of any size. The tuner doesn't keep the tonic or the table, so she can edit them at any time. Don't call anything else until `new` has made the tuner, since `listen` never returns on one that's all zeros. Nor call `read` or `read_pair` while `listen` is running on the same tuner, as from an interrupt. The header, dist/c/oud.h, describes each field. To ship, write `release` in place of `build`.
+Blocks may be of any size. The tuner doesn't keep the tonic or the table, so she can edit them at any time. Don't call anything else until `new` has made the tuner, since `listen` never returns on one that's all zeros. Nor call anything else while `listen` is running on the same tuner, as from an interrupt. The header, dist/c/oud.h, describes each field. To ship, write `release` in place of `build`.
 
 ## How it works
 | File | Its job |
 |-|-|
-| oud.stet | The four functions that C calls |
+| oud.stet | The five functions that C calls |
 | maqam.stet | Finds the nearest degree |
 | pitch/intake.stet | Takes off the microphone's offset, filters and resamples the audio, and cuts it into 10 ms frames |
 | pitch/wave.stet | Autocorrelation |
@@ -116,6 +141,7 @@ Blocks may be of any size. The tuner doesn't keep the tonic or the table, so she
 | pitch/drone.stet | Notices a hum that's being read as a note, so that it's learned |
 | pitch/needle.stet | Smooths the pitch |
 | pitch/tracker.stet | Puts those together, frame by frame |
+| pitch/slow.stet | Takes the mean for the slow needle, and starts it afresh when she leaves a note |
 | pitch/tape.stet | Keeps the last 0.64 s of audio, and splits it finely by frequency |
 | pitch/modes.stet | Takes the sound around a harmonic apart into fading sines |
 | pitch/algebra.stet | Complex least squares and roots, for that |
@@ -141,19 +167,23 @@ After a softer, longer or quicker slide, the reading may be blank, or go back to
 Of 8,000 random slides within those limits, 11 were misread: 6 were from 8 to 20 cents off, 3 were blank and 2 showed an older pitch. The rates for the rest are below.
 
 ## What's proved
-- A reading gives the distance from the pitch that was heard to the degree that it names, positive when sharp, and no degree of the table is nearer in any octave. Both hold to a fiftieth of a cent. Of two degrees that are as near, once they and the pitch are rounded to a hundredth of a cent, it names the earlier. Hearing the right pitch, and the logarithm that turns it into cents, are only tested.
+- With either needle, a reading gives the distance from that needle's pitch to the degree that it names, positive when sharp, and no degree of the table is nearer in any octave. Both hold to a fiftieth of a cent. Of two degrees that are as near, once they and the pitch are rounded to a hundredth of a cent, it names the earlier. Hearing the right pitch, and the logarithm that turns it into cents, are only tested.
 - A sample rate, a tonic or a table is refused exactly when it's out of range. The refusal names the first thing that's wrong: the tonic, then an empty table, then the first bad degree, by its index. Otherwise, whenever a pitch was heard, there's a reading.
 - `read_pair` refuses just what `read` does, in the same way. Otherwise it says "no note" exactly when there's no reading, and neither the tonic nor the table sways whether a pair is together or apart, or the strings' frequencies. It can't change the tuner.
 - When a pair is apart, the lower string has the lower frequency. Each one's cents are its distance from the degree and octave that the reading names, to a fiftieth of a cent, and sharp is never shown as flat. The logarithm is only tested. So is hearing the strings, and with it the rule that a pair is never wrongly called together or apart.
+- The switch is off in a new tuner, and only chooses which needle's pitch is read. Flipping it after some audio leaves the whole tuner as flipping it before would have. It changes neither whether there's a reading, nor its confidence, nor how a pair stands, and a pair's strings are measured from the degree that's shown.
+- The slow needle's pitch is never sharper, or flatter, than all of the last 50 frames' readings. A reading that's a whole tone or more from the one before is shown at once, with nothing of the earlier note. That it's their mean, that it starts afresh at a smaller step or a slide, and passing its pitch on to `read` are only tested.
 - Block sizes make no difference. However the audio is cut up, `listen` leaves the whole tuner as it would be had each sample come alone.
 - The confidence is from 0 to 1. It's worked out from two shares of the sound: what doesn't repeat with the note, and the room's. It's at least 0.96 if both are under a hundredth, and 0 once either reaches a third. Measuring those shares and passing them in is only tested, and so is its being the note's share of the sound over several strings.
 - Whatever came before, a frame gets no pitch if its level is measured at 74 dB or more under full scale. Filtering the audio, measuring its level and passing the frame's answer on to `read` are only tested.
 - No audio can make `listen` crash, loop forever or allocate. The same goes for `read` and `read_pair` with any tonic and table, but for one check at run time: that the logarithm's answer is within ten octaves. That's tested at the extremes.
 
 ## What's only tested
-Everything about hearing is tested on synthesized sound, and none of it on a real oud. That covers accuracy, holding the octave, following a leap within 120 ms, slides and vibrato, tremolo, pairs of strings and how they stand, notes and their confidence over strings that still ring, hearing as well after long playing as after a rest, ignoring a microphone's offset, and giving no reading for clicks, knocks, whistles, noise, hum or a fan.
+Everything about hearing is tested on synthesized sound, and none of it on a real oud. That covers accuracy, holding the octave, following a leap within 120 ms, slides and vibrato, a vibrato's middle, tremolo, pairs of strings and how they stand, notes and their confidence over strings that still ring, hearing as well after long playing as after a rest, ignoring a microphone's offset, and giving no reading for clicks, knocks, whistles, noise, hum or a fan.
 
-The scenes are in tests/, and hosts/c/trials.c plays 18,500 random takes to the built library, in all but the last three settings below. Each kind of take has its own allowance for each way of misreading it, so one can't turn into another unnoticed. None may show a deep note that wasn't played, but for one that's plucked just as a slide ends.
+The scenes are in tests/, and hosts/c/trials.c plays 18,500 random takes to the built library, in all but the last three settings of [this table](#how-often-it-misreads). Each kind of take has its own allowance for each way of misreading it, so one can't turn into another unnoticed. None may show a deep note that wasn't played, but for one that's plucked just as a slide ends.
+
+It plays 3,000 more with the slow needle. tests/slow.tests compares that with a plain mean of the ordinary readings, on vibratos, tremolos, pairs and lone slides.
 
 hosts/c/practice.c plays 832 random sessions of about 40 s, beside a fan, in hum, in hiss and in a quiet room. They check that plain notes are read after, or between, sounds that are missed or misread, and that the room then gets no reading. None of those notes may be lost, but for three in a hundred beside a fan, and one more in a hundred between chords.
 
@@ -185,6 +215,21 @@ The four that were wrongly together were pairs just 6 cents apart, for no more t
 - **A click, or a soft pluck of the same note.** A click that's taken for a pluck starts the wait afresh. Very rarely, a pluck is taken for a click, and the last pluck's answer is shown for up to about 0.2 s.
 - **A ringing string whose partial lies near one of the pair's.** It may pull a string a few cents off.
 - **A note that's misread.** The pair is judged at the pitch that's being read, so a note that reads an octave high has its strings shown there too.
+
+## How often the slow needle misreads
+slow/survey.sh measures these, in a quiet room, on takes that the tuner wasn't mended against. They include what the ordinary needle misreads too. A vibrato is of up to 40 cents at 4 to 7 Hz, and counts if it's ever shown more than 3 cents and an eighth of its depth from its middle.
+
+| Setting | Takes | Misread |
+|-|-:|-:|
+| A vibrato on a lone note | 2,000 | 3 |
+| A vibrato over ringing strings | 2,000 | 32 |
+| Fading notes, leaps, runs and tremolos | 7,000 | 7 |
+| Slides over ringing strings | 4,000 | 16 |
+
+These are the sounds that it's known to misread, where the ordinary needle doesn't:
+- **A vibrato over ringing strings, or in a tremolo.** Its readings may stall on one side, which pulls the mean a few cents. A long stall is taken for a slide, and the swing shows until the mean has settled again. So is a vibrato of under 3 Hz over ringing strings.
+- **A small slide over ringing strings.** One of a quarter tone or less may arrive some 20 ms late. One of up to about 150 cents is trailed by half a second, if the strings are too faint to be noticed, or are in tune with the note.
+- **A note that's close to a vibrato's swings.** If it's within 45 cents of them, and 75 of their middle, it's taken for the same note, and takes half a second to show.
 
 ## How often it misreads
 slow/survey.sh measures these, on takes that, but for one, the tuner wasn't mended against. Many takes have several notes, and one wrong or missing reading makes a take count as misread.
