@@ -167,16 +167,19 @@ After a softer, longer or quicker slide, the reading may be blank, or go back to
 Of 8,000 random slides within those limits, 11 were misread: 6 were from 8 to 20 cents off, 3 were blank and 2 showed an older pitch. The rates for the rest are below.
 
 ## What's proved
-- With either needle, a reading gives the distance from that needle's pitch to the degree that it names, positive when sharp, and no degree of the table is nearer in any octave. Both hold to a fiftieth of a cent. Of two degrees that are as near, once they and the pitch are rounded to a hundredth of a cent, it names the earlier. Hearing the right pitch, and the logarithm that turns it into cents, are only tested.
+These are about what the tuner does with a pitch once it has heard one. That it hears the right pitch, or the right two strings, is only tested. So are passing each 10 ms's pitch on to the slow needle and to `read`, and the logarithm that turns a pitch into cents.
+
+- With either needle, a reading gives the distance from that needle's pitch to the degree that it names, positive when sharp, and no degree of the table is nearer in any octave. Both hold to a fiftieth of a cent. Of two degrees that are as near, once they and the pitch are rounded to a hundredth of a cent, it names the earlier.
 - A sample rate, a tonic or a table is refused exactly when it's out of range. The refusal names the first thing that's wrong: the tonic, then an empty table, then the first bad degree, by its index. Otherwise, whenever a pitch was heard, there's a reading.
 - `read_pair` refuses just what `read` does, in the same way. Otherwise it says "no note" exactly when there's no reading, and neither the tonic nor the table sways whether a pair is together or apart, or the strings' frequencies. It can't change the tuner.
-- When a pair is apart, the lower string has the lower frequency. Each one's cents are its distance from the degree and octave that the reading names, to a fiftieth of a cent, and sharp is never shown as flat. The logarithm is only tested. So is hearing the strings, and with it the rule that a pair is never wrongly called together or apart.
-- The switch is off in a new tuner, and only chooses which needle's pitch is read. Flipping it after some audio leaves the whole tuner as flipping it before would have. It changes neither whether there's a reading, nor its confidence, nor how a pair stands, and a pair's strings are measured from the degree that's shown.
-- The slow needle's pitch is never sharper, or flatter, than all of the last 50 frames' readings. A reading that's a whole tone or more from the one before is shown at once, with nothing of the earlier note. That it's their mean, that it starts afresh at a smaller step or a slide, and passing its pitch on to `read` are only tested.
+- When a pair is apart, the lower string has the lower frequency. Each one's cents are its distance from the degree and octave that the reading names, to a fiftieth of a cent, and sharp is never shown as flat. That a pair is never wrongly called together or apart is only tested.
+- The slow needle is off in a new tuner, and its switch only chooses which needle's pitch is read. Flipping it after some audio leaves the whole tuner as flipping it before would have. It changes neither whether there's a reading, nor its confidence, nor how a pair stands.
+- The slow needle stays between the lowest and the highest of the ordinary needle's readings in the last half second. That it shows their mean, and so the middle of a vibrato, is only tested.
+- When the ordinary needle jumps by a whole tone or more, the slow needle jumps to the same pitch at that moment. That it then stays clear of the earlier note is only tested, and so is its starting afresh at a smaller step or a slide.
 - Block sizes make no difference. However the audio is cut up, `listen` leaves the whole tuner as it would be had each sample come alone.
 - The confidence is from 0 to 1. It's worked out from two shares of the sound: what doesn't repeat with the note, and the room's. It's at least 0.96 if both are under a hundredth, and 0 once either reaches a third. Measuring those shares and passing them in is only tested, and so is its being the note's share of the sound over several strings.
-- Whatever came before, a frame gets no pitch if its level is measured at 74 dB or more under full scale. Filtering the audio, measuring its level and passing the frame's answer on to `read` are only tested.
-- No audio can make `listen` crash, loop forever or allocate. The same goes for `read` and `read_pair` with any tonic and table, but for one check at run time: that the logarithm's answer is within ten octaves. That's tested at the extremes.
+- Whatever came before, no pitch is heard while the sound's level is measured at 74 dB or more under full scale. Filtering the audio and measuring its level are only tested.
+- No audio can make `listen` crash, loop forever or allocate. The same goes for `read` and `read_pair` with any tonic and table, but for one check at run time: that the logarithm's answer is within ten octaves. That's tested at the extremes. The proof assumes that there's enough stack. The library's own use is about 35 KB, and its header asks for 100 KB to be safe.
 
 ## What's only tested
 Everything about hearing is tested on synthesized sound, and none of it on a real oud. That covers accuracy, holding the octave, following a leap within 120 ms, slides and vibrato, a vibrato's middle, tremolo, pairs of strings and how they stand, notes and their confidence over strings that still ring, hearing as well after long playing as after a rest, ignoring a microphone's offset, and giving no reading for clicks, knocks, whistles, noise, hum or a fan.
