@@ -78,6 +78,7 @@ pub const thin: Tone = [0.125, 1.0, 0.25, 0.5, 0.125, 0.25]
 pub const bright: Tone = [0.5, 1.0, 0.5, 0.5, 0.25, 0.25]
 
 // A pluck with nothing random in it. Its harmonics start at phase zero, and they all fade alike.
+// Once it's damped, it falls to a third or so in the time `damping`.
 pub fn Take.plain_pluck(
   edit self,
   cents: F64,
@@ -85,13 +86,29 @@ pub fn Take.plain_pluck(
   until: F64 = 1000.0,
   level: F64 = 4000.0,
   tone: Tone = plain,
+  damping: F64 = 0.002,
 ) {
   hz = hz_at(cents)
-  add(edit @sound, @rate, at, until + 0.03 - at, age => {
+  add(edit @sound, @rate, at, until + 15.0 * damping - at, age => {
     var wave = 0.0
     for k, amplitude in tone { wave += amplitude * (tau * F64(k + 1) * hz * age).sin() }
-    damping = max(at + age - until, 0.0) / 0.002
-    level * min(age / 0.001, 1.0) * (-age / 0.7 - damping).exp() * wave
+    damped = max(at + age - until, 0.0) / damping
+    level * min(age / 0.001, 1.0) * (-age / 0.7 - damped).exp() * wave
+  })
+}
+
+// A thin pluck whose odd harmonics fade first, so that its octave is soon all that's left.
+pub fn Take.hollow_pluck(edit self, cents: F64, at: F64) {
+  for k, amplitude in thin {
+    life = if k % 2 == 0 { 0.2 } else { 0.7 }
+    @ring(at, F64(k + 1) * hz_at(cents), 4000.0 * amplitude, life, seconds: 1000.0)
+  }
+}
+
+// One sine, which starts as a pluck's harmonic does.
+fn Take.ring(edit self, at: F64, hz: F64, level: F64, life: F64, seconds: F64) {
+  add(edit @sound, @rate, at, seconds, age => {
+    level * min(age / 0.001, 1.0) * (-age / life).exp() * (tau * hz * age).sin()
   })
 }
 
@@ -127,6 +144,17 @@ pub fn Take.click(edit self, at: F64, level: F64 = 12_000.0) {
 // A tap that makes the body ring for a moment.
 pub fn Take.knock(edit self, at: F64, hz: F64, life: F64 = 0.015) {
   add(edit @sound, @rate, at, 0.2, age => 15_000.0 * (tau * hz * age).sin() * (-age / life).exp())
+}
+
+// The body's ring as a string is plucked.
+pub fn Take.pluck_knock(edit self, at: F64, hz: F64, life: F64, level: F64) {
+  @ring(at, hz, level, life, seconds: 15.0 * life)
+}
+
+// Adds all that's in the take again, `delay` later and at `gain` of its amplitude.
+pub fn Take.echo(edit self, delay: F64, gain: F64) {
+  lag = count(delay, @rate)
+  for n in reverse lag..@sound.size { @sound[n] += gain * @sound[n - lag] }
 }
 
 // `level` is the root mean square. A `dullness` of 0 gives hiss, and one near 1 gives rumble.
