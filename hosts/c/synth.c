@@ -43,9 +43,15 @@ static double hiss(void) {
 }
 
 // Returns how much of a note is let through at a time, as it starts and as it's damped.
-static double envelope(Note note, double time) {
+static double envelope(const Take *take, Note note, double time) {
   if (time >= note.at + 0.001 && time <= note.until) return 1;
+  if (take->damping > 0 && time > note.until) return exp((note.until - time) / take->damping);
   return fmax(0, fmin(1, fmin((time - note.at) / 0.001, 1 + (note.until - time) / damping_time)));
+}
+
+// Returns the time by which nothing is left of a note.
+static double end_of(const Take *take, Note note) {
+  return note.until + fmax(damping_time, 12 * take->damping);
 }
 
 double synth_overtone(const Take *take, int k) {
@@ -57,10 +63,10 @@ static void add_partial(Take *take, Note note, int k, double complex value, doub
   double hz = note.hz * synth_overtone(take, k);
   if (hz >= take->rate / 2.0) return;
 
-  double end = fmin((double)take->size, (note.until + damping_time) * take->rate);
+  double end = fmin((double)take->size, end_of(take, note) * take->rate);
   double complex step = cexp((I * tau * hz - 1 / life) / take->rate);
   for (size_t n = (size_t)ceil(note.at * take->rate); (double)n < end; n++, value *= step) {
-    take->sound[n] += envelope(note, (double)n / take->rate) * cimag(value);
+    take->sound[n] += envelope(take, note, (double)n / take->rate) * cimag(value);
   }
 }
 
@@ -98,9 +104,9 @@ void synth_string(Take *take, Note note, double position) {
   for (size_t step = (size_t)(note.at * take->rate * steps), at = 0;; step++) {
     size_t n = step / (size_t)steps;
     double out = line[at], time = (double)n / take->rate;
-    if (n >= take->size || time > note.until + damping_time) break;
+    if (n >= take->size || time > end_of(take, note)) break;
 
-    take->sound[n] += note.level * envelope(note, time) * out / steps;
+    take->sound[n] += note.level * envelope(take, note, time) * out / steps;
     double next = loss * (spread * (out + before_last) + (1 - 2 * spread) * last);
     tuned = tuning * (next - tuned) + filtered;
     filtered = next, before_last = last, last = out;
@@ -223,4 +229,9 @@ void synth_echo(Take *take, double share, double life) {
 
   for (size_t n = 0; n < take->size; n++) take->sound[n] += echo[n] * sqrt(share / power);
   free(echo);
+}
+
+void synth_reflection(Take *take, double share, double delay) {
+  size_t lag = (size_t)(delay * take->rate);
+  for (size_t n = take->size; n-- > lag;) take->sound[n] += sqrt(share) * take->sound[n - lag];
 }

@@ -13,6 +13,8 @@ typedef struct {
   ptrdiff_t lead;
   // A stiff string's kth harmonic is sharp by a share of about stiffness * k * k / 2.
   double stiffness;
+  // A damped string falls to a third or so in this time. If it's 0, the string stops within 5 ms.
+  double damping;
 } Take;
 
 typedef struct {
@@ -80,5 +82,8 @@ void synth_hum(Take *take, double level, double hz, double at);
 // Adds a room's echo of all that's in the take, with `share` of its power. The echo takes `life` to
 // fall by 60 dB.
 void synth_echo(Take *take, double share, double life);
+
+// Adds all that's in the take again, `delay` later, with `share` of its power.
+void synth_reflection(Take *take, double share, double delay);
 
 #endif

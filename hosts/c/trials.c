@@ -17,12 +17,19 @@
 static const double a1 = -1500, c6 = 3600, prompt = 0.12, never = 99;
 static const double fourth = 500, arrival = 0.2;
 
+// A sound that's dying may hide the answer until this long after a pluck.
+static const double patient = 0.25;
+
 // Any kind of take can be played in any of these.
 typedef enum {
   studio,
   stiff_strings,
   echoing_room,
   beside_a_fan,
+  in_hum,
+  // These are the strongest echoes that the rules allow: a long one, and a single reflection.
+  lively_room,
+  by_a_wall,
   // The rules are known not to hold in these.
   across_the_room,
   beside_a_loud_fan,
@@ -32,7 +39,14 @@ typedef enum {
 static Setting setting;
 
 static bool has_fan(void) { return setting == beside_a_fan || setting == beside_a_loud_fan; }
+static bool has_strong_echo(void) { return setting == lively_room || setting == by_a_wall; }
 static bool coin(void) { return synth_between(0, 1) < 0.5; }
+
+// The mains drift by up to a tenth of a hertz.
+static double any_mains(void) {
+  double hz = coin() ? 50 : 60;
+  return hz + synth_between(-0.1, 0.1);
+}
 
 // The tuner has been on for `lead` before the scene's time 0.
 static Scene scene_after(double lead, double seconds) {
@@ -51,6 +65,11 @@ static Scene scene_after(double lead, double seconds) {
     synth_noise(&scene.take, loud, exp2(synth_between(6, 12)));
   }
 
+  if (setting == in_hum) {
+    double hum = exp2(synth_between(5, 7));
+    synth_hum(&scene.take, hum, any_mains(), -lead);
+  }
+
   if (has_fan()) {
     // It's at 60 to 960 Hz, is 1/4 to 1/32 of that wide, and is 66 to 48 dB under full scale. A
     // loud one is up to 6 dB louder than that.
@@ -63,12 +82,20 @@ static Scene scene_after(double lead, double seconds) {
 }
 
 // A fan swells and ebbs, so its level can't be learned in the moment before her first note.
-static Scene new_scene(double seconds) { return scene_after(has_fan() ? 2 : 0, seconds); }
+static Scene new_scene(double seconds) {
+  return scene_after(has_fan() || setting == in_hum ? 2 : 0, seconds);
+}
 
 static Heard perform(Scene *scene) {
   if (setting == echoing_room || setting == across_the_room) {
     double decibels_down = setting == echoing_room ? synth_between(10, 20) : synth_between(3, 10);
     synth_echo(&scene->take, pow(10, -decibels_down / 10), synth_between(0.2, 0.6));
+  }
+
+  if (setting == lively_room) synth_echo(&scene->take, 0.1, 0.6);
+  if (setting == by_a_wall) {
+    double decibels_down = coin() ? 10 : synth_between(10, 20);
+    synth_reflection(&scene->take, pow(10, -decibels_down / 10), synth_between(0.01, 0.15));
   }
 
   return play(scene);
@@ -814,12 +841,6 @@ static Faults note_after_a_slide(Tones *tones) {
   return reads(&heard, at + prompt, at + 0.4, cents, 8 + (apart <= 30 ? apart : 0));
 }
 
-// The mains drift by up to a tenth of a hertz.
-static double any_mains(void) {
-  double hz = coin() ? 50 : 60;
-  return hz + synth_between(-0.1, 0.1);
-}
-
 // Adds a note that's this many `decibels` over a room of some `level`.
 static void note_over_room(Scene *scene, Note note, double cents, Tones *tones, double decibels) {
   static const double plain_root_mean_square = 0.863;
@@ -897,6 +918,169 @@ static Faults pair_at_the_pitch_of_hum(void) {
   note_over_room(&scene, (Note){.at = 5.6, .until = never, .level = 25}, 700, plain, 18);
   Heard heard = perform(&scene);
   return reads(&heard, 5.6 + prompt, 5.9, 700, 5);
+}
+
+static const Tone hollow = {.amplitudes = {0.125, 1, 0.25, 0.5, 0.125, 0.25}};
+
+// Plucks a string whose harmonics have any phases. The odd ones fade `odd_haste` times as fast.
+static void pluck_tone(Scene *scene, Note note, Tone tone, double odd_haste) {
+  double amplitudes[synth_harmonics] = {0};
+  for (int k = 0; k < synth_exact_harmonics; k++) amplitudes[k] = 2 * tone.amplitudes[k];
+  synth_harmonic_note(&scene->take, note, amplitudes, odd_haste);
+}
+
+static Note next_note(Scene *scene, double cents, double at, double until, double level) {
+  scene_note(scene, cents, at);
+  return (Note){hz_at(cents), at, until, level, plain_life};
+}
+
+// Plucks a string or a pair, in any of the tones here. Returns its strongest harmonic's amplitude.
+static double any_pluck(Scene *scene, double cents, double at, double until, double level) {
+  Note note = next_note(scene, cents, at, until, level);
+  Tone tone = plain(cents);
+  switch ((int)synth_between(0, 4)) {
+    case 0: pluck_tone(scene, note, tone, 1); break;
+    case 1: pluck_tone(scene, note, tone = hollow, 3); break;
+    case 2: synth_tone(&scene->take, note, tone = any_tone(cents)); break;
+    default:
+      tone.amplitudes[0] = synth_between(0.3, 1);
+      for (int k = 1; k < synth_exact_harmonics; k++) tone.amplitudes[k] *= synth_between(0, 2);
+      pluck_tone(scene, note, tone, synth_between(1, 3));
+  }
+
+  double strongest = 0;
+  for (int k = 0; k < synth_exact_harmonics; k++) strongest = fmax(strongest, tone.amplitudes[k]);
+  return level * strongest;
+}
+
+// Whatever was dying as the last note was plucked, that note is what's read once it has gone.
+static Faults reads_once_clear(Scene *scene) {
+  double at = scene->at[scene->count - 1], cents = scene->cents[scene->count - 1];
+  Heard heard = perform(scene);
+  return reads(&heard, at + patient, at + 0.5, cents, 5);
+}
+
+// Half of the knocks are as loud as they may be, and half as long. Most are at 80 to 140 Hz.
+static Faults reads_through_knock(Scene *scene, double cents, double at) {
+  double strongest = any_pluck(scene, cents, at, never, synth_between(2000, 6000));
+  Note ring = {.at = at, .until = never};
+  ring.hz = 80 * exp2(synth_between(0, coin() ? 0.8 : 3));
+  ring.level = strongest * (coin() ? 2 : synth_between(0.5, 2));
+  ring.life = coin() ? 0.03 : synth_between(0.01, 0.03);
+  pluck_tone(scene, ring, (Tone){.amplitudes = {1}}, 1);
+  return reads_once_clear(scene);
+}
+
+static Faults knock_on_first_note(void) {
+  Scene scene = new_scene(0.8);
+  double cents = any_stop();
+  return reads_through_knock(&scene, cents, synth_between(0.15, 0.25));
+}
+
+// The last note is damped by this one, or some time before it.
+static Faults knock_on_later_note(void) {
+  Scene scene = new_scene(1.4);
+  double at = synth_between(0.5, 0.85), rest = coin() ? 0 : synth_between(0, 0.25);
+  any_pluck(&scene, any_degree(), 0.1, at - rest, 4000);
+  return reads_through_knock(&scene, any_stop(), at);
+}
+
+static bool is_beside(double cents, double string) { return fabs(cents - string) < 100; }
+
+static Faults knock_over_a_string(void) {
+  Scene scene = new_scene(1.4);
+  double at = synth_between(0.4, 0.85), string = open_string(), cents;
+  any_pluck(&scene, string, 0.1, never, 4000);
+  do cents = any_stop();
+  while (is_beside(cents, string));
+  return reads_through_knock(&scene, cents, at);
+}
+
+// Half of the dampings are as soft as they may be.
+static double soft_damping(void) { return coin() ? 0.05 : synth_between(0.01, 0.05); }
+
+// Half of the second notes come a quarter of a second after the first.
+static Faults follows_quickly(double from, double to, double damping) {
+  Scene scene = new_scene(1.3);
+  scene.take.damping = damping;
+  double at = 0.15 + (coin() ? 0.25 : synth_between(0.15, 0.6));
+  any_pluck(&scene, from, 0.15, at, 4000);
+  any_pluck(&scene, to, at, never, coin() ? 4000 : synth_between(2000, 6000));
+  return reads_once_clear(&scene);
+}
+
+// Half of the leaps are of an octave, and the rest are to the next two overtones.
+static Faults leap_up(double damping) {
+  double from = synth_between(-1200, 1200), leap = coin() ? 1200 : coin() ? 1902 : 2400;
+  return follows_quickly(from, from + leap + (coin() ? 0 : synth_between(-10, 10)), damping);
+}
+
+static Faults quick_leap(void) { return leap_up(0); }
+static Faults leap_from_soft_damping(void) { return leap_up(soft_damping()); }
+
+static Faults note_after_soft_damping(void) {
+  double from = any_degree(), to = any_stop();
+  return follows_quickly(from, to, soft_damping());
+}
+
+// An echo is left to do by itself what a soft finger does in a dry room.
+static Scene lingering_scene(double seconds) {
+  Scene scene = new_scene(seconds);
+  if (!has_strong_echo()) scene.take.damping = soft_damping();
+  return scene;
+}
+
+static Faults follows_plain_note(double interval, Tone tone, double odd_haste) {
+  Scene scene = lingering_scene(1.2);
+  double cents = synth_between(-1200, 1200), at = coin() ? 0.45 : synth_between(0.4, 0.65);
+  pluck_tone(&scene, next_note(&scene, cents, 0.2, at, 4000), plain(cents), 1);
+  pluck_tone(&scene, next_note(&scene, cents + interval, at, never, 4000), tone, odd_haste);
+  return reads_once_clear(&scene);
+}
+
+// These two sound much alike, until the first note has gone.
+static Faults plain_leap(void) { return follows_plain_note(1200, plain(0), 1); }
+static Faults hollow_note_again(void) { return follows_plain_note(0, hollow, 3.5); }
+
+// Returns a pitch from C2 to C4 that, like its octave, is clear of two strings' own.
+static double leap_between(double string, double other) {
+  for (;;) {
+    double low = any_stop(), high = low + 1200;
+    bool is_clear = !is_beside(low, string) && !is_beside(high, string);
+    if (low <= 1200 && is_clear && !is_beside(low, other) && !is_beside(high, other)) return low;
+  }
+}
+
+static Faults leap_over_strings(void) {
+  Scene scene = lingering_scene(2.2);
+  double string = open_string(), other = open_string(), low = leap_between(string, other);
+  double first = synth_between(0.8, 1.1), second = first + synth_between(0.2, 0.5);
+  if (coin() && other != string) any_pluck(&scene, other, 0.1, never, 2500);
+  any_pluck(&scene, string, 0.45, never, 2500);
+  any_pluck(&scene, low, first, second, 4000);
+  any_pluck(&scene, low + 1200, second, never, 4000);
+  return reads_once_clear(&scene);
+}
+
+// Where a pair's beat is quietest, what's under its octave dies away too, but then comes back.
+static Faults beating_pair_again(void) {
+  Scene scene = new_scene(1.5);
+  scene.take.damping = coin() ? 0 : soft_damping();
+  double cents = synth_between(-700, 2400), apart = synth_between(0, 25);
+  double times[] = {0.1, synth_between(0.35, 0.8), never};
+  Tone tone = coin() ? plain(cents) : bright(cents);
+  for (int n = 0; n < 2; n++) {
+    Note note = next_note(&scene, cents, times[n], times[n + 1], synth_between(1500, 3000));
+    note.hz = hz_at(cents - apart / 2);
+    synth_tone(&scene.take, note, tone);
+    note.hz = hz_at(cents + apart / 2);
+    note.level *= coin() ? 1 : synth_between(0.6, 1);
+    note.at += synth_between(0, 0.004);
+    synth_tone(&scene.take, note, tone);
+  }
+
+  Heard heard = perform(&scene);
+  return is_never_off(&heard, times[1] + prompt, 1.5, cents, 100);
 }
 
 // A take can by chance sound just like another note's, and README.md lists the ways. So a kind says
@@ -1074,6 +1258,56 @@ static const Kind fan_slide_kinds[] = {
     {0},
 };
 
+// In each of these, something dies away under the last note. Most that are still misread have a
+// thin note, or a leap that's far softer than the note that it ends.
+static const Kind dying_kinds[] = {
+    {"a knock on the first note", .play = knock_on_first_note},
+    {"a knock on a later note", .play = knock_on_later_note},
+    {"a knock over a string", .play = knock_over_a_string,
+     .may_have = {[older_note] = 2, [octave_high] = 1, [deep] = 1}},
+    {"a leap from a soft damping", .play = leap_from_soft_damping,
+     .may_have = {[older_note] = 1, [octave_high] = 1}},
+    {"any note after a soft damping", .play = note_after_soft_damping,
+     .may_have = {[octave_high] = 1}},
+    {"a plain leap", .play = plain_leap},
+    {"a hollow note again", .play = hollow_note_again},
+    {"a leap over strings", .play = leap_over_strings,
+     .may_have = {[older_note] = 2, [octave_high] = 1}},
+    {"a beating pair again", .play = beating_pair_again},
+    {0},
+};
+
+static const Kind dying_hum_kinds[] = {
+    {"a knock on the first note", .play = knock_on_first_note},
+    {"a leap from a soft damping", .play = leap_from_soft_damping,
+     .may_have = {[blank] = 1, [octave_high] = 1}},
+    {"any note after a soft damping", .play = note_after_soft_damping},
+    {"a hollow note again", .play = hollow_note_again, .may_have = {[octave_high] = 5}},
+    {0},
+};
+
+static const Kind lively_kinds[] = {
+    {"a plain leap", .play = plain_leap},
+    {"a quick leap", .play = quick_leap, .may_have = {[older_note] = 3, [octave_high] = 4}},
+    {"a hollow note again", .play = hollow_note_again, .may_have = {[octave_high] = 2}},
+    {"a leap over strings", .play = leap_over_strings,
+     .may_have = {[older_note] = 8, [octave_high] = 1}},
+    {"a knock on a later note", .play = knock_on_later_note, .may_have = {[deep] = 1}},
+    {"a leap from a soft damping", .play = leap_from_soft_damping,
+     .may_have = {[older_note] = 6, [octave_high] = 7}},
+    {0},
+};
+
+static const Kind wall_kinds[] = {
+    {"a plain leap", .play = plain_leap},
+    {"a quick leap", .play = quick_leap, .may_have = {[octave_high] = 2}},
+    {"a hollow note again", .play = hollow_note_again, .may_have = {[octave_high] = 6}},
+    {"a leap over strings", .play = leap_over_strings, .may_have = {[older_note] = 2}},
+    {"a knock on a later note", .play = knock_on_later_note, .may_have = {[blank] = 1}},
+    {"a leap from a soft damping", .play = leap_from_soft_damping, .may_have = {[older_note] = 7}},
+    {0},
+};
+
 // From here on, they're played with the slow needle, whose blanks are the quick one's. Over ringing
 // strings a vibrato's readings may stall on one side, and their mean is then a few cents off.
 static const Kind middle_kinds[] = {
@@ -1129,6 +1363,10 @@ static const Group groups[] = {
     {"stiff-slide", room_slide_kinds, stiff_strings, 100, quick},
     {"echo-slide", room_slide_kinds, echoing_room, 100, quick},
     {"fan-slide", fan_slide_kinds, beside_a_fan, 100, quick},
+    {"dying", dying_kinds, studio, 200, quick},
+    {"dying-hum", dying_hum_kinds, in_hum, 100, quick},
+    {"lively", lively_kinds, lively_room, 100, quick},
+    {"wall", wall_kinds, by_a_wall, 100, quick},
     {"middle", middle_kinds, studio, 200, slow},
     {"slow-note", slow_note_kinds, studio, 200, slow},
     {"slow-slide", slow_slide_kinds, studio, 200, slow},
