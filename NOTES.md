@@ -18,9 +18,12 @@
 11. Both strings of a pair are measured from the degree that I'm shown, and sharp is never shown as flat.
 12. With the slow needle, I'm shown the middle of my vibrato, and not its swings.
 13. With the slow needle off, every answer is as if there were no such switch.
+14. A knock, a damped note or an echo that has died away never decides which note I'm shown, or its octave. A note that really rings still holds its octave as it fades, and a real bass still reads as the bass.
 
 ## Other rules
 - The rules hold with an echo that's at least 10 dB under the oud, and a fan that's at least 48 dB under full scale.
+- They hold for a pluck that comes with a knock of up to 30 ms and up to twice the amplitude of its strongest harmonic, and after a damping of up to 50 ms. Each time is that in which the sound falls by e.
+- Where a knock, a damped note or an echo still hides the answer at 120 ms, the right note may take until 250 ms. That's an exception to rules 3 and 6.
 - They hold for a slide or a vibrato over ringing strings. They needn't for a tremolo of over ten plucks a second, or a knock that rings for over 30 ms.
 - They hold for a vibrato of up to 40 cents either way and 7 Hz, with four reads in five.
 - A note that's plucked while the last one is still sliding, or within 0.1 s of that, needn't be read as surely as any other. It's an exception to rule 6.

@@ -60,6 +60,8 @@ pub fn Forecast.new(history: History) -> Forecast {
   forecast
 }
 
+pub fn Forecast.powers(self) -> Powers { spectrum.powers_of(@expected) }
+
 // How the sound compares with a forecast.
 pub type Outcome {
   heard: Powers,

@@ -110,6 +110,9 @@ pub type Powers = [F32; bins]
 
 pub fn total(powers: Powers) -> F64 { F64(math.sum(powers)) }
 
+// Returns the same on the scale of a Wave's power.
+pub fn mean_square(powers: Powers) -> F64 { 4.0 * total(powers) }
+
 // Returns the power of a partial at `frequency`, which is nearly all in the three nearest bins.
 pub fn partial(powers: Powers, frequency: F64) -> F64 {
   bin = frequency.round().to_int(1, bins - 2) else return 0.0

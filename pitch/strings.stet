@@ -5,6 +5,7 @@
 // what the pluck added to the spectrum.
 
 import ./attack { Onset, frames_to_settle }
+import ./doubt { Doubt }
 import ./forecast { Forecast, Outcome, frames_ahead }
 import ./intake { History }
 import ./note { Crowd, Note }
@@ -38,6 +39,10 @@ pub type Strings {
   pub readonly are_ringing: Bool = false,
   // The newest note couldn't be made out, so anything that's found is some other one.
   is_note_lost: Bool = false,
+  // Its rough frequency, if it was plainly plucked, and only couldn't be measured.
+  sought: F64? = none,
+  // There's a doubt for as long as the last verdict may turn out to have been a dying sound's.
+  pub readonly doubt: Doubt? = none,
   last_onset: Onset = :steady,
   // An onset that has been put off for a frame.
   waiting: Onset = :steady,
@@ -69,7 +74,7 @@ pub fn Strings.in_turn(edit self, onset: Onset, is_aftershock: Bool) -> Onset {
 
 // Call this on each frame. `sounding` is the note that's being read.
 pub fn Strings.watch(edit self, history: History, onset: Onset, sounding: Note?) {
-  (@strike, @was_click) = (@strike?.aged(), false)
+  (@strike, @doubt, @was_click) = (@strike?.aged(), @doubt?.aged(), false)
   @frames_since_strike = min(@frames_since_strike + 1, quick_frames)
 
   // This is a little slower than a string fades. It stops short of the slow, subnormal numbers.
@@ -183,7 +188,7 @@ pub fn Strings.slide(edit self, found: Note?) {
 
   // The note may have uncovered a string that was in tune with it.
   if found?.ringing is not none or found?.crowd is not none { @are_ringing = true }
-  @is_note_lost = found is none and @are_ringing and @strike is none
+  (@is_note_lost, @sought) = (found is none and @are_ringing and @strike is none, none)
 }
 
 pub type Verdict =
@@ -243,8 +248,33 @@ pub fn Strings.judge(
   }
 
   @is_note_lost = newest is none
-  if newest?.ringing is not none { @are_ringing = true }
-  :newest(newest else return :no_note)
+  is_plain = plucked is some(it) and outcome.explained_by(it) > 0.7 and outcome.new_share() > 0.05
+  @sought = if is_plain { plucked } else { none }
+  verdict = newest else return :no_note
+  if verdict.ringing is not none { @are_ringing = true }
+
+  // This strike may be only the echo of the last, whose doubt then stands.
+  if plucked is not none and @doubt?.is_of(verdict) != true {
+    @doubt = Doubt(verdict, spectrum.powers_of(now), strike.earlier, strike.forecast.powers())
+  }
+
+  :newest(verdict)
+}
+
+// Call this on each frame. It returns a note that couldn't be measured at its verdict, if it can be
+// now that a knock or a damped note has died.
+pub fn Strings.seek(edit self, history: History, whole: Wave, noise: F64) -> Note? {
+  is_time = @frames_since_strike is 13 | 17 | 21
+  if not (@is_note_lost and is_time) { return none }
+
+  found = try note.exactly_near(history, whole, period_of(try @sought), noise)
+  @is_note_lost = false
+  found
+}
+
+// Call this if the note that was being read has turned out to be another, which is the `real` one.
+pub fn Strings.correct(edit self, real: Note) {
+  if edit @strike is some(strike) { strike.earlier = real }
 }
 
 // Works out what became of the earlier note, and so what rings under the new one. Returns the new

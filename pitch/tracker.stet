@@ -2,7 +2,9 @@
 //
 // One frame can't tell a faded note, of which only an overtone is left, from a note an octave up.
 // So the tracker chooses the octave when a note is plucked, and then only follows its period.
+// It looks again in the first quarter of a second, as the sounds that came with the pluck die away.
 
+import ./aftermath { Aftermath }
 import ./attack { Attack, Onsets, frames_to_settle }
 import ./finger { Finger, cents_over, least_move }
 import ./intake { History, rate }
@@ -31,6 +33,7 @@ pub type Tracker {
   room: Room = Room(),
   onsets: Onsets = Onsets(),
   attack: Attack? = none,
+  aftermath: Aftermath? = none,
   // Before the first note there's no attack to judge, but a strike has to settle all the same.
   frames_to_wait: Size = 0,
   candidate: Candidate? = none,
@@ -65,6 +68,7 @@ pub fn Tracker.step(edit self, history: History) -> Pitch? {
   whole = Wave.of(history)
   is_struck = @watch_for_attack(history)
   heard = @without_ringing(history, whole)
+  @watch_aftermath(history, whole, is_struck)
   @last_heard = heard
   @watch_for_end(heard)
   @room.listen_for_drone(history, if is_struck { none } else { @needle?.hz })
@@ -90,12 +94,16 @@ pub fn Tracker.step(edit self, history: History) -> Pitch? {
   if @watch_for_slide(history, noise) { return @slide(history, whole, held, noise) }
 
   if @strings.is_due() {
-    match @strings.judge(history, whole, @propose(history, whole, heard, held), noise) {
+    verdict = @strings.judge(history, whole, @propose(history, whole, heard, held), noise)
+    if @strings.was_click and edit @aftermath is some(it) { it.mark_click() }
+    match verdict {
       :uncontested => {}
       :newest(newest) => return @begin(newest, whole)
       :no_note => (@attack, @needle) = (none, none)
     }
   }
+
+  if @strings.seek(history, whole, noise) is some(lost) { return @begin(lost, whole) }
 
   if @needle is not none and @attack is none and @note is some(last) {
     followed = if last.crowd is some(crowd) {
@@ -107,7 +115,7 @@ pub fn Tracker.step(edit self, history: History) -> Pitch? {
     if @strings.notice_spoiled(followed, noise) {
       @attack = Attack(heard, last)
     } else if followed is some(same) {
-      return @sound(same, whole)
+      return @go_on(history, whole, same, noise)
     }
   }
 
@@ -162,7 +170,7 @@ fn Tracker.watch_for_attack(edit self, history: History) -> Bool {
   @is_sudden = @onsets.is_sudden
   onset = @strings.in_turn(noticed, @onsets.errors.is_aftershock())
   if onset is :struck { @attack = @attack?.renewed() else Attack(@last_heard, last) }
-  @strings.watch(history, onset, if @needle is none { none } else { last })
+  @strings.watch(history, if @is_knock_dying() { :steady } else { onset }, @sounding())
   if edit @attack is some(strike) {
     strike.measure_change(history)
     strike.listen_for_click(history, @room.usual_power())
@@ -170,6 +178,23 @@ fn Tracker.watch_for_attack(edit self, history: History) -> Bool {
   }
 
   noticed is not :steady
+}
+
+fn Tracker.sounding(self) -> Note? {
+  if @needle is none { none } else { @note }
+}
+
+// A knock breaks with its note as it dies, but it's no surprise to the predictor, and no damping.
+fn Tracker.is_knock_dying(self) -> Bool { not @is_sudden and @aftermath?.is_opening() == true }
+
+fn Tracker.watch_aftermath(edit self, history: History, whole: Wave, is_struck: Bool) {
+  if edit @aftermath is some(it) and not it.listen(whole) { @aftermath = none }
+
+  // One pluck is often noticed in several frames running.
+  if is_struck and @aftermath?.is_settled() != false and not @is_knock_dying() {
+    older = spectrum.mean_square(@strings.older)
+    @aftermath = Aftermath(Wave.just_before(history), @sounding(), older, @aftermath)
+  }
 }
 
 // A note that has sunk into the room may come out of it, but not if a strike put it there. Nor is
@@ -307,6 +332,29 @@ fn Tracker.agrees(edit self, found: Note?) -> Bool {
   frames = if last is some(it) and is_within(period, it.period, 0.02) { it.frames + 1 } else { 1 }
   @candidate = Candidate { period, frames: min(frames, frames_to_agree - 1) }
   frames == frames_to_agree
+}
+
+// Reads the `same` note as in the last frame, unless it owed its pitch to a sound that has died.
+fn Tracker.go_on(edit self, history: History, whole: Wave, same: Note, noise: F64) -> Pitch? {
+  if @second_look(history, whole, same, noise) is some(real) {
+    @strings.correct(real)
+    (@finger, @last_heard) = (none, whole)
+    return @begin(real, whole)
+  }
+
+  // The needle would take another tenth of a second to come back from a pull of 7 cents or more.
+  is_pulled = @needle is some(it) and not is_within(it.hz, F64(rate) / same.period(), 0.004)
+  if is_pulled and @aftermath?.has_cleared(whole, same) == true { @needle = none }
+  @sound(same, whole)
+}
+
+fn Tracker.second_look(edit self, history: History, whole: Wave, shown: Note, noise: F64) -> Note? {
+  if edit @aftermath is some(it) {
+    if not @strings.are_ringing and it.thin_note(whole, shown, noise) is some(thin) { return thin }
+    if it.higher_note(whole, shown, noise) is some(higher) { return higher }
+  }
+
+  @strings.doubt?.higher_note(history, whole, shown, @strings.older, noise)
 }
 
 fn Tracker.begin(edit self, found: Note, whole: Wave) -> Pitch? {

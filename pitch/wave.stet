@@ -1,7 +1,7 @@
 // Measures how well the latest audio repeats at each lag, by normalized autocorrelation.
 
 import math
-import ./intake { History, history_size }
+import ./intake { History, frame_size, history_size }
 
 // This many of the latest samples, or 24 ms, are compared with earlier ones.
 pub const window = 384
@@ -36,6 +36,11 @@ pub type Wave {
 }
 
 pub fn Wave.of(history: History) -> Wave { correlate(history[history_size - wave_size..]) }
+
+// Returns the wave as it was in the last frame.
+pub fn Wave.just_before(history: History) -> Wave {
+  correlate(history[history_size - frame_size - wave_size..history_size - frame_size])
+}
 
 // Subtracts the audio of one `period` earlier, which cancels every harmonic of a note that has that
 // period. Any other note keeps its pitch.
@@ -101,9 +106,9 @@ const noise_margin = 1.4
 pub const overtone_margin = 0.025
 
 // Returns the shortest period that fits about as well as any.
-pub fn Wave.fundamental(self) -> Dip? {
+pub fn Wave.fundamental(self, margin: F64 = overtone_margin) -> Dip? {
   best = try @deepest(min_lag, max_lag)
-  good_enough = best.misfit * noise_margin + overtone_margin
+  good_enough = best.misfit * noise_margin + margin
   for lag in min_lag..=max_lag {
     if @dip_at(lag) is some(dip) and dip.misfit <= good_enough {
       // Noise ripples the sides of a wide dip, so its bottom may be further on.
@@ -138,6 +143,23 @@ pub fn Wave.misfit_at(self, lag: F64) -> F64 {
   (left, middle, right) = @around(nearest)
   shift = lag - F64(nearest)
   max(middle + shift * (right - left + shift * (left - 2.0 * middle + right)) / 2.0, 0.0)
+}
+
+// The same off the quartic through the nearest five. For a bright, high note, the parabola may be
+// off by a few thousandths.
+pub fn Wave.fine_misfit_at(self, lag: F64) -> F64 {
+  nearest = lag.round().to_int_clamped(2, max_lag - 1)
+  var misfit = 0.0
+  for at in -2..=2 {
+    var weight = 1.0
+    for other in -2..=2 {
+      if other != at { weight *= (lag - F64(nearest + other)) / F64(at - other) }
+    }
+
+    misfit += weight * F64(@misfits[nearest + at])
+  }
+
+  max(misfit, 0.0)
 }
 
 // Measures a dip's period again over as many periods as there's room for, since a short one is too

@@ -1,6 +1,6 @@
 // Sounds that die away under a new note: a knock, a note that's damped softly, and an echo.
 
-import ./studio { Take }
+import ./studio { Take, c3, hz_at }
 
 fn new_take(seconds: F64) -> Take { Take(seconds, rate: 48_000) }
 
@@ -67,4 +67,59 @@ test "the same note, or its lower octave, is read promptly after a soft damping"
   scene.plain_pluck(350.0, at: 0.45)
   scene.echo(delay: 0.08, gain: gain)
   expect scene.play(is_slow: each(false, true)).missed_times(0.57, 1.45, 350.0, within: 5.0) == []
+}
+
+test "a hollow note isn't left an octave high by the last note's soft damping" {
+  (cents, interval) = (each(-850.0, -150.0), each(0.0, 1200.0))
+  var scene = new_take(1.45)
+  scene.plain_pluck(cents, at: 0.2, until: 0.45, damping: 0.05)
+  scene.hollow_pluck(cents + interval, at: 0.45)
+  expect scene.play().missed_times(0.7, 1.45, cents + interval, within: 5.0) == []
+}
+
+test "nor by the loudest and longest knock" {
+  (cents, hz) = each((-1200.0, 110.0), (0.0, 90.0), (350.0, 110.0), (1050.0, 90.0))
+  var scene = new_take(1.2)
+  scene.hollow_pluck(cents, at: 0.2)
+  scene.pluck_knock(0.2, hz, life: 0.03, level: 8000.0)
+  expect scene.play().missed_times(0.45, 1.2, cents, within: 5.0) == []
+}
+
+test "a knock that's close to the note doesn't leave the needle pulled" {
+  var scene = new_take(0.7)
+  scene.plain_pluck(-500.0, at: 0.2)
+  scene.pluck_knock(0.2, hz: 110.0, life: 0.03, level: 8000.0)
+  expect scene.play().missed_times(0.32, 0.7, -500.0, within: 5.0) == []
+}
+
+test "a knock doesn't cost her a note over a ringing string" {
+  (string, cents) = each((200.0, -500.0), (1200.0, -500.0), (200.0, -150.0))
+  var scene = new_take(1.2)
+  scene.plain_pluck(string, at: 0.2)
+  scene.plain_pluck(cents, at: 0.6)
+  scene.pluck_knock(0.6, hz: 110.0, life: 0.03, level: 8000.0)
+  expect scene.play().missed_times(0.85, 1.2, cents, within: 5.0) == []
+}
+
+test "a leap over a ringing string is followed after a soft damping, or in an echo" {
+  (string, (damping, gain)) = (each(-700.0, -300.0, 700.0), each((0.05, 0.0), (0.002, 0.3)))
+  var scene = new_take(1.4)
+  scene.plain_pluck(string, at: 0.2)
+  scene.plain_pluck(-850.0, at: 0.6, until: 0.85, damping: damping)
+  scene.plain_pluck(350.0, at: 0.85)
+  scene.echo(delay: 0.08, gain: gain)
+  expect scene.play().missed_times(1.1, 1.4, 350.0, within: 5.0) == []
+}
+
+// The strings are as loud as each other, so their odd harmonics cancel outright at `quietest`.
+test "a pair's beat isn't taken for a sound that has died" {
+  (hz, quietest) = (hz_at(each(-300.0, 350.0, 1550.0)), each(0.1, 0.14, 0.18, 0.22, 0.26))
+  var scene = new_take(1.0)
+  for side in [-0.25, 0.25] {
+    scene.plain_pluck(1200.0 * ((hz + side / quietest) / c3).log2(), at: 0.2, level: 2000.0)
+  }
+
+  heard = scene.play()
+  expect heard.wrong_times(0.0, 1.0, 1200.0 * (hz / c3).log2(), within: 100.0) == []
+  expect heard.read_times(0.0, 1.0).size >= 50
 }
