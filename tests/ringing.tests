@@ -285,3 +285,14 @@ test "a soft note under louder strings reads as itself or not at all" {
   scene.plain_pluck(cents, at: 1.0, level: each(1000.0, 2000.0, 4000.0))
   expect scene.play().wrong_times(1.12, 1.6, cents, within: 15.0) == []
 }
+
+test "a leap is followed over an open string, whatever phrase came first" {
+  (first, string, low) = each((0.0, -1200.0, -1000.0), (500.0, -700.0, -850.0))
+  var scene = Take(2.15, rate: 48_000)
+  scene.plain_pluck(first, at: 0.2, until: 0.45)
+  scene.plain_pluck(string, at: 0.45)
+  scene.plain_pluck(low, at: 0.65, until: 1.15)
+  scene.plain_pluck(low + 1200.0, at: 1.15)
+  heard = scene.play(is_slow: each(false, true))
+  expect heard.missed_times(1.27, 2.15, low + 1200.0, within: 5.0) == []
+}
