@@ -1083,6 +1083,26 @@ static Faults beating_pair_again(void) {
   return is_never_off(&heard, times[1] + prompt, 1.5, cents, 100);
 }
 
+// She plays a note or two, an open string that rings on, and another note soon after. Then she
+// leaps an octave. The first notes are often the string's octave, and the last is often near it.
+static Faults leap_after_a_phrase(void) {
+  Passage passage = {.draw_tone = plain};
+  double string = open_string(), low;
+  for (int notes = coin() ? 1 : 2; passage.count < notes;) {
+    double cents = coin() ? string + 1200 : any_degree();
+    add_note(&passage, cents, synth_between(0.15, 0.4), false, 4000);
+  }
+
+  add_note(&passage, string, synth_between(0.15, 0.4), true, 4000);
+  do low = coin() ? any_degree() : string + synth_between(-300, 300);
+  while (fabs(low) > 1200 || is_beside(low, string) || is_beside(low + 1200, string));
+  add_note(&passage, low, synth_between(0.15, 0.25), false, 4000);
+  add_note(&passage, low + 1200, synth_between(0.2, 0.6), false, 4000);
+  double at = passage.notes[passage.count - 1].at;
+  Heard heard = play_passage(&passage, at + 0.5);
+  return reads(&heard, at + (has_strong_echo() ? patient : prompt), at + 0.5, low + 1200, 5);
+}
+
 // A take can by chance sound just like another note's, and README.md lists the ways. So a kind says
 // how many of its takes may have each fault, and one fault can't be traded for another.
 typedef struct {
@@ -1108,6 +1128,7 @@ static const Kind basic_kinds[] = {
     {"a run over one open string", .play_in = run_over_one_string, plain},
     {"a run with open strings", .play_in = run_with_open_strings, plain},
     {"a note 6 dB over several strings", .play_in = note_6_db_over_several, plain},
+    {"a leap after a phrase", .play = leap_after_a_phrase, .may_have = {[older_note] = 1}},
     {0},
 };
 
@@ -1295,6 +1316,7 @@ static const Kind lively_kinds[] = {
     {"a knock on a later note", .play = knock_on_later_note, .may_have = {[deep] = 1}},
     {"a leap from a soft damping", .play = leap_from_soft_damping,
      .may_have = {[older_note] = 6, [octave_high] = 7}},
+    {"a leap after a phrase", .play = leap_after_a_phrase, .may_have = {[older_note] = 5}},
     {0},
 };
 
@@ -1305,6 +1327,7 @@ static const Kind wall_kinds[] = {
     {"a leap over strings", .play = leap_over_strings, .may_have = {[older_note] = 2}},
     {"a knock on a later note", .play = knock_on_later_note, .may_have = {[blank] = 1}},
     {"a leap from a soft damping", .play = leap_from_soft_damping, .may_have = {[older_note] = 7}},
+    {"a leap after a phrase", .play = leap_after_a_phrase, .may_have = {[older_note] = 8}},
     {0},
 };
 
