@@ -120,10 +120,12 @@ pub fn Outcome.discount_uncovered(edit self, note: F64?, older: Powers) {
 }
 
 // Returns whether the forecast came true for a good part of the partials that are the note's own.
-pub fn Outcome.has_rung_on(self, note: F64, older: Powers) -> Bool {
+// Those that a note was `plucked` beside are left out, if one is given.
+pub fn Outcome.has_rung_on(self, note: F64, older: Powers, plucked: F64? = none) -> Bool {
   var own = 0.0, rang_on = 0.0
   for bin, expected in @expected {
     if not is_on(note, bin) or older[bin] > 0.25 * expected { continue }
+    if plucked is some(it) and is_on(it, bin) { continue }
     own += F64(expected)
     if @added[bin] < 0.05 * @heard[bin] { rang_on += F64(expected) }
   }

@@ -210,8 +210,8 @@ pub fn Strings.judge(
   var outcome = strike.forecast.compare(now, spectrum.of(history, frames_ago: 2))
   were_ringing = replace(edit @are_ringing, outcome.ringing_share() > 0.0005 + 2.0 * noise)
   earlier = strike.earlier?.frequency()
-  likely = if found?.is_exact(noise) == true { found?.frequency() } else { none }
-  plucked = @account_for_pluck(edit outcome, strike, likely, noise)
+  exact = if found?.is_exact(noise) == true { found } else { none }
+  plucked = @account_for_pluck(edit outcome, strike, exact, noise)
   @was_click = plucked is none and not (earlier is some(it) and outcome.has_stopped(it))
   if not were_ringing and not @are_ringing { return :uncontested }
 
@@ -278,14 +278,16 @@ pub fn Strings.correct(edit self, real: Note) {
 }
 
 // Works out what became of the earlier note, and so what rings under the new one. Returns the new
-// one's rough frequency, or none for a click or a damping.
+// one's rough frequency, or none for a click or a damping. `exact` is the correlation's note, if
+// that fits exactly.
 fn Strings.account_for_pluck(
   edit self,
   edit outcome: Outcome,
   strike: Strike,
-  likely: F64?,
+  exact: Note?,
   noise: F64,
 ) -> F64? {
+  likely = exact?.frequency()
   outcome.discount_uncovered(strike.earlier?.frequency(), @older)
   earlier = strike.earlier?.frequency() else {
     first = try plucked_note(outcome, none, likely, noise)
@@ -310,8 +312,14 @@ fn Strings.account_for_pluck(
     outcome.renew(earlier, @older)
     plucked = outcome.new_note(likely)
   } else if has_stopped or (strike.is_quick and not outcome.has_rung_on(earlier, @older)) {
+    // A note that's plucked beside a string spoils the forecast of the partials that they share. So
+    // the string still rings if the rest of its partials do, or if the correlation had to cancel
+    // it.
+    is_heard = (not has_stopped and outcome.has_rung_on(earlier, @older, plucked))
+      or (exact?.ringing is some(it) and is_within(it, period_of(earlier), 0.02))
+
     // A string whose partials are all the new note's too may only have been canceled by it.
-    if not is_harmonic(earlier, plucked) { ended = earlier }
+    if not (is_heard or is_harmonic(earlier, plucked)) { ended = earlier }
   }
 
   @older = outcome.left_ringing(ended, @older)
