@@ -218,6 +218,39 @@ test "it shows each note of a run, a trill or a quarter tone's correction" {
   expect_each_note(strokes(notes, gap).play(is_slow: true), notes, gap)
 }
 
+test "it shows Rast's third again after a short piano's third" {
+  var scene = new_take(1.95)
+  scene.plain_pluck(350.0, at: 0.2, until: 0.7)
+  scene.plain_pluck(400.0, at: 0.7, until: 0.95)
+  scene.plain_pluck(350.0, at: 0.95)
+  expect scene.play(is_slow: true).missed_times(1.07, 1.95, 350.0, within: 3.0) == []
+}
+
+test "it shows each of the two when they're plucked by turns" {
+  notes = List.filled_by(12, n => if n % 2 == 0 { 350.0 } else { 400.0 })
+  expect_each_note(strokes(notes, gap: 0.25).play(is_slow: true), notes, gap: 0.25)
+}
+
+// The first note is damped as the second is plucked, at 1 s. Pitches are functions of age.
+fn two_notes(first: fn(F64) -> F64, second: fn(F64) -> F64) -> Heard {
+  var scene = new_take(2.0)
+  scene.bent_pluck(0.2, 4000.0, plain, first, until: 1.0)
+  scene.bent_pluck(1.0, 4000.0, plain, second)
+  scene.play(is_slow: true)
+}
+
+test "a pluck is counted from where the last note had slid to" {
+  (cents, slide) = (each(350.0, 400.0), each(50.0, 100.0))
+  heard = two_notes(age => cents + slide * ((age - 0.4) / 0.1).clamp(0.0, 1.0), _ => cents)
+  expect heard.missed_times(1.12, 2.0, cents, within: 3.0) == []
+}
+
+test "a quarter tone's correction is shown though each pluck starts sharp" {
+  heard =
+    two_notes(age => 400.0 + 10.0 * (-age / 0.1).exp(), age => 350.0 + 10.0 * (-age / 0.1).exp())
+  expect heard.missed_times(1.12, 2.0, 350.0, within: 7.0) == []
+}
+
 test "it shows the newest note over ringing strings, and goes back when that's damped" {
   cents = 700.0 + each(-1200.0, -350.0, 50.0, 200.0, 850.0)
   var scene = new_take(1.7)

@@ -113,14 +113,22 @@ fn Take.ring(edit self, at: F64, hz: F64, level: F64, life: F64, seconds: F64) {
 }
 
 // The same pluck, whose pitch in cents is `cents_at` of its age.
-pub fn Take.bent_pluck(edit self, at: F64, level: F64, tone: Tone, cents_at: fn(F64) -> F64) {
+pub fn Take.bent_pluck(
+  edit self,
+  at: F64,
+  level: F64,
+  tone: Tone,
+  cents_at: fn(F64) -> F64,
+  until: F64 = 1000.0,
+) {
   rate = @rate
   var phase = 0.0
   add(edit @sound, rate, at, 1000.0, age => {
     var wave = 0.0
     for k, amplitude in tone { wave += amplitude * (F64(k + 1) * phase).sin() }
     phase += tau * hz_at(cents_at(age)) / F64(rate)
-    level * min(age / 0.001, 1.0) * (-age / 0.7).exp() * wave
+    damped = max(at + age - until, 0.0) / 0.002
+    level * min(age / 0.001, 1.0) * (-age / 0.7 - damped).exp() * wave
   })
 }
 
