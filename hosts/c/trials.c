@@ -1103,6 +1103,74 @@ static Faults leap_after_a_phrase(void) {
   return reads(&heard, at + (has_strong_echo() ? patient : prompt), at + 0.5, low + 1200, 5);
 }
 
+// She compares three pitches that are a quarter tone to a tone apart, in any order.
+static Faults compares_notes(bool is_over_a_string) {
+  Passage passage = {.draw_tone = plain};
+  double string = open_string(), step = coin() ? 50 : synth_between(50, 100), middle;
+  do middle = any_stop();
+  while (fabs(middle - string) < 300);
+  if (is_over_a_string) add_note(&passage, string, 0, true, 3000);
+  for (int stroke = 0; stroke < 8; stroke++) {
+    double cents = middle + step * floor(synth_between(-1, 2));
+    double gap = stroke == 0 ? 0.4 : coin() ? 0.25 : synth_between(0.15, 0.5);
+    add_note(&passage, cents, gap, false, 4000);
+  }
+
+  return reads_each_note(&passage);
+}
+
+static Faults notes_by_turns(void) { return compares_notes(false); }
+static Faults turns_over_a_string(void) { return compares_notes(true); }
+
+static void bent_pluck(Scene *scene, double cents, double at, double until, Bend bend) {
+  Take *take = &scene->take;
+  double seconds = (double)take->size / take->rate;
+  Take unbent = take_new(take->rate, 0, 2 * seconds);
+  synth_tone(&unbent, next_note(scene, cents, at, never, 4000), plain(cents));
+  Take note = take_bent(&unbent, seconds, &bend, 1);
+  for (size_t n = 0; n < note.size; n++) {
+    double time = (double)n / take->rate;
+    take->sound[n] += note.sound[n] * (time < until ? 1 : exp((until - time) / 0.002));
+  }
+
+  take_free(&unbent);
+  take_free(&note);
+}
+
+// The second note is a quarter tone to a tone from where the first was left. `within` of it is
+// where it has to be shown from `wait` after its pluck.
+static Faults follows_bent_note(Bend first, Bend second, double wait, double within) {
+  Scene scene = new_scene(second.from + 0.6);
+  double from = any_stop(), step = coin() ? 50 : synth_between(50, 200), at = second.from;
+  double to = from + first.cents + (coin() ? step : -step);
+  bent_pluck(&scene, from, 0.1, at, first);
+  bent_pluck(&scene, to, at, never, second);
+  Heard heard = perform(&scene);
+  return covers(&heard, at + prompt, at + 0.59, 0.8) |
+         is_never_off(&heard, at + wait, at + 0.59, to, within);
+}
+
+static Faults note_after_a_lone_slide(void) {
+  Bend slide = {.from = synth_between(0.3, 0.6)};
+  slide.until = slide.from + slide_time() / 2;
+  slide.cents = synth_between(-200, 200);
+  double at = slide.until + synth_between(0.1, 0.4);
+  return follows_bent_note(slide, (Bend){.from = at}, prompt, 5);
+}
+
+static Faults notes_that_start_sharp(void) {
+  Bend first = {.from = 0.1, .sharp = synth_between(0, 10), .settling = 0.1}, second = first;
+  second.from += synth_between(0.25, 0.8);
+  return follows_bent_note(first, second, prompt, 8);
+}
+
+// Until its mean has settled, the needle may be anywhere among the new note's swings.
+static Faults notes_with_a_vibrato(void) {
+  Bend first = any_vibrato(0.1), second = first;
+  second.from += synth_between(0.5, 0.9);
+  return follows_bent_note(first, second, 0.3, 5 + second.depth);
+}
+
 // A take can by chance sound just like another note's, and README.md lists the ways. So a kind says
 // how many of its takes may have each fault, and one fault can't be traded for another.
 typedef struct {
@@ -1350,6 +1418,11 @@ static const Kind slow_note_kinds[] = {
     {"an octave over a ringing string", .play = ringing_octave},
     {"a run with open strings", .play_in = run_with_open_strings, plain},
     {"a tremolo over one string", .play_in = tremolo_over_one, plain, {[blank] = 2}},
+    {"notes by turns", .play = notes_by_turns},
+    {"turns over a string", .play = turns_over_a_string, .may_have = {[older_note] = 1}},
+    {"a note after a lone slide", .play = note_after_a_lone_slide},
+    {"notes that start sharp", .play = notes_that_start_sharp},
+    {"notes with a vibrato", .play = notes_with_a_vibrato},
     {0},
 };
 
