@@ -1,8 +1,7 @@
 # Notes
 
 ## Open questions
-- Should the slow needle's mean run on from one note into the next? The ticket's words say so, but she'd then be shown pitches that she never played, for up to half a second after each leap, new note or slide, against rules 1, 3, 6 and 9. I kept those rules, so the mean starts afresh there, and only there. "The slow needle", below, says just when.
-- How far apart may two strokes be, and still be one note to the slow needle? The ticket's tremolo has 14 cents, and Rast's third is 50 from a piano's. I took 45, or 30 over ringing strings, where rule 6 tells notes apart from there.
+- How late, or how long, may an echo be? The rules only say that it's 10 dB under the oud. I took one reflection that's 10 to 150 ms late, or a reverberation of up to 0.6 s. A later or longer one may hide a leap for more than 250 ms.
 
 ## Rules that must always hold
 1. A half-flat that I play correctly reads as in tune. I'm always measured against the nearest degree of my own table, and sharp is never shown as flat.
@@ -19,11 +18,12 @@
 12. With the slow needle, I'm shown the middle of my vibrato, and not its swings.
 13. With the slow needle off, every answer is as if there were no such switch.
 14. A knock, a damped note or an echo that has died away never decides which note I'm shown, or its octave. A note that really rings still holds its octave as it fades, and a real bass still reads as the bass.
+15. With the slow needle, a note that I pluck a quarter tone or more from the last is shown as itself.
 
 ## Other rules
 - The rules hold with an echo that's at least 10 dB under the oud, and a fan that's at least 48 dB under full scale.
 - They hold for a pluck that comes with a knock of up to 30 ms and up to twice the amplitude of its strongest harmonic, and after a damping of up to 50 ms. Each time is that in which the sound falls by e.
-- Where a knock, a damped note or an echo still hides the answer at 120 ms, the right note may take until 250 ms. That's an exception to rules 3 and 6.
+- Where a knock, a damped note or an echo still hides the answer at 120 ms, the right note may take until 250 ms. That's an exception to rules 3, 6 and 15.
 - They hold for a slide or a vibrato over ringing strings. They needn't for a tremolo of over ten plucks a second, or a knock that rings for over 30 ms.
 - They hold for a vibrato of up to 40 cents either way and 7 Hz, with four reads in five.
 - A note that's plucked while the last one is still sliding, or within 0.1 s of that, needn't be read as surely as any other. It's an exception to rule 6.
@@ -78,9 +78,12 @@
 - It's off at power-on. The firmware can flip it at any time, and the very next answer is as if it had always been that way.
 - While it's on, the reading's pitch is the mean, in cents, of the last half second's readings with it off, one for each 10 ms. Moments with no reading are left out. The degree, the octave, the cents and the Hz are all that pitch's.
 - It changes neither when there's a reading nor how sure that is. Nor does it change how a pair stands, or its strings' Hz. Their cents are from the degree that it shows.
-- The mean starts afresh when she leaves the note, which is in any of these cases:
-  - The reading jumps to over 45 cents from all those in the mean, and all those of the last 0.3 s. Over ringing strings it's 30 cents.
+- The mean starts afresh when she leaves the note, so that she's never shown a mean of two. Strokes within 45 cents, or 30 over ringing strings, are one note. She has left it in any of these cases:
+  - Within 0.2 s of a pluck's first reading, the reading is over 45 cents from the note that was sounding, whatever came before that. Over ringing strings it's 30 cents. Where both plucks start up to 20 cents sharp, it's enough that the second starts 45 cents flat of where the first did.
+  - If the note that was sounding had a vibrato, that's counted from its mean, is 45 cents over strings too, and has to be 10 cents past its swings. It had one if the reading both rose and fell by 3 cents within the last half second's strokes, or by 10 over ringing strings. A pluck isn't counted from a vibrato whose mean is of under 0.2 s.
+  - With or without a pluck, the reading jumps to over 45 cents from all those in the mean, and all those of the last 0.3 s. Over ringing strings it's 30 cents.
   - The readings have strayed over 75 cents from their mean, and there has been a blank or such a jump since she last rested for half a second. A string that was plucked before may still ring, too faintly to be noticed.
   - Over ringing strings, 18 readings in a row are over 5 cents to one side of the mean, and haven't turned back. That's a slide, or a vibrato of under about 3 Hz.
 - It then keeps up with the reading for as long as that goes on the same way, so the mean begins where her finger stops.
+- Where a vibrato leaves it unclear whether she has changed note, those cases decide, and rules 12 and 15 give way to them. README.md gives the limits.
 - Any smaller correction takes half a second to show in full. So does a slide on a lone pluck after a rest.

@@ -36,9 +36,14 @@ A mean of two notes would be a pitch that she never played, so it starts afresh 
 
 | What she does | When the slow needle shows it |
 |-|-|
-| Plucks a note that's a quarter tone or more away, or leaps an octave | 120 ms after the pluck, as ever |
+| Plucks a note that's a quarter tone or more from the one that was sounding, whatever came before, or leaps an octave | 120 ms after the pluck, as ever |
 | Slides over ringing strings | 200 ms after her finger stops, as ever |
 | Makes a smaller correction, or slides on a lone string | It may take half a second more, so turn it off to tune a peg |
+
+A vibrato may leave it unclear whether she has changed note. So after one, a pluck is another note once it reads over 45 cents from the vibrato's middle, and 10 cents past its swings. Its limits are these:
+- A nearer pluck is taken for the same note, and takes half a second to show. So may one that follows a vibrato of under 0.2 s.
+- If the new note has a vibrato too, it may not read that far away until about 0.3 s after its pluck.
+- Strokes that come four or more a second are too short to show a vibrato. So under one of about 25 cents or more, two that are a quarter tone apart may each be shown as itself.
 
 Give a vibrato 0.6 s to settle. Half a second isn't a whole number of its swings, so at 4 to 7 Hz the needle may still sway by an eighth of its depth, and by more at a slower one. The rates at which this fails are [below](#how-often-the-slow-needle-misreads). Elsewhere on this page, the needle is the ordinary one.
 
@@ -232,7 +237,7 @@ slow/survey.sh measures these, in a quiet room, on takes that the tuner wasn't m
 These are the sounds that it's known to misread, where the ordinary needle doesn't:
 - **A vibrato over ringing strings, or in a tremolo.** Its readings may stall on one side, which pulls the mean a few cents. A long stall is taken for a slide, and the swing shows until the mean has settled again. So is a vibrato of under 3 Hz over ringing strings.
 - **A small slide over ringing strings.** One of a quarter tone or less may arrive some 20 ms late. One of up to about 150 cents is trailed by half a second, if the strings are too faint to be noticed, or are in tune with the note.
-- **A note that's close to a vibrato's swings.** If it's within 45 cents of them, and 75 of their middle, it's taken for the same note, and takes half a second to show.
+- **A note that's close to a vibrato's swings.** It's taken for the same note, as [above](#hold-a-vibrato).
 
 ## How often it misreads
 slow/survey.sh measures these, on takes that, but for one, the tuner wasn't mended against. Many takes have several notes, and one wrong or missing reading makes a take count as misread.

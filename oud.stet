@@ -100,7 +100,7 @@ fn Tuner.hear(edit self, sample: i16) {
   history = @intake.history()
   @pitch = @tracker.step(history)
   @course.step(history, @pitch?.hz, @tracker)
-  @slow_pitch = @slow_needle.step(@pitch, @tracker.are_ringing())
+  @slow_pitch = @slow_needle.step(@pitch, @tracker.has_begun, @tracker.are_ringing())
 }
 
 // Turns the slow needle on or off. While it's on, `read` gives the note's mean pitch over the last

@@ -45,6 +45,8 @@ pub type Tracker {
   has_fallen_silent: Bool = true,
   // Whether the last frame had a pluck, a click or a damping in it, and not just a beat.
   pub readonly is_sudden: Bool = false,
+  // Whether a note was chosen afresh in the last frame, as it is after each pluck.
+  pub readonly has_begun: Bool = false,
 }
 
 pub fn Tracker.new() -> Tracker { Tracker {} }
@@ -66,6 +68,7 @@ pub fn Tracker.step(edit self, history: History) -> Pitch? {
   claim if result is not none { Wave.of(history).power > 43.0 }
 
   whole = Wave.of(history)
+  @has_begun = false
   is_struck = @watch_for_attack(history)
   heard = @without_ringing(history, whole)
   @watch_aftermath(history, whole, is_struck)
@@ -359,6 +362,7 @@ fn Tracker.second_look(edit self, history: History, whole: Wave, shown: Note, no
 
 fn Tracker.begin(edit self, found: Note, whole: Wave) -> Pitch? {
   (@attack, @candidate, @needle, @unmoved) = (none, none, none, found)
+  @has_begun = true
   @room.start_note()
   @sound(found, whole)
 }
