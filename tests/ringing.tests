@@ -296,3 +296,11 @@ test "a leap is followed over an open string, whatever phrase came first" {
   heard = scene.play(is_slow: each(false, true))
   expect heard.missed_times(1.27, 2.15, low + 1200.0, within: 5.0) == []
 }
+
+test "a half-flat that's plucked just after a string beside it stays in tune" {
+  var scene = Take(2.5, rate: 48_000)
+  scene.plain_pluck(-300.0, at: 0.2)
+  scene.plain_pluck(-700.0, at: 0.45)
+  scene.plain_pluck(-850.0, at: 0.65)
+  expect scene.play(is_slow: each(false, true)).missed_times(0.77, 2.5, -850.0, within: 5.0) == []
+}
