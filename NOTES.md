@@ -23,9 +23,9 @@
 ## Other rules
 - The rules hold with an echo that's at least 10 dB under the oud, and a fan that's at least 48 dB under full scale.
 - They hold for a pluck that comes with a knock of up to 30 ms and up to twice the amplitude of its strongest harmonic, and after a damping of up to 50 ms. Each time is that in which the sound falls by e.
-- Where a knock, a damped note or an echo still hides the answer at 120 ms, the right note may take until 250 ms. That's an exception to rules 3, 6 and 15.
 - They hold for a slide or a vibrato over ringing strings. They needn't for a tremolo of over ten plucks a second, or a knock that rings for over 30 ms.
 - They hold for a vibrato of up to 40 cents either way and 7 Hz, with four reads in five.
+- Where a knock, a damped note or an echo still hides the answer at 120 ms, the right note may take until 250 ms. That's an exception to rules 3, 6 and 15.
 - A note that's plucked while the last one is still sliding, or within 0.1 s of that, needn't be read as surely as any other. It's an exception to rule 6.
 - Fewer deep notes aren't worth more notes an octave high, but for the few thin notes in hum that are misread today.
 - Where a click can't be told from a soft pluck an octave up, today's balance stands: about 1 in 300 of the dullest leaps is missed, and 6 clicks in a hundred on a faded pair lose the octave.

@@ -1,7 +1,7 @@
 # Oud tuner
 A pitch-tracking library for a tuner's C firmware. Give it blocks of audio, a tonic and a table of scale degrees, and it says which degree of the maqam is nearest, how sharp or flat the note is, and how sure it is. It also says whether the note's two strings are in tune with each other, and has a slow needle for a vibrato.
 
-It reads notes from A1 to C6 (55 to 1,047 Hz), from 16-bit mono audio at 8 to 192 kHz. It needs a 64-bit processor, 28 KB of state and about 35 KB of stack, and no heap. On a desktop's core, with both questions asked every 10 ms, a second of audio takes about 3 ms, or 5 ms on ringing pairs that are plucked four to ten times a second, and 7 ms under a vibrato over such pairs. No 10 ms block of those took over 0.25 ms. slow/timing.sh measures these.
+It reads notes from A1 to C6 (55 to 1,047 Hz), from 16-bit mono audio at 8 to 192 kHz. It needs a 64-bit processor, 31 KB of state and about 35 KB of stack, and no heap. On a desktop's core, with both questions asked every 10 ms, a second of audio takes about 3 ms, or 5 ms on ringing pairs that are plucked four to ten times a second, and 7 ms under a vibrato over such pairs. No 10 ms block of those took over 0.25 ms. slow/timing.sh measures these.
 
 ## Try it
 ```sh
@@ -132,12 +132,14 @@ Blocks may be of any size. The tuner doesn't keep the tonic or the table, so she
 | pitch/wave.stet | Autocorrelation |
 | pitch/note.stet | Finds a note and follows it, canceling a string that rings under it |
 | pitch/attack.stet | Notices a pluck, and judges whether it was a leap |
+| pitch/aftermath.stet | Looks at a lone note again, as the sounds that came with its pluck die away |
 | pitch/predictor.stet | Notices a pluck among ringing strings, and tells a click or a slide from one |
 | pitch/spectrum.stet | Splits the audio by frequency |
 | pitch/forecast.stet | Tells what a pluck added from what was ringing already |
 | pitch/beats.stet | Forecasts two partials that beat |
 | pitch/partials.stet | Measures a note's pitch among several strings |
 | pitch/strings.stet | Decides which note is the newest, when older strings ring |
+| pitch/doubt.stet | Looks at that note again, as a knock, a damped note or an echo dies away |
 | pitch/timbre.stet | Finds a note in the spectrum by the pattern of its harmonics |
 | pitch/finger.stet | Follows a note that slides among ringing strings |
 | pitch/room.stet | Learns the room's noise and hum, and whether it has a pitch |
@@ -171,6 +173,14 @@ After a softer, longer or quicker slide, the reading may be blank, or go back to
 
 Of 8,000 random slides within those limits, 11 were misread: 6 were from 8 to 20 cents off, 3 were blank and 2 showed an older pitch. The rates for the rest are below.
 
+## Sounds that die away
+A sound that has gone doesn't decide which note is shown, or its octave. That goes for these, where each time is that in which the sound falls by e:
+- A knock of the body that comes with the pluck, of up to 30 ms, and up to twice the amplitude of the note's strongest harmonic.
+- The last note, if it's damped within 50 ms.
+- An echo that's at least 10 dB under the oud. It's tested with a reflection that's 10 to 150 ms late, and a reverberation of up to 0.6 s.
+
+The note is read from 120 ms after its pluck, as ever, unless the dying sound still hides it then. If so, **it may take until 250 ms**, with either needle. Until then the reading may be blank, the last note, or a note that she didn't play. The rates at which this fails are [below](#how-often-a-dying-sound-misleads-it).
+
 ## What's proved
 These are about what the tuner does with a pitch once it has heard one. That it hears the right pitch, or the right two strings, is only tested. So are passing each 10 ms's pitch on to the slow needle and to `read`, and the logarithm that turns a pitch into cents.
 
@@ -187,11 +197,11 @@ These are about what the tuner does with a pitch once it has heard one. That it 
 - No audio can make `listen` crash, loop forever or allocate. The same goes for `read` and `read_pair` with any tonic and table, but for one check at run time: that the logarithm's answer is within ten octaves. That's tested at the extremes. The proof assumes that there's enough stack. The library's own use is about 35 KB, and its header asks for 100 KB to be safe.
 
 ## What's only tested
-Everything about hearing is tested on synthesized sound, and none of it on a real oud. That covers accuracy, holding the octave, following a leap within 120 ms, slides and vibrato, a vibrato's middle, tremolo, pairs of strings and how they stand, notes and their confidence over strings that still ring, hearing as well after long playing as after a rest, ignoring a microphone's offset, and giving no reading for clicks, knocks, whistles, noise, hum or a fan.
+Everything about hearing is tested on synthesized sound, and none of it on a real oud. That covers accuracy, holding the octave, following a leap within 120 ms, slides and vibrato, a vibrato's middle, tremolo, pairs of strings and how they stand, notes and their confidence over strings that still ring, notes after a knock, a soft damping or an echo, hearing as well after long playing as after a rest, ignoring a microphone's offset, and giving no reading for clicks, knocks, whistles, noise, hum or a fan.
 
-The scenes are in tests/, and hosts/c/trials.c plays 18,500 random takes to the built library, in all but the last three settings of [this table](#how-often-it-misreads). Each kind of take has its own allowance for each way of misreading it, so one can't turn into another unnoticed. None may show a deep note that wasn't played, but for one that's plucked just as a slide ends.
+The scenes are in tests/, and hosts/c/trials.c plays 22,400 random takes to the built library, in all but the last three settings of [this table](#how-often-it-misreads), and all of [this one](#how-often-a-dying-sound-misleads-it). Each kind of take has its own allowance for each way of misreading it, so one can't turn into another unnoticed. None may show a deep note that wasn't played, but for one that's plucked just as a slide ends, and two with a knock, over a ringing string or in a strong echo.
 
-It plays 3,000 more with the slow needle. tests/slow.tests compares that with a plain mean of the ordinary readings, on vibratos, tremolos, pairs and lone slides.
+It plays 4,000 more with the slow needle. tests/slow.tests compares that with a plain mean of the ordinary readings, on vibratos, tremolos, pairs and lone slides.
 
 hosts/c/practice.c plays 832 random sessions of about 40 s, beside a fan, in hum, in hiss and in a quiet room. They check that plain notes are read after, or between, sounds that are missed or misread, and that the room then gets no reading. None of those notes may be lost, but for three in a hundred beside a fan, and one more in a hundred between chords.
 
@@ -209,14 +219,14 @@ slow/pairs.sh measures these, on takes that the tuner wasn't mended against. The
 | A dull tone, with nothing above its second harmonic | 1,800 | 165 | 0 | 0 | 0 |
 | A1 to C6, up to 100 cents apart and 12 dB softer | 1,800 | 3 | 1 | 2 | 0 |
 | One string that moves, or fades into the room | 3,600 | 0 | 0 | 0 | 0 |
-| A hard pluck that starts sharp | 1,800 | 17 | 0 | 0 | 0 |
-| A vibrato, a slide or a turned peg | 5,400 | 6 | 1 | 2 | 1 |
-| A click while it rings | 1,800 | 51 | 0 | 0 | 0 |
-| Another pluck, or a tremolo | 3,600 | 10 | 0 | 0 | 1 |
+| A hard pluck that starts sharp | 1,800 | 16 | 0 | 0 | 0 |
+| A vibrato, a slide or a turned peg | 5,400 | 2 | 1 | 2 | 1 |
+| A click while it rings | 1,800 | 47 | 0 | 0 | 0 |
+| Another pluck, or a tremolo | 3,600 | 10 | 0 | 0 | 0 |
 | Over ringing strings | 3,600 | 8 | 10 | 0 | 1 |
-| All | 32,400 | 291 | 13 | 4 | 4 |
+| All | 32,400 | 282 | 13 | 4 | 3 |
 
-The four that were wrongly together were pairs just 6 cents apart, for no more than 0.3 s. Those that were wrongly apart were so for no more than 0.1 s. Three were pairs 2 or 3 cents apart, and one was a single string whose pluck was taken for a click. These are the sounds that it's known to misjudge:
+The four that were wrongly together were pairs just 6 cents apart, for no more than 0.3 s. The three that were wrongly apart were pairs 2 or 3 cents apart, for no more than 0.1 s. These are the sounds that it's known to misjudge:
 - **A dull tone in the bass.** Its few harmonics beat too slowly to tell 3 cents from 6 through any noise or echo, so it often can't tell. Pluck nearer the bridge. Harmonics above the sixth, or above about 1.35 kHz, aren't used.
 - **A pair that's barely out of tune, and is moving or very uneven.** It may be called together for a moment. So may two strings of very different tones.
 - **A pair that's barely in tune, and is moving or has nearly faded.** It may be called apart for a moment.
@@ -230,12 +240,15 @@ slow/survey.sh measures these, in a quiet room, on takes that the tuner wasn't m
 | Setting | Takes | Misread |
 |-|-:|-:|
 | A vibrato on a lone note | 2,000 | 3 |
-| A vibrato over ringing strings | 2,000 | 32 |
+| A vibrato over ringing strings | 2,000 | 29 |
 | Fading notes, leaps, runs and tremolos | 7,000 | 7 |
-| Slides over ringing strings | 4,000 | 16 |
+| Plucks a quarter tone or more from the last, by turns or after a slide, a sharp start or a vibrato | 5,000 | 8 |
+| Slides over ringing strings | 4,000 | 11 |
 
 These are the sounds that it's known to misread, where the ordinary needle doesn't:
-- **A vibrato over ringing strings, or in a tremolo.** Its readings may stall on one side, which pulls the mean a few cents. A long stall is taken for a slide, and the swing shows until the mean has settled again. So is a vibrato of under 3 Hz over ringing strings.
+- **A vibrato over ringing strings.** Its readings may stall on one side, which pulls the mean a few cents. A long stall is taken for a slide, and the swing shows until the mean has settled again, so one of 40 cents may be shown nearly 30 off. A vibrato of under 3 Hz is taken for slides throughout, and swings as it does with the ordinary needle.
+- **A vibrato in a tremolo.** The strokes may catch only parts of its swings. One of 40 cents may then swing by 20 either way, or stay up to 16 to one side. It swings fully if its strokes are [taken for different notes](#hold-a-vibrato).
+- **A slide on a lone string.** It's trailed by half a second, so after a long one another degree is shown meanwhile. A quick fourth is still a tone short 0.2 s after she stops.
 - **A small slide over ringing strings.** One of a quarter tone or less may arrive some 20 ms late. One of up to about 150 cents is trailed by half a second, if the strings are too faint to be noticed, or are in tune with the note.
 - **A note that's close to a vibrato's swings.** It's taken for the same note, as [above](#hold-a-vibrato).
 
@@ -244,7 +257,7 @@ slow/survey.sh measures these, on takes that, but for one, the tuner wasn't mend
 
 | Setting | Takes | Misread | An octave high | A deep note |
 |-|-:|-:|-:|-:|
-| Ordinary notes, leaps, runs and clicks | 19,500 | 15 | 7 | 0 |
+| Ordinary notes, leaps, runs, phrases and clicks | 21,000 | 16 | 7 | 0 |
 | Thin notes, pairs and soft notes over ringing strings | 13,500 | 89 | 65 | 0 |
 | Tremolos over ringing strings | 6,000 | 37 | 19 | 0 |
 | Slides over ringing strings | 8,000 | 11 | 0 | 0 |
@@ -254,23 +267,25 @@ slow/survey.sh measures these, on takes that, but for one, the tuner wasn't mend
 | Vibratos over ringing strings | 2,000 | 8 | 1 | 0 |
 | A note that's plucked within 0.3 s of a slide | 1,000 | 9 | 2 | 2 |
 | Stiff strings, whose eighth harmonic is up to 11 cents sharp | 5,500 | 23 | 14 | 0 |
-| An echo that's 10 to 20 dB under the oud | 6,000 | 29 | 6 | 1 |
+| An echo that's 10 to 20 dB under the oud | 6,000 | 27 | 6 | 1 |
 | A fan that's 48 to 66 dB under full scale | 7,000 | 56 | 13 | 3 |
-| Clicks on faded pairs, whistles, knocks and dull notes | 10,500 | 278 | 262 | 0 |
+| Clicks on faded pairs, whistles, knocks and dull notes | 10,500 | 277 | 262 | 0 |
 | Soft notes in hum or hiss, and hum that starts late | 7,500 | 46 | 29 | 0 |
-| An echo that's only 3 to 10 dB under the oud | 6,000 | 282 | 17 | 21 |
+| An echo that's only 3 to 10 dB under the oud | 6,000 | 273 | 18 | 20 |
 | A fan that's 42 to 48 dB under full scale | 7,000 | 683 | 103 | 53 |
-| Hiss or rumble that's 30 to 48 dB under full scale | 6,000 | 1,146 | 30 | 79 |
+| Hiss or rumble that's 30 to 48 dB under full scale | 6,000 | 1,147 | 30 | 79 |
 
 Most of the other misreadings are a blank, an older string, or a reading that's up to 20 cents off. These are the sounds that it's known to misread:
 - **A pluck with next to no fundamental.** If the odd harmonics start with under about a fiftieth of the power, the note reads an octave high until they return. A pair of strings that's plucked almost exactly half a period apart does that.
-- **An octave leap that barely changes the sound.** That's a soft one from a note that had already faded to its overtone, or one that happens to cancel that overtone on a string that still rings. The reading stays in the old octave, as it did in 1 of the survey's 3,000 ordinary octave leaps. So did 6 of 1,500 dull leaps that were only a little louder than the overtone. A second pluck of the same note was taken for a leap in 3 of 1,500.
+- **An octave leap that barely changes the sound.** That's a soft one from a note that had already faded to its overtone, or one that happens to cancel that overtone on a string that still rings. The reading stays in the old octave, as it did in 2 of the survey's 4,500 ordinary octave leaps, both after a phrase over an open string. So did 5 of 1,500 dull leaps that were only a little louder than the overtone. A second pluck of the same note was taken for a leap in 3 of 1,500.
 - **A click on a pair that has faded to its overtone.** Near the quietest part of a beat, it may be taken for a leap. That's 6 clicks in a hundred, or 11 in hiss.
 - **A few notes and tremolos over ringing strings.** Most are an octave high, where nearly all of a thin note's odd power lies under an older string's partial. A deep note is very rare in a quiet room, but can happen: another seed has shown a few in 45,000 takes.
 - **A stiff string.** Its overtones pull the reading sharp of its fundamental. The takes allow as much as its eighth harmonic is sharp.
 - **A note that's not far above a fan or hum.** It may be pulled off pitch, or read in the wrong octave. Within about 20 dB of a fan, it may read as a deep note, or as the last note if it's one of that one's overtones. So it may in any room, straight after a note that was still sounding. As it fades into a fan, it may show as a deep note for up to half a second.
 - **A strong echo, a loud fan or a loud room.** The rules don't hold in the last three settings. A loud fan got a reading with nobody playing in 37 of 1,500 takes, and a quieter one in none.
-- **Hum that starts late.** It reads as a note until it's learned. After 12 s of clicks and notes, 1 hum in a hundred still did.
+- **Hum that starts late.** It reads as a note until it's learned. After 12 s of clicks and notes, 1 hum in a hundred still did. A microphone that wakes late, even by 20 ms, makes any hum such a one, so it's shown for about 2 s with nobody playing.
+- **A soft reference tone.** After 10 s or more it's taken for the room. Notes that follow it at once, and aren't much louder, then get no reading until she pauses for about 3 s.
+- **A string that rings in sympathy.** If it outlasts her note, it's shown in that note's place, though she never plucked it.
 - **A knock that rings on.** One that takes over 30 ms or so to fall to a third can't be told from a short note.
 - **A few slides over ringing strings.** One that lands within a tone or so of a bass string may be pulled up to about 30 cents off. One on a thin pair near C5 may go blank, if its strongest harmonic is at the quietest part of a beat.
 - **A slide that can't be followed.** A note that's softer than the strings may be left on one of their overtones, or on the pitch that it started from, above all in the bass. A longer or quicker slide may be taken for a pluck, and read in the wrong octave.
@@ -281,3 +296,26 @@ Most of the other misreadings are a blank, an older string, or a reading that's 
 - **A note within about 30 cents of a ringing string.** The two may read as a pair does, between their pitches.
 - **A very soft note over one string.** A note that's plucked more than 12 dB more softly than the string was has no rule, and may be missed or misread.
 - **A note below C2 over several strings.** Within a tone or so of a ringing bass string, it may read up to about 15 cents off.
+
+## How often a dying sound misleads it
+slow/survey.sh measures these too, on takes that the tuner wasn't mended against. They're meant to be hard: about half of the knocks, dampings and echoes are right at [their limits](#sounds-that-die-away), and most leaps come within half a second of the last pluck. Many notes are thin, hollow or pairs. A take counts if any reading from 250 ms on is wrong or missing.
+
+| Setting | Takes | Misread | An octave high | A deep note |
+|-|-:|-:|-:|-:|
+| A knock on a lone note, in a quiet room or in hum | 2,500 | 6 | 6 | 0 |
+| A knock over a ringing string | 1,000 | 26 | 5 | 7 |
+| A leap, or any other note, after a soft damping | 4,000 | 15 | 9 | 0 |
+| The same in hum | 1,500 | 38 | 37 | 0 |
+| A leap over ringing strings, after a soft damping | 1,000 | 28 | 6 | 0 |
+| A beating pair that's plucked again, counted from 120 ms | 1,000 | 12 | 11 | 1 |
+| A plain note's leap in a strong echo | 1,000 | 3 | 0 | 0 |
+| Any tone's leap, or a hollow note again, in a strong echo | 2,000 | 106 | 83 | 0 |
+| A leap over ringing strings, in a strong echo | 2,000 | 61 | 2 | 0 |
+| A knock or a soft damping, as well as a strong echo | 2,000 | 98 | 25 | 12 |
+
+Most of the other misreadings leave the last note, or an older string, showing. These are the sounds that it's known to misread:
+- **A thin or hollow note, straight after one at its own pitch.** The dying note or its echo may cancel the few odd harmonics that it has, or hum may hide them. It then reads an octave high. That's up to 9 such notes in a hundred.
+- **A knock over a ringing string.** The string may be shown in the note's place, or the knock may leave a deep note.
+- **A leap over ringing strings.** It may stay in the old octave if a string lies on the lower note's odd harmonics, since they then seem to ring on. So it may if the string is a pair that beats widely, however the last note was damped.
+- **A leap that's much softer than the note before, or two dying sounds at once.** What's left of the last note may still be too loud at 250 ms.
+- **A reflection that comes as a second strike.** It may blank the reading for a moment, as a click does.
