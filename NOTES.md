@@ -1,8 +1,5 @@
 # Notes
 
-## Open questions
-- How late, or how long, may an echo be? The rules only say that it's 10 dB under the oud. I took one reflection that's 10 to 150 ms late, or a reverberation of up to 0.6 s. A later or longer one may hide a leap for more than 250 ms.
-
 ## Rules that must always hold
 1. A half-flat that I play correctly reads as in tune. I'm always measured against the nearest degree of my own table, and sharp is never shown as flat.
 2. The reading stays in its octave while my note fades, even when an overtone is louder than the fundamental.
@@ -21,7 +18,7 @@
 15. With the slow needle, a note that I pluck a quarter tone or more from the last is shown as itself.
 
 ## Other rules
-- The rules hold with an echo that's at least 10 dB under the oud, and a fan that's at least 48 dB under full scale.
+- The rules hold with an echo that's at least 10 dB under the oud, and a fan that's at least 48 dB under full scale. An echo is one reflection that's 10 to 150 ms late, or a reverberation of up to 0.6 s.
 - They hold for a pluck that comes with a knock of up to 30 ms and up to twice the amplitude of its strongest harmonic, and after a damping of up to 50 ms. Each time is that in which the sound falls by e.
 - They hold for a slide or a vibrato over ringing strings. They needn't for a tremolo of over ten plucks a second, or a knock that rings for over 30 ms.
 - They hold for a vibrato of up to 40 cents either way and 7 Hz, with four reads in five.
