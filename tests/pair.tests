@@ -77,6 +77,19 @@ test "a thin pair is apart, though its lower string is plucked late" {
   expect not_apart(scene.play(), 1.0, 1.71, (0, 1), (0.0, 12.0)) == []
 }
 
+test "a pair that's plucked with a knock is apart, with either needle" {
+  var scene = pair_of(1535.0, 1565.0)
+  scene.pluck_knock(0.2, hz: 110.0, life: 0.02, level: 4000.0)
+  expect not_apart(scene.play(is_slow: each(false, true)), 0.6, 1.7, (2, 1), (-15.0, 15.0)) == []
+}
+
+test "a pair is apart after its lower octave is damped softly, with either needle" {
+  var scene = new_take(1.95)
+  scene.plain_pluck(200.0, at: 0.2, until: 0.45, damping: 0.05)
+  pluck_pair(edit scene, 1385.0, 1415.0, at: 0.45)
+  expect not_apart(scene.play(is_slow: each(false, true)), 0.85, 1.95, (1, 1), (-15.0, 15.0)) == []
+}
+
 test "both strings are measured from the reading's degree, in whichever table is asked about" {
   scene = pair_of(390.0, 440.0)
   expect not_apart(scene.play(), 0.6, 1.7, (2, 0), (40.0, 90.0)) == []

@@ -178,6 +178,16 @@ test "hum is soon learned if the switch clicks as the tuner comes on" {
   expect scene.play().read_times(2.5, 5.0) == []
 }
 
+test "hum is learned though the microphone wakes late, and a note is then read over it" {
+  var scene = Take(5.0, rate: 48_000)
+  for (hz, level) in [(60.0, 100.0), (120.0, 100.0), (180.0, 60.0)] { scene.sine(hz, level) }
+  scene.wake_at(0.02)
+  scene.plain_pluck(350.0, at: 4.0)
+  heard = scene.play()
+  expect heard.read_times(3.0, 4.0) == []
+  expect heard.missed_times(4.12, 5.0, 350.0, within: 5.0) == []
+}
+
 test "a soft tone is read for 10 s, and is then learned between a metronome's clicks" {
   var scene = Take(25.0)
   scene.beep(440.0, at: 1.0, level: 200.0)

@@ -33,6 +33,20 @@ test "an edit to the table or the tonic counts at once" {
   expect sikah.degree == 0 and sikah.octave == 0 and sikah.cents.abs() < 1.0
 }
 
+test "both forms of Saba's top degree count, in any octave" {
+  (d3, saba) = (146.8324, [0.0, 150.0, 300.0, 400.0, 700.0, 800.0, 1000.0, 1100.0])
+  (cents, degree, octave) = each((1300.0, 7, 0), (100.0, 7, -1), (1400.0, 0, 1), (350.0, 1, 0))
+  var scene = Take(1.2, rate: 48_000), tuner = Tuner(48_000)
+  scene.plain_pluck(cents, at: 0.2)
+  samples = scene.samples()
+  tuner.listen(samples[..480 * 31])
+  for frame in 31..120 {
+    tuner.listen(samples[480 * frame..480 * (frame + 1)])
+    reading = tuner.read(d3, saba) else panic("no reading")
+    expect (reading.degree, reading.octave) == (degree, octave) and reading.cents.abs() <= 5.0
+  }
+}
+
 // The proofs take the logarithm on trust, so this works back from the reading without one.
 test "a reading leads back to the frequency that was heard, from any tonic" (steps: List<u16>) {
   tuner = tuner_hearing(each(-1500.0, 350.0, 3600.0))
@@ -58,6 +72,13 @@ test "a half-flat reads as in tune within 120 ms, at any sample rate" {
   scene.click(0.1)
   scene.noise(30.0)
   expect scene.play().missed_times(0.22, 0.6, 350.0, within: 1.0) == []
+}
+
+test "A1 and C6 are read at the lowest and the highest sample rates" {
+  cents = each(-1500.0, 3600.0)
+  var scene = Take(1.2, rate: each(8_000, 192_000))
+  scene.plain_pluck(cents, at: 0.2, tone: [1.0, 1.0 / 2.0, 1.0 / 3.0, 0.0, 0.0, 0.0])
+  expect scene.play().missed_times(0.32, 1.2, cents, within: 5.0) == []
 }
 
 test "a half-flat on a stiff string reads as in tune, and errs only on the sharp side" {

@@ -63,6 +63,12 @@ test "a quick vibrato in the bass is shown as flat as its middle is" {
   expect places(heard, 0.8, 1.7) == Set.of([(2, -1)])
 }
 
+test "the slow needle shows the middle of a vibrato that's plucked with a knock" {
+  var scene = vibrato(1550.0, depth: 20.0, hz: 5.0)
+  scene.pluck_knock(0.2, hz: 110.0, life: 0.02, level: 4000.0)
+  expect scene.play(is_slow: true).missed_times(0.95, 1.7, 1550.0, within: 3.0) == []
+}
+
 test "a steady note is read as soon, and for as long, as with the switch off" {
   var scene = new_take(1.7)
   scene.plain_pluck(700.0, at: 0.2, until: 1.2)
@@ -249,6 +255,17 @@ test "a quarter tone's correction is shown though each pluck starts sharp" {
   heard =
     two_notes(age => 400.0 + 10.0 * (-age / 0.1).exp(), age => 350.0 + 10.0 * (-age / 0.1).exp())
   expect heard.missed_times(1.12, 2.0, 350.0, within: 7.0) == []
+}
+
+test "a pluck that's 60 cents from a vibrato's middle is shown as itself on the slow needle" {
+  heard = two_notes(age => 350.0 + 20.0 * (tau * 5.0 * age).sin(), _ => 410.0)
+  expect heard.missed_times(1.12, 2.0, 410.0, within: 3.0) == []
+}
+
+test "a pluck that's 30 cents from a vibrato's middle is the same note to the slow needle" {
+  heard = two_notes(age => 350.0 + 20.0 * (tau * 5.0 * age).sin(), _ => 380.0)
+  expect heard.at(1.12) is some(it) and it.hz < hz_at(380.0 - 15.0)
+  expect heard.missed_times(1.62, 2.0, 380.0, within: 3.0) == []
 }
 
 test "it shows the newest note over ringing strings, and goes back when that's damped" {

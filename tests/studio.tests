@@ -207,6 +207,11 @@ pub fn Take.offset(edit self, by: Int) {
   for edit sample in @sound { sample = sample.trunc() + F64(by) }
 }
 
+// A microphone that wakes late gives zeros until then.
+pub fn Take.wake_at(edit self, time: F64) {
+  for n in 0..count(time, @rate) { @sound[n] = 0.0 }
+}
+
 pub fn Take.samples(self) -> List<i16> { @sound.map(x => i16(x.to_int_clamped(-32_768, 32_767))) }
 
 // What the tuner read, in Rast on C3, after each 10 ms, and what it said of the note's strings.
