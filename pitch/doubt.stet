@@ -3,11 +3,11 @@
 // The verdict on a pluck comes while a knock, a damped note or an echo may still be dying, and
 // their partials can pass for a lower note's. So those are watched, where no string hides them.
 
-import ./intake { History }
 import ./note { Crowd, Note }
+import ./sound { Sound }
 import ./spectrum { Powers, partial, period_of }
 import ./timbre { Timbre }
-import ./wave { Wave, is_within }
+import ./wave { is_within }
 
 // These are in frames from the verdict. By the first look, most of the spectrum's window is new.
 const first_look = 6
@@ -45,17 +45,10 @@ pub fn Doubt.aged(self) -> Doubt? {
 
 // Returns the note that's really sounding, if it's an overtone of the one that's `shown`. `older`
 // is the most that the ringing strings can have.
-pub fn Doubt.higher_note(
-  self,
-  history: History,
-  whole: Wave,
-  shown: Note,
-  older: Powers,
-  noise: F64,
-) -> Note? {
+pub fn Doubt.higher_note(self, sound: Sound, shown: Note, older: Powers) -> Note? {
   if @age < first_look or @age % 2 != 0 or not @is_of(shown) { return none }
 
-  now = spectrum.of(history)
+  now = spectrum.of(sound.history)
   heard = spectrum.powers_of(now)
   sure = spectrum.powers_beyond(heard, older)
   for harmonic in reverse 2..=4 {
@@ -67,7 +60,7 @@ pub fn Doubt.higher_note(
       first_share: spectrum.harmonics(sure, higher) / spectrum.total(heard),
     }
 
-    return note.exactly_near(history, whole, period_of(higher), noise)
+    return note.exactly_near(sound, period_of(higher))
       else note.among(crowd, now, period_of(higher))
   }
 

@@ -1,11 +1,11 @@
 // Follows a note that slides among ringing strings. The correlation loses such a note where it
 // meets their partials, and the forecast takes it for a new pluck.
 
-import ./intake { History }
 import ./note { Crowd, Note }
+import ./sound { Sound }
 import ./spectrum { Powers, harmonics, period_of, total }
 import ./timbre { Timbre }
-import ./wave { Wave }
+import ./wave
 
 // Anything less than this, in cents, may be only a string's pull on the note.
 pub const least_move = 8.0
@@ -153,12 +153,12 @@ pub fn Finger.confirms(self, held: Note, is_alone: Bool, noise: F64) -> Bool {
 }
 
 // Measures the note afresh, if it can be made out.
-pub fn Finger.measure(self, history: History, whole: Wave, older: Powers, noise: F64) -> Note? {
-  (now, period) = (spectrum.of(history), period_of(@frequency))
+pub fn Finger.measure(self, sound: Sound, older: Powers) -> Note? {
+  (now, period) = (spectrum.of(sound.history), period_of(@frequency))
 
   // Looking for one string to cancel is slow, and can't succeed until the note is still.
   var found: Note? = none
-  if @frames_still % 5 == 4 { found = note.exactly_near(history, whole, period, noise) }
+  if @frames_still % 5 == 4 { found = note.exactly_near(sound, period) }
 
   // A note that's softer than the strings is too easily lost among them on a long way.
   may_be_lost = @farthest > 80.0 and @timbre.power() < 0.35 * @frames[span - 1].power
@@ -167,7 +167,7 @@ pub fn Finger.measure(self, history: History, whole: Wave, older: Powers, noise:
     found = note.among(crowd, now, period)
   }
 
-  if @has_left((try found).frequency(), spectrum.powers_of(now), older, noise) {
+  if @has_left((try found).frequency(), spectrum.powers_of(now), older, sound.noise) {
     none
   } else {
     found

@@ -3,6 +3,7 @@
 import math { tau }
 import ./intake { History, history_size }
 import ./partials { Overlaps }
+import ./sound { Sound }
 import ./spectrum { Spectrum, frequency_of, period_of }
 import ./wave { Dip, Echo, Period, Wave, is_within, overtone_margin, shortest_note }
 
@@ -70,10 +71,11 @@ pub fn Note.is_alone(self, history: History, noise: F64) -> Bool {
   @harmonic == 1 and @ringing is none and @is_exact(noise) and @has_fundamental(history)
 }
 
-// Returns the note's octave or twelfth, if all that's under that could be the room, whose share of
-// the sound is `noise`. A fan that's pitched under a note would otherwise pass for its fundamental.
+// Returns the note's octave or twelfth, if all that's under that could be the room. A fan that's
+// pitched under a note would otherwise pass for its fundamental.
 // Returns none if the note was found by canceling a string, and could be the room itself.
-pub fn Note.above_room(self, whole: Wave, noise: F64) -> Note? {
+pub fn Note.above_room(self, sound: Sound) -> Note? {
+  Sound { whole, noise, .. } = sound
   if @ringing is some(string) {
     return if whole.misfit_at(string) < 8.0 * noise { none } else { self }
   }
@@ -91,9 +93,10 @@ pub fn Note.above_room(self, whole: Wave, noise: F64) -> Note? {
 
 // Returns the note's highest overtone that has nothing under it but hum, if there's one. Any note
 // nearly repeats together with hum at some deep pitch. `mains` is the hum's period.
-pub fn Note.above_hum(self, history: History, whole: Wave, mains: Echo, noise: F64) -> Note? {
+pub fn Note.above_hum(self, sound: Sound, mains: Echo) -> Note? {
   if @ringing is not none { return none }
 
+  Sound { history, whole, noise } = sound
   rest = Wave.without(history, mains)
   for harmonic in reverse 2..=max_harmonic {
     period = Period.of(@dip.period / F64(harmonic)) else continue
@@ -158,7 +161,8 @@ fn clear_note(heard: Wave) -> Note? {
 }
 
 // Looks near `period` for a note that's exact, either alone or with one string canceled.
-pub fn exactly_near(history: History, whole: Wave, period: F64, noise: F64) -> Note? {
+pub fn exactly_near(sound: Sound, period: F64) -> Note? {
+  Sound { history, whole, noise } = sound
   if follow_period(whole, period) is some(dip) and (Note { dip }).is_exact(noise) {
     return Note { dip }
   }

@@ -11,6 +11,7 @@ import ./intake { History }
 import ./note { Crowd, Note }
 import ./partials
 import ./predictor { is_sudden }
+import ./sound { Sound }
 import ./spectrum { Powers, Spectrum, is_harmonic, period_of }
 import ./wave { Wave, is_within }
 
@@ -198,13 +199,8 @@ pub type Verdict =
   | no_note
 
 // Call this when a verdict is due. `found` is the note that the correlation points to.
-pub fn Strings.judge(
-  edit self,
-  history: History,
-  whole: Wave,
-  found: Note?,
-  noise: F64,
-) -> Verdict {
+pub fn Strings.judge(edit self, sound: Sound, found: Note?) -> Verdict {
+  Sound { history, noise, .. } = sound
   strike = @strike.take() else return :uncontested
   now = spectrum.of(history)
   var outcome = strike.forecast.compare(now, spectrum.of(history, frames_ago: 2))
@@ -228,17 +224,17 @@ pub fn Strings.judge(
 
   var newest: Note? = none
   if plucked is some(frequency) {
-    newest = confirmed(outcome, frequency, found, history, noise)
-      else uncrowded(outcome, frequency, history, whole, noise)
+    newest = confirmed(outcome, frequency, found, sound)
+      else uncrowded(outcome, frequency, sound)
       else crowded(outcome, frequency, earlier, now)
   } else if strike.is_tremolo {
     // The forecast may have had the note in it already.
     return :uncontested
   } else if strike.earlier is some(it) and not outcome.has_stopped(it.frequency()) {
-    newest = note.exactly_near(history, whole, it.period(), noise)
+    newest = note.exactly_near(sound, it.period())
       else note.among(it.crowd else Crowd {}, now, it.period())
   } else {
-    return after_damping(outcome, found, history, whole, noise)
+    return after_damping(outcome, found, sound)
   }
 
   // A slide on a lone string can match a little of the forecast by chance.
@@ -263,11 +259,11 @@ pub fn Strings.judge(
 
 // Call this on each frame. It returns a note that couldn't be measured at its verdict, if it can be
 // now that a knock or a damped note has died.
-pub fn Strings.seek(edit self, history: History, whole: Wave, noise: F64) -> Note? {
+pub fn Strings.seek(edit self, sound: Sound) -> Note? {
   is_time = @frames_since_strike is 13 | 17 | 21
   if not (@is_note_lost and is_time) { return none }
 
-  found = try note.exactly_near(history, whole, period_of(try @sought), noise)
+  found = try note.exactly_near(sound, period_of(try @sought))
   @is_note_lost = false
   found
 }
@@ -377,24 +373,25 @@ fn is_slide(outcome: Outcome, earlier: F64?, plucked: F64?, found: Note?) -> Boo
 
 // Returns the correlation's note if it's the one that was plucked. Over one string, the correlation
 // tells close notes apart better than the spectrum does.
-fn confirmed(outcome: Outcome, plucked: F64, found: Note?, history: History, noise: F64) -> Note? {
+fn confirmed(outcome: Outcome, plucked: F64, found: Note?, sound: Sound) -> Note? {
   exact = try found
-  if not exact.is_exact(noise) { return none }
+  if not exact.is_exact(sound.noise) { return none }
   if is_within(exact.frequency(), plucked, 0.03) { return exact }
 
   // Canceling a string can cancel a thin note's odd harmonics too, or leave an older string.
   explained = outcome.explained_by(plucked)
   if not is_within(exact.frequency(), plucked, 0.12) and explained > 0.8 { return none }
 
-  is_real = exact.harmonic == 1 and (exact.ringing is not none or exact.has_fundamental(history))
+  is_real =
+    exact.harmonic == 1 and (exact.ringing is not none or exact.has_fundamental(sound.history))
   fits = outcome.explained_by(exact.frequency()) > max(0.8 * explained, 0.5)
   if is_real and fits { exact } else { none }
 }
 
 // Returns the note that was plucked, if it has no more than one string under it.
-fn uncrowded(outcome: Outcome, plucked: F64, history: History, whole: Wave, noise: F64) -> Note? {
+fn uncrowded(outcome: Outcome, plucked: F64, sound: Sound) -> Note? {
   if not outcome.explained_by(plucked) > 0.7 { return none }
-  note.exactly_near(history, whole, period_of(plucked), noise)
+  note.exactly_near(sound, period_of(plucked))
 }
 
 // Returns the note that was plucked, if it can be made out from the spectrum alone.
@@ -408,16 +405,10 @@ fn crowded(outcome: Outcome, plucked: F64, earlier: F64?, now: Spectrum) -> Note
 }
 
 // When the newest note is damped, the reading goes back to the loudest string that's left.
-fn after_damping(
-  outcome: Outcome,
-  found: Note?,
-  history: History,
-  whole: Wave,
-  noise: F64,
-) -> Verdict {
+fn after_damping(outcome: Outcome, found: Note?, sound: Sound) -> Verdict {
   loudest = period_of(outcome.loudest())
-  if note.exactly_near(history, whole, loudest, noise) is some(left) { return :newest(left) }
+  if note.exactly_near(sound, loudest) is some(left) { return :newest(left) }
 
   // Those strings may go on repeating together at the pitch of the one that was damped.
-  if found?.has_fundamental(history) == false { :no_note } else { :uncontested }
+  if found?.has_fundamental(sound.history) == false { :no_note } else { :uncontested }
 }

@@ -11,18 +11,15 @@ import ./intake { History, rate }
 import ./needle { Hz, Needle }
 import ./note { Note, faint_misfit, max_slide }
 import ./predictor { is_sudden }
+import ./proposal { Agreement }
 import ./room { Room }
+import ./sound { Sound }
 import ./spectrum { Powers, frequency_of, powers_of }
 import ./strings { Strings }
 import ./wave { Wave, is_within }
 
-// A note begins once this many frames in a row agree on it.
-const frames_to_agree = 3
-
 pub type Confidence = F64 where 0.0 <= it <= 1.0
 pub data Pitch { hz: Hz, confidence: Confidence }
-
-type Candidate { period: F64, frames: Int } where 1 <= frames < frames_to_agree
 
 pub type Tracker {
   // The last note. It's kept when it sinks into the noise, which it may come out of.
@@ -36,7 +33,7 @@ pub type Tracker {
   aftermath: Aftermath? = none,
   // Before the first note there's no attack to judge, but a strike has to settle all the same.
   frames_to_wait: Size = 0,
-  candidate: Candidate? = none,
+  agreement: Agreement? = none,
   strings: Strings = Strings(),
   // There's a finger for as long as the note may be sliding. `unmoved` is the note before that.
   finger: Finger? = none,
@@ -93,11 +90,12 @@ pub fn Tracker.step(edit self, history: History) -> Pitch? {
   prove Wave.of(history).power > 43.0
 
   noise = @room.share_of(whole.power)
+  sound = Sound { history, whole, noise }
   held = @note?.follow(heard, hiss: if @room.has_pitch() { 0.0 } else { noise })
-  if @watch_for_slide(history, noise) { return @slide(history, whole, held, noise) }
+  if @watch_for_slide(history, noise) { return @slide(sound, held) }
 
   if @strings.is_due() {
-    verdict = @strings.judge(history, whole, @propose(history, whole, heard, held), noise)
+    verdict = @strings.judge(sound, @propose(sound, heard, held))
     if @strings.was_click and edit @aftermath is some(it) { it.mark_click() }
     match verdict {
       :uncontested => {}
@@ -106,7 +104,7 @@ pub fn Tracker.step(edit self, history: History) -> Pitch? {
     }
   }
 
-  if @strings.seek(history, whole, noise) is some(lost) { return @begin(lost, whole) }
+  if @strings.seek(sound) is some(lost) { return @begin(lost, whole) }
 
   if @needle is not none and @attack is none and @note is some(last) {
     followed = if last.crowd is some(crowd) {
@@ -118,15 +116,16 @@ pub fn Tracker.step(edit self, history: History) -> Pitch? {
     if @strings.notice_spoiled(followed, noise) {
       @attack = Attack(heard, last)
     } else if followed is some(same) {
-      return @go_on(history, whole, same, noise)
+      return @go_on(sound, same)
     }
   }
 
-  found = @propose(history, whole, heard, held)
+  found = @propose(sound, heard, held)
   is_admitted =
     found is some(it) and not @may_be_room(held, noise) and @strings.admit(it, history, noise)
   is_astray = found is some(it) and @finger?.rules_out(it) == true
-  if @agrees(found) and is_admitted and not is_astray and @frames_to_wait == 0 {
+  @agreement = found.map(it => Agreement(it, @agreement))
+  if @agreement?.is_reached() == true and is_admitted and not is_astray and @frames_to_wait == 0 {
     return @begin(try found, whole)
   }
 
@@ -149,7 +148,7 @@ pub fn Tracker.step(edit self, history: History) -> Pitch? {
 
 fn Tracker.fall_silent(edit self) {
   @strings.fall_silent()
-  (@needle, @candidate, @finger, @has_fallen_silent) = (none, none, none, true)
+  (@needle, @agreement, @finger, @has_fallen_silent) = (none, none, none, true)
 }
 
 // Returns whether anything was struck in this frame, however faintly.
@@ -260,16 +259,17 @@ fn Tracker.may_have_left(self, unmoved: Note) -> Bool {
 }
 
 // Reads a note that's sliding. `held` is where the correlation has followed it to.
-fn Tracker.slide(edit self, history: History, whole: Wave, held: Note?, noise: F64) -> Pitch? {
+fn Tracker.slide(edit self, sound: Sound, held: Note?) -> Pitch? {
+  Sound { whole, noise, .. } = sound
   moving = try @finger
   found = if held is some(it) and moving.confirms(it, not @strings.are_ringing, noise) {
     held
   } else {
-    moving.measure(history, whole, @strings.older, noise)
+    moving.measure(sound, @strings.older)
   }
 
   @strings.slide(found)
-  @candidate = none
+  @agreement = none
   if not @strings.is_struck() { @attack = none }
   @needle = if found is none { none } else { @needle?.trusting(whole.power) }
   @sound(try found, whole)
@@ -289,36 +289,11 @@ fn Tracker.without_ringing(edit self, history: History, whole: Wave) -> Wave {
   if is_cleaner { rest } else { whole }
 }
 
-// Returns the clear note that this frame alone points to. `held` is the last note, if it still
-// fits.
-fn Tracker.propose(self, history: History, whole: Wave, heard: Wave, held: Note?) -> Note? {
-  if @attack is some(strike) and not strike.is_settled() { return none }
-
-  var same = held else return @search(history, whole, @attack?.earlier else @note)
-  if @attack is some(strike) {
-    if strike.has_stranger(heard, same) {
-      // The stranger may be only the tail of a knock.
-      if not Wave.without(history, same.dip.period).is_sustained() { return none }
-      if @search(history, whole, strike.earlier) is some(other) and not other.is_harmonic_of(same) {
-        return other
-      }
-    }
-
-    same = strike.choose_octave(heard, same)
+fn Tracker.propose(self, sound: Sound, heard: Wave, held: Note?) -> Note? {
+  match @attack {
+    some(attack) => proposal.after_attack(attack, sound, heard, held, @room)
+    none => proposal.without_attack(@note, sound, heard, held, @room)
   }
-
-  if same.is_clear(heard) { same } else { none }
-}
-
-// Looks for a clear note afresh, leaving out what the room could account for.
-fn Tracker.search(self, history: History, whole: Wave, last: Note?) -> Note? {
-  found = try note.search(history, whole, last)
-  noise = @room.share_of(whole.power)
-  if @room.hum is some(mains) and found.above_hum(history, whole, mains, noise) is some(higher) {
-    return higher
-  }
-
-  if @room.has_pitch() { found.above_room(whole, noise) } else { found }
 }
 
 // Returns whether a note that's found now may be the room's, or where the room repeats together
@@ -328,18 +303,10 @@ fn Tracker.may_be_room(self, held: Note?, noise: F64) -> Bool {
   not @has_fallen_silent and held is none and @attack is none and noise > 0.002
 }
 
-// Counts the frames in a row that have found the same pitch, and says if there are enough.
-fn Tracker.agrees(edit self, found: Note?) -> Bool {
-  last = @candidate.take()
-  period = found?.period() else return false
-  frames = if last is some(it) and is_within(period, it.period, 0.02) { it.frames + 1 } else { 1 }
-  @candidate = Candidate { period, frames: min(frames, frames_to_agree - 1) }
-  frames == frames_to_agree
-}
-
 // Reads the `same` note as in the last frame, unless it owed its pitch to a sound that has died.
-fn Tracker.go_on(edit self, history: History, whole: Wave, same: Note, noise: F64) -> Pitch? {
-  if @second_look(history, whole, same, noise) is some(real) {
+fn Tracker.go_on(edit self, sound: Sound, same: Note) -> Pitch? {
+  whole = sound.whole
+  if @second_look(sound, same) is some(real) {
     @strings.correct(real)
     (@finger, @last_heard) = (none, whole)
     return @begin(real, whole)
@@ -351,17 +318,18 @@ fn Tracker.go_on(edit self, history: History, whole: Wave, same: Note, noise: F6
   @sound(same, whole)
 }
 
-fn Tracker.second_look(edit self, history: History, whole: Wave, shown: Note, noise: F64) -> Note? {
+fn Tracker.second_look(edit self, sound: Sound, shown: Note) -> Note? {
+  Sound { whole, noise, .. } = sound
   if edit @aftermath is some(it) {
     if not @strings.are_ringing and it.thin_note(whole, shown, noise) is some(thin) { return thin }
     if it.higher_note(whole, shown, noise) is some(higher) { return higher }
   }
 
-  @strings.doubt?.higher_note(history, whole, shown, @strings.older, noise)
+  @strings.doubt?.higher_note(sound, shown, @strings.older)
 }
 
 fn Tracker.begin(edit self, found: Note, whole: Wave) -> Pitch? {
-  (@attack, @candidate, @needle, @unmoved) = (none, none, none, found)
+  (@attack, @agreement, @needle, @unmoved) = (none, none, none, found)
   @has_begun = true
   @room.start_note()
   @sound(found, whole)
