@@ -6,15 +6,15 @@
 
 import ./aftermath { Aftermath }
 import ./attack { Attack, Onsets, frames_to_settle }
-import ./finger { Finger, cents_over, least_move }
 import ./intake { History, rate }
 import ./needle { Hz, Needle }
 import ./note { Note, faint_misfit, max_slide }
 import ./predictor { is_sudden }
 import ./proposal { Agreement }
 import ./room { Room }
+import ./slide { Motion, SlideWatch }
 import ./sound { Sound }
-import ./spectrum { Powers, frequency_of, powers_of }
+import ./spectrum
 import ./strings { Strings }
 import ./wave { Wave, is_within }
 
@@ -35,9 +35,7 @@ pub type Tracker {
   frames_to_wait: Size = 0,
   agreement: Agreement? = none,
   strings: Strings = Strings(),
-  // There's a finger for as long as the note may be sliding. `unmoved` is the note before that.
-  finger: Finger? = none,
-  unmoved: Note? = none,
+  slide: SlideWatch = SlideWatch(),
   // Whether the sound has sunk into the room at any time since a note was last read.
   has_fallen_silent: Bool = true,
   // Whether the last frame had a pluck, a click or a damping in it, and not just a beat.
@@ -49,7 +47,7 @@ pub type Tracker {
 pub fn Tracker.new() -> Tracker { Tracker {} }
 
 // Returns the most that the partials which ring under the newest note can have.
-pub fn Tracker.older(self) -> Powers { @strings.older }
+pub fn Tracker.older(self) -> spectrum.Powers { @strings.older }
 
 // Returns whether older strings are known to ring under the newest note.
 pub fn Tracker.are_ringing(self) -> Bool { @strings.are_ringing }
@@ -92,7 +90,7 @@ pub fn Tracker.step(edit self, history: History) -> Pitch? {
   noise = @room.share_of(whole.power)
   sound = Sound { history, whole, noise }
   held = @note?.follow(heard, hiss: if @room.has_pitch() { 0.0 } else { noise })
-  if @watch_for_slide(history, noise) { return @slide(sound, held) }
+  if @watch_for_slide(sound) is :sliding { return @read_slide(sound, held) }
 
   if @strings.is_due() {
     verdict = @strings.judge(sound, @propose(sound, heard, held))
@@ -123,7 +121,7 @@ pub fn Tracker.step(edit self, history: History) -> Pitch? {
   found = @propose(sound, heard, held)
   is_admitted =
     found is some(it) and not @may_be_room(held, noise) and @strings.admit(it, history, noise)
-  is_astray = found is some(it) and @finger?.rules_out(it) == true
+  is_astray = found is some(it) and @slide.rules_out(it)
   @agreement = found.map(it => Agreement(it, @agreement))
   if @agreement?.is_reached() == true and is_admitted and not is_astray and @frames_to_wait == 0 {
     return @begin(try found, whole)
@@ -148,7 +146,8 @@ pub fn Tracker.step(edit self, history: History) -> Pitch? {
 
 fn Tracker.fall_silent(edit self) {
   @strings.fall_silent()
-  (@needle, @agreement, @finger, @has_fallen_silent) = (none, none, none, true)
+  @slide.stop_following()
+  (@needle, @agreement, @has_fallen_silent) = (none, none, true)
 }
 
 // Returns whether anything was struck in this frame, however faintly.
@@ -166,7 +165,7 @@ fn Tracker.watch_for_attack(edit self, history: History) -> Bool {
     @last_heard.power,
     is_sounding: @needle is not none,
     is_ringing: @strings.are_ringing,
-    may_be_sliding: @finger is not none or @strings.is_struck(),
+    may_be_sliding: @slide.is_following() or @strings.is_struck(),
   )
 
   @is_sudden = @onsets.is_sudden
@@ -210,64 +209,16 @@ fn Tracker.watch_for_end(edit self, heard: Wave) {
   }
 }
 
-// Returns whether the note is sliding. Following it takes a spectrum on every frame, so that's only
-// done from the first sign of a slide until the note is at rest.
-fn Tracker.watch_for_slide(edit self, history: History, noise: F64) -> Bool {
-  // The first reading of a note among others is rough, so settling from there is no move.
-  if @strings.has_just_judged() and @unmoved?.crowd is not none { @unmoved = @note }
-  if @finger is none and @unmoved is some(unmoved) and @may_have_left(unmoved) {
-    // The needle trails the note by about as much as this spectrum does.
-    before = powers_of(spectrum.of(history, frames_ago: 3))
-    rough = @needle.map(steady => frequency_of(F64(rate) / steady.hz)) else unmoved.frequency()
-    @finger = finger.find(before, @strings.older, rough, unmoved.crowd, noise)
-    @unmoved = @note
-  }
-
-  edit moving = @finger else return false
-  heard = powers_of(spectrum.of(history))
-  if moving.follow(heard, @strings.older, noise) {
-    (is_struck, is_alone) = (@strings.is_struck(), not @strings.are_ringing)
-    if moving.is_sliding(@onsets.errors.persistence(), is_struck, is_alone) { return true }
-    if not (is_struck or is_alone)
-        and moving.has_left(moving.frequency, heard, @strings.older, noise) {
-      return true
-    }
-
-    is_over = if is_struck { @strings.is_due() } else { moving.is_at_rest() }
-    if not is_over { return false }
-  }
-
-  (@finger, @unmoved) = (none, @note)
-  false
+fn Tracker.watch_for_slide(edit self, sound: Sound) -> Motion {
+  last = @note else return :still
+  errors = @onsets.errors
+  @slide.look_for_start(sound, last, @needle?.hz, @strings, errors, has_attack: @attack is not none)
+  @slide.follow(sound, last, @strings, errors)
 }
 
-fn Tracker.may_have_left(self, unmoved: Note) -> Bool {
-  last = @note else return false
-
-  // The strings' beating shakes the pitch that's measured among them.
-  moved = cents_over(last.frequency(), unmoved.frequency()).abs()
-  has_moved = moved > least_move * if last.crowd is none { 1.0 } else { 2.0 }
-  if @strings.is_struck() {
-    return @strings.has_just_settled(is_read: @attack is none)
-      and (has_moved or @onsets.errors.linger())
-  }
-
-  // The reading may stay with the partials of a string, and only fit worse.
-  worse_by = if last.crowd is none { 0.02 + unmoved.dip.misfit } else { 0.05 }
-  is_spoiled = @strings.are_ringing and last.dip.misfit > unmoved.dip.misfit + worse_by
-  @needle is not none and @attack is none and (has_moved or is_spoiled)
-}
-
-// Reads a note that's sliding. `held` is where the correlation has followed it to.
-fn Tracker.slide(edit self, sound: Sound, held: Note?) -> Pitch? {
-  Sound { whole, noise, .. } = sound
-  moving = try @finger
-  found = if held is some(it) and moving.confirms(it, not @strings.are_ringing, noise) {
-    held
-  } else {
-    moving.measure(sound, @strings.older)
-  }
-
+fn Tracker.read_slide(edit self, sound: Sound, held: Note?) -> Pitch? {
+  whole = sound.whole
+  found = @slide.measure(sound, held, @strings)
   @strings.slide(found)
   @agreement = none
   if not @strings.is_struck() { @attack = none }
@@ -308,7 +259,8 @@ fn Tracker.go_on(edit self, sound: Sound, same: Note) -> Pitch? {
   whole = sound.whole
   if @second_look(sound, same) is some(real) {
     @strings.correct(real)
-    (@finger, @last_heard) = (none, whole)
+    @slide.stop_following()
+    @last_heard = whole
     return @begin(real, whole)
   }
 
@@ -329,7 +281,8 @@ fn Tracker.second_look(edit self, sound: Sound, shown: Note) -> Note? {
 }
 
 fn Tracker.begin(edit self, found: Note, whole: Wave) -> Pitch? {
-  (@attack, @agreement, @needle, @unmoved) = (none, none, none, found)
+  (@attack, @agreement, @needle) = (none, none, none)
+  @slide.start_note(found)
   @has_begun = true
   @room.start_note()
   @sound(found, whole)
