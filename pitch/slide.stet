@@ -7,6 +7,7 @@ import ./note { Note }
 import ./predictor { Errors }
 import ./sound { Sound }
 import ./spectrum { frequency_of, powers_of }
+import ./strikes { Strikes }
 import ./strings { Strings }
 
 pub type SlideWatch {
@@ -30,17 +31,18 @@ pub fn SlideWatch.look_for_start(
   sound: Sound,
   last: Note,
   reading: F64?,
+  strikes: Strikes,
   strings: Strings,
   errors: Errors,
   has_attack: Bool,
 ) {
   // The first reading of a note among others is rough, so settling from there is no move.
-  if strings.has_just_judged() and @unmoved?.crowd is not none { @unmoved = last }
+  if strikes.has_just_judged() and @unmoved?.crowd is not none { @unmoved = last }
   if @is_following() { return }
 
   unmoved = @unmoved else return
-  may_have_left = if strings.is_struck() {
-    strings.has_just_settled(is_read: not has_attack)
+  may_have_left = if strikes.is_pending() {
+    strikes.has_just_settled(is_read: not has_attack)
       and (has_moved(last, unmoved) or errors.linger())
   } else {
     reading is not none
@@ -76,20 +78,21 @@ pub fn SlideWatch.follow(
   edit self,
   sound: Sound,
   last: Note,
+  strikes: Strikes,
   strings: Strings,
   errors: Errors,
 ) -> Motion {
   edit moving = @finger else return :still
   heard = powers_of(spectrum.of(sound.history))
   if moving.follow(heard, strings.older, sound.noise) {
-    (is_struck, is_alone) = (strings.is_struck(), not strings.are_ringing)
+    (is_struck, is_alone) = (strikes.is_pending(), not strings.are_ringing)
     if moving.is_sliding(errors.persistence(), is_struck, is_alone) { return :sliding }
     if not (is_struck or is_alone)
         and moving.has_left(moving.frequency, heard, strings.older, sound.noise) {
       return :sliding
     }
 
-    is_over = if is_struck { strings.is_due() } else { moving.is_at_rest() }
+    is_over = if is_struck { strikes.is_due() } else { moving.is_at_rest() }
     if not is_over { return :still }
   }
 

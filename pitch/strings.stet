@@ -4,37 +4,15 @@
 // pitch at which several repeat together. So 90 ms after each pluck, its answer is checked against
 // what the pluck added to the spectrum.
 
-import ./attack { Onset, frames_to_settle }
 import ./doubt { Doubt }
-import ./forecast { Forecast, Outcome, frames_ahead }
+import ./forecast { Outcome }
 import ./intake { History }
 import ./note { Crowd, Note }
 import ./partials
-import ./predictor { is_sudden }
 import ./sound { Sound }
 import ./spectrum { Powers, Spectrum, is_harmonic, period_of }
-import ./wave { Wave, is_within }
-
-// Strikes that are closer together than this are most often of the same note.
-const quick_frames = 22
-
-// A pluck, a click or the damping of a string, which has yet to be judged.
-type Strike {
-  forecast: Forecast,
-  // The note that was being read before it.
-  earlier: Note?,
-  // Whether it came before the last one could be judged.
-  is_tremolo: Bool,
-  // Whether it came within `quick_frames` of the last one.
-  is_quick: Bool,
-  // Whether it was faint, and the earlier note has been followed right through it.
-  is_unbroken: Bool = true,
-  // Whether the earlier note went on just as it would have without it.
-  is_click: Bool = false,
-  age: Int = 0,
-  // The same, but counted from the first of the strikes that came before any could be judged.
-  first_age: Int,
-} where 0 <= age <= frames_ahead, 0 <= first_age <= frames_ahead
+import ./strikes { Strike }
+import ./wave { is_within }
 
 pub type Strings {
   pub readonly are_ringing: Bool = false,
@@ -44,97 +22,49 @@ pub type Strings {
   sought: F64? = none,
   // There's a doubt for as long as the last verdict may turn out to have been a dying sound's.
   pub readonly doubt: Doubt? = none,
-  last_onset: Onset = :steady,
-  // An onset that has been put off for a frame.
-  waiting: Onset = :steady,
-  strike: Strike? = none,
-  frames_since_strike: Int = quick_frames,
   // Whether a strike was judged in the last frame, and had neither added a note nor stopped one.
   pub readonly was_click: Bool = false,
   // The most that the partials which ring under the newest note can have.
   pub readonly older: Powers = [0.0; spectrum.bins],
-} where 0 <= frames_since_strike <= quick_frames
+}
 
 pub fn Strings.new() -> Strings { Strings {} }
 
-// Call this on each frame, before `watch`. At ten plucks a second, one may be noticed just as the
-// last is to be judged. It's then put off for a frame, so that the verdict isn't lost.
-pub fn Strings.in_turn(edit self, onset: Onset, is_aftershock: Bool) -> Onset {
-  // A vibrato that begins with its pluck would otherwise take that pluck's place before its
-  // verdict.
-  if is_aftershock and @strike is some(it) and 5 <= it.age < frames_ahead { return :steady }
-
-  if @are_ringing and @strike?.age == frames_ahead - 1 {
-    @waiting = onset
-    return :steady
-  }
-
-  waiting = replace(edit @waiting, :steady)
-  if waiting is :struck or onset is :steady { waiting } else { onset }
-}
-
-// Call this on each frame. `sounding` is the note that's being read.
-pub fn Strings.watch(edit self, history: History, onset: Onset, sounding: Note?) {
-  (@strike, @doubt, @was_click) = (@strike?.aged(), @doubt?.aged(), false)
-  @frames_since_strike = min(@frames_since_strike + 1, quick_frames)
+// Call this on each frame, with the strike that has yet to be judged.
+pub fn Strings.step(edit self, pending: Strike?) {
+  (@doubt, @was_click) = (@doubt?.aged(), false)
+  if pending?.age == 0 { @is_note_lost = false }
 
   // This is a little slower than a string fades. It stops short of the slow, subnormal numbers.
   for edit power in @older {
     power = if power > 0.001 { power * 0.98 } else { 0.0 }
   }
-
-  // One pluck is often noticed in several frames running.
-  is_new = replace(edit @last_onset, onset) is :steady and onset is not :steady
-  if is_new and (@strike is none or is_sudden(history)) {
-    @strike = Strike {
-      forecast: Forecast(history),
-      earlier: sounding else @strike?.earlier,
-      is_tremolo: @strike is not none,
-      is_quick: replace(edit @frames_since_strike, 0) < quick_frames,
-      first_age: @strike?.first_age else 0,
-    }
-
-    @is_note_lost = false
-  }
-
-  if onset is :struck or sounding is none {
-    if edit @strike is some(strike) { strike.is_unbroken = false }
-  }
-}
-
-fn Strike.aged(self) -> Strike? {
-  if @age == frames_ahead { return none }
-  Strike { ..self, age: @age + 1, first_age: min(@first_age + 1, frames_ahead) }
-}
-
-// Call this on each frame of an attack, with whether that has turned out to be only a click.
-pub fn Strings.mark_strike(edit self, is_click: Bool) {
-  if edit @strike is some(strike) { strike.is_click = is_click }
 }
 
 pub fn Strings.fall_silent(edit self) { (@are_ringing, @is_note_lost) = (false, false) }
 
-// Returns whether a note that the correlation found may be read. `noise` is the room's share of the
-// sound.
-pub fn Strings.admit(edit self, found: Note, history: History, noise: F64) -> Bool {
+// Returns whether a note that the correlation found may be read, before any `pending` strike has
+// been judged.
+pub fn Strings.admits(self, found: Note, pending: Strike?, sound: Sound) -> Bool {
+  Sound { history, noise, .. } = sound
   if @is_note_lost { return false }
   if not @are_ringing {
-    if @strike?.earlier is some(earlier) and may_be_neither(found, earlier, history, noise) {
-      return false
-    }
-
-    @are_ringing = @strike is not none and found.ringing is not none
-    return true
+    return not (pending?.earlier is some(it) and may_be_neither(found, it, history, noise))
   }
 
   // With no strike to judge, the newest note has ended, and this has to be a string that's left.
-  strike = @strike else return found.dip.misfit <= 0.02 + noise and found.has_fundamental(history)
+  strike = pending else return found.dip.misfit <= 0.02 + noise and found.has_fundamental(history)
 
   // A tremolo may go on without ever leaving time for a verdict.
   if strike.is_tremolo { return found.has_fundamental(history) }
 
   earlier = strike.earlier else return false
   is_within(found.period(), earlier.period(), 0.01) and found.is_exact(noise)
+}
+
+// Call this with a new note. If a string had to be canceled to find it, that one is ringing.
+pub fn Strings.listen_under(edit self, found: Note) {
+  if found.ringing is not none { @are_ringing = true }
 }
 
 // Returns whether `found` may be neither the `earlier` note nor a new one over it, but only a pitch
@@ -151,45 +81,12 @@ fn may_be_neither(found: Note, earlier: Note, history: History, noise: F64) -> B
   (is_under_earlier or found.dip.misfit > 0.03) and not found.has_fundamental(history)
 }
 
-// Returns true, just once, if a faint strike has spoiled the note, which is now `held`. A pluck
-// does that, and a slide doesn't.
-pub fn Strings.notice_spoiled(edit self, held: Note?, noise: F64) -> Bool {
-  edit strike = @strike else return false
-  is_clean = held is some(it) and it.dip.misfit <= 0.03 + noise
-  @are_ringing and not is_clean and replace(edit strike.is_unbroken, false)
-}
-
-// Returns whether the earlier note's reading may stand in until a strike is judged. It may if the
-// strike has had time to pass, and the last one was judged, so that the reading isn't stale.
-pub fn Strings.may_hold(self) -> Bool {
-  @are_ringing and @strike is some(it) and it.age >= frames_to_settle and not it.is_tremolo
-}
-
-pub fn Strings.is_struck(self) -> Bool { @strike is not none }
-
-// Returns whether a strike on a note that was being read has just had time to pass. A slide may be
-// noticed again and again, so it's timed from the first, unless a note `is_read` in between.
-pub fn Strings.has_just_settled(self, is_read: Bool) -> Bool {
-  strike = @strike else return false
-  strike.earlier is not none
-    and (strike.first_age == frames_to_settle or (is_read and strike.age == frames_to_settle))
-}
-
-// Returns whether the last strike was due to be judged a frame or two ago.
-pub fn Strings.has_just_judged(self) -> Bool {
-  @strike is none and frames_ahead < @frames_since_strike <= frames_ahead + 2
-}
-
-pub fn Strings.is_due(self) -> Bool { @strike?.age == frames_ahead }
-
 // Call this in place of `judge`, on each frame in which the newest note is sliding. `found` is that
-// note, if it can be made out. A strike that's due was only the slide, so it's dropped.
-pub fn Strings.slide(edit self, found: Note?) {
-  if @is_due() { @strike = none }
-
+// note, if it can be made out. It isn't lost while there's a strike still to be judged.
+pub fn Strings.slide(edit self, found: Note?, is_strike_pending: Bool) {
   // The note may have uncovered a string that was in tune with it.
   if found?.ringing is not none or found?.crowd is not none { @are_ringing = true }
-  (@is_note_lost, @sought) = (found is none and @are_ringing and @strike is none, none)
+  (@is_note_lost, @sought) = (found is none and @are_ringing and not is_strike_pending, none)
 }
 
 pub type Verdict =
@@ -198,10 +95,9 @@ pub type Verdict =
   | newest(Note)
   | no_note
 
-// Call this when a verdict is due. `found` is the note that the correlation points to.
-pub fn Strings.judge(edit self, sound: Sound, found: Note?) -> Verdict {
+// Call this when a strike is due. `found` is the note that the correlation points to.
+pub fn Strings.judge(edit self, strike: Strike, sound: Sound, found: Note?) -> Verdict {
   Sound { history, noise, .. } = sound
-  strike = @strike.take() else return :uncontested
   now = spectrum.of(history)
   var outcome = strike.forecast.compare(now, spectrum.of(history, frames_ago: 2))
   were_ringing = replace(edit @are_ringing, outcome.ringing_share() > 0.0005 + 2.0 * noise)
@@ -259,18 +155,13 @@ pub fn Strings.judge(edit self, sound: Sound, found: Note?) -> Verdict {
 
 // Call this on each frame. It returns a note that couldn't be measured at its verdict, if it can be
 // now that a knock or a damped note has died.
-pub fn Strings.seek(edit self, sound: Sound) -> Note? {
-  is_time = @frames_since_strike is 13 | 17 | 21
+pub fn Strings.seek(edit self, sound: Sound, frames_since_strike: Int) -> Note? {
+  is_time = frames_since_strike is 13 | 17 | 21
   if not (@is_note_lost and is_time) { return none }
 
   found = try note.exactly_near(sound, period_of(try @sought))
   @is_note_lost = false
   found
-}
-
-// Call this if the note that was being read has turned out to be another, which is the `real` one.
-pub fn Strings.correct(edit self, real: Note) {
-  if edit @strike is some(strike) { strike.earlier = real }
 }
 
 // Works out what became of the earlier note, and so what rings under the new one. Returns the new

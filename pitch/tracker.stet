@@ -21,6 +21,7 @@ import ./room { Room }
 import ./slide { SlideWatch }
 import ./sound { Sound }
 import ./spectrum { Powers }
+import ./strikes { Strikes }
 import ./strings { Strings }
 import ./wave { Wave, is_within }
 
@@ -67,7 +68,10 @@ pub type Tracker {
   slide: SlideWatch = SlideWatch(),
   agreement: Agreement? = none,
   onsets: Onsets = Onsets(),
+  // An onset is looked into in three ways. The attack is for the correlation, which has an answer
+  // from 40 ms on. A strike is judged from the spectrum at 90 ms, and the aftermath comes last.
   attack: Attack? = none,
+  strikes: Strikes = Strikes(),
   aftermath: Aftermath? = none,
   // Before the first note there's no attack to judge, but a strike has to settle all the same.
   frames_to_wait: Size = 0,
@@ -151,13 +155,14 @@ fn Tracker.forget_what_ended(edit self, finding: Finding, whole: Wave) {
     :corrected_note(real) => {
       @make_way_for(real)
       @slide.stop_following()
-      @strings.correct(real)
+      @strikes.correct(real)
       @last_heard = whole
     }
     :sliding(found) => {
-      @strings.slide(found)
+      @strikes.drop_if_due()
+      @strings.slide(found, @strikes.is_pending())
       @agreement = none
-      if not @strings.is_struck() { @attack = none }
+      if not @strikes.is_pending() { @attack = none }
       if found is none { @drop_needle() }
     }
     :no_note | :cleared_note(_) => @drop_needle()

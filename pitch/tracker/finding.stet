@@ -24,17 +24,18 @@ fn Tracker.find(edit self, history: History, whole: Wave) -> Finding {
 
 fn Tracker.follow_slide(edit self, sound: Sound, held: Note?) -> Finding? {
   (last, errors) = (try @note, @onsets.errors)
-  @slide.look_for_start(sound, last, @needle_hz(), @strings, errors, @attack is not none)
-  match @slide.follow(sound, last, @strings, errors) {
+  @slide.look_for_start(sound, last, @needle_hz(), @strikes, @strings, errors, @attack is not none)
+  match @slide.follow(sound, last, @strikes, @strings, errors) {
     :sliding => :sliding(@slide.measure(sound, held, @strings))
     :still => none
   }
 }
 
 fn Tracker.judge_strike(edit self, sound: Sound, held: Note?) -> Finding? {
-  if not @strings.is_due() { return none }
+  if not @strikes.is_due() { return none }
 
-  verdict = @strings.judge(sound, @propose(sound, held))
+  verdict = @strings.judge(try @strikes.pending, sound, @propose(sound, held))
+  @strikes.drop_if_due()
   if @strings.was_click and edit @aftermath is some(it) { it.mark_click() }
   match verdict {
     :uncontested => none
@@ -48,7 +49,7 @@ fn Tracker.judge_strike(edit self, sound: Sound, held: Note?) -> Finding? {
 }
 
 fn Tracker.seek_lost_note(edit self, sound: Sound) -> Finding? {
-  :new_note(try @strings.seek(sound))
+  :new_note(try @strings.seek(sound, @strikes.frames_since_last))
 }
 
 // Follows a note that's sounding, for as long as there's no attack on it.
@@ -62,7 +63,8 @@ fn Tracker.follow_note(edit self, sound: Sound, held: Note?) -> Finding? {
     held
   }
 
-  if @strings.notice_spoiled(followed, sound.noise) {
+  if @strings.are_ringing and @strikes.has_spoiled(followed, sound.noise) {
+    @strikes.mark_broken()
     @attack = Attack(@last_heard, last)
     return none
   }
@@ -91,11 +93,13 @@ fn Tracker.second_look(edit self, sound: Sound, shown: Note) -> Note? {
 fn Tracker.look_afresh(edit self, sound: Sound, held: Note?) -> Finding {
   found = @propose(sound, held)
   @agreement = found.map(it => Agreement(it, @agreement))
-  is_admitted = found is some(it)
-    and not @may_be_room(held, sound.noise)
-    and @strings.admit(it, sound.history, sound.noise)
-  admitted = if is_admitted { found } else { none }
-  if admitted is some(it) and @may_begin(it) { :new_note(it) } else { @meanwhile(held, admitted) }
+  proposed = found else return @meanwhile(held, none)
+  if @may_be_room(held, sound.noise) or not @strings.admits(proposed, @strikes.pending, sound) {
+    return @meanwhile(held, none)
+  }
+
+  if @strikes.is_pending() { @strings.listen_under(proposed) }
+  if @may_begin(proposed) { :new_note(proposed) } else { @meanwhile(held, proposed) }
 }
 
 fn Tracker.propose(self, sound: Sound, held: Note?) -> Note? {
@@ -123,7 +127,8 @@ fn Tracker.meanwhile(self, held: Note?, admitted: Note?) -> Finding {
   if not @is_sounding() { return :no_note }
 
   // Among ringing strings, measuring a stroke takes as long as a tremolo's lasts.
-  if @strings.may_hold() and attack.has_kept_note(@last_heard) { return :held_over(attack.earlier) }
+  may_hold = @strings.are_ringing and @strikes.may_hold()
+  if may_hold and attack.has_kept_note(@last_heard) { return :held_over(attack.earlier) }
 
   // Until an attack has been judged, the period can't be trusted, and the octave may be stale.
   same = held else return :unsure(none)

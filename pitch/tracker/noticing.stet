@@ -27,17 +27,18 @@ fn Tracker.watch_for_attack(edit self, history: History) -> Bool {
     @last_heard.power,
     is_sounding: @is_sounding(),
     is_ringing: @strings.are_ringing,
-    may_be_sliding: @slide.is_following() or @strings.is_struck(),
+    may_be_sliding: @slide.is_following() or @strikes.is_pending(),
   )
 
   @is_sudden = @onsets.is_sudden
-  onset = @strings.in_turn(noticed, @onsets.errors.is_aftershock())
+  onset = @strikes.put_in_turn(noticed, @onsets.errors.is_aftershock(), @strings.are_ringing)
   if onset is :struck { @attack = @attack?.renewed() else Attack(@last_heard, last) }
-  @strings.watch(history, if @is_knock_dying() { :steady } else { onset }, @sounding_note())
+  @strikes.watch(history, if @is_knock_dying() { :steady } else { onset }, @sounding_note())
+  @strings.step(@strikes.pending)
   if edit @attack is some(attack) {
     attack.measure_change(history)
     attack.listen_for_click(history, @room.usual_power())
-    @strings.mark_strike(attack.is_click)
+    @strikes.mark_click(attack.is_click)
   }
 
   noticed is not :steady
