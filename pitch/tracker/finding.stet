@@ -38,9 +38,9 @@ fn Tracker.judge_strike(edit self, sound: Sound, held: Note?) -> Finding? {
   @strikes.drop_if_due()
   if @strings.was_click and edit @aftermath is some(it) { it.mark_click() }
   match verdict {
-    :uncontested => none
-    :newest(it) => :new_note(it)
-    :no_note => {
+    :alone | :uncontested => none
+    :newest(it) | :left(it) => :new_note(it)
+    :lost(_) | :phantom => {
       @attack = none
       @drop_needle()
       none
