@@ -41,7 +41,7 @@ pub fn Onsets.listen(
   // Trying the lags around it as well keeps a slide from being a surprise.
   var surprise = F64.infinity(), change = [F32(0); frame_size]
   for step in -10..=10 {
-    wave.subtract_echo(history, lag * (1.0 + 0.003 * F64(step)), edit change)
+    wave.subtract_earlier(history, lag * (1.0 + 0.003 * F64(step)), edit change)
     surprise = min(surprise, wave.energy_of(change) / F64(frame_size))
   }
 

@@ -28,11 +28,11 @@ pub fn carry_on(
   // A slip is made again in every frame, and each is carried on just as the partials are. The fit
   // hides about half of it.
   var value = third[bin], before = second[bin]
-  var echo = Complex { re: 1.0, im: 0.0 }, echo_before = zero, gain = 0.0
+  var carried = Complex { re: 1.0, im: 0.0 }, carried_before = zero, gain = 0.0
   for _ in 0..frames {
-    gain += echo.power().sqrt()
+    gain += carried.power().sqrt()
     (value, before) = (a.times(value).plus(b.times(before)), value)
-    (echo, echo_before) = (a.times(echo).plus(b.times(echo_before)), echo)
+    (carried, carried_before) = (a.times(carried).plus(b.times(carried_before)), carried)
   }
 
   Guess { value, error: 2.0 * gain * slip.sqrt() }

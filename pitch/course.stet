@@ -18,7 +18,7 @@ const frames_between = 10
 const frames_of_pluck = 4
 
 // By this age, the tracker has worked out what a pluck added, and what was ringing already.
-const frames_to_know = frames_ahead + 2
+const frames_to_know_older = frames_ahead + 2
 
 const oldest = 100
 type Age = Int where 0 <= it <= oldest
@@ -33,8 +33,8 @@ pub type Course {
   // What else was sounding at the pluck.
   older: Older = Older {},
   // The first and last pitches that were read since. She may have slid, or the octave been lost.
-  first_hz: F64 = 0.0,
-  last_hz: F64 = 0.0,
+  first_hz: F64? = none,
+  last_hz: F64? = none,
 }
 
 // `hz` is where the note was.
@@ -56,11 +56,13 @@ pub fn Course.step(edit self, history: History, reading: F64?, tracker: Tracker)
   }
 
   // A click hardly shows in a span, so the strings can be judged right across it.
-  if tracker.was_click() and frames_ahead - 1 <= @age < frames_to_know { @start_at(@earlier_age) }
+  if tracker.was_click() and frames_ahead - 1 <= @age < frames_to_know_older {
+    @start_at(@earlier_age)
+  }
 
-  if @age == frames_to_know { @learn_older(tracker, reading) }
+  if @age == frames_to_know_older { @learn_older(tracker, reading) }
   hz = reading else return
-  if @age > frames_to_know { @last_hz = hz }
+  if @age > frames_to_know_older { @last_hz = hz }
 
   // A thin pair may read an octave high where its beat is quietest, and then come back.
   has_left = @verdict is some(it) and not it.is_for(hz)
@@ -74,8 +76,9 @@ fn Course.start_at(edit self, age: Age) {
 // The tracker's older strings may include the last pluck of this one, or a wide pair's own string.
 // So if it's the same note again, there's no more under it than there was.
 fn Course.learn_older(edit self, tracker: Tracker, reading: F64?) {
-  is_again = reading is some(hz) and [@first_hz, @last_hz].any(it => is_within(hz, it, 0.06))
-  @first_hz = reading else 0.0
+  is_again = reading is some(hz)
+    and [@first_hz, @last_hz].any(earlier => earlier is some(it) and is_within(hz, it, 0.06))
+  @first_hz = reading
   strings = tracker.older()
   for bin, edit power in @older.strings {
     power = if is_again { min(power, strings[bin]) } else { strings[bin] }

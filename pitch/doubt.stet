@@ -1,17 +1,15 @@
-// Takes a second look at a note that was plucked over ringing strings.
+// Takes a second look at a note with the spectrum, if it was plucked over ringing strings.
 //
 // The verdict on a pluck comes while a knock, a damped note or an echo may still be dying, and
 // their partials can pass for a lower note's. So those are watched, where no string hides them.
 
+import ./forecast { frames_ahead }
+import ./looks
 import ./note { Crowd, Note }
 import ./sound { Sound }
 import ./spectrum { Powers, partial, period_of }
 import ./timbre { Timbre }
 import ./wave { is_within }
-
-// These are in frames from the verdict. By the first look, most of the spectrum's window is new.
-const first_look = 6
-const last_look = 16
 
 // The power at each of a note's first harmonics.
 type Partials = [F64; 8]
@@ -19,14 +17,15 @@ type Partials = [F64; 8]
 pub type Doubt {
   frequency: F64,
   at_verdict: Partials,
-  // These are from before the pluck, if it seemed to be of the same note again, or else are zero.
-  before: Partials,
-  age: Int = 0,
-} where 0 <= age <= last_look
+  // These are from before the pluck, if it seemed to be of the same note again.
+  before: Partials? = none,
+  // The frames since the strike.
+  age: Int = frames_ahead,
+} where frames_ahead <= age <= looks.last_by_spectrum
 
 pub fn Doubt.new(newest: Note, heard: Powers, earlier: Note?, before: Powers) -> Doubt {
   frequency = newest.frequency()
-  var doubt = Doubt { frequency, at_verdict: partials_of(heard, frequency), before: [0.0; 8] }
+  var doubt = Doubt { frequency, at_verdict: partials_of(heard, frequency) }
   if earlier is some(it) and doubt.is_of(it) { doubt.before = partials_of(before, frequency) }
   doubt
 }
@@ -40,13 +39,13 @@ fn partials_of(powers: Powers, frequency: F64) -> Partials {
 pub fn Doubt.is_of(self, other: Note) -> Bool { is_within(other.frequency(), @frequency, 0.02) }
 
 pub fn Doubt.aged(self) -> Doubt? {
-  if @age < last_look { Doubt { ..self, age: @age + 1 } } else { none }
+  if @age < looks.last_by_spectrum { Doubt { ..self, age: @age + 1 } } else { none }
 }
 
 // Returns the note that's really sounding, if it's an overtone of the one that's `shown`. `older`
 // is the most that the ringing strings can have.
 pub fn Doubt.higher_note(self, sound: Sound, shown: Note, older: Powers) -> Note? {
-  if @age < first_look or @age % 2 != 0 or not @is_of(shown) { return none }
+  if not (looks.is_time_for_spectrum(@age) and @is_of(shown)) { return none }
 
   now = spectrum.of(sound.history)
   heard = spectrum.powers_of(now)
@@ -82,9 +81,11 @@ fn Doubt.has_died_under(
   for n in 0..8 {
     if (n + 1) % harmonic == 0 { continue }
     at = F64(n + 1) * frequency
-    is_clear = partial(older, at) < max(0.1 * @at_verdict[n], 0.03 * @before[n])
+    string = partial(older, at)
+    is_clear = string < 0.1 * @at_verdict[n] or (@before is some(it) and string < 0.03 * it[n])
     if is_clear {
-      (before, at_verdict) = (before + @before[n], at_verdict + @at_verdict[n])
+      at_verdict += @at_verdict[n]
+      if @before is some(it) { before += it[n] }
     }
 
     left += partial(if is_clear { heard } else { sure }, at)

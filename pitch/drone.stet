@@ -19,10 +19,12 @@ const stretches_of_any = 40
 // Hum at 50 Hz is too deep to be read. It may be read at an overtone, whose pitch is then rough.
 const wobble = 0.03
 
+type Suspect { hz: F64, power: F64 }
+
 pub type Drone {
-  hz: F64 = 0.0,
-  power: F64 = 0.0,
-  // How many stretches have had that pitch and power, and how far the next one has got.
+  // The sound that may be a hum.
+  suspect: Suspect? = none,
+  // How many stretches have had its pitch and power, and how far the next one has got.
   stretches: Int = 0,
   frames: Int = 0,
 } where 0 <= stretches <= stretches_of_any, 0 <= frames < stretch_end
@@ -43,10 +45,12 @@ pub fn Drone.listen(edit self, history: History, reading: F64?) -> F64? {
   }
 
   power = energy_of(history[history_size - span..]) / F64(span)
-  is_same_pitch = is_within(hz, @hz, wobble)
-  if not (is_same_pitch and is_within(power, @power, 0.06)) {
-    is_played_over = @stretches > 0 and not is_same_pitch and power > @power
-    if not is_played_over { (@hz, @power, @stretches) = (hz, power, 0) }
+  is_same_pitch = @suspect is some(it) and is_within(hz, it.hz, wobble)
+  is_same_power = @suspect is some(it) and is_within(power, it.power, 0.06)
+  if not (is_same_pitch and is_same_power) {
+    is_louder = @suspect is some(it) and power > it.power
+    is_played_over = @stretches > 0 and not is_same_pitch and is_louder
+    if not is_played_over { (@suspect, @stretches) = (Suspect { hz, power }, 0) }
     @frames = frames_measured
     return none
   }

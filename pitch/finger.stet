@@ -14,7 +14,7 @@ pub const least_move = 8.0
 const span = 10
 
 // A strike can't be taken for a slide until the note has been followed for this many frames.
-const frames_to_know = 6
+const frames_to_know_slide = 6
 
 // The spectrum's window and the needle have both caught up with a note that's still for this long.
 const frames_to_rest = 15
@@ -42,7 +42,7 @@ pub type Finger {
   smooth: F64 = 0.0,
   stop: F64 = 0.0,
   frames_still: Int = 0,
-} where 0 <= age <= frames_to_know, 0 <= frames_still <= frames_to_rest
+} where 0 <= age <= frames_to_know_slide, 0 <= frames_still <= frames_to_rest
 
 // Finds the note near `rough`, unless it's too faint to follow. `older` is the most that other
 // strings have of what's `heard`, and `noise` is the room's share.
@@ -82,7 +82,7 @@ pub fn Finger.follow(edit self, heard: Powers, older: Powers, noise: F64) -> Boo
   @frames[span - 1] = Frame { moved, fit: found.fit / @usual_fit, power: total(heard) }
   @timbre.adapt(found, heard, frequency)
   @usual_fit += 0.05 * (found.fit - @usual_fit)
-  (@frequency, @age) = (frequency, min(@age + 1, frames_to_know))
+  (@frequency, @age) = (frequency, min(@age + 1, frames_to_know_slide))
 
   @offset += moved
   @farthest = max(@farthest, @offset.abs())
@@ -100,7 +100,7 @@ fn Finger.speed(self) -> F64 { (@frames[span - 1].moved + @frames[span - 2].move
 // Returns whether the note is sliding, or has only just stopped. A pluck near it moves it too, as
 // the window passes from one to the other. `persistence` is that of the predictor's errors.
 pub fn Finger.is_sliding(self, persistence: F64, is_struck: Bool, is_alone: Bool) -> Bool {
-  if @farthest <= least_move or @is_at_rest() or (is_struck and @age < frames_to_know) {
+  if @farthest <= least_move or @is_at_rest() or (is_struck and @age < frames_to_know_slide) {
     return false
   }
 

@@ -8,7 +8,7 @@ pub const rate = 16_000
 // The pitch is worked out once for each frame of this many samples, which is 10 ms.
 pub const frame_size = 160
 
-// This is enough for two of the correlation's windows, and the longest echo that's subtracted.
+// This is enough for two of the correlation's windows, and the longest lag that's canceled.
 pub const history_size = 2040
 
 // The latest audio, oldest first, on the scale of 16-bit samples.

@@ -5,7 +5,7 @@ import ./intake { History, history_size }
 import ./partials { Overlaps }
 import ./sound { Sound }
 import ./spectrum { Spectrum, frequency_of, period_of }
-import ./wave { Dip, Echo, Period, Wave, is_within, overtone_margin, shortest_note }
+import ./wave { Dip, Lag, Period, Wave, is_within, overtone_margin, shortest_note }
 
 // A note has to be clear to begin, and may then get this much noisier before it's dropped.
 pub const clear_misfit = 0.12
@@ -24,7 +24,7 @@ pub data Note {
   dip: Dip,
   harmonic: Harmonic = 1,
   // The period of a string that's still ringing, or of hum, which is canceled before measuring.
-  ringing: Echo? = none,
+  ringing: Lag? = none,
   // If no one string can be canceled to leave the note alone, it's measured from the spectrum.
   crowd: Crowd? = none,
   // Its string has stopped, so a sound that repeats at its period is only one of its overtones.
@@ -93,7 +93,7 @@ pub fn Note.above_room(self, sound: Sound) -> Note? {
 
 // Returns the note's highest overtone that has nothing under it but hum, if there's one. Any note
 // nearly repeats together with hum at some deep pitch. `mains` is the hum's period.
-pub fn Note.above_hum(self, sound: Sound, mains: Echo) -> Note? {
+pub fn Note.above_hum(self, sound: Sound, mains: Lag) -> Note? {
   if @ringing is not none { return none }
 
   Sound { history, whole, noise } = sound
@@ -143,7 +143,7 @@ pub fn search(history: History, whole: Wave, last: Note?) -> Note? {
   best else clear_note(whole)
 }
 
-fn search_over(history: History, whole: Wave, ringing: Echo) -> Note? {
+fn search_over(history: History, whole: Wave, ringing: Lag) -> Note? {
   rest = Wave.without(history, ringing)
   if rest.power < 0.05 * whole.power { return none }
 

@@ -5,7 +5,7 @@ import ./drone { Drone }
 import ./hints { Hints }
 import ./intake { History, frame_size, rate }
 import ./rest { Rest }
-import ./wave { Echo, Wave, energy_of, subtract_echo, window }
+import ./wave { Lag, Wave, energy_of, subtract_earlier, window }
 
 // The room is never taken to be quieter than 78 dB under full scale, or louder than 37 dB under.
 // So anything above 28 dB under is always listened to, however long it goes on.
@@ -21,7 +21,7 @@ const frames_to_wake = 3
 const loudest_at_first = 100_000.0
 
 // Those frames may catch a fan at its ebb, so for the first second the estimate rises faster.
-const frames_to_settle = 100
+const frames_to_learn = 100
 
 // No string rings for longer than this, which is 10 s.
 const longest_note = 1000
@@ -35,12 +35,12 @@ const frames_of_hush = 30
 // The estimate falls no faster once the sound has been under it for this long.
 const longest_ebb = 1000
 
-const mains_periods: [Echo; 2] = [F64(rate) / 50.0, F64(rate) / 60.0]
+const mains_periods: [Lag; 2] = [F64(rate) / 50.0, F64(rate) / 60.0]
 
 pub type Room {
   power: Level = quietest,
   // The period of the mains, if their hum is most of what the room sounds like.
-  pub readonly hum: Echo? = none,
+  pub readonly hum: Lag? = none,
   // How badly the room repeats at its best period, on average. Hiss has about 0.75.
   misfit: F64 = 0.0,
   rest: Rest = Rest(),
@@ -50,7 +50,7 @@ pub type Room {
   frames_of_note: Int = 0,
   frames_of_ebb: Int = 0,
 }
-  where 0 <= frames_awake <= frames_to_settle,
+  where 0 <= frames_awake <= frames_to_learn,
     0 <= frames_of_note <= longest_note,
     0 <= frames_of_ebb <= longest_ebb
 
@@ -66,7 +66,7 @@ pub fn Room.drowns(self, power: F64, is_sounding: Bool) -> Bool {
   claim result or power > 43.0
 
   if is_sounding { return not (power > 4.0 * @usual_power()) }
-  may_swell = @has_pitch() and @frames_awake < frames_to_settle
+  may_swell = @has_pitch() and @frames_awake < frames_to_learn
   not (power > @power * if may_swell { 64.0 } else { 8.0 })
 }
 
@@ -87,12 +87,12 @@ pub fn Room.listen(edit self, history: History, whole: Wave) {
 
 // Once the room's level is known, anything louder is left out, since it may be the tail of a note.
 fn Room.listen_for_pitch(edit self, history: History, whole: Wave) {
-  is_settled = @frames_awake == frames_to_settle
-  if is_settled and whole.power > @usual_power() { return }
+  is_learned = @frames_awake == frames_to_learn
+  if is_learned and whole.power > @usual_power() { return }
 
   // Canceling the mains leaves only hiss if they're the room's pitch, but leaves some of a fan.
   left = if @hum is some(period) { Wave.without(history, period) } else { whole }
-  @misfit += (left.least_misfit() - @misfit) * if is_settled { 0.02 } else { 0.15 }
+  @misfit += (left.least_misfit() - @misfit) * if is_learned { 0.02 } else { 0.15 }
 }
 
 fn Room.listen_for_hum(edit self, history: History, power: F64) {
@@ -101,7 +101,7 @@ fn Room.listen_for_hum(edit self, history: History, power: F64) {
   @hum = none
   var canceled = [F32(0); 2 * frame_size], least = power / 2.0
   for period in mains_periods {
-    subtract_echo(history, period, edit canceled)
+    subtract_earlier(history, period, edit canceled)
     left = energy_of(canceled) / F64(canceled.size)
     if left < least { (@hum, least) = (period, left) }
   }
@@ -121,10 +121,10 @@ pub fn Room.learn(edit self, whole: Wave, is_sounding: Bool, is_struck: Bool) {
     return
   }
 
-  @frames_awake = min(@frames_awake + 1, frames_to_settle)
+  @frames_awake = min(@frames_awake + 1, frames_to_learn)
 
   // Hints are measured against the room's own ways, which take a moment to learn.
-  is_hinted = @hints.listen(whole) and @frames_awake == frames_to_settle
+  is_hinted = @hints.listen(whole) and @frames_awake == frames_to_learn
   if is_hinted or (is_struck and @frames_awake >= frames_to_arrive) { @rest.interrupt() }
 
   may_be_note = is_sounding and @frames_of_note < longest_note
@@ -154,7 +154,7 @@ pub fn Room.listen_for_drone(edit self, history: History, hz: F64?) {
 fn Room.rise(edit self) {
   step = if not @rest.is_under_way {
     1.04
-  } else if @frames_awake < frames_to_settle {
+  } else if @frames_awake < frames_to_learn {
     1.05
   } else {
     1.01

@@ -8,7 +8,7 @@ import ./predictor { Errors }
 import ./sound { Sound }
 import ./spectrum { frequency_of, powers_of }
 import ./strikes { Strikes }
-import ./strings { Strings }
+import ./strings { OlderStrings }
 
 pub type SlideWatch {
   // There's a finger for as long as the note may be sliding. `unmoved` is the note before that.
@@ -32,7 +32,7 @@ pub fn SlideWatch.look_for_start(
   last: Note,
   reading: F64?,
   strikes: Strikes,
-  strings: Strings,
+  strings: OlderStrings,
   errors: Errors,
   has_attack: Bool,
 ) {
@@ -79,7 +79,7 @@ pub fn SlideWatch.follow(
   sound: Sound,
   last: Note,
   strikes: Strikes,
-  strings: Strings,
+  strings: OlderStrings,
   errors: Errors,
 ) -> Motion {
   edit moving = @finger else return :still
@@ -102,7 +102,7 @@ pub fn SlideWatch.follow(
 
 // Returns where a sliding note is, if it can be made out. `held` is where the correlation has
 // followed it to.
-pub fn SlideWatch.measure(self, sound: Sound, held: Note?, strings: Strings) -> Note? {
+pub fn SlideWatch.measure(self, sound: Sound, held: Note?, strings: OlderStrings) -> Note? {
   moving = try @finger
   if held is some(it) and moving.confirms(it, not strings.are_ringing, sound.noise) {
     held

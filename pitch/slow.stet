@@ -68,9 +68,9 @@ pub type SlowNeedle {
 
 // The latest pluck.
 type Stroke {
-  // Its first reading, and that of the pluck before, or zero if the two can't be compared.
+  // Its first reading, and that of the pluck before, if the two can be compared.
   start: Hz,
-  last_start: F64 = 0.0,
+  last_start: Hz? = none,
   // Below `low` or above `high`, it's another note than the one that was sounding.
   low: F64 = 0.0,
   high: F64 = F64.infinity(),
@@ -129,7 +129,9 @@ fn SlowNeedle.follow_stroke(edit self, reading: Hz?, is_plucked: Bool, are_ringi
   if @recent[span - 1] is none or not is_young { @stroke = @stroke_from(hz, are_ringing) }
   if is_plucked and edit @stroke is some(it) {
     it.start = hz
-    if hz * least_step < it.last_start { it.low = max(it.low, it.last_start / least_step) }
+    if it.last_start is some(last) and hz * least_step < last {
+      it.low = max(it.low, last / least_step)
+    }
   }
 }
 

@@ -15,7 +15,7 @@ import ./wave { is_within }
 // `rough` is its frequency, if it was plainly plucked, and only couldn't be measured.
 type LostNote { rough: F64? = none }
 
-pub type Strings {
+pub type OlderStrings {
   pub readonly are_ringing: Bool = false,
   // The newest note, if it couldn't be made out. Anything that's found is then some other one.
   lost: LostNote? = none,
@@ -27,10 +27,10 @@ pub type Strings {
   pub readonly older: Powers = [0.0; spectrum.bins],
 }
 
-pub fn Strings.new() -> Strings { Strings {} }
+pub fn OlderStrings.new() -> OlderStrings { OlderStrings {} }
 
 // Call this on each frame, with the strike that has yet to be judged.
-pub fn Strings.step(edit self, pending: Strike?) {
+pub fn OlderStrings.step(edit self, pending: Strike?) {
   (@doubt, @was_click) = (@doubt?.aged(), false)
   if pending?.age == 0 { @lost = none }
 
@@ -40,11 +40,11 @@ pub fn Strings.step(edit self, pending: Strike?) {
   }
 }
 
-pub fn Strings.fall_silent(edit self) { (@are_ringing, @lost) = (false, none) }
+pub fn OlderStrings.fall_silent(edit self) { (@are_ringing, @lost) = (false, none) }
 
 // Returns whether a note that the correlation found may be read, before any `pending` strike has
 // been judged.
-pub fn Strings.admits(self, found: Note, pending: Strike?, sound: Sound) -> Bool {
+pub fn OlderStrings.admits(self, found: Note, pending: Strike?, sound: Sound) -> Bool {
   Sound { history, noise, .. } = sound
   if @lost is not none { return false }
   if not @are_ringing {
@@ -62,7 +62,7 @@ pub fn Strings.admits(self, found: Note, pending: Strike?, sound: Sound) -> Bool
 }
 
 // Call this with a new note. If a string had to be canceled to find it, that one is ringing.
-pub fn Strings.listen_under(edit self, found: Note) {
+pub fn OlderStrings.listen_under(edit self, found: Note) {
   if found.ringing is not none { @are_ringing = true }
 }
 
@@ -82,14 +82,14 @@ fn may_be_neither(found: Note, earlier: Note, history: History, noise: F64) -> B
 
 // Call this in place of `judge`, on each frame in which the newest note is sliding. `found` is that
 // note, if it can be made out. It isn't lost while there's a strike still to be judged.
-pub fn Strings.slide(edit self, found: Note?, is_strike_pending: Bool) {
+pub fn OlderStrings.slide(edit self, found: Note?, is_strike_pending: Bool) {
   // The note may have uncovered a string that was in tune with it.
   if found?.ringing is not none or found?.crowd is not none { @are_ringing = true }
   @lost = if found is none and @are_ringing and not is_strike_pending { LostNote {} } else { none }
 }
 
 // Call this when a strike is due. `found` is the note that the correlation points to.
-pub fn Strings.judge(edit self, strike: Strike, sound: Sound, found: Note?) -> Verdict {
+pub fn OlderStrings.judge(edit self, strike: Strike, sound: Sound, found: Note?) -> Verdict {
   now = spectrum.of(sound.history)
   var outcome = strike.forecast.compare(now, spectrum.of(sound.history, frames_ago: 2))
   exact = if found?.is_exact(sound.noise) == true { found } else { none }
@@ -124,7 +124,7 @@ fn is_time_to_seek(frames_since_strike: Int) -> Bool {
 
 // Call this on each frame. It returns a note that couldn't be measured at its verdict, if it can be
 // now that a knock or a damped note has died.
-pub fn Strings.seek(edit self, sound: Sound, frames_since_strike: Int) -> Note? {
+pub fn OlderStrings.seek(edit self, sound: Sound, frames_since_strike: Int) -> Note? {
   rough = try @lost?.rough
   if not is_time_to_seek(frames_since_strike) { return none }
 

@@ -22,7 +22,7 @@ import ./slide { SlideWatch }
 import ./sound { Sound }
 import ./spectrum { Powers }
 import ./strikes { Strikes }
-import ./strings { Strings }
+import ./strings { OlderStrings }
 import ./wave { Wave, is_within }
 
 part tracker/noticing, tracker/finding
@@ -64,7 +64,7 @@ pub type Tracker {
   // The latest sound, less the string or the hum that's canceled under that note.
   last_heard: Wave = Wave.of([0.0; intake.history_size]),
   room: Room = Room(),
-  strings: Strings = Strings(),
+  strings: OlderStrings = OlderStrings(),
   slide: SlideWatch = SlideWatch(),
   agreement: Agreement? = none,
   onsets: Onsets = Onsets(),

@@ -18,7 +18,7 @@ pub const shortest_note = 14.0
 pub type Period = F64 where 3.5 <= it <= 304.5
 
 // How far back to look for a sound to cancel, in samples. The history has room for this much.
-pub type Echo = F64 where 0.0 <= it <= 1270.0
+pub type Lag = F64 where 0.0 <= it <= 1270.0
 
 // A period at which the wave nearly repeats. `misfit` is 0 if it repeats exactly, about 1 for
 // noise, and 2 if it repeats upside down. For a note in noise, it's the noise's share of the power.
@@ -44,18 +44,18 @@ pub fn Wave.just_before(history: History) -> Wave {
 
 // Subtracts the audio of one `period` earlier, which cancels every harmonic of a note that has that
 // period. Any other note keeps its pitch.
-pub fn Wave.without(history: History, period: Echo) -> Wave {
+pub fn Wave.without(history: History, period: Lag) -> Wave {
   var rest = [F32(0); wave_size]
-  subtract_echo(history, period, edit rest)
+  subtract_earlier(history, period, edit rest)
   correlate(rest)
 }
 
 // Fills `out` with the latest samples, less those from `lag` earlier.
-pub fn subtract_echo(history: History, lag: Echo, edit out: [F32]) {
+pub fn subtract_earlier(history: History, lag: Lag, edit out: [F32]) {
   require out.size <= wave_size
 
   prove 0.0 <= lag.floor() <= 1270.0
-  whole = lag.floor().to_int(0, 1270) else panic("an Echo is in range")
+  whole = lag.floor().to_int(0, 1270) else panic("a Lag is in range")
   fraction = F32(lag - F64(whole))
   start = history_size - out.size
   for n, edit sample in out {
