@@ -5,6 +5,6 @@
 #   pairs.sh [SEED]
 set -eu
 
-sh hosts/c/build.sh dist/pair-survey pairs 'hosts/c/course.c hosts/c/judge.c'
+sh hosts/c/build.sh dist/pair-survey pairs
 printf '%s\n' quiet stiff echo fan hum hiss |
   xargs -n 1 -P 6 dist/pair-survey/pairs survey "${1-2040}"

@@ -5,7 +5,7 @@
 #   survey.sh [SEED]
 set -eu
 
-sh hosts/c/build.sh dist/survey trials hosts/c/judge.c
+sh hosts/c/build.sh dist/survey trials
 printf '%s\n' hum thin basic slide finger fan loud-fan tremolo loud echo far stiff odd \
   echo-slide fan-slide stiff-slide middle slow-note slow-slide dying dying-hum lively wall |
   xargs -n 1 -P 4 dist/survey/trials survey "${1-2027}"

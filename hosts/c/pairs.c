@@ -11,25 +11,17 @@
 #include <stdlib.h>
 #include <string.h>
 
+#include "chance.h"
 #include "course.h"
-
-static const double a1 = -1500, c6 = 3600, never = 99;
+#include "tones.h"
 
 typedef enum { quiet, stiff, echo, fan, hum, hiss, room_count } Room;
 
 static const char *const room_names[] = {"quiet", "stiff", "echo", "fan", "hum", "hiss"};
 static Room room;
 
-static bool coin(void) { return synth_between(0, 1) < 0.5; }
-
-// Half of these are right at the rule's limit.
-static double up_to(double limit, double easiest) {
-  return coin() ? limit : synth_between(easiest, limit);
-}
-
 static Tuning new_tuning(double seconds) {
-  static const int rates[] = {16000, 22050, 44100, 48000};
-  Tuning tuning = {.take = take_new(rates[(int)synth_between(0, 4)], 0, seconds + 0.06)};
+  Tuning tuning = {.take = take_new(any_rate(), 0, seconds + 0.06)};
   if (room == stiff) tuning.take.stiffness = synth_between(0.00002, 0.0002);
   return tuning;
 }
@@ -73,15 +65,11 @@ static Slips perform(Tuning *tuning, double due) {
 }
 
 static String any_string(void) {
-  static const double tones[][synth_exact_harmonics] = {
-      {1, 1 / 2., 1 / 3., 1 / 4., 1 / 5., 1 / 6.},
-      {0.125, 1, 0.25, 0.5, 0.125, 0.25},
-      {0.5, 1, 0.5, 0.5, 0.25, 0.25},
-  };
+  static const Tone *const tones[] = {&plain_tone, &hollow_tone, &bright_tone};
   String string = {.gain = 1, .life = synth_between(0.35, 1)};
   int tone = (int)synth_between(0, 6);
   if (tone < 3) {
-    memcpy(string.amplitudes, tones[tone], sizeof tones[tone]);
+    memcpy(string.amplitudes, tones[tone]->amplitudes, sizeof tones[tone]->amplitudes);
   } else if (tone == 3) {
     string.position = synth_between(0.1, 0.3);
   } else if (tone == 4) {
@@ -317,11 +305,6 @@ static Slips tremolo(void) {
   return perform(&tuning, tuning.courses[0].at + 0.13);
 }
 
-static double open_string(void) {
-  static const double strings[] = {-1200, -700, -300, 0, 200, 700, 1200};
-  return strings[(int)synth_between(0, 7)];
-}
-
 static Slips over_open_strings(void) {
   int count = (int)synth_between(1, 4);
   double at = 0.1, gap = synth_between(0.25, 0.6);
@@ -332,7 +315,7 @@ static Slips over_open_strings(void) {
 
   // Three notes in four are a degree of Rast, which often shares harmonics with those strings.
   int step = (int)synth_between(2, 22);
-  double cents = rast[step % 7] + 1200 * (step / 7 - 1) + synth_between(-10, 10);
+  double cents = degree_at(step) + synth_between(-10, 10);
   if (coin() && coin()) cents = any_note();
   Course course = any_course(cents, at);
   tuning_add(&tuning, course, up_to(12.5, 24), at + 0.8);

@@ -8,8 +8,10 @@
 #include <stdlib.h>
 #include <string.h>
 
+#include "chance.h"
 #include "judge.h"
 #include "oud.h"
+#include "tones.h"
 
 enum { rate = 16000, block_size = rate / 100, seconds = 50, sessions_of_each_kind = 16 };
 
@@ -33,7 +35,7 @@ static double fan(Take *take) {
 }
 
 static double hum(Take *take) {
-  double hz = synth_between(0, 1) < 0.5 ? 50 : 60, level = exp2(synth_between(5, 7));
+  double hz = coin() ? 50 : 60, level = exp2(synth_between(5, 7));
   synth_noise(take, 5, rate);
   synth_exact_note(take, (Note){hz, 0, seconds, level, INFINITY}, (double[6]){1, 1, 0.6});
   return level;
@@ -52,18 +54,17 @@ static double quiet(Take *take) {
   return 4;
 }
 
-static double any_degree(void) { return rast[(int)synth_between(0, 7)]; }
+// Returns a degree of Rast in the octave from C3.
+static double middle_degree(void) { return rast[(int)synth_between(0, 7)]; }
 
 static void string(Session *session, double cents, double loudness, double delay, double length) {
-  static const double plain[synth_exact_harmonics] = {1, 1 / 2., 1 / 3., 1 / 4., 1 / 5., 1 / 6.};
-  static const double root_mean_square = 0.863;
-  double level = session->room * pow(10, loudness / 20) / root_mean_square;
-  Note note = {hz_at(cents), session->now + delay, session->now + length, level, 0.7};
-  synth_exact_note(&session->take, note, plain);
+  double level = session->room * pow(10, loudness / 20) / plain_root_mean_square;
+  Note note = {hz_at(cents), session->now + delay, session->now + length, level, plain_life};
+  synth_tone(&session->take, note, plain_tone);
 }
 
 static void plain_note(Session *session, double loudness) {
-  double cents = session->cents[session->count] = any_degree();
+  double cents = session->cents[session->count] = middle_degree();
   session->at[session->count++] = session->now;
   string(session, cents, loudness, 0, 0.5);
   session->now += 0.5;
@@ -79,24 +80,24 @@ static void any_note(Session *session, double length) {
 }
 
 static void short_note(Session *session, double length) {
-  string(session, any_degree(), 25, 0, length - synth_between(0.06, 0.12));
+  string(session, middle_degree(), 25, 0, length - synth_between(0.06, 0.12));
 }
 
 static void too_soft(Session *session, double length) {
-  string(session, any_degree(), synth_between(4, 9), 0, length);
+  string(session, middle_degree(), synth_between(4, 9), 0, length);
 }
 
 static void one_soft_string(Session *session, double length) { string(session, 700, 8, 0, length); }
 
 // The second string is nearly half a period late, which leaves little of the odd harmonics.
 static void thin_pair(Session *session, double length) {
-  double cents = any_degree(), loudness = synth_between(14, 20);
+  double cents = middle_degree(), loudness = synth_between(14, 20);
   string(session, cents - 1, loudness, 0, length);
   string(session, cents + 1, loudness - 2, synth_between(0.45, 0.55) / hz_at(cents), length);
 }
 
 static void chord(Session *session, double length) {
-  double cents = any_degree();
+  double cents = middle_degree();
   for (int n = 0; n < 3; n++) string(session, cents + n * synth_between(300, 480), 25, 0, length);
 }
 

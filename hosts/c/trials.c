@@ -11,10 +11,11 @@
 #include <stdlib.h>
 #include <string.h>
 
+#include "chance.h"
 #include "judge.h"
-#include "synth.h"
+#include "tones.h"
 
-static const double a1 = -1500, c6 = 3600, prompt = 0.12, never = 99;
+static const double prompt = 0.12;
 static const double fourth = 500, arrival = 0.2;
 
 // A sound that's dying may hide the answer until this long after a pluck.
@@ -40,7 +41,6 @@ static Setting setting;
 
 static bool has_fan(void) { return setting == beside_a_fan || setting == beside_a_loud_fan; }
 static bool has_strong_echo(void) { return setting == lively_room || setting == by_a_wall; }
-static bool coin(void) { return synth_between(0, 1) < 0.5; }
 
 // The mains drift by up to a tenth of a hertz.
 static double any_mains(void) {
@@ -50,8 +50,7 @@ static double any_mains(void) {
 
 // The tuner has been on for `lead` before the scene's time 0.
 static Scene scene_after(double lead, double seconds) {
-  static const int rates[] = {16000, 22050, 44100, 48000};
-  Scene scene = {.take = take_new(rates[(int)synth_between(0, 4)], lead, seconds)};
+  Scene scene = {.take = take_new(any_rate(), lead, seconds)};
   double level = synth_between(0, 25);
   synth_noise(&scene.take, level, synth_between(100, 5000));
   if (setting == stiff_strings) {
@@ -323,83 +322,6 @@ static Faults dull_bass_again(void) {
   return is_never_off(&heard, 0, 1, cents, 50) | covers(&heard, at + prompt, 1, 1);
 }
 
-// The amplitudes of a note's harmonics. A pair's strings are 2 cents apart, and the pick meets the
-// second after `delay`.
-typedef struct {
-  double amplitudes[synth_exact_harmonics];
-  bool is_pair;
-  double delay;
-} Tone;
-
-static const double plain_life = 0.7, second_string = 0.8, thinnest = 1.0 / 20;
-
-// Returns the power that every `step`th harmonic has at an age, leaving out their fading.
-static double power_of(Tone tone, double cents, double age, int step) {
-  double power = 0;
-  for (int k = 1; k <= synth_exact_harmonics; k += step) {
-    double turns = k * (hz_at(cents + 1) * (age - tone.delay) - hz_at(cents - 1) * age);
-    double second = tone.is_pair ? second_string : 0;
-    double together = 1 + second * second + 2 * second * cos(2 * M_PI * turns);
-    power += together * pow(tone.amplitudes[k - 1], 2);
-  }
-
-  return power;
-}
-
-static void synth_tone(Take *take, Note note, Tone tone) {
-  if (tone.is_pair) {
-    Note second = note;
-    note.hz *= exp2(-1.0 / 1200), second.hz *= exp2(1.0 / 1200);
-    second.at += tone.delay, second.level *= second_string;
-    synth_exact_note(take, second, tone.amplitudes);
-  }
-
-  synth_exact_note(take, note, tone.amplitudes);
-}
-
-// Each of these draws a tone for a note. All are as loud as the plain one when they're plucked.
-typedef Tone Tones(double cents);
-
-static Tone plain(double cents) {
-  (void)cents;
-  return (Tone){.amplitudes = {1, 1 / 2., 1 / 3., 1 / 4., 1 / 5., 1 / 6.}};
-}
-
-static Tone as_loud_as_plain(Tone tone, double cents) {
-  double gain = sqrt(power_of(plain(cents), cents, 0, 1) / power_of(tone, cents, 0, 1));
-  for (int k = 0; k < synth_exact_harmonics; k++) tone.amplitudes[k] *= gain;
-  return tone;
-}
-
-// The odd harmonics have from a twentieth of the power to twice that, shared out in any way.
-static Tone thin(double cents) {
-  Tone tone = {0};
-  for (int k = 1; k <= synth_exact_harmonics; k++) {
-    tone.amplitudes[k - 1] = synth_between(0, 1) / k;
-  }
-
-  double odd = power_of(tone, cents, 0, 2), even = power_of(tone, cents, 0, 1) - odd;
-  double share = synth_between(thinnest, 2 * thinnest);
-  for (int k = 1; k <= synth_exact_harmonics; k += 2) {
-    tone.amplitudes[k - 1] *= sqrt(share / (1 - share) * even / odd);
-  }
-
-  return as_loud_as_plain(tone, cents);
-}
-
-// A delay that leaves the odd harmonics under a twentieth has no rule, so another is drawn.
-static Tone paired(double cents) {
-  Tone tone = {.amplitudes = {2, 4, 2, 2, 1, 1}, .is_pair = true};
-  do tone.delay = synth_between(0, 0.004);
-  while (power_of(tone, cents, 0, 2) < thinnest * power_of(tone, cents, 0, 1));
-  return as_loud_as_plain(tone, cents);
-}
-
-static Tone any_tone(double cents) {
-  static Tones *const all[] = {plain, thin, paired};
-  return all[(int)synth_between(0, 3)](cents);
-}
-
 // Notes that are plucked one after another.
 typedef struct {
   Tones *draw_tone;
@@ -409,17 +331,6 @@ typedef struct {
   Tone tones[max_notes];
   bool rings_on[max_notes];
 } Passage;
-
-static double open_string(void) {
-  static const double strings[] = {-1200, -700, -300, 0, 200, 700, 1200};
-  return strings[(int)synth_between(0, 7)];
-}
-
-// Returns a degree of Rast from C2 to G4.
-static double any_degree(void) {
-  int step = (int)synth_between(0, 19);
-  return rast[step % 7] + 1200 * (step / 7 - 1);
-}
 
 // A note that doesn't ring on is stopped by the next, and any note by another pluck of its string.
 static void add_note(Passage *passage, double cents, double gap, bool rings_on, double level) {
@@ -576,10 +487,6 @@ static Faults reads_tremolo(Tones *tones, int strings) {
 static Faults tremolo_over_one(Tones *tones) { return reads_tremolo(tones, 1); }
 static Faults tremolo_over_several(Tones *tones) { return reads_tremolo(tones, coin() ? 2 : 3); }
 
-static Tone bright(double cents) {
-  return as_loud_as_plain((Tone){.amplitudes = {2, 4, 2, 2, 1, 1}}, cents);
-}
-
 // With no `tones`, it's a pluck with a click, and a timbre that changes as it fades.
 static void pluck_in(Tones *tones, Scene *scene, double cents, double at, double level) {
   if (!tones) {
@@ -597,11 +504,6 @@ typedef struct {
   double open[6], open_at[6], cents, at;
   Bend bends[3];
 } Fingering;
-
-// Returns a degree of Rast from C2 to G4, or now and then any pitch from C2 to C5.
-static double any_stop(void) {
-  return synth_between(0, 1) < 0.8 ? any_degree() : synth_between(-1200, 2400);
-}
 
 static Fingering over_open_strings(int fewest, int most) {
   Fingering fingering = {.at = 0.2};
@@ -843,7 +745,6 @@ static Faults note_after_a_slide(Tones *tones) {
 
 // Adds a note that's this many `decibels` over a room of some `level`.
 static void note_over_room(Scene *scene, Note note, double cents, Tones *tones, double decibels) {
-  static const double plain_root_mean_square = 0.863;
   scene_note(scene, cents, note.at);
   note.hz = hz_at(cents), note.life = plain_life;
   note.level *= pow(10, decibels / 20) / plain_root_mean_square;
@@ -911,7 +812,7 @@ static Faults pair_at_the_pitch_of_hum(void) {
     scene_note(&scene, -150, note.at);
     for (int side = -1; side <= 1; side += 2) {
       note.hz = hz_at(-150 + side * apart / 2);
-      synth_tone(&scene.take, note, plain(-150));
+      synth_tone(&scene.take, note, plain_tone);
     }
   }
 
@@ -919,8 +820,6 @@ static Faults pair_at_the_pitch_of_hum(void) {
   Heard heard = perform(&scene);
   return reads(&heard, 5.6 + prompt, 5.9, 700, 5);
 }
-
-static const Tone hollow = {.amplitudes = {0.125, 1, 0.25, 0.5, 0.125, 0.25}};
 
 // Plucks a string whose harmonics have any phases. The odd ones fade `odd_haste` times as fast.
 static void pluck_tone(Scene *scene, Note note, Tone tone, double odd_haste) {
@@ -937,10 +836,10 @@ static Note next_note(Scene *scene, double cents, double at, double until, doubl
 // Plucks a string or a pair, in any of the tones here. Returns its strongest harmonic's amplitude.
 static double any_pluck(Scene *scene, double cents, double at, double until, double level) {
   Note note = next_note(scene, cents, at, until, level);
-  Tone tone = plain(cents);
+  Tone tone = plain_tone;
   switch ((int)synth_between(0, 4)) {
     case 0: pluck_tone(scene, note, tone, 1); break;
-    case 1: pluck_tone(scene, note, tone = hollow, 3); break;
+    case 1: pluck_tone(scene, note, tone = hollow_tone, 3); break;
     case 2: synth_tone(&scene->take, note, tone = any_tone(cents)); break;
     default:
       tone.amplitudes[0] = synth_between(0.3, 1);
@@ -1033,14 +932,14 @@ static Scene lingering_scene(double seconds) {
 static Faults follows_plain_note(double interval, Tone tone, double odd_haste) {
   Scene scene = lingering_scene(1.2);
   double cents = synth_between(-1200, 1200), at = coin() ? 0.45 : synth_between(0.4, 0.65);
-  pluck_tone(&scene, next_note(&scene, cents, 0.2, at, 4000), plain(cents), 1);
+  pluck_tone(&scene, next_note(&scene, cents, 0.2, at, 4000), plain_tone, 1);
   pluck_tone(&scene, next_note(&scene, cents + interval, at, never, 4000), tone, odd_haste);
   return reads_once_clear(&scene);
 }
 
 // These two sound much alike, until the first note has gone.
-static Faults plain_leap(void) { return follows_plain_note(1200, plain(0), 1); }
-static Faults hollow_note_again(void) { return follows_plain_note(0, hollow, 3.5); }
+static Faults plain_leap(void) { return follows_plain_note(1200, plain_tone, 1); }
+static Faults hollow_note_again(void) { return follows_plain_note(0, hollow_tone, 3.5); }
 
 // Returns a pitch from C2 to C4 that, like its octave, is clear of two strings' own.
 static double leap_between(double string, double other) {
@@ -1068,7 +967,7 @@ static Faults beating_pair_again(void) {
   scene.take.damping = coin() ? 0 : soft_damping();
   double cents = synth_between(-700, 2400), apart = synth_between(0, 25);
   double times[] = {0.1, synth_between(0.35, 0.8), never};
-  Tone tone = coin() ? plain(cents) : bright(cents);
+  Tone tone = coin() ? plain_tone : bright(cents);
   for (int n = 0; n < 2; n++) {
     Note note = next_note(&scene, cents, times[n], times[n + 1], synth_between(1500, 3000));
     note.hz = hz_at(cents - apart / 2);
@@ -1126,7 +1025,7 @@ static void bent_pluck(Scene *scene, double cents, double at, double until, Bend
   Take *take = &scene->take;
   double seconds = (double)take->size / take->rate;
   Take unbent = take_new(take->rate, 0, 2 * seconds);
-  synth_tone(&unbent, next_note(scene, cents, at, never, 4000), plain(cents));
+  synth_tone(&unbent, next_note(scene, cents, at, never, 4000), plain_tone);
   Take note = take_bent(&unbent, seconds, &bend, 1);
   for (size_t n = 0; n < note.size; n++) {
     double time = (double)n / take->rate;

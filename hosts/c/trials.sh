@@ -6,7 +6,7 @@ set -eu
 
 out=$1
 shift
-sh hosts/c/build.sh "$out" trials hosts/c/judge.c
+sh hosts/c/build.sh "$out" trials
 
 running=
 for group; do
