@@ -13,38 +13,27 @@
 
 #include "chance.h"
 #include "course.h"
+#include "rooms.h"
 #include "tones.h"
 
-typedef enum { quiet, stiff, echo, fan, hum, hiss, room_count } Room;
+static const char *const room_names[] = {
+    [quiet_room] = "quiet", [stiff_strings] = "stiff", [echoing_room] = "echo",
+    [beside_a_fan] = "fan", [in_hum] = "hum",          [in_hiss] = "hiss",
+};
 
-static const char *const room_names[] = {"quiet", "stiff", "echo", "fan", "hum", "hiss"};
 static Room room;
 
 static Tuning new_tuning(double seconds) {
   Tuning tuning = {.take = take_new(any_rate(), 0, seconds + 0.06)};
-  if (room == stiff) tuning.take.stiffness = synth_between(0.00002, 0.0002);
+  tuning.take.stiffness = any_stiffness(room);
   return tuning;
 }
 
-// These are the rooms of trials.c. The tuner has had 2 s to learn them.
-static Take empty_room(int rate, double seconds) {
-  Take take = take_new(rate, 2, seconds);
-  double level = synth_between(1, 25);
-  synth_noise(&take, level, synth_between(100, 5000));
-  level = exp2(synth_between(4, 7));
-  if (room == hiss) synth_noise(&take, level, exp2(synth_between(6, 12)));
-  if (room == hum) synth_hum(&take, level, coin() ? 50.03 : 59.95, -2);
-  if (room == fan) {
-    double hz = 60 * exp2(synth_between(0, 4));
-    synth_fan(&take, level, hz, hz / exp2(synth_between(2, 5)));
-  }
-
-  return take;
-}
-
-// Plays the tuning in the room. Half of the time, it's only just loud enough at the time `due`.
+// Plays the tuning in the room, which the tuner has had 2 s to learn. Half of the time, it's only
+// just loud enough at the time `due`.
 static Slips perform(Tuning *tuning, double due) {
-  Take *oud = &tuning->take, take = empty_room(oud->rate, (double)oud->size / oud->rate);
+  Take *oud = &tuning->take, take = take_new(oud->rate, 2, (double)oud->size / oud->rate);
+  add_pair_noise(&take, room);
   double noise = 0, peak = 0;
   for (size_t n = 0; n < take.size; n++) {
     noise += take.sound[n] * take.sound[n] / (double)take.size;
@@ -59,7 +48,7 @@ static Slips perform(Tuning *tuning, double due) {
     rule->must_tell &= gain * gain * rule->power >= 999 * noise;
   }
 
-  if (room == echo) synth_echo(&take, pow(10, -up_to(10, 20) / 10), synth_between(0.2, 0.6));
+  add_pair_echo(&take, room);
   take_free(oud);
   return check_answers(&take, tuning->rules);
 }
@@ -350,25 +339,25 @@ static const Kind kinds[] = {
     {"a wide pair", .play = wide_pair},
     // In the bass, one or two harmonics beat too slowly to tell 3 cents from 6 through any noise.
     {"a dull tone", .play = dull_course,
-     {[quiet][untold] = 2, [stiff][untold] = 3, [echo][untold] = 4, [fan][untold] = 2,
-      [hiss][untold] = 3}},
+     {[quiet_room][untold] = 2, [stiff_strings][untold] = 3, [echoing_room][untold] = 4,
+      [beside_a_fan][untold] = 2, [in_hiss][untold] = 3}},
     // One string may have next to none of the high harmonics, where a close pair shows best.
-    {"unlike strings", .play = unlike_strings, {[hiss] = {[untold] = 1, [not_together] = 1}}},
+    {"unlike strings", .play = unlike_strings, {[in_hiss] = {[untold] = 1, [not_together] = 1}}},
     {"an uneven pair", .play = uneven_pair},
     {"a restless string", .play = restless_string},
-    {"a fading string", .play = fading_string, {[echo][untold] = 1}},
-    {"a hard pluck", .play = hard_pluck, {[echo][untold] = 1}},
+    {"a fading string", .play = fading_string, {[echoing_room][untold] = 1}},
+    {"a hard pluck", .play = hard_pluck, {[echoing_room][untold] = 1}},
     {"a vibrato", .play = vibrato},
     {"a slide", .play = slide},
     // A low harmonic may seem to show a pair that's just in tune as one that's just out.
-    {"a turned peg", .play = turned_peg, {[stiff][untold] = 1}},
+    {"a turned peg", .play = turned_peg, {[stiff_strings][untold] = 1}},
     // A click may be taken for a pluck, or be loud enough to hide a string.
-    {"a click", .play = click, {[echo][untold] = 1, [fan][untold] = 3}},
-    {"another pluck", .play = another_pluck, {[stiff][untold] = 1}},
+    {"a click", .play = click, {[echoing_room][untold] = 1, [beside_a_fan][untold] = 3}},
+    {"another pluck", .play = another_pluck, {[stiff_strings][untold] = 1}},
     {"a tremolo", .play = tremolo},
     // An older string's partial may pull one of the pair's.
-    {"over open strings", .play = over_open_strings, {[hiss][off] = 1}},
-    {"over a false partner", .play = over_a_false_partner, {[echo][off] = 1}},
+    {"over open strings", .play = over_open_strings, {[in_hiss][off] = 1}},
+    {"over a false partner", .play = over_a_false_partner, {[echoing_room][off] = 1}},
     // Either answer will do, but there has to be one.
     {"a pair in between", .play = pair_in_between},
     {0},
@@ -414,7 +403,7 @@ int main(int count, char **words) {
 
   bool is_survey = count == 4 && !strcmp(words[1], "survey");
   while (strcmp(room_names[room], words[is_survey ? 3 : 1])) {
-    if (++room == room_count) return 2;
+    if (++room == sizeof room_names / sizeof *room_names) return 2;
   }
 
   synth_seed = room + (is_survey ? strtoull(words[2], NULL, 10) : 1);

@@ -11,6 +11,7 @@
 #include "chance.h"
 #include "judge.h"
 #include "oud.h"
+#include "rooms.h"
 #include "tones.h"
 
 enum { rate = 16000, block_size = rate / 100, seconds = 50, sessions_of_each_kind = 16 };
@@ -25,34 +26,6 @@ typedef struct {
   int count;
   double cents[2 * seconds], at[2 * seconds];
 } Session;
-
-// Each of these adds a room's noise, and returns its level.
-static double fan(Take *take) {
-  double hz = 60 * exp2(synth_between(0, 4)), level = exp2(synth_between(5, 7));
-  synth_noise(take, 5, rate);
-  synth_fan(take, level, hz, hz / exp2(synth_between(2, 5)));
-  return level;
-}
-
-static double hum(Take *take) {
-  double hz = coin() ? 50 : 60, level = exp2(synth_between(5, 7));
-  synth_noise(take, 5, rate);
-  synth_exact_note(take, (Note){hz, 0, seconds, level, INFINITY}, (double[6]){1, 1, 0.6});
-  return level;
-}
-
-// A quarter of hiss is in the band.
-static double hiss(Take *take) {
-  double level = exp2(synth_between(4, 7));
-  synth_noise(take, 2 * level, rate);
-  return level;
-}
-
-// No room is taken to be quieter than 78 dB under full scale.
-static double quiet(Take *take) {
-  synth_noise(take, synth_between(0, 5), rate);
-  return 4;
-}
 
 // Returns a degree of Rast in the octave from C3.
 static double middle_degree(void) { return rast[(int)synth_between(0, 7)]; }
@@ -153,17 +126,22 @@ static void play_session(Session *session, Tally *tally) {
   }
 }
 
+// A room that she practices in, and what's asked of the tuner there.
 typedef struct {
   const char *name;
-  double (*add_noise)(Take *);
+  Room room;
   // The softest that any degree can be, and still be read there after a rest.
   double softest;
   // Even after a rest, a fan may happen to spoil a note. This is how many of each hundred.
   int may_lose;
-} Room;
+} Venue;
 
-static const Room rooms[] = {
-    {"fan", fan, 17, 3}, {"hum", hum, 23, 0}, {"hiss", hiss, 14, 0}, {"quiet", quiet, 12, 0}, {0},
+static const Venue venues[] = {
+    {"fan", beside_a_fan, 17, 3},
+    {"hum", in_hum, 23, 0},
+    {"hiss", in_hiss, 14, 0},
+    {"quiet", quiet_room, 12, 0},
+    {0},
 };
 
 static const struct {
@@ -190,20 +168,20 @@ static const struct {
     {0},
 };
 
-static bool try_room(const Room *room) {
+static bool try_venue(const Venue *venue) {
   bool has_passed = true;
   for (int kind = 0; kinds[kind].name; kind++) {
     Tally tally = {0};
     for (int n = 0; n < sessions_of_each_kind; n++) {
       Session session = {.take = take_new(rate, 0, seconds), .now = 3};
-      session.room = room->add_noise(&session.take);
-      kinds[kind].play(&session, kinds[kind].sound, room->softest);
+      session.room = add_practice_noise(&session.take, venue->room);
+      kinds[kind].play(&session, kinds[kind].sound, venue->softest);
       play_session(&session, &tally);
     }
 
-    int may_lose = room->may_lose + kinds[kind].may_lose;
+    int may_lose = venue->may_lose + kinds[kind].may_lose;
     bool is_good = 100 * tally.lost <= may_lose * tally.notes && !tally.readings_of_room;
-    printf("%-5s %-32s %d of %d notes lost, %d readings of the room%s\n", room->name,
+    printf("%-5s %-32s %d of %d notes lost, %d readings of the room%s\n", venue->name,
            kinds[kind].name, tally.lost, tally.notes, tally.readings_of_room,
            is_good ? "" : ": FAILED");
     has_passed &= is_good;
@@ -216,8 +194,8 @@ int main(int count, char **words) {
   // Rooms that run side by side mustn't split each other's lines.
   setvbuf(stdout, NULL, _IOLBF, 0);
   if (count == 3) synth_seed = strtoull(words[2], NULL, 10);
-  for (const Room *room = rooms; count > 1 && room->name; room++) {
-    if (!strcmp(room->name, words[1])) return !try_room(room);
+  for (const Venue *venue = venues; count > 1 && venue->name; venue++) {
+    if (!strcmp(venue->name, words[1])) return !try_venue(venue);
   }
 
   return 2;

@@ -13,6 +13,7 @@
 
 #include "chance.h"
 #include "judge.h"
+#include "rooms.h"
 #include "tones.h"
 
 static const double prompt = 0.12;
@@ -21,82 +22,25 @@ static const double fourth = 500, arrival = 0.2;
 // A sound that's dying may hide the answer until this long after a pluck.
 static const double patient = 0.25;
 
-// Any kind of take can be played in any of these.
-typedef enum {
-  studio,
-  stiff_strings,
-  echoing_room,
-  beside_a_fan,
-  in_hum,
-  // These are the strongest echoes that the rules allow: a long one, and a single reflection.
-  lively_room,
-  by_a_wall,
-  // The rules are known not to hold in these.
-  across_the_room,
-  beside_a_loud_fan,
-  loud_room,
-} Setting;
-
-static Setting setting;
-
-static bool has_fan(void) { return setting == beside_a_fan || setting == beside_a_loud_fan; }
-static bool has_strong_echo(void) { return setting == lively_room || setting == by_a_wall; }
-
-// The mains drift by up to a tenth of a hertz.
-static double any_mains(void) {
-  double hz = coin() ? 50 : 60;
-  return hz + synth_between(-0.1, 0.1);
-}
+// Any kind of take can be played in any room.
+static Room room;
 
 // The tuner has been on for `lead` before the scene's time 0.
 static Scene scene_after(double lead, double seconds) {
   Scene scene = {.take = take_new(any_rate(), lead, seconds)};
-  double level = synth_between(0, 25);
-  synth_noise(&scene.take, level, synth_between(100, 5000));
-  if (setting == stiff_strings) {
-    // The stiffest has its eighth harmonic 11 cents sharp.
-    scene.take.stiffness = synth_between(0.00002, 0.0002);
-    scene.stretch = 1200 * log2(synth_overtone(&scene.take, 8) / 8);
-  }
-
-  if (setting == loud_room) {
-    double loud = exp2(synth_between(7, 10));
-    synth_noise(&scene.take, loud, exp2(synth_between(6, 12)));
-  }
-
-  if (setting == in_hum) {
-    double hum = exp2(synth_between(5, 7));
-    synth_hum(&scene.take, hum, any_mains(), -lead);
-  }
-
-  if (has_fan()) {
-    // It's at 60 to 960 Hz, is 1/4 to 1/32 of that wide, and is 66 to 48 dB under full scale. A
-    // loud one is up to 6 dB louder than that.
-    double hz = 60 * exp2(synth_between(0, 4)), width = hz / exp2(synth_between(2, 5));
-    double bits = setting == beside_a_fan ? synth_between(4, 7) : synth_between(7, 8);
-    synth_fan(&scene.take, exp2(bits), hz, width);
-  }
-
+  add_trial_noise(&scene.take, room);
+  scene.take.stiffness = any_stiffness(room);
+  scene.stretch = 1200 * log2(synth_overtone(&scene.take, 8) / 8);
   return scene;
 }
 
 // A fan swells and ebbs, so its level can't be learned in the moment before her first note.
 static Scene new_scene(double seconds) {
-  return scene_after(has_fan() || setting == in_hum ? 2 : 0, seconds);
+  return scene_after(has_fan(room) || room == in_hum ? 2 : 0, seconds);
 }
 
 static Heard perform(Scene *scene) {
-  if (setting == echoing_room || setting == across_the_room) {
-    double decibels_down = setting == echoing_room ? synth_between(10, 20) : synth_between(3, 10);
-    synth_echo(&scene->take, pow(10, -decibels_down / 10), synth_between(0.2, 0.6));
-  }
-
-  if (setting == lively_room) synth_echo(&scene->take, 0.1, 0.6);
-  if (setting == by_a_wall) {
-    double decibels_down = coin() ? 10 : synth_between(10, 20);
-    synth_reflection(&scene->take, pow(10, -decibels_down / 10), synth_between(0.01, 0.15));
-  }
-
+  add_trial_echo(&scene->take, room);
   return play(scene);
 }
 
@@ -754,7 +698,7 @@ static void note_over_room(Scene *scene, Note note, double cents, Tones *tones, 
 static Faults note_just_over_hum(Tones *tones) {
   Scene scene = scene_after(2, 0.8);
   double level = exp2(synth_between(6, 8)), cents = synth_between(-1200, 2400);
-  synth_hum(&scene.take, level, any_mains(), -2);
+  add_drifting_hum(&scene.take, level, -2);
   Note note = {.at = 0.1, .until = never, .level = level};
   note_over_room(&scene, note, cents, tones, synth_between(13, 22));
   Heard heard = perform(&scene);
@@ -768,7 +712,7 @@ static Faults soft_note_after_a_rest(void) {
   double second = coin() ? synth_between(-1200, 2400) : first + (coin() ? 1200 : 1902);
   double at = synth_between(1, 2), swell = coin() ? 0.001 : synth_between(0, 0.15);
   bool has_hum = coin();
-  if (has_hum) synth_hum(&scene.take, level, any_mains(), -2);
+  if (has_hum) add_drifting_hum(&scene.take, level, -2);
   else synth_noise(&scene.take, level, 1000);
   note_over_room(&scene, (Note){.at = 0.1, .until = 0.6, .level = level}, first, plain, 30);
 
@@ -790,7 +734,7 @@ static Faults soft_note_after_a_rest(void) {
 static Faults late_hum(void) {
   Scene scene = scene_after(coin() ? 2 : 0, 14);
   double level = exp2(synth_between(6.5, 8.5)), last = 0;
-  synth_hum(&scene.take, level, any_mains(), 0);
+  add_drifting_hum(&scene.take, level, 0);
   for (double at = 0.005; at < 13; at += synth_between(1, 3)) {
     if (coin()) synth_click(&scene.take, at, synth_between(4000, 20000));
     else pluck(&scene, synth_between(0, 2400), at, at + 0.2, 10000);
@@ -925,7 +869,7 @@ static Faults note_after_soft_damping(void) {
 // An echo is left to do by itself what a soft finger does in a dry room.
 static Scene lingering_scene(double seconds) {
   Scene scene = new_scene(seconds);
-  if (!has_strong_echo()) scene.take.damping = soft_damping();
+  if (!has_strong_echo(room)) scene.take.damping = soft_damping();
   return scene;
 }
 
@@ -999,7 +943,7 @@ static Faults leap_after_a_phrase(void) {
   add_note(&passage, low + 1200, synth_between(0.2, 0.6), false, 4000);
   double at = passage.notes[passage.count - 1].at;
   Heard heard = play_passage(&passage, at + 0.5);
-  return reads(&heard, at + (has_strong_echo() ? patient : prompt), at + 0.5, low + 1200, 5);
+  return reads(&heard, at + (has_strong_echo(room) ? patient : prompt), at + 0.5, low + 1200, 5);
 }
 
 // She compares three pitches that are a quarter tone to a tone apart, in any order.
@@ -1339,32 +1283,32 @@ static const Kind slow_slide_kinds[] = {
 typedef struct {
   const char *name;
   const Kind *kinds;
-  Setting setting;
+  Room room;
   int takes_of_each_kind;
   enum { quick, slow } needle;
 } Group;
 
 static const Group groups[] = {
-    {"basic", basic_kinds, studio, 300, quick},
-    {"thin", thin_kinds, studio, 300, quick},
-    {"tremolo", tremolo_kinds, studio, 300, quick},
+    {"basic", basic_kinds, quiet_room, 300, quick},
+    {"thin", thin_kinds, quiet_room, 300, quick},
+    {"tremolo", tremolo_kinds, quiet_room, 300, quick},
     {"stiff", stiff_kinds, stiff_strings, 100, quick},
     {"echo", echo_kinds, echoing_room, 100, quick},
     {"fan", fan_kinds, beside_a_fan, 100, quick},
-    {"odd", odd_kinds, studio, 300, quick},
-    {"hum", hum_kinds, studio, 300, quick},
-    {"slide", slide_kinds, studio, 200, quick},
-    {"finger", finger_kinds, studio, 200, quick},
+    {"odd", odd_kinds, quiet_room, 300, quick},
+    {"hum", hum_kinds, quiet_room, 300, quick},
+    {"slide", slide_kinds, quiet_room, 200, quick},
+    {"finger", finger_kinds, quiet_room, 200, quick},
     {"stiff-slide", room_slide_kinds, stiff_strings, 100, quick},
     {"echo-slide", room_slide_kinds, echoing_room, 100, quick},
     {"fan-slide", fan_slide_kinds, beside_a_fan, 100, quick},
-    {"dying", dying_kinds, studio, 200, quick},
+    {"dying", dying_kinds, quiet_room, 200, quick},
     {"dying-hum", dying_hum_kinds, in_hum, 100, quick},
     {"lively", lively_kinds, lively_room, 100, quick},
     {"wall", wall_kinds, by_a_wall, 100, quick},
-    {"middle", middle_kinds, studio, 200, slow},
-    {"slow-note", slow_note_kinds, studio, 200, slow},
-    {"slow-slide", slow_slide_kinds, studio, 200, slow},
+    {"middle", middle_kinds, quiet_room, 200, slow},
+    {"slow-note", slow_note_kinds, quiet_room, 200, slow},
+    {"slow-slide", slow_slide_kinds, quiet_room, 200, slow},
     // These are only surveyed.
     {"far", echo_kinds, across_the_room, 100, quick},
     {"loud-fan", fan_kinds, beside_a_loud_fan, 100, quick},
@@ -1391,7 +1335,7 @@ static const Kind *kind_named(const Group *group, const char *name) {
 }
 
 static Faults play_kind(const Group *group, const Kind *kind) {
-  setting = group->setting;
+  room = group->room;
   is_slow = group->needle == slow;
   return kind->play ? kind->play() : kind->play_in(kind->tones);
 }
