@@ -5,7 +5,6 @@
 //   pairs ROOM               plays each kind in a room, and fails if any slip is too common
 //   pairs survey SEED ROOM   plays more takes, and other ones, and only counts their slips
 //   pairs ROOM KIND SEED     plays one take again, and prints its answers
-#include <inttypes.h>
 #include <math.h>
 #include <stdio.h>
 #include <stdlib.h>
@@ -14,6 +13,7 @@
 #include "chance.h"
 #include "course.h"
 #include "rooms.h"
+#include "tally.h"
 #include "tones.h"
 
 static const char *const room_names[] = {
@@ -365,25 +365,16 @@ static const Kind kinds[] = {
 
 // Returns whether no slip was more common than its kind allows.
 static bool try_kind(const Kind *kind, int takes) {
-  int counts[slip_count] = {0};
+  Tally tally = {"pairs", room_names[room], kind->name, .names = slip_names};
   bool has_passed = true;
-  for (int take = 0; take < takes; take++) {
+  while (tally.takes < takes) {
     uint64_t seed = synth_seed;
     Slips slips = kind->play();
-    for (int slip = 0; slip < slip_count; slip++) {
-      if (!(slips >> slip & 1) || ++counts[slip] <= kind->may_have[room][slip]) continue;
-      printf("%s: pairs %s \"%s\" %" PRIu64 "\n", slip_names[slip], room_names[room], kind->name,
-             seed);
-      has_passed = false;
-    }
+    tally_add(&tally, slips);
+    has_passed &= tally_check(&tally, slips, kind->may_have[room], seed);
   }
 
-  printf("%-5s %-20s of %d takes", room_names[room], kind->name, takes);
-  for (int slip = 0; slip < slip_count; slip++) {
-    printf("%s %d %s", slip ? "," : ":", counts[slip], slip_names[slip]);
-  }
-
-  putchar('\n');
+  tally_print(&tally);
   return has_passed;
 }
 

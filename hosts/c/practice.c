@@ -95,7 +95,7 @@ static void in_turns(Session *session, Sound *sound, double softest) {
 
 typedef struct {
   int notes, lost, readings_of_room;
-} Tally;
+} Score;
 
 // A note is read if at least half of the reads from 120 to 500 ms give it.
 static bool is_read(const double *heard, double cents, double at) {
@@ -107,7 +107,7 @@ static bool is_read(const double *heard, double cents, double at) {
   return right >= 20;
 }
 
-static void play_session(Session *session, Tally *tally) {
+static void play_session(Session *session, Score *score) {
   static double heard[100 * seconds + 1];
   oud_Tuner tuner = oud_Tuner_new(rate).ok;
   for (int frame = 1, at = 0; frame <= 100 * seconds; frame++) {
@@ -116,13 +116,13 @@ static void play_session(Session *session, Tally *tally) {
     oud_Tuner_listen(&tuner, (oud_I16Slice){block, block_size});
     oud_ReadingOrNone got = oud_Tuner_read(&tuner, hz_at(0), (oud_F64Slice){rast, 7}).ok;
     heard[frame] = got.is_some ? 1200 * log2(got.value.hz / hz_at(0)) : NAN;
-    tally->readings_of_room += got.is_some && frame > 100 * (session->now + 0.2);
+    score->readings_of_room += got.is_some && frame > 100 * (session->now + 0.2);
   }
 
   take_free(&session->take);
   for (int n = 0; n < session->count; n++) {
-    tally->notes++;
-    tally->lost += !is_read(heard, session->cents[n], session->at[n]);
+    score->notes++;
+    score->lost += !is_read(heard, session->cents[n], session->at[n]);
   }
 }
 
@@ -171,18 +171,18 @@ static const struct {
 static bool try_venue(const Venue *venue) {
   bool has_passed = true;
   for (int kind = 0; kinds[kind].name; kind++) {
-    Tally tally = {0};
+    Score score = {0};
     for (int n = 0; n < sessions_of_each_kind; n++) {
       Session session = {.take = take_new(rate, 0, seconds), .now = 3};
       session.room = add_practice_noise(&session.take, venue->room);
       kinds[kind].play(&session, kinds[kind].sound, venue->softest);
-      play_session(&session, &tally);
+      play_session(&session, &score);
     }
 
     int may_lose = venue->may_lose + kinds[kind].may_lose;
-    bool is_good = 100 * tally.lost <= may_lose * tally.notes && !tally.readings_of_room;
+    bool is_good = 100 * score.lost <= may_lose * score.notes && !score.readings_of_room;
     printf("%-5s %-32s %d of %d notes lost, %d readings of the room%s\n", venue->name,
-           kinds[kind].name, tally.lost, tally.notes, tally.readings_of_room,
+           kinds[kind].name, score.lost, score.notes, score.readings_of_room,
            is_good ? "" : ": FAILED");
     has_passed &= is_good;
   }

@@ -5,7 +5,6 @@
 //   trials survey SEED GROUP   plays five times as many other takes, and only counts their faults
 //   trials once-deep           plays the takes that once showed a deep note
 //   trials GROUP KIND SEED     plays one take again, and prints its readings
-#include <inttypes.h>
 #include <math.h>
 #include <stdio.h>
 #include <stdlib.h>
@@ -14,6 +13,7 @@
 #include "chance.h"
 #include "judge.h"
 #include "rooms.h"
+#include "tally.h"
 #include "tones.h"
 
 static const double prompt = 0.12;
@@ -1340,47 +1340,23 @@ static Faults play_kind(const Group *group, const Kind *kind) {
   return kind->play ? kind->play() : kind->play_in(kind->tones);
 }
 
-typedef struct {
-  int takes, misread, counts[fault_count];
-} Tally;
-
-static void add_to(Tally *tally, Faults faults) {
-  tally->takes++;
-  tally->misread += faults != 0;
-  for (int fault = 0; fault < fault_count; fault++) tally->counts[fault] += faults >> fault & 1;
-}
-
-static void print_tally(const char *group, const char *kind, Tally tally) {
-  printf("%-11s %-32s %d of %d misread", group, kind, tally.misread, tally.takes);
-  for (int fault = 0; fault < fault_count; fault++) {
-    if (tally.counts[fault]) printf(", %d %s", tally.counts[fault], fault_names[fault]);
-  }
-
-  putchar('\n');
-}
-
-static void print_take(const char *why, const char *group, const char *kind, uint64_t seed) {
-  printf("%s: trials %s \"%s\" %" PRIu64 "\n", why, group, kind, seed);
+static Tally new_tally(const char *group, const char *kind) {
+  return (Tally){.program = "trials", .group = group, .kind = kind, .names = fault_names};
 }
 
 // Returns whether no fault was more common than its kind allows.
 static bool try_group(const Group *group) {
   bool has_passed = true;
   for (const Kind *kind = group->kinds; kind->name; kind++) {
-    Tally tally = {0};
+    Tally tally = new_tally(group->name, kind->name);
     while (tally.takes < group->takes_of_each_kind) {
       uint64_t seed = synth_seed;
       Faults faults = play_kind(group, kind);
-      add_to(&tally, faults);
-      for (int fault = 0; fault < fault_count; fault++) {
-        if (!(faults >> fault & 1) || tally.counts[fault] <= kind->may_have[fault]) continue;
-        printf("FAILED, with too many that are ");
-        print_take(fault_names[fault], group->name, kind->name, seed);
-        has_passed = false;
-      }
+      tally_add(&tally, faults);
+      has_passed &= tally_check(&tally, faults, kind->may_have, seed);
     }
 
-    print_tally(group->name, kind->name, tally);
+    tally_print(&tally);
   }
 
   return has_passed;
@@ -1389,21 +1365,21 @@ static bool try_group(const Group *group) {
 // The tuner was mended against the usual takes, so only others give a fair rate.
 static void survey(const Group *group, uint64_t first_seed) {
   synth_seed = first_seed;
-  Tally all = {0};
+  Tally all = new_tally(group->name, "ALL");
   for (const Kind *kind = group->kinds; kind->name; kind++) {
-    Tally tally = {0};
+    Tally tally = new_tally(group->name, kind->name);
     while (tally.takes < 5 * group->takes_of_each_kind) {
       uint64_t seed = synth_seed;
       Faults faults = play_kind(group, kind);
-      add_to(&tally, faults);
-      add_to(&all, faults);
-      if (faults >> deep & 1) print_take("deep", group->name, kind->name, seed);
+      tally_add(&tally, faults);
+      tally_add(&all, faults);
+      if (faults >> deep & 1) tally_print_take(&tally, "deep", seed);
     }
 
-    print_tally(group->name, kind->name, tally);
+    tally_print(&tally);
   }
 
-  print_tally(group->name, "ALL", all);
+  tally_print(&all);
 }
 
 static Faults replay(const char *group_name, const char *kind_name, uint64_t seed) {
@@ -1453,7 +1429,8 @@ static bool try_once_deep(void) {
   bool has_passed = true;
   for (int n = 0; once_deep[n].group; n++) {
     if (!replay(once_deep[n].group, once_deep[n].kind, once_deep[n].seed)) continue;
-    print_take("FAILED", once_deep[n].group, once_deep[n].kind, once_deep[n].seed);
+    Tally tally = new_tally(once_deep[n].group, once_deep[n].kind);
+    tally_print_take(&tally, "FAILED", once_deep[n].seed);
     has_passed = false;
   }
 
