@@ -8,7 +8,8 @@ out=$1 caller=$2 here=hosts/c
 shared="$here/chance.c $here/judge.c $here/rooms.c $here/tally.c $here/tones.c"
 case $caller in
   pairs) sources="$shared $here/course.c" ;;
-  practice | trials) sources=$shared ;;
+  practice) sources=$shared ;;
+  trials) sources="$shared $here/trials/*.c" ;;
   *) sources= ;;
 esac
 

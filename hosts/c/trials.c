@@ -10,57 +10,11 @@
 #include <stdlib.h>
 #include <string.h>
 
-#include "chance.h"
-#include "judge.h"
-#include "rooms.h"
 #include "tally.h"
-#include "tones.h"
+#include "trials/fingering.h"
+#include "trials/passage.h"
 
-static const double prompt = 0.12;
 static const double fourth = 500, arrival = 0.2;
-
-// A sound that's dying may hide the answer until this long after a pluck.
-static const double patient = 0.25;
-
-// Any kind of take can be played in any room.
-static Room room;
-
-// The tuner has been on for `lead` before the scene's time 0.
-static Scene scene_after(double lead, double seconds) {
-  Scene scene = {.take = take_new(any_rate(), lead, seconds)};
-  add_trial_noise(&scene.take, room);
-  scene.take.stiffness = any_stiffness(room);
-  scene.stretch = 1200 * log2(synth_overtone(&scene.take, 8) / 8);
-  return scene;
-}
-
-// A fan swells and ebbs, so its level can't be learned in the moment before her first note.
-static Scene new_scene(double seconds) {
-  return scene_after(has_fan(room) || room == in_hum ? 2 : 0, seconds);
-}
-
-static Heard perform(Scene *scene) {
-  add_trial_echo(&scene->take, room);
-  return play(scene);
-}
-
-// Each pluck has a click and a timbre of its own, and often an overtone above its fundamental.
-static void pluck(Scene *scene, double cents, double at, double until, double level) {
-  Take *take = &scene->take;
-  scene_note(scene, cents, at);
-  Note note = {hz_at(cents), at, until, level, synth_between(0.35, 1)};
-  synth_click(take, at, level * synth_between(0, 0.6));
-  if (coin()) {
-    synth_string(take, note, synth_between(0.1, 0.3));
-    return;
-  }
-
-  double amplitudes[synth_harmonics];
-  amplitudes[0] = synth_between(0.3, 1);
-  amplitudes[1] = synth_between(0.2, 1);
-  for (int k = 3; k <= synth_harmonics; k++) amplitudes[k - 1] = synth_between(0, 2.0 / k);
-  synth_harmonic_note(take, note, amplitudes, synth_between(1, 3));
-}
 
 static Faults one_note(void) {
   Scene scene = new_scene(0.7);
@@ -266,78 +220,6 @@ static Faults dull_bass_again(void) {
   return is_never_off(&heard, 0, 1, cents, 50) | covers(&heard, at + prompt, 1, 1);
 }
 
-// Notes that are plucked one after another.
-typedef struct {
-  Tones *draw_tone;
-  int count;
-  double cents[max_notes];
-  Note notes[max_notes];
-  Tone tones[max_notes];
-  bool rings_on[max_notes];
-} Passage;
-
-// A note that doesn't ring on is stopped by the next, and any note by another pluck of its string.
-static void add_note(Passage *passage, double cents, double gap, bool rings_on, double level) {
-  int last = passage->count - 1;
-  double at = last < 0 ? 0.2 : passage->notes[last].at + gap;
-  for (int n = 0; n <= last; n++) {
-    Note *older = &passage->notes[n];
-    bool is_stopped = !passage->rings_on[n] || passage->cents[n] == cents;
-    if (is_stopped) older->until = fmin(older->until, at);
-  }
-
-  passage->cents[passage->count] = cents;
-  passage->tones[passage->count] = passage->draw_tone(cents);
-  passage->rings_on[passage->count] = rings_on;
-  passage->notes[passage->count++] = (Note){hz_at(cents), at, never, level, plain_life};
-}
-
-// Counts the older strings that ring under a note, and gives the level that they have together.
-static int ringing_under(const Passage *passage, int newest, double *level) {
-  int strings = 0;
-  double at = passage->notes[newest].at, power = 0;
-  for (int n = 0; n < newest; n++) {
-    Note older = passage->notes[n];
-    if (older.until <= at) continue;
-    strings++;
-    double age = at - older.at, cents = passage->cents[n];
-    Tone tone = passage->tones[n];
-    double beat = power_of(tone, cents, age, 1) / power_of(tone, cents, 0, 1);
-    power += beat * pow(older.level * exp(-age / plain_life), 2);
-  }
-
-  *level = sqrt(power);
-  return strings;
-}
-
-static Heard play_passage(const Passage *passage, double end) {
-  Scene scene = new_scene(end + 0.01);
-  for (int n = 0; n < passage->count; n++) {
-    scene_note(&scene, passage->cents[n], passage->notes[n].at);
-    synth_tone(&scene.take, passage->notes[n], passage->tones[n]);
-  }
-
-  return perform(&scene);
-}
-
-// No reading may ever be of a pitch that she hasn't played. From 120 ms after a pluck, it has to be
-// of that note, over one string or over several that are 6 dB softer. Over louder ones, there may
-// be no reading instead.
-static Faults reads_each_note(const Passage *passage) {
-  double end = passage->notes[passage->count - 1].at + 0.6;
-  Heard heard = play_passage(passage, end);
-  Faults faults = shows_only_what_was_played(&heard, 50);
-  for (int n = 0; n < passage->count; n++) {
-    Note note = passage->notes[n];
-    double until = n + 1 < passage->count ? passage->notes[n + 1].at : end, ringing;
-    bool must_read = ringing_under(passage, n, &ringing) <= 1 || note.level >= 2 * ringing;
-    faults |= must_read ? reads(&heard, note.at + prompt, until, passage->cents[n], 5)
-                        : is_never_off(&heard, note.at + prompt, until, passage->cents[n], 50);
-  }
-
-  return faults;
-}
-
 static Faults run_over_one_string(Tones *tones) {
   Passage passage = {.draw_tone = tones};
   add_note(&passage, open_string(), 0, true, 4000);
@@ -431,114 +313,6 @@ static Faults reads_tremolo(Tones *tones, int strings) {
 static Faults tremolo_over_one(Tones *tones) { return reads_tremolo(tones, 1); }
 static Faults tremolo_over_several(Tones *tones) { return reads_tremolo(tones, coin() ? 2 : 3); }
 
-// With no `tones`, it's a pluck with a click, and a timbre that changes as it fades.
-static void pluck_in(Tones *tones, Scene *scene, double cents, double at, double level) {
-  if (!tones) {
-    pluck(scene, cents, at, never, level);
-    return;
-  }
-
-  scene_note(scene, cents, at);
-  synth_tone(&scene->take, (Note){hz_at(cents), at, never, level, plain_life}, tones(cents));
-}
-
-// A note that's plucked at `at`, over open strings that ring on. Her finger then makes each bend.
-typedef struct {
-  int strings, bend_count;
-  double open[6], open_at[6], cents, at;
-  Bend bends[3];
-} Fingering;
-
-static Fingering over_open_strings(int fewest, int most) {
-  Fingering fingering = {.at = 0.2};
-  for (int strings = (int)synth_between(fewest, most + 1); fingering.strings < strings;) {
-    double cents = open_string();
-    bool is_ringing = false;
-    for (int n = 0; n < fingering.strings; n++) is_ringing |= fingering.open[n] == cents;
-    if (is_ringing) continue;
-    fingering.open[fingering.strings] = cents;
-    fingering.open_at[fingering.strings++] = fingering.at;
-    fingering.at += synth_between(0.25, 0.45);
-  }
-
-  fingering.at += synth_between(0, 0.3);
-  fingering.cents = any_stop();
-  return fingering;
-}
-
-static double cents_after(const Fingering *fingering, int bends) {
-  double cents = fingering->cents;
-  for (int n = 0; n < bends; n++) cents += fingering->bends[n].cents;
-  return cents;
-}
-
-// Adds a slide of `least` to `most` cents, up or down, some time after the pluck or the last slide.
-static Bend add_slide(Fingering *fingering, double seconds, double least, double most) {
-  int count = fingering->bend_count++;
-  double from = cents_after(fingering, count), cents;
-  do cents = any_stop() - from;
-  while (fabs(cents) < least || fabs(cents) > most);
-  double at = count ? fingering->bends[count - 1].until + synth_between(0.21, 0.35)
-                    : fingering->at + synth_between(0.13, 0.5);
-  return fingering->bends[count] = (Bend){.from = at, .until = at + seconds, .cents = cents};
-}
-
-// Returns a scene in which the note is `decibels` over all the strings together at the time `due`.
-// It lasts 0.4 s more. `loud_until` is its end, or when a beat or a short life has cost the note
-// 3 dB of that lead, or left it within 20 dB of the room.
-static Scene fingered_scene(Tones *tones, const Fingering *fingering, double decibels, double due,
-                            double *loud_until) {
-  double end = due + 0.4, seconds = end + 0.06;
-  Scene scene = new_scene(seconds);
-  Take *take = &scene.take;
-
-  // A slide up uses the note's sound more quickly, and at most twice as fast.
-  Scene strings = {.take = take_new(take->rate, 0, seconds)};
-  Scene unbent = {.take = take_new(take->rate, 0, 2 * seconds - fingering->at)};
-  strings.take.stiffness = unbent.take.stiffness = take->stiffness;
-  for (int n = 0; n < fingering->strings; n++) {
-    pluck_in(tones, &strings, fingering->open[n], fingering->open_at[n], synth_between(2000, 4000));
-    scene_note(&scene, fingering->open[n], fingering->open_at[n]);
-  }
-
-  pluck_in(tones, &unbent, fingering->cents, fingering->at, 4000);
-  Take note = take_bent(&unbent.take, seconds, fingering->bends, fingering->bend_count);
-  scene_note(&scene, fingering->cents, fingering->at);
-  for (int n = 0; n < fingering->bend_count; n++) {
-    scene_note(&scene, cents_after(fingering, n + 1), fingering->bends[n].from);
-  }
-
-  double lead = take_power(&note, due) / take_power(&strings.take, due);
-  double gain = sqrt(pow(10, decibels / 10) / lead), *under = strings.take.sound, peak = 0;
-  for (size_t n = 0; n < take->size; n++) peak = fmax(peak, fabs(under[n] + gain * note.sound[n]));
-  double scale = 16000 / peak, faintest = 100 * take_power(take, due) / pow(scale * gain, 2);
-  for (*loud_until = due; *loud_until < end - 0.005; *loud_until += 0.01) {
-    double least = fmax(lead / 2 * take_power(&strings.take, *loud_until), faintest);
-    if (take_power(&note, *loud_until) < least) break;
-  }
-
-  for (size_t n = 0; n < take->size; n++) {
-    take->sound[n] += scale * (under[n] + gain * note.sound[n]);
-  }
-
-  take_free(&strings.take);
-  take_free(&unbent.take);
-  take_free(&note);
-  return scene;
-}
-
-// Half of the notes are just as loud as they have to be.
-static double loud_enough(void) { return coin() ? 6 : synth_between(6, 24); }
-
-// A note within 30 cents of a ringing string may read anywhere between the two.
-static double pull_at(const Fingering *fingering, double cents) {
-  for (int n = 0; n < fingering->strings; n++) {
-    if (fabs(fingering->open[n] - cents) <= 30) return fabs(fingering->open[n] - cents);
-  }
-
-  return 0;
-}
-
 // The rules are for a note that was being read when its slide began.
 static bool was_read(const Heard *heard, const Fingering *fingering, int slide) {
   double start = fingering->bends[slide].from, cents = cents_after(fingering, slide);
@@ -560,9 +334,6 @@ static Faults arrives(Tones *tones, const Fingering *fingering) {
   return is_never_off(&heard, slide.from, due, (from + to) / 2, reach) |
          reads(&heard, due, until, to, 8 + pull_at(fingering, to));
 }
-
-// Half of the slides are as quick as they may be.
-static double slide_time(void) { return coin() ? 0.1 : 0.1 * exp2(synth_between(0, 3)); }
 
 static Faults slide_over(Tones *tones, int fewest, int most) {
   Fingering fingering = over_open_strings(fewest, most);
@@ -633,14 +404,6 @@ static Faults shows_middle(const Heard *heard, Bend bend, double until, double c
   double from = bend.from + 0.6;
   return covers(heard, from, until, 0.5) |
          is_never_off(heard, from, until, cents, 3 + bend.depth / 8 + pull);
-}
-
-static Bend any_vibrato(double at) {
-  Bend bend = {.from = at + (coin() ? 0 : synth_between(0, 0.2))};
-  bend.until = bend.from;
-  bend.depth = synth_between(5, 40);
-  bend.hz = synth_between(4, 7);
-  return bend;
 }
 
 // Half of these follow another note, which is damped.
@@ -772,11 +535,6 @@ static void pluck_tone(Scene *scene, Note note, Tone tone, double odd_haste) {
   synth_harmonic_note(&scene->take, note, amplitudes, odd_haste);
 }
 
-static Note next_note(Scene *scene, double cents, double at, double until, double level) {
-  scene_note(scene, cents, at);
-  return (Note){hz_at(cents), at, until, level, plain_life};
-}
-
 // Plucks a string or a pair, in any of the tones here. Returns its strongest harmonic's amplitude.
 static double any_pluck(Scene *scene, double cents, double at, double until, double level) {
   Note note = next_note(scene, cents, at, until, level);
@@ -827,8 +585,6 @@ static Faults knock_on_later_note(void) {
   any_pluck(&scene, any_degree(), 0.1, at - rest, 4000);
   return reads_through_knock(&scene, any_stop(), at);
 }
-
-static bool is_beside(double cents, double string) { return fabs(cents - string) < 100; }
 
 static Faults knock_over_a_string(void) {
   Scene scene = new_scene(1.4);
