@@ -13,305 +13,9 @@
 #include "tally.h"
 #include "trials/fingering.h"
 #include "trials/passage.h"
+#include "trials/scenes.h"
 
 static const double fourth = 500, arrival = 0.2;
-
-static Faults one_note(void) {
-  Scene scene = new_scene(0.7);
-  double cents = synth_between(a1, c6), at = synth_between(0, 0.2);
-  pluck(&scene, cents, at, never, synth_between(2000, 20000));
-  Heard heard = perform(&scene);
-  return is_never_off(&heard, 0, 0.7, cents, 10) | reads(&heard, at + prompt, 0.69, cents, 3);
-}
-
-static Faults fading_note(void) {
-  Scene scene = new_scene(4);
-  double cents = synth_between(a1, 2400), click_at = synth_between(0.4, 2);
-  pluck(&scene, cents, 0.1, never, synth_between(2000, 20000));
-  synth_click(&scene.take, click_at, synth_between(0, 10000));
-  Heard heard = perform(&scene);
-  return covers(&heard, 0.22, 0.39, 1) | is_never_off(&heard, 0, 4, cents, 100);
-}
-
-// The pick reaches the second string a moment after the first.
-static Faults beating_pair(void) {
-  Scene scene = new_scene(2.5);
-  double cents = synth_between(-700, 2400), apart = synth_between(0, 20);
-  double position = synth_between(0.1, 0.3), level = synth_between(2000, 10000);
-  scene_note(&scene, cents, 0.1);
-  Note note = {hz_at(cents - apart / 2), 0.1, never, level, synth_between(0.35, 1)};
-  synth_string(&scene.take, note, position);
-  note.hz = hz_at(cents + apart / 2);
-  note.level *= synth_between(0.6, 1);
-  note.at += synth_between(0, 0.008);
-  synth_string(&scene.take, note, position);
-  Heard heard = perform(&scene);
-  return covers(&heard, 0.22, 1, 0.7) | is_never_off(&heard, 0, 2.5, cents, 100) |
-         is_never_off(&heard, 0.3, 1, cents, apart / 2 + 4);
-}
-
-static Faults follows(double from, double to, bool first_rings_on, double within) {
-  Scene scene = new_scene(1.6);
-  double at = synth_between(0.4, 1.1), level = synth_between(3000, 12000);
-  pluck(&scene, from, 0.1, first_rings_on ? never : at - synth_between(0, 0.03), level);
-  pluck(&scene, to, at, never, level * synth_between(first_rings_on ? 1 : 0.5, 1.5));
-  Heard heard = perform(&scene);
-  return reads(&heard, at + prompt, at + 0.4, to, within) | shows_only_what_was_played(&heard, 50);
-}
-
-static Faults follows_interval(double interval, bool first_rings_on, double within) {
-  double low = synth_between(a1, 1800), high = low + interval;
-  return coin() ? follows(low, high, first_rings_on, within)
-                : follows(high, low, first_rings_on, within);
-}
-
-static Faults octave_leap(void) { return follows_interval(synth_between(1185, 1215), false, 5); }
-static Faults other_leap(void) { return follows_interval(synth_between(0, 1800), false, 5); }
-static Faults ringing_octave(void) { return follows_interval(synth_between(1190, 1210), true, 15); }
-static Faults ringing_other(void) { return follows_interval(synth_between(150, 1100), true, 8); }
-
-// The slow needle takes a pluck that's under a quarter tone away for the same note.
-static Faults other_note(void) {
-  return follows_interval(50 * exp2(synth_between(0, 5)), false, 5);
-}
-
-static Faults same_note_again(void) {
-  double cents = synth_between(a1, 3000);
-  return follows(cents, cents, false, 5);
-}
-
-static Faults tremolo(void) {
-  Scene scene = new_scene(1.6);
-  double cents = synth_between(-700, 2400), gap = synth_between(0.075, 0.16);
-  double level = synth_between(3000, 12000), position = synth_between(0.12, 0.25);
-  scene_note(&scene, cents, 0.1);
-  for (double at = 0.1, next; at < 1.6; at = next) {
-    next = at + gap * synth_between(0.9, 1.1);
-    Note note = {hz_at(cents), at, next - 0.003, level * synth_between(0.6, 1.4), 0.6};
-    synth_click(&scene.take, at, note.level * 0.3);
-    synth_string(&scene.take, note, position * synth_between(0.85, 1.15));
-  }
-
-  Heard heard = perform(&scene);
-  return covers(&heard, 0.22, 1.6, 0.25) | is_never_off(&heard, 0, 1.6, cents, 10);
-}
-
-static Faults empty_room(void) {
-  Scene scene = new_scene(5);
-  Heard heard = perform(&scene);
-  return shows_only_what_was_played(&heard, 0);
-}
-
-static Faults power_on(void) {
-  Scene scene = scene_after(0, 2);
-  Heard heard = perform(&scene);
-  return shows_only_what_was_played(&heard, 0);
-}
-
-static Faults clicks_and_noise(void) {
-  Scene scene = new_scene(5);
-  double level = exp2(synth_between(3, 12));
-  synth_noise(&scene.take, level, exp2(synth_between(4, 13)));
-  for (int n = 0; n < 5; n++) {
-    double at = synth_between(0, 5);
-    synth_click(&scene.take, at, synth_between(500, 20000));
-  }
-
-  Heard heard = perform(&scene);
-  return shows_only_what_was_played(&heard, 0);
-}
-
-// A pair whose second harmonic is the loudest, and is soon all that's left. So is one string, if
-// the two aren't `apart`.
-static void hollow_pair(Scene *scene, double cents, double apart, double until) {
-  double amplitudes[synth_harmonics] = {0.4, 1, 0.3, synth_between(0, 0.3)};
-  double haste = synth_between(2, 4);
-  scene_note(scene, cents, 0.1);
-  Note note = {hz_at(cents - apart / 2), 0.1, until, apart > 0 ? 4000 : 8000, 1};
-  synth_harmonic_note(&scene->take, note, amplitudes, haste);
-  if (apart == 0) return;
-
-  note.hz = hz_at(cents + apart / 2);
-  note.level *= synth_between(0.6, 1);
-  synth_harmonic_note(&scene->take, note, amplitudes, haste);
-}
-
-static Faults click_on_faded_pair_in(Scene scene, double least_read) {
-  double cents = synth_between(-700, 2400), at = synth_between(0.8, 2);
-  hollow_pair(&scene, cents, synth_between(0, 12), never);
-  synth_click(&scene.take, at, synth_between(1000, 8000));
-  Heard heard = perform(&scene);
-
-  // A pair that starts with next to no fundamental has no rule.
-  if (is_never_off(&heard, 0, at, cents, 100)) return 0;
-  return is_never_off(&heard, at, 2.3, cents, 100) | covers(&heard, at, 2.3, least_read);
-}
-
-static Faults click_on_faded_pair(void) { return click_on_faded_pair_in(new_scene(2.3), 0.2); }
-
-// The pair may have faded under this hiss, so it needn't be read.
-static Faults click_on_pair_in_hiss(void) {
-  Scene scene = new_scene(2.3);
-  synth_noise(&scene.take, exp2(synth_between(5, 8)), 3000);
-  return click_on_faded_pair_in(scene, 0);
-}
-
-// This is the leap that's most like a click: it's dull, and only a little louder than the overtone
-// that it ends. The pick may touch the string first.
-static Faults dull_leap_from_faded_pair(void) {
-  Scene scene = new_scene(1.5);
-  double cents = synth_between(-700, 1800), at = synth_between(0.9, 1.2);
-  hollow_pair(&scene, cents, coin() ? 0 : synth_between(0, 12), at);
-  cents += synth_between(1190, 1210);
-  scene_note(&scene, cents, at);
-  Note note = {hz_at(cents), at, never, 8000 * exp(-1.15 * (at - 0.1)), 1};
-  note.level *= synth_between(1.3, 2.5);
-  synth_harmonic_note(&scene.take, note, (double[synth_harmonics]){1, synth_between(0, 0.4)}, 1);
-  double touch = at - synth_between(0, 0.05);
-  if (coin()) synth_click(&scene.take, touch, synth_between(1000, 6000));
-  Heard heard = perform(&scene);
-  return reads(&heard, at + prompt, 1.5, cents, 5);
-}
-
-// Any tone above the range, up to the highest that a microphone of any rate can carry.
-static Faults whistle(void) {
-  static const int rates[] = {8000, 11025, 16000, 22050, 32000, 44100, 48000, 96000, 192000};
-  Scene scene = {.take = take_new(rates[(int)synth_between(0, 9)], 0, 0.6)};
-  synth_noise(&scene.take, 3, 5000);
-  double hz = 1250 * pow(scene.take.rate / 2.0 / 1250, synth_between(0, 1));
-  Note note = {hz, 0.2, never, exp2(synth_between(8, 15)), INFINITY};
-  synth_exact_note(&scene.take, note, (double[synth_exact_harmonics]){1});
-  Heard heard = perform(&scene);
-  return shows_nothing(&heard, 0, 0.6);
-}
-
-static Faults too_high_after_a_note(void) {
-  Scene scene = new_scene(1.3);
-  double at = synth_between(0.5, 0.8), cents = synth_between(-1200, 2400);
-  pluck(&scene, cents, 0.1, at - synth_between(0, 0.2), 6000);
-  pluck(&scene, synth_between(3900, 5900), at, never, 6000);
-  Heard heard = perform(&scene);
-  return shows_nothing(&heard, at + 0.05, 1.3);
-}
-
-// A click that makes the body ring, at any pitch, before she has played or after.
-static Faults knock(void) {
-  Scene scene = new_scene(1.2);
-  if (coin()) pluck(&scene, synth_between(-1200, 2400), 0.1, 0.4, 6000);
-  double at = synth_between(0.6, 0.8), hz = 80 * exp2(synth_between(0, 3.7));
-  synth_click(&scene.take, at, synth_between(0, 8000));
-  Note ring = {hz, at, never, synth_between(2000, 15000), 0};
-  ring.life = synth_between(0.005, 0.025);
-  synth_exact_note(&scene.take, ring, (double[synth_exact_harmonics]){1});
-  Heard heard = perform(&scene);
-  return shows_nothing(&heard, at, 1.2);
-}
-
-// A bass note that's nearly a sine is plucked again, in any phase and about as loud as it was.
-static Faults dull_bass_again(void) {
-  Scene scene = new_scene(1);
-  double cents = a1 + pow(synth_between(0, 7), 3), at = synth_between(0.4, 0.7);
-  double amplitudes[synth_exact_harmonics] = {1, synth_between(0, 0.15)};
-  double level = 5000 * exp(-(at - 0.1) / 0.7) * synth_between(1, 1.5);
-  scene_note(&scene, cents, 0.1);
-  synth_exact_note(&scene.take, (Note){hz_at(cents), 0.1, at, 5000, 0.7}, amplitudes);
-  synth_exact_note(&scene.take, (Note){hz_at(cents), at, never, level, 0.7}, amplitudes);
-  Heard heard = perform(&scene);
-  return is_never_off(&heard, 0, 1, cents, 50) | covers(&heard, at + prompt, 1, 1);
-}
-
-static Faults run_over_one_string(Tones *tones) {
-  Passage passage = {.draw_tone = tones};
-  add_note(&passage, open_string(), 0, true, 4000);
-  while (passage.count < 6) {
-    double cents = any_degree(), gap = synth_between(0.2, 0.5);
-    add_note(&passage, cents, gap, false, synth_between(2000, 6000));
-  }
-
-  return reads_each_note(&passage);
-}
-
-static Faults run_with_open_strings(Tones *tones) {
-  Passage passage = {.draw_tone = tones};
-  double gap = synth_between(0.25, 0.6);
-  while (passage.count < 7) {
-    bool is_open = coin();
-    add_note(&passage, is_open ? open_string() : any_degree(), gap, is_open, 4000);
-  }
-
-  return reads_each_note(&passage);
-}
-
-// The strings are plucked quickly, so that most are too loud for the next to have to be read.
-static Faults note_6_db_over_several(Tones *tones) {
-  Passage passage = {.draw_tone = tones};
-  while (passage.count < 4) {
-    double cents = open_string(), gap = synth_between(0.2, 0.4);
-    add_note(&passage, cents, gap, true, synth_between(1200, 2500));
-  }
-
-  double cents = any_degree(), ringing;
-  add_note(&passage, cents, synth_between(0.2, 0.4), true, 0);
-  ringing_under(&passage, 4, &ringing);
-  passage.notes[4].level = fmax(2 * ringing, 1000);
-  return reads_each_note(&passage);
-}
-
-// The softest that a note may be is a quarter of the string's amplitude.
-static Faults soft_note_over_one(Tones *tones) {
-  Passage passage = {.draw_tone = tones};
-  add_note(&passage, open_string(), 0, true, 4000);
-  double cents = any_degree(), gap = synth_between(0.2, 1);
-  add_note(&passage, cents, gap, true, coin() ? 1000 : synth_between(1000, 4000));
-  return reads_each_note(&passage);
-}
-
-static Faults octave_over_one(Tones *tones) {
-  Passage passage = {.draw_tone = tones};
-  double low = synth_between(-1200, 700), first = coin() ? low : low + 1200;
-  add_note(&passage, first, 0, true, 4000);
-  add_note(&passage, first == low ? low + 1200 : low, synth_between(0.3, 1), true, 4000);
-  return reads_each_note(&passage);
-}
-
-static Faults down_rast(Tones *tones) {
-  Passage passage = {.draw_tone = tones};
-  double gap = synth_between(0.4, 0.6);
-  add_note(&passage, 1200, 0, true, 4000);
-  for (int degree = 6; degree >= 0; degree--) {
-    add_note(&passage, rast[degree], gap, degree == 4 || degree <= 1, 4000);
-  }
-
-  return reads_each_note(&passage);
-}
-
-// From 120 ms after the first stroke, half of the reads have to give the note, and none another.
-// The strokes are as loud as they have to be over the strings, or louder.
-static Faults reads_tremolo(Tones *tones, int strings) {
-  Passage passage = {.draw_tone = tones};
-  while (passage.count < strings) {
-    double cents = open_string(), gap = synth_between(0.25, 0.5);
-    add_note(&passage, cents, gap, true, synth_between(1500, 3000));
-  }
-
-  double cents = any_degree(), ringing;
-  add_note(&passage, cents, synth_between(0.3, 0.7), false, 0);
-  double least = ringing_under(&passage, strings, &ringing) > 1 ? 2 * ringing : 750;
-  double level = passage.notes[strings].level = fmax(least, synth_between(750, 4000));
-  double gap = coin() ? 0.1 : synth_between(0.1, 0.2);
-  for (int stroke = 1; stroke < 10; stroke++) {
-    add_note(&passage, cents, gap, false, level);
-    passage.tones[strings + stroke] = passage.tones[strings];
-  }
-
-  double from = passage.notes[strings].at + prompt, end = passage.notes[strings].at + 10 * gap;
-  Heard heard = play_passage(&passage, end);
-  return covers(&heard, from, end, 0.5) | is_never_off(&heard, from, end, cents, 8) |
-         shows_only_what_was_played(&heard, 50);
-}
-
-static Faults tremolo_over_one(Tones *tones) { return reads_tremolo(tones, 1); }
-static Faults tremolo_over_several(Tones *tones) { return reads_tremolo(tones, coin() ? 2 : 3); }
 
 // The rules are for a note that was being read when its slide began.
 static bool was_read(const Heard *heard, const Fingering *fingering, int slide) {
@@ -448,84 +152,6 @@ static Faults note_after_a_slide(Tones *tones) {
   Heard heard = perform(&scene);
   double apart = fabs(cents - cents_after(&fingering, 1));
   return reads(&heard, at + prompt, at + 0.4, cents, 8 + (apart <= 30 ? apart : 0));
-}
-
-// Adds a note that's this many `decibels` over a room of some `level`.
-static void note_over_room(Scene *scene, Note note, double cents, Tones *tones, double decibels) {
-  scene_note(scene, cents, note.at);
-  note.hz = hz_at(cents), note.life = plain_life;
-  note.level *= pow(10, decibels / 20) / plain_root_mean_square;
-  synth_tone(&scene->take, note, tones(cents));
-}
-
-static Faults note_just_over_hum(Tones *tones) {
-  Scene scene = scene_after(2, 0.8);
-  double level = exp2(synth_between(6, 8)), cents = synth_between(-1200, 2400);
-  add_drifting_hum(&scene.take, level, -2);
-  Note note = {.at = 0.1, .until = never, .level = level};
-  note_over_room(&scene, note, cents, tones, synth_between(13, 22));
-  Heard heard = perform(&scene);
-  return covers(&heard, 0.1 + prompt, 0.3, 1) | is_never_off(&heard, 0, 0.8, cents, 50);
-}
-
-// The second note is often an overtone of the first. It may swell in, as a voice or a ney does.
-static Faults soft_note_after_a_rest(void) {
-  Scene scene = scene_after(2, 2.6);
-  double level = exp2(synth_between(6, 8)), first = synth_between(-1200, 700);
-  double second = coin() ? synth_between(-1200, 2400) : first + (coin() ? 1200 : 1902);
-  double at = synth_between(1, 2), swell = coin() ? 0.001 : synth_between(0, 0.15);
-  bool has_hum = coin();
-  if (has_hum) add_drifting_hum(&scene.take, level, -2);
-  else synth_noise(&scene.take, level, 1000);
-  note_over_room(&scene, (Note){.at = 0.1, .until = 0.6, .level = level}, first, plain, 30);
-
-  Scene alone = {.take = take_new(scene.take.rate, 0, 2.6)};
-  Note note = {.at = at, .until = never, .level = level};
-  note_over_room(&alone, note, second, plain, synth_between(14, 22));
-  for (size_t n = 0; n < alone.take.size; n++) {
-    double gain = fmin(1, ((double)n / alone.take.rate - at) / swell);
-    scene.take.sound[n] += gain * alone.take.sound[n];
-  }
-
-  take_free(&alone.take);
-  scene_note(&scene, second, at);
-  Heard heard = perform(&scene);
-  return is_never_off(&heard, 0.8, 2.6, second, 50) | covers(&heard, at, at + 0.4, 0.2);
-}
-
-// The hum is missed at power-on, or comes on later, and she never leaves it alone for long.
-static Faults late_hum(void) {
-  Scene scene = scene_after(coin() ? 2 : 0, 14);
-  double level = exp2(synth_between(6.5, 8.5)), last = 0;
-  add_drifting_hum(&scene.take, level, 0);
-  for (double at = 0.005; at < 13; at += synth_between(1, 3)) {
-    if (coin()) synth_click(&scene.take, at, synth_between(4000, 20000));
-    else pluck(&scene, synth_between(0, 2400), at, at + 0.2, 10000);
-    last = at;
-  }
-
-  take_skip(&scene.take, last);
-  Heard heard = perform(&scene);
-  return shows_nothing(&heard, 0.4, 14 - last);
-}
-
-// Rast's low seventh is at hum's 120 Hz, and a long, soft pair may hold its level as it beats.
-static Faults pair_at_the_pitch_of_hum(void) {
-  Scene scene = new_scene(6);
-  double apart = synth_between(1, 15), gap = synth_between(1, 5), life = synth_between(1, 4);
-  Note note = {.level = synth_between(300, 900), .life = life};
-  for (note.at = 0.3; note.at < 5.4; note.at += gap) {
-    note.until = fmin(note.at + gap, 5.5);
-    scene_note(&scene, -150, note.at);
-    for (int side = -1; side <= 1; side += 2) {
-      note.hz = hz_at(-150 + side * apart / 2);
-      synth_tone(&scene.take, note, plain_tone);
-    }
-  }
-
-  note_over_room(&scene, (Note){.at = 5.6, .until = never, .level = 25}, 700, plain, 18);
-  Heard heard = perform(&scene);
-  return reads(&heard, 5.6 + prompt, 5.9, 700, 5);
 }
 
 // Plucks a string whose harmonics have any phases. The odd ones fade `odd_haste` times as fast.
