@@ -5,396 +5,12 @@
 //   trials survey SEED GROUP   plays five times as many other takes, and only counts their faults
 //   trials once-deep           plays the takes that once showed a deep note
 //   trials GROUP KIND SEED     plays one take again, and prints its readings
-#include <math.h>
 #include <stdio.h>
 #include <stdlib.h>
 #include <string.h>
 
 #include "tally.h"
-#include "trials/fingering.h"
-#include "trials/passage.h"
 #include "trials/scenes.h"
-
-static const double fourth = 500, arrival = 0.2;
-
-// The rules are for a note that was being read when its slide began.
-static bool was_read(const Heard *heard, const Fingering *fingering, int slide) {
-  double start = fingering->bends[slide].from, cents = cents_after(fingering, slide);
-  return !reads(heard, start - 0.01, start, cents, 8 + pull_at(fingering, cents));
-}
-
-// From 200 ms after the last slide, the reading is where it ended. Until then, any that there is
-// lies between its two ends.
-static Faults arrives(Tones *tones, const Fingering *fingering) {
-  int last = fingering->bend_count - 1;
-  Bend slide = fingering->bends[last];
-  double from = cents_after(fingering, last), to = from + slide.cents;
-  double due = slide.until + arrival, until;
-  Scene scene = fingered_scene(tones, fingering, loud_enough(), due, &until);
-  Heard heard = perform(&scene);
-  if (until == due || !was_read(&heard, fingering, last)) return 0;
-
-  double reach = fabs(slide.cents) / 2 + 8 + fmax(pull_at(fingering, from), pull_at(fingering, to));
-  return is_never_off(&heard, slide.from, due, (from + to) / 2, reach) |
-         reads(&heard, due, until, to, 8 + pull_at(fingering, to));
-}
-
-static Faults slide_over(Tones *tones, int fewest, int most) {
-  Fingering fingering = over_open_strings(fewest, most);
-  add_slide(&fingering, slide_time(), 20, fourth);
-  return arrives(tones, &fingering);
-}
-
-static Faults slide_over_one(Tones *tones) { return slide_over(tones, 1, 1); }
-static Faults slide_over_several(Tones *tones) { return slide_over(tones, 2, 6); }
-
-static Faults third_slide(Tones *tones) {
-  Fingering fingering = over_open_strings(1, 3);
-  while (fingering.bend_count < 3) add_slide(&fingering, synth_between(0.1, 0.2), 20, fourth);
-  return arrives(tones, &fingering);
-}
-
-// After this slide, the reading may be blank or any string's. It's never where her finger was.
-static Faults leaves_nothing_behind(Tones *tones, const Fingering *fingering, double decibels) {
-  double due = fingering->bends[0].until + arrival, until;
-  Scene scene = fingered_scene(tones, fingering, decibels, due, &until);
-  Heard heard = perform(&scene);
-  if (until == due || !was_read(&heard, fingering, 0)) return 0;
-
-  for (int frame = 0; frame < max_frames; frame++) {
-    for (int n = 0; n < fingering->strings; n++) {
-      if (fabs(heard.cents[frame] - fingering->open[n]) <= 30) heard.cents[frame] = NAN;
-    }
-  }
-
-  return is_never_off(&heard, due, due + 0.4, cents_after(fingering, 1), 30);
-}
-
-static Faults softer_slide(Tones *tones) {
-  Fingering fingering = over_open_strings(1, 3);
-  add_slide(&fingering, slide_time(), 50, fourth);
-  return leaves_nothing_behind(tones, &fingering, synth_between(-9, 6));
-}
-
-static Faults longer_slide(Tones *tones) {
-  Fingering fingering = over_open_strings(1, 3);
-  add_slide(&fingering, slide_time(), fourth + 1, 1200);
-  return leaves_nothing_behind(tones, &fingering, loud_enough());
-}
-
-static Faults quicker_slide(Tones *tones) {
-  Fingering fingering = over_open_strings(1, 3);
-  add_slide(&fingering, synth_between(0.02, 0.1), 50, fourth);
-  return leaves_nothing_behind(tones, &fingering, loud_enough());
-}
-
-// It begins with the pluck, or later. Four reads in five give a pitch that it reaches.
-static Faults vibrato(Tones *tones) {
-  Fingering fingering = over_open_strings(1, 3);
-  Bend *bend = &fingering.bends[fingering.bend_count++];
-  bend->from = bend->until = fingering.at + (coin() ? 0 : synth_between(0, 0.4));
-  bend->depth = synth_between(5, 40);
-  bend->hz = synth_between(4, 7);
-  double from = fingering.at + prompt, cents = fingering.cents, until;
-  Scene scene = fingered_scene(tones, &fingering, loud_enough(), fingering.at + 0.7, &until);
-  Heard heard = perform(&scene);
-  return covers(&heard, from, until, 0.8) |
-         is_never_off(&heard, from, until, cents, bend->depth + 8 + pull_at(&fingering, cents));
-}
-
-// From 0.6 s after it begins, the slow needle shows its middle. Half a second isn't a whole number
-// of swings, which leaves up to an eighth of their depth in the mean.
-static Faults shows_middle(const Heard *heard, Bend bend, double until, double cents, double pull) {
-  double from = bend.from + 0.6;
-  return covers(heard, from, until, 0.5) |
-         is_never_off(heard, from, until, cents, 3 + bend.depth / 8 + pull);
-}
-
-// Half of these follow another note, which is damped.
-static Faults lone_middle(Tones *tones) {
-  Scene scene = new_scene(1.8);
-  double cents = any_stop(), before = any_degree(), at = 0.5;
-  if (coin() && fabs(before - cents) >= 50) pluck(&scene, before, 0.1, at, 5000);
-
-  Scene unbent = {.take = take_new(scene.take.rate, 0, 2)};
-  pluck_in(tones, &unbent, cents, at, 5000);
-  scene_note(&scene, cents, at);
-  Bend bend = any_vibrato(at);
-  Take note = take_bent(&unbent.take, 1.8, &bend, 1);
-  for (size_t n = 0; n < note.size; n++) scene.take.sound[n] += note.sound[n];
-  take_free(&unbent.take);
-  take_free(&note);
-  Heard heard = perform(&scene);
-  return shows_middle(&heard, bend, 1.79, cents, 0);
-}
-
-static Faults middle_over_strings(Tones *tones) {
-  Fingering fingering = over_open_strings(1, 3);
-  Bend bend = fingering.bends[fingering.bend_count++] = any_vibrato(fingering.at);
-  double cents = fingering.cents, until;
-  Scene scene = fingered_scene(tones, &fingering, loud_enough(), bend.from + 0.7, &until);
-  Heard heard = perform(&scene);
-  return shows_middle(&heard, bend, until, cents, pull_at(&fingering, cents));
-}
-
-// The next note comes as the slide ends or soon after, 6 to 11 dB over all that's ringing. It
-// mustn't be taken for more of the slide.
-static Faults note_after_a_slide(Tones *tones) {
-  Fingering fingering = over_open_strings(1, 2);
-  Bend slide = add_slide(&fingering, slide_time(), 50, fourth);
-  double at = slide.until + synth_between(0, 0.3), cents = any_degree(), until;
-  Scene scene = fingered_scene(tones, &fingering, loud_enough(), at, &until);
-  double level = sqrt(take_power(&scene.take, at)) * synth_between(2.4, 4);
-  pluck_in(tones, &scene, cents, at, level);
-
-  // This keeps the two from clipping.
-  for (size_t n = 0; n < scene.take.size; n++) scene.take.sound[n] /= 2;
-  Heard heard = perform(&scene);
-  double apart = fabs(cents - cents_after(&fingering, 1));
-  return reads(&heard, at + prompt, at + 0.4, cents, 8 + (apart <= 30 ? apart : 0));
-}
-
-// Plucks a string whose harmonics have any phases. The odd ones fade `odd_haste` times as fast.
-static void pluck_tone(Scene *scene, Note note, Tone tone, double odd_haste) {
-  double amplitudes[synth_harmonics] = {0};
-  for (int k = 0; k < synth_exact_harmonics; k++) amplitudes[k] = 2 * tone.amplitudes[k];
-  synth_harmonic_note(&scene->take, note, amplitudes, odd_haste);
-}
-
-// Plucks a string or a pair, in any of the tones here. Returns its strongest harmonic's amplitude.
-static double any_pluck(Scene *scene, double cents, double at, double until, double level) {
-  Note note = next_note(scene, cents, at, until, level);
-  Tone tone = plain_tone;
-  switch ((int)synth_between(0, 4)) {
-    case 0: pluck_tone(scene, note, tone, 1); break;
-    case 1: pluck_tone(scene, note, tone = hollow_tone, 3); break;
-    case 2: synth_tone(&scene->take, note, tone = any_tone(cents)); break;
-    default:
-      tone.amplitudes[0] = synth_between(0.3, 1);
-      for (int k = 1; k < synth_exact_harmonics; k++) tone.amplitudes[k] *= synth_between(0, 2);
-      pluck_tone(scene, note, tone, synth_between(1, 3));
-  }
-
-  double strongest = 0;
-  for (int k = 0; k < synth_exact_harmonics; k++) strongest = fmax(strongest, tone.amplitudes[k]);
-  return level * strongest;
-}
-
-// Whatever was dying as the last note was plucked, that note is what's read once it has gone.
-static Faults reads_once_clear(Scene *scene) {
-  double at = scene->at[scene->count - 1], cents = scene->cents[scene->count - 1];
-  Heard heard = perform(scene);
-  return reads(&heard, at + patient, at + 0.5, cents, 5);
-}
-
-// Half of the knocks are as loud as they may be, and half as long. Most are at 80 to 140 Hz.
-static Faults reads_through_knock(Scene *scene, double cents, double at) {
-  double strongest = any_pluck(scene, cents, at, never, synth_between(2000, 6000));
-  Note ring = {.at = at, .until = never};
-  ring.hz = 80 * exp2(synth_between(0, coin() ? 0.8 : 3));
-  ring.level = strongest * (coin() ? 2 : synth_between(0.5, 2));
-  ring.life = coin() ? 0.03 : synth_between(0.01, 0.03);
-  pluck_tone(scene, ring, (Tone){.amplitudes = {1}}, 1);
-  return reads_once_clear(scene);
-}
-
-static Faults knock_on_first_note(void) {
-  Scene scene = new_scene(0.8);
-  double cents = any_stop();
-  return reads_through_knock(&scene, cents, synth_between(0.15, 0.25));
-}
-
-// The last note is damped by this one, or some time before it.
-static Faults knock_on_later_note(void) {
-  Scene scene = new_scene(1.4);
-  double at = synth_between(0.5, 0.85), rest = coin() ? 0 : synth_between(0, 0.25);
-  any_pluck(&scene, any_degree(), 0.1, at - rest, 4000);
-  return reads_through_knock(&scene, any_stop(), at);
-}
-
-static Faults knock_over_a_string(void) {
-  Scene scene = new_scene(1.4);
-  double at = synth_between(0.4, 0.85), string = open_string(), cents;
-  any_pluck(&scene, string, 0.1, never, 4000);
-  do cents = any_stop();
-  while (is_beside(cents, string));
-  return reads_through_knock(&scene, cents, at);
-}
-
-// Half of the dampings are as soft as they may be.
-static double soft_damping(void) { return coin() ? 0.05 : synth_between(0.01, 0.05); }
-
-// Half of the second notes come a quarter of a second after the first.
-static Faults follows_quickly(double from, double to, double damping) {
-  Scene scene = new_scene(1.3);
-  scene.take.damping = damping;
-  double at = 0.15 + (coin() ? 0.25 : synth_between(0.15, 0.6));
-  any_pluck(&scene, from, 0.15, at, 4000);
-  any_pluck(&scene, to, at, never, coin() ? 4000 : synth_between(2000, 6000));
-  return reads_once_clear(&scene);
-}
-
-// Half of the leaps are of an octave, and the rest are to the next two overtones.
-static Faults leap_up(double damping) {
-  double from = synth_between(-1200, 1200), leap = coin() ? 1200 : coin() ? 1902 : 2400;
-  return follows_quickly(from, from + leap + (coin() ? 0 : synth_between(-10, 10)), damping);
-}
-
-static Faults quick_leap(void) { return leap_up(0); }
-static Faults leap_from_soft_damping(void) { return leap_up(soft_damping()); }
-
-static Faults note_after_soft_damping(void) {
-  double from = any_degree(), to = any_stop();
-  return follows_quickly(from, to, soft_damping());
-}
-
-// An echo is left to do by itself what a soft finger does in a dry room.
-static Scene lingering_scene(double seconds) {
-  Scene scene = new_scene(seconds);
-  if (!has_strong_echo(room)) scene.take.damping = soft_damping();
-  return scene;
-}
-
-static Faults follows_plain_note(double interval, Tone tone, double odd_haste) {
-  Scene scene = lingering_scene(1.2);
-  double cents = synth_between(-1200, 1200), at = coin() ? 0.45 : synth_between(0.4, 0.65);
-  pluck_tone(&scene, next_note(&scene, cents, 0.2, at, 4000), plain_tone, 1);
-  pluck_tone(&scene, next_note(&scene, cents + interval, at, never, 4000), tone, odd_haste);
-  return reads_once_clear(&scene);
-}
-
-// These two sound much alike, until the first note has gone.
-static Faults plain_leap(void) { return follows_plain_note(1200, plain_tone, 1); }
-static Faults hollow_note_again(void) { return follows_plain_note(0, hollow_tone, 3.5); }
-
-// Returns a pitch from C2 to C4 that, like its octave, is clear of two strings' own.
-static double leap_between(double string, double other) {
-  for (;;) {
-    double low = any_stop(), high = low + 1200;
-    bool is_clear = !is_beside(low, string) && !is_beside(high, string);
-    if (low <= 1200 && is_clear && !is_beside(low, other) && !is_beside(high, other)) return low;
-  }
-}
-
-static Faults leap_over_strings(void) {
-  Scene scene = lingering_scene(2.2);
-  double string = open_string(), other = open_string(), low = leap_between(string, other);
-  double first = synth_between(0.8, 1.1), second = first + synth_between(0.2, 0.5);
-  if (coin() && other != string) any_pluck(&scene, other, 0.1, never, 2500);
-  any_pluck(&scene, string, 0.45, never, 2500);
-  any_pluck(&scene, low, first, second, 4000);
-  any_pluck(&scene, low + 1200, second, never, 4000);
-  return reads_once_clear(&scene);
-}
-
-// Where a pair's beat is quietest, what's under its octave dies away too, but then comes back.
-static Faults beating_pair_again(void) {
-  Scene scene = new_scene(1.5);
-  scene.take.damping = coin() ? 0 : soft_damping();
-  double cents = synth_between(-700, 2400), apart = synth_between(0, 25);
-  double times[] = {0.1, synth_between(0.35, 0.8), never};
-  Tone tone = coin() ? plain_tone : bright(cents);
-  for (int n = 0; n < 2; n++) {
-    Note note = next_note(&scene, cents, times[n], times[n + 1], synth_between(1500, 3000));
-    note.hz = hz_at(cents - apart / 2);
-    synth_tone(&scene.take, note, tone);
-    note.hz = hz_at(cents + apart / 2);
-    note.level *= coin() ? 1 : synth_between(0.6, 1);
-    note.at += synth_between(0, 0.004);
-    synth_tone(&scene.take, note, tone);
-  }
-
-  Heard heard = perform(&scene);
-  return is_never_off(&heard, times[1] + prompt, 1.5, cents, 100);
-}
-
-// She plays a note or two, an open string that rings on, and another note soon after. Then she
-// leaps an octave. The first notes are often the string's octave, and the last is often near it.
-static Faults leap_after_a_phrase(void) {
-  Passage passage = {.draw_tone = plain};
-  double string = open_string(), low;
-  for (int notes = coin() ? 1 : 2; passage.count < notes;) {
-    double cents = coin() ? string + 1200 : any_degree();
-    add_note(&passage, cents, synth_between(0.15, 0.4), false, 4000);
-  }
-
-  add_note(&passage, string, synth_between(0.15, 0.4), true, 4000);
-  do low = coin() ? any_degree() : string + synth_between(-300, 300);
-  while (fabs(low) > 1200 || is_beside(low, string) || is_beside(low + 1200, string));
-  add_note(&passage, low, synth_between(0.15, 0.25), false, 4000);
-  add_note(&passage, low + 1200, synth_between(0.2, 0.6), false, 4000);
-  double at = passage.notes[passage.count - 1].at;
-  Heard heard = play_passage(&passage, at + 0.5);
-  return reads(&heard, at + (has_strong_echo(room) ? patient : prompt), at + 0.5, low + 1200, 5);
-}
-
-// She compares three pitches that are a quarter tone to a tone apart, in any order.
-static Faults compares_notes(bool is_over_a_string) {
-  Passage passage = {.draw_tone = plain};
-  double string = open_string(), step = coin() ? 50 : synth_between(50, 100), middle;
-  do middle = any_stop();
-  while (fabs(middle - string) < 300);
-  if (is_over_a_string) add_note(&passage, string, 0, true, 3000);
-  for (int stroke = 0; stroke < 8; stroke++) {
-    double cents = middle + step * floor(synth_between(-1, 2));
-    double gap = stroke == 0 ? 0.4 : coin() ? 0.25 : synth_between(0.15, 0.5);
-    add_note(&passage, cents, gap, false, 4000);
-  }
-
-  return reads_each_note(&passage);
-}
-
-static Faults notes_by_turns(void) { return compares_notes(false); }
-static Faults turns_over_a_string(void) { return compares_notes(true); }
-
-static void bent_pluck(Scene *scene, double cents, double at, double until, Bend bend) {
-  Take *take = &scene->take;
-  double seconds = (double)take->size / take->rate;
-  Take unbent = take_new(take->rate, 0, 2 * seconds);
-  synth_tone(&unbent, next_note(scene, cents, at, never, 4000), plain_tone);
-  Take note = take_bent(&unbent, seconds, &bend, 1);
-  for (size_t n = 0; n < note.size; n++) {
-    double time = (double)n / take->rate;
-    take->sound[n] += note.sound[n] * (time < until ? 1 : exp((until - time) / 0.002));
-  }
-
-  take_free(&unbent);
-  take_free(&note);
-}
-
-// The second note is a quarter tone to a tone from where the first was left. `within` of it is
-// where it has to be shown from `wait` after its pluck.
-static Faults follows_bent_note(Bend first, Bend second, double wait, double within) {
-  Scene scene = new_scene(second.from + 0.6);
-  double from = any_stop(), step = coin() ? 50 : synth_between(50, 200), at = second.from;
-  double to = from + first.cents + (coin() ? step : -step);
-  bent_pluck(&scene, from, 0.1, at, first);
-  bent_pluck(&scene, to, at, never, second);
-  Heard heard = perform(&scene);
-  return covers(&heard, at + prompt, at + 0.59, 0.8) |
-         is_never_off(&heard, at + wait, at + 0.59, to, within);
-}
-
-static Faults note_after_a_lone_slide(void) {
-  Bend slide = {.from = synth_between(0.3, 0.6)};
-  slide.until = slide.from + slide_time() / 2;
-  slide.cents = synth_between(-200, 200);
-  double at = slide.until + synth_between(0.1, 0.4);
-  return follows_bent_note(slide, (Bend){.from = at}, prompt, 5);
-}
-
-static Faults notes_that_start_sharp(void) {
-  Bend first = {.from = 0.1, .sharp = synth_between(0, 10), .settling = 0.1}, second = first;
-  second.from += synth_between(0.25, 0.8);
-  return follows_bent_note(first, second, prompt, 8);
-}
-
-// Until its mean has settled, the needle may be anywhere among the new note's swings.
-static Faults notes_with_a_vibrato(void) {
-  Bend first = any_vibrato(0.1), second = first;
-  second.from += synth_between(0.5, 0.9);
-  return follows_bent_note(first, second, 0.3, 5 + second.depth);
-}
 
 // A take can by chance sound just like another note's, and README.md lists the ways. So a kind says
 // how many of its takes may have each fault, and one fault can't be traded for another.

@@ -25,4 +25,18 @@ TrialIn run_over_one_string, run_with_open_strings, note_6_db_over_several, soft
 Trial soft_note_after_a_rest, late_hum, pair_at_the_pitch_of_hum;
 TrialIn note_just_over_hum;
 
+// slides.c
+TrialIn slide_over_one, slide_over_several, third_slide, softer_slide, longer_slide, quicker_slide,
+    vibrato, note_after_a_slide;
+
+// dying.c
+Trial knock_on_first_note, knock_on_later_note, knock_over_a_string, quick_leap,
+    leap_from_soft_damping, note_after_soft_damping, plain_leap, hollow_note_again,
+    leap_over_strings, beating_pair_again, leap_after_a_phrase;
+
+// slow.c
+Trial notes_by_turns, turns_over_a_string, note_after_a_lone_slide, notes_that_start_sharp,
+    notes_with_a_vibrato;
+TrialIn lone_middle, middle_over_strings;
+
 #endif
