@@ -1,19 +1,9 @@
-import ./studio { Pluck, Take, harmonics, plain, times }
-
-// C4, G3 and D3 are plucked by 0.7 s, and ring on.
-fn three_strings(seconds: F64, seed: Int = 1) -> Take {
-  var scene = Take(seconds, seed)
-  for n, cents in [1200.0, 700.0, 200.0] {
-    scene.plain_pluck(cents, at: 0.2 + 0.25 * F64(n), level: 3000.0)
-  }
-
-  scene
-}
+import ./studio { Pluck, Take, harmonics, plain, three_open, times }
 
 fn power(level: F64, age: F64, life: F64 = 0.7) -> F64 { (level * (-age / life).exp()).powi(2) }
 
-// Returns the share of the sound that a note has over those strings, if it's plucked at 1 s. The
-// tuner hears the last 96 ms, so this is the share in the middle of those.
+// Returns the share of the sound that a note has, if it's plucked at 1 s over three strings that
+// were plucked 0.25 s apart. The tuner hears the last 96 ms, so this is for the middle of those.
 fn share_at(time: F64, level: F64, life: F64 = 0.7) -> F64 {
   (middle, own) = (time - 0.048, power(level, time - 0.048 - 1.0, life))
   own / (own + [0.2, 0.45, 0.7].sum(at => power(3000.0, middle - at)))
@@ -21,7 +11,8 @@ fn share_at(time: F64, level: F64, life: F64 = 0.7) -> F64 {
 
 test "over several ringing strings, the confidence is the note's share of the sound" {
   (cents, level) = (each(-150.0, 500.0, 900.0, 1050.0, 1550.0), each(2500.0, 4000.0, 14_000.0))
-  var scene = three_strings(2.0)
+  var scene = Take(2.0)
+  scene.open_strings(three_open, gap: 0.25, level: 3000.0)
   scene.plain_pluck(cents, at: 1.0, level: level)
   heard = scene.play()
   for time in times(1.12, 2.0) {
@@ -33,7 +24,8 @@ test "over several ringing strings, the confidence is the note's share of the so
 test "a note that fades into several strings loses confidence, and ends at a quarter of its share" {
   // A3's even harmonics lie on D3's third and sixth, which add to them or cancel them by phase.
   (cents, shared) = each((-150.0, 0.0), (1050.0, 0.0), (1550.0, 0.0), (900.0, 0.07))
-  var scene = three_strings(2.0, seed: each(1..5))
+  var scene = Take(2.0, seed: each(1..5))
+  scene.open_strings(three_open, gap: 0.25, level: 3000.0)
   life = 0.25
   timbre = harmonics(plain.map(amplitude => (amplitude, life)))
   scene.pluck(Pluck { cents, at: 1.0, level: 6000.0, timbre })
@@ -53,7 +45,7 @@ test "a note that fades into several strings loses confidence, and ends at a qua
 // G3 and C4 repeat together, so they're canceled as one string is.
 test "strings that can be canceled don't lower the confidence" {
   var scene = Take(1.6)
-  for n, cents in [1200.0, 700.0][..each(1, 2)] { scene.plain_pluck(cents, at: 0.2 + 0.3 * F64(n)) }
+  scene.open_strings([1200.0, 700.0][..each(1, 2)], gap: 0.3)
   scene.plain_pluck(each(-1000.0, 350.0, 900.0), at: 1.0, level: 3000.0)
   heard = scene.play()
   expect times(1.12, 1.6).filter(time => (heard.at(time)?.confidence else 0.0) < 0.98) == []

@@ -3,20 +3,7 @@
 import math { tau }
 import random
 import ../oud { Pair, Tuner }
-import ./studio { Heard, Take, c3, hz_at, plain, rast, thin, times }
-
-fn new_take(seconds: F64) -> Take { Take(seconds, rate: 48_000) }
-
-fn pluck_pair(edit scene: Take, first: F64, second: F64, at: F64 = 0.2, until: F64 = 1000.0) {
-  scene.plain_pluck(first, at, until, level: 2000.0)
-  scene.plain_pluck(second, at, until, level: 1600.0)
-}
-
-fn pair_of(first: F64, second: F64) -> Take {
-  var scene = new_take(1.7)
-  pluck_pair(edit scene, first, second)
-  scene
-}
+import ./studio { Heard, Take, c3, hz_at, pair_of, plain, rast, thin, times }
 
 fn is_apart(pair: Pair, lower: F64, upper: F64) -> Bool {
   pair is :apart(it) and it.lower.cents.is_near(lower, 2.0) and it.upper.cents.is_near(upper, 2.0)
@@ -64,14 +51,14 @@ test "a bass pair that's 8 cents wide is apart" {
 }
 
 test "a pair that's 2 cents wide is together, and so is one string" {
-  var single = new_take(1.7)
+  var single = Take(1.7, rate: 48_000)
   single.plain_pluck(-700.0, at: 0.2)
   expect not_together(single.play(), 1.0, 1.7) == []
   expect not_together(pair_of(699.0, 701.0).play(), 1.0, 1.7) == []
 }
 
 test "a thin pair is apart, though its lower string is plucked late" {
-  var scene = new_take(1.71)
+  var scene = Take(1.71, rate: 48_000)
   scene.plain_pluck(1212.0, at: 0.2, level: 2000.0, tone: thin)
   scene.plain_pluck(1200.0, at: 0.203, level: 1600.0, tone: thin)
   expect not_apart(scene.play(), 1.0, 1.71, (0, 1), (0.0, 12.0)) == []
@@ -84,9 +71,9 @@ test "a pair that's plucked with a knock is apart, with either needle" {
 }
 
 test "a pair is apart after its lower octave is damped softly, with either needle" {
-  var scene = new_take(1.95)
+  var scene = Take(1.95, rate: 48_000)
   scene.plain_pluck(200.0, at: 0.2, until: 0.45, damping: 0.05)
-  pluck_pair(edit scene, 1385.0, 1415.0, at: 0.45)
+  scene.pair(1385.0, 1415.0, at: 0.45)
   expect not_apart(scene.play(is_slow: each(false, true)), 0.85, 1.95, (1, 1), (-15.0, 15.0)) == []
 }
 
@@ -106,7 +93,7 @@ test "both strings are measured from the reading's degree, in whichever table is
 }
 
 test "a pair comes together as its peg is turned" {
-  var scene = new_take(2.7)
+  var scene = Take(2.7, rate: 48_000)
   scene.bent_pluck(0.2, 2000.0, plain, age => 170.0 + 29.0 * ((age - 1.0) / 0.3).clamp(0.0, 1.0))
   scene.plain_pluck(200.0, at: 0.2, level: 1600.0)
   heard = scene.play()
@@ -115,24 +102,24 @@ test "a pair comes together as its peg is turned" {
 }
 
 test "a pair that's plucked again in tune shows nothing of how it was" {
-  var scene = new_take(3.2)
-  pluck_pair(edit scene, 185.0, 215.0, until: 1.7)
-  pluck_pair(edit scene, 199.0, 201.0, at: 1.7)
+  var scene = Take(3.2, rate: 48_000)
+  scene.pair(185.0, 215.0, at: 0.2, until: 1.7)
+  scene.pair(199.0, 201.0, at: 1.7)
   heard = scene.play()
   expect apart_times(heard, 1.82, 3.2) == [] and not_together(heard, 2.5, 3.2) == []
 }
 
 test "nor does one that's plucked again out of tune" {
-  var scene = new_take(3.2)
-  pluck_pair(edit scene, 199.0, 201.0, until: 1.7)
-  pluck_pair(edit scene, 185.0, 215.0, at: 1.7)
+  var scene = Take(3.2, rate: 48_000)
+  scene.pair(199.0, 201.0, at: 0.2, until: 1.7)
+  scene.pair(185.0, 215.0, at: 1.7)
   heard = scene.play()
   expect together_times(heard, 1.82, 3.2) == []
   expect not_apart(heard, 2.1, 3.2, (1, 0), (-15.0, 15.0)) == []
 }
 
 fn bent_string(cents_at: fn(F64) -> F64) -> Heard {
-  var scene = new_take(2.5)
+  var scene = Take(2.5, rate: 48_000)
   scene.bent_pluck(0.2, 4000.0, plain, cents_at)
   heard = scene.play()
   expect times(0.01, 0.2).all(time => heard.pair_at(time) is :no_note)
@@ -155,15 +142,15 @@ test "one string that starts sharp is never apart, and is together" {
 }
 
 test "a pair is apart over an older one that's still ringing" {
-  var scene = new_take(3.2)
-  pluck_pair(edit scene, 190.0, 210.0)
-  pluck_pair(edit scene, 695.0, 705.0, at: 1.7)
+  var scene = Take(3.2, rate: 48_000)
+  scene.pair(190.0, 210.0, at: 0.2)
+  scene.pair(695.0, 705.0, at: 1.7)
   expect not_apart(scene.play(), 2.5, 3.2, (4, 0), (-5.0, 5.0)) == []
 }
 
 test "one string is together over an older pair that's apart" {
-  var scene = new_take(3.2)
-  pluck_pair(edit scene, 190.0, 210.0)
+  var scene = Take(3.2, rate: 48_000)
+  scene.pair(190.0, 210.0, at: 0.2)
   scene.plain_pluck(700.0, at: 1.7)
   heard = scene.play()
   expect apart_times(heard, 1.82, 3.2) == [] and not_together(heard, 2.5, 3.2) == []
@@ -207,15 +194,15 @@ test "a click doesn't make her wait for the answer all over again" {
 
 test "a pair is told at any sample rate, whatever the microphone's offset" {
   var scene = Take(1.1, rate: each(8_000, 11_025, 44_100, 192_000))
-  pluck_pair(edit scene, 195.0, 205.0)
+  scene.pair(195.0, 205.0, at: 0.2)
   scene.offset(each(0, -8000))
   expect not_apart(scene.play(), 1.0, 1.1, (1, 0), (-5.0, 5.0)) == []
 }
 
 test "neither the blocks nor how often it's asked make any difference" {
   var scene = Take(1.9, rate: 11_025), single = Tuner(11_025), cut = Tuner(11_025), at = 0
-  pluck_pair(edit scene, 185.0, 215.0, until: 0.9)
-  pluck_pair(edit scene, 699.0, 701.0, at: 0.9)
+  scene.pair(185.0, 215.0, at: 0.2, until: 0.9)
+  scene.pair(699.0, 701.0, at: 0.9)
   (samples, longest) = (scene.samples(), each(3, 110, 111, 400))
   var rng = random.new(longest), was_apart = false
   while at < samples.size {
@@ -236,7 +223,7 @@ test "neither the blocks nor how often it's asked make any difference" {
 
 fn tuner_hearing_pair(lower: F64, upper: F64) -> Tuner {
   var scene = Take(0.7), tuner = Tuner(16_000)
-  pluck_pair(edit scene, lower, upper)
+  scene.pair(lower, upper, at: 0.2)
   tuner.listen(scene.samples())
   tuner
 }
@@ -270,7 +257,7 @@ test "each string leads back to its frequency, from any tonic" {
 
 fn wide_pair_samples() -> List<i16> {
   var scene = Take(0.5, rate: 8_000)
-  pluck_pair(edit scene, 180.0, 220.0, at: 0.05)
+  scene.pair(180.0, 220.0, at: 0.05)
   scene.samples()
 }
 
@@ -291,7 +278,7 @@ test "any samples over a pair give a sane answer" (pattern: List<i16>, stretch: 
 test "a pair that's between 3 and 6 cents wide gets one answer or the other" {
   gap = each(4.0, 5.0, 5.2, 5.3, 5.4)
   var scene = Take(1.7)
-  pluck_pair(edit scene, -100.0, -100.0 + gap)
+  scene.pair(-100.0, -100.0 + gap, at: 0.2)
   heard = scene.play()
   expect times(1.0, 1.7).filter(time => heard.pair_at(time) is :cannot_tell) == []
 }

@@ -17,8 +17,7 @@ fn hissing_room(seconds: F64, seed: Int) -> Take {
 
 // The second string's `delay` makes a note thin, if that's near half of its period.
 fn add_pair(edit scene: Take, cents: F64, at: F64, level: F64 = 1000.0, delay: F64 = 0.002) {
-  scene.plain_pluck(cents - 1.0, at, until: at + 0.5, level)
-  scene.plain_pluck(cents + 1.0, at + delay, until: at + 0.5, level: 0.8 * level)
+  scene.pair(cents - 1.0, cents + 1.0, at, until: at + 0.5, level, delay: delay)
 }
 
 fn add_passes(edit scene: Take, passes: Int, level: F64 = 1000.0, delay: F64 = 0.002) {

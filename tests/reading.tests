@@ -1,6 +1,6 @@
 import random
 import ../oud { Tuner }
-import ./studio { Pluck, Take, c3, hz_at, rast }
+import ./studio { Pluck, Take, c3, hz_at, rast, three_open }
 
 fn tuner_hearing(cents: F64) -> Tuner {
   var scene = Take(0.4), tuner = Tuner(16_000)
@@ -115,7 +115,7 @@ test "how the audio is cut into blocks makes no difference" (sizes: List<u8>) {
 // The scene has a first pluck over one string, a note among several, a tremolo and a damping.
 test "blocks of any size give every reading that single samples do, over ringing strings" {
   var scene = Take(1.8, rate: 11_025), single = Tuner(11_025), cut = Tuner(11_025), at = 0
-  for n, cents in [1200.0, 700.0, 200.0] { scene.plain_pluck(cents, at: 0.1 + 0.25 * F64(n)) }
+  scene.open_strings(three_open, at: 0.1, gap: 0.25)
   for start in [1.0, 1.1, 1.2] { scene.plain_pluck(350.0, at: start, until: start + 0.1) }
   scene.plain_pluck(900.0, at: 1.3, until: 1.6)
   scene.noise(20.0)

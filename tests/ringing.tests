@@ -1,4 +1,4 @@
-import ./studio { Pluck, Slide, Take, Tone, harmonics, plain, thin, times }
+import ./studio { Pluck, Slide, Take, Tone, bright, harmonics, plain, thin, times }
 
 test "a note is read truly over an open string that still rings" {
   open = each(-700.0, 200.0, 1200.0)
@@ -128,10 +128,14 @@ test "each thin open string is read in turn, from the bass up" {
   expect misread_in(strings, gap: 1.0, open: strings, tone: thin) == []
 }
 
+fn bright_pair(edit scene: Take, cents: F64, at: F64, delay: F64, level: F64 = 4000.0) {
+  scene.pair(cents - 1.0, cents + 1.0, at, level: 0.5 * level, tone: bright, delay: delay)
+}
+
 test "pairs that the pick meets 3 ms apart read in their own octave over each other" {
   run = [(1200.0, 0.2), (700.0, 0.8), (200.0, 1.4)]
   var scene = Take(2.0, rate: 48_000)
-  for (cents, at) in run { scene.pair(cents, at, delay: 0.003) }
+  for (cents, at) in run { bright_pair(edit scene, cents, at, delay: 0.003) }
   heard = scene.play()
   for (cents, at) in run {
     expect heard.missed_times(at + 0.12, at + 0.6, cents, within: 5.0) == []
@@ -191,8 +195,8 @@ test "a note whose sixth harmonic is nearly all of it doesn't flash the octave u
 // In these two, the first pair's delay all but cancels its odd harmonics, which then swell.
 test "C4 over a G3 that read an octave high never shows their C2" {
   var scene = Take(1.0, rate: 48_000)
-  scene.pair(700.0, at: 0.2, delay: each(0.00246, 0.00254, 0.0027))
-  scene.pair(1200.0, at: 0.5, delay: each(0.0006, 0.0025), level: 2600.0)
+  bright_pair(edit scene, 700.0, at: 0.2, delay: each(0.00246, 0.00254, 0.0027))
+  bright_pair(edit scene, 1200.0, at: 0.5, delay: each(0.0006, 0.0025), level: 2600.0)
   heard = scene.play()
   expect heard.read_times(0.5, 1.0).filter(time => not heard.is_wrong(time, -1200.0, 50.0)) == []
   expect heard.missed_times(0.62, 1.0, 1200.0, within: 5.0) == []
@@ -200,8 +204,8 @@ test "C4 over a G3 that read an octave high never shows their C2" {
 
 test "a soft note is noticed over a pair that's out of step with itself" {
   var scene = Take(1.0)
-  scene.pair(0.0, at: 0.2, delay: 0.0039)
-  scene.pair(729.0, at: 0.5, delay: 0.0012, level: 1800.0)
+  bright_pair(edit scene, 0.0, at: 0.2, delay: 0.0039)
+  bright_pair(edit scene, 729.0, at: 0.5, delay: 0.0012, level: 1800.0)
   expect scene.play().missed_times(0.62, 1.0, 729.0, within: 5.0) == []
 }
 
@@ -281,7 +285,7 @@ test "when a note is damped over G3 and C4, the reading is one of them and not t
 test "a soft note under louder strings reads as itself or not at all" {
   cents = each(-1000.0, -150.0, 350.0, 500.0, 900.0, 1550.0)
   var scene = Take(1.6)
-  for n, string in [200.0, 1200.0, 700.0] { scene.plain_pluck(string, at: 0.2 + 0.25 * F64(n)) }
+  scene.open_strings([200.0, 1200.0, 700.0], gap: 0.25)
   scene.plain_pluck(cents, at: 1.0, level: each(1000.0, 2000.0, 4000.0))
   expect scene.play().wrong_times(1.12, 1.6, cents, within: 15.0) == []
 }

@@ -1,5 +1,7 @@
 import math { tau }
-import ./studio { Heard, Pluck, Slide, Take, Tone, bright, harmonics, plain, thin, times }
+import ./studio {
+  Heard, Pluck, Slide, Take, Tone, bright, harmonics, plain, thin, three_open, times,
+}
 
 // The strings of a course, each with its cents from the note and its level.
 const single = [(0.0, 4000.0)]
@@ -13,10 +15,7 @@ fn plucked_at(open: [F64]) -> F64 { 0.5 + 0.4 * F64(open.size) }
 fn play_over(open: [F64], tone: Tone, course: [(F64, F64)], cents_at: fn(F64) -> F64) -> Heard {
   var scene = Take(plucked_at(open) + 1.2, rate: 48_000)
   for (side, level) in course {
-    for n, cents in open {
-      scene.plain_pluck(cents + side, at: 0.2 + 0.4 * F64(n), level: level, tone: tone)
-    }
-
+    scene.open_strings(open.map(cents => cents + side), level: level, tone: tone)
     scene.bent_pluck(plucked_at(open), level, tone, age => cents_at(age) + side)
   }
 
@@ -41,8 +40,6 @@ fn misread_slide(
   heard.wrong_times(start, end + 0.19, (from + to) / 2.0, within: (to - from).abs() / 2.0 + 8.0)
     + heard.missed_times(end + 0.2, end + 0.6, to, within: 8.0)
 }
-
-const three_open = [1200.0, 700.0, 200.0]
 
 test "a slide isn't left on an open string that it passes" {
   expect misread_slide(three_open, from: 0.0, to: 350.0, seconds: 0.2) == []

@@ -3,36 +3,27 @@
 import math { tau }
 import random
 import ../oud { Tuner }
-import ./studio { Heard, Take, c3, hz_at, plain, rast, times }
-
-fn new_take(seconds: F64) -> Take { Take(seconds, rate: 48_000) }
+import ./studio { Heard, Take, c3, hz_at, pair_of, plain, rast, three_open, times }
 
 fn vibrato(cents: F64, depth: F64, hz: F64) -> Take {
-  var scene = new_take(1.7)
+  var scene = Take(1.7, rate: 48_000)
   scene.bent_pluck(0.2, 4000.0, plain, age => cents + depth * (tau * hz * age).sin())
   scene
 }
 
 // Each stroke is damped as the next is plucked.
 fn strokes(notes: [F64], gap: F64) -> Take {
-  var scene = new_take(0.2 + gap * F64(notes.size))
-  for n, cents in notes {
-    at = 0.2 + gap * F64(n)
-    scene.plain_pluck(cents, at, until: at + gap)
-  }
-
+  var scene = Take(0.2 + gap * F64(notes.size), rate: 48_000)
+  scene.strokes(notes, at: 0.2, gap)
   scene
+}
+
+fn by_turns(first: F64, second: F64, count: Size) -> List<F64> {
+  List.filled_by(count, n => if n % 2 == 0 { first } else { second })
 }
 
 fn tremolo(first: F64, second: F64) -> Take {
-  strokes(List.filled_by(16, n => if n % 2 == 0 { first } else { second }), gap: 0.125)
-}
-
-fn pair_of(first: F64, second: F64) -> Take {
-  var scene = new_take(1.7)
-  scene.plain_pluck(first, at: 0.2, level: 2000.0)
-  scene.plain_pluck(second, at: 0.2, level: 1600.0)
-  scene
+  strokes(by_turns(first, second, count: 16), gap: 0.125)
 }
 
 // Returns the degrees and octaves that were shown, and none if there was ever no reading.
@@ -70,7 +61,7 @@ test "the slow needle shows the middle of a vibrato that's plucked with a knock"
 }
 
 test "a steady note is read as soon, and for as long, as with the switch off" {
-  var scene = new_take(1.7)
+  var scene = Take(1.7, rate: 48_000)
   scene.plain_pluck(700.0, at: 0.2, until: 1.2)
   heard = scene.play(is_slow: true)
   expect heard.missed_times(0.3, 1.2, 700.0, within: 1.0) == []
@@ -176,7 +167,7 @@ test "any vibrato is the plain mean of the last half second" {
 
 test "so is a slide on a lone string" {
   (cents, seconds) = (each(-20.0, 50.0, 200.0, -350.0), each(0.2, 0.6))
-  var scene = new_take(1.7)
+  var scene = Take(1.7, rate: 48_000)
   scene.bent_pluck(0.2, 4000.0, plain, age => {
     350.0 + cents * ((age - 0.5) / seconds).clamp(0.0, 1.0)
   })
@@ -191,7 +182,7 @@ test "so are a pair, a tremolo and a note that's plucked again a little higher" 
 }
 
 test "a rest is part of the half second" {
-  var scene = new_take(1.7)
+  var scene = Take(1.7, rate: 48_000)
   scene.plain_pluck(330.0, at: 0.2, until: 0.7)
   scene.plain_pluck(350.0, at: each(0.9, 1.1, 1.3))
   expect_plain_mean(scene)
@@ -225,7 +216,7 @@ test "it shows each note of a run, a trill or a quarter tone's correction" {
 }
 
 test "it shows Rast's third again after a short piano's third" {
-  var scene = new_take(1.95)
+  var scene = Take(1.95, rate: 48_000)
   scene.plain_pluck(350.0, at: 0.2, until: 0.7)
   scene.plain_pluck(400.0, at: 0.7, until: 0.95)
   scene.plain_pluck(350.0, at: 0.95)
@@ -233,13 +224,13 @@ test "it shows Rast's third again after a short piano's third" {
 }
 
 test "it shows each of the two when they're plucked by turns" {
-  notes = List.filled_by(12, n => if n % 2 == 0 { 350.0 } else { 400.0 })
+  notes = by_turns(350.0, 400.0, count: 12)
   expect_each_note(strokes(notes, gap: 0.25).play(is_slow: true), notes, gap: 0.25)
 }
 
 // The first note is damped as the second is plucked, at 1 s. Pitches are functions of age.
 fn two_notes(first: fn(F64) -> F64, second: fn(F64) -> F64) -> Heard {
-  var scene = new_take(2.0)
+  var scene = Take(2.0, rate: 48_000)
   scene.bent_pluck(0.2, 4000.0, plain, first, until: 1.0)
   scene.bent_pluck(1.0, 4000.0, plain, second)
   scene.play(is_slow: true)
@@ -270,7 +261,7 @@ test "a pluck that's 30 cents from a vibrato's middle is the same note to the sl
 
 test "it shows the newest note over ringing strings, and goes back when that's damped" {
   cents = 700.0 + each(-1200.0, -350.0, 50.0, 200.0, 850.0)
-  var scene = new_take(1.7)
+  var scene = Take(1.7, rate: 48_000)
   scene.plain_pluck(700.0, at: 0.2)
   scene.plain_pluck(cents, at: 0.7, until: 1.2)
   heard = scene.play(is_slow: true)
@@ -279,7 +270,7 @@ test "it shows the newest note over ringing strings, and goes back when that's d
 }
 
 test "a note that's 40 cents from the last is its own, over a ringing string" {
-  var scene = new_take(1.7)
+  var scene = Take(1.7, rate: 48_000)
   scene.plain_pluck(-300.0, at: 0.2)
   scene.plain_pluck(390.0, at: 0.7, until: 1.2)
   scene.plain_pluck(350.0, at: 1.2)
@@ -288,7 +279,7 @@ test "a note that's 40 cents from the last is its own, over a ringing string" {
 
 test "a vibrato's middle owes nothing to the note before it" {
   before = 350.0 + each(-1200.0, -100.0, 150.0)
-  var scene = new_take(2.0)
+  var scene = Take(2.0, rate: 48_000)
   scene.plain_pluck(before, at: 0.2, until: each(0.8, 1000.0))
   scene.bent_pluck(0.8, 4000.0, plain, age => 350.0 + 20.0 * (tau * 5.0 * age).sin())
   heard = scene.play(is_slow: true)
@@ -298,8 +289,8 @@ test "a vibrato's middle owes nothing to the note before it" {
 
 // C4, G3 and D3 ring on, and a note is plucked at 1.7 s. Its pitch is `cents_at` of its age.
 fn over_strings(cents_at: fn(F64) -> F64) -> Take {
-  var scene = new_take(3.2)
-  for n, cents in [1200.0, 700.0, 200.0] { scene.plain_pluck(cents, at: 0.2 + 0.4 * F64(n)) }
+  var scene = Take(3.2, rate: 48_000)
+  scene.open_strings(three_open)
   scene.bent_pluck(1.7, 4000.0, plain, cents_at)
   scene
 }
@@ -335,13 +326,9 @@ test "a vibrato that ends a slide over ringing strings is shown at its middle" {
 }
 
 test "the mean carries on through a tremolo over a ringing string" {
-  var scene = new_take(2.7)
+  var scene = Take(2.7, rate: 48_000)
   scene.plain_pluck(-300.0, at: 0.2)
-  for n in 0..16 {
-    at = 0.7 + 0.125 * F64(n)
-    scene.plain_pluck(if n % 2 == 0 { 343.0 } else { 357.0 }, at, until: at + 0.125)
-  }
-
+  scene.strokes(by_turns(343.0, 357.0, count: 16), at: 0.7, gap: 0.125)
   heard = scene.play(is_slow: true)
   expect heard.wrong_times(1.3, 2.7, 350.0, within: 3.0) == []
   expect heard.read_times(1.3, 2.7).size >= 70

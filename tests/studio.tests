@@ -132,10 +132,51 @@ pub fn Take.bent_pluck(
   })
 }
 
-// Two bright strings that are 2 cents apart. The pick meets the second after `delay`.
-pub fn Take.pair(edit self, cents: F64, at: F64, delay: F64, level: F64 = 4000.0) {
-  @plain_pluck(cents - 1.0, at, level: 0.5 * level, tone: bright)
-  @plain_pluck(cents + 1.0, at + delay, level: 0.4 * level, tone: bright)
+// Two strings. The second is a little softer, and the pick meets it after `delay`.
+pub fn Take.pair(
+  edit self,
+  first: F64,
+  second: F64,
+  at: F64,
+  until: F64 = 1000.0,
+  level: F64 = 2000.0,
+  tone: Tone = plain,
+  delay: F64 = 0.0,
+) {
+  @plain_pluck(first, at, until, level, tone)
+  @plain_pluck(second, at + delay, until, 0.8 * level, tone)
+}
+
+// A pair alone, which is plucked at 0.2 s and rings for 1.5 s.
+pub fn pair_of(first: F64, second: F64) -> Take {
+  var scene = Take(1.7, rate: 48_000)
+  scene.pair(first, second, at: 0.2)
+  scene
+}
+
+// These are C4, G3 and D3.
+pub const three_open = [1200.0, 700.0, 200.0]
+
+// Plucks each string in turn, and leaves it ringing.
+pub fn Take.open_strings(
+  edit self,
+  strings: [F64],
+  at: F64 = 0.2,
+  gap: F64 = 0.4,
+  level: F64 = 4000.0,
+  tone: Tone = plain,
+) {
+  for n, cents in strings {
+    @plain_pluck(cents, at + gap * F64(n), level: level, tone: tone)
+  }
+}
+
+// Plucks each note in turn, and damps it as the next is due.
+pub fn Take.strokes(edit self, notes: [F64], at: F64, gap: F64, tone: Tone = plain) {
+  for n, cents in notes {
+    start = at + gap * F64(n)
+    @plain_pluck(cents, start, until: start + gap, tone: tone)
+  }
 }
 
 // A note that takes 0.2 s to reach its level, as a voice or a ney may.
