@@ -5,7 +5,7 @@ import ./studio { Take, c3, hz_at }
 test "a knock that comes with the first pluck doesn't make it a deep note" {
   var scene = Take(1.2, rate: 48_000)
   scene.plain_pluck(1550.0, at: 0.2)
-  scene.pluck_knock(0.2, hz: 110.0, life: 0.02, level: 4000.0)
+  scene.knock(0.2, hz: 110.0, life: 0.02, level: 4000.0, rise: 0.001)
   expect scene.play(is_slow: each(false, true)).missed_times(0.32, 1.2, 1550.0, within: 5.0) == []
 }
 
@@ -13,7 +13,7 @@ test "nor does a louder knock that comes with a later pluck" {
   var scene = Take(2.7, rate: 48_000)
   scene.plain_pluck(0.0, at: 0.2, until: 0.7)
   scene.plain_pluck(1550.0, at: 1.7)
-  scene.pluck_knock(1.7, hz: 110.0, life: 0.025, level: 8000.0)
+  scene.knock(1.7, hz: 110.0, life: 0.025, level: 8000.0, rise: 0.001)
   expect scene.play(is_slow: each(false, true)).missed_times(1.95, 2.7, 1550.0, within: 5.0) == []
 }
 
@@ -47,7 +47,7 @@ test "a quick leap is followed in an echo" {
 test "a hollow note holds its octave after a knock" {
   var scene = Take(2.2, rate: 48_000)
   scene.hollow_pluck(-300.0, at: 0.2)
-  scene.pluck_knock(0.2, hz: 110.0, life: 0.02, level: 4000.0)
+  scene.knock(0.2, hz: 110.0, life: 0.02, level: 4000.0, rise: 0.001)
   expect scene.play(is_slow: each(false, true)).missed_times(0.32, 2.2, -300.0, within: 5.0) == []
 }
 
@@ -79,14 +79,14 @@ test "nor by the loudest and longest knock" {
   (cents, hz) = each((-1200.0, 110.0), (0.0, 90.0), (350.0, 110.0), (1050.0, 90.0))
   var scene = Take(1.2, rate: 48_000)
   scene.hollow_pluck(cents, at: 0.2)
-  scene.pluck_knock(0.2, hz, life: 0.03, level: 8000.0)
+  scene.knock(0.2, hz, life: 0.03, level: 8000.0, rise: 0.001)
   expect scene.play().missed_times(0.45, 1.2, cents, within: 5.0) == []
 }
 
 test "a knock that's close to the note doesn't leave the needle pulled" {
   var scene = Take(0.7, rate: 48_000)
   scene.plain_pluck(-500.0, at: 0.2)
-  scene.pluck_knock(0.2, hz: 110.0, life: 0.03, level: 8000.0)
+  scene.knock(0.2, hz: 110.0, life: 0.03, level: 8000.0, rise: 0.001)
   expect scene.play().missed_times(0.32, 0.7, -500.0, within: 5.0) == []
 }
 
@@ -95,7 +95,7 @@ test "a knock doesn't cost her a note over a ringing string" {
   var scene = Take(1.2, rate: 48_000)
   scene.plain_pluck(string, at: 0.2)
   scene.plain_pluck(cents, at: 0.6)
-  scene.pluck_knock(0.6, hz: 110.0, life: 0.03, level: 8000.0)
+  scene.knock(0.6, hz: 110.0, life: 0.03, level: 8000.0, rise: 0.001)
   expect scene.play().missed_times(0.85, 1.2, cents, within: 5.0) == []
 }
 

@@ -1,9 +1,10 @@
 // How a note's two strings stand. The first pluck of each take is at 0.2 s.
 
-import math { tau }
 import random
 import ../oud { Pair, Tuner }
-import ./studio { Heard, Take, c3, hz_at, pair_of, plain, rast, thin, times }
+import ./studio {
+  Heard, Take, c3, glide, hz_at, pair_of, plain, rast, sharp_start, swing, thin, times,
+}
 
 fn is_apart(pair: Pair, lower: F64, upper: F64) -> Bool {
   pair is :apart(it) and it.lower.cents.is_near(lower, 2.0) and it.upper.cents.is_near(upper, 2.0)
@@ -66,7 +67,7 @@ test "a thin pair is apart, though its lower string is plucked late" {
 
 test "a pair that's plucked with a knock is apart, with either needle" {
   var scene = pair_of(1535.0, 1565.0)
-  scene.pluck_knock(0.2, hz: 110.0, life: 0.02, level: 4000.0)
+  scene.knock(0.2, hz: 110.0, life: 0.02, level: 4000.0, rise: 0.001)
   expect not_apart(scene.play(is_slow: each(false, true)), 0.6, 1.7, (2, 1), (-15.0, 15.0)) == []
 }
 
@@ -94,7 +95,12 @@ test "both strings are measured from the reading's degree, in whichever table is
 
 test "a pair comes together as its peg is turned" {
   var scene = Take(2.7, rate: 48_000)
-  scene.bent_pluck(0.2, 2000.0, plain, age => 170.0 + 29.0 * ((age - 1.0) / 0.3).clamp(0.0, 1.0))
+  scene.plain_pluck(
+    170.0,
+    at: 0.2,
+    level: 2000.0,
+    bend: age => glide(age, 29.0, from: 1.0, seconds: 0.3),
+  )
   scene.plain_pluck(200.0, at: 0.2, level: 1600.0)
   heard = scene.play()
   expect not_apart(heard, 0.6, 1.2, (1, 0), (-30.0, 0.0)) == []
@@ -118,26 +124,26 @@ test "nor does one that's plucked again out of tune" {
   expect not_apart(heard, 2.1, 3.2, (1, 0), (-15.0, 15.0)) == []
 }
 
-fn bent_string(cents_at: fn(F64) -> F64) -> Heard {
+fn bent_string(cents: F64, bend: fn(F64) -> F64) -> Heard {
   var scene = Take(2.5, rate: 48_000)
-  scene.bent_pluck(0.2, 4000.0, plain, cents_at)
+  scene.plain_pluck(cents, at: 0.2, bend: bend)
   heard = scene.play()
   expect times(0.01, 0.2).all(time => heard.pair_at(time) is :no_note)
   heard
 }
 
 test "one string with a vibrato is never apart" {
-  heard = bent_string(age => 350.0 + 20.0 * (tau * 5.0 * age).sin())
+  heard = bent_string(350.0, age => swing(age, depth: 20.0, hz: 5.0))
   expect apart_times(heard, 0.01, 2.5) == []
 }
 
 test "one string that slides is never apart, and is together once it has stopped" {
-  heard = bent_string(age => 350.0 * ((age - 0.3) / 0.2).clamp(0.0, 1.0))
+  heard = bent_string(0.0, age => glide(age, 350.0, from: 0.3, seconds: 0.2))
   expect apart_times(heard, 0.01, 2.5) == [] and not_together(heard, 1.5, 2.0) == []
 }
 
 test "one string that starts sharp is never apart, and is together" {
-  heard = bent_string(age => 350.0 + 10.0 * (-age / 0.08).exp())
+  heard = bent_string(350.0, age => sharp_start(age, 10.0, life: 0.08))
   expect apart_times(heard, 0.01, 2.5) == [] and not_together(heard, 1.0, 1.7) == []
 }
 

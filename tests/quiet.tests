@@ -37,7 +37,7 @@ test "a whistle above the oud's range isn't taken for a lower note" {
 test "a beep or a whine isn't read as a note, at any sample rate" {
   (rate, hz) = each((16_000, 3409.0), (22_050, 5800.0), (48_000, 15_625.0))
   var scene = Take(0.5, rate: rate)
-  scene.beep(hz, at: 0.2, level: 10_000.0)
+  scene.sine(hz, level: 10_000.0, at: 0.2)
   expect scene.play().read_times(0.0, 0.5) == []
 }
 
@@ -190,7 +190,7 @@ test "hum is learned though the microphone wakes late, and a note is then read o
 
 test "a soft tone is read for 10 s, and is then learned between a metronome's clicks" {
   var scene = Take(25.0)
-  scene.beep(440.0, at: 1.0, level: 200.0)
+  scene.sine(440.0, level: 200.0, at: 1.0)
   for beat in 2..25 { scene.click(F64(beat)) }
   heard = scene.play()
   expect heard.at(11.5) is not none and heard.read_times(20.0, 25.0) == []

@@ -1,6 +1,5 @@
-import math { tau }
 import ./studio {
-  Heard, Pluck, Slide, Take, Tone, bright, harmonics, plain, thin, three_open, times,
+  Heard, Pluck, Slide, Take, Tone, bright, glide, harmonics, plain, swing, thin, three_open, times,
 }
 
 // The strings of a course, each with its cents from the note and its level.
@@ -10,13 +9,18 @@ const pair = [(-1.5, 2000.0), (1.5, 1600.0)]
 // The open strings are plucked 0.4 s apart from 0.2 s, and the note 0.7 s after the last.
 fn plucked_at(open: [F64]) -> F64 { 0.5 + 0.4 * F64(open.size) }
 
-// Plays a note over the `open` strings, with each needle in turn. Its pitch is `cents_at` of its
-// age.
-fn play_over(open: [F64], tone: Tone, course: [(F64, F64)], cents_at: fn(F64) -> F64) -> Heard {
+// Plays a note over the `open` strings, with each needle in turn.
+fn play_over(
+  open: [F64],
+  tone: Tone,
+  course: [(F64, F64)],
+  cents: F64,
+  bend: fn(F64) -> F64,
+) -> Heard {
   var scene = Take(plucked_at(open) + 1.2, rate: 48_000)
   for (side, level) in course {
-    scene.open_strings(open.map(cents => cents + side), level: level, tone: tone)
-    scene.bent_pluck(plucked_at(open), level, tone, age => cents_at(age) + side)
+    scene.open_strings(open.map(string => string + side), level: level, tone: tone)
+    scene.plain_pluck(cents + side, plucked_at(open), level: level, tone: tone, bend: bend)
   }
 
   scene.play(is_slow: each(false, true))
@@ -32,10 +36,7 @@ fn misread_slide(
   tone: Tone = plain,
   course: [(F64, F64)] = single,
 ) -> List<F64> {
-  heard = play_over(open, tone, course, age => {
-    from + (to - from) * ((age - 0.3) / seconds).clamp(0.0, 1.0)
-  })
-
+  heard = play_over(open, tone, course, from, age => glide(age, to - from, from: 0.3, seconds))
   (start, end) = (plucked_at(open) + 0.3, plucked_at(open) + 0.3 + seconds)
   heard.wrong_times(start, end + 0.19, (from + to) / 2.0, within: (to - from).abs() / 2.0 + 8.0)
     + heard.missed_times(end + 0.2, end + 0.6, to, within: 8.0)
@@ -72,7 +73,7 @@ test "a small correction over ringing strings arrives" {
 }
 
 test "a vibrato over ringing strings is read" {
-  heard = play_over(three_open, plain, single, age => 350.0 + 20.0 * (tau * 5.0 * age).sin())
+  heard = play_over(three_open, plain, single, 350.0, age => swing(age, depth: 20.0, hz: 5.0))
   (from, until) = (plucked_at(three_open) + 0.12, plucked_at(three_open) + 1.1)
   expect heard.wrong_times(from, until, 350.0, within: 25.0) == []
   expect heard.read_times(from, until).size >= 80
@@ -94,10 +95,12 @@ fn slide_from_c4(to: F64, level: F64 = 4000.0) -> Take {
   var scene = Take(2.6)
   scene.plain_pluck(-1200.0, at: 0.2)
   scene.plain_pluck(700.0, at: 0.6)
-  scene.bent_pluck(1.3, level, plain, age => {
-    1200.0 + (to - 1200.0) * ((age - 0.3) / 0.15).clamp(0.0, 1.0)
-  })
-
+  scene.plain_pluck(
+    1200.0,
+    at: 1.3,
+    level: level,
+    bend: age => glide(age, to - 1200.0, 0.3, seconds: 0.15),
+  )
   scene
 }
 
@@ -143,7 +146,7 @@ test "a note that has faded to its overtone slides over ringing strings in its o
 test "a wide vibrato that begins with its pluck is read in its own octave" {
   (open, cents) = each(([0.0], 350.0), ([0.0], -150.0), ([-300.0], 1550.0), ([200.0], 1200.0))
   heard =
-    play_over(open, each(plain, bright), single, age => cents + 30.0 * (tau * 6.0 * age).sin())
+    play_over(open, each(plain, bright), single, cents, age => swing(age, depth: 30.0, hz: 6.0))
   (from, until) = (plucked_at(open) + 0.12, plucked_at(open) + 1.1)
   expect heard.wrong_times(from, until, cents, within: 35.0) == []
   expect heard.read_times(from, until).size >= 80

@@ -1,13 +1,14 @@
 // The slow needle. The first pluck of each take is at 0.2 s.
 
-import math { tau }
 import random
 import ../oud { Tuner }
-import ./studio { Heard, Take, c3, hz_at, pair_of, plain, rast, three_open, times }
+import ./studio {
+  Heard, Take, c3, glide, hz_at, pair_of, rast, sharp_start, swing, three_open, times, unbent,
+}
 
 fn vibrato(cents: F64, depth: F64, hz: F64) -> Take {
   var scene = Take(1.7, rate: 48_000)
-  scene.bent_pluck(0.2, 4000.0, plain, age => cents + depth * (tau * hz * age).sin())
+  scene.plain_pluck(cents, at: 0.2, bend: age => swing(age, depth, hz))
   scene
 }
 
@@ -56,7 +57,7 @@ test "a quick vibrato in the bass is shown as flat as its middle is" {
 
 test "the slow needle shows the middle of a vibrato that's plucked with a knock" {
   var scene = vibrato(1550.0, depth: 20.0, hz: 5.0)
-  scene.pluck_knock(0.2, hz: 110.0, life: 0.02, level: 4000.0)
+  scene.knock(0.2, hz: 110.0, life: 0.02, level: 4000.0, rise: 0.001)
   expect scene.play(is_slow: true).missed_times(0.95, 1.7, 1550.0, within: 3.0) == []
 }
 
@@ -168,10 +169,7 @@ test "any vibrato is the plain mean of the last half second" {
 test "so is a slide on a lone string" {
   (cents, seconds) = (each(-20.0, 50.0, 200.0, -350.0), each(0.2, 0.6))
   var scene = Take(1.7, rate: 48_000)
-  scene.bent_pluck(0.2, 4000.0, plain, age => {
-    350.0 + cents * ((age - 0.5) / seconds).clamp(0.0, 1.0)
-  })
-
+  scene.plain_pluck(350.0, at: 0.2, bend: age => glide(age, cents, from: 0.5, seconds))
   expect_plain_mean(scene)
 }
 
@@ -228,33 +226,42 @@ test "it shows each of the two when they're plucked by turns" {
   expect_each_note(strokes(notes, gap: 0.25).play(is_slow: true), notes, gap: 0.25)
 }
 
-// The first note is damped as the second is plucked, at 1 s. Pitches are functions of age.
-fn two_notes(first: fn(F64) -> F64, second: fn(F64) -> F64) -> Heard {
+// The first note is damped as the second is plucked, at 1 s.
+fn two_notes(
+  first: F64,
+  first_bend: fn(F64) -> F64,
+  second: F64,
+  second_bend: fn(F64) -> F64,
+) -> Heard {
   var scene = Take(2.0, rate: 48_000)
-  scene.bent_pluck(0.2, 4000.0, plain, first, until: 1.0)
-  scene.bent_pluck(1.0, 4000.0, plain, second)
+  scene.plain_pluck(first, at: 0.2, until: 1.0, bend: first_bend)
+  scene.plain_pluck(second, at: 1.0, bend: second_bend)
   scene.play(is_slow: true)
 }
 
 test "a pluck is counted from where the last note had slid to" {
   (cents, slide) = (each(350.0, 400.0), each(50.0, 100.0))
-  heard = two_notes(age => cents + slide * ((age - 0.4) / 0.1).clamp(0.0, 1.0), _ => cents)
+  heard = two_notes(cents, age => glide(age, slide, from: 0.4, seconds: 0.1), cents, unbent)
   expect heard.missed_times(1.12, 2.0, cents, within: 3.0) == []
 }
 
 test "a quarter tone's correction is shown though each pluck starts sharp" {
-  heard =
-    two_notes(age => 400.0 + 10.0 * (-age / 0.1).exp(), age => 350.0 + 10.0 * (-age / 0.1).exp())
+  heard = two_notes(
+    400.0,
+    age => sharp_start(age, 10.0, life: 0.1),
+    350.0,
+    age => sharp_start(age, 10.0, life: 0.1),
+  )
   expect heard.missed_times(1.12, 2.0, 350.0, within: 7.0) == []
 }
 
 test "a pluck that's 60 cents from a vibrato's middle is shown as itself on the slow needle" {
-  heard = two_notes(age => 350.0 + 20.0 * (tau * 5.0 * age).sin(), _ => 410.0)
+  heard = two_notes(350.0, age => swing(age, depth: 20.0, hz: 5.0), 410.0, unbent)
   expect heard.missed_times(1.12, 2.0, 410.0, within: 3.0) == []
 }
 
 test "a pluck that's 30 cents from a vibrato's middle is the same note to the slow needle" {
-  heard = two_notes(age => 350.0 + 20.0 * (tau * 5.0 * age).sin(), _ => 380.0)
+  heard = two_notes(350.0, age => swing(age, depth: 20.0, hz: 5.0), 380.0, unbent)
   expect heard.at(1.12) is some(it) and it.hz < hz_at(380.0 - 15.0)
   expect heard.missed_times(1.62, 2.0, 380.0, within: 3.0) == []
 }
@@ -281,23 +288,23 @@ test "a vibrato's middle owes nothing to the note before it" {
   before = 350.0 + each(-1200.0, -100.0, 150.0)
   var scene = Take(2.0, rate: 48_000)
   scene.plain_pluck(before, at: 0.2, until: each(0.8, 1000.0))
-  scene.bent_pluck(0.8, 4000.0, plain, age => 350.0 + 20.0 * (tau * 5.0 * age).sin())
+  scene.plain_pluck(350.0, at: 0.8, bend: age => swing(age, depth: 20.0, hz: 5.0))
   heard = scene.play(is_slow: true)
   expect heard.wrong_times(0.92, 1.4, 350.0, within: 22.0) == []
   expect heard.missed_times(1.4, 2.0, 350.0, within: 3.0) == []
 }
 
-// C4, G3 and D3 ring on, and a note is plucked at 1.7 s. Its pitch is `cents_at` of its age.
-fn over_strings(cents_at: fn(F64) -> F64) -> Take {
+// C4, G3 and D3 ring on, and a note is plucked at 1.7 s.
+fn bent_over_strings(cents: F64, bend: fn(F64) -> F64) -> Take {
   var scene = Take(3.2, rate: 48_000)
   scene.open_strings(three_open)
-  scene.bent_pluck(1.7, 4000.0, plain, cents_at)
+  scene.plain_pluck(cents, at: 1.7, bend: bend)
   scene
 }
 
 test "a vibrato over ringing strings isn't taken for a slide" {
   (depth, hz) = (each(20.0, 40.0), each(4.0, 6.0, 7.0))
-  heard = over_strings(age => 350.0 + depth * (tau * hz * age).sin()).play(is_slow: true)
+  heard = bent_over_strings(350.0, age => swing(age, depth, hz)).play(is_slow: true)
   expect heard.wrong_times(2.3, 3.2, 350.0, within: 4.0) == []
   expect heard.read_times(2.3, 3.2).size >= 72
 }
@@ -305,7 +312,7 @@ test "a vibrato over ringing strings isn't taken for a slide" {
 // Half a second is a swing and a half, so even the plain mean sways by a fifth of the depth.
 test "nor is a leisurely one" {
   (depth, hz) = (each(20.0, 30.0, 40.0), each(3.0, 3.25))
-  scene = over_strings(age => 350.0 + depth * (tau * hz * age).sin())
+  scene = bent_over_strings(350.0, age => swing(age, depth, hz))
   (heard, quick) = (scene.play(is_slow: true), scene.play())
   expect heard.read_times(2.5, 3.2).size >= 56
   for time in heard.read_times(2.5, 3.2) {
@@ -315,9 +322,8 @@ test "nor is a leisurely one" {
 
 test "a vibrato that ends a slide over ringing strings is shown at its middle" {
   from = each(0.0, 500.0)
-  scene = over_strings(age => {
-    slid = from + (350.0 - from) * ((age - 0.2) / 0.2).clamp(0.0, 1.0)
-    slid + 20.0 * (tau * 6.0 * max(age - 0.4, 0.0)).sin()
+  scene = bent_over_strings(from, age => {
+    glide(age, 350.0 - from, from: 0.2, seconds: 0.2) + swing(max(age - 0.4, 0.0), 20.0, hz: 6.0)
   })
 
   heard = scene.play(is_slow: true)

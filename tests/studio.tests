@@ -78,7 +78,8 @@ pub const thin: Tone = [0.125, 1.0, 0.25, 0.5, 0.125, 0.25]
 pub const bright: Tone = [0.5, 1.0, 0.5, 0.5, 0.25, 0.25]
 
 // A pluck with nothing random in it. Its harmonics start at phase zero, and they all fade alike.
-// Once it's damped, it falls to a third or so in the time `damping`.
+// Once it's damped, it falls to a third or so in the time `damping`. Its pitch is moved by `bend`
+// of its age, in cents.
 pub fn Take.plain_pluck(
   edit self,
   cents: F64,
@@ -87,48 +88,43 @@ pub fn Take.plain_pluck(
   level: F64 = 4000.0,
   tone: Tone = plain,
   damping: F64 = 0.002,
+  bend: fn(F64) -> F64 = unbent,
 ) {
-  hz = hz_at(cents)
-  add(edit @sound, @rate, at, until + 15.0 * damping - at, age => {
+  rate = @rate
+  var phase = 0.0
+  add(edit @sound, rate, at, until + 15.0 * damping - at, age => {
     var wave = 0.0
-    for k, amplitude in tone { wave += amplitude * (tau * F64(k + 1) * hz * age).sin() }
+    for k, amplitude in tone { wave += amplitude * (F64(k + 1) * phase).sin() }
+    phase += tau * hz_at(cents + bend(age)) / F64(rate)
     damped = max(at + age - until, 0.0) / damping
     level * min(age / 0.001, 1.0) * (-age / 0.7 - damped).exp() * wave
   })
 }
 
+// Each of these is a bend.
+pub fn unbent(_age: F64) -> F64 { 0.0 }
+
+pub fn swing(age: F64, depth: F64, hz: F64) -> F64 { depth * (tau * hz * age).sin() }
+
+pub fn glide(age: F64, cents: F64, from: F64, seconds: F64) -> F64 {
+  cents * ((age - from) / seconds).clamp(0.0, 1.0)
+}
+
+pub fn sharp_start(age: F64, cents: F64, life: F64) -> F64 { cents * (-age / life).exp() }
+
 // A thin pluck whose odd harmonics fade first, so that its octave is soon all that's left.
 pub fn Take.hollow_pluck(edit self, cents: F64, at: F64) {
   for k, amplitude in thin {
     life = if k % 2 == 0 { 0.2 } else { 0.7 }
-    @ring(at, F64(k + 1) * hz_at(cents), 4000.0 * amplitude, life, seconds: 1000.0)
+    @ring(at, F64(k + 1) * hz_at(cents), 4000.0 * amplitude, life, rise: 0.001)
   }
 }
 
-// One sine, which starts as a pluck's harmonic does.
-fn Take.ring(edit self, at: F64, hz: F64, level: F64, life: F64, seconds: F64) {
-  add(edit @sound, @rate, at, seconds, age => {
-    level * min(age / 0.001, 1.0) * (-age / life).exp() * (tau * hz * age).sin()
-  })
-}
-
-// The same pluck, whose pitch in cents is `cents_at` of its age.
-pub fn Take.bent_pluck(
-  edit self,
-  at: F64,
-  level: F64,
-  tone: Tone,
-  cents_at: fn(F64) -> F64,
-  until: F64 = 1000.0,
-) {
-  rate = @rate
-  var phase = 0.0
-  add(edit @sound, rate, at, 1000.0, age => {
-    var wave = 0.0
-    for k, amplitude in tone { wave += amplitude * (F64(k + 1) * phase).sin() }
-    phase += tau * hz_at(cents_at(age)) / F64(rate)
-    damped = max(at + age - until, 0.0) / 0.002
-    level * min(age / 0.001, 1.0) * (-age / 0.7 - damped).exp() * wave
+// One sine that fades, and takes the time `rise` to start.
+fn Take.ring(edit self, at: F64, hz: F64, level: F64, life: F64, rise: F64) {
+  add(edit @sound, @rate, at, 15.0 * life, age => {
+    risen = if age < rise { age / rise } else { 1.0 }
+    level * risen * (-age / life).exp() * (tau * hz * age).sin()
   })
 }
 
@@ -190,14 +186,16 @@ pub fn Take.click(edit self, at: F64, level: F64 = 12_000.0) {
   add(edit @sound, @rate, at, 0.02, age => level * @rng.normal() * (-age / 0.002).exp())
 }
 
-// A tap that makes the body ring for a moment.
-pub fn Take.knock(edit self, at: F64, hz: F64, life: F64 = 0.015) {
-  add(edit @sound, @rate, at, 0.2, age => 15_000.0 * (tau * hz * age).sin() * (-age / life).exp())
-}
-
-// The body's ring as a string is plucked.
-pub fn Take.pluck_knock(edit self, at: F64, hz: F64, life: F64, level: F64) {
-  @ring(at, hz, level, life, seconds: 15.0 * life)
+// The body's ring. A hard tap starts it at once, and with a pluck it takes the time `rise`.
+pub fn Take.knock(
+  edit self,
+  at: F64,
+  hz: F64,
+  life: F64 = 0.015,
+  level: F64 = 15_000.0,
+  rise: F64 = 0.0,
+) {
+  @ring(at, hz, level, life, rise)
 }
 
 // Adds all that's in the take again, `delay` later and at `gain` of its amplitude.
@@ -234,13 +232,9 @@ pub fn Take.hum(edit self, hz: F64, level: F64, at: F64 = 0.0, turns: F64 = 0.0)
   })
 }
 
-// A steady tone that's there from power-on, `turns` of the way through its cycle.
-pub fn Take.sine(edit self, hz: F64, level: F64, turns: F64 = 0.0) {
-  add(edit @sound, @rate, 0.0, 1000.0, time => level * (tau * (hz * time + turns)).sin())
-}
-
-pub fn Take.beep(edit self, hz: F64, at: F64, level: F64) {
-  add(edit @sound, @rate, at, 1000.0, age => level * (tau * hz * age).sin())
+// A steady tone from `at` on. It starts `turns` of the way through its cycle.
+pub fn Take.sine(edit self, hz: F64, level: F64, at: F64 = 0.0, turns: F64 = 0.0) {
+  add(edit @sound, @rate, at, 1000.0, age => level * (tau * (hz * age + turns)).sin())
 }
 
 // What a converter adds to every sample. It's added after rounding, so it's exact.
