@@ -9,7 +9,7 @@ test "a knock that comes with the first pluck doesn't make it a deep note" {
   expect scene.play(is_slow: each(false, true)).missed_times(0.32, 1.2, 1550.0, within: 5.0) == []
 }
 
-test "nor does a louder knock that comes with a later pluck" {
+test "a loud knock that comes with a later pluck doesn't make it a deep note" {
   var scene = Take(2.7, rate: 48_000)
   scene.plain_pluck(0.0, at: 0.2, until: 0.7)
   scene.plain_pluck(1550.0, at: 1.7)
@@ -26,7 +26,7 @@ test "a note is read in its own octave after the last one is damped softly" {
   expect heard.missed_times(at + 0.25, at + 1.0, second, within: 5.0) == []
 }
 
-test "so it is in hum" {
+test "in hum, a note is read in its own octave after the last one is damped softly" {
   (first, second, damping) =
     each((-150.0, 1050.0, 0.02), (350.0, 2250.0, 0.02), (-500.0, 2250.0, 0.03))
   var scene = Take(3.7, rate: 48_000)
@@ -51,7 +51,7 @@ test "a hollow note holds its octave after a knock" {
   expect scene.play(is_slow: each(false, true)).missed_times(0.32, 2.2, -300.0, within: 5.0) == []
 }
 
-test "so it does in an echo" {
+test "a hollow note holds its octave in an echo" {
   var scene = Take(2.2, rate: 48_000)
   scene.hollow_pluck(350.0, at: 0.2)
   scene.echo(delay: 0.08, gain: 0.2)
@@ -75,7 +75,7 @@ test "a hollow note isn't left an octave high by the last note's soft damping" {
   expect scene.play().missed_times(0.7, 1.45, cents + interval, within: 5.0) == []
 }
 
-test "nor by the loudest and longest knock" {
+test "a hollow note isn't left an octave high by the loudest and longest knock" {
   (cents, hz) = each((-1200.0, 110.0), (0.0, 90.0), (350.0, 110.0), (1050.0, 90.0))
   var scene = Take(1.2, rate: 48_000)
   scene.hollow_pluck(cents, at: 0.2)

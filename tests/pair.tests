@@ -36,7 +36,7 @@ fn together_times(heard: Heard, from: F64, until: F64) -> List<F64> {
   times(from, until).filter(time => heard.pair_at(time) is :together)
 }
 
-test "a pair that's 15 cents flat and 15 sharp is apart, and still reads as it did" {
+test "a pair that's 15 cents flat and 15 sharp is apart, and reads between its strings" {
   heard = pair_of(185.0, 215.0).play()
   expect not_apart(heard, 0.6, 1.7, (1, 0), (-15.0, 15.0)) == []
   expect heard.missed_times(0.6, 1.7, 197.0, within: 3.0) == []
@@ -115,7 +115,7 @@ test "a pair that's plucked again in tune shows nothing of how it was" {
   expect apart_times(heard, 1.82, 3.2) == [] and not_together(heard, 2.5, 3.2) == []
 }
 
-test "nor does one that's plucked again out of tune" {
+test "a pair that's plucked again out of tune shows nothing of how it was" {
   var scene = Take(3.2, rate: 48_000)
   scene.pair(199.0, 201.0, at: 0.2, until: 1.7)
   scene.pair(185.0, 215.0, at: 1.7)
@@ -205,7 +205,7 @@ test "a pair is told at any sample rate, whatever the microphone's offset" {
   expect not_apart(scene.play(), 1.0, 1.1, (1, 0), (-5.0, 5.0)) == []
 }
 
-test "neither the blocks nor how often it's asked make any difference" {
+test "a pair's answer depends on neither the blocks nor how often it's asked for" {
   var scene = Take(1.9, rate: 11_025), single = Tuner(11_025), cut = Tuner(11_025), at = 0
   scene.pair(185.0, 215.0, at: 0.2, until: 0.9)
   scene.pair(699.0, 701.0, at: 0.9)

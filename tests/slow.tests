@@ -61,7 +61,7 @@ test "the slow needle shows the middle of a vibrato that's plucked with a knock"
   expect scene.play(is_slow: true).missed_times(0.95, 1.7, 1550.0, within: 3.0) == []
 }
 
-test "a steady note is read as soon, and for as long, as with the switch off" {
+test "the slow needle reads a steady note as soon, and for as long, as the ordinary one" {
   var scene = Take(1.7, rate: 48_000)
   scene.plain_pluck(700.0, at: 0.2, until: 1.2)
   heard = scene.play(is_slow: true)
@@ -69,7 +69,7 @@ test "a steady note is read as soon, and for as long, as with the switch off" {
   expect heard.read_times(0.0, 1.7) == scene.play().read_times(0.0, 1.7)
 }
 
-test "the mean carries on through a tremolo" {
+test "the slow needle's mean carries on through a tremolo" {
   scene = tremolo(343.0, 357.0)
   (heard, quick) = (scene.play(is_slow: true), scene.play())
   expect heard.wrong_times(0.8, 2.2, 350.0, within: 3.0) == []
@@ -79,7 +79,7 @@ test "the mean carries on through a tremolo" {
   }
 }
 
-test "the switch counts at once, on and off" {
+test "the slow needle's switch counts at once, on and off" {
   scene = vibrato(350.0, depth: 20.0, hz: 5.0)
   (samples, quick) = (scene.samples(), scene.play())
   var tuner = Tuner(48_000)
@@ -143,7 +143,8 @@ test "a pair's strings are measured from the degree that the slow needle shows" 
     and (degrees[degree] + it.upper.cents).is_near(215.0, 2.0)
 }
 
-// The ticket's rule, word for word. Returns the mean in cents above C3.
+// Returns the mean of the last half second's ordinary readings, in cents above C3. It's the model
+// that the slow needle is checked against, so it shares no code with that.
 fn plain_mean(quick: Heard, time: F64) -> F64 {
   pitches = times(time - 0.49, time)
     .filter_map(earlier => quick.at(earlier))
@@ -162,24 +163,24 @@ fn expect_plain_mean(scene: Take) {
   }
 }
 
-test "any vibrato is the plain mean of the last half second" {
+test "the slow needle shows the plain mean of any vibrato's last half second" {
   expect_plain_mean(vibrato(each(-865.0, 400.0, 2750.0), each(10.0, 40.0), each(2.0, 4.5, 7.0)))
 }
 
-test "so is a slide on a lone string" {
+test "the slow needle shows the plain mean of a slide on a lone string" {
   (cents, seconds) = (each(-20.0, 50.0, 200.0, -350.0), each(0.2, 0.6))
   var scene = Take(1.7, rate: 48_000)
   scene.plain_pluck(350.0, at: 0.2, bend: age => glide(age, cents, from: 0.5, seconds))
   expect_plain_mean(scene)
 }
 
-test "so are a pair, a tremolo and a note that's plucked again a little higher" {
+test "the slow needle shows the plain mean of a pair, a tremolo or a small correction" {
   expect_plain_mean(
     each(pair_of(185.0, 215.0), tremolo(330.0, 370.0), strokes([320.0, 350.0], 0.8))
   )
 }
 
-test "a rest is part of the half second" {
+test "a rest is part of the slow needle's half second" {
   var scene = Take(1.7, rate: 48_000)
   scene.plain_pluck(330.0, at: 0.2, until: 0.7)
   scene.plain_pluck(350.0, at: each(0.9, 1.1, 1.3))
@@ -203,7 +204,7 @@ test "the slow needle follows an octave leap within 120 ms, up or down" {
   expect_each_note(strokes(notes, gap).play(is_slow: true), notes, gap)
 }
 
-test "it shows each note of a run, a trill or a quarter tone's correction" {
+test "the slow needle shows each note of a run, a trill or a quarter tone's correction" {
   (notes, gap): (List<F64>, F64) = each(
     ([0.0, 200.0, 350.0, 500.0, 700.0, 900.0, 1050.0, 1200.0], 0.25),
     ([400.0, 500.0, 400.0, 500.0, 400.0], 0.15),
@@ -213,7 +214,7 @@ test "it shows each note of a run, a trill or a quarter tone's correction" {
   expect_each_note(strokes(notes, gap).play(is_slow: true), notes, gap)
 }
 
-test "it shows Rast's third again after a short piano's third" {
+test "the slow needle shows Rast's third again after a short piano's third" {
   var scene = Take(1.95, rate: 48_000)
   scene.plain_pluck(350.0, at: 0.2, until: 0.7)
   scene.plain_pluck(400.0, at: 0.7, until: 0.95)
@@ -221,7 +222,7 @@ test "it shows Rast's third again after a short piano's third" {
   expect scene.play(is_slow: true).missed_times(1.07, 1.95, 350.0, within: 3.0) == []
 }
 
-test "it shows each of the two when they're plucked by turns" {
+test "the slow needle shows both Rast's third and a piano's when they're plucked by turns" {
   notes = by_turns(350.0, 400.0, count: 12)
   expect_each_note(strokes(notes, gap: 0.25).play(is_slow: true), notes, gap: 0.25)
 }
@@ -266,7 +267,7 @@ test "a pluck that's 30 cents from a vibrato's middle is the same note to the sl
   expect heard.missed_times(1.62, 2.0, 380.0, within: 3.0) == []
 }
 
-test "it shows the newest note over ringing strings, and goes back when that's damped" {
+test "the slow needle shows the newest note over a string, and goes back when that's damped" {
   cents = 700.0 + each(-1200.0, -350.0, 50.0, 200.0, 850.0)
   var scene = Take(1.7, rate: 48_000)
   scene.plain_pluck(700.0, at: 0.2)
@@ -310,7 +311,7 @@ test "a vibrato over ringing strings isn't taken for a slide" {
 }
 
 // Half a second is a swing and a half, so even the plain mean sways by a fifth of the depth.
-test "nor is a leisurely one" {
+test "a leisurely vibrato over ringing strings isn't taken for a slide" {
   (depth, hz) = (each(20.0, 30.0, 40.0), each(3.0, 3.25))
   scene = bent_over_strings(350.0, age => swing(age, depth, hz))
   (heard, quick) = (scene.play(is_slow: true), scene.play())
@@ -331,7 +332,7 @@ test "a vibrato that ends a slide over ringing strings is shown at its middle" {
   expect heard.missed_times(2.6, 3.2, 350.0, within: 3.0) == []
 }
 
-test "the mean carries on through a tremolo over a ringing string" {
+test "the slow needle's mean carries on through a tremolo over a ringing string" {
   var scene = Take(2.7, rate: 48_000)
   scene.plain_pluck(-300.0, at: 0.2)
   scene.strokes(by_turns(343.0, 357.0, count: 16), at: 0.7, gap: 0.125)
