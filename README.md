@@ -1,11 +1,63 @@
 # Oud tuner
-A pitch-tracking library for a tuner's C firmware. Give it blocks of audio, a tonic and a table of scale degrees, and it says which degree of the maqam is nearest, how sharp or flat the note is, and how sure it is. It also says whether the note's two strings are in tune with each other, and has a slow needle for a vibrato.
+This is a pitch-tracking library for a tuner's C firmware. It's for an oud student whose ordinary tuner calls the half-flats of a maqam out of tune. The firmware gives it blocks of audio, a tonic and her own table of scale degrees. It says which degree is nearest, how sharp or flat she is, and how sure it is. It also says whether a note's two strings are in tune with each other, and it has a slow needle for a vibrato.
 
-It reads notes from A1 to C6 (55 to 1,047 Hz), from 16-bit mono audio at 8 to 192 kHz. It needs a 64-bit processor, 31 KB of state and about 35 KB of stack, and no heap. On a desktop's core, with both questions asked every 10 ms, a second of audio takes about 3 ms, or 5 ms on ringing pairs that are plucked four to ten times a second, and 7 ms under a vibrato over such pairs. No 10 ms block of those took over 0.25 ms. slow/timing.sh measures these.
+It reads notes from A1 to C6 (55 to 1,047 Hz), from 16-bit mono audio at 8 to 192 kHz. A note is read from 120 ms after its pluck. The library needs a 64-bit processor, just under 32 KB of state and about 32 KB of stack, and it uses no heap.
 
-## Try it
+This page says how to call it, and then what's proved and what's only tested. After that come its [limits](#limits), its [measured rates](#measured-rates) and [a map of the code](#a-map-of-the-code). NOTES.md has the rules that must always hold.
+
+## Build it and call it
+The firmware makes one tuner, has it listen to each block of audio, and asks for a reading whenever it likes. This is hosts/c/example.c:
+```c
+// Plays the tuner a tone of 162 Hz, and asks where that lies in Rast on C3.
+#include <math.h>
+#include <stdio.h>
+
+#include "oud.h"
+
+enum { rate = 48000, block_size = 480 };
+
+static oud_Tuner tuner;
+static const double tonic_hz = 130.81;
+static const double rast[] = {0, 200, 350, 500, 700, 900, 1050};  // Cents above the tonic.
+
+int main(void) {
+  oud_TunerOrProblem made = oud_Tuner_new(rate);
+  if (made.kind == oud_TunerOrProblem_failed) return 1;
+  tuner = made.ok;
+
+  // On the device, these blocks would come from the microphone.
+  for (int at = 0; at < rate / 2; at += block_size) {
+    int16_t block[block_size];
+    for (int n = 0; n < block_size; n++) block[n] = 8000 * sin(2 * M_PI * 162 * (at + n) / rate);
+    oud_Tuner_listen(&tuner, (oud_I16Slice){block, block_size});
+  }
+
+  oud_ReadingOrNoneOrProblem answer = oud_Tuner_read(&tuner, tonic_hz, (oud_F64Slice){rast, 7});
+  if (answer.kind == oud_ReadingOrNoneOrProblem_failed) return 1;  // The tonic or the table is bad.
+  if (answer.ok.is_some) {
+    oud_Reading note = answer.ok.value;
+    printf("degree %d, octave %d, %+.0f cents\n", (int)note.degree + 1, (int)note.octave,
+           note.cents);
+  } else {
+    puts("no note");
+  }
+}
+```
+These commands build the library and run the example, from the project's top:
 ```sh
 stet build --lib c oud.stet --freestanding -o dist/c
+cc -O2 -iquote dist/c hosts/c/example.c dist/c/oud_rt.c dist/c/liboud.a -lm -o dist/example
+dist/example
+```
+It prints that the tone is Rast's third, and is sharp:
+```text
+degree 3, octave 0, +20 cents
+```
+Blocks may be of any size. The tuner doesn't keep the tonic or the table, so she can edit them at any time. Don't call anything else until `new` has made the tuner, since `listen` never returns on one that's all zeros. Nor call anything else while `listen` is running on the same tuner, as from an interrupt. The header, dist/c/oud.h, describes each field. To ship, write `release` in place of `build`.
+
+### Try it on a student
+hosts/c/tuner.c is a small stand-in for the firmware. It makes every call, and draws the needle as text:
+```sh
 cc -O2 -iquote dist/c hosts/c/tuner.c hosts/c/synth.c dist/c/oud_rt.c dist/c/liboud.a -lm -o dist/tuner
 dist/tuner
 ```
@@ -19,36 +71,19 @@ To hear raw audio of your own, give it the sample rate, the tonic and the degree
 dist/tuner 48000 146.83 0 150 300 500 700 800 1000 < take.raw
 ```
 
-## Hold a vibrato
-A vibrato swings the needle, so its middle is hard to see. The student ends with one that's centered on Rast's third:
-```text
-  6.8 s  degree 3  octave +0  ..........|#.........   +7 cents  sharp     160.8 Hz  100% sure
-  7.2 s  degree 3  octave +0  ........#.|..........  -10 cents  flat      159.2 Hz  100% sure
+### Tune a pair
+A pair that howls can still read as in tune, since its one reading lies between its two strings. So the firmware can ask about the pair too, at any time:
+```c
+oud_PairOrProblem pair = oud_Tuner_read_pair(&tuner, tonic_hz, (oud_F64Slice){rast, 7});
+if (pair.kind == oud_PairOrProblem_failed) return;  // It's the same problem as the reading's.
+switch (pair.ok.kind) {
+  case oud_Pair_apart: show_strings(pair.ok.apart.lower.cents, pair.ok.apart.upper.cents); break;
+  case oud_Pair_together: show_together(); break;
+  case oud_Pair_cannot_tell:
+  case oud_Pair_no_note: hide_strings(); break;
+}
 ```
-The slow needle shows the middle instead. Write `--slow` before any other argument, as in `dist/tuner --slow`:
-```text
-  6.8 s  degree 3  octave +0  ..........#..........   +1 cents  in tune   160.2 Hz  100% sure
-  7.2 s  degree 3  octave +0  ..........#..........   +0 cents  in tune   160.1 Hz  100% sure
-```
-It's the mean, in cents, of the last half second's readings, and carries on through a tremolo. There's a reading exactly when there would be without it, and it's just as sure. It's off at power-on. The firmware can flip it at any time, and the next answer is as if it had always been that way.
-
-A mean of two notes would be a pitch that she never played, so it starts afresh when she leaves one:
-
-| What she does | When the slow needle shows it |
-|-|-|
-| Plucks a note that's a quarter tone or more from the one that was sounding, whatever came before, or leaps an octave | 120 ms after the pluck, as ever |
-| Slides over ringing strings | 200 ms after her finger stops, as ever |
-| Makes a smaller correction, or slides on a lone string | It may take half a second more, so turn it off to tune a peg |
-
-A vibrato may leave it unclear whether she has changed note. So after one, a pluck is another note once it reads over 45 cents from the vibrato's middle, and 10 cents past its swings. Its limits are these:
-- A nearer pluck is taken for the same note, and takes half a second to show. So may one that follows a vibrato of under 0.2 s.
-- If the new note has a vibrato too, it may not read that far away until about 0.3 s after its pluck.
-- Strokes that come four or more a second are too short to show a vibrato. So under one of about 25 cents or more, two that are a quarter tone apart may each be shown as itself.
-
-Give a vibrato 0.6 s to settle. Half a second isn't a whole number of its swings, so at 4 to 7 Hz the needle may still sway by an eighth of its depth, and by more at a slower one. The rates at which this fails are [below](#how-often-the-slow-needle-misreads). Elsewhere on this page, the needle is the ordinary one.
-
-## Tune a pair
-A pair that howls can still read as in tune, since its one reading lies between its two strings. So the tuner can be asked about the pair too. The student goes on to one on D3, retunes it, and plucks it again:
+The `show_` and `hide_` functions are the firmware's own. The student goes on to a pair on D3, retunes it, and plucks it again:
 ```text
   4.0 s  degree 2  octave +0  .......#..|..#.......  -15 and +15 cents  apart  145.6 and 148.1 Hz
   5.0 s  degree 2  octave +0  ..........#..........   +0 cents  in tune   146.8 Hz  100% sure
@@ -59,127 +94,18 @@ A pair that howls can still read as in tune, since its one reading lies between 
 3. Bring each mark to the middle. You needn't pluck again while they ring, but give it 0.8 s after each turn.
 4. You're done when it says both "in tune" and "together". Until it says "together", as at 5.0 s above, it can't tell.
 
-It tells for a note from E2 to C5 that's being read, 30 dB or more over the room, whose strings are plucked within 10 ms of each other, with neither over 6 dB softer:
-
-| The strings differ by | The answer | From the pluck |
-|-|-|-|
-| Up to 3 cents, or there's only one | Together | 0.8 s |
-| 3 to 6 cents | Either | 0.8 s |
-| 6 to 20 cents | Apart | 0.8 s |
-| 20 to 60 cents | Apart | 0.4 s |
-
-- Each string is right to 2 cents, though a stiff one may be as sharp as it reads alone. The answer holds where the beat is quietest, so long as there's a reading.
-- Over ringing strings, the note has to be 12 dB louder than all of them. It needn't tell if one lies on the note's overtone, or the note on one's overtone, to within a semitone.
-- After a peg is turned, or a slide, it tells again from 0.8 s after the stop, and may trail until then.
-- Each pluck starts afresh, and from 120 ms nothing of an earlier one is shown. In a tremolo it may never tell.
-
-At other times it says "can't tell" rather than guess. One string isn't called apart, though it's stiff, slides, has a vibrato or starts sharp. Strings from 6 to 100 cents apart aren't called together, unless one is over 12 dB softer. An older string isn't taken for the note's partner, unless it's within a semitone. The rates at which all of this fails are [below](#how-often-a-pair-is-misjudged).
-
-## Call it
-```c
-#include "oud.h"
-
-static oud_Tuner tuner;
-static double tonic_hz = 130.81;
-static double rast[] = {0, 200, 350, 500, 700, 900, 1050};  // Cents above the tonic.
-
-void show_needle(int64_t degree, double cents, double confidence);
-void hide_needle(void);
-void show_problem(oud_Problem problem);
-void show_strings(double lower_cents, double upper_cents);
-void show_together(void);
-void hide_strings(void);
-
-bool start(void) {
-  oud_TunerOrProblem made = oud_Tuner_new(48000);
-  if (made.kind == oud_TunerOrProblem_failed) return false;
-  tuner = made.ok;
-  return true;
-}
-
-void on_slow_switch(bool is_on) { oud_Tuner_set_slow_needle(&tuner, is_on); }
-
-void on_audio(const int16_t *samples, size_t count) {
-  oud_Tuner_listen(&tuner, (oud_I16Slice){samples, count});
-
-  oud_ReadingOrNoneOrProblem answer = oud_Tuner_read(&tuner, tonic_hz, (oud_F64Slice){rast, 7});
-  if (answer.kind == oud_ReadingOrNoneOrProblem_failed) {
-    show_problem(answer.failed);
-  } else if (answer.ok.is_some) {
-    show_needle(answer.ok.value.degree, answer.ok.value.cents, answer.ok.value.confidence);
-  } else {
-    hide_needle();
-  }
-
-  oud_PairOrProblem pair = oud_Tuner_read_pair(&tuner, tonic_hz, (oud_F64Slice){rast, 7});
-  if (pair.kind == oud_PairOrProblem_failed) return;  // It's the same problem as the reading's.
-  switch (pair.ok.kind) {
-    case oud_Pair_apart: show_strings(pair.ok.apart.lower.cents, pair.ok.apart.upper.cents); break;
-    case oud_Pair_together: show_together(); break;
-    case oud_Pair_cannot_tell:
-    case oud_Pair_no_note: hide_strings(); break;
-  }
-}
+### Hold a vibrato
+A vibrato swings the needle, so its middle is hard to see. The student ends with one that's centered on Rast's third:
+```text
+  6.8 s  degree 3  octave +0  ..........|#.........   +7 cents  sharp     160.8 Hz  100% sure
+  7.2 s  degree 3  octave +0  ........#.|..........  -10 cents  flat      159.2 Hz  100% sure
 ```
-Blocks may be of any size. The tuner doesn't keep the tonic or the table, so she can edit them at any time. Don't call anything else until `new` has made the tuner, since `listen` never returns on one that's all zeros. Nor call anything else while `listen` is running on the same tuner, as from an interrupt. The header, dist/c/oud.h, describes each field. To ship, write `release` in place of `build`.
-
-## How it works
-| File | Its job |
-|-|-|
-| oud.stet | The five functions that C calls |
-| maqam.stet | Finds the nearest degree |
-| pitch/intake.stet | Takes off the microphone's offset, filters and resamples the audio, and cuts it into 10 ms frames |
-| pitch/wave.stet | Autocorrelation |
-| pitch/note.stet | Finds a note and follows it, canceling a string that rings under it |
-| pitch/attack.stet | Notices a pluck, and judges whether it was a leap |
-| pitch/aftermath.stet | Looks at a lone note again, as the sounds that came with its pluck die away |
-| pitch/predictor.stet | Notices a pluck among ringing strings, and tells a click or a slide from one |
-| pitch/spectrum.stet | Splits the audio by frequency |
-| pitch/forecast.stet | Tells what a pluck added from what was ringing already |
-| pitch/beats.stet | Forecasts two partials that beat |
-| pitch/partials.stet | Measures a note's pitch among several strings |
-| pitch/strings.stet | Decides which note is the newest, when older strings ring |
-| pitch/doubt.stet | Looks at that note again, as a knock, a damped note or an echo dies away |
-| pitch/timbre.stet | Finds a note in the spectrum by the pattern of its harmonics |
-| pitch/finger.stet | Follows a note that slides among ringing strings |
-| pitch/room.stet | Learns the room's noise and hum, and whether it has a pitch |
-| pitch/rest.stet | Tells when she's resting, so that the room can be heard alone |
-| pitch/hints.stet | Notices a note that's too soft to read, so that it isn't taken for the room |
-| pitch/drone.stet | Notices a hum that's being read as a note, so that it's learned |
-| pitch/needle.stet | Smooths the pitch |
-| pitch/tracker.stet | Puts those together, frame by frame |
-| pitch/slow.stet | Takes the mean for the slow needle, and starts it afresh when she leaves a note |
-| pitch/tape.stet | Keeps the last 0.64 s of audio, and splits it finely by frequency |
-| pitch/modes.stet | Takes the sound around a harmonic apart into fading sines |
-| pitch/algebra.stet | Complex least squares and roots, for that |
-| pitch/unison.stet | Judges from those sines whether there are two strings |
-| pitch/course.stet | Decides when a pair is judged, and how long the answer stands |
-
-## Over strings that still ring
-From 120 ms after its pluck, the newest note reads as itself, in its own octave. That's so over one ringing string if the note is plucked no more than 12 dB more softly than the string was, and over several if the note is at least 6 dB louder than all of them together. Where they're louder than that and the note can't be made out, there's no reading. This is for notes that are plucked one after another, and not for chords.
-
-It holds for a string or a pair whose odd harmonics start with at least a twentieth of its power. A thinner note may read an octave high over ringing strings. Harmonics above 2 kHz aren't heard, and don't count.
-
-A note that's plucked again blanks the reading for about 50 ms, so at up to ten plucks a second at least half of the reads give the note. Over ringing strings, the reading that comes back may be the last stroke's, until the new one has been measured at about 100 ms.
-
-## Sliding over them
-From 200 ms after her finger stops, the reading is the pitch where it stopped, in its own octave. Until then it may trail or be blank, and any reading lies between the slide's two ends. That's so for single strings and pairs, over any number of ringing strings, even if the slide starts on, passes or lands on one of their overtones, or passes one's own pitch. Its limits are these:
-- The note was being read when the slide began.
-- It slides by no more than a fourth, up or down, in 0.1 s or more.
-- It's then at least 6 dB louder than all the ringing strings together.
-- The limits on thin notes, and on a note within about 30 cents of a ringing string, stand.
-
-After a softer, longer or quicker slide, the reading may be blank, or go back to a string that's ringing. It's not left on a pitch that her finger has gone from. A vibrato of up to 40 cents either way, at up to 7 Hz, gets a reading four times in five or more.
-
-Of 8,000 random slides within those limits, 11 were misread: 6 were from 8 to 20 cents off, 3 were blank and 2 showed an older pitch. The rates for the rest are below.
-
-## Sounds that die away
-A sound that has gone doesn't decide which note is shown, or its octave. That goes for these, where each time is that in which the sound falls by e:
-- A knock of the body that comes with the pluck, of up to 30 ms, and up to twice the amplitude of the note's strongest harmonic.
-- The last note, if it's damped within 50 ms.
-- An echo that's at least 10 dB under the oud. It's tested with a reflection that's 10 to 150 ms late, and a reverberation of up to 0.6 s.
-
-The note is read from 120 ms after its pluck, as ever, unless the dying sound still hides it then. If so, **it may take until 250 ms**, with either needle. Until then the reading may be blank, the last note, or a note that she didn't play. The rates at which this fails are [below](#how-often-a-dying-sound-misleads-it).
+The slow needle shows the middle instead. The firmware turns it on with `oud_Tuner_set_slow_needle(&tuner, true)`. To see it, write `--slow` before any other argument, as in `dist/tuner --slow`:
+```text
+  6.8 s  degree 3  octave +0  ..........#..........   +1 cents  in tune   160.2 Hz  100% sure
+  7.2 s  degree 3  octave +0  ..........#..........   +0 cents  in tune   160.1 Hz  100% sure
+```
+It's the mean, in cents, of the last half second's readings, and it carries on through a tremolo. It's off at power-on, and may be flipped at any time. Turn it off to tune a peg, since a small correction takes half a second to show. Where this page doesn't name a needle, it means the ordinary one.
 
 ## What's proved
 These are about what the tuner does with a pitch once it has heard one. That it hears the right pitch, or the right two strings, is only tested. So are passing each 10 ms's pitch on to the slow needle and to `read`, and the logarithm that turns a pitch into cents.
@@ -194,12 +120,12 @@ These are about what the tuner does with a pitch once it has heard one. That it 
 - Block sizes make no difference. However the audio is cut up, `listen` leaves the whole tuner as it would be had each sample come alone.
 - The confidence is from 0 to 1. It's worked out from two shares of the sound: what doesn't repeat with the note, and the room's. It's at least 0.96 if both are under a hundredth, and 0 once either reaches a third. Measuring those shares and passing them in is only tested, and so is its being the note's share of the sound over several strings.
 - Whatever came before, no pitch is heard while the sound's level is measured at 74 dB or more under full scale. Filtering the audio and measuring its level are only tested.
-- No audio can make `listen` crash, loop forever or allocate. The same goes for `read` and `read_pair` with any tonic and table, but for one check at run time: that the logarithm's answer is within ten octaves. That's tested at the extremes. The proof assumes that there's enough stack. The library's own use is about 35 KB, and its header asks for 100 KB to be safe.
+- No audio can make `listen` crash, loop forever or allocate. The same goes for `read` and `read_pair` with any tonic and table, but for one check at run time: that the logarithm's answer is within ten octaves. That's tested at the extremes. The proof assumes that there's enough stack. The library's own use is about 32 KB, and its header asks for 100 KB to be safe.
 
 ## What's only tested
 Everything about hearing is tested on synthesized sound, and none of it on a real oud. That covers accuracy, holding the octave, following a leap within 120 ms, slides and vibrato, a vibrato's middle, tremolo, pairs of strings and how they stand, notes and their confidence over strings that still ring, notes after a knock, a soft damping or an echo, hearing as well after long playing as after a rest, ignoring a microphone's offset, and giving no reading for clicks, knocks, whistles, noise, hum or a fan.
 
-The scenes are in tests/, and hosts/c/trials.c plays 22,400 random takes to the built library, in all but the last three settings of [this table](#how-often-it-misreads), and all of [this one](#how-often-a-dying-sound-misleads-it). Each kind of take has its own allowance for each way of misreading it, so one can't turn into another unnoticed. None may show a deep note that wasn't played, but for one that's plucked just as a slide ends, and two with a knock, over a ringing string or in a strong echo.
+Scenes that were written by hand are in tests/. Besides those, hosts/c/trials.c plays 22,400 random takes to the built library, in all but the last three settings of [the table of misreadings](#how-often-it-misreads), and all of [the one for dying sounds](#how-often-a-dying-sound-misleads-it). Each kind of take has its own allowance for each way of misreading it, so one can't turn into another unnoticed. None may show a deep note that wasn't played, but for one that's plucked just as a slide ends, and two with a knock, over a ringing string or in a strong echo.
 
 It plays 4,000 more with the slow needle. tests/slow.tests compares that with a plain mean of the ordinary readings, on vibratos, tremolos, pairs and lone slides.
 
@@ -207,53 +133,76 @@ hosts/c/practice.c plays 832 random sessions of about 40 s, beside a fan, in hum
 
 hosts/c/pairs.c plays 3,240 random single strings and pairs, in six rooms, and checks every answer about how they stand. Its allowances come to 23 takes that can't be told, 2 with a string that's off, and 1 that's wrongly together.
 
-## How often a pair is misjudged
-slow/pairs.sh measures these, on takes that the tuner wasn't mended against. They're shared evenly among six rooms: a quiet one, the same with stiff strings, an echo, a fan, hum and hiss. They're meant to be hard: the gap, the softer string and the level over the room are often right at their limits. It's asked every 10 ms, and one bad answer makes a take count. "Can't tell" counts only where it has to tell.
+To check a change, run `stet prove --thorough`, and then `stet test --thorough --scripts`.
 
-| Setting | Takes | Can't tell | Over 2 cents off | Wrongly together | Wrongly apart |
-|-|-:|-:|-:|-:|-:|
-| A pair that's within 3 cents | 1,800 | 4 | 0 | 0 | 1 |
-| A pair that's 3 to 6 cents apart | 1,800 | 8 | 0 | 0 | 0 |
-| A pair that's 6 to 60 cents apart | 3,600 | 4 | 1 | 0 | 0 |
-| Strings that differ in tone | 1,800 | 15 | 0 | 0 | 0 |
-| A dull tone, with nothing above its second harmonic | 1,800 | 165 | 0 | 0 | 0 |
-| A1 to C6, up to 100 cents apart and 12 dB softer | 1,800 | 3 | 1 | 2 | 0 |
-| One string that moves, or fades into the room | 3,600 | 0 | 0 | 0 | 0 |
-| A hard pluck that starts sharp | 1,800 | 16 | 0 | 0 | 0 |
-| A vibrato, a slide or a turned peg | 5,400 | 2 | 1 | 2 | 1 |
-| A click while it rings | 1,800 | 47 | 0 | 0 | 0 |
-| Another pluck, or a tremolo | 3,600 | 10 | 0 | 0 | 0 |
-| Over ringing strings | 3,600 | 8 | 10 | 0 | 1 |
-| All | 32,400 | 282 | 13 | 4 | 3 |
+## Limits
+The tuner is meant to be right within these limits. [The next section](#measured-rates) says how often it isn't.
 
-The four that were wrongly together were pairs just 6 cents apart, for no more than 0.3 s. The three that were wrongly apart were pairs 2 or 3 cents apart, for no more than 0.1 s. These are the sounds that it's known to misjudge:
-- **A dull tone in the bass.** Its few harmonics beat too slowly to tell 3 cents from 6 through any noise or echo, so it often can't tell. Pluck nearer the bridge. Harmonics above the sixth, or above about 1.35 kHz, aren't used.
-- **A pair that's barely out of tune, and is moving or very uneven.** It may be called together for a moment. So may two strings of very different tones.
-- **A pair that's barely in tune, and is moving or has nearly faded.** It may be called apart for a moment.
-- **A click, or a soft pluck of the same note.** A click that's taken for a pluck starts the wait afresh. Very rarely, a pluck is taken for a click, and the last pluck's answer is shown for up to about 0.2 s.
-- **A ringing string whose partial lies near one of the pair's.** It may pull a string a few cents off.
-- **A note that's misread.** The pair is judged at the pitch that's being read, so a note that reads an octave high has its strings shown there too.
+### Notes over strings that still ring
+From 120 ms after its pluck, the newest note reads as itself, in its own octave. That's so over one ringing string, whatever was played in between, if the note is plucked no more than 12 dB more softly than the string was. It's so over several if the note is at least 6 dB louder than all of them together. Where they're louder than that and the note can't be made out, there's no reading. This is for notes that are plucked one after another, and not for chords.
 
-## How often the slow needle misreads
-slow/survey.sh measures these, in a quiet room, on takes that the tuner wasn't mended against. They include what the ordinary needle misreads too. A vibrato is of up to 40 cents at 4 to 7 Hz, and counts if it's ever shown more than 3 cents and an eighth of its depth from its middle.
+It holds for a string or a pair whose odd harmonics start with at least a twentieth of its power. A thinner note may read an octave high over ringing strings. Harmonics above 2 kHz aren't heard, and don't count.
 
-| Setting | Takes | Misread |
-|-|-:|-:|
-| A vibrato on a lone note | 2,000 | 3 |
-| A vibrato over ringing strings | 2,000 | 29 |
-| Fading notes, leaps, runs and tremolos | 7,000 | 7 |
-| Plucks a quarter tone or more from the last, by turns or after a slide, a sharp start or a vibrato | 5,000 | 8 |
-| Slides over ringing strings | 4,000 | 11 |
+A note that's plucked again blanks the reading for about 50 ms, so at up to ten plucks a second at least half of the reads give the note. Over ringing strings, the reading that comes back may be the last stroke's, until the new one has been measured at about 100 ms.
 
-These are the sounds that it's known to misread, where the ordinary needle doesn't:
-- **A vibrato over ringing strings.** Its readings may stall on one side, which pulls the mean a few cents. A long stall is taken for a slide, and the swing shows until the mean has settled again, so one of 40 cents may be shown nearly 30 off. A vibrato of under 3 Hz is taken for slides throughout, and swings as it does with the ordinary needle.
-- **A vibrato in a tremolo.** The strokes may catch only parts of its swings. One of 40 cents may then swing by 20 either way, or stay up to 16 to one side. It swings fully if its strokes are [taken for different notes](#hold-a-vibrato).
-- **A slide on a lone string.** It's trailed by half a second, so after a long one another degree is shown meanwhile. A quick fourth is still a tone short 0.2 s after she stops.
-- **A small slide over ringing strings.** One of a quarter tone or less may arrive some 20 ms late. One of up to about 150 cents is trailed by half a second, if the strings are too faint to be noticed, or are in tune with the note.
-- **A note that's close to a vibrato's swings.** It's taken for the same note, as [above](#hold-a-vibrato).
+### Slides over strings that still ring
+From 200 ms after her finger stops, the reading is the pitch where it stopped, in its own octave. Until then it may trail or be blank, and any reading lies between the slide's two ends. That's so for single strings and pairs, over any number of ringing strings, even if the slide starts on, passes or lands on one of their overtones, or passes one's own pitch. Its limits are these:
+- The note was being read when the slide began.
+- It slides by no more than a fourth, up or down, in 0.1 s or more.
+- It's then at least 6 dB louder than all the ringing strings together.
+- The limits on thin notes, and on a note within about 30 cents of a ringing string, stand.
 
-## How often it misreads
-slow/survey.sh measures these, on takes that, but for one, the tuner wasn't mended against. Many takes have several notes, and one wrong or missing reading makes a take count as misread.
+After a softer, longer or quicker slide, the reading may be blank, or go back to a string that's ringing. It's not left on a pitch that her finger has gone from. A vibrato of up to 40 cents either way, at up to 7 Hz, gets a reading four times in five or more.
+
+### Sounds that die away
+A sound that has gone doesn't decide which note is shown, or its octave. That goes for these, where each time is that in which the sound falls by e:
+- A knock of the body that comes with the pluck, of up to 30 ms, and up to twice the amplitude of the note's strongest harmonic.
+- The last note, if it's damped within 50 ms.
+- An echo that's at least 10 dB under the oud. An echo is one reflection that's 10 to 150 ms late, or a reverberation of up to 0.6 s.
+
+The note is read from 120 ms after its pluck, unless the dying sound still hides it then. If so, **it may take until 250 ms**, with either needle. Until then the reading may be blank, the last note, or a note that she didn't play.
+
+### How a pair stands
+The tuner tells how a pair stands for a note from E2 to C5 that's being read, 30 dB or more over the room, whose strings are plucked within 10 ms of each other, with neither over 6 dB softer:
+
+| The strings differ by | The answer | From the pluck |
+|-|-|-|
+| Up to 3 cents, or there's only one | Together | 0.8 s |
+| 3 to 6 cents | Either | 0.8 s |
+| 6 to 20 cents | Apart | 0.8 s |
+| 20 to 60 cents | Apart | 0.4 s |
+
+- Each string is right to 2 cents, though a stiff one may be as sharp as it reads alone. The answer holds where the beat is quietest, so long as there's a reading.
+- Over ringing strings, the note has to be 12 dB louder than all of them. It needn't tell if one lies on the note's overtone, or the note on one's overtone, to within a semitone.
+- After a peg is turned, or a slide, it tells again from 0.8 s after the stop, and may trail until then.
+- Each pluck starts afresh, and from 120 ms nothing of an earlier one is shown. In a tremolo it may never tell.
+
+At other times it says "can't tell" rather than guess. One string isn't called apart, though it's stiff, slides, has a vibrato or starts sharp. Strings from 6 to 100 cents apart aren't called together, unless one is over 12 dB softer. An older string isn't taken for the note's partner, unless it's within a semitone.
+
+### The slow needle
+A mean of two notes would be a pitch that she never played, so it starts afresh when she leaves one:
+
+| What she does | When the slow needle shows it |
+|-|-|
+| Plucks a note that's a quarter tone or more from the one that was sounding, whatever came before, or leaps an octave | 120 ms after the pluck |
+| Slides over ringing strings | 200 ms after her finger stops |
+| Makes a smaller correction, or slides on a lone string | It may take half a second more |
+
+A vibrato may leave it unclear whether she has changed note. So after one, a pluck is another note once it reads over 45 cents from the vibrato's middle, and 10 cents past its swings. Its limits are these:
+- A nearer pluck is taken for the same note, and takes half a second to show. So may one that follows a vibrato of under 0.2 s.
+- If the new note has a vibrato too, it may not read that far away until about 0.3 s after its pluck.
+- Strokes that come four or more a second are too short to show a vibrato. So under one of about 25 cents or more, two that are a quarter tone apart may each be shown as itself.
+
+Give a vibrato 0.6 s to settle. Half a second isn't a whole number of its swings, so at 4 to 7 Hz the needle may still sway by an eighth of its depth, and by more at a slower one.
+
+## Measured rates
+slow/survey.sh measures the rates of misreading, and slow/pairs.sh those for pairs. All but one of their takes are ones that the tuner wasn't mended against. Each table is followed by the sounds that are known to go wrong.
+
+### How long it takes
+On a desktop's core, with both questions asked every 10 ms, a second of audio takes about 3 ms, or 5 ms on ringing pairs that are plucked four to ten times a second, and 7 ms under a vibrato over such pairs. No 10 ms block of those took over 0.25 ms. slow/timing.sh measures these.
+
+### How often it misreads
+Many takes have several notes, and one wrong or missing reading makes a take count as misread.
 
 | Setting | Takes | Misread | An octave high | A deep note |
 |-|-:|-:|-:|-:|
@@ -287,7 +236,7 @@ Most of the other misreadings are a blank, an older string, or a reading that's 
 - **A soft reference tone.** After 10 s or more it's taken for the room. Notes that follow it at once, and aren't much louder, then get no reading until she pauses for about 3 s.
 - **A string that rings in sympathy.** If it outlasts her note, it's shown in that note's place, though she never plucked it.
 - **A knock that rings on.** One that takes over 30 ms or so to fall to a third can't be told from a short note.
-- **A few slides over ringing strings.** One that lands within a tone or so of a bass string may be pulled up to about 30 cents off. One on a thin pair near C5 may go blank, if its strongest harmonic is at the quietest part of a beat.
+- **A few slides over ringing strings.** Of the 11 in 8,000 that were misread within the limits, 6 were from 8 to 20 cents off, 3 were blank and 2 showed an older pitch. One that lands within a tone or so of a bass string may be pulled up to about 30 cents off. One on a thin pair near C5 may go blank, if its strongest harmonic is at the quietest part of a beat.
 - **A slide that can't be followed.** A note that's softer than the strings may be left on one of their overtones, or on the pitch that it started from, above all in the bass. A longer or quicker slide may be taken for a pluck, and read in the wrong octave.
 - **A note that's plucked as a slide ends.** What was ringing can't be forecast while it moves, so the new note may be missed or read in the wrong octave.
 - **A tremolo of 16 plucks a second or more.** The reading may be over 10 cents off, or be slow to follow a new note.
@@ -297,8 +246,8 @@ Most of the other misreadings are a blank, an older string, or a reading that's 
 - **A very soft note over one string.** A note that's plucked more than 12 dB more softly than the string was has no rule, and may be missed or misread.
 - **A note below C2 over several strings.** Within a tone or so of a ringing bass string, it may read up to about 15 cents off.
 
-## How often a dying sound misleads it
-slow/survey.sh measures these too, on takes that the tuner wasn't mended against. They're meant to be hard: about half of the knocks, dampings and echoes are right at [their limits](#sounds-that-die-away), and most leaps come within half a second of the last pluck. Many notes are thin, hollow or pairs. A take counts if any reading from 250 ms on is wrong or missing.
+### How often a dying sound misleads it
+They're meant to be hard: about half of the knocks, dampings and echoes are right at [their limits](#sounds-that-die-away), and most leaps come within half a second of the last pluck. Many notes are thin, hollow or pairs. A take counts if any reading from 250 ms on is wrong or missing.
 
 | Setting | Takes | Misread | An octave high | A deep note |
 |-|-:|-:|-:|-:|
@@ -319,3 +268,105 @@ Most of the other misreadings leave the last note, or an older string, showing. 
 - **A leap over ringing strings.** It may stay in the old octave if a string lies on the lower note's odd harmonics, since they then seem to ring on. So it may if the string is a pair that beats widely, however the last note was damped.
 - **A leap that's much softer than the note before, or two dying sounds at once.** What's left of the last note may still be too loud at 250 ms.
 - **A reflection that comes as a second strike.** It may blank the reading for a moment, as a click does.
+
+### How often a pair is misjudged
+The takes are shared evenly among six rooms: a quiet one, the same with stiff strings, an echo, a fan, hum and hiss. They're meant to be hard: the gap, the softer string and the level over the room are often right at their limits. It's asked every 10 ms, and one bad answer makes a take count. "Can't tell" counts only where it has to tell.
+
+| Setting | Takes | Can't tell | Over 2 cents off | Wrongly together | Wrongly apart |
+|-|-:|-:|-:|-:|-:|
+| A pair that's within 3 cents | 1,800 | 4 | 0 | 0 | 1 |
+| A pair that's 3 to 6 cents apart | 1,800 | 8 | 0 | 0 | 0 |
+| A pair that's 6 to 60 cents apart | 3,600 | 4 | 1 | 0 | 0 |
+| Strings that differ in tone | 1,800 | 15 | 0 | 0 | 0 |
+| A dull tone, with nothing above its second harmonic | 1,800 | 165 | 0 | 0 | 0 |
+| A1 to C6, up to 100 cents apart and 12 dB softer | 1,800 | 3 | 1 | 2 | 0 |
+| One string that moves, or fades into the room | 3,600 | 0 | 0 | 0 | 0 |
+| A hard pluck that starts sharp | 1,800 | 16 | 0 | 0 | 0 |
+| A vibrato, a slide or a turned peg | 5,400 | 2 | 1 | 2 | 1 |
+| A click while it rings | 1,800 | 47 | 0 | 0 | 0 |
+| Another pluck, or a tremolo | 3,600 | 10 | 0 | 0 | 0 |
+| Over ringing strings | 3,600 | 8 | 10 | 0 | 1 |
+| All | 32,400 | 282 | 13 | 4 | 3 |
+
+The four that were wrongly together were pairs just 6 cents apart, for no more than 0.3 s. The three that were wrongly apart were pairs 2 or 3 cents apart, for no more than 0.1 s. These are the sounds that it's known to misjudge:
+- **A dull tone in the bass.** Its few harmonics beat too slowly to tell 3 cents from 6 through any noise or echo, so it often can't tell. Pluck nearer the bridge. Harmonics above the sixth, or above about 1.35 kHz, aren't used.
+- **A pair that's barely out of tune, and is moving or very uneven.** It may be called together for a moment. So may two strings of very different tones.
+- **A pair that's barely in tune, and is moving or has nearly faded.** It may be called apart for a moment.
+- **A click, or a soft pluck of the same note.** A click that's taken for a pluck starts the wait afresh. Very rarely, a pluck is taken for a click, and the last pluck's answer is shown for up to about 0.2 s.
+- **A ringing string whose partial lies near one of the pair's.** It may pull a string a few cents off.
+- **A note that's misread.** The pair is judged at the pitch that's being read, so a note that reads an octave high has its strings shown there too.
+
+### How often the slow needle misreads
+These takes are in a quiet room, and the counts include what the ordinary needle misreads too. A vibrato is of up to 40 cents at 4 to 7 Hz, and counts if it's ever shown more than 3 cents and an eighth of its depth from its middle.
+
+| Setting | Takes | Misread |
+|-|-:|-:|
+| A vibrato on a lone note | 2,000 | 3 |
+| A vibrato over ringing strings | 2,000 | 29 |
+| Fading notes, leaps, runs and tremolos | 7,000 | 7 |
+| Plucks a quarter tone or more from the last, by turns or after a slide, a sharp start or a vibrato | 5,000 | 8 |
+| Slides over ringing strings | 4,000 | 11 |
+
+These are the sounds that it's known to misread, where the ordinary needle doesn't:
+- **A vibrato over ringing strings.** Its readings may stall on one side, which pulls the mean a few cents. A long stall is taken for a slide, and the swing shows until the mean has settled again, so one of 40 cents may be shown nearly 30 off. A vibrato of under 3 Hz is taken for slides throughout, and swings as it does with the ordinary needle.
+- **A vibrato in a tremolo.** The strokes may catch only parts of its swings. One of 40 cents may then swing by 20 either way, or stay up to 16 to one side. It swings fully if its strokes are [taken for different notes](#hold-a-vibrato).
+- **A slide on a lone string.** It's trailed by half a second, so after a long one another degree is shown meanwhile. A quick fourth is still a tone short 0.2 s after she stops.
+- **A small slide over ringing strings.** One of a quarter tone or less may arrive some 20 ms late. One of up to about 150 cents is trailed by half a second, if the strings are too faint to be noticed, or are in tune with the note.
+- **A note that's close to a vibrato's swings.** It's taken for the same note, as [above](#hold-a-vibrato).
+
+## A map of the code
+Start at `Tracker.step` in pitch/tracker.stet, which runs once for each 10 ms frame. In the code, a *strike* is a pluck, a click or a damping, and a *course* is a note's one or two strings.
+
+| File | Its job |
+|-|-|
+| **The calls** | |
+| oud.stet | The five functions that C calls |
+| maqam.stet | Finds the nearest degree |
+| **Each frame** | |
+| pitch/intake.stet | Takes off the microphone's offset, filters and resamples the audio, and cuts it into 10 ms frames |
+| pitch/tracker.stet | Has a frame's four stages and the tracker's states, and acts on what's found |
+| pitch/tracker/noticing.stet | The stage that notices a strike |
+| pitch/tracker/finding.stet | The stage that finds what's sounding |
+| pitch/sound.stet | One frame's audio, as each search needs it |
+| pitch/needle.stet | Smooths the pitch |
+| pitch/slow.stet | Takes the mean for the slow needle, and starts it afresh when she leaves a note |
+| **One note** | |
+| pitch/wave.stet | Autocorrelation |
+| pitch/note.stet | Finds a note and follows it, canceling a string that rings under it |
+| pitch/attack.stet | Notices a pluck, and judges whether it was a leap |
+| pitch/proposal.stet | Proposes a note from the correlation, and counts the frames that agree |
+| **Ringing strings** | |
+| pitch/predictor.stet | Notices a pluck among ringing strings, and tells a click or a slide from one |
+| pitch/strikes.stet | Keeps each strike until it's due to be judged |
+| pitch/spectrum.stet | Splits the audio by frequency |
+| pitch/forecast.stet | Tells what a pluck added from what was ringing already |
+| pitch/beats.stet | Forecasts two partials that beat |
+| pitch/pluck.stet | Works out which note a strike added, and what rings under it |
+| pitch/partials.stet | Measures a note's pitch among several strings |
+| pitch/verdict.stet | Decides which note is the newest, when older strings ring |
+| pitch/strings.stet | Keeps track of those strings, and of what may be read over them |
+| **Slides** | |
+| pitch/slide.stet | Decides when a slide has to be followed |
+| pitch/finger.stet | Follows a note that slides among ringing strings |
+| pitch/timbre.stet | Finds a note in the spectrum by the pattern of its harmonics |
+| **Second looks** | |
+| pitch/looks.stet | Says when a note gets a second look, as a knock, a damped note or an echo dies away |
+| pitch/aftermath.stet | Takes that look with the correlation |
+| pitch/doubt.stet | Takes it with the spectrum, over ringing strings |
+| **The room** | |
+| pitch/room.stet | Learns the room's noise and hum, and whether it has a pitch |
+| pitch/rest.stet | Tells when she's resting, so that the room can be heard alone |
+| pitch/hints.stet | Notices a note that's too soft to read, so that it isn't taken for the room |
+| pitch/drone.stet | Notices a hum that's being read as a note, so that it's learned |
+| **Pairs** | |
+| pitch/course.stet | Decides when a pair is judged, and how long the answer stands |
+| pitch/tape.stet | Keeps the last 0.64 s of audio, and splits it finely by frequency |
+| pitch/modes.stet | Takes the sound around a harmonic apart into fading sines |
+| pitch/algebra.stet | Complex least squares and roots, for that |
+| pitch/unison.stet | Judges from those sines whether there are two strings |
+| **Tests** | |
+| tests/studio.tests | Synthesizes the sounds for the scenes beside it |
+| hosts/c/trials.c, pairs.c, practice.c | Play random takes to the built library, for the scripts in test/ and slow/ |
+| hosts/c/trials/ | The trials' scenes, with their allowances in kinds.c |
+| hosts/c/synth.c, chance.c, tones.c, rooms.c | The sounds that those takes are made of |
+| hosts/c/judge.c, course.c, tally.c | Say what was wrong with a reading or a pair's answer, and count it |
