@@ -227,6 +227,7 @@ Many takes have several notes, and one wrong or missing reading makes a take cou
 Most of the other misreadings are a blank, an older string, or a reading that's up to 20 cents off. These are the sounds that it's known to misread:
 - **A pluck with next to no fundamental.** If the odd harmonics start with under about a fiftieth of the power, the note reads an octave high until they return. A pair of strings that's plucked almost exactly half a period apart does that.
 - **An octave leap that barely changes the sound.** That's a soft one from a note that had already faded to its overtone, or one that happens to cancel that overtone on a string that still rings. The reading stays in the old octave, as it did in 2 of the survey's 4,500 ordinary octave leaps, both after a phrase over an open string. So did 5 of 1,500 dull leaps that were only a little louder than the overtone. A second pluck of the same note was taken for a leap in 3 of 1,500.
+- **A leap over a ringing pair.** It may stay in the old octave, however the last note was damped, and even if the pair's strings are only 3 cents apart. On such pairs, 150 phrases were played: a note, an open bass pair that rings on, a low note within 0.3 s, and its octave. The old octave stayed in 14, and in 12 of those the low note was a tone from the open pair. On single strings, all 150 were right.
 - **A click on a pair that has faded to its overtone.** Near the quietest part of a beat, it may be taken for a leap. That's 6 clicks in a hundred, or 11 in hiss.
 - **A few notes and tremolos over ringing strings.** Most are an octave high, where nearly all of a thin note's odd power lies under an older string's partial. A deep note is very rare in a quiet room, but can happen: another seed has shown a few in 45,000 takes.
 - **A stiff string.** Its overtones pull the reading sharp of its fundamental. The takes allow as much as its eighth harmonic is sharp.
@@ -237,6 +238,7 @@ Most of the other misreadings are a blank, an older string, or a reading that's 
 - **A string that rings in sympathy.** If it outlasts her note, it's shown in that note's place, though she never plucked it.
 - **A knock that rings on.** One that takes over 30 ms or so to fall to a third can't be told from a short note.
 - **A few slides over ringing strings.** Of the 11 in 8,000 that were misread within the limits, 6 were from 8 to 20 cents off, 3 were blank and 2 showed an older pitch. One that lands within a tone or so of a bass string may be pulled up to about 30 cents off. One on a thin pair near C5 may go blank, if its strongest harmonic is at the quietest part of a beat.
+- **A vibrato over ringing bass strings.** Rarely, it reads an octave low.
 - **A slide that can't be followed.** A note that's softer than the strings may be left on one of their overtones, or on the pitch that it started from, above all in the bass. A longer or quicker slide may be taken for a pluck, and read in the wrong octave.
 - **A note that's plucked as a slide ends.** What was ringing can't be forecast while it moves, so the new note may be missed or read in the wrong octave.
 - **A tremolo of 16 plucks a second or more.** The reading may be over 10 cents off, or be slow to follow a new note.
@@ -265,7 +267,7 @@ They're meant to be hard: about half of the knocks, dampings and echoes are righ
 Most of the other misreadings leave the last note, or an older string, showing. These are the sounds that it's known to misread:
 - **A thin or hollow note, straight after one at its own pitch.** The dying note or its echo may cancel the few odd harmonics that it has, or hum may hide them. It then reads an octave high. That's up to 9 such notes in a hundred.
 - **A knock over a ringing string.** The string may be shown in the note's place, or the knock may leave a deep note.
-- **A leap over ringing strings.** It may stay in the old octave if a string lies on the lower note's odd harmonics, since they then seem to ring on. So it may if the string is a pair that beats widely, however the last note was damped.
+- **A leap over ringing strings.** It may stay in the old octave if a string lies on the lower note's odd harmonics, since they then seem to ring on. So it may [over a ringing pair](#how-often-it-misreads).
 - **A leap that's much softer than the note before, or two dying sounds at once.** What's left of the last note may still be too loud at 250 ms.
 - **A reflection that comes as a second strike.** It may blank the reading for a moment, as a click does.
 
