@@ -19,7 +19,7 @@ pub type Forecast {
 }
 
 // Call this on the frame in which a pluck is noticed. It leaves that frame out.
-pub fn Forecast.new(history: History) -> Forecast {
+pub simd fn Forecast.new(history: History) -> Forecast {
   (last, earlier) = (spectrum.of(history, frames_ago: 1), spectrum.of(history, frames_ago: 2))
   earliest = spectrum.of(history, frames_ago: 3)
   var forecast = Forecast {}
