@@ -53,7 +53,7 @@ It prints that the tone is Rast's third, and is sharp:
 ```text
 degree 3, octave 0, +20 cents
 ```
-Blocks may be of any size. The tuner doesn't keep the tonic or the table, so she can edit them at any time. Don't call anything else until `new` has made the tuner, since `listen` never returns on one that's all zeros. Nor call anything else while `listen` is running on the same tuner, as from an interrupt. The header, dist/c/oud.h, describes each field. To ship, write `release` in place of `build`.
+Silence, clicks and the room's noise get no reading. Blocks may be of any size. The tuner doesn't keep the tonic or the table, so she can edit them at any time. Don't call anything else until `new` has made the tuner, since `listen` never returns on one that's all zeros. Nor call anything else while `listen` is running on the same tuner, as from an interrupt. The header, dist/c/oud.h, describes each field. To ship, write `release` in place of `build`.
 
 ### Try it on a student
 hosts/c/tuner.c is a small stand-in for the firmware. It makes every call, and draws the needle as text:
@@ -158,7 +158,7 @@ After a softer, longer or quicker slide, the reading may be blank, or go back to
 A sound that has gone doesn't decide which note is shown, or its octave. That goes for these, where each time is that in which the sound falls by e:
 - A knock of the body that comes with the pluck, of up to 30 ms, and up to twice the amplitude of the note's strongest harmonic.
 - The last note, if it's damped within 50 ms.
-- An echo that's at least 10 dB under the oud. An echo is one reflection that's 10 to 150 ms late, or a reverberation of up to 0.6 s.
+- An echo that's at least 10 dB under the oud. It may be one reflection that's 10 to 150 ms late, or a reverberation of up to 0.6 s.
 
 The note is read from 120 ms after its pluck, unless the dying sound still hides it then. If so, **it may take until 250 ms**, with either needle. Until then the reading may be blank, the last note, or a note that she didn't play.
 
@@ -180,7 +180,7 @@ The tuner tells how a pair stands for a note from E2 to C5 that's being read, 30
 At other times it says "can't tell" rather than guess. One string isn't called apart, though it's stiff, slides, has a vibrato or starts sharp. Strings from 6 to 100 cents apart aren't called together, unless one is over 12 dB softer. An older string isn't taken for the note's partner, unless it's within a semitone.
 
 ### The slow needle
-A mean of two notes would be a pitch that she never played, so it starts afresh when she leaves one:
+A mean of two notes would be a pitch that she never played, so the slow needle starts afresh when she leaves one:
 
 | What she does | When the slow needle shows it |
 |-|-|
@@ -249,7 +249,7 @@ Most of the other misreadings are a blank, an older string, or a reading that's 
 - **A note below C2 over several strings.** Within a tone or so of a ringing bass string, it may read up to about 15 cents off.
 
 ### How often a dying sound misleads it
-They're meant to be hard: about half of the knocks, dampings and echoes are right at [their limits](#sounds-that-die-away), and most leaps come within half a second of the last pluck. Many notes are thin, hollow or pairs. A take counts if any reading from 250 ms on is wrong or missing.
+These takes are meant to be hard: about half of the knocks, dampings and echoes are right at [their limits](#sounds-that-die-away), and most leaps come within half a second of the last pluck. Many notes are thin, hollow or pairs. A take counts if any reading from 250 ms on is wrong or missing.
 
 | Setting | Takes | Misread | An octave high | A deep note |
 |-|-:|-:|-:|-:|
